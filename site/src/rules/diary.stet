@@ -1,0 +1,86 @@
+// The dispatcher's diary, which has every trip that's booked or under way.
+import ./timing { bay_time, drum_units, ticks_per_unit }
+
+pub type Units = Int where 1 <= it <= drum_units
+
+// A trip has its truck from `load_at` until `free_at`, when it's back in its stall and washed out.
+pub data Trip {
+  slab: Int,
+  plant: Int,
+  truck: Int,
+  units: Units,
+  load_at: Int,
+  pour_at: Int,
+  free_at: Int,
+  is_under_way: Bool = false,
+}
+
+pub fn Trip.poured_by(self) -> Int { @pour_at + @units * ticks_per_unit }
+
+pub fn Trip.clashes_with(self, other: Trip) -> Bool {
+  (@truck == other.truck and @load_at < other.free_at and other.load_at < @free_at)
+    or (@plant == other.plant and -bay_time < @load_at - other.load_at < bay_time)
+}
+
+pub type Diary { pub readonly trips: Map<Int, Trip> = Map(), next_id: Int = 0 }
+  // No truck is booked for two trips at once.
+  claim every i, a in @trips {
+    every j, b in @trips {
+      i == j or a.truck != b.truck or a.free_at <= b.load_at or b.free_at <= a.load_at
+    }
+  }
+  // No loading bay is booked for two trucks at once.
+  claim every i, a in @trips {
+    every j, b in @trips {
+      i == j
+        or a.plant != b.plant
+        or a.load_at + bay_time <= b.load_at
+        or b.load_at + bay_time <= a.load_at
+    }
+  }
+  claim every id, _ in @trips { id < @next_id }
+
+pub fn Diary.new() -> Diary { Diary {} }
+
+// The units that have a truck and a loading time still to come.
+pub fn Diary.units_booked(self, slab: Int, now: Int) -> Int {
+  @trips.values()
+    .sum(trip => if trip.slab == slab and not trip.is_under_way and trip.load_at >= now {
+      Int(trip.units)
+    } else {
+      0
+    })
+}
+
+// Books a trip, unless its truck or its loading bay is taken.
+pub fn Diary.add(edit self, trip: Trip) -> Bool {
+  claim result == every _, other in old @trips { not other.clashes_with(trip) }
+  claim if result { @trips.get(old @next_id) == trip } else { identical(self, old self) }
+  claim every id, other in old @trips { @trips.get(id) == other }
+
+  if @trips.any((_, other) => other.clashes_with(trip)) { return false }
+  @trips[@next_id] = trip
+  @next_id += 1
+  true
+}
+
+pub fn Diary.set_off(edit self, id: Int) {
+  if edit @trips.get(id) is some(trip) { trip.is_under_way = true }
+}
+
+pub fn Diary.remove(edit self, id: Int) { @trips.swap_remove(id) }
+
+// Cancels the trips to a slab that haven't set off.
+pub fn Diary.cancel(edit self, slab: Int) {
+  claim every id, trip in old @trips { @trips.has(id) == (trip.slab != slab or trip.is_under_way) }
+
+  @trips.retain((_, trip) => trip.slab != slab or trip.is_under_way)
+}
+
+// Gives a trip new times. A truck that runs late loses the bookings that it can no longer keep.
+pub fn Diary.retime(edit self, id: Int, pour_at: Int, free_at: Int) {
+  booked = @trips.swap_remove(id) else return
+  trip = Trip { ..booked, pour_at, free_at }
+  @trips.retain((_, other) => not other.clashes_with(trip))
+  @trips[id] = trip
+}

@@ -1,0 +1,44 @@
+fn trip(truck: Int, load_at: Int, free_at: Int, plant: Int = 0, slab: Int = 0) -> Trip {
+  Trip { slab, plant, truck, units: 8, load_at, pour_at: load_at + 50, free_at }
+}
+
+test "a truck can be booked again from the tick when it's free" {
+  var diary = Diary.new()
+  expect diary.add(trip(1, 0, 200))
+  expect not diary.add(trip(1, 199, 400))
+  expect diary.add(trip(1, 200, 400))
+}
+
+test "two trucks can load together only at different plants" {
+  var diary = Diary.new()
+  expect diary.add(trip(1, 100, 300))
+  expect not diary.add(trip(2, 100 + bay_time - 1, 300))
+  expect not diary.add(trip(2, 100 - bay_time + 1, 300))
+  expect diary.add(trip(2, 100 + bay_time, 300))
+  expect diary.add(trip(3, 100, 300, plant: 1))
+}
+
+test "a late truck loses its next booking, and keeps the one after" {
+  var diary = Diary.new()
+  for booked in [trip(1, 0, 200), trip(1, 200, 400), trip(1, 400, 600), trip(2, 220, 420)] {
+    expect diary.add(booked)
+  }
+
+  diary.retime(0, 80, 230)
+  expect diary.trips.keys().sorted() == [0, 2, 3]
+  expect diary.trips[0].pour_at == 80 and diary.trips[0].free_at == 230
+}
+
+test "a booking counts until it sets off, is canceled or is missed" {
+  var diary = Diary.new()
+  for booked in [trip(1, 0, 200), trip(2, 40, 240), trip(3, 80, 280, slab: 1)] {
+    expect diary.add(booked)
+  }
+
+  expect diary.units_booked(0, 0) == 16 and diary.units_booked(0, 1) == 8
+  diary.set_off(0)
+  expect diary.units_booked(0, 0) == 8
+  diary.cancel(0)
+  expect diary.units_booked(0, 0) == 0 and diary.units_booked(1, 0) == 8
+  expect diary.trips.has(0)
+}
