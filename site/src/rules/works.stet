@@ -1,0 +1,176 @@
+// All of the concrete in the world, and the bookings for more. Other modules decide where trucks
+// drive and what to book, but can only mix, pour and return concrete through these methods. So the
+// rules here hold whatever they do.
+import ./diary { Diary, Trip }
+import ./slab { Slab }
+import ./timing { working_life }
+
+// What's in one truck's drum. A load that's `written_off` is on its way back to the plant.
+pub data Load { trip: Int, slab: Int, mixed_at: Int, units: Size, is_written_off: Bool = false }
+
+pub fn Load.is_usable(self, now: Int) -> Bool {
+  not @is_written_off and now - @mixed_at <= working_life
+}
+
+// `loads` goes by the truck's number. `broken_up` is what had been placed in slabs that are gone.
+pub type Works {
+  pub readonly now: Int,
+  pub readonly diary: Diary,
+  pub readonly slabs: Map<Int, Slab> = Map(),
+  pub readonly loads: Map<Int, Load> = Map(),
+  pub readonly mixed: Int = 0,
+  pub readonly returned: Int = 0,
+  broken_up: Int = 0,
+}
+  // Every unit that's been mixed is carried, placed or returned.
+  claim @mixed == units_in_drums(@loads) + units_in_slabs(@slabs) + @broken_up + @returned
+
+spec fn units_in_drums(loads: Map<Int, Load>) -> Int { loads.values().sum(load => Int(load.units)) }
+
+spec fn units_in_slabs(slabs: Map<Int, Slab>) -> Int {
+  slabs.values().sum(slab => Int(slab.units.size))
+}
+
+pub fn Works.new(now: Int) -> Works { Works { now, diary: Diary.new() } }
+
+pub fn Works.carried(self) -> Int {
+  claim result == units_in_drums(@loads)
+
+  @loads.values().sum(load => Int(load.units))
+}
+
+pub fn Works.placed(self) -> Int {
+  claim result == units_in_slabs(@slabs) + @broken_up
+
+  @slabs.values().sum(slab => Int(slab.units.size)) + @broken_up
+}
+
+pub fn Works.units_on_the_way(self, slab: Int) -> Int {
+  @loads.values()
+    .sum(load => if load.slab == slab and load.is_usable(@now) { Int(load.units) } else { 0 })
+}
+
+// The units that a slab still needs, and that are neither booked nor on their way.
+pub fn Works.shortfall(self, slab: Int) -> Int {
+  @slabs[slab].volume
+    - @slabs[slab].units.size
+    - @units_on_the_way(slab)
+    - @diary.units_booked(slab, @now)
+}
+
+pub fn Works.tick(edit self) { @now += 1 }
+
+// ## Slabs
+
+pub fn Works.add_slab(edit self, id: Int, volume: Size) {
+  require not @slabs.has(id)
+
+  @slabs[id] = Slab.new(volume)
+}
+
+pub fn Works.break_up(edit self, id: Int) {
+  claim @mixed == old @mixed and @returned == old @returned and @loads == old @loads
+
+  slab = @slabs.swap_remove(id) else return
+  @broken_up += slab.units.size
+  @diary.cancel(id)
+}
+
+// ## Bookings
+
+// Books a whole chain of trips or none of it. It has to make up the slab's shortfall exactly.
+pub fn Works.book(edit self, slab: Int, chain: [Trip]) -> Bool {
+  require @slabs.has(slab)
+  claim if result { @shortfall(slab) == 0 } else { identical(self, old self) }
+
+  var draft = copy @diary
+  for trip in chain {
+    if trip.slab != slab or not draft.add(trip) { return false }
+  }
+
+  added = draft.units_booked(slab, @now) - @diary.units_booked(slab, @now)
+  if added != @shortfall(slab) { return false }
+  @diary = draft
+  true
+}
+
+pub fn Works.cancel(edit self, slab: Int) { @diary.cancel(slab) }
+
+pub fn Works.retime(edit self, trip: Int, pour_at: Int, free_at: Int) {
+  @diary.retime(trip, pour_at, free_at)
+}
+
+// ## A load's life
+
+// Mixes the load for a trip, if this is its loading time and its truck is washed out.
+pub fn Works.mix(edit self, id: Int) -> Bool {
+  require @diary.trips.has(id)
+  spec booked = (old @diary).trips[id]
+  claim result
+    == (booked.load_at == old @now
+      and not booked.is_under_way
+      and not (old @loads).has(booked.truck))
+  claim if not result { identical(self, old self) }
+  claim if result {
+    @mixed == old @mixed + booked.units and @loads[booked.truck].mixed_at == @now
+  }
+
+  trip = @diary.trips[id]
+  if trip.load_at != @now or trip.is_under_way or @loads.has(trip.truck) { return false }
+  @loads[trip.truck] = Load { trip: id, slab: trip.slab, mixed_at: @now, units: trip.units }
+  @mixed += trip.units
+  @diary.set_off(id)
+  true
+}
+
+// Moves one unit from a truck's drum to the slab that it was mixed for.
+pub fn Works.pour(edit self, truck: Int) -> Bool {
+  require @loads.has(truck)
+  spec aboard = (old @loads)[truck]
+  spec before = (old @slabs)[aboard.slab]
+
+  // A pour starts only when its full volume is in drums, or has trucks and loading times booked.
+  claim if result and before.units.is_empty() {
+    old @units_on_the_way(aboard.slab) + (old @diary).units_booked(aboard.slab, @now)
+      >= before.volume
+  }
+
+  // Good concrete is never turned away from a pour that needs it.
+  claim if (old @slabs).has(aboard.slab)
+      and aboard.units > 0
+      and aboard.is_usable(@now)
+      and before.units.size < before.volume
+      and (before.units.size > 0 or old @shortfall(aboard.slab) <= 0) {
+    result
+  }
+
+  // The slab is told the true age of the unit, and the true time.
+  claim if result {
+    @slabs[aboard.slab].units.size == before.units.size + 1
+      and @slabs[aboard.slab].units[before.units.size].mixed_at == aboard.mixed_at
+      and @slabs[aboard.slab].units[before.units.size].placed_at == @now
+  }
+
+  claim if not result { identical(self, old self) }
+
+  load = @loads[truck]
+  if not @slabs.has(load.slab) or load.units == 0 or load.is_written_off { return false }
+  if not @slabs[load.slab].is_begun() and @shortfall(load.slab) > 0 { return false }
+  if not @slabs[load.slab].place(load.trip, truck, load.mixed_at, @now) { return false }
+  @loads[truck].units -= 1
+  true
+}
+
+pub fn Works.write_off(edit self, truck: Int) {
+  if edit @loads.get(truck) is some(load) { load.is_written_off = true }
+}
+
+// Ends a truck's trip, and returns whatever is left in its drum.
+pub fn Works.wash_out(edit self, truck: Int) {
+  claim not @loads.has(truck)
+  claim @mixed == old @mixed and @slabs == old @slabs and @broken_up == old @broken_up
+
+  load = @loads.swap_remove(truck) else return
+  @returned += load.units
+  @diary.remove(load.trip)
+}
