@@ -15,7 +15,8 @@ pub data Trip {
   is_under_way: Bool = false,
 }
 
-pub fn Trip.poured_by(self) -> Int { @pour_at + @units * ticks_per_unit }
+// The first unit is placed at `pour_at`. The gap before the next load is counted from the last.
+pub fn Trip.last_unit_at(self) -> Int { @pour_at + (@units - 1) * ticks_per_unit }
 
 pub fn Trip.clashes_with(self, other: Trip) -> Bool {
   (@truck == other.truck and @load_at < other.free_at and other.load_at < @free_at)

@@ -1,0 +1,55 @@
+import ../rules/works { Works }
+
+fn order(units: Int, trucks: Int, minutes_away: Int, slab: Int = 0) -> Order {
+  carriers =
+    List.filled_by(trucks, truck => Carrier { truck, plant: 0, drive: minutes_away * minute })
+  Order { slab, units, carriers, now: 0 }
+}
+
+test "a chain has a trip for each drum, and one for what's left over" {
+  chain = plan_pour(order(20, 4, 10), Diary.new()) else panic("no chain")
+  expect chain.map(trip => Int(trip.units)) == [8, 8, 4]
+
+  // It's 9 minutes to load, 10 to drive, 12 to pour, 10 to drive back and 9 to wash out.
+  expect (chain[0].load_at, chain[0].pour_at, chain[0].free_at)
+    == (1, 1 + 19 * minute, 1 + 50 * minute)
+  expect pauses_in(chain[1..], chain[0].last_unit_at()) == [5 * minute, 5 * minute]
+}
+
+test "a pour isn't begun with too few trucks to keep it going" {
+  expect plan_pour(order(80, 2, 10), Diary.new()) is none
+  expect plan_pour(order(80, 3, 10), Diary.new()) is not none
+  expect plan_pour(order(8, 0, 10), Diary.new()) is none
+}
+
+test "a pour that has begun is finished with whatever trucks there are" {
+  chain = plan_rest(order(24, 1, 10), Diary.new(), 0) else panic("no chain")
+  expect chain.size == 3 and seams_in(chain, 0) == 2
+}
+
+test "a second pour waits until trucks are free" {
+  var works = Works.new(0)
+  works.add_slab(0, 40)
+  first = plan_pour(order(40, 3, 10), works.diary) else panic("no chain")
+  expect works.book(0, first)
+  second = plan_pour(order(40, 3, 10, slab: 1), works.diary) else panic("no chain")
+  expect second[0].load_at >= first[2].free_at
+}
+
+type Few = Int where 1 <= it <= 6
+type Volume = Int where 1 <= it <= 100
+type MinutesAway = Int where 0 <= it <= 39
+
+test "every chain that's proposed can be booked, and is steady" (
+  trucks: Few,
+  pours: [(Volume, MinutesAway); 4],
+) {
+  var works = Works.new(0)
+  for slab, (volume, minutes_away) in pours {
+    works.add_slab(slab, volume)
+    chain = plan_pour(order(volume, trucks, minutes_away, slab: slab), works.diary) else continue
+    expect works.book(slab, chain)
+    expect pauses_in(chain[1..], chain[0].last_unit_at()).all(pause => 0 < pause <= 10 * minute)
+    expect chain.all(trip => trip.last_unit_at() <= trip.load_at + 60 * minute)
+  }
+}
