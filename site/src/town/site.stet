@@ -1,0 +1,40 @@
+// A building site: the outline of a slab, and the place where trucks unload for it.
+import ./grid { Plot, Tile }
+import ./route { Route }
+
+pub const units_per_tile = 4
+pub const shortest_side = 2
+pub const longest_side = 8
+
+pub table Purpose | title: Str {
+  square | "Market square"
+  court | "Ball court"
+  car_park | "Car park"
+  terrace | "Café terrace"
+  helipad | "Helipad"
+  dance_floor | "Dance floor"
+}
+
+// Why the dispatcher couldn't book a pour, when it last tried.
+pub type Holdup = no_road | cut_off | too_far | trucks_busy
+
+// `route` leads to the tile where the pump stands, once the site has a road.
+pub data Site {
+  id: Int,
+  plot: Plot,
+  purpose: Purpose,
+  is_players: Bool,
+  route: Route? = none,
+  holdup: Holdup? = none,
+  returned: Int = 0,
+}
+
+pub fn Site.name(self) -> Text { "{@purpose.title} {@id}" }
+
+pub fn Site.gate(self) -> Tile? { @route?.goal }
+
+pub fn volume_of(plot: Plot) -> Int { plot.width * plot.height * units_per_tile }
+
+pub fn is_slab_sized(plot: Plot) -> Bool {
+  min(plot.width, plot.height) >= shortest_side and max(plot.width, plot.height) <= longest_side
+}

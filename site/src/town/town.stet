@@ -1,0 +1,166 @@
+// Everything that's been built, and the ways to build more or clear it away.
+import ../rules/slab { Slab }
+import ../rules/works { Works }
+import ./grid { Plot, Tile }
+import ./land { Land }
+import ./plant { Plant, trucks_per_plant }
+import ./route { Route }
+import ./site { Purpose, Site }
+import ./truck { Truck }
+
+pub table Refusal | reason: Str {
+  no_room         | "That needs clear, dry ground."
+  wrong_size      | "A slab has to be from 2 to 8 tiles each way."
+  too_many_plants | "The town has as many plants as it can staff."
+  trucks_out      | "That plant still has trucks out."
+  truck_on_road   | "There's a truck on that road."
+}
+
+// `surveyed` is the edition of the land that the routes were worked out for.
+pub data Town {
+  works: Works,
+  land: Land = Land.new(),
+  houses: List<Plot> = [],
+  plants: Map<Int, Plant> = Map(),
+  sites: Map<Int, Site> = Map(),
+  trucks: List<Truck> = [],
+  next_site: Int = 1,
+  surveyed: Int = -1,
+}
+
+pub fn Town.new(now: Int) -> Town { Town { works: Works.new(now) } }
+
+pub fn Town.now(self) -> Int { @works.now }
+
+pub fn Town.slab(self, site: Int) -> read Slab { @works.slabs[site] }
+
+pub fn Town.site_at(self, tile: Tile) -> Int? {
+  @sites.filter_map((id, site) => if site.plot.has(tile) { id } else { none }).first()
+}
+
+// The site that a truck's load was mixed for, if it's still there.
+pub fn Town.site_of(self, truck: Truck) -> read Site? {
+  @sites.get((try @works.loads.get(truck.number)).slab)
+}
+
+pub fn Town.is_pouring_at(self, site: Int) -> Bool {
+  @trucks.any(truck => truck.job == :pouring and @site_of(truck)?.id == site)
+}
+
+// ## Building
+
+pub fn Town.build_plant(edit self, plot: Plot) {
+  id = List.filled_by(plant.names.size, k => k).first_where(k => not @plants.has(k))
+    else fail Refusal.too_many_plants
+  if not @land.can_build(plot) { fail Refusal.no_room }
+  facing = plant.best_facing(plot, @land) else fail Refusal.no_room
+  gate = plant.gate_of(plot, facing)
+  @land.fill(plot, :built)
+  @land.pave([gate])
+  @plants[id] = Plant.new(id, plot, facing, @land)
+  for stall in 0..trucks_per_plant {
+    number = id * trucks_per_plant + stall + 1
+    @trucks.push(Truck { number, plant: id, stall, behind: gate, tile: gate, next: gate })
+  }
+}
+
+pub fn Town.outline_slab(edit self, plot: Plot, is_players: Bool) -> Int {
+  if not site.is_slab_sized(plot) { fail Refusal.wrong_size }
+  if not @land.can_build(plot) { fail Refusal.no_room }
+  id = @next_site
+  @next_site += 1
+  @land.fill(plot, :built)
+  @sites[id] = Site { id, plot, purpose: Purpose.all[(id - 1) % Purpose.all.size], is_players }
+  @works.add_slab(id, site.volume_of(plot))
+  id
+}
+
+pub fn Town.toggle_closure(edit self, tile: Tile) {
+  match @land.at(tile) {
+    :road => @land.set(tile, :closed_road)
+    :closed_road => @land.set(tile, :road)
+    else => return
+  }
+}
+
+// ## Clearing
+
+// Takes away the slab, plant, road or tree that's on a tile. Houses stay.
+pub fn Town.clear(edit self, tile: Tile) {
+  if @site_at(tile) is some(id) {
+    @break_up(id)
+  } else if @plants.values().first_where(built => built.plot.has(tile)) is some(found) {
+    @pull_down(found)
+  } else if @land.at(tile) != :built {
+    is_in_use = @trucks.any(
+      truck => truck.job is not :parked | :washing and (truck.tile == tile or truck.next == tile)
+    )
+    if is_in_use { fail Refusal.truck_on_road }
+    @land.set(tile, :bare)
+  }
+}
+
+pub fn Town.break_up(edit self, id: Int) {
+  @land.fill(@sites[id].plot, :bare)
+  @sites.retain((other, _) => other != id)
+  @works.break_up(id)
+}
+
+fn Town.pull_down(edit self, doomed: Plant) {
+  if @trucks.any(truck => truck.plant == doomed.id and truck.job != :parked) {
+    fail Refusal.trucks_out
+  }
+
+  for trip in @works.diary.trips.values() {
+    if trip.plant == doomed.id { @works.cancel(trip.slab) }
+  }
+
+  @land.fill(doomed.plot, :bare)
+  @trucks.retain(truck => truck.plant != doomed.id)
+  @plants.retain((id, _) => id != doomed.id)
+}
+
+// ## Routes
+
+// Works out the routes again if the land has changed, and says whether it had.
+pub fn Town.survey(edit self) -> Bool {
+  if @surveyed == @land.edition { return false }
+  @surveyed = @land.edition
+  for _, edit built in @plants { built.route = Route.to(built.gate(), @land) }
+  for id in @sites.keys() {
+    if @slab(id).is_finished() { continue }
+    @sites[id].route = @choose_gate(@sites[id]).map(gate => Route.to(gate, @land))
+  }
+
+  true
+}
+
+// The pump stays where it is while trucks can reach it, unless nothing has been mixed for it yet.
+fn Town.choose_gate(self, at: Site) -> Tile? {
+  current = at.gate()
+  is_settled = @slab(at.id).is_begun() or @works.units_on_the_way(at.id) > 0
+  if @is_pouring_at(at.id)
+      or (is_settled and current is some(gate) and @steps_to(gate) is not none) {
+    return current
+  }
+
+  roads = at.plot.border().filter(tile => @land.has_road(tile))
+  reachable = roads.filter(tile => @steps_to(tile) is not none)
+  if reachable.is_empty() and current is some(gate) and roads.has(gate) { return current }
+  (if reachable.is_empty() { roads } else { reachable }).min_by(tile => @awkwardness(tile, at))
+}
+
+// A good gate is near a plant and the middle of the slab, and isn't anyone else's.
+fn Town.awkwardness(self, gate: Tile, at: Site) -> Int {
+  is_shared = @plants.any((_, built) => built.gate() == gate)
+    or @sites.any(
+      (id, other) => id != at.id and other.gate() == gate and not @slab(id).is_finished()
+    )
+  reach = ((gate.center() - at.plot.center()).length_squared() * 2).to_int_clamped(0, 999)
+  reach + (@steps_to(gate) else 0) + (if is_shared { 20 } else { 0 })
+}
+
+// The number of tiles from the nearest plant.
+pub fn Town.steps_to(self, tile: Tile) -> Int? {
+  @plants.filter_map((_, built) => built.steps_to(tile, @land)).min()
+}
