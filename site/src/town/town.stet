@@ -43,6 +43,11 @@ pub fn Town.site_of(self, truck: Truck) -> read Site? {
   @sites.get((try @works.loads.get(truck.number)).slab)
 }
 
+// A pour is running from when its first load is mixed, unless all that was mixed has been lost.
+pub fn Town.is_running(self, site: Int) -> Bool {
+  not @slab(site).is_finished() and (@slab(site).is_begun() or @works.units_on_the_way(site) > 0)
+}
+
 pub fn Town.is_pouring_at(self, site: Int) -> Bool {
   @trucks.any(truck => truck.job == :pouring and @site_of(truck)?.id == site)
 }
@@ -138,9 +143,8 @@ pub fn Town.survey(edit self) -> Bool {
 // The pump stays where it is while trucks can reach it, unless nothing has been mixed for it yet.
 fn Town.choose_gate(self, at: Site) -> Tile? {
   current = at.gate()
-  is_settled = @slab(at.id).is_begun() or @works.units_on_the_way(at.id) > 0
   if @is_pouring_at(at.id)
-      or (is_settled and current is some(gate) and @steps_to(gate) is not none) {
+      or (@is_running(at.id) and current is some(gate) and @steps_to(gate) is not none) {
     return current
   }
 

@@ -1,0 +1,108 @@
+// The dispatcher books a chain of trips for each slab, and books it again when it's strained.
+import ../rules/diary { Diary, Trip }
+import ../rules/timing { loading_time, minute, ticks_per_tile }
+import ./drivers
+import ./forecast
+import ./planner { Carrier, Order }
+import ./site { Holdup }
+import ./town { Town }
+
+const retry_time = 5 * minute
+
+// Moves the town on by one tick.
+pub fn step(edit town: Town) {
+  review(edit town)
+  town.works.tick()
+  drivers.step(edit town)
+}
+
+// Pours that are running come first, so new ones only get the trucks that those leave.
+pub fn review(edit town: Town) {
+  has_land_changed = town.survey()
+  if not has_land_changed and town.now() % minute != 0 { return }
+
+  retimed = forecast.update(edit town)
+  is_shaken = has_land_changed or not retimed.is_empty()
+  unfinished = town.sites.keys().filter(id => not town.slab(id).is_finished())
+  running = unfinished.filter(id => town.is_running(id))
+  waiting = unfinished.filter(id => not town.is_running(id))
+  strained = running.filter(
+    id => retimed.has(id)
+      or is_strained(id, town)
+      or (is_shaken and forecast.is_seam_ahead(id, town))
+  )
+
+  if is_shaken {
+    for id in waiting { town.works.cancel(id) }
+  }
+
+  for id in strained { book_rest(id, edit town) }
+  if is_shaken or town.now() % retry_time == 0 {
+    for id in waiting.filter(id => town.works.shortfall(id) > 0) { book_pour(id, edit town) }
+  }
+}
+
+// Whether a slab has lost a load or a booking, or has a booking that the roads no longer fit.
+fn is_strained(slab: Int, town: Town) -> Bool {
+  town.works.shortfall(slab) > 0
+    or town.works.diary.trips.any(
+      (_, trip) => trip.slab == slab
+        and not trip.is_under_way
+        and drive_time(trip.plant, slab, town) != trip.pour_at - trip.load_at - loading_time
+    )
+}
+
+fn book_pour(slab: Int, edit town: Town) {
+  town.works.cancel(slab)
+  order = order_for(slab, town)
+  settle(order, planner.plan_pour(order, town.works.diary), edit town)
+}
+
+fn book_rest(slab: Int, edit town: Town) {
+  town.works.cancel(slab)
+  order = order_for(slab, town)
+  last_unit_at = forecast.chain_for(slab, town).last()?.last_unit_at()
+  dry_at = last_unit_at else town.slab(slab).last_placed_at() else town.now()
+  settle(order, planner.plan_rest(order, town.works.diary, dry_at), edit town)
+}
+
+fn settle(order: Order, proposal: List<Trip>?, edit town: Town) {
+  if proposal is some(chain) {
+    if not town.works.book(order.slab, chain) {
+      panic("the planner proposed a chain that can't be booked")
+    }
+
+    town.sites[order.slab].holdup = none
+  } else {
+    town.sites[order.slab].holdup = holdup_of(order, town)
+  }
+}
+
+fn order_for(slab: Int, town: Town) -> Order {
+  carriers = town.trucks.filter_map(truck => {
+    drive = try drive_time(truck.plant, slab, town)
+    if drive > planner.longest_drive or is_stranded(truck.number, town) { return none }
+    Carrier { truck: truck.number, plant: truck.plant, drive }
+  })
+
+  Order { slab, units: town.works.shortfall(slab), carriers, now: town.now() }
+}
+
+fn drive_time(plant: Int, slab: Int, town: Town) -> Int? {
+  gate = try town.sites[slab].gate()
+  (try town.plants[plant].steps_to(gate, town.land)) * ticks_per_tile
+}
+
+fn is_stranded(truck: Int, town: Town) -> Bool {
+  town.works.diary.trips.any(
+    (_, trip) => trip.truck == truck and trip.free_at >= forecast.indefinitely
+  )
+}
+
+fn holdup_of(order: Order, town: Town) -> Holdup {
+  gate = town.sites[order.slab].gate() else return :no_road
+  steps = town.steps_to(gate) else return :cut_off
+  if steps * ticks_per_tile > planner.longest_drive { return :too_far }
+  if town.trucks.any(truck => is_stranded(truck.number, town)) { return :trucks_busy }
+  if planner.plan_pour(order, Diary.new()) is none { :too_far } else { :trucks_busy }
+}

@@ -1,0 +1,97 @@
+import ../rules/timing { hour }
+import ./grid { Plot }
+import ./samples { one_street, plot, tile }
+
+fn run_for(edit town: Town, ticks: Int) {
+  for _ in 0..ticks { step(edit town) }
+}
+
+fn outline(edit town: Town, where_to: Plot) -> Int {
+  town.outline_slab(where_to, true) catch e { panic("{e.reason}") }
+}
+
+// A slab of 64 units at the end of the street, an hour into its pour.
+fn pour_under_way() -> Town {
+  var town = one_street()
+  _ = outline(edit town, plot(13, 6, 4, 4))
+  run_for(edit town, hour)
+  expect town.slab(1).is_begun()
+  town
+}
+
+test "left alone, every load is poured at the very tick that was booked" {
+  var town = one_street()
+  slab = outline(edit town, plot(13, 6, 4, 4))
+  review(edit town)
+  booked = forecast.chain_for(slab, town).map(trip => (trip.truck, trip.load_at, trip.pour_at))
+  expect booked.size == 8
+
+  run_for(edit town, 4 * hour)
+  expect town.slab(slab)
+      .bands()
+      .map(band => (band.first.truck, band.first.mixed_at, band.first.placed_at))
+    == booked
+  expect town.slab(slab).seams() == 0 and town.works.returned == 0
+  expect town.trucks.all(truck => truck.job == :parked) and town.works.diary.trips.is_empty()
+}
+
+test "slabs that share a plant take turns, and none gets a seam" {
+  var town = one_street()
+  slabs = [plot(13, 6, 4, 4), plot(6, 6, 3, 3), plot(8, 1, 6, 4), plot(2, 6, 3, 5)].map(
+    each_plot => outline(edit town, each_plot)
+  )
+  run_for(edit town, 12 * hour)
+  expect slabs.all(id => town.slab(id).is_finished() and town.slab(id).seams() == 0)
+  expect town.works.returned == 0
+}
+
+test "a short closure is made up for" {
+  var town = pour_under_way()
+  town.toggle_closure(tile(9, 5))
+  run_for(edit town, 5 * minute)
+  town.toggle_closure(tile(9, 5))
+  run_for(edit town, 4 * hour)
+  expect town.slab(1).is_finished() and town.slab(1).seams() == 0
+}
+
+test "a long closure wastes a load and leaves one seam, and the slab is still finished" {
+  var town = pour_under_way()
+  town.toggle_closure(tile(9, 5))
+  run_for(edit town, 2 * hour)
+  expect town.sites[1].holdup == :cut_off and town.works.returned > 0
+
+  town.toggle_closure(tile(9, 5))
+  review(edit town)
+  expect forecast.is_seam_ahead(1, town)
+  run_for(edit town, 4 * hour)
+  expect town.slab(1).is_finished() and town.slab(1).seams() == 1
+}
+
+test "a new road round a closure saves the pour" {
+  var town = pour_under_way()
+  town.toggle_closure(tile(9, 5))
+  run_for(edit town, 4 * minute)
+  town.land.pave(tile(8, 4).path_to(tile(10, 4)))
+  run_for(edit town, 4 * hour)
+  expect town.slab(1).is_finished() and town.slab(1).seams() == 0
+}
+
+test "nothing is mixed for a slab that can't be booked, and its site says why" {
+  var town = one_street()
+  town.land.pave(tile(16, 5).path_to(tile(33, 22)))
+  town.land.pave(tile(2, 20).path_to(tile(6, 20)))
+  slabs = [plot(8, 10, 3, 3), plot(2, 17, 3, 3), plot(30, 19, 3, 3), plot(30, 9, 3, 8)].map(
+    each_plot => outline(edit town, each_plot)
+  )
+  run_for(edit town, hour)
+  expect slabs.map(id => town.sites[id].holdup) == [:no_road, :cut_off, :too_far, :too_far]
+  expect town.works.mixed == 0
+}
+
+test "the loads for a slab that's broken up go back to the plant" {
+  var town = pour_under_way()
+  (placed, carried) = (town.works.placed(), town.works.carried())
+  town.clear(tile(14, 7))
+  run_for(edit town, hour)
+  expect carried > 0 and town.works.returned == carried and town.works.placed() == placed
+}

@@ -1,0 +1,77 @@
+// When the trucks that are out will really pour and get back, given the roads as they are now.
+import ../rules/diary { Trip }
+import ../rules/timing { allowed_gap, loading_time, ticks_per_tile, ticks_per_unit, washing_time, working_life }
+import ./drivers
+import ./planner
+import ./town { Town }
+import ./truck { Truck }
+
+// The time of something that can't happen until a road is opened.
+pub const indefinitely = 1_000_000_000_000
+
+// Brings the diary up to date, and returns the slabs that have a trip whose times changed.
+pub fn update(edit town: Town) -> Set<Int> {
+  var changed = Set<Int>(), pump_free_at = Map<Int, Int>()
+  out = town.trucks.filter(truck => truck.job != :parked)
+  for truck in out.sorted_by(each_truck => arrival(each_truck, town)) {
+    load = town.works.loads[truck.number]
+    trip = town.works.diary.trips[load.trip]
+    var pour_at = trip.pour_at
+    if is_bound_for_site(truck) {
+      pour_at = max(arrival(truck, town), pump_free_at.get(load.slab) else 0)
+    }
+
+    leaves_at = pour_at + trip.units * ticks_per_unit
+    if load.mixed_at + working_life < pour_at < indefinitely and is_bound_for_site(truck) {
+      town.works.write_off(truck.number)
+    } else if is_bound_for_site(truck) and pour_at < indefinitely {
+      pump_free_at[load.slab] = leaves_at + ticks_per_tile
+    }
+
+    free_at = min(back_at(truck, leaves_at, town) + washing_time, indefinitely)
+    if (pour_at, free_at) != (trip.pour_at, trip.free_at) {
+      town.works.retime(load.trip, pour_at, free_at)
+      changed.add(load.slab)
+    }
+  }
+
+  changed
+}
+
+fn is_bound_for_site(truck: Truck) -> Bool { truck.job is :loading | :delivering | :pouring }
+
+// When a truck reaches its site, if there's no queue.
+fn arrival(truck: Truck, town: Town) -> Int {
+  if truck.job == :pouring { return truck.since }
+  route = drivers.route_of(truck, town) else return indefinitely
+  drive = truck.ticks_along(route) else return indefinitely
+  drive + (if truck.job == :loading { truck.since + loading_time } else { town.now() })
+}
+
+// When a truck reaches its plant again, where it `leaves_at` its site if it's still to go there.
+fn back_at(truck: Truck, leaves_at: Int, town: Town) -> Int {
+  home = town.plants[truck.plant].route
+  if truck.job == :washing { return truck.since }
+  if truck.job == :returning { return town.now() + (truck.ticks_along(home) else indefinitely) }
+  gate = town.site_of(truck)?.gate() else return indefinitely
+  leaves_at + (home.steps_from(gate) else return indefinitely) * ticks_per_tile
+}
+
+// The trips that are expected to add to a slab, in the order that they'll pour.
+pub fn chain_for(slab: Int, town: Town) -> List<Trip> {
+  town.works.diary.trips.values().filter(trip => trip.slab == slab and is_expected(trip, town)).sorted_by(trip => trip.pour_at)
+}
+
+fn is_expected(trip: Trip, town: Town) -> Bool {
+  if not trip.is_under_way { return true }
+  trip.pour_at < indefinitely and town.works.loads[trip.truck].is_usable(town.now())
+}
+
+// The longest pause that's still to come in a slab's pour.
+pub fn worst_pause(slab: Int, town: Town) -> Int {
+  chain = chain_for(slab, town)
+  first = chain.first() else return 0
+  planner.pauses_in(chain, town.slab(slab).last_placed_at() else first.pour_at).max() else 0
+}
+
+pub fn is_seam_ahead(slab: Int, town: Town) -> Bool { worst_pause(slab, town) > allowed_gap }
