@@ -1,6 +1,8 @@
 // When the trucks that are out will really pour and get back, given the roads as they are now.
 import ../rules/diary { Trip }
-import ../rules/timing { allowed_gap, loading_time, ticks_per_tile, ticks_per_unit, washing_time, working_life }
+import ../rules/timing {
+  allowed_gap, loading_time, ticks_per_tile, ticks_per_unit, washing_time, working_life,
+}
 import ./drivers
 import ./planner
 import ./town { Town }
@@ -52,14 +54,19 @@ fn arrival(truck: Truck, town: Town) -> Int {
 fn back_at(truck: Truck, leaves_at: Int, town: Town) -> Int {
   home = town.plants[truck.plant].route
   if truck.job == :washing { return truck.since }
-  if truck.job == :returning { return town.now() + (truck.ticks_along(home) else indefinitely) }
+  if truck.job == :returning {
+    return town.now() + (truck.ticks_along(home) else indefinitely)
+  }
+
   gate = town.site_of(truck)?.gate() else return indefinitely
   leaves_at + (home.steps_from(gate) else return indefinitely) * ticks_per_tile
 }
 
 // The trips that are expected to add to a slab, in the order that they'll pour.
 pub fn chain_for(slab: Int, town: Town) -> List<Trip> {
-  town.works.diary.trips.values().filter(trip => trip.slab == slab and is_expected(trip, town)).sorted_by(trip => trip.pour_at)
+  town.works.diary.trips.values()
+    .filter(trip => trip.slab == slab and is_expected(trip, town))
+    .sorted_by(trip => trip.pour_at)
 }
 
 fn is_expected(trip: Trip, town: Town) -> Bool {

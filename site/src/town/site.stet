@@ -7,12 +7,12 @@ pub const shortest_side = 2
 pub const longest_side = 8
 
 pub table Purpose | title: Str {
-  square | "Market square"
-  court | "Ball court"
-  car_park | "Car park"
-  terrace | "Café terrace"
-  helipad | "Helipad"
-  dance_floor | "Dance floor"
+  square          | "Market square"
+  court           | "Ball court"
+  car_park        | "Car park"
+  terrace         | "Café terrace"
+  helipad         | "Helipad"
+  dance_floor     | "Dance floor"
 }
 
 // Why the dispatcher couldn't book a pour, when it last tried.

@@ -1,0 +1,24 @@
+import test_tabs { css, open_tab, wait }
+import ./looking { color_at, drag, draw, is_asphalt, is_grass, is_water, open_town }
+
+with test_tabs
+
+test "the picture has meadows, a river and roads that bridge it" {
+  tab = open_town()
+  expect is_grass(color_at(tab, 18.5, 9.5))
+  expect is_water(color_at(tab, 22.0, 10.0))
+  expect is_asphalt(color_at(tab, 18.5, 7.3)) and is_asphalt(color_at(tab, 22.3, 7.3))
+}
+
+test "dragging moves the map" {
+  tab = open_town()
+  drag(tab, (18.0, 9.0), (14.0, 9.0))
+  draw(tab)
+  expect is_water(color_at(tab, 18.0, 10.0))
+}
+
+test "a browser with no GPU is told so" {
+  tab = open_tab("/")
+  wait(100ms)
+  expect tab.is_visible("This page needs WebGPU.")
+}
