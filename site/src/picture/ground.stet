@@ -4,8 +4,8 @@ import ../town/grid { columns, rows }
 import ../town/land { distance_to_river }
 import ./sky { Sky }
 
-const lush = srgb(0x6fa552)
-const dry = srgb(0xa3bb62)
+const lush = srgb(0x74a25a)
+const dry = srgb(0xa5b86a)
 const wheat = srgb(0xd9bf6a)
 const plowed = srgb(0x9c7f5a)
 const hedge = srgb(0x3f7342)

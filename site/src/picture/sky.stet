@@ -52,7 +52,8 @@ pub fn Light.on_ground(self, color: Rgb, at: Vec2) -> Rgb {
 // Lights a face that stands above the shadows. In `normal`, z is up.
 pub fn Light.on_face(self, color: Rgb, at: Vec2, normal: Vec3) -> Rgb {
   to_sun = vec3(-@sky.shadow.x, -@sky.shadow.y, 1).normalize_or_zero()
-  sunward = saturate(normal.dot(to_sun) * 0.85 + 0.2) / (to_sun.z * 0.85 + 0.2)
+  bounced = (1 - normal.z) * 0.4  // Walls also catch the light that comes off the ground.
+  sunward = (saturate(normal.dot(to_sun) * 0.85 + 0.2) + bounced) / (to_sun.z * 0.85 + 0.2)
   @shine(color, at, sunward * (1 - @shade.sample(@uv(at)).g), 0.92 + normal.z * 0.08)
 }
 
