@@ -5,12 +5,11 @@ import graphics
 import extra/gestures
 import ./page/lens { Lens }
 import ./picture/scene { Scene }
-import ./rules/timing { hour }
-import ./town/opening
+import ./town/world { World, ticks_a_second }
 
 var screen: HTMLCanvasElement? = none
 var has_gpu: Bool? = none
-var town = opening.new_town(9 * hour)
+var world = World.new()
 var lens = Lens.new()
 var pointers = gestures.Pointers.new()
 
@@ -30,12 +29,17 @@ task find_gpu {
 task play {
   run while @has_gpu == true and @screen is some(canvas)
 
-  var scene = Scene.new()
+  var scene = Scene.new(@world), last_frame = await Window.next_frame()
   loop {
     now = await Window.next_frame()
+
+    // A hidden tab gets no frames, so the gap is limited.
+    @world.run(F32(min(now - last_frame, 250.0) / 1000.0 * ticks_a_second))
+    last_frame = now
     graphics.resize_to_display(canvas)
     @lens.resize(F64(canvas.client_width), F64(canvas.client_height))
-    scene.draw(canvas, @town, @lens.camera(), F32(now / 1000.0))
+    scene.follow(@world)
+    scene.draw(canvas, @world, @lens.camera())
   }
 }
 

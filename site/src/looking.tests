@@ -46,3 +46,39 @@ pub fn is_grass(color: TestColor) -> Bool { color.g > color.r and Int(color.g) >
 pub fn is_water(color: TestColor) -> Bool { Int(color.b) > Int(color.r) + 50 }
 
 pub fn is_asphalt(color: TestColor) -> Bool { 50 < color.r < color.b < 130 }
+
+pub fn is_amber(color: TestColor) -> Bool {
+  color.r > 200 and 120 < color.g < 210 and color.b < 110
+}
+
+pub fn is_cobalt(color: TestColor) -> Bool { color.b > 180 and color.r < 90 }
+
+// Whether any of a row of points, a tenth of a tile apart, has a color that's looked for.
+pub fn shows_along(
+  tab: BrowserTab,
+  from: (F64, F64),
+  to: (F64, F64),
+  is_wanted: fn(TestColor) -> Bool,
+) -> Bool {
+  steps = (max((to.0 - from.0).abs(), (to.1 - from.1).abs()) * 10.0).to_int_clamped(1, 400)
+  for step in 0..=steps {
+    share = F64(step) / F64(steps)
+    if is_wanted(
+      color_at(tab, from.0 + (to.0 - from.0) * share, from.1 + (to.1 - from.1) * share)
+    ) {
+      return true
+    }
+  }
+
+  false
+}
+
+pub fn is_concrete(color: TestColor) -> Bool {
+  color.g > 95 and (Int(color.r) - Int(color.b)).abs() < 28
+}
+
+pub fn is_gravel(color: TestColor) -> Bool {
+  color.r > color.g and Int(color.r) > Int(color.b) + 40
+}
+
+pub fn is_red(color: TestColor) -> Bool { color.r > 170 and color.g < 95 and color.b < 95 }

@@ -1,28 +1,28 @@
 // What the top of a solid looks like. Points here are in the solid's own frame, with x along it.
-import shading {
-  Rgb, Vec2, abs, fract, noise, saturate, sin, smoothstep, sqrt, srgb, step, vec2, white,
-}
+import math { tau }
+import shading { Rgb, Vec2, abs, clamp, fract, noise, saturate, sin, smoothstep, sqrt, step, vec2 }
+import ./paints { chalk, lamplight }
 import ./sky { Sky }
 import ./solid { Solid, lean }
 
-pub type Finish = plain | dome | leaves | roof | stripes | window | bulb | puff
+pub type Finish = plain | dome | leaves | roof | stripes | ribbed | drum | window | bulb | puff
 
 // `slope` tilts the face, and `glow` is how much of its color is its own light.
 pub data Face { color: Rgb, slope: Vec2 = Vec2.zero(), glow: F32 = 0, opacity: F32 = 1 }
-
-const lamplight = srgb(0xffd98a)
 
 // `to_edge` is the distance from the top's outline, which is negative inside it.
 pub fn face_at(solid: Solid, at: Vec2, to_edge: F32, sky: Sky) -> Face {
   color = solid.color
   match solid.finish {
-    :plain => Face { color: color * (1 + smoothstep(-0.03, 0, to_edge) * 0.08) }
+    :plain => Face { color: color * (1 + smoothstep(-0.03, 0, to_edge) * min(solid.top, 0.1)) }
     :dome => Face { color, slope: bulge(solid, at) }
     :leaves => leaves(solid, at, sky)
     :roof => roof(solid, at, sky)
     :stripes => Face {
-      color: color.mix(white, stripe(at.x * solid.phase, sky.pixel * solid.phase)),
+      color: color.mix(chalk, stripe(at.x * solid.phase, sky.pixel * solid.phase)),
     }
+    :ribbed => Face { color, slope: vec2(sin(at.x * 55) * 0.3 * sky.sharpness(0.06), 0) }
+    :drum => drum(solid, at, sky)
     :window => Face {
       color: color.mix(lamplight, sky.night * solid.phase),
       glow: sky.night * solid.phase,
@@ -60,4 +60,11 @@ fn roof(solid: Solid, at: Vec2, sky: Sky) -> Face {
     color: solid.color * (1.04 - courses * 0.16),
     slope: vec2(side.x * is_end, side.y * (1 - is_end)) * 0.75,
   }
+}
+
+// A mixer's drum is wound with a stripe, which seems to screw along it as `phase` turns it.
+fn drum(solid: Solid, at: Vec2, sky: Sky) -> Face {
+  around = clamp(at.y / solid.half.y, -1, 1).asin() / tau
+  band = stripe(at.x * 2.9 + around + solid.phase, sky.pixel * 3.5)
+  Face { color: chalk.mix(solid.color, band), slope: bulge(solid, at) }
 }

@@ -40,7 +40,7 @@ pub fn hash(cell: Vec2) -> F32 {
 
 fn meadow(at: Vec2, sky: Sky) -> Rgb {
   patches = noise(at * 0.22) * 0.65 + noise(at.rotate(vec2(0.7, 0.5))) * 0.35
-  blades = (noise(at * vec2(13, 6)) - 0.5) * sky.sharpness(0.07)
+  blades = (noise((at * vec2(15, 7)).rotate(vec2(0.8, 0.6))) - 0.5) * sky.sharpness(0.07)
   grass = lush.mix(dry, smoothstep(0.3, 0.75, patches)) * (1 + blades * 0.16)
 
   // Daisies grow where the grass is dry, with at most one to a cell.

@@ -4,7 +4,12 @@ import gpu
 import graphics { Frame, RenderPass, Texture }
 import shading { Camera2d, black, rgba, transparent }
 import ../rules/timing { day, hour }
-import ../town/town { Town }
+import ../town/world { World, ticks_a_second }
+import ./concrete
+import ./worksite
+import ./fleet { Fleet }
+import ./rig
+import ./yard
 import ./ground
 import ./roads { Road }
 import ./scenery
@@ -12,27 +17,61 @@ import ./sky { Light, Sky }
 import ./solid { Solid, lean }
 import ./stage { Lamp, Stage }
 
-// What's kept from one frame to the next. `edition` is that of the land that it was made from.
-pub type Scene { edition: Int = -1, roads: List<Road> = [], scenery: Stage = Stage {} }
+// What's kept from one frame to the next. `edition` is that of the land that the roads and the
+// scenery were made from, and `time` is the world's at the last frame.
+pub type Scene {
+  edition: Int = -1,
+  roads: List<Road> = [],
+  scenery: Stage = Stage {},
+  fleet: Fleet = Fleet.new(),
+  time: F64,
+}
 
-pub fn Scene.new() -> Scene { Scene {} }
+pub fn Scene.new(world: World) -> Scene { Scene { time: world.time() } }
 
-pub fn Scene.draw(edit self, canvas: HTMLCanvasElement, town: Town, view: Camera2d, seconds: F32) {
-  if @edition != town.land.edition {
-    (@edition, @roads, @scenery) =
-      (town.land.edition, roads.roads_of(town.land), scenery.stage_for(town))
+// Catches up with the world. It has to be called before each `draw`.
+pub fn Scene.follow(edit self, world: World) {
+  if @edition != world.town.land.edition {
+    @edition = world.town.land.edition
+    @roads = roads.roads_of(world.town.land)
+    @scenery = scenery.stage_for(world.town)
   }
 
-  var frame = Frame.new(canvas)
-  sky = Sky.new(F32(town.now() % day) / F32(hour), seconds, view, view.size.y / F32(frame.height))
-  var stage = copy @scenery
-  stage.solids.sort_by(solid => solid.order)
+  @fleet.follow(world.town, world.fraction, F32(world.time() - @time))
+  @time = world.time()
+}
 
+fn Scene.stage_for(self, world: World, sky: Sky) -> Stage {
+  town = world.town
+  var stage = copy @scenery
+  for id, plant in town.plants {
+    is_mixing = town.trucks.any(truck => truck.plant == id and rig.is_filling(truck, town.now()))
+    yard.add(edit stage, plant, is_mixing, sky)
+  }
+
+  for _, site in town.sites { worksite.add(edit stage, site, world, sky) }
+  @fleet.add_to(edit stage, town, sky)
+  stage.solids.sort_by(solid => solid.order)
+  stage
+}
+
+// The sky's seconds wrap round each week of the town's, before an F32 gets too coarse for them.
+fn sky_for(world: World, view: Camera2d, rows_of_pixels: Int) -> Sky {
+  hours = (F32(world.town.now() % day) + world.fraction) / F32(hour)
+  seconds = (F32(world.town.now() % (7 * day)) + world.fraction) / ticks_a_second
+  Sky.new(hours, seconds, view, view.size.y / F32(rows_of_pixels))
+}
+
+pub fn Scene.draw(self, canvas: HTMLCanvasElement, world: World, view: Camera2d) {
+  var frame = Frame.new(canvas)
+  sky = sky_for(world, view, frame.height)
+  stage = @stage_for(world, sky)
   shade = draw_shade(edit frame, stage.casters, sky)
   light = Light { sky, shade, lamps: draw_lamps(edit frame, stage.lamps, sky) }
   frame.render_to_screen(black, (edit pass) => {
     pass.camera = view
     draw_ground(edit pass, @roads, light)
+    draw_slabs(edit pass, world, light)
     draw_solids(edit pass, stage.solids, light)
   })
 }
@@ -88,6 +127,20 @@ fn draw_ground(edit pass: RenderPass, tiles: [Road], light: Light) {
     road => road.quad(),
     (pixel, road) => {
       color = road.color_at(pixel.position_2d(), light.sky)
+      light.on_ground(color.rgb(), pixel.position_2d()).with_alpha(color.a)
+    },
+  )
+}
+
+fn draw_slabs(edit pass: RenderPass, world: World, light: Light) {
+  (surfaces, all_stripes) = concrete.surfaces_of(world)
+  stripes = gpu.Buffer.of(all_stripes)
+  pass.draw_quads(
+    gpu.Buffer.of(surfaces),
+    :alpha,
+    surface => surface.quad(),
+    (pixel, surface) => {
+      color = surface.color_at(pixel.position_2d(), stripes, light.sky)
       light.on_ground(color.rgb(), pixel.position_2d()).with_alpha(color.a)
     },
   )

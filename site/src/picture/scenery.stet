@@ -6,6 +6,7 @@ import ../town/land { Land }
 import ../town/opening
 import ../town/town { Town }
 import ./ground { hash }
+import ./paints { alarm_red, glass, iron, lamplight, safety_orange, stone }
 import ./solid { Solid, ball, block, column }
 import ./stage { Lamp, Pose, Stage }
 
@@ -14,13 +15,7 @@ const leaf_colors = [srgb(0x3f8448), srgb(0x56993f), srgb(0x2f7450), srgb(0x7fa8
 const blossom = srgb(0xeaa9b4)
 const wall_colors = [srgb(0xf6ead2), srgb(0xf0d3b0), srgb(0xe6e9e4)]
 const roof_colors = [srgb(0xc8593f), srgb(0xb0503e), srgb(0x5b6c86), srgb(0xd9804a)]
-const glass = srgb(0x41607a)
 const lawn = srgb(0x8cbf5e)
-const stone = srgb(0xd8cfba)
-const iron = srgb(0x3c4350)
-const lamplight = srgb(0xffcf8a)
-const barrier_red = srgb(0xe23d2e)
-const cone_orange = srgb(0xff7a1f)
 
 pub fn stage_for(town: Town) -> Stage {
   var stage = Stage {}
@@ -110,16 +105,16 @@ fn add_barriers(edit stage: Stage, tile: Tile, land: Land) {
     stage.add(pose, [
       block(-0.36, 0, 0.05, 0.16, 0, 0.22, iron),
       block(0.36, 0, 0.05, 0.16, 0, 0.22, iron),
-      block(0, 0, 0.9, 0.13, 0.2, 0.26, barrier_red).finished(:stripes, 3.4),
+      block(0, 0, 0.9, 0.13, 0.2, 0.26, alarm_red).finished(:stripes, 3.4),
     ])
   }
 
   for x in [-0.14, 0.14] {
     stage.add(Pose { at: tile.center() + F32(x) }, [
       column(0, 0, 0.075, 0, 0.04, iron),
-      column(0, 0, 0.045, 0.04, 0.22, cone_orange),
+      column(0, 0, 0.045, 0.04, 0.22, safety_orange),
     ])
   }
 
-  stage.lamps.push(Lamp { at: tile.center(), reach: 1.5, color: cone_orange * 1.5 })
+  stage.lamps.push(Lamp { at: tile.center(), reach: 1.5, color: safety_orange * 1.5 })
 }

@@ -1,5 +1,5 @@
 // A slab is the record of its own pour: every unit in it, in the order that they were placed.
-import ./timing { allowed_gap, working_life }
+import ./timing { allowed_gap, curing_time, working_life }
 
 // `trip` and `truck` say which load the unit came in. A seam lies just before a unit that has one.
 pub data Unit { trip: Int, truck: Int, mixed_at: Int, placed_at: Int, has_seam: Bool }
@@ -25,6 +25,10 @@ pub fn Slab.is_finished(self) -> Bool { @units.size == @volume }
 pub fn Slab.seams(self) -> Int { @units.count(unit => unit.has_seam) }
 
 pub fn Slab.last_placed_at(self) -> Int? { @units.last()?.placed_at }
+
+pub fn Slab.is_cured(self, now: Int) -> Bool {
+  @is_finished() and @last_placed_at() is some(last) and now - last >= curing_time
+}
 
 // Adds one unit, unless the slab is full or the concrete has expired.
 pub fn Slab.place(edit self, trip: Int, truck: Int, mixed_at: Int, now: Int) -> Bool {

@@ -11,6 +11,9 @@ pub const working_life = 60 * minute
 // A longer pause than this, between one unit and the next, leaves a seam.
 pub const allowed_gap = 20 * minute
 
+// A finished slab can be used after this long.
+pub const curing_time = 3 * hour
+
 pub const drum_units = 8
 pub const ticks_per_unit = 6
 pub const ticks_per_tile = minute

@@ -43,6 +43,15 @@ pub fn Land.fill(edit self, plot: Plot, cover: Cover) {
   for tile in plot.tiles() { @set(tile, cover) }
 }
 
+// The trees round a plot are felled too, since they'd hang over it.
+pub fn Land.build_on(edit self, plot: Plot) {
+  for tile in plot.border() {
+    if @at(tile) == :tree { @set(tile, :bare) }
+  }
+
+  @fill(plot, :built)
+}
+
 // Lays a road wherever the path is free. A road that's closed stays closed.
 pub fn Land.pave(edit self, path: [Tile]) {
   for tile in path {

@@ -21,6 +21,11 @@ pub fn Plant.steps_to(self, tile: Tile, land: Land) -> Int? {
   if land.is_open(tile) { @route.steps_from(tile) } else { none }
 }
 
+// Trucks are numbered from 1, plant by plant.
+pub fn truck_number(plant: Int, stall: Int) -> Int { plant * trucks_per_plant + stall + 1 }
+
+pub fn of_truck(number: Int) -> Int { (number - 1) / trucks_per_plant }
+
 pub fn lot_around(tile: Tile) -> Plot {
   Plot { left: tile.x - 1, top: tile.y - 1, width: lot_size, height: lot_size }
 }

@@ -1,5 +1,6 @@
 // A building site: the outline of a slab, and the place where trucks unload for it.
-import ./grid { Plot, Tile }
+import shading { Vec2 }
+import ./grid { Plot, Side, Tile }
 import ./route { Route }
 
 pub const units_per_tile = 4
@@ -32,6 +33,12 @@ pub data Site {
 pub fn Site.name(self) -> Text { "{@purpose.title} {@id}" }
 
 pub fn Site.gate(self) -> Tile? { @route?.goal }
+
+// The direction from the gate into the slab.
+pub fn Site.inward(self) -> Vec2? {
+  gate = try @gate()
+  Side.all.first_where(side => @plot.has(gate.beside(side)))?.vector()
+}
 
 pub fn volume_of(plot: Plot) -> Int { plot.width * plot.height * units_per_tile }
 

@@ -60,11 +60,11 @@ pub fn Town.build_plant(edit self, plot: Plot) {
   if not @land.can_build(plot) { fail Refusal.no_room }
   facing = plant.best_facing(plot, @land) else fail Refusal.no_room
   gate = plant.gate_of(plot, facing)
-  @land.fill(plot, :built)
+  @land.build_on(plot)
   @land.pave([gate])
   @plants[id] = Plant.new(id, plot, facing, @land)
   for stall in 0..trucks_per_plant {
-    number = id * trucks_per_plant + stall + 1
+    number = plant.truck_number(id, stall)
     @trucks.push(Truck { number, plant: id, stall, behind: gate, tile: gate, next: gate })
   }
 }
@@ -74,7 +74,7 @@ pub fn Town.outline_slab(edit self, plot: Plot, is_players: Bool) -> Int {
   if not @land.can_build(plot) { fail Refusal.no_room }
   id = @next_site
   @next_site += 1
-  @land.fill(plot, :built)
+  @land.build_on(plot)
   @sites[id] = Site { id, plot, purpose: Purpose.all[(id - 1) % Purpose.all.size], is_players }
   @works.add_slab(id, site.volume_of(plot))
   id
