@@ -5,7 +5,18 @@ import ./paints { chalk, lamplight }
 import ./sky { Sky }
 import ./solid { Solid, lean }
 
-pub type Finish = plain | dome | leaves | roof | stripes | ribbed | drum | window | bulb | puff
+pub type Finish =
+  | plain
+  | dome
+  | leaves
+  | roof
+  | stripes
+  | ribbed
+  | drum
+  | window
+  | bulb
+  | puff
+  | paw
 
 // `slope` tilts the face, and `glow` is how much of its color is its own light.
 pub data Face { color: Rgb, slope: Vec2 = Vec2.zero(), glow: F32 = 0, opacity: F32 = 1 }
@@ -27,6 +38,7 @@ pub fn face_at(solid: Solid, at: Vec2, to_edge: F32, sky: Sky) -> Face {
       color: color.mix(lamplight, sky.night * solid.phase),
       glow: sky.night * solid.phase,
     }
+    :paw => Face { color, opacity: sky.coverage(distance_to_paw(at)) }
     :bulb => Face { color, glow: 1 }
     :puff => Face { color, opacity: smoothstep(0, -solid.round * 0.8, to_edge) }
   }
@@ -67,4 +79,11 @@ fn drum(solid: Solid, at: Vec2, sky: Sky) -> Face {
   around = clamp(at.y / solid.half.y, -1, 1).asin() / tau
   band = stripe(at.x * 2.9 + around + solid.phase, sky.pixel * 3.5)
   Face { color: chalk.mix(solid.color, band), slope: bulge(solid, at) }
+}
+
+// A pad with four toes. The print is the same on both sides, so only one side is worked out.
+fn distance_to_paw(at: Vec2) -> F32 {
+  side = vec2(at.x, abs(at.y))
+  toes = min((side - vec2(0.056, 0.023)).length(), (side - vec2(0.02, 0.06)).length()) - 0.02
+  min(toes, (side - vec2(-0.026, 0.007)).length() - 0.038)
 }

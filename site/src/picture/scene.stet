@@ -5,6 +5,7 @@ import graphics { Frame, RenderPass, Texture }
 import shading { Camera2d, black, rgba, transparent }
 import ../rules/timing { day, hour }
 import ../town/world { World, ticks_a_second }
+import ./animals
 import ./concrete
 import ./worksite
 import ./fleet { Fleet }
@@ -50,6 +51,7 @@ fn Scene.stage_for(self, world: World, sky: Sky) -> Stage {
   }
 
   for _, site in town.sites { worksite.add(edit stage, site, world, sky) }
+  animals.add(edit stage, world, sky)
   @fleet.add_to(edit stage, town, sky)
   stage.solids.sort_by(solid => solid.order)
   stage

@@ -10,10 +10,11 @@ pub type Land { covers: List<Cover>, pub readonly edition: Int = 0 }
 
 pub fn Land.new() -> Land { Land { covers: List.filled(columns * rows, Cover.bare) } }
 
+pub fn middle_of_river(y: F32) -> F32 { 21.4 + 1.3 * sin(y * 0.34 - 1.3) + 0.35 * sin(y * 0.8) }
+
 // How far a point is from the water's edge. It's negative in the river.
 pub fn distance_to_river(at: Vec2) -> F32 {
-  middle = 21.4 + 1.3 * sin(at.y * 0.34 - 1.3) + 0.35 * sin(at.y * 0.8)
-  abs(at.x - middle) - 0.95 - 0.15 * sin(at.y * 0.55 + 1)
+  abs(at.x - middle_of_river(at.y)) - 0.95 - 0.15 * sin(at.y * 0.55 + 1)
 }
 
 pub fn is_river(tile: Tile) -> Bool { distance_to_river(tile.center()) < 0.6 }

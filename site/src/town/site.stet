@@ -19,6 +19,8 @@ pub table Purpose | title: Str {
 // Why the dispatcher couldn't book a pour, when it last tried.
 pub type Holdup = no_road | cut_off | too_far | trucks_busy
 
+pub data PawPrint { at: Vec2, facing: Vec2 }
+
 // `route` leads to the tile where the pump stands, once the site has a road.
 pub data Site {
   id: Int,
@@ -28,6 +30,7 @@ pub data Site {
   route: Route? = none,
   holdup: Holdup? = none,
   returned: Int = 0,
+  prints: List<PawPrint> = [],
 }
 
 pub fn Site.name(self) -> Text { "{@purpose.title} {@id}" }
