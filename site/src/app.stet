@@ -9,7 +9,7 @@ import ./town/world { World, ticks_a_second }
 
 var screen: HTMLCanvasElement? = none
 var has_gpu: Bool? = none
-var world = World.new()
+var world = World.new(Random.below(1_000_000))
 var lens = Lens.new()
 var pointers = gestures.Pointers.new()
 

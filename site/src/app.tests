@@ -9,9 +9,9 @@ with test_tabs
 test "the picture has meadows, a river and roads that bridge it" {
   set_time_limit(3m)
   tab = open_town()
-  expect is_grass(color_at(tab, 18.5, 9.5))
+  expect is_grass(color_at(tab, 10.0, 14.0))
   expect is_water(color_at(tab, 22.0, 10.0))
-  expect is_asphalt(color_at(tab, 18.5, 7.3)) and is_asphalt(color_at(tab, 22.3, 7.3))
+  expect is_asphalt(color_at(tab, 10.5, 7.3)) and is_asphalt(color_at(tab, 22.3, 7.3))
 }
 
 test "trees and houses stand up from the ground, and cast shadows" {
@@ -27,22 +27,40 @@ test "each plant and its trucks are in their own color, and the trucks move" {
   set_time_limit(3m)
   tab = open_town()
   expect is_amber(color_at(tab, 3.05, 9.95)) and is_cobalt(color_at(tab, 30.95, 11.45))
-  expect shows_along(tab, (29.4, 9.3), (29.4, 10.2), color => is_cobalt(color))
-  expect shows_along(tab, (10.3, 7.6), (11.6, 7.6), color => is_amber(color))
-  expect not shows_along(tab, (6.8, 7.6), (9.0, 7.6), color => is_amber(color))
-  wait(2s)
+
+  // One truck is at the pump of the middle slab, and the next is on its way to the bridge.
+  expect shows_along(tab, (14.75, 11.2), (14.75, 12.3), color => is_cobalt(color))
+  expect shows_along(tab, (23.5, 7.15), (25.0, 7.15), color => is_cobalt(color))
+  expect not shows_along(tab, (16.0, 7.15), (17.5, 7.15), color => is_cobalt(color))
+  wait(3s)
   draw(tab)
-  expect shows_along(tab, (6.8, 7.6), (10.0, 7.6), color => is_amber(color))
+  expect not shows_along(tab, (23.5, 7.15), (25.0, 7.15), color => is_cobalt(color))
+  expect shows_along(tab, (16.0, 7.15), (17.5, 7.15), color => is_cobalt(color))
 }
 
-test "a slab spreads over its gravel, under the pump's boom" {
+test "a slab spreads over its gravel, from the pump" {
   set_time_limit(3m)
   tab = open_town()
-  expect is_concrete(color_at(tab, 8.8, 10.5)) and is_gravel(color_at(tab, 12.3, 10.5))
-  expect shows_along(tab, (9.5, 8.8), (11.5, 8.8), color => is_red(color))
-  wait(45s)
+  expect is_concrete(color_at(tab, 17.0, 9.0)) and is_gravel(color_at(tab, 17.1, 12.9))
+  expect shows_along(tab, (15.1, 11.2), (15.1, 11.8), color => is_red(color))
+  wait(35s)
   draw(tab)
-  expect is_concrete(color_at(tab, 12.3, 10.5))
+  expect is_concrete(color_at(tab, 17.1, 12.9)) and is_gravel(color_at(tab, 17.1, 14.6))
+}
+
+test "the first slab shows its bands, its one seam and its paw prints" {
+  set_time_limit(3m)
+  tab = open_town()
+
+  // It took twelve loads, whose bands are dark and light by turns.
+  shades = List.filled_by(57, k => Int(color_at(tab, 7.2 + F64(k) * 0.1, 11.8).g))
+  is_light = shades.map(shade => shade > 205)
+  expect List.filled_by(56, k => is_light[k] != is_light[k + 1]).count(changes => changes) == 11
+
+  // The plants were shut after five loads, which is 5/12 of the way along.
+  expect shows_along(tab, (9.1, 10.0), (9.9, 10.0), color => color.g < 110)
+  expect not shows_along(tab, (10.0, 10.0), (12.7, 10.0), color => color.g < 140)
+  expect shows_along(tab, (7.3, 11.0), (8.4, 8.5), color => color.g < 140)
 }
 
 test "dragging moves the map" {

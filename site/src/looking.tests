@@ -7,7 +7,9 @@ pub fn open_town() -> BrowserTab {
   tab.add_gpu()
   tab.resize(1080, 720)
   tab.set_frame_rate(10)
+  tab.set_gpu_drawing(false)
   tab.visit("/")
+  wait(1s)
   draw(tab)
   tab
 }

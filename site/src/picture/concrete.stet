@@ -12,8 +12,8 @@ import ./sky { Sky }
 
 const gravel = srgb(0xb39a74)
 const rebar = srgb(0x7a4a32)
-const crack = srgb(0x2a1c18)
-const rust = srgb(0xb8532c)
+const crack = srgb(0x211e1f)
+const rust = srgb(0xb9803f)
 
 // Each plant digs its own sand, so a slab shows which one each load came from.
 const mixes = [srgb(0xd2ccc1), srgb(0xbac4cc), srgb(0xd0c1be), srgb(0xbcc9bf), srgb(0xc5bfce)]

@@ -15,6 +15,7 @@ const leaf_colors = [srgb(0x3f8448), srgb(0x56993f), srgb(0x2f7450), srgb(0x7fa8
 const blossom = srgb(0xeaa9b4)
 const wall_colors = [srgb(0xf6ead2), srgb(0xf0d3b0), srgb(0xe6e9e4)]
 const roof_colors = [srgb(0xc8593f), srgb(0xb0503e), srgb(0x5b6c86), srgb(0xd9804a)]
+const digger_yellow = srgb(0xffd21f)
 const lawn = srgb(0x8cbf5e)
 
 pub fn stage_for(town: Town) -> Stage {
@@ -26,6 +27,7 @@ pub fn stage_for(town: Town) -> Stage {
     if town.land.has_road(tile) { add_road_furniture(edit stage, tile, town.land) }
   }
 
+  if town.roadworks is some(roadworks) { add_digger(edit stage, roadworks.tile) }
   for house in town.houses { add_house(edit stage, house) }
   stage
 }
@@ -117,4 +119,17 @@ fn add_barriers(edit stage: Stage, tile: Tile, land: Land) {
   }
 
   stage.lamps.push(Lamp { at: tile.center(), reach: 1.5, color: safety_orange * 1.5 })
+}
+
+fn add_digger(edit stage: Stage, tile: Tile) {
+  pose = Pose { at: tile.center() + vec2(0, 0.12), facing: vec2(0.96, -0.28) }
+  stage.paint(pose, [block(0.2, 0, 0.4, 0.4, 0, 0, bark * 0.4).rounded(0.15)])
+  stage.add(pose, [
+    block(-0.12, 0, 0.42, 0.36, 0, 0.1, iron).rounded(0.05),
+    block(-0.14, 0, 0.36, 0.3, 0.25, 0.34, digger_yellow).rounded(0.04),
+    block(-0.1, 0, 0.2, 0.22, 0.34, 0.5, glass),
+    block(-0.1, 0, 0.22, 0.24, 0.5, 0.53, digger_yellow),
+    block(0.2, 0.06, 0.42, 0.07, 0.5, 0.57, digger_yellow),
+    block(0.38, 0.06, 0.07, 0.07, 0.3, 0.55, digger_yellow),
+  ])
 }

@@ -14,7 +14,11 @@ pub table Refusal | reason: Str {
   too_many_plants | "The town has as many plants as it can staff."
   trucks_out      | "That plant still has trucks out."
   truck_on_road   | "There's a truck on that road."
+  roadworks       | "The council is still digging there. Draw a road round it."
 }
+
+// A road that the council has closed, which nobody else can open.
+pub data Roadworks { tile: Tile, until: Int }
 
 // `surveyed` is the edition of the land that the routes were worked out for.
 pub data Town {
@@ -24,6 +28,7 @@ pub data Town {
   plants: Map<Int, Plant> = Map(),
   sites: Map<Int, Site> = Map(),
   trucks: List<Truck> = [],
+  roadworks: Roadworks? = none,
   next_site: Int = 1,
   surveyed: Int = -1,
 }
@@ -80,7 +85,10 @@ pub fn Town.outline_slab(edit self, plot: Plot, is_players: Bool) -> Int {
   id
 }
 
+// ## Closures
+
 pub fn Town.toggle_closure(edit self, tile: Tile) {
+  if @roadworks?.tile == tile { fail Refusal.roadworks }
   match @land.at(tile) {
     :road => @land.set(tile, :closed_road)
     :closed_road => @land.set(tile, :road)
@@ -88,10 +96,24 @@ pub fn Town.toggle_closure(edit self, tile: Tile) {
   }
 }
 
+pub fn Town.start_roadworks(edit self, roadworks: Roadworks) {
+  @land.set(roadworks.tile, :closed_road)
+  @roadworks = roadworks
+}
+
+// Opens the road again, if it's time.
+pub fn Town.finish_roadworks(edit self) {
+  if @roadworks is some(roadworks) and @now() >= roadworks.until {
+    @land.set(roadworks.tile, :road)
+    @roadworks = none
+  }
+}
+
 // ## Clearing
 
 // Takes away the slab, plant, road or tree that's on a tile. Houses stay.
 pub fn Town.clear(edit self, tile: Tile) {
+  if @roadworks?.tile == tile { fail Refusal.roadworks }
   if @site_at(tile) is some(id) {
     @break_up(id)
   } else if @plants.values().first_where(built => built.plot.has(tile)) is some(found) {

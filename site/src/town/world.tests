@@ -1,0 +1,51 @@
+import ../rules/timing { day }
+import ./samples { plot, tile }
+
+test "the world opens on one scarred slab, and two that are being poured" {
+  town = World.new(1).town
+  expect town.slab(1).is_cured(town.now()) and town.slab(1).seams() == 1
+  expect town.sites[1].prints.size > 10
+  expect town.slab(2).is_begun()
+    and town.slab(3).is_begun()
+    and town.is_running(2)
+    and town.is_running(3)
+}
+
+type Seed = Int where 0 <= it < 12
+
+test "left alone for a week, the town is seldom idle and doesn't fill up" (seed: Seed) {
+  set_time_limit(3m)
+  var world = World.new(seed), idle = 0, dug = 0
+  for _ in 0..7 * day {
+    world.step()
+    if world.town.works.loads.is_empty() { idle += 1 }
+    if world.town.roadworks is not none { dug += 1 }
+    expect world.town.sites.size <= 8
+  }
+
+  expect idle < 7 * day / 10 and dug > day / 2
+  expect world.town.next_site > 40
+}
+
+test "the council never breaks up a player's slab, and does nothing once it's dismissed" {
+  var world = World.new(1)
+  own = world.town.outline_slab(plot(6, 13, 3, 3), true)
+  world.run_until(4 * day)
+  expect world.town.slab(own).is_finished()
+
+  world.council.is_active = false
+  sites = world.town.sites.keys()
+  world.run_until(5 * day)
+  expect world.town.sites.keys() == sites and world.town.land.tiles_with(:closed_road).is_empty()
+}
+
+test "roadworks can't be opened or cleared, and end by themselves" {
+  var world = World.new(1)
+  world.town.start_roadworks(town.Roadworks { tile: tile(14, 4), until: 11 * hour })
+  expect world.town.toggle_closure(tile(14, 4)) fails town.Refusal.roadworks
+  expect world.town.clear(tile(14, 4)) fails town.Refusal.roadworks
+  world.run_until(11 * hour - 1)
+  expect not world.town.land.is_open(tile(14, 4))
+  world.step()
+  expect world.town.land.is_open(tile(14, 4))
+}
