@@ -1,19 +1,19 @@
-// The page: it runs the town, and draws it on each frame.
+// The page: it runs the world and draws it on each frame, with the controls over it.
 import browser
 import gpu
 import graphics
 import extra/gestures
-import ./page/lens { Lens }
+import widgets/toasts
+import widgets/tooltips
+import ./page/controls
+import ./page/game
 import ./picture/scene { Scene }
-import ./town/world { World, ticks_a_second }
 
 var screen: HTMLCanvasElement? = none
 var has_gpu: Bool? = none
-var world = World.new(Random.below(1_000_000))
-var lens = Lens.new()
-var pointers = gestures.Pointers.new()
 
-// A browser may take its GPU away, as after a long sleep, and then have none for a while.
+// A browser may take its GPU away, as after a long sleep, and then have none for a while. The world
+// is all on the CPU, so it goes on from where it was.
 task find_gpu {
   loop {
     @has_gpu = await gpu.start()
@@ -29,32 +29,47 @@ task find_gpu {
 task play {
   run while @has_gpu == true and @screen is some(canvas)
 
-  var scene = Scene.new(@world), last_frame = await Window.next_frame()
+  var scene = Scene.new(game.world), last_frame = await Window.next_frame()
   loop {
     now = await Window.next_frame()
 
     // A hidden tab gets no frames, so the gap is limited.
-    @world.run(F32(min(now - last_frame, 250.0) / 1000.0 * ticks_a_second))
+    game.pass_time(min(now - last_frame, 250.0) / 1000.0)
     last_frame = now
     graphics.resize_to_display(canvas)
-    @lens.resize(F64(canvas.client_width), F64(canvas.client_height))
-    scene.follow(@world)
-    scene.draw(canvas, @world, @lens.camera())
+    game.resize(F64(canvas.client_width), F64(canvas.client_height))
+    scene.follow(game.world)
+    scene.draw(canvas, game.world, game.lens.camera(), game.stroke)
   }
 }
 
 view Page() {
-  <main>
-    <canvas
-      role="img"
-      aria-label="A town by a river, where mixer trucks carry concrete from plants to building sites."
-      on.mount={@screen = element}
-      on.pointerdown={@pointers.press(event)}
-      on.pointermove={if @pointers.move(event) is some(motion) { @lens.follow(motion) }}
-      on.pointerup={@pointers.lift(event)}
-      on.pointercancel={@pointers.cancel(event)}
-      on.wheel.prevent={@lens.follow(gestures.wheel(event, always_zooms: true))}
-    ></canvas>
-    if @has_gpu == false { <p>"This page needs WebGPU."</p> }
+  <main class="dark" on.keydown={controls.press_key(event)}>
+    <div class="map">
+      <Picture/>
+      if @has_gpu == false { <p class="no-gpu floating">"This page needs WebGPU."</p> }
+      <controls.Clock/>
+      <controls.Toolbar/>
+    </div>
+    <toasts.ToastList/>
+    <tooltips.Tooltips/>
   </main>
+}
+
+view Picture() {
+  <canvas
+    role="img"
+    aria-label="A town by a river, where mixer trucks carry concrete from plants to building sites."
+    tabindex="0"
+    class.has-tool={game.tool != :look}
+    on.mount={@screen = element}
+    on.pointerdown={game.press(event)}
+    on.pointermove={game.move(event)}
+    on.pointerup={game.lift(event)}
+    on.pointercancel={game.cancel(event)}
+    on.pointerleave={game.leave()}
+    on.contextmenu={event.prevent_default()}
+    on.wheel.prevent={game.move_view(gestures.wheel(event, always_zooms: true))}
+    on.keydown={game.move_view_by_key(event)}
+  ></canvas>
 }

@@ -1,7 +1,7 @@
 import test_tabs { css, open_tab, wait }
 import ./looking {
   color_at, drag, draw, is_amber, is_asphalt, is_cobalt, is_concrete, is_gravel, is_red,
-  shows_along, is_grass, is_water, open_town,
+  shows_along, point_at, tap, is_grass, is_water, open_town,
 }
 
 with test_tabs
@@ -11,7 +11,8 @@ test "the picture has meadows, a river and roads that bridge it" {
   tab = open_town()
   expect is_grass(color_at(tab, 10.0, 14.0))
   expect is_water(color_at(tab, 22.0, 10.0))
-  expect is_asphalt(color_at(tab, 10.5, 7.3)) and is_asphalt(color_at(tab, 22.3, 7.3))
+  expect is_asphalt(color_at(tab, 10.5, 7.3)) and is_asphalt(color_at(tab, 22.3, 7.7))
+  expect is_cobalt(color_at(tab, 22.3, 7.3))  // A dot of the way ahead of a loaded truck.
 }
 
 test "trees and houses stand up from the ground, and cast shadows" {
@@ -69,6 +70,72 @@ test "dragging moves the map" {
   drag(tab, (18.0, 9.0), (14.0, 9.0))
   draw(tab)
   expect is_water(color_at(tab, 18.0, 10.0))
+}
+
+test "a slab is measured as it's dragged out, and laid where it was shown" {
+  set_time_limit(3m)
+  tab = open_town()
+  tab.click("Slab")
+  point_at(tab, 7.5, 13.5)
+  tab.pointer_down()
+  point_at(tab, 11.5, 15.5)
+  draw(tab)
+  expect tab.texts(css(".hint")) == ["5 × 3 tiles is 60 m³, or 8 loads."]
+  expect color_at(tab, 12.0, 14.5).r > 230 and is_grass(color_at(tab, 12.5, 14.5))
+
+  tab.pointer_up()
+  drag(tab, (11.5, 14.5), (13.5, 15.5))
+  expect tab.is_visible("That needs clear, dry ground.")
+  draw(tab)
+  expect is_gravel(color_at(tab, 9.5, 14.5)) and is_grass(color_at(tab, 13.3, 14.5))
+}
+
+test "roads are drawn, closed and cleared, and a plant is placed" {
+  set_time_limit(3m)
+  tab = open_town()
+  tab.press("3")
+  drag(tab, (28.5, 14.5), (34.5, 14.5))
+  tab.click("Close road")
+  tap(tab, 31.5, 14.5)
+  tab.click("Clear")
+  tap(tab, 33.5, 14.5)
+  tab.click("Plant")
+  tap(tab, 10.0, 5.0)
+  tab.click("Look")
+  draw(tab)
+  expect is_asphalt(color_at(tab, 29.5, 14.3)) and is_grass(color_at(tab, 33.5, 14.5))
+  expect shows_along(tab, (31.1, 13.9), (31.1, 14.8), color => is_red(color))
+
+  // The third plant is red.
+  expect shows_along(tab, (9.12, 5.0), (9.12, 6.8), color => is_red(color))
+}
+
+test "the dog runs to its ball" {
+  set_time_limit(3m)
+  tab = open_town()
+  tab.click("Ball")
+  tap(tab, 10.5, 14.0)
+  tab.click("Look")
+  draw(tab)
+  expect shows_along(tab, (10.5, 13.6), (10.5, 14.1), color => color.r > 190 and color.g > 210)
+  expect not shows_along(tab, (10.2, 13.5), (10.2, 14.5), color => is_gravel(color))
+  wait(4500ms)
+  draw(tab)
+  expect shows_along(tab, (10.2, 13.5), (10.2, 14.5), color => is_gravel(color))  // It's sandy.
+}
+
+test "the clock can be paused and hurried, and the lamps come on at night" {
+  set_time_limit(3m)
+  tab = open_town()
+  tab.click("Pause")
+  wait(5s)
+  expect tab.texts(css("time")) == ["Day 1 10:03"]
+  tab.click("Fast")
+  wait(84s)
+  tab.press("p")
+  draw(tab)
+  expect tab.texts(css("time")) == ["Day 2 00:03"]
+  expect color_at(tab, 20.0, 21.0).g < 90 and color_at(tab, 28.2, 2.5).r > 60
 }
 
 test "a browser with no GPU is told so" {

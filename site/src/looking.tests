@@ -43,6 +43,8 @@ pub fn drag(tab: BrowserTab, from: (F64, F64), to: (F64, F64)) {
   tab.pointer_up()
 }
 
+pub fn tap(tab: BrowserTab, x: F64, y: F64) { drag(tab, (x, y), (x, y)) }
+
 pub fn is_grass(color: TestColor) -> Bool { color.g > color.r and Int(color.g) > Int(color.b) + 40 }
 
 pub fn is_water(color: TestColor) -> Bool { Int(color.b) > Int(color.r) + 50 }

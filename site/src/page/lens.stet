@@ -8,8 +8,8 @@ const closest_scale = 170.0
 // The window is `width` by `height` CSS pixels, and the placement's scale is pixels to a tile. The
 // whole map is kept in view until someone moves it.
 pub type Lens {
-  width: F64 = 1.0,
-  height: F64 = 1.0,
+  pub readonly width: F64 = 1.0,
+  pub readonly height: F64 = 1.0,
   place: Placement = Placement {},
   is_moved: Bool = false,
 }

@@ -4,11 +4,13 @@ import gpu
 import graphics { Frame, RenderPass, Texture }
 import shading { Camera2d, black, rgba, transparent }
 import ../rules/timing { day, hour }
+import ../town/tools { Stroke }
 import ../town/world { World, ticks_a_second }
 import ./animals
 import ./concrete
 import ./worksite
 import ./fleet { Fleet }
+import ./marks
 import ./rig
 import ./yard
 import ./ground
@@ -42,7 +44,7 @@ pub fn Scene.follow(edit self, world: World) {
   @time = world.time()
 }
 
-fn Scene.stage_for(self, world: World, sky: Sky) -> Stage {
+fn Scene.stage_for(self, world: World, sky: Sky, stroke: Stroke?) -> Stage {
   town = world.town
   var stage = copy @scenery
   for id, plant in town.plants {
@@ -53,6 +55,8 @@ fn Scene.stage_for(self, world: World, sky: Sky) -> Stage {
   for _, site in town.sites { worksite.add(edit stage, site, world, sky) }
   animals.add(edit stage, world, sky)
   @fleet.add_to(edit stage, town, sky)
+  marks.add_routes(edit stage, town)
+  if stroke is some(aimed) { marks.add_preview(edit stage, aimed, town) }
   stage.solids.sort_by(solid => solid.order)
   stage
 }
@@ -64,10 +68,10 @@ fn sky_for(world: World, view: Camera2d, rows_of_pixels: Int) -> Sky {
   Sky.new(hours, seconds, view, view.size.y / F32(rows_of_pixels))
 }
 
-pub fn Scene.draw(self, canvas: HTMLCanvasElement, world: World, view: Camera2d) {
+pub fn Scene.draw(self, canvas: HTMLCanvasElement, world: World, view: Camera2d, stroke: Stroke?) {
   var frame = Frame.new(canvas)
   sky = sky_for(world, view, frame.height)
-  stage = @stage_for(world, sky)
+  stage = @stage_for(world, sky, stroke)
   shade = draw_shade(edit frame, stage.casters, sky)
   light = Light { sky, shade, lamps: draw_lamps(edit frame, stage.lamps, sky) }
   frame.render_to_screen(black, (edit pass) => {

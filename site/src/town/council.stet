@@ -64,8 +64,8 @@ fn retire_oldest(edit town: Town) {
   plot = town.sites[id].plot
   town.break_up(id)
   for tile in plot.grown().tiles() {
-    is_clear =
-      town.land.at(tile) == :bare and Side.all.all(side => town.site_at(tile.beside(side)) is none)
+    is_clear = town.land.at(tile) == :bare
+      and Side.all.all(side => town.land.at(tile.beside(side)) != :built)
     if is_clear and opening.is_wooded(tile) { town.land.set(tile, :tree) }
   }
 }
