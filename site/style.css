@@ -25,6 +25,60 @@ canvas.has-tool { cursor: crosshair; }
 .tools button { height: 2.3rem; padding: 0 12px; white-space: nowrap; }
 .toasts { --toasts-inset: 12px 352px auto auto; }
 
+/* The plants' colors, as in paints.stet, and how a pour is going */
+.plant-0 { --livery: #ffb01f; }
+.plant-1 { --livery: #4a93f0; }
+.plant-2 { --livery: #ea4a60; }
+.plant-3 { --livery: #14b088; }
+.plant-4 { --livery: #a871e0; }
+.mood-steady { --mood: #7fe0a0; }
+.mood-waiting { --mood: #ffc933; }
+.mood-strained { --mood: #ff7361; }
+.mood-flawless { --mood: #b4bdca; }
+.mood-scarred { --mood: #e0a878; }
+.number-tag { min-width: 1.3rem; padding: 0 4px; border-radius: 6px; background: var(--mood); color: #1b2029; font-size: 0.8rem; font-weight: 700; text-align: center; }
+
+.site-label { position: absolute; translate: -50% -75%; display: flex; align-items: center; gap: 5px; padding: 2px 7px 2px 2px; border-radius: 8px; background: #1b2029dd; color: var(--mood); font-size: 0.78rem; line-height: 1.35; white-space: nowrap; pointer-events: none; }
+.fuse { width: 34px; height: 5px; border-radius: 3px; background: #fff3; overflow: hidden; }
+.fuse i { display: block; height: 100%; background: #7fe0a0; transition: width 0.4s linear; }
+.fuse.burning i { background: #ff7361; }
+
+/* The panel */
+aside { flex: none; display: flex; flex-direction: column; gap: 14px; box-sizing: border-box; width: 340px; padding: 0 16px 16px; overflow: hidden auto; }
+aside > * { flex: none; }
+aside header::before { content: ""; display: block; height: 7px; margin: 0 -16px 12px; background: repeating-linear-gradient(-50deg, var(--signal) 0 12px, var(--panel) 12px 24px); }
+aside h1 { margin: 0; font-size: 1.45rem; font-weight: 800; }
+aside header p { margin: 2px 0 0; color: var(--muted-foreground); font-size: 0.88rem; line-height: 1.35; }
+aside h2 { display: flex; justify-content: space-between; align-items: baseline; margin: 0 0 6px; font-size: 0.95rem; }
+aside small { color: var(--muted-foreground); font-size: 0.76rem; font-weight: 400; }
+.council { font-size: 0.88rem; }
+
+.ledger { display: flex; justify-content: space-between; margin: 0; padding: 6px 12px; border-radius: 10px; background: #ffffff0d; }
+.ledger div { position: relative; display: flex; flex: 1; flex-direction: column-reverse; text-align: center; }
+.ledger div + div::before { content: "+"; position: absolute; top: 2px; left: -4px; color: var(--muted-foreground); }
+.ledger div:nth-child(2)::before { content: "="; }
+.ledger dt { color: var(--muted-foreground); font-size: 0.76rem; }
+.ledger dd { margin: 0; font-size: 1.1rem; font-weight: 700; font-variant-numeric: tabular-nums; }
+
+.pour { display: grid; grid-template-columns: auto 1fr auto; align-items: center; gap: 3px 8px; box-sizing: border-box; width: 100%; margin-bottom: 5px; padding: 7px 10px 5px; border-radius: 10px; background: #ffffff0d; text-align: left; }
+.pour:hover { background: #ffffff1a; }
+.volume { color: var(--muted-foreground); font-size: 0.8rem; font-variant-numeric: tabular-nums; }
+.outlook { grid-column: 1 / -1; color: var(--mood); font-size: 0.82rem; }
+.chain { grid-column: 1 / -1; display: flex; gap: 2px; margin-top: 2px; }
+.chain i { position: relative; flex: 1; height: 10px; box-sizing: border-box; border-radius: 3px; }
+.load-poured { background: color-mix(in srgb, var(--livery) 22%, #a8adb3); }
+.load-rolling { background: var(--livery); }
+.load-booked { border: 1.5px solid var(--livery); }
+.load-missing { border: 1.5px dotted #778; }
+.chain .seam { margin-left: 6px; }
+.chain .seam::before { content: ""; position: absolute; top: -3px; left: -6.5px; width: 3px; height: 15px; rotate: 12deg; background: #ff7361; }
+
 @media (max-width: 1040px) {
   .tools button { flex-direction: column; gap: 1px; height: 3rem; padding: 0 7px; font-size: 0.72rem; }
+}
+
+@media (max-width: 760px) {
+  main { flex-direction: column; }
+  aside { width: auto; height: 42%; }
+  .toasts { --toasts-inset: 64px 12px auto auto; }
 }

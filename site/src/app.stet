@@ -7,6 +7,7 @@ import widgets/toasts
 import widgets/tooltips
 import ./page/controls
 import ./page/game
+import ./page/panel
 import ./picture/scene { Scene }
 
 var screen: HTMLCanvasElement? = none
@@ -47,10 +48,12 @@ view Page() {
   <main class="dark" on.keydown={controls.press_key(event)}>
     <div class="map">
       <Picture/>
+      <panel.Labels/>
       if @has_gpu == false { <p class="no-gpu floating">"This page needs WebGPU."</p> }
       <controls.Clock/>
       <controls.Toolbar/>
     </div>
+    <panel.Panel/>
     <toasts.ToastList/>
     <tooltips.Tooltips/>
   </main>

@@ -138,6 +138,24 @@ test "the clock can be paused and hurried, and the lamps come on at night" {
   expect color_at(tab, 20.0, 21.0).g < 90 and color_at(tab, 28.2, 2.5).r > 60
 }
 
+test "the panel's ledger adds up, and it tells how each slab is going" {
+  set_time_limit(3m)
+  tab = open_town()
+  tab.click("Pause")
+  expect tab.texts(css(".ledger dd")) == ["240", "38", "202", "0"]
+  expect tab.texts(css(".pour .volume")) == ["64 / 112 m³", "42 / 112 m³", "96 / 96 m³"]
+  expect tab.texts(css(".outlook"))
+    == ["Pouring until 11:31", "Pouring until 12:17", "1 seam, and 32 paw prints"]
+  expect tab.count(css(".mood-scarred .load-poured")) == 12 and tab.count(css(".chain .seam")) == 1
+
+  tab.click("Slab")
+  drag(tab, (31.5, 20.5), (33.5, 22.0))
+  expect tab.texts(css(".site-label.mood-waiting")) == ["4 Needs a road beside it"]
+  label = tab.bounding_box(css(".site-label.mood-waiting"))
+  expect (label.x + label.width / 2.0 - 32.5 * 30.0).abs() < 2.0
+    and label.y < 23.0 * 30.0 < label.y + label.height
+}
+
 test "a browser with no GPU is told so" {
   tab = open_tab("/")
   wait(100ms)

@@ -5,7 +5,7 @@ import test_tabs { BrowserTab, TestColor, css, open_blank_tab, wait }
 pub fn open_town() -> BrowserTab {
   tab = open_blank_tab()
   tab.add_gpu()
-  tab.resize(1080, 720)
+  tab.resize(1420, 720)  // This leaves the map 30 pixels to a tile.
   tab.set_frame_rate(10)
   tab.set_gpu_drawing(false)
   tab.visit("/")

@@ -2,6 +2,8 @@
 import extra/gestures { Motion, Pointers }
 import widgets/toasts
 import ../town/dispatcher
+import ../rules/timing { minute }
+import ../town/report
 import ../town/tools { Stroke, Tool }
 import ../town/world { World, ticks_a_second }
 import ./lens { Lens }
@@ -20,10 +22,19 @@ pub var tool = Tool.look
 // What the tool would do if the pointer were let go, or tapped where it is.
 pub var stroke: Stroke? = none
 
+// This isn't live, since it would then be worked out on every frame and not once a minute.
+pub var pours = report.pours_in(@world.town)
+
 var pointers = Pointers.new()
 var is_dragging_tool = false
 
-pub fn pass_time(seconds: F64) { @world.run(F32(seconds * ticks_a_second * @speed.factor)) }
+pub fn pass_time(seconds: F64) {
+  before = @world.town.now() / minute
+  @world.run(F32(seconds * ticks_a_second * @speed.factor))
+  if @world.town.now() / minute != before { refresh() }
+}
+
+fn refresh() { @pours = report.pours_in(@world.town) }
 
 pub fn set_speed(chosen: Speed) { @speed = chosen }
 
@@ -42,6 +53,10 @@ pub fn move_view_by_key(event: KeyEvent) {
 }
 
 pub fn show_all() { @lens.show_all() }
+
+pub fn show_slab(id: Int) {
+  if @world.town.sites.get(id) is some(site) { @lens.show(site.plot) }
+}
 
 // ## The pointer
 
@@ -88,4 +103,5 @@ fn stroke_at(event: PointerEvent) -> Stroke {
 fn use_tool(finished: Stroke) {
   _ = finished.apply(edit @world) catch refusal { toasts.show(refusal.reason, kind: :warning) }
   dispatcher.review(edit @world.town)
+  refresh()
 }

@@ -1,7 +1,7 @@
 // Which part of the town the window shows.
 import shading { Camera2d, Vec2, vec2 }
 import extra/gestures { Motion, Placement }
-import ../town/grid { columns, rows }
+import ../town/grid { Plot, columns, rows }
 
 const closest_scale = 170.0
 
@@ -26,7 +26,7 @@ pub fn Lens.show_all(edit self) {
   @is_moved = false
 }
 
-pub fn Lens.center_on(edit self, point: Vec2, scale: F64) {
+fn Lens.center_on(edit self, point: Vec2, scale: F64) {
   @place = Placement {
     x: @width / 2.0 - F64(point.x) * scale,
     y: @height / 2.0 - F64(point.y) * scale,
@@ -52,6 +52,16 @@ fn Lens.scale_to_fit(self) -> F64 { min(@width / F64(columns), @height / F64(row
 pub fn Lens.point_under(self, x: F64, y: F64) -> Vec2 {
   (across, down) = @place.point_under(x, y)
   vec2(F32(across), F32(down))
+}
+
+pub fn Lens.pixel_of(self, x: F64, y: F64) -> (F64, F64) {
+  (@place.x + x * @place.scale, @place.y + y * @place.scale)
+}
+
+// Zooms in on a plot, and leaves some of its surroundings in view.
+pub fn Lens.show(edit self, plot: Plot) {
+  scale = min(@width / F64(plot.width + 8), @height / F64(plot.height + 6))
+  @center_on(plot.center(), min(scale, closest_scale))
 }
 
 pub fn Lens.camera(self) -> Camera2d {

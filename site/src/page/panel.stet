@@ -1,0 +1,75 @@
+// The panel beside the map, and the labels on it.
+import ../rules/timing { allowed_gap }
+import ../town/report { Pour }
+import ./game
+
+pub view Panel() {
+  <aside>
+    <header>
+      <h1>"Keep the Pour Going"</h1>
+      <p>"Concrete expires in an hour, and a pause of over 20 minutes leaves a seam for good."</p>
+    </header>
+    <Ledger/>
+    <section aria-label="Slabs">
+      <h2>"Slabs" <small>"one link for each load"</small></h2>
+      if game.pours.is_empty() {
+        <p class="muted">"There are none. Drag one out with the Slab tool."</p>
+      }
+      for pour in game.pours { <Card pour={pour}/> }
+    </section>
+    <label class="council">
+      <input
+        type="checkbox"
+        role="switch"
+        checked={game.world.council.is_active}
+        on.change={game.set_council(checked)}
+      />
+      "The council orders slabs and digs up roads"
+    </label>
+  </aside>
+}
+
+view Ledger() {
+  live works = game.world.town.works
+
+  <dl class="ledger" aria-label="Cubic meters of concrete">
+    <div><dt>"m³ mixed"</dt><dd>{@works.mixed.with_commas()}</dd></div>
+    <div><dt>"carried"</dt><dd>{@works.carried().with_commas()}</dd></div>
+    <div><dt>"placed"</dt><dd>{@works.placed().with_commas()}</dd></div>
+    <div><dt>"returned"</dt><dd>{@works.returned.with_commas()}</dd></div>
+  </dl>
+}
+
+view Card(pour: Pour) {
+  <button class="plain pour mood-{pour.mood.name}" on.click={game.show_slab(pour.id)}>
+    <span class="number-tag">{pour.id}</span>
+    <strong>
+      {pour.title} if pour.is_players { <small>" yours"</small> }
+    </strong>
+    <span class="volume">"{pour.placed} / {pour.volume} m³"</span>
+    <span class="chain" aria-hidden="true">
+      for i, link in pour.links key i {
+        <i class="load-{link.state.name} plant-{link.plant}" class.seam={link.has_seam}></i>
+      }
+    </span>
+    <span class="outlook">{pour.status}</span>
+  </button>
+}
+
+// Each unfinished slab has a label on its southern edge, which fills up as a pause goes on.
+pub view Labels() {
+  for pour in game.pours.filter(each_pour => not each_pour.is_finished()) {
+    (x, y) = game.lens.pixel_of(F64(pour.plot.center().x), F64(pour.plot.top + pour.plot.height))
+    <div class="site-label mood-{pour.mood.name}" style.left="{x}px" style.top="{y}px">
+      <span class="number-tag">{pour.id}</span>
+      if pour.pause is some(pause) {
+        <span class="fuse" class.burning={pause > allowed_gap / 2}>
+          <i style.width="{min(pause * 100 / allowed_gap, 100)}%"></i>
+        </span>
+        if pause > allowed_gap / 2 { "{report.minutes(pause)} min" }
+      } else {
+        {pour.status}
+      }
+    </div>
+  }
+}

@@ -1,0 +1,147 @@
+// How each pour is going, in the words and figures that the page shows.
+import ../rules/slab { Slab }
+import ../rules/timing { allowed_gap, clock_text, drum_units, minute }
+import ./forecast
+import ./grid { Plot }
+import ./planner
+import ./plant
+import ./site { Holdup, Site }
+import ./town { Town }
+
+pub type Mood = steady | waiting | strained | flawless | scarred
+
+pub type LinkState = poured | rolling | booked | missing
+
+// One load of a chain. `has_seam` is for a seam just before it, whether made or foreseen.
+pub data Link { state: LinkState, plant: Int = 0, has_seam: Bool = false }
+
+// `pause` is how long it's been since the last unit, while a pour is begun and unfinished.
+pub data Pour {
+  key id: Int,
+  title: Text,
+  plot: Plot,
+  is_players: Bool,
+  placed: Int,
+  volume: Int,
+  pause: Int?,
+  mood: Mood,
+  status: Text,
+  links: List<Link>,
+}
+
+pub fn Pour.is_finished(self) -> Bool { @placed == @volume }
+
+// Those that are unfinished come first, and then the rest from the newest back.
+pub fn pours_in(town: Town) -> List<Pour> {
+  town.sites
+    .map((_, site) => pour_at(site, town))
+    .sorted_by(pour => (pour.is_finished(), if pour.is_finished() { -pour.id } else { pour.id }))
+}
+
+fn pour_at(site: Site, town: Town) -> Pour {
+  slab = town.slab(site.id)
+  pause = if slab.is_finished() {
+    none
+  } else {
+    slab.last_placed_at().map(last => town.now() - last)
+  }
+
+  (mood, status) = if slab.is_finished() {
+    verdict(slab, site)
+  } else {
+    outlook(site, pause else 0, town)
+  }
+
+  Pour {
+    id: site.id,
+    title: site.purpose.title,
+    plot: site.plot,
+    is_players: site.is_players,
+    placed: slab.units.size,
+    volume: slab.volume,
+    pause,
+    mood,
+    status,
+    links: links_of(site.id, town),
+  }
+}
+
+fn verdict(slab: Slab, site: Site) -> (Mood, Text) {
+  paws = if site.prints.is_empty() {
+    ""
+  } else {
+    ", and {site.prints.size.with_noun("paw print", "paw prints")}"
+  }
+
+  if slab.seams() == 0 {
+    (:flawless, "No seams{paws}")
+  } else {
+    (:scarred, "{slab.seams().with_noun("seam", "seams")}{paws}")
+  }
+}
+
+fn outlook(site: Site, pause: Int, town: Town) -> (Mood, Text) {
+  is_running = town.is_running(site.id)
+  if site.holdup is some(holdup) {
+    return (if is_running { :strained } else { :waiting }, explain(holdup))
+  }
+
+  chain = forecast.chain_for(site.id, town)
+  worst = max(forecast.worst_pause(site.id, town), pause)
+  if worst > allowed_gap {
+    return (:strained, "Seam ahead: a pause of {minutes(worst)} min")
+  }
+
+  if is_running and units_missing(site.id, town) > 0 { return (:strained, "A load is held up") }
+
+  first = chain.first() else return (:waiting, "Waiting for the dispatcher")
+  if not town.slab(site.id).is_begun() {
+    return (:steady, "Booked to start at {clock_text(first.pour_at)}")
+  }
+
+  (:steady, "Pouring until {clock_text(chain[chain.size - 1].last_unit_at())}")
+}
+
+table explain(holdup: Holdup) -> Str {
+  :no_road     => "Needs a road beside it"
+  :cut_off     => "No open road from a plant"
+  :too_far     => "Too far: needs a nearer plant"
+  :trucks_busy => "Waiting for trucks"
+}
+
+// This rounds up, so that a pause which leaves a seam never reads as the 20 minutes that's allowed.
+pub fn minutes(ticks: Int) -> Int { ticks.ceil_div(minute) }
+
+// The units that aren't placed, and that no trip is expected to bring.
+fn units_missing(id: Int, town: Town) -> Int {
+  expected = forecast.chain_for(id, town).sum(trip => if trip.is_under_way {
+    Int(town.works.loads[trip.truck].units)
+  } else {
+    Int(trip.units)
+  })
+
+  town.slab(id).volume - town.slab(id).units.size - expected
+}
+
+fn links_of(id: Int, town: Town) -> List<Link> {
+  slab = town.slab(id)
+  var links = slab.bands().map(band => Link {
+    state: :poured,
+    plant: plant.of_truck(band.first.truck),
+    has_seam: band.first.has_seam,
+  })
+
+  // The truck at the pump is still in the chain, but already has its band.
+  chain = forecast.chain_for(id, town)
+  pauses = planner.pauses_in(chain, slab.last_placed_at() else chain.first()?.pour_at else 0)
+  for i, trip in chain {
+    if trip.is_under_way and town.works.loads[trip.truck].units < trip.units { continue }
+    links.push(Link {
+      state: if trip.is_under_way { :rolling } else { :booked },
+      plant: trip.plant,
+      has_seam: pauses[i] > allowed_gap,
+    })
+  }
+
+  links + List.filled(units_missing(id, town).ceil_div(drum_units), Link { state: :missing })
+}

@@ -1,0 +1,47 @@
+import ../rules/timing { hour }
+import ./dispatcher
+import ./samples { one_street, plot, tile }
+
+// Six loads for a slab whose gate is nine tiles from the plant.
+fn town_after(ticks: Int) -> Town {
+  var town = one_street()
+  _ = town.outline_slab(plot(11, 6, 4, 3), true) catch _ { panic("no room") }
+  run_for(edit town, ticks)
+  town
+}
+
+fn run_for(edit town: Town, ticks: Int) {
+  for _ in 0..ticks { dispatcher.step(edit town) }
+}
+
+// The status, and a letter for each link, with a bar for a seam.
+fn summary(town: Town) -> (Text, Text) {
+  pour = pours_in(town)[0]
+  (
+    pour.status,
+    pour.links.map(link => "{if link.has_seam { "|" } else { "" }}{link.state.name[..1]}").join(""),
+  )
+}
+
+test "a pour is reported from its booking to its end" {
+  expect summary(town_after(1)) == ("Booked to start at 00:18", "rbbbbb")
+
+  // Loads start 15.5 minutes apart, and the last takes 10.5.
+  expect summary(town_after(40 * minute)) == ("Pouring until 01:46", "pprbbb")
+  expect summary(town_after(3 * hour)) == ("No seams", "pppppp")
+}
+
+test "a closure shows as missing loads, then as a seam that's foreseen, and then as one that's made" {
+  var town = town_after(35 * minute)
+  town.toggle_closure(tile(8, 5))
+  run_for(edit town, 30 * minute)
+  expect summary(town) == ("No open road from a plant", "ppmmmm")
+  expect pours_in(town)[0].mood == :strained
+
+  // The last unit was at 00:44:15, and the truck at the barrier is five minutes away.
+  town.toggle_closure(tile(8, 5))
+  dispatcher.review(edit town)
+  expect summary(town) == ("Seam ahead: a pause of 26 min", "pp|rbbb")
+  run_for(edit town, 3 * hour)
+  expect summary(town) == ("1 seam", "pp|pppp")
+}
