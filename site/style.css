@@ -73,6 +73,25 @@ aside small { color: var(--muted-foreground); font-size: 0.76rem; font-weight: 4
 .chain .seam { margin-left: 6px; }
 .chain .seam::before { content: ""; position: absolute; top: -3px; left: -6.5px; width: 3px; height: 15px; rotate: 12deg; background: #ff7361; }
 
+.pour[aria-expanded=true] { box-shadow: inset 0 0 0 1.5px var(--mood); }
+.record { --background: var(--panel); margin-bottom: 10px; }
+.record th, .record td { height: auto; min-width: 0; padding: 2px 3px; font-size: 0.8rem; }
+.record .truck { color: var(--livery); font-weight: 700; }
+.record .late { color: #ff7361; }
+
+/* The dispatcher's board, whose left edge is now */
+.board { position: relative; margin-left: 18px; padding-top: 14px; border-left: 1.5px solid #fff8; }
+.mark { position: absolute; inset-block: 0; width: 0; border-left: 1px solid #fff2; color: var(--muted-foreground); font-size: 10px; line-height: 1; text-indent: 3px; }
+.lane { position: relative; height: 13px; }
+.lane b { position: absolute; right: calc(100% + 5px); color: var(--livery); font-size: 10px; line-height: 13px; }
+.lane i { position: absolute; top: 50%; translate: 0 -50%; overflow: hidden; font: 700 10px/11px var(--font-sans); text-align: center; white-space: nowrap; }
+.legend i { display: inline-block; width: 11px; margin: 0 3px 0 8px; vertical-align: middle; }
+.leg-load { height: 6px; border-radius: 3px 0 0 3px; background: color-mix(in srgb, var(--livery) 60%, var(--panel)); }
+.leg-drive { height: 2px; background: var(--livery); }
+.leg-pour { height: 11px; border-radius: 3px; background: var(--livery); color: #10141b; }
+.leg-wash { height: 6px; border-radius: 0 3px 3px 0; background: #9fd8e688; }
+.leg-stuck { height: 11px; background: #ff736133; color: #ff9384; }
+
 @media (max-width: 1040px) {
   .tools button { flex-direction: column; gap: 1px; height: 3rem; padding: 0 7px; font-size: 0.72rem; }
 }

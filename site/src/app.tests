@@ -156,6 +156,25 @@ test "the panel's ledger adds up, and it tells how each slab is going" {
     and label.y < 23.0 * 30.0 < label.y + label.height
 }
 
+test "tapping a slab opens its record, and the board shows the trucks that are stuck" {
+  set_time_limit(3m)
+  tab = open_town()
+  tap(tab, 11.0, 10.0)
+  expect tab.count(css(".record tbody tr")) == 12
+  expect tab.texts(css(".record tbody tr"))[..2] == ["1 1 8 01:17 17 0", "2 2 8 01:32 17 5"]
+  expect tab.texts(css(".record .late")) == ["seam 58"]
+
+  expect tab.count(css(".lane")) == 10 and tab.count(css(".lane .leg-stuck")) == 0
+  expect Set.of(tab.texts(css(".lane .leg-pour"))) == Set.of(["2", "3"])
+  tab.click("Close road")
+  tap(tab, 21.5, 7.5)
+  tap(tab, 20.5, 16.5)
+
+  // Of the eastern plant's trucks, one is at the pump, one is on its way and one is loading.
+  expect tab.count(css(".lane.plant-1 .leg-stuck")) == 3
+    and tab.count(css(".lane.plant-0 .leg-stuck")) == 0
+}
+
 test "a browser with no GPU is told so" {
   tab = open_tab("/")
   wait(100ms)

@@ -4,6 +4,7 @@ import widgets/toasts
 import ../town/dispatcher
 import ../rules/timing { minute }
 import ../town/report
+import ../town/schedule
 import ../town/tools { Stroke, Tool }
 import ../town/world { World, ticks_a_second }
 import ./lens { Lens }
@@ -22,8 +23,12 @@ pub var tool = Tool.look
 // What the tool would do if the pointer were let go, or tapped where it is.
 pub var stroke: Stroke? = none
 
-// This isn't live, since it would then be worked out on every frame and not once a minute.
+// These aren't live, since they would then be worked out on every frame and not once a minute.
 pub var pours = report.pours_in(@world.town)
+pub var board = schedule.rows_in(@world.town)
+
+// The slab whose record is open.
+pub var chosen_slab: Int? = none
 
 var pointers = Pointers.new()
 var is_dragging_tool = false
@@ -34,7 +39,10 @@ pub fn pass_time(seconds: F64) {
   if @world.town.now() / minute != before { refresh() }
 }
 
-fn refresh() { @pours = report.pours_in(@world.town) }
+fn refresh() {
+  @pours = report.pours_in(@world.town)
+  @board = schedule.rows_in(@world.town)
+}
 
 pub fn set_speed(chosen: Speed) { @speed = chosen }
 
@@ -54,8 +62,15 @@ pub fn move_view_by_key(event: KeyEvent) {
 
 pub fn show_all() { @lens.show_all() }
 
-pub fn show_slab(id: Int) {
-  if @world.town.sites.get(id) is some(site) { @lens.show(site.plot) }
+// Opens a slab's record and zooms in on it, or closes it and zooms out.
+pub fn toggle_slab(id: Int) {
+  if @chosen_slab == id {
+    @chosen_slab = none
+    @lens.show_all()
+  } else if @world.town.sites.get(id) is some(site) {
+    @chosen_slab = id
+    @lens.show(site.plot)
+  }
 }
 
 // ## The pointer
@@ -101,6 +116,7 @@ fn stroke_at(event: PointerEvent) -> Stroke {
 
 // The dispatcher answers at once, even while the world is paused.
 fn use_tool(finished: Stroke) {
+  if finished.tool == :look { @chosen_slab = @world.town.site_at(finished.tile()) }
   _ = finished.apply(edit @world) catch refusal { toasts.show(refusal.reason, kind: :warning) }
   dispatcher.review(edit @world.town)
   refresh()

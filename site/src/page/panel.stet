@@ -1,7 +1,9 @@
 // The panel beside the map, and the labels on it.
 import ../rules/timing { allowed_gap }
 import ../town/report { Pour }
+import ./board
 import ./game
+import ./record
 
 pub view Panel() {
   <aside>
@@ -10,12 +12,17 @@ pub view Panel() {
       <p>"Concrete expires in an hour, and a pause of over 20 minutes leaves a seam for good."</p>
     </header>
     <Ledger/>
+    <board.Board/>
     <section aria-label="Slabs">
       <h2>"Slabs" <small>"one link for each load"</small></h2>
       if game.pours.is_empty() {
         <p class="muted">"There are none. Drag one out with the Slab tool."</p>
       }
-      for pour in game.pours { <Card pour={pour}/> }
+      // The slab that's chosen comes to the top, where its record can be seen without scrolling.
+      for pour in game.pours.sorted_by(each_pour => each_pour.id != game.chosen_slab) {
+        <Card pour={pour}/>
+        if pour.id == game.chosen_slab { <record.Record id={pour.id}/> }
+      }
     </section>
     <label class="council">
       <input
@@ -24,7 +31,7 @@ pub view Panel() {
         checked={game.world.council.is_active}
         on.change={game.set_council(checked)}
       />
-      "The council orders slabs and digs up roads"
+      "Let the council order slabs and dig roads"
     </label>
   </aside>
 }
@@ -41,7 +48,11 @@ view Ledger() {
 }
 
 view Card(pour: Pour) {
-  <button class="plain pour mood-{pour.mood.name}" on.click={game.show_slab(pour.id)}>
+  <button
+    class="plain pour mood-{pour.mood.name}"
+    aria-expanded={pour.id == game.chosen_slab}
+    on.click={game.toggle_slab(pour.id)}
+  >
     <span class="number-tag">{pour.id}</span>
     <strong>
       {pour.title} if pour.is_players { <small>" yours"</small> }

@@ -69,7 +69,7 @@ pub fn chain_for(slab: Int, town: Town) -> List<Trip> {
     .sorted_by(trip => trip.pour_at)
 }
 
-fn is_expected(trip: Trip, town: Town) -> Bool {
+pub fn is_expected(trip: Trip, town: Town) -> Bool {
   if not trip.is_under_way { return true }
   trip.pour_at < indefinitely and town.works.loads[trip.truck].is_usable(town.now())
 }

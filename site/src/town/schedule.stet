@@ -1,0 +1,45 @@
+// The diary, laid out as the dispatcher's board: a row for each truck, over the next few hours.
+import ../rules/diary { Trip }
+import ../rules/timing { hour, loading_time, ticks_per_unit, washing_time }
+import ./forecast { indefinitely }
+import ./town { Town }
+
+pub const span = 2 * hour + hour / 2
+
+pub type Leg = load | drive | pour | wash | stuck
+
+// `from` and `to` are in ticks from now, and are cut to fit the board.
+pub data Bar { leg: Leg, slab: Int, from: Int, to: Int }
+
+pub data Row { key truck: Int, plant: Int, bars: List<Bar> }
+
+pub fn rows_in(town: Town) -> List<Row> {
+  trips = town.works.diary.trips.values().sorted_by(trip => trip.load_at)
+  town.trucks.sorted_by(truck => truck.number).map(truck => {
+    bars = trips.filter(trip => trip.truck == truck.number).flat_map(trip => bars_of(trip, town))
+    Row { truck: truck.number, plant: truck.plant, bars }
+  })
+}
+
+fn bars_of(trip: Trip, town: Town) -> List<Bar> {
+  legs_of(trip, town).filter_map(((leg, start, end)) => {
+    (from, to) = (max(start - town.now(), 0), min(end - town.now(), span))
+    if from < to { Bar { leg, slab: trip.slab, from, to } } else { none }
+  })
+}
+
+fn legs_of(trip: Trip, town: Town) -> List<(Leg, Int, Int)> {
+  if trip.free_at >= indefinitely { return [(:stuck, trip.load_at, trip.free_at)] }
+
+  (leaves_at, back_at) = (trip.load_at + loading_time, trip.free_at - washing_time)
+  var legs: List<(Leg, Int, Int)> = [
+    (:load, trip.load_at, leaves_at),
+    (:drive, leaves_at, back_at),
+    (:wash, back_at, trip.free_at),
+  ]
+  if forecast.is_expected(trip, town) {
+    legs.push((:pour, trip.pour_at, trip.pour_at + trip.units * ticks_per_unit))
+  }
+
+  legs
+}
