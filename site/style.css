@@ -53,6 +53,12 @@ aside h2 { display: flex; justify-content: space-between; align-items: baseline;
 aside small { color: var(--muted-foreground); font-size: 0.76rem; font-weight: 400; }
 .council { font-size: 0.88rem; }
 
+.feats { margin: 0; padding: 0; border: 0; font-size: 0.88rem; }
+.feats summary { padding: 0; color: var(--signal); font-weight: 400; }
+.feats summary small { margin-left: 8px; white-space: nowrap; }
+.feats ul { margin: 6px 0 0; padding: 0 0 0 1.2rem; list-style: "○  "; }
+.feats .done { color: #7fe0a0; list-style: "✓  "; }
+
 .ledger { display: flex; justify-content: space-between; margin: 0; padding: 6px 12px; border-radius: 10px; background: #ffffff0d; }
 .ledger div { position: relative; display: flex; flex: 1; flex-direction: column-reverse; text-align: center; }
 .ledger div + div::before { content: "+"; position: absolute; top: 2px; left: -4px; color: var(--muted-foreground); }

@@ -1,4 +1,4 @@
-import test_tabs { css, open_tab, wait }
+import test_tabs { becomes_true, css, open_tab, wait }
 import ./looking {
   color_at, drag, draw, is_amber, is_asphalt, is_cobalt, is_concrete, is_gravel, is_red,
   shows_along, point_at, tap, is_grass, is_water, open_town,
@@ -173,6 +173,16 @@ test "tapping a slab opens its record, and the board shows the trucks that are s
   // Of the eastern plant's trucks, one is at the pump, one is on its way and one is loading.
   expect tab.count(css(".lane.plant-1 .leg-stuck")) == 3
     and tab.count(css(".lane.plant-0 .leg-stuck")) == 0
+}
+
+test "the page tells of paw prints, and ticks off the feat" {
+  set_time_limit(3m)
+  tab = open_town()
+  expect tab.texts(css(".feats summary small")) == ["0 / 6"]
+  tab.click("Ball")
+  tap(tab, 14.5, 20.5)
+  expect becomes_true(10s, () => tab.is_visible("Biscuit is in the wet concrete of Ball court 2!"))
+  expect tab.texts(css(".feats summary small")) == ["1 / 6"]
 }
 
 test "a browser with no GPU is told so" {

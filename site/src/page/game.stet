@@ -36,7 +36,12 @@ var is_dragging_tool = false
 pub fn pass_time(seconds: F64) {
   before = @world.town.now() / minute
   @world.run(F32(seconds * ticks_a_second * @speed.factor))
-  if @world.town.now() / minute != before { refresh() }
+  if @world.town.now() / minute == before { return }
+
+  refresh()
+  for news in @world.take_news() {
+    toasts.show(news.text, kind: if news.is_good { :success } else { :warning })
+  }
 }
 
 fn refresh() {

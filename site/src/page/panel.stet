@@ -1,5 +1,6 @@
 // The panel beside the map, and the labels on it.
 import ../rules/timing { allowed_gap }
+import ../town/news { Feat }
 import ../town/report { Pour }
 import ./board
 import ./game
@@ -12,6 +13,7 @@ pub view Panel() {
       <p>"Concrete expires in an hour, and a pause of over 20 minutes leaves a seam for good."</p>
     </header>
     <Ledger/>
+    <Feats/>
     <board.Board/>
     <section aria-label="Slabs">
       <h2>"Slabs" <small>"one link for each load"</small></h2>
@@ -45,6 +47,25 @@ view Ledger() {
     <div><dt>"placed"</dt><dd>{@works.placed().with_commas()}</dd></div>
     <div><dt>"returned"</dt><dd>{@works.returned.with_commas()}</dd></div>
   </dl>
+}
+
+view Feats() {
+  live done = game.world.feats
+  live next = Feat.all.first_where(feat => not @done.has(feat))
+
+  <details class="feats">
+    <summary>
+      if @next is some(feat) {
+        "Try this: {feat.task.lower_ascii()}"
+      } else {
+        "You've tried it all. Well poured!"
+      }
+      <small>"{@done.size} / {Feat.all.size}"</small>
+    </summary>
+    <ul>
+      for feat in Feat.all { <li class.done={@done.has(feat)}>{feat.task}</li> }
+    </ul>
+  </details>
 }
 
 view Card(pour: Pour) {

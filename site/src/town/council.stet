@@ -5,7 +5,7 @@ import ../rules/timing { hour, minute }
 import ./drivers
 import ./grid { Plot, Side, Tile }
 import ./opening
-import ./town { Roadworks, Town }
+import ./town { Town }
 
 const most_slabs = 8
 const farthest_site = 22
@@ -30,7 +30,7 @@ pub fn Council.step(edit self, edit town: Town, edit rng: Rng) {
 
   if town.now() >= @digs_at and rng.choice(busy_roads(town)) is some(tile) {
     @digs_at = town.now() + rng.between(4, 7) * hour
-    town.start_roadworks(Roadworks { tile, until: town.now() + rng.between(50, 100) * minute })
+    town.start_roadworks(tile, town.now() + rng.between(50, 100) * minute)
   }
 }
 

@@ -87,7 +87,7 @@ fn Dog.leave_print(self, edit town: Town) {
   paw = @at + @facing.perpendicular() * (if town.now() % 2 == 0 { 0.075 } else { -0.075 })
   id = town.site_at(Tile.under(paw)) else return
   if is_soft(paw, id, town) {
-    town.sites[id].prints.push(PawPrint { at: paw, facing: @facing })
+    town.sites[id].prints.push(PawPrint { at: paw, facing: @facing, made_at: town.now() })
   }
 }
 

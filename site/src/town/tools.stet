@@ -40,7 +40,10 @@ pub fn Stroke.apply(self, edit world: World) {
     :slab => _ = world.town.outline_slab(@plot(), true)
     :road => world.town.land.pave(@path())
     :plant => world.town.build_plant(@plot())
-    :close => world.town.toggle_closure(@tile())
+    :close => {
+      world.town.toggle_closure(@tile())
+      if world.town.land.has_road(@tile()) { world.closed_road_at = world.town.now() }
+    }
     :ball => if @tile().is_on_map() { world.dog.throw_ball(@to, world.town.now()) }
     :clear => for tile in @path() { world.town.clear(tile) }
   }

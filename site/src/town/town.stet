@@ -18,7 +18,7 @@ pub table Refusal | reason: Str {
 }
 
 // A road that the council has closed, which nobody else can open.
-pub data Roadworks { tile: Tile, until: Int }
+pub data Roadworks { tile: Tile, since: Int, until: Int }
 
 // `surveyed` is the edition of the land that the routes were worked out for.
 pub data Town {
@@ -96,9 +96,9 @@ pub fn Town.toggle_closure(edit self, tile: Tile) {
   }
 }
 
-pub fn Town.start_roadworks(edit self, roadworks: Roadworks) {
-  @land.set(roadworks.tile, :closed_road)
-  @roadworks = roadworks
+pub fn Town.start_roadworks(edit self, tile: Tile, until: Int) {
+  @land.set(tile, :closed_road)
+  @roadworks = Roadworks { tile, since: @now(), until }
 }
 
 // Opens the road again, if it's time.

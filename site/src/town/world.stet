@@ -7,13 +7,24 @@ import ./dispatcher
 import ./dog { Dog }
 import ./grid { Plot }
 import ./land { Cover }
+import ./news { Feat, News }
 import ./opening
 import ./town { Town }
 
 pub const ticks_a_second = 10.0
 
-// `fraction` is how much of the town's present tick has passed.
-pub data World { town: Town, council: Council, dog: Dog, rng: Rng, fraction: F32 = 0 }
+// `fraction` is how much of the town's present tick has passed, and `closed_road_at` is when the
+// player last closed or opened a road.
+pub data World {
+  town: Town,
+  council: Council,
+  dog: Dog,
+  rng: Rng,
+  fraction: F32 = 0,
+  closed_road_at: Int = 0,
+  news: List<News> = [],
+  feats: List<Feat> = [],
+}
 
 const opening_time = 10 * hour
 
@@ -71,9 +82,21 @@ pub fn World.run(edit self, ticks: F32) {
   @fraction += ticks
   while @fraction >= 1 {
     @step()
+    @gather_news()
     @fraction -= 1
   }
 }
+
+fn World.gather_news(edit self) {
+  @news.append(news.latest(self))
+  for feat in Feat.all {
+    if @feats.has(feat) or not feat.is_done(self) { continue }
+    @feats.push(feat)
+    @news.push(News { text: "Done: {feat.task}.", is_good: true })
+  }
+}
+
+pub fn World.take_news(edit self) -> List<News> { replace(edit @news, []) }
 
 // The time in ticks, for what moves smoothly.
 pub fn World.time(self) -> F64 { F64(@town.now()) + F64(@fraction) }

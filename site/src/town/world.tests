@@ -41,7 +41,7 @@ test "the council never breaks up a player's slab, and does nothing once it's di
 
 test "roadworks can't be opened or cleared, and end by themselves" {
   var world = World.new(1)
-  world.town.start_roadworks(town.Roadworks { tile: tile(14, 4), until: 11 * hour })
+  world.town.start_roadworks(tile(14, 4), 11 * hour)
   expect world.town.toggle_closure(tile(14, 4)) fails town.Refusal.roadworks
   expect world.town.clear(tile(14, 4)) fails town.Refusal.roadworks
   world.run_until(11 * hour - 1)
