@@ -38,20 +38,20 @@ canvas.has-tool { cursor: crosshair; }
 .mood-scarred { --mood: #e0a878; }
 .number-tag { min-width: 1.3rem; padding: 0 4px; border-radius: 6px; background: var(--mood); color: #1b2029; font-size: 0.8rem; font-weight: 700; text-align: center; }
 
-.site-label { position: absolute; translate: -50% -75%; display: flex; align-items: center; gap: 5px; padding: 2px 7px 2px 2px; border-radius: 8px; background: #1b2029dd; color: var(--mood); font-size: 0.78rem; line-height: 1.35; white-space: nowrap; pointer-events: none; }
+.site-label { position: absolute; translate: -50% -50%; display: flex; align-items: center; gap: 5px; padding: 2px 7px 2px 2px; border-radius: 8px; background: #1b2029dd; color: var(--mood); font-size: 0.78rem; line-height: 1.35; white-space: nowrap; pointer-events: none; }
 .fuse { width: 34px; height: 5px; border-radius: 3px; background: #fff3; overflow: hidden; }
 .fuse i { display: block; height: 100%; background: #7fe0a0; transition: width 0.4s linear; }
 .fuse.burning i { background: #ff7361; }
 
 /* The panel */
-aside { flex: none; display: flex; flex-direction: column; gap: 14px; box-sizing: border-box; width: 340px; padding: 0 16px 16px; overflow: hidden auto; }
+aside { flex: none; display: flex; flex-direction: column; gap: 10px; box-sizing: border-box; width: 340px; padding: 0 16px; overflow: hidden auto; }
 aside > * { flex: none; }
 aside header::before { content: ""; display: block; height: 7px; margin: 0 -16px 12px; background: repeating-linear-gradient(-50deg, var(--signal) 0 12px, var(--panel) 12px 24px); }
 aside h1 { margin: 0; font-size: 1.45rem; font-weight: 800; }
 aside header p { margin: 2px 0 0; color: var(--muted-foreground); font-size: 0.88rem; line-height: 1.35; }
 aside h2 { display: flex; justify-content: space-between; align-items: baseline; margin: 0 0 6px; font-size: 0.95rem; }
 aside small { color: var(--muted-foreground); font-size: 0.76rem; font-weight: 400; }
-.council { font-size: 0.88rem; }
+.council { position: sticky; bottom: 0; margin-top: auto; padding: 10px 0; background: var(--panel); font-size: 0.88rem; }
 
 .feats { margin: 0; padding: 0; border: 0; font-size: 0.88rem; }
 .feats summary { padding: 0; color: var(--signal); font-weight: 400; }
@@ -80,8 +80,8 @@ aside small { color: var(--muted-foreground); font-size: 0.76rem; font-weight: 4
 .chain .seam::before { content: ""; position: absolute; top: -3px; left: -6.5px; width: 3px; height: 15px; rotate: 12deg; background: #ff7361; }
 
 .pour[aria-expanded=true] { box-shadow: inset 0 0 0 1.5px var(--mood); }
-.record { --background: var(--panel); margin-bottom: 10px; }
-.record th, .record td { height: auto; min-width: 0; padding: 2px 3px; font-size: 0.8rem; }
+.record { margin-bottom: 10px; }
+.record th, .record td { background: var(--panel); height: auto; min-width: 0; padding: 2px 3px; font-size: 0.8rem; }
 .record .truck { color: var(--livery); font-weight: 700; }
 .record .late { color: #ff7361; }
 

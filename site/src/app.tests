@@ -62,6 +62,9 @@ test "the first slab shows its bands, its one seam and its paw prints" {
   expect shows_along(tab, (9.1, 10.0), (9.9, 10.0), color => color.g < 110)
   expect not shows_along(tab, (10.0, 10.0), (12.7, 10.0), color => color.g < 140)
   expect shows_along(tab, (7.3, 11.0), (8.4, 8.5), color => color.g < 140)
+
+  // It has cured, and so has its market stalls.
+  expect shows_along(tab, (7.6, 8.15), (8.3, 8.15), color => color.r > 220 and color.b < 110)
 }
 
 test "dragging moves the map" {

@@ -54,8 +54,8 @@ pub fn Lens.point_under(self, x: F64, y: F64) -> Vec2 {
   vec2(F32(across), F32(down))
 }
 
-pub fn Lens.pixel_of(self, x: F64, y: F64) -> (F64, F64) {
-  (@place.x + x * @place.scale, @place.y + y * @place.scale)
+pub fn Lens.pixel_of(self, point: Vec2) -> (F64, F64) {
+  (@place.x + F64(point.x) * @place.scale, @place.y + F64(point.y) * @place.scale)
 }
 
 // Zooms in on a plot, and leaves some of its surroundings in view.

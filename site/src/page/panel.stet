@@ -88,10 +88,10 @@ view Card(pour: Pour) {
   </button>
 }
 
-// Each unfinished slab has a label on its southern edge, which fills up as a pause goes on.
+// Each unfinished slab has a label, which fills up as a pause goes on.
 pub view Labels() {
   for pour in game.pours.filter(each_pour => not each_pour.is_finished()) {
-    (x, y) = game.lens.pixel_of(F64(pour.plot.center().x), F64(pour.plot.top + pour.plot.height))
+    (x, y) = game.lens.pixel_of(pour.label_at)
     <div class="site-label mood-{pour.mood.name}" style.left="{x}px" style.top="{y}px">
       <span class="number-tag">{pour.id}</span>
       if pour.pause is some(pause) {

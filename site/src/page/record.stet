@@ -40,7 +40,7 @@ pub view Record(id: Int) {
     column("load", "#", sortable: false, width: 48),
     column("truck", "Truck", sortable: false, width: 48),
     column("units", "m³", sortable: false, width: 48),
-    column("poured", "Poured", sortable: false, width: 48),
+    column("poured", "Poured", sortable: false, width: 48, numeric: true),
     column("age", "Age", sortable: false, width: 48),
     column("pause", "Pause", sortable: false, width: 68),
   ]

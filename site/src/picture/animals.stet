@@ -2,6 +2,7 @@
 import shading { Vec2, modulo, sin, srgb, vec2 }
 import ../town/grid { Tile }
 import ../town/land { distance_to_river }
+import ../town/site { Site }
 import ../town/world { World }
 import ./paints { alarm_red, chalk, rubber, safety_orange }
 import ./sky { Sky }
@@ -13,15 +14,14 @@ const dark_fur = srgb(0x6e3f1c)
 const tennis_yellow = srgb(0xe4f53a)
 const dent = srgb(0x2e2a28)
 
-pub fn add(edit stage: Stage, world: World, sky: Sky) {
-  for _, site in world.town.sites {
-    for print in site.prints {
-      stage.paint(Pose { at: print.at, facing: print.facing }, [
-        column(0, 0, 0.1, 0, 0, dent).finished(:paw).faded(0.8),
-      ])
-    }
+pub fn add_prints(edit stage: Stage, site: Site) {
+  paw = column(0, 0, 0.1, 0, 0, dent).finished(:paw).faded(0.8)
+  for print in site.prints {
+    stage.paint(Pose { at: print.at, facing: print.facing }, [paw])
   }
+}
 
+pub fn add(edit stage: Stage, world: World, sky: Sky) {
   add_dog(edit stage, world, sky)
   if world.dog.is_after_ball {
     bounce = sin(sky.seconds * 6).abs() * 0.3 + 0.08

@@ -30,7 +30,7 @@ pub data Stripe {
 
 // A slab's stripes start at `first`, in one list for all slabs. `poured` counts its units, with
 // the latest one still spreading.
-pub data Surface { spread: Spread, first: Int, volume: F32, poured: F32 }
+pub data Surface { spread: Spread, first: Int, volume: F32, poured: F32, overgrowth: F32 }
 
 pub fn surfaces_of(world: World) -> (List<Surface>, List<Stripe>) {
   var surfaces = List<Surface>(), stripes = List<Stripe>()
@@ -41,6 +41,7 @@ pub fn surfaces_of(world: World) -> (List<Surface>, List<Stripe>) {
       first: stripes.size,
       volume: F32(slab.volume),
       poured: units_spread(slab, world),
+      overgrowth: site.overgrowth(world.time()),
     })
 
     stripes.append(stripes_of(slab, world.town.now()))
@@ -87,7 +88,8 @@ pub fn Surface.quad(self) -> Quad {
 
 pub fn Surface.color_at(self, at: Vec2, stripes: gpu.Buffer<Stripe>, sky: Sky) -> Rgba {
   outside = @spread.distance_to(at)
-  trampled = smoothstep(0.28, 0.08, outside + (noise(at * 5) - 0.5) * 0.2)
+  bare = smoothstep(0, 0.05, noise(at * 1.6) * 0.6 + noise(at * 7) * 0.3 + 0.1 - @overgrowth)
+  trampled = smoothstep(0.28, 0.08, outside + (noise(at * 5) - 0.5) * 0.2) * bare
   bed = @bed_at(at, outside, sky)
   if @poured == 0 or outside > sky.pixel { return bed.with_alpha(trampled) }
 
@@ -105,7 +107,7 @@ pub fn Surface.color_at(self, at: Vec2, stripes: gpu.Buffer<Stripe>, sky: Sky) -
   if stripe.ends_at_seam { color = cracked(color, at, -to_end, sky) }
 
   shaded_bed = bed * (0.6 + smoothstep(0, 0.14, max(ahead, outside * 9)) * 0.4)
-  shaded_bed.mix(color, sky.coverage(max(ahead, outside))).opaque()
+  shaded_bed.mix(color, sky.coverage(max(ahead, outside))).with_alpha(bare)
 }
 
 // The gravel under a slab, and the steel that's laid on it.

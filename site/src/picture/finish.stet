@@ -17,6 +17,8 @@ pub type Finish =
   | bulb
   | puff
   | paw
+  | outline
+  | parasol
 
 // `slope` tilts the face, and `glow` is how much of its color is its own light.
 pub data Face { color: Rgb, slope: Vec2 = Vec2.zero(), glow: F32 = 0, opacity: F32 = 1 }
@@ -39,6 +41,11 @@ pub fn face_at(solid: Solid, at: Vec2, to_edge: F32, sky: Sky) -> Face {
       glow: sky.night * solid.phase,
     }
     :paw => Face { color, opacity: sky.coverage(distance_to_paw(at)) }
+    :outline => Face { color, opacity: sky.coverage(-0.05 - to_edge) }
+    :parasol => Face {
+      color: color.mix(chalk, stripe(at.y.atan2(at.x + 0.0001) / tau * 4, 0.1)),
+      slope: at / solid.round * 0.5,
+    }
     :bulb => Face { color, glow: 1 }
     :puff => Face { color, opacity: smoothstep(0, -solid.round * 0.8, to_edge) }
   }

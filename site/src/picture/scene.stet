@@ -2,12 +2,13 @@
 import browser
 import gpu
 import graphics { Frame, RenderPass, Texture }
-import shading { Camera2d, black, rgba, transparent }
+import shading { Camera2d, black, rgba, saturate, transparent }
 import ../rules/timing { day, hour }
 import ../town/tools { Stroke }
 import ../town/world { World, ticks_a_second }
 import ./animals
 import ./concrete
+import ./uses
 import ./worksite
 import ./fleet { Fleet }
 import ./marks
@@ -52,7 +53,14 @@ fn Scene.stage_for(self, world: World, sky: Sky, stroke: Stroke?) -> Stage {
     yard.add(edit stage, plant, is_mixing, sky)
   }
 
-  for _, site in town.sites { worksite.add(edit stage, site, world, sky) }
+  for _, site in town.sites {
+    var on_slab = Stage {}
+    worksite.add(edit on_slab, site, world, sky)
+    animals.add_prints(edit on_slab, site)
+    uses.add(edit on_slab, site, world, sky)
+    stage.append_faded(on_slab, saturate(1 - site.overgrowth(world.time()) * 3))
+  }
+
   animals.add(edit stage, world, sky)
   @fleet.add_to(edit stage, town, sky)
   marks.add_routes(edit stage, town)

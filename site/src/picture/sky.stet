@@ -22,7 +22,7 @@ pub fn Sky.new(hours: F32, seconds: F32, view: Camera2d, pixel: F32) -> Sky {
   height = cos(turn) + 0.42
   (day, night) = (smoothstep(0.1, 0.8, height), smoothstep(0.2, -0.2, height))
   sunlight = rgb(1.0, 0.62, 0.24).mix(rgb(0.74, 0.66, 0.52), day).mix(rgb(0.03, 0.045, 0.08), night)
-  skylight = rgb(0.33, 0.38, 0.5).mix(rgb(0.42, 0.49, 0.62), day).mix(rgb(0.055, 0.085, 0.2), night)
+  skylight = rgb(0.33, 0.38, 0.5).mix(rgb(0.42, 0.49, 0.62), day).mix(rgb(0.06, 0.09, 0.27), night)
   shadow = vec2(sin(turn) * 1.2 + 0.15, 0.42) * (1.25 - day * 0.45)
   Sky { view, pixel, seconds, sunlight, skylight, shadow, night }
 }
@@ -61,5 +61,5 @@ fn Light.shine(self, color: Rgb, at: Vec2, sun: F32, open_sky: F32) -> Rgb {
   lamplight = lamps / (lamps * 0.6 + 1)
 
   // A little lamplight hangs in the air, so that headlights show even on a dark road.
-  color * (@sky.sunlight * sun + @sky.skylight * open_sky + lamplight) + lamplight * 0.045
+  color * (@sky.sunlight * sun + @sky.skylight * open_sky + lamplight) + lamplight * 0.03
 }

@@ -81,7 +81,7 @@ pub fn Solid.color_at(self, at: Vec2, light: Light) -> Rgba? {
   to_top = @distance_to(on_top)
   face = finish.face_at(self, on_top, to_top, light.sky)
   normal = Vec3.of(face.slope.rotate(@facing), 1).normalize_or_zero()
-  surface = if @top == 0 and @finish == :plain {
+  surface = if @top == 0 and @finish is :plain | :outline | :paw {
     light.on_ground(face.color, at)
   } else {
     light.on_face(face.color, at - lean * @top, normal)

@@ -73,3 +73,10 @@ pub fn Stage.add_rod(
   @solids.push(Solid { ..seen, finish: :dome, order })
   @casters.push(solid.stroke(from.xy() + shadow * from.z, to.xy() + shadow * to.z, radius, color))
 }
+
+// Adds all that's on another stage, which can be partly there as it comes or goes.
+pub fn Stage.append_faded(edit self, other: Stage, presence: F32) {
+  @solids.append(other.solids.map(part => part.faded(part.opacity * presence)))
+  @casters.append(other.casters.map(part => part.faded(part.opacity * presence)))
+  @lamps.append(other.lamps.map(lamp => Lamp { ..lamp, color: lamp.color * presence }))
+}

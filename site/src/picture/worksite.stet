@@ -12,7 +12,7 @@ import ./stage { Lamp, Pose, Stage, air_layer }
 const timber = srgb(0xe0b06a)
 const denim = srgb(0x35507a)
 const hard_hat = srgb(0xffe23d)
-const floodlight = srgb(0xe8f1ff)
+const floodlight = srgb(0xfff0dc)
 
 pub fn add(edit stage: Stage, site: Site, world: World, sky: Sky) {
   (slab, spread) = (world.town.slab(site.id), Spread.of(site))
@@ -73,8 +73,8 @@ fn add_floodlights(edit stage: Stage, spread: Spread) {
     ])
     stage.lamps.push(Lamp {
       at: spread.center + offset * 0.45,
-      reach: offset.length() * 1.2 + 1.2,
-      color: floodlight * 1.7,
+      reach: offset.length() * 1.1 + 1,
+      color: floodlight * 1.2,
     })
   }
 }

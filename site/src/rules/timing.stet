@@ -12,7 +12,7 @@ pub const working_life = 60 * minute
 pub const allowed_gap = 20 * minute
 
 // A finished slab can be used after this long.
-pub const curing_time = 3 * hour
+pub const curing_time = 2 * hour
 
 pub const drum_units = 8
 pub const ticks_per_unit = 6

@@ -21,6 +21,7 @@ pub fn Council.new(now: Int) -> Council {
 
 pub fn Council.step(edit self, edit town: Town, edit rng: Rng) {
   town.finish_roadworks()
+  clear_overgrown(edit town)
   if not @is_active { return }
 
   if town.now() >= @orders_at {
@@ -54,36 +55,53 @@ fn order_slab(edit town: Town, edit rng: Rng) {
 }
 
 fn own_slabs(town: Town) -> List<Int> {
-  town.sites.filter_map((id, site) => if site.is_players { none } else { id })
+  town.sites.filter_map((id, site) => if site.is_players or site.retired_at is not none {
+    none
+  } else {
+    id
+  })
 }
 
-// Breaks up one of the council's own slabs, and puts back the trees that were felled for it.
+// The player's slabs are never retired.
 fn retire_oldest(edit town: Town) {
   id = own_slabs(town).first_where(own => town.slab(own).is_cured(town.now() - least_use))
     else return
-  plot = town.sites[id].plot
-  town.break_up(id)
-  for tile in plot.grown().tiles() {
-    is_clear = town.land.at(tile) == :bare
-      and Side.all.all(side => town.land.at(tile.beside(side)) != :built)
-    if is_clear and opening.is_wooded(tile) { town.land.set(tile, :tree) }
+  town.sites[id].retired_at = town.now()
+}
+
+// Breaks up a slab once it's overgrown, and puts back the trees that were felled for it.
+fn clear_overgrown(edit town: Town) {
+  overgrown = town.sites.filter_map((id, site) => if site.overgrowth(F64(town.now())) == 1 {
+    (id, site.plot)
+  } else {
+    none
+  })
+
+  for (id, plot) in overgrown {
+    town.break_up(id)
+    for tile in plot.grown().tiles() {
+      is_clear = town.land.at(tile) == :bare
+        and Side.all.all(side => town.land.at(tile.beside(side)) != :built)
+      if is_clear and opening.is_wooded(tile) { town.land.set(tile, :tree) }
+    }
   }
 }
 
+// The largest of some plots that are picked at random, since a long pour is the best to watch.
 fn find_room(town: Town, edit rng: Rng) -> Plot? {
-  for _ in 0..300 {
+  plots = List.filled_by(400, _ => {
     (width, height) = (rng.between(3, 7), rng.between(3, 6))
-    plot = Plot {
-      left: rng.below(grid.columns),
+    Plot {
+      left: rng.below(grid.columns - width),
       top: rng.between(1, grid.rows - height - 2),
       width,
       height,
     }
+  })
 
-    if town.land.can_build(plot) and is_well_served(plot, town) { return plot }
-  }
-
-  none
+  plots
+    .filter(plot => town.land.can_build(plot) and is_well_served(plot, town))
+    .max_by(plot => plot.width * plot.height)
 }
 
 fn is_well_served(plot: Plot, town: Town) -> Bool {

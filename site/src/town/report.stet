@@ -1,8 +1,8 @@
 // How each pour is going, in the words and figures that the page shows.
+import shading { Vec2, vec2 }
 import ../rules/slab { Slab }
 import ../rules/timing { allowed_gap, clock_text, drum_units, minute }
 import ./forecast
-import ./grid { Plot }
 import ./planner
 import ./plant
 import ./site { Holdup, Site }
@@ -19,7 +19,7 @@ pub data Link { state: LinkState, plant: Int = 0, has_seam: Bool = false }
 pub data Pour {
   key id: Int,
   title: Text,
-  plot: Plot,
+  label_at: Vec2,
   is_players: Bool,
   placed: Int,
   volume: Int,
@@ -55,7 +55,7 @@ fn pour_at(site: Site, town: Town) -> Pour {
   Pour {
     id: site.id,
     title: site.purpose.title,
-    plot: site.plot,
+    label_at: label_place(site),
     is_players: site.is_players,
     placed: slab.units.size,
     volume: slab.volume,
@@ -64,6 +64,13 @@ fn pour_at(site: Site, town: Town) -> Pour {
     status,
     links: links_of(site.id, town),
   }
+}
+
+// A label is on the slab's southern edge, unless it would hide the truck at the pump there.
+fn label_place(site: Site) -> Vec2 {
+  to_edge = vec2(0, site.plot.size().y / 2 - 0.2)
+  is_gate_south = site.inward() is some(inward) and inward.y < 0
+  if is_gate_south { site.plot.center() - to_edge } else { site.plot.center() + to_edge }
 }
 
 fn verdict(slab: Slab, site: Site) -> (Mood, Text) {

@@ -1,11 +1,13 @@
 // A building site: the outline of a slab, and the place where trucks unload for it.
-import shading { Vec2 }
+import shading { Vec2, saturate }
+import ../rules/timing { minute }
 import ./grid { Plot, Side, Tile }
 import ./route { Route }
 
 pub const units_per_tile = 4
 pub const shortest_side = 2
 pub const longest_side = 8
+pub const overgrowing_time = 20 * minute
 
 pub table Purpose | title: Str {
   square          | "Market square"
@@ -31,9 +33,15 @@ pub data Site {
   holdup: Holdup? = none,
   returned: Int = 0,
   prints: List<PawPrint> = [],
+  retired_at: Int? = none,
 }
 
 pub fn Site.name(self) -> Text { "{@purpose.title} {@id}" }
+
+// How far the grass has taken back a slab that's been retired, from 0.0 to 1.0.
+pub fn Site.overgrowth(self, time: F64) -> F32 {
+  saturate(F32(time - F64(@retired_at else return 0)) / F32(overgrowing_time))
+}
 
 pub fn Site.gate(self) -> Tile? { @route?.goal }
 

@@ -20,7 +20,8 @@ test "left alone for a week, the town is seldom idle and doesn't fill up" (seed:
     world.step()
     if world.town.works.loads.is_empty() { idle += 1 }
     if world.town.roadworks is not none { dug += 1 }
-    expect world.town.sites.size <= 8
+    expect world.town.sites.count((_, site) => site.retired_at is none) <= 8
+      and world.town.sites.size <= 9
   }
 
   expect idle < 7 * day / 10 and dug > day / 2
@@ -34,7 +35,7 @@ test "the council never breaks up a player's slab, and does nothing once it's di
   expect world.town.slab(own).is_finished()
 
   world.council.is_active = false
-  sites = world.town.sites.keys()
+  sites = world.town.sites.filter((_, site) => site.retired_at is none).keys()
   world.run_until(5 * day)
   expect world.town.sites.keys() == sites and world.town.land.tiles_with(:closed_road).is_empty()
 }
