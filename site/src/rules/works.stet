@@ -123,6 +123,21 @@ pub fn Works.mix(edit self, id: Int) -> Bool {
   true
 }
 
+// This says what "booked" means without the code's own helpers, so that a slip in them is caught.
+spec fn units_secured(works: Works, slab: Int) -> Int {
+  in_drums = works.loads.values().sum(load => {
+    is_good = not load.is_written_off and works.now <= load.mixed_at + working_life
+    if load.slab == slab and is_good { Int(load.units) } else { 0 }
+  })
+
+  to_be_loaded = works.diary.trips.values().sum(trip => {
+    is_to_come = not trip.is_under_way and works.now <= trip.load_at
+    if trip.slab == slab and is_to_come { Int(trip.units) } else { 0 }
+  })
+
+  in_drums + to_be_loaded
+}
+
 // Moves one unit from a truck's drum to the slab that it was mixed for.
 pub fn Works.pour(edit self, truck: Int) -> Bool {
   require @loads.has(truck)
@@ -131,8 +146,7 @@ pub fn Works.pour(edit self, truck: Int) -> Bool {
 
   // A pour starts only when its full volume is in drums, or has trucks and loading times booked.
   claim if result and before.units.is_empty() {
-    old @units_on_the_way(aboard.slab) + (old @diary).units_booked(aboard.slab, @now)
-      >= before.volume
+    units_secured(old self, aboard.slab) >= before.volume
   }
 
   // Good concrete is never turned away from a pour that needs it.
@@ -151,6 +165,11 @@ pub fn Works.pour(edit self, truck: Int) -> Bool {
       and @slabs[aboard.slab].units[before.units.size].placed_at == @now
   }
 
+  claim if result {
+    @loads[truck] == Load { ..aboard, units: @loads[truck].units }
+  }
+
+  claim every id, other in old @slabs { id == aboard.slab or @slabs.get(id) == other }
   claim if not result { identical(self, old self) }
 
   load = @loads[truck]
@@ -162,6 +181,8 @@ pub fn Works.pour(edit self, truck: Int) -> Bool {
 }
 
 pub fn Works.write_off(edit self, truck: Int) {
+  claim every number, load in old @loads { @loads[number].mixed_at == load.mixed_at }
+
   if edit @loads.get(truck) is some(load) { load.is_written_off = true }
 }
 
