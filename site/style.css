@@ -23,7 +23,9 @@ canvas.has-tool { cursor: crosshair; }
 .hint { margin: 0; padding: 2px 12px; border-radius: 12px; background: #1b2029cc; font-size: 0.85rem; text-align: center; }
 .tools { pointer-events: auto; }
 .tools button { height: 2.3rem; padding: 0 12px; white-space: nowrap; }
-.toasts { --toasts-inset: 12px 352px auto auto; }
+.toasts { --toasts-inset: 12px 352px auto auto; pointer-events: none; }
+.toast { pointer-events: none; }
+.toast button { pointer-events: auto; }
 
 /* The plants' colors, as in paints.stet, and how a pour is going */
 .plant-0 { --livery: #ffb01f; }
@@ -104,6 +106,7 @@ aside small { color: var(--muted-foreground); font-size: 0.76rem; font-weight: 4
 
 @media (max-width: 760px) {
   main { flex-direction: column; }
-  aside { width: auto; height: 42%; }
+  aside { width: auto; height: 34%; }
+  .site-label { scale: 0.8; }
   .toasts { --toasts-inset: 64px 12px auto auto; }
 }

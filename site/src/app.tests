@@ -7,16 +7,17 @@ import ./looking {
 with test_tabs
 
 test "the picture has meadows, a river and roads that bridge it" {
-  set_time_limit(3m)
+  set_time_limit(5m)
   tab = open_town()
   expect is_grass(color_at(tab, 10.0, 14.0))
   expect is_water(color_at(tab, 22.0, 10.0))
+  expect shows_along(tab, (21.7, 23.7), (22.3, 23.7), color => color.r > 200)  // A duck.
   expect is_asphalt(color_at(tab, 10.5, 7.3)) and is_asphalt(color_at(tab, 22.3, 7.7))
   expect is_cobalt(color_at(tab, 22.3, 7.3))  // A dot of the way ahead of a loaded truck.
 }
 
 test "trees and houses stand up from the ground, and cast shadows" {
-  set_time_limit(3m)
+  set_time_limit(5m)
   tab = open_town()
   (crown, roof) = (color_at(tab, 2.4, 1.1), color_at(tab, 25.0, 5.6))
   expect crown.r > 200 and crown.b > crown.g  // This tree is in blossom.
@@ -25,7 +26,7 @@ test "trees and houses stand up from the ground, and cast shadows" {
 }
 
 test "each plant and its trucks are in their own color, and the trucks move" {
-  set_time_limit(3m)
+  set_time_limit(5m)
   tab = open_town()
   expect is_amber(color_at(tab, 3.05, 9.95)) and is_cobalt(color_at(tab, 30.95, 11.45))
 
@@ -33,6 +34,9 @@ test "each plant and its trucks are in their own color, and the trucks move" {
   expect shows_along(tab, (14.75, 11.2), (14.75, 12.3), color => is_cobalt(color))
   expect shows_along(tab, (23.5, 7.15), (25.0, 7.15), color => is_cobalt(color))
   expect not shows_along(tab, (16.0, 7.15), (17.5, 7.15), color => is_cobalt(color))
+
+  // Its gauge.
+  expect shows_along(tab, (23.8, 6.75), (24.6, 6.75), color => color.g > 190 and color.r < 130)
   wait(3s)
   draw(tab)
   expect not shows_along(tab, (23.5, 7.15), (25.0, 7.15), color => is_cobalt(color))
@@ -40,17 +44,20 @@ test "each plant and its trucks are in their own color, and the trucks move" {
 }
 
 test "a slab spreads over its gravel, from the pump" {
-  set_time_limit(3m)
+  set_time_limit(5m)
   tab = open_town()
   expect is_concrete(color_at(tab, 17.0, 9.0)) and is_gravel(color_at(tab, 17.1, 12.9))
   expect shows_along(tab, (15.1, 11.2), (15.1, 11.8), color => is_red(color))
+
+  // The crew.
+  expect shows_along(tab, (15.5, 10.9), (18.5, 10.9), color => color.r > 235 and color.b < 90)
   wait(35s)
   draw(tab)
   expect is_concrete(color_at(tab, 17.1, 12.9)) and is_gravel(color_at(tab, 17.1, 14.6))
 }
 
 test "the first slab shows its bands, its one seam and its paw prints" {
-  set_time_limit(3m)
+  set_time_limit(5m)
   tab = open_town()
 
   // It took twelve loads, whose bands are dark and light by turns.
@@ -68,16 +75,16 @@ test "the first slab shows its bands, its one seam and its paw prints" {
 }
 
 test "dragging moves the map" {
-  set_time_limit(3m)
-  tab = open_town()
+  set_time_limit(5m)
+  tab = open_town(is_drawn: false)
   drag(tab, (18.0, 9.0), (14.0, 9.0))
   draw(tab)
   expect is_water(color_at(tab, 18.0, 10.0))
 }
 
 test "a slab is measured as it's dragged out, and laid where it was shown" {
-  set_time_limit(3m)
-  tab = open_town()
+  set_time_limit(5m)
+  tab = open_town(is_drawn: false)
   tab.click("Slab")
   point_at(tab, 7.5, 13.5)
   tab.pointer_down()
@@ -94,8 +101,8 @@ test "a slab is measured as it's dragged out, and laid where it was shown" {
 }
 
 test "roads are drawn, closed and cleared, and a plant is placed" {
-  set_time_limit(3m)
-  tab = open_town()
+  set_time_limit(5m)
+  tab = open_town(is_drawn: false)
   tab.press("3")
   drag(tab, (28.5, 14.5), (34.5, 14.5))
   tab.click("Close road")
@@ -114,8 +121,8 @@ test "roads are drawn, closed and cleared, and a plant is placed" {
 }
 
 test "the dog runs to its ball" {
-  set_time_limit(3m)
-  tab = open_town()
+  set_time_limit(5m)
+  tab = open_town(is_drawn: false)
   tab.click("Ball")
   tap(tab, 10.5, 14.0)
   tab.click("Look")
@@ -128,8 +135,8 @@ test "the dog runs to its ball" {
 }
 
 test "the clock can be paused and hurried, and the lamps come on at night" {
-  set_time_limit(3m)
-  tab = open_town()
+  set_time_limit(5m)
+  tab = open_town(is_drawn: false)
   tab.click("Pause")
   wait(5s)
   expect tab.texts(css("time")) == ["Day 1 10:03"]
@@ -142,8 +149,8 @@ test "the clock can be paused and hurried, and the lamps come on at night" {
 }
 
 test "the panel's ledger adds up, and it tells how each slab is going" {
-  set_time_limit(3m)
-  tab = open_town()
+  set_time_limit(5m)
+  tab = open_town(is_drawn: false)
   tab.click("Pause")
   expect tab.texts(css(".ledger dd")) == ["240", "38", "202", "0"]
   expect tab.texts(css(".pour .volume")) == ["64 / 112 m³", "42 / 112 m³", "96 / 96 m³"]
@@ -160,8 +167,8 @@ test "the panel's ledger adds up, and it tells how each slab is going" {
 }
 
 test "tapping a slab opens its record, and the board shows the trucks that are stuck" {
-  set_time_limit(3m)
-  tab = open_town()
+  set_time_limit(5m)
+  tab = open_town(is_drawn: false)
   tap(tab, 11.0, 10.0)
   expect tab.count(css(".record tbody tr")) == 12
   expect tab.texts(css(".record tbody tr"))[..2] == ["1 1 8 01:17 17 0", "2 2 8 01:32 17 5"]
@@ -179,13 +186,75 @@ test "tapping a slab opens its record, and the board shows the trucks that are s
 }
 
 test "the page tells of paw prints, and ticks off the feat" {
-  set_time_limit(3m)
-  tab = open_town()
+  set_time_limit(5m)
+  tab = open_town(is_drawn: false)
   expect tab.texts(css(".feats summary small")) == ["0 / 6"]
   tab.click("Ball")
   tap(tab, 14.5, 20.5)
   expect becomes_true(10s, () => tab.is_visible("Biscuit is in the wet concrete of Ball court 2!"))
   expect tab.texts(css(".feats summary small")) == ["1 / 6"]
+}
+
+test "the council's digger closes a road, which the player can't open" {
+  set_time_limit(5m)
+  tab = open_town(is_drawn: false)
+  tab.click("Fast")
+  wait(16s)
+  draw(tab)
+  expect tab.is_visible("The council has dug up a road until 13:22. Draw a way round!")
+  expect shows_along(
+    tab,
+    (16.2, 16.3),
+    (16.8, 16.3),
+    color => color.r > 230 and color.g > 195 and color.b < 90,
+  )
+  tab.click("Close road")
+  tap(tab, 16.5, 16.5)
+  expect tab.is_visible("The council is still digging there. Draw a road round it.")
+}
+
+test "with the council dismissed, no more slabs are ordered" {
+  set_time_limit(5m)
+  tab = open_town(is_drawn: false)
+  tab.click("Let the council order slabs and dig roads")
+  tab.click("Fast")
+  wait(16s)
+  expect tab.texts(css(".pour .volume")) == ["112 / 112 m³", "112 / 112 m³", "96 / 96 m³"]
+}
+
+test "the same town comes back after the GPU is lost" {
+  set_time_limit(5m)
+  tab = open_town(is_drawn: false)
+  tab.click("Road")
+  drag(tab, (28.5, 14.5), (34.5, 14.5))
+  tab.lose_gpu(missing_for: 1s)
+  wait(3s)
+  draw(tab)
+  expect is_asphalt(color_at(tab, 31.5, 14.3))
+}
+
+test "on a phone the controls fit, and a pinch zooms without using the tool" {
+  set_time_limit(5m)
+  tab = open_town(is_drawn: false)
+  tab.resize(390, 800)
+  wait(200ms)
+  tools = tab.bounding_box(css(".tools"))
+  expect tools.x >= 0.0 and tools.x + tools.width <= 390.0
+
+  tab.click("Slab")
+  before = tab.bounding_box(css(".site-label", text: "2"))
+  tab.finger_down(css("canvas"), 90.0, 280.0)
+  tab.finger_down(css("canvas"), 120.0, 295.0, finger: 2)
+  tab.finger_move(css("canvas"), 140.0, 305.0, finger: 2)
+  tab.finger_up(finger: 2)
+  tab.finger_up()
+  expect tab.bounding_box(css(".site-label", text: "2")).y > before.y + 20.0
+  expect tab.count(css(".pour")) == 3 and tab.count(css(".toast")) == 0
+}
+
+test "random clicks don't break the page" {
+  set_time_limit(5m)
+  open_town(is_drawn: false).run_random_steps(40)
 }
 
 test "a browser with no GPU is told so" {

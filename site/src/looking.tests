@@ -1,8 +1,9 @@
 // Helpers for tests that look at the picture. Places are in tiles, with the whole map in view.
 import test_tabs { BrowserTab, TestColor, css, open_blank_tab, wait }
 
-// Drawing is slow without a real GPU, so it's off except in `draw`.
-pub fn open_town() -> BrowserTab {
+// Opens the page, and lets it run until 10:03. Drawing is slow without a real GPU, so it's off
+// except in `draw`, and a test that won't look at the first picture can do without it.
+pub fn open_town(is_drawn: Bool = true) -> BrowserTab {
   tab = open_blank_tab()
   tab.add_gpu()
   tab.resize(1420, 720)  // This leaves the map 30 pixels to a tile.
@@ -10,7 +11,7 @@ pub fn open_town() -> BrowserTab {
   tab.set_gpu_drawing(false)
   tab.visit("/")
   wait(1s)
-  draw(tab)
+  if is_drawn { draw(tab) } else { wait(200ms) }
   tab
 }
 
