@@ -51,6 +51,7 @@ test "a slab spreads over its gravel, from the pump" {
 
   // The crew.
   expect shows_along(tab, (15.5, 10.9), (18.5, 10.9), color => color.r > 235 and color.b < 90)
+  expect color_at(tab, 17.0, 9.7).g < 150  // It's dark while it's wet.
   wait(35s)
   draw(tab)
   expect is_concrete(color_at(tab, 17.1, 12.9)) and is_gravel(color_at(tab, 17.1, 14.6))
@@ -68,7 +69,7 @@ test "the first slab shows its bands, its one seam and its paw prints" {
   // The plants were shut after five loads, which is 5/12 of the way along.
   expect shows_along(tab, (9.1, 10.0), (9.9, 10.0), color => color.g < 110)
   expect not shows_along(tab, (10.0, 10.0), (12.7, 10.0), color => color.g < 140)
-  expect shows_along(tab, (7.3, 11.0), (8.4, 8.5), color => color.g < 140)
+  expect shows_along(tab, (7.4, 11.08), (7.8, 11.1), color => color.g < 150)
 
   // It has cured, and so has its market stalls.
   expect shows_along(tab, (7.6, 8.15), (8.3, 8.15), color => color.r > 220 and color.b < 110)

@@ -76,6 +76,30 @@ test "a new road round a closure saves the pour" {
   expect town.slab(1).is_finished() and town.slab(1).seams() == 0
 }
 
+test "when a load is held up, those behind it are put back so that they won't queue" {
+  var town = pour_under_way()
+  town.toggle_closure(tile(9, 5))
+  run_for(edit town, 10 * minute)
+  town.toggle_closure(tile(9, 5))
+  run_for(edit town, minute)
+  chain = forecast.chain_for(1, town)
+  expect chain.count(trip => not trip.is_under_way) >= 2
+  for i in 1..chain.size {
+    expect chain[i].is_under_way or chain[i].pour_at >= chain[i - 1].last_unit_at() + 5 * minute
+  }
+}
+
+test "a load turns back at once if the only way round is too long for it" {
+  var town = one_street()
+  _ = outline(edit town, plot(13, 6, 2, 2))
+  run_for(edit town, 11 * minute)
+  town.land.pave(tile(1, 5).path_to(tile(18, 23)))
+  town.land.pave(tile(18, 23).path_to(tile(16, 5)))
+  town.toggle_closure(tile(9, 5))
+  run_for(edit town, minute)
+  expect town.trucks[0].job == :returning and town.works.loads[1].units == 8
+}
+
 test "nothing is mixed for a slab that can't be booked, and its site says why" {
   var town = one_street()
   town.land.pave(tile(16, 5).path_to(tile(33, 22)))
