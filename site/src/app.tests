@@ -223,6 +223,21 @@ test "with the council dismissed, no more slabs are ordered" {
   expect tab.texts(css(".pour .volume")) == ["112 / 112 m³", "112 / 112 m³", "96 / 96 m³"]
 }
 
+test "a town with no slabs, or only an unpoured one, is drawn and says so" {
+  set_time_limit(5m)
+  tab = open_town(is_drawn: false)
+  tab.click("Clear")
+  for (x, y) in [(10.0, 10.0), (17.0, 10.0), (10.0, 19.0)] { tap(tab, x, y) }
+  tab.click("Slab")
+  draw(tab)
+  expect is_grass(color_at(tab, 10.0, 10.0))
+  expect tab.is_visible("There are none. Drag one out with the Slab tool.")
+
+  drag(tab, (8.5, 10.5), (11.5, 13.5))
+  draw(tab)
+  expect is_gravel(color_at(tab, 10.1, 11.1))
+}
+
 test "the same town comes back after the GPU is lost" {
   set_time_limit(5m)
   tab = open_town(is_drawn: false)

@@ -25,7 +25,7 @@ pub fn color_at(at: Vec2, sky: Sky) -> Rgb {
   shore.mix(petals, sky.coverage(to_water) * 0.8)
 }
 
-pub fn distance_beyond_map(at: Vec2) -> F32 {
+fn distance_beyond_map(at: Vec2) -> F32 {
   half = vec2(F32(columns), F32(rows)) / 2
   outside = (at - half).abs() - half
   max(outside.x, outside.y)

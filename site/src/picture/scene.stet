@@ -8,18 +8,18 @@ import ../town/tools { Stroke }
 import ../town/world { World, ticks_a_second }
 import ./animals
 import ./concrete
-import ./uses
-import ./worksite
 import ./fleet { Fleet }
+import ./ground
 import ./marks
 import ./rig
-import ./yard
-import ./ground
 import ./roads { Road }
 import ./scenery
 import ./sky { Light, Sky }
 import ./solid { Solid, lean }
 import ./stage { Lamp, Stage }
+import ./uses
+import ./worksite
+import ./yard
 
 // What's kept from one frame to the next. `edition` is that of the land that the roads and the
 // scenery were made from, and `time` is the world's at the last frame.
