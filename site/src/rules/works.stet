@@ -24,6 +24,41 @@ pub type Works {
 }
   // Every unit that's been mixed is carried, placed or returned.
   claim @mixed == units_in_drums(@loads) + units_in_slabs(@slabs) + @broken_up + @returned
+  // The rest are about every method, even one that's added later. Each exception has its own
+  // claims. Only `tick` moves the clock.
+  claim every method except [tick] { @now == old @now }
+  // A load's age counts from when it came into the drum, and nothing makes it any younger.
+  claim every method {
+    every truck, load in @loads {
+      if (old @loads).get(truck) is some(was) {
+        is_same_load(was, load)
+      } else {
+        load.mixed_at == @now
+      }
+    }
+  }
+  // Concrete gets into a drum only by being mixed, and out only by being poured or washed out.
+  claim every method except [mix, pour, write_off, wash_out] { @loads == old @loads }
+  claim every method except [mix] { @mixed == old @mixed }
+  claim every method except [wash_out] { @returned == old @returned }
+  // Only `pour` puts concrete in a slab, so no pour can start without meeting its claims.
+  claim every method except [add_slab, break_up, pour] { @slabs == old @slabs }
+
+// A load can only shrink or be written off.
+spec fn is_same_load(was: Load, load: Load) -> Bool {
+  (load.trip, load.slab, load.mixed_at) == (was.trip, was.slab, was.mixed_at)
+    and load.units <= was.units
+    and (load.is_written_off or not was.is_written_off)
+}
+
+// Whether two maps agree, apart from at one key.
+spec fn is_same_apart_from<T: Equal + Copy>(
+  changed: Int,
+  was: Map<Int, T>,
+  now: Map<Int, T>,
+) -> Bool {
+  every id: Int { id == changed or now.get(id) == was.get(id) }
+}
 
 spec fn units_in_drums(loads: Map<Int, Load>) -> Int { loads.values().sum(load => Int(load.units)) }
 
@@ -58,18 +93,24 @@ pub fn Works.shortfall(self, slab: Int) -> Int {
     - @diary.units_booked(slab, @now)
 }
 
-pub fn Works.tick(edit self) { @now += 1 }
+pub fn Works.tick(edit self) {
+  claim identical(self, Works { ..old self, now: @now }) and @now == old @now + 1
+
+  @now += 1
+}
 
 // ## Slabs
 
 pub fn Works.add_slab(edit self, id: Int, volume: Size) {
   require not @slabs.has(id)
+  claim @slabs.get(id) is some(slab) and slab.volume == volume and slab.units.is_empty()
+  claim is_same_apart_from(id, old @slabs, @slabs)
 
   @slabs[id] = Slab.new(volume)
 }
 
 pub fn Works.break_up(edit self, id: Int) {
-  claim @mixed == old @mixed and @returned == old @returned and @loads == old @loads
+  claim not @slabs.has(id) and is_same_apart_from(id, old @slabs, @slabs)
 
   slab = @slabs.swap_remove(id) else return
   @broken_up += slab.units.size
@@ -112,8 +153,12 @@ pub fn Works.mix(edit self, id: Int) -> Bool {
       and not (old @loads).has(booked.truck))
   claim if not result { identical(self, old self) }
   claim if result {
-    @mixed == old @mixed + booked.units and @loads[booked.truck].mixed_at == @now
+    @mixed == old @mixed + booked.units
+      and @loads.get(booked.truck)
+        == Load { trip: id, slab: booked.slab, mixed_at: @now, units: booked.units }
   }
+
+  claim is_same_apart_from(booked.truck, old @loads, @loads)
 
   trip = @diary.trips[id]
   if trip.load_at != @now or trip.is_under_way or @loads.has(trip.truck) { return false }
@@ -165,11 +210,20 @@ pub fn Works.pour(edit self, truck: Int) -> Bool {
       and @slabs[aboard.slab].units[before.units.size].placed_at == @now
   }
 
+  // What was in the slab stays as it was, and the unit comes out of this truck's drum.
   claim if result {
-    @loads[truck] == Load { ..aboard, units: @loads[truck].units }
+    @slabs[aboard.slab].volume == before.volume
+      and @slabs[aboard.slab].units[..before.units.size] == before.units
   }
 
-  claim every id, other in old @slabs { id == aboard.slab or @slabs.get(id) == other }
+  claim if result {
+    not aboard.is_written_off
+      and @loads[truck] == Load { ..aboard, units: @loads[truck].units }
+      and @loads[truck].units == aboard.units - 1
+  }
+
+  claim is_same_apart_from(aboard.slab, old @slabs, @slabs)
+  claim is_same_apart_from(truck, old @loads, @loads)
   claim if not result { identical(self, old self) }
 
   load = @loads[truck]
@@ -181,15 +235,17 @@ pub fn Works.pour(edit self, truck: Int) -> Bool {
 }
 
 pub fn Works.write_off(edit self, truck: Int) {
-  claim every number, load in old @loads { @loads[number].mixed_at == load.mixed_at }
+  claim @loads.get(truck)
+    == (old @loads).get(truck).map(load => Load { ..load, is_written_off: true })
+  claim is_same_apart_from(truck, old @loads, @loads)
 
   if edit @loads.get(truck) is some(load) { load.is_written_off = true }
 }
 
 // Ends a truck's trip, and returns whatever is left in its drum.
 pub fn Works.wash_out(edit self, truck: Int) {
-  claim not @loads.has(truck)
-  claim @mixed == old @mixed and @slabs == old @slabs and @broken_up == old @broken_up
+  claim not @loads.has(truck) and is_same_apart_from(truck, old @loads, @loads)
+  claim @returned == old @returned + ((old @loads).get(truck)?.units else 0)
 
   load = @loads.swap_remove(truck) else return
   @returned += load.units
