@@ -1,5 +1,5 @@
 // The dispatcher's diary, which has every trip that's booked or under way.
-import ./timing { bay_time, drum_units, ticks_per_unit }
+import ./timing { bay_time, drum_units, loading_time, ticks_per_unit, washing_time, working_life }
 
 pub type Units = Int where 1 <= it <= drum_units
 
@@ -18,12 +18,37 @@ pub data Trip {
 // The first unit is placed at `pour_at`. The gap before the next load is counted from the last.
 pub fn Trip.last_unit_at(self) -> Int { @pour_at + (@units - 1) * ticks_per_unit }
 
+// How long the drive to the slab is booked to take. The drive back takes as long.
+pub fn Trip.drive(self) -> Int { @pour_at - @load_at - loading_time }
+
+// Whether a truck could keep to these times, and pour the whole load before it expires.
+pub fn Trip.is_workable(self) -> Bool {
+  claim result == has_time_for_each_leg(self)
+
+  @drive() >= 0
+    and @last_unit_at() - @load_at <= working_life
+    and @free_at >= @pour_at + @units * ticks_per_unit + @drive() + washing_time
+}
+
+// This goes through a trip leg by leg, without the code's helpers, so that a slip in them is
+// caught.
+pub spec fn has_time_for_each_leg(trip: Trip) -> Bool {
+  leaves_plant_at = trip.load_at + loading_time
+  leaves_slab_at = trip.pour_at + trip.units * ticks_per_unit
+  back_at = leaves_slab_at + (trip.pour_at - leaves_plant_at)
+  leaves_plant_at <= trip.pour_at
+    and leaves_slab_at - ticks_per_unit <= trip.load_at + working_life
+    and back_at + washing_time <= trip.free_at
+}
+
 pub fn Trip.clashes_with(self, other: Trip) -> Bool {
   (@truck == other.truck and @load_at < other.free_at and other.load_at < @free_at)
     or (@plant == other.plant and -bay_time < @load_at - other.load_at < bay_time)
 }
 
 pub type Diary { pub readonly trips: Map<Int, Trip> = Map(), next_id: Int = 0 }
+  // A booking holds its truck for the loading, the drive, the pour, the drive back and the wash.
+  claim every _, trip in @trips { trip.is_under_way or has_time_for_each_leg(trip) }
   // No truck is booked for two trips at once.
   claim every i, a in @trips {
     every j, b in @trips {
@@ -53,12 +78,14 @@ pub fn Diary.units_booked(self, slab: Int, now: Int) -> Int {
     })
 }
 
-// Books a trip, unless its truck or its loading bay is taken.
+// Books a trip that's still to set off, unless it isn't workable or its truck or bay is taken.
 pub fn Diary.add(edit self, trip: Trip) -> Bool {
-  claim result == every _, other in old @trips { not other.clashes_with(trip) }
+  spec is_free = every _, other in old @trips { not other.clashes_with(trip) }
+  claim result == (is_free and has_time_for_each_leg(trip) and not trip.is_under_way)
   claim if result { @trips.get(old @next_id) == trip } else { identical(self, old self) }
   claim every id, other in old @trips { @trips.get(id) == other }
 
+  if trip.is_under_way or not trip.is_workable() { return false }
   if @trips.any((_, other) => other.clashes_with(trip)) { return false }
   @trips[@next_id] = trip
   @next_id += 1
@@ -78,10 +105,13 @@ pub fn Diary.cancel(edit self, slab: Int) {
   @trips.retain((_, trip) => trip.slab != slab or trip.is_under_way)
 }
 
-// Gives a trip new times. A truck that runs late loses the bookings that it can no longer keep.
+// Gives a trip that's under way new times. A truck that runs late loses the bookings that it can no
+// longer keep.
 pub fn Diary.retime(edit self, id: Int, pour_at: Int, free_at: Int) {
-  booked = @trips.swap_remove(id) else return
-  trip = Trip { ..booked, pour_at, free_at }
+  require @trips.get(id)?.is_under_way == true
+
+  trip = Trip { ..@trips[id], pour_at, free_at }
+  @trips.swap_remove(id)
   @trips.retain((_, other) => not other.clashes_with(trip))
   @trips[id] = trip
 }

@@ -2,6 +2,21 @@ fn trip(truck: Int, load_at: Int, free_at: Int, plant: Int = 0, slab: Int = 0) -
   Trip { slab, plant, truck, units: 8, load_at, pour_at: load_at + 50, free_at }
 }
 
+fn can_book(load_at: Int, pour_at: Int, free_at: Int) -> Bool {
+  var diary = Diary.new()
+  diary.add(Trip { ..trip(1, load_at, free_at), pour_at })
+}
+
+// Loading and washing take 36 ticks each, and pouring eight units takes 48.
+test can_book {
+  0, 36, 120  => true  // The slab is at the plant's gate.
+  0, 35, 999  => false
+  0, 76, 200  => true  // It's 40 ticks each way.
+  0, 76, 199  => false
+  0, 198, 444 => true  // The last unit is just an hour old.
+  0, 199, 999 => false
+}
+
 test "a truck can be booked again from the tick when it's free" {
   var diary = Diary.new()
   expect diary.add(trip(1, 0, 200))
@@ -24,6 +39,7 @@ test "a late truck loses its next booking, and keeps the one after" {
     expect diary.add(booked)
   }
 
+  diary.set_off(0)
   diary.retime(0, 80, 230)
   expect diary.trips.keys().sorted() == [0, 2, 3]
   expect diary.trips[0].pour_at == 80 and diary.trips[0].free_at == 230

@@ -123,10 +123,15 @@ pub fn Works.break_up(edit self, id: Int) {
 pub fn Works.book(edit self, slab: Int, chain: [Trip]) -> Bool {
   require @slabs.has(slab)
   claim if result { @shortfall(slab) == 0 } else { identical(self, old self) }
+  claim if result {
+    every trip in chain { trip.slab == slab and trip.load_at >= @now }
+  }
 
   var draft = copy @diary
-  for trip in chain {
-    if trip.slab != slab or not draft.add(trip) { return false }
+  for at, trip in chain {
+    invariant every done in chain[..at] { done.slab == slab and done.load_at >= @now }
+
+    if trip.slab != slab or trip.load_at < @now or not draft.add(trip) { return false }
   }
 
   added = draft.units_booked(slab, @now) - @diary.units_booked(slab, @now)

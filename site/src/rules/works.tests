@@ -40,6 +40,31 @@ test "a chain that needs one truck in two places isn't booked" {
   expect works.diary.trips.is_empty()
 }
 
+test "a chain whose trips take no time isn't booked" {
+  var works = Works.new(0)
+  works.add_slab(0, 16)
+  chain = [0, 1].map(plant => Trip {
+    slab: 0,
+    plant,
+    truck: 1,
+    units: 8,
+    load_at: 1,
+    pour_at: 0,
+    free_at: 1,
+  })
+
+  expect not works.book(0, chain)
+}
+
+test "a trip can't be slipped into a chain if it's past its loading time, or has already set off" {
+  var works = Works.new(0)
+  works.add_slab(0, 12)
+  extra = Trip { slab: 0, plant: 0, truck: 3, units: 8, load_at: 80, pour_at: 140, free_at: 280 }
+  expect not works.book(0, two_trips() + [Trip { ..extra, is_under_way: true }])
+  expect not works.book(0, two_trips() + [Trip { ..extra, load_at: -20, pour_at: 40 }])
+  expect works.book(0, two_trips())
+}
+
 test "a load is mixed only at its booked time" {
   var works = first_load_mixed()
   expect not works.mix(0) and not works.mix(1)

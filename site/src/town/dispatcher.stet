@@ -1,6 +1,6 @@
 // The dispatcher books a chain of trips for each slab, and books it again when it's strained.
 import ../rules/diary { Diary, Trip }
-import ../rules/timing { loading_time, minute, ticks_per_tile }
+import ../rules/timing { minute, ticks_per_tile }
 import ./drivers
 import ./forecast
 import ./planner { Carrier, Order }
@@ -48,7 +48,7 @@ fn is_strained(slab: Int, town: Town) -> Bool {
     or town.works.diary.trips.any(
       (_, trip) => trip.slab == slab
         and not trip.is_under_way
-        and drive_time(trip.plant, slab, town) != trip.pour_at - trip.load_at - loading_time
+        and drive_time(trip.plant, slab, town) != trip.drive()
     )
 }
 

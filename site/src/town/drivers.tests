@@ -15,7 +15,7 @@ fn two_loads() -> Town {
     truck: k + 1,
     units: 8,
     load_at: (1 + 4 * k) * minute,
-    pour_at: 0,
+    pour_at: (17 + 4 * k) * minute,
     free_at: 999,
   })
 
