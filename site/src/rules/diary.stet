@@ -105,6 +105,10 @@ pub fn Diary.cancel(edit self, slab: Int) {
   @trips.retain((_, trip) => trip.slab != slab or trip.is_under_way)
 }
 
+pub fn Diary.cancel_at_plant(edit self, plant: Int) {
+  @trips.retain((_, trip) => trip.plant != plant)
+}
+
 // Gives a trip that's under way new times. A truck that runs late loses the bookings that it can no
 // longer keep.
 pub fn Diary.retime(edit self, id: Int, pour_at: Int, free_at: Int) {

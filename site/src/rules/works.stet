@@ -12,10 +12,12 @@ pub fn Load.is_usable(self, now: Int) -> Bool {
   not @is_written_off and now - @mixed_at <= working_life
 }
 
-// `loads` goes by the truck's number. `broken_up` is what had been placed in slabs that are gone.
+// `fleet` has each truck's plant, and goes by the truck's number, as `loads` does. `broken_up` is
+// what had been placed in slabs that are gone.
 pub type Works {
   pub readonly now: Int,
   pub readonly diary: Diary,
+  pub readonly fleet: Map<Int, Int> = Map(),
   pub readonly slabs: Map<Int, Slab> = Map(),
   pub readonly loads: Map<Int, Load> = Map(),
   pub readonly mixed: Int = 0,
@@ -24,6 +26,8 @@ pub type Works {
 }
   // Every unit that's been mixed is carried, placed or returned.
   claim @mixed == units_in_drums(@loads) + units_in_slabs(@slabs) + @broken_up + @returned
+  // Every trip is for a truck that exists, and loads at that truck's own plant.
+  claim every _, trip in @diary.trips { @fleet.get(trip.truck) == trip.plant }
   // The rest are about every method, even one that's added later. Each exception has its own
   // claims. Only `tick` moves the clock.
   claim every method except [tick] { @now == old @now }
@@ -99,6 +103,30 @@ pub fn Works.tick(edit self) {
   @now += 1
 }
 
+// ## Trucks
+
+pub fn Works.add_truck(edit self, truck: Int, plant: Int) {
+  require not @fleet.has(truck)
+  claim @fleet.get(truck) == plant and is_same_apart_from(truck, old @fleet, @fleet)
+
+  @fleet[truck] = plant
+}
+
+// Takes away a plant's trucks and their bookings, unless any of them is out.
+pub fn Works.remove_plant(edit self, plant: Int) -> Bool {
+  claim result == every truck, _ in @loads { (old @fleet).get(truck) != plant }
+  claim if result {
+    every truck, home in old @fleet { @fleet.has(truck) == (home != plant) }
+  } else {
+    identical(self, old self)
+  }
+
+  if @loads.any((truck, _) => @fleet.get(truck) == plant) { return false }
+  @diary.cancel_at_plant(plant)
+  @fleet.retain((_, home) => home != plant)
+  true
+}
+
 // ## Slabs
 
 pub fn Works.add_slab(edit self, id: Int, volume: Size) {
@@ -131,7 +159,13 @@ pub fn Works.book(edit self, slab: Int, chain: [Trip]) -> Bool {
   for at, trip in chain {
     invariant every done in chain[..at] { done.slab == slab and done.load_at >= @now }
 
-    if trip.slab != slab or trip.load_at < @now or not draft.add(trip) { return false }
+    invariant every _, booked in draft.trips { @fleet.get(booked.truck) == booked.plant }
+
+    if trip.slab != slab or trip.load_at < @now or @fleet.get(trip.truck) != trip.plant {
+      return false
+    }
+
+    if not draft.add(trip) { return false }
   }
 
   added = draft.units_booked(slab, @now) - @diary.units_booked(slab, @now)

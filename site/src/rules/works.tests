@@ -8,9 +8,16 @@ fn two_trips() -> List<Trip> {
   ]
 }
 
-fn first_load_mixed() -> Works {
+// Plant 0 has trucks 1 to 3, and plant 1 has truck 6.
+fn with_slab(volume: Size) -> Works {
   var works = Works.new(0)
-  works.add_slab(0, 12)
+  for (truck, plant) in [(1, 0), (2, 0), (3, 0), (6, 1)] { works.add_truck(truck, plant) }
+  works.add_slab(0, volume)
+  works
+}
+
+fn first_load_mixed() -> Works {
+  var works = with_slab(12)
   expect works.book(0, two_trips())
   expect works.mix(0)
   works
@@ -26,43 +33,46 @@ fn totals(works: Works) -> (Int, Int, Int, Int) {
 
 test "a chain is booked whole, and only for the slab's exact volume" {
   for volume in [11, 12, 13] {
-    var works = Works.new(0)
-    works.add_slab(0, volume)
+    var works = with_slab(volume)
     expect works.book(0, two_trips()) == (volume == 12)
     expect works.diary.trips.size == (if volume == 12 { 2 } else { 0 })
   }
 }
 
 test "a chain that needs one truck in two places isn't booked" {
-  var works = Works.new(0)
-  works.add_slab(0, 12)
+  var works = with_slab(12)
   expect not works.book(0, two_trips().map(trip => Trip { ..trip, truck: 1 }))
   expect works.diary.trips.is_empty()
 }
 
 test "a chain whose trips take no time isn't booked" {
-  var works = Works.new(0)
-  works.add_slab(0, 16)
-  chain = [0, 1].map(plant => Trip {
-    slab: 0,
-    plant,
-    truck: 1,
-    units: 8,
-    load_at: 1,
-    pour_at: 0,
-    free_at: 1,
-  })
-
-  expect not works.book(0, chain)
+  var works = with_slab(16)
+  hasty = Trip { slab: 0, plant: 0, truck: 1, units: 8, load_at: 1, pour_at: 0, free_at: 1 }
+  expect not works.book(0, [hasty, Trip { ..hasty, plant: 1 }])
+  expect not works.book(0, [hasty, Trip { ..hasty, load_at: 20 }])
 }
 
 test "a trip can't be slipped into a chain if it's past its loading time, or has already set off" {
-  var works = Works.new(0)
-  works.add_slab(0, 12)
+  var works = with_slab(12)
   extra = Trip { slab: 0, plant: 0, truck: 3, units: 8, load_at: 80, pour_at: 140, free_at: 280 }
   expect not works.book(0, two_trips() + [Trip { ..extra, is_under_way: true }])
   expect not works.book(0, two_trips() + [Trip { ..extra, load_at: -20, pour_at: 40 }])
   expect works.book(0, two_trips())
+}
+
+test "a trip is booked only for a truck that exists, at its own plant" {
+  for (truck, plant, is_booked) in [(1, 0, true), (6, 1, true), (1, 1, false), (4, 0, false)] {
+    var works = with_slab(8)
+    expect works.book(0, [Trip { ..two_trips()[0], truck, plant }]) == is_booked
+  }
+}
+
+test "a plant can't go while a truck is out, and a pour can't start on the bookings that it had" {
+  var works = with_slab(12)
+  expect works.book(0, [two_trips()[0], Trip { ..two_trips()[1], truck: 6, plant: 1 }])
+  expect works.mix(0)
+  expect not works.remove_plant(0) and works.remove_plant(1)
+  expect works.shortfall(0) == 4 and not works.pour(1)
 }
 
 test "a load is mixed only at its booked time" {

@@ -1,6 +1,7 @@
 import ../rules/timing { hour }
 import ./grid { Plot }
 import ./samples { one_street, plot, tile }
+import ./town { Refusal }
 
 fn run_for(edit town: Town, ticks: Int) {
   for _ in 0..ticks { step(edit town) }
@@ -118,4 +119,18 @@ test "the loads for a slab that's broken up go back to the plant" {
   town.clear(tile(14, 7))
   run_for(edit town, hour)
   expect carried > 0 and town.works.returned == carried and town.works.placed() == placed
+}
+
+test "a plant that's cleared before its turn hands its trips to another" {
+  var town = one_street()
+  town.build_plant(plot(9, 1, 4, 4))
+  slab = outline(edit town, plot(13, 6, 4, 4))
+  review(edit town)
+  expect town.works.diary.trips.any((_, trip) => trip.plant == 1)
+
+  town.clear(tile(10, 2))
+  run_for(edit town, hour)
+  expect town.clear(tile(2, 2)) fails Refusal.trucks_out
+  run_for(edit town, 3 * hour)
+  expect town.slab(slab).is_finished() and town.slab(slab).seams() == 0
 }

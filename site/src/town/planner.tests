@@ -6,6 +6,12 @@ fn order(units: Int, trucks: Int, minutes_away: Int, slab: Int = 0) -> Order {
   Order { slab, units, carriers, now: 0 }
 }
 
+fn works_with(trucks: Int) -> Works {
+  var works = Works.new(0)
+  for truck in 0..trucks { works.add_truck(truck, 0) }
+  works
+}
+
 test "a chain has a trip for each drum, and one for what's left over" {
   chain = plan_pour(order(20, 4, 10), Diary.new()) else panic("no chain")
   expect chain.map(trip => Int(trip.units)) == [8, 8, 4]
@@ -28,7 +34,7 @@ test "a pour that has begun is finished with whatever trucks there are" {
 }
 
 test "a second pour waits until trucks are free" {
-  var works = Works.new(0)
+  var works = works_with(3)
   works.add_slab(0, 40)
   first = plan_pour(order(40, 3, 10), works.diary) else panic("no chain")
   expect works.book(0, first)
@@ -44,7 +50,7 @@ test "every chain that's proposed can be booked, and is steady" (
   trucks: Few,
   pours: [(Volume, MinutesAway); 4],
 ) {
-  var works = Works.new(0)
+  var works = works_with(trucks)
   for slab, (volume, minutes_away) in pours {
     works.add_slab(slab, volume)
     chain = plan_pour(order(volume, trucks, minutes_away, slab: slab), works.diary) else continue

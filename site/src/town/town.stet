@@ -70,6 +70,7 @@ pub fn Town.build_plant(edit self, plot: Plot) {
   @plants[id] = Plant.new(id, plot, facing, @land)
   for stall in 0..trucks_per_plant {
     number = plant.truck_number(id, stall)
+    @works.add_truck(number, id)
     @trucks.push(Truck { number, plant: id, stall, behind: gate, tile: gate, next: gate })
   }
 }
@@ -134,14 +135,7 @@ pub fn Town.break_up(edit self, id: Int) {
 }
 
 fn Town.pull_down(edit self, doomed: Plant) {
-  if @trucks.any(truck => truck.plant == doomed.id and truck.job != :parked) {
-    fail Refusal.trucks_out
-  }
-
-  for trip in @works.diary.trips.values() {
-    if trip.plant == doomed.id { @works.cancel(trip.slab) }
-  }
-
+  if not @works.remove_plant(doomed.id) { fail Refusal.trucks_out }
   @land.fill(doomed.plot, :bare)
   @trucks.retain(truck => truck.plant != doomed.id)
   @plants.retain((id, _) => id != doomed.id)
