@@ -65,6 +65,19 @@ pub type Diary { pub readonly trips: Map<Int, Trip> = Map(), next_id: Int = 0 }
     }
   }
   claim every id, _ in @trips { id < @next_id }
+  // A trip keeps its slab, truck, load and loading time for as long as it's in the diary.
+  claim every method {
+    every id, trip in @trips {
+      if (old @trips).get(id) is some(was) {
+        trip == Trip {
+          ..was,
+          pour_at: trip.pour_at,
+          free_at: trip.free_at,
+          is_under_way: trip.is_under_way,
+        }
+      }
+    }
+  }
 
 pub fn Diary.new() -> Diary { Diary {} }
 
@@ -113,6 +126,11 @@ pub fn Diary.cancel_at_plant(edit self, plant: Int) {
 // longer keep.
 pub fn Diary.retime(edit self, id: Int, pour_at: Int, free_at: Int) {
   require @trips.get(id)?.is_under_way == true
+  spec late = (old @trips)[id]
+  claim every other_id, other in old @trips {
+    is_lost = other.truck == late.truck and other.load_at < free_at and late.load_at < other.free_at
+    other_id == id or @trips.get(other_id) == (if is_lost { none } else { some(other) })
+  }
 
   trip = Trip { ..@trips[id], pour_at, free_at }
   @trips.swap_remove(id)

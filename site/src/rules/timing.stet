@@ -24,6 +24,9 @@ pub const loading_time = 9 * minute
 pub const bay_time = 4 * minute
 pub const washing_time = 9 * minute
 
+// The time of something that can't happen until a road is opened.
+pub const indefinitely = 1_000_000_000_000
+
 // The time of day, as in "07:05".
 pub fn clock_text(tick: Int) -> Text {
   "{(tick % day / hour).zero_pad(2)}:{(tick % hour / minute).zero_pad(2)}"

@@ -3,7 +3,7 @@
 // rules here hold whatever they do.
 import ./diary { Diary, Trip }
 import ./slab { Slab }
-import ./timing { working_life }
+import ./timing { indefinitely, loading_time, ticks_per_unit, washing_time, working_life }
 
 // What's in one truck's drum. A load that's `written_off` is on its way back to the plant.
 pub data Load { trip: Int, slab: Int, mixed_at: Int, units: Size, is_written_off: Bool = false }
@@ -28,6 +28,17 @@ pub type Works {
   claim @mixed == units_in_drums(@loads) + units_in_slabs(@slabs) + @broken_up + @returned
   // Every trip is for a truck that exists, and loads at that truck's own plant.
   claim every _, trip in @diary.trips { @fleet.get(trip.truck) == trip.plant }
+  // A truck that's out is still in the diary, on the trip that its load was mixed for.
+  claim every truck, load in @loads {
+    @diary.trips.get(load.trip) is some(trip)
+      and is_trip_of(truck, load, trip)
+      and load.mixed_at <= @now
+  }
+  claim every id, trip in @diary.trips {
+    not trip.is_under_way or @loads.get(trip.truck)?.trip == id
+  }
+  // However late a load runs, its truck stays booked through the pour and the wash.
+  claim every _, load in @loads { load.is_written_off or holds_truck(@diary.trips[load.trip]) }
   // The rest are about every method, even one that's added later. Each exception has its own
   // claims. Only `tick` moves the clock.
   claim every method except [tick] { @now == old @now }
@@ -47,6 +58,18 @@ pub type Works {
   claim every method except [wash_out] { @returned == old @returned }
   // Only `pour` puts concrete in a slab, so no pour can start without meeting its claims.
   claim every method except [add_slab, break_up, pour] { @slabs == old @slabs }
+
+spec fn is_trip_of(truck: Int, load: Load, trip: Trip) -> Bool {
+  trip.is_under_way
+    and (trip.truck, trip.slab, trip.load_at) == (truck, load.slab, load.mixed_at)
+    and load.units <= trip.units
+}
+
+// Once a truck is out, only the town knows how long its drives will take.
+spec fn holds_truck(trip: Trip) -> Bool {
+  trip.load_at + loading_time <= trip.pour_at
+    and min(trip.pour_at + trip.units * ticks_per_unit + washing_time, indefinitely) <= trip.free_at
+}
 
 // A load can only shrink or be written off.
 spec fn is_same_load(was: Load, load: Load) -> Bool {
@@ -176,8 +199,20 @@ pub fn Works.book(edit self, slab: Int, chain: [Trip]) -> Bool {
 
 pub fn Works.cancel(edit self, slab: Int) { @diary.cancel(slab) }
 
-pub fn Works.retime(edit self, trip: Int, pour_at: Int, free_at: Int) {
-  @diary.retime(trip, pour_at, free_at)
+// Gives new times to a truck that's out, unless they would free it before it can be done.
+pub fn Works.retime(edit self, truck: Int, pour_at: Int, free_at: Int) -> Bool {
+  require @loads.has(truck)
+  spec id = (old @loads)[truck].trip
+  spec wanted = Trip { ..(old @diary).trips[id], pour_at, free_at }
+  claim result == (free_at > @now and (@loads[truck].is_written_off or holds_truck(wanted)))
+  claim if result { @diary.trips.get(id) == wanted } else { identical(self, old self) }
+
+  load = @loads[truck]
+  washed_at = pour_at + @diary.trips[load.trip].units * ticks_per_unit + washing_time
+  is_too_soon = pour_at < load.mixed_at + loading_time or free_at < min(washed_at, indefinitely)
+  if free_at <= @now or (is_too_soon and not load.is_written_off) { return false }
+  @diary.retime(load.trip, pour_at, free_at)
+  true
 }
 
 // ## A load's life
@@ -198,6 +233,11 @@ pub fn Works.mix(edit self, id: Int) -> Bool {
   }
 
   claim is_same_apart_from(booked.truck, old @loads, @loads)
+
+  // A booking can be kept. Its truck is there to be loaded, unless it's overdue from its last trip.
+  claim if booked.load_at == @now and not booked.is_under_way and not result {
+    @diary.trips[@loads[booked.truck].trip].free_at <= @now
+  }
 
   trip = @diary.trips[id]
   if trip.load_at != @now or trip.is_under_way or @loads.has(trip.truck) { return false }

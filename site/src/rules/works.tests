@@ -104,6 +104,17 @@ test "a pour that has started goes on without its bookings" {
   expect works.pour(1)
 }
 
+test "a truck that's out can't be retimed to be free before its pour and its wash are over" {
+  var works = first_load_mixed()
+  expect not works.retime(1, 35, 999) and not works.retime(1, 100, 183)
+  expect works.retime(1, 100, 184) and works.retime(1, indefinitely, indefinitely)
+
+  // One that has turned back has nothing to pour, but is still out.
+  works.write_off(1)
+  wait(edit works, 50)
+  expect not works.retime(1, 100, 50) and works.retime(1, 100, 90)
+}
+
 test "what expires in the drum is returned" {
   var works = first_load_mixed()
   for _ in 0..3 { expect works.pour(1) }

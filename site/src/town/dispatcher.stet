@@ -1,6 +1,6 @@
 // The dispatcher books a chain of trips for each slab, and books it again when it's strained.
 import ../rules/diary { Diary, Trip }
-import ../rules/timing { minute, ticks_per_tile }
+import ../rules/timing { indefinitely, minute, ticks_per_tile }
 import ./drivers
 import ./forecast
 import ./planner { Carrier, Order }
@@ -94,9 +94,7 @@ fn drive_time(plant: Int, slab: Int, town: Town) -> Int? {
 }
 
 fn is_stranded(truck: Int, town: Town) -> Bool {
-  town.works.diary.trips.any(
-    (_, trip) => trip.truck == truck and trip.free_at >= forecast.indefinitely
-  )
+  town.works.diary.trips.any((_, trip) => trip.truck == truck and trip.free_at >= indefinitely)
 }
 
 fn holdup_of(order: Order, town: Town) -> Holdup {

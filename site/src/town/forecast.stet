@@ -1,15 +1,13 @@
 // When the trucks that are out will really pour and get back, given the roads as they are now.
 import ../rules/diary { Trip }
 import ../rules/timing {
-  allowed_gap, loading_time, ticks_per_tile, ticks_per_unit, washing_time, working_life,
+  allowed_gap, indefinitely, loading_time, ticks_per_tile, ticks_per_unit, washing_time,
+  working_life,
 }
 import ./drivers
 import ./planner
 import ./town { Town }
 import ./truck { Truck }
-
-// The time of something that can't happen until a road is opened.
-pub const indefinitely = 1_000_000_000_000
 
 // Brings the diary up to date, and returns the slabs that have a trip whose times changed.
 pub fn update(edit town: Town) -> Set<Int> {
@@ -32,7 +30,10 @@ pub fn update(edit town: Town) -> Set<Int> {
 
     free_at = min(back_at(truck, leaves_at, town) + washing_time, indefinitely)
     if (pour_at, free_at) != (trip.pour_at, trip.free_at) {
-      town.works.retime(load.trip, pour_at, free_at)
+      if not town.works.retime(truck.number, pour_at, free_at) {
+        panic("the forecast frees a truck before it can be done")
+      }
+
       changed.add(load.slab)
     }
   }

@@ -1,7 +1,7 @@
 // The diary, laid out as the dispatcher's board: a row for each truck, over the next few hours.
 import ../rules/diary { Trip }
-import ../rules/timing { hour, loading_time, ticks_per_unit, washing_time }
-import ./forecast { indefinitely }
+import ../rules/timing { hour, indefinitely, loading_time, ticks_per_unit, washing_time }
+import ./forecast
 import ./town { Town }
 
 pub const span = 2 * hour + hour / 2
