@@ -57,6 +57,14 @@ pub fn Slab.starts_band(self, i: Int) -> Bool {
 }
 
 pub fn Slab.bands(self) -> List<Band> {
+  // The bands cover the slab in order, and no seam is hidden inside one.
+  claim result.sum(band => band.units) == @units.size
+  claim every k, band in result {
+    band.units > 0 and @units.get(result[..k].sum(earlier => earlier.units)) == band.first
+  }
+
+  claim result.count(band => band.first.has_seam) == @units.count(unit => unit.has_seam)
+
   var bands = List<Band>()
   for i, unit in @units {
     if @starts_band(i) {

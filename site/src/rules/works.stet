@@ -170,18 +170,30 @@ pub fn Works.break_up(edit self, id: Int) {
 
 // ## Bookings
 
+// Whether a trip can go in the diary, after the `earlier` ones of its chain.
+spec fn can_be_booked(trip: Trip, earlier: [Trip], slab: Int, works: Works) -> Bool {
+  trip.slab == slab
+    and not trip.is_under_way
+    and trip.load_at >= works.now
+    and works.fleet.get(trip.truck) == trip.plant
+    and diary.has_time_for_each_leg(trip)
+    and every other in works.diary.trips.values() + earlier { not other.clashes_with(trip) }
+}
+
 // Books a whole chain of trips or none of it. It has to make up the slab's shortfall exactly.
 pub fn Works.book(edit self, slab: Int, chain: [Trip]) -> Bool {
   require @slabs.has(slab)
   claim if result { @shortfall(slab) == 0 } else { identical(self, old self) }
-  claim if result {
-    every trip in chain { trip.slab == slab and trip.load_at >= @now }
-  }
+  claim result
+    == (every k in 0..chain.size { can_be_booked(chain[k], chain[..k], slab, old self) }
+      and chain.sum(trip => Int(trip.units)) == old @shortfall(slab))
+  claim every id, trip in old @diary.trips { @diary.trips.get(id) == trip }
 
   var draft = copy @diary
   for at, trip in chain {
-    invariant every done in chain[..at] { done.slab == slab and done.load_at >= @now }
-
+    invariant every k in 0..at { can_be_booked(chain[k], chain[..k], slab, self) }
+    invariant draft.trips.values() == @diary.trips.values() + chain[..at]
+    invariant every id, booked in @diary.trips { draft.trips.get(id) == booked }
     invariant every _, booked in draft.trips { @fleet.get(booked.truck) == booked.plant }
 
     if trip.slab != slab or trip.load_at < @now or @fleet.get(trip.truck) != trip.plant {
