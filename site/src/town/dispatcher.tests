@@ -134,3 +134,16 @@ test "a plant that's cleared before its turn hands its trips to another" {
   run_for(edit town, 3 * hour)
   expect town.slab(slab).is_finished() and town.slab(slab).seams() == 0
 }
+
+test "a pump that's cut off while a truck is at it moves once that truck has finished" {
+  var town = one_street()
+  slab = outline(edit town, plot(9, 6, 6, 3))
+  run_for(edit town, 20 * minute)
+  expect town.is_pouring_at(slab) and town.sites[slab].gate() == tile(11, 5)
+
+  town.toggle_closure(tile(11, 5))
+  run_for(edit town, minute)
+  expect town.sites[slab].gate() == tile(11, 5)
+  run_for(edit town, 4 * hour)
+  expect town.sites[slab].gate() == tile(10, 5) and town.slab(slab).is_finished()
+}

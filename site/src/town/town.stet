@@ -20,7 +20,8 @@ pub table Refusal | reason: Str {
 // A road that the council has closed, which nobody else can open.
 pub data Roadworks { tile: Tile, since: Int, until: Int }
 
-// `surveyed` is the edition of the land that the routes were worked out for.
+// `surveyed` is the edition of the land that the routes were worked out for. `pumps_to_move` has
+// the sites whose pumps were then cut off, but couldn't be moved because a truck was pouring there.
 pub data Town {
   works: Works,
   land: Land = Land.new(),
@@ -31,6 +32,7 @@ pub data Town {
   roadworks: Roadworks? = none,
   next_site: Int = 1,
   surveyed: Int = -1,
+  pumps_to_move: List<Int> = [],
 }
 
 pub fn Town.new(now: Int) -> Town { Town { works: Works.new(now) } }
@@ -143,9 +145,9 @@ fn Town.pull_down(edit self, doomed: Plant) {
 
 // ## Routes
 
-// Works out the routes again if the land has changed, and says whether it had.
+// Works out the routes again if the land has changed or a pump can now move, and says if it did.
 pub fn Town.survey(edit self) -> Bool {
-  if @surveyed == @land.edition { return false }
+  if @surveyed == @land.edition and @pumps_to_move.all(id => @is_pouring_at(id)) { return false }
   @surveyed = @land.edition
   for _, edit built in @plants { built.route = Route.to(built.gate(), @land) }
   for id in @sites.keys() {
@@ -153,16 +155,19 @@ pub fn Town.survey(edit self) -> Bool {
     @sites[id].route = @choose_gate(@sites[id]).map(gate => Route.to(gate, @land))
   }
 
+  @pumps_to_move =
+    @sites.keys().filter(id => @is_pouring_at(id) and not @can_reach_pump(@sites[id]))
   true
+}
+
+fn Town.can_reach_pump(self, at: Site) -> Bool {
+  at.gate() is some(gate) and @steps_to(gate) is not none
 }
 
 // The pump stays where it is while trucks can reach it, unless nothing has been mixed for it yet.
 fn Town.choose_gate(self, at: Site) -> Tile? {
   current = at.gate()
-  if @is_pouring_at(at.id)
-      or (@is_running(at.id) and current is some(gate) and @steps_to(gate) is not none) {
-    return current
-  }
+  if @is_pouring_at(at.id) or (@is_running(at.id) and @can_reach_pump(at)) { return current }
 
   roads = at.plot.border().filter(tile => @land.has_road(tile))
   reachable = roads.filter(tile => @steps_to(tile) is not none)
