@@ -1,7 +1,10 @@
 // These play the opening town roughly, and check it from outside at every tick.
-import ../rules/timing { hour, minute }
+import ../rules/timing { hour, indefinitely, minute }
 import ./dispatcher
+import ./drivers
+import ./inspector { run_checked, tiles_between }
 import ./samples { plot, tile }
+import ./site { Site }
 
 type X = Int where -1 <= it <= 36
 type Y = Int where -1 <= it <= 24
@@ -17,10 +20,18 @@ type Move =
   | pave(Pick, X, Y)
   | build_plant(X, Y)
   | clear(X, Y)
+  | block_truck(Pick)
+  | toggle_gate(Pick)
+  | clear_plot(Pick)
+  | open_roads
 
 fn road(pick: Pick, town: Town) -> Tile {
   roads = town.land.tiles_with(:road) + town.land.tiles_with(:closed_road)
   roads[pick * 7 % roads.size]
+}
+
+fn choose<T: Copy>(pick: Pick, choices: [T]) -> T? {
+  if choices.is_empty() { none } else { choices[pick % choices.size] }
 }
 
 fn make(move: Move, edit town: Town) {
@@ -34,30 +45,27 @@ fn make(move: Move, edit town: Town) {
     :pave(pick, x, y) => town.land.pave(road(pick, town).path_to(tile(x, y)))
     :build_plant(x, y) => town.build_plant(plant.lot_around(tile(x, y)))
     :clear(x, y) => town.clear(tile(x, y))
+    :block_truck(pick) => {
+      ahead = town.trucks
+        .filter(truck => truck.is_on_road())
+        .flat_map(truck => drivers.route_of(truck, town)?.path_from(truck.next, town.land) else [])
+      town.toggle_closure(choose(pick, ahead) else return)
+    }
+    :toggle_gate(pick) => {
+      gates = town.plants.map((_, built) => built.gate())
+        + town.sites.filter_map((_, site) => site.gate())
+      town.toggle_closure(choose(pick, gates) else return)
+    }
+    :clear_plot(pick) => {
+      plots = town.plants.map((_, built) => built.plot) + town.sites.map((_, site) => site.plot)
+      town.clear((choose(pick, plots) else return).tiles()[0])
+    }
+    :open_roads => open_roads(edit town)
   }
 }
 
-fn run_checked(edit town: Town, ticks: Int) {
-  for _ in 0..ticks {
-    before = copy town.trucks
-    dispatcher.step(edit town)
-    for i, truck in town.trucks {
-      if truck.next != before[i].next {
-        expect town.land.is_open(truck.next) and truck.tile.path_to(truck.next).size == 2
-      }
-
-      expect town.works.loads.has(truck.number) == (truck.job != :parked)
-      expect truck.job == :parked or town.works.diary.trips.has(town.works.loads[truck.number].trip)
-      if truck.job == :pouring and town.site_of(truck) is some(site) {
-        expect site.gate() == truck.tile
-        expect town.trucks.count(
-          other => other.job == :pouring and town.site_of(other)?.id == site.id
-        ) == 1
-      }
-    }
-
-    for id, _ in town.sites { expect town.works.shortfall(id) >= 0 }
-  }
+fn open_roads(edit town: Town) {
+  for closed in town.land.tiles_with(:closed_road) { town.toggle_closure(closed) }
 }
 
 fn busy_town() -> Town {
@@ -67,6 +75,24 @@ fn busy_town() -> Town {
   }
 
   town
+}
+
+fn tiles_from_plant(to: Tile, town: Town) -> Int? {
+  town.plants.filter_map((_, built) => tiles_between(built.gate(), to, town)).min()
+}
+
+// Whether a site gives a true reason for being unfinished, in a town where nothing more is booked.
+fn is_true_holdup(site: Site, town: Town) -> Bool {
+  can_be_reached = site.plot.border().any(beside => tiles_from_plant(beside, town) is not none)
+  match site.holdup else return false {
+    :no_road => not site.plot.border().any(beside => town.land.has_road(beside))
+    :cut_off => not can_be_reached and site.gate() is not none
+    // One plant's five trucks can keep up a pour that's 26 tiles away.
+    :too_far =>
+      site.gate() is some(gate) and tiles_from_plant(gate, town) is some(tiles) and tiles > 26
+    // These are stuck for good, where a road has been taken away.
+    :trucks_busy => can_be_reached and town.trucks.any(truck => truck.job != :parked)
+  }
 }
 
 test "the opening town pours four slabs at once without a seam or a wasted load" {
@@ -83,17 +109,50 @@ test "whatever the player does, trucks keep to open roads, and every pour that c
   var town = busy_town()
   for (move, minutes) in moves {
     _ = make(move, edit town) catch _ {}
+
+    // The page has the dispatcher answer a player at once, but not the council.
+    if minutes % 2 == 0 { dispatcher.review(edit town) }
     run_checked(edit town, minutes * minute)
   }
 
-  for closed in town.land.tiles_with(:closed_road) { town.toggle_closure(closed) }
+  open_roads(edit town)
   var hours = 0
-  while hours < 3
-      or town.sites.any((id, site) => not town.slab(id).is_finished() and site.holdup is none) {
+  while hours < 3 or town.works.diary.trips.any((_, trip) => trip.free_at < indefinitely) {
     run_checked(edit town, hour)
     hours += 1
     expect hours < 60
   }
 
-  expect town.sites.all((id, site) => town.slab(id).is_finished() or site.holdup is not none)
+  for id, site in town.sites {
+    if not town.slab(id).is_finished() { expect is_true_holdup(site, town) }
+  }
+}
+
+test "with no closures, wherever slabs go, each trip keeps to the very ticks that were booked" (
+  slabs: [(Pick, Length, Length, Minutes); 6],
+) {
+  set_time_limit(3m)
+  var town = busy_town()
+  for (pick, width, height, minutes) in slabs {
+    _ = make(:outline(pick, width, height), edit town) catch _ {}
+    run_on_time(edit town, minutes * minute)
+  }
+
+  run_on_time(edit town, 6 * hour)
+  expect town.works.placed() > 200 and town.works.returned == 0
+  expect town.works.slabs.all((_, slab) => slab.seams() == 0)
+}
+
+fn run_on_time(edit town: Town, ticks: Int) {
+  for _ in 0..ticks {
+    booked = town.works.diary.trips.filter((_, trip) => trip.is_under_way)
+    run_checked(edit town, 1)
+    for id, trip in booked {
+      expect town.works.diary.trips.get(id)
+        == (if town.now() < trip.free_at { some(trip) } else { none })
+      is_at_pump = trip.pour_at <= town.now() < trip.pour_at + trip.units * 6
+      expect town.trucks.any(truck => truck.number == trip.truck and truck.job == :pouring)
+        == is_at_pump
+    }
+  }
 }

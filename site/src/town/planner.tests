@@ -28,6 +28,18 @@ test "a pour isn't begun with too few trucks to keep it going" {
   expect plan_pour(order(8, 0, 10), Diary.new()) is none
 }
 
+test "an idle plant takes on a pour just when its first truck is back in time to go again" {
+  for trucks in 1..=5 {
+    for minutes_away in 0..=39 {
+      // Loads are 15.5 minutes apart, and one may be five minutes later than that.
+      round_trip = 9 + minutes_away + 12 + minutes_away + 9
+      can_keep_up = round_trip * 2 <= trucks * 31 + 10
+      expect (plan_pour(order(96, trucks, minutes_away), Diary.new()) is not none) == can_keep_up
+      expect plan_pour(order(trucks * 8, trucks, minutes_away), Diary.new()) is not none
+    }
+  }
+}
+
 test "a pour that has begun is finished with whatever trucks there are" {
   chain = plan_rest(order(24, 1, 10), Diary.new(), 0) else panic("no chain")
   expect chain.size == 3 and seams_in(chain, 0) == 2

@@ -1,0 +1,85 @@
+// Watches a town from outside, for the rules that the proofs take the town's word for.
+import ../rules/timing { minute }
+import ./dispatcher
+import ./grid { Side, Tile }
+import ./town { Town }
+import ./truck { Truck }
+
+pub fn run_checked(edit town: Town, ticks: Int) {
+  for _ in 0..ticks {
+    before = copy town.trucks
+    dispatcher.step(edit town)
+    for i, truck in town.trucks { check_truck(before[i], truck, town) }
+    for id, _ in town.sites { check_slab(id, town) }
+    check_bookings(town)
+  }
+}
+
+fn check_truck(was: Truck, truck: Truck, town: Town) {
+  if truck.next != was.next {
+    expect town.land.is_open(truck.next) and truck.tile.path_to(truck.next).size == 2
+  }
+
+  expect town.works.loads.has(truck.number) == (truck.job != :parked)
+  if town.works.loads.get(truck.number) is some(load) {
+    expect town.now() < town.works.diary.trips[load.trip].free_at
+  }
+
+  // A truck is loaded and washed out at its own plant, and is never loaded straight off the road.
+  if not truck.is_on_road() { expect truck.is_at(town.plants[truck.plant].gate()) }
+  if truck.job is :parked | :loading and was.job is not :parked | :loading {
+    expect was.job == :washing and town.now() - was.since == 9 * minute
+  }
+
+  if truck.job == :pouring and town.site_of(truck) is some(site) {
+    expect site.gate() == truck.tile
+    expect town.trucks.count(other => other.job == :pouring and town.site_of(other)?.id == site.id)
+      == 1
+  }
+}
+
+fn check_slab(id: Int, town: Town) {
+  (site, slab) = (town.sites[id], town.slab(id))
+  expect town.works.shortfall(id) >= 0
+  if slab.last_placed_at() != town.now() { return }
+
+  // The unit came from a truck that's standing beside this slab.
+  from = slab.units[slab.units.size - 1].truck
+  truck = town.trucks.first_where(each_truck => each_truck.number == from) else panic("no truck")
+  expect truck.job == :pouring and truck.progress == 0 and site.plot.border().has(truck.tile)
+
+  // Each of the bookings that a pour starts on allows for the roads as they are.
+  if slab.units.size > 1 { return }
+  for _, trip in town.works.diary.trips {
+    if trip.slab != id or trip.is_under_way { continue }
+    expect tiles_between(town.plants[trip.plant].gate(), truck.tile, town)
+        .map(tiles => (9 + tiles) * minute)
+      == trip.pour_at - trip.load_at
+  }
+}
+
+fn check_bookings(town: Town) {
+  expect town.works.fleet == Map.of(town.trucks, truck => (truck.number, truck.plant))
+
+  // No loading time is ever missed, since a late truck's bookings are moved in good time.
+  expect town.works.diary.trips.all((_, trip) => trip.is_under_way or trip.load_at > town.now())
+}
+
+// The length of the shortest drive over open roads, found without Route.
+pub fn tiles_between(from: Tile, to: Tile, town: Town) -> Int? {
+  var seen = Set<Tile>(), edge: List<Tile> = [from], tiles = 0
+  while not edge.is_empty() {
+    var next = List<Tile>()
+    for tile in edge {
+      if not town.land.is_open(tile) or seen.has(tile) { continue }
+      if tile == to { return tiles }
+      seen.add(tile)
+      next.extend(Side.all.map(side => tile.beside(side)))
+    }
+
+    edge = next
+    tiles += 1
+  }
+
+  none
+}
