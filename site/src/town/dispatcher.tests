@@ -99,6 +99,7 @@ test "a load turns back at once if the only way round is too long for it" {
   town.toggle_closure(tile(9, 5))
   run_for(edit town, minute)
   expect town.trucks[0].job == :returning and town.works.loads[1].units == 8
+  expect forecast.chain_for(1, town).is_empty()
 }
 
 test "nothing is mixed for a slab that can't be booked, and its site says why" {
@@ -146,4 +147,141 @@ test "a pump that's cut off while a truck is at it moves once that truck has fin
   expect town.sites[slab].gate() == tile(11, 5)
   run_for(edit town, 4 * hour)
   expect town.sites[slab].gate() == tile(10, 5) and town.slab(slab).is_finished()
+}
+
+// ## The reasons to rebook
+// A closure gives several at once, so each of these tests sets up just one.
+
+// Three loads for a slab that's eleven tiles away. The first is being mixed.
+fn first_of_three() -> Town {
+  var town = one_street()
+  _ = outline(edit town, plot(13, 6, 3, 2))
+  run_for(edit town, minute)
+  expect pauses(1, town) == [5 * minute, 5 * minute]
+  town
+}
+
+// The pauses between the loads that are expected at a slab.
+fn pauses(slab: Int, town: Town) -> List<Int> {
+  chain = forecast.chain_for(slab, town)
+  List.filled_by(chain.size - 1, k => chain[k + 1].pour_at - chain[k].last_unit_at())
+}
+
+// Books a slab's trips again by hand, `later` than they were, and with `extra_drive` each way.
+fn tamper(slab: Int, edit town: Town, later: Int = 0, extra_drive: Int = 0) {
+  chain = forecast.chain_for(slab, town).filter(trip => not trip.is_under_way).map(trip => Trip {
+    ..trip,
+    load_at: trip.load_at + later - extra_drive,
+    pour_at: trip.pour_at + later,
+    free_at: trip.free_at + later + extra_drive,
+  })
+
+  town.works.cancel(slab)
+  expect town.works.book(slab, chain)
+}
+
+fn hold_up(truck: Int, edit town: Town, ticks: Int) { town.trucks[truck - 1].since += ticks }
+
+fn pave_far_away(edit town: Town) { town.land.pave([tile(30, 20)]) }
+
+test "when a truck is a little late, the loads behind it are put back within a minute" {
+  var town = first_of_three()
+  run_for(edit town, minute)
+  hold_up(1, edit town, 3 * minute)
+  run_for(edit town, minute)
+  expect forecast.chain_for(1, town)[0].pour_at == 1 + 23 * minute
+  expect pauses(1, town) == [5 * minute, 5 * minute]
+}
+
+test "a pour that has lost its bookings gets them back within a minute" {
+  var town = pour_under_way()
+  booked = forecast.chain_for(1, town).map(trip => trip.pour_at)
+  town.works.cancel(1)
+  run_for(edit town, minute)
+  expect forecast.chain_for(1, town).map(trip => trip.pour_at) == booked
+}
+
+test "trips that are booked for too long or too short a drive are booked again" {
+  for extra_drive in [minute, -minute] {
+    var town = first_of_three()
+    tamper(1, edit town, extra_drive: extra_drive)
+    run_for(edit town, minute)
+    expect forecast.chain_for(1, town).all(trip => trip.drive() == 11 * minute)
+  }
+}
+
+test "a seam that's ahead is planned away when the land changes, and a lesser pause is left" {
+  for (pause, left) in [(20 * minute, 20 * minute), (20 * minute + 1, 5 * minute)] {
+    var town = first_of_three()
+    tamper(1, edit town, later: pause - 5 * minute)
+    run_for(edit town, minute)
+    expect pauses(1, town)[0] == pause
+
+    pave_far_away(edit town)
+    review(edit town)
+    expect pauses(1, town)[0] == left
+  }
+}
+
+test "a seam that's ahead is planned away when another slab's truck is retimed" {
+  var town = first_of_three()
+  other = outline(edit town, plot(6, 6, 2, 2))
+  run_for(edit town, 5 * minute)
+  truck = forecast.chain_for(other, town)[0].truck
+  tamper(1, edit town, later: hour)
+  hold_up(truck, edit town, minute)
+  run_for(edit town, minute)
+  expect pauses(1, town) == [5 * minute, 5 * minute]
+}
+
+// ## Slabs that are waiting
+
+test "a new slab is booked at once, and unbooked if its road closes before anything is mixed" {
+  var town = one_street()
+  run_for(edit town, 7)
+  slab = outline(edit town, plot(13, 6, 3, 2))
+  review(edit town)
+  expect town.works.shortfall(slab) == 0
+
+  town.toggle_closure(tile(9, 5))
+  run_for(edit town, hour)
+  expect town.works.mixed == 0 and town.sites[slab].holdup == :cut_off
+}
+
+test "a pour that's running late takes the trucks of one that hasn't begun" {
+  var town = pour_under_way()
+  run_for(edit town, 3 * minute)
+  waiting = outline(edit town, plot(8, 1, 6, 4))
+  review(edit town)
+  starts_at = forecast.chain_for(waiting, town)[0].pour_at
+  loading = town.trucks.first_where(truck => truck.job == :loading) else panic("none is loading")
+  hold_up(loading.number, edit town, 10 * minute)
+  run_for(edit town, minute)
+  expect pauses(1, town).filter(pause => pause != 5 * minute) == [15 * minute]
+  expect forecast.chain_for(waiting, town)[0].pour_at > starts_at
+}
+
+test "a slab that's behind a long pour says that it's waiting for trucks" {
+  var town = one_street()
+  _ = outline(edit town, plot(10, 6, 8, 8))
+  waiting = outline(edit town, plot(11, 1, 6, 4))
+  run_for(edit town, hour)
+  expect town.sites[waiting].holdup == :trucks_busy
+}
+
+test "trucks that are cut off from their plant aren't booked until they can get back" {
+  var town = one_street()
+  town.land.pave(tile(16, 5).path_to(tile(33, 5)))
+  town.land.pave(tile(1, 5).path_to(tile(1, 23)) + tile(1, 23).path_to(tile(28, 23)))
+  _ = outline(edit town, plot(31, 6, 5, 2))
+  run_for(edit town, 76 * minute)
+  town.toggle_closure(tile(4, 5))
+  (near, far) = (outline(edit town, plot(2, 7, 2, 2)), outline(edit town, plot(26, 21, 2, 2)))
+  review(edit town)
+  expect town.works.diary.trips.values().map(trip => trip.free_at) == List.filled(5, indefinitely)
+  expect town.sites[near].holdup == :trucks_busy and town.sites[far].holdup == :too_far
+
+  town.toggle_closure(tile(4, 5))
+  run_for(edit town, 2 * hour)
+  expect town.slab(near).is_finished()
 }
