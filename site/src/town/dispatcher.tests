@@ -234,6 +234,32 @@ test "a seam that's ahead is planned away when another slab's truck is retimed" 
   expect pauses(1, town) == [5 * minute, 5 * minute]
 }
 
+test "a pour that ran dry long ago waits for enough trucks, so as not to get two seams" {
+  var town = one_street()
+  _ = outline(edit town, plot(6, 6, 3, 2))
+  run_for(edit town, 14 * minute)
+  town.works.cancel(1)
+  for _ in 0..hour {
+    town.works.tick()
+    drivers.step(edit town)
+  }
+
+  // All but the first truck are taken for two hours.
+  (slab, now) = (outline(edit town, plot(8, 10, 4, 2)), town.now())
+  expect town.works.book(slab, List.filled_by(4, k => Trip {
+    slab,
+    plant: 0,
+    truck: k + 2,
+    units: 8,
+    load_at: now + (5 + 4 * k) * minute,
+    pour_at: now + hour / 2,
+    free_at: now + 2 * hour,
+  }))
+
+  book_rest(1, edit town)
+  expect pauses(1, town).size == 1 and pauses(1, town)[0] <= 20 * minute
+}
+
 // ## Slabs that are waiting
 
 test "a new slab is booked at once, and unbooked if its road closes before anything is mixed" {
@@ -279,6 +305,7 @@ test "trucks that are cut off from their plant aren't booked until they can get 
   (near, far) = (outline(edit town, plot(2, 7, 2, 2)), outline(edit town, plot(26, 21, 2, 2)))
   review(edit town)
   expect town.works.diary.trips.values().map(trip => trip.free_at) == List.filled(5, indefinitely)
+  expect order_for(near, town).carriers.is_empty()
   expect town.sites[near].holdup == :trucks_busy and town.sites[far].holdup == :too_far
 
   town.toggle_closure(tile(4, 5))

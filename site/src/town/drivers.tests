@@ -1,6 +1,8 @@
 import ../rules/diary { Trip }
 import ../rules/timing { minute }
+import ./forecast
 import ./samples { one_street, plot, tile }
+import ./town { Refusal }
 import ./truck { Job }
 
 // Two loads for a slab whose gate is at (10, 5), seven tiles from the plant. They leave four
@@ -74,4 +76,56 @@ test "a load that expires while it's being poured is stopped partway" {
   // at 62.5, and its load expires at 65.
   expect town.slab(1).bands().map(band => band.units) == [3, 2]
   expect town.works.returned == 11
+}
+
+test "the forecast knows when a truck that has to queue will pour" {
+  var town = two_loads()
+  run_to(edit town, 12)
+  _ = forecast.update(edit town)
+  expected = forecast.chain_for(1, town).map(trip => trip.pour_at)
+  run_to(edit town, 60)
+  expect expected == [17 * minute, 30 * minute]
+  expect town.slab(1).bands().map(band => band.first.placed_at) == expected
+}
+
+test "two trucks that reach a pump at the same tick pour one after the other" {
+  var town = one_street()
+  town.build_plant(plot(15, 1, 4, 4))
+  town.land.pave(tile(16, 5).path_to(tile(17, 5)))
+  slab = town.outline_slab(plot(10, 6, 2, 2), true)
+  _ = town.survey()
+
+  // The pump is at (11, 5), eight tiles east of one plant and six west of the other.
+  chain = [(0, 1, minute), (1, 6, 3 * minute)].map(((plant, truck, load_at)) => Trip {
+    slab,
+    plant,
+    truck,
+    units: 8,
+    load_at,
+    pour_at: 18 * minute,
+    free_at: 999,
+  })
+
+  expect town.works.book(slab, chain)
+  run_to(edit town, 18)
+  expect town.trucks.count(truck => truck.is_at(tile(11, 5))) == 2
+  run_to(edit town, 60)
+  expect town.slab(slab).bands().map(band => (band.first.truck, band.units)) == [(1, 8), (6, 8)]
+}
+
+test "a road can't be cleared from under a truck" {
+  var town = two_loads()
+  run_to(edit town, 13)
+  expect town.clear(tile(6, 5)) fails Refusal.truck_on_road
+  expect town.clear(tile(8, 5)) succeeds
+}
+
+test "a pump stays put once concrete is on its way, even if a better road is drawn" {
+  var town = two_loads()
+  run_to(edit town, 5)
+  town.toggle_closure(tile(10, 5))
+  town.land.pave([tile(9, 4), tile(10, 4), tile(11, 4)])
+  expect town.survey() and town.sites[1].gate() == tile(11, 5)
+  town.toggle_closure(tile(10, 5))
+  expect town.survey() and town.sites[1].gate() == tile(11, 5)
 }

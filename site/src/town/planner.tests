@@ -45,6 +45,26 @@ test "a pour that has begun is finished with whatever trucks there are" {
   expect chain.size == 3 and seams_in(chain, 0) == 2
 }
 
+test "a pour that can't escape a seam goes on at once, unless waiting saves it a second one" {
+  at_once = plan_rest(order(24, 3, 0), Diary.new(), -hour) else panic("no chain")
+  expect at_once[0].load_at == 1 and seams_in(at_once, -hour) == 1
+
+  // One truck can't keep up, and the other is away for an hour and a half.
+  var diary = Diary.new()
+  expect diary.add(Trip {
+    slab: 1,
+    plant: 1,
+    truck: 1,
+    units: 8,
+    load_at: 0,
+    pour_at: hour / 2,
+    free_at: 90 * minute,
+  })
+
+  later = plan_rest(order(24, 2, 10), diary, -hour) else panic("no chain")
+  expect later[0].load_at > hour / 2 and seams_in(later, -hour) == 1
+}
+
 test "a second pour waits until trucks are free" {
   var works = works_with(3)
   works.add_slab(0, 40)
