@@ -1,6 +1,11 @@
 // A small town for tests to build on.
+import random
+import shading { vec2 }
+import ./council { Council }
+import ./dog { Dog }
 import ./grid { Plot, Tile }
 import ./town { Town }
+import ./world { World }
 
 pub fn tile(x: Int, y: Int) -> Tile { Tile { x, y } }
 
@@ -14,4 +19,14 @@ pub fn one_street() -> Town {
   town.land.pave(tile(1, 5).path_to(tile(16, 5)))
   town.build_plant(plot(1, 1, 4, 4)) catch e { panic("{e.reason}") }
   town
+}
+
+// A world round a town, with no council, and the dog far away.
+pub fn world_of(take town: Town) -> World {
+  World {
+    town,
+    council: Council { ..Council.new(0), is_active: false },
+    dog: Dog.new(vec2(34, 22)),
+    rng: random.new(1),
+  }
 }
