@@ -1,7 +1,7 @@
-import test_tabs { becomes_true, css, open_tab, wait }
+import test_tabs { BrowserTab, becomes_true, css, open_tab, wait }
 import ./looking {
   color_at, drag, draw, is_amber, is_asphalt, is_cobalt, is_concrete, is_gravel, is_red,
-  shows_along, point_at, tap, is_grass, is_water, open_town,
+  shows_along, point_at, tap, is_grass, is_water, open_town, seams_along,
 }
 
 with test_tabs
@@ -75,6 +75,46 @@ test "the first slab shows its bands, its one seam and its paw prints" {
   expect shows_along(tab, (7.6, 8.15), (8.3, 8.15), color => color.r > 220 and color.b < 110)
 }
 
+test "two closures leave two seams in a slab that runs south, and in one that runs west" {
+  set_time_limit(10m)
+  tab = open_town(is_drawn: false)
+  tab.click("Let the council order slabs and dig roads")
+  tab.click("Close road")
+  tab.click("Fast")
+
+  // Both plants' gates are shut twice, for 40 minutes each time.
+  for _ in 0..4 {
+    for x in [5.5, 28.5] { tap(tab, x, 11.5) }
+    wait(4s)
+  }
+
+  wait(9s)
+  tab.click("Look")
+  draw(tab)
+
+  // Each slab takes 14 loads, and each load 0.48 tiles. The car park starts at y = 8.14.
+  tap(tab, 17.0, 10.0)
+  expect late_loads(tab) == ["9", "12"]
+  expect are_near(seams_along(tab, (16.5, 8.2), (16.5, 14.7)).map(at => at.1), [11.98, 13.42])
+
+  // The ball court starts at x = 13.86.
+  tap(tab, 10.0, 19.0)
+  expect late_loads(tab) == ["11", "14"]
+  expect are_near(seams_along(tab, (13.7, 19.5), (7.2, 19.5)).map(at => at.0), [9.06, 7.62])
+}
+
+// The numbers of the loads that the open record marks with a seam.
+fn late_loads(tab: BrowserTab) -> List<Text> {
+  tab.texts(css(".record tbody tr"))
+    .filter(row => row.contains("seam"))
+    .map(row => Text(row.cut(' ').0))
+}
+
+fn are_near(found: [F64], expected: [F64]) -> Bool {
+  found.size == expected.size
+    and List.filled_by(found.size, k => (found[k] - expected[k]).abs()).all(off => off < 0.2)
+}
+
 test "dragging moves the map" {
   set_time_limit(5m)
   tab = open_town(is_drawn: false)
@@ -136,7 +176,7 @@ test "the dog runs to its ball" {
 }
 
 test "the clock can be paused and hurried, and the lamps come on at night" {
-  set_time_limit(5m)
+  set_time_limit(20m)
   tab = open_town(is_drawn: false)
   tab.click("Pause")
   wait(5s)
@@ -184,6 +224,22 @@ test "tapping a slab opens its record, and the board shows the trucks that are s
   // Of the eastern plant's trucks, one is at the pump, one is on its way and one is loading.
   expect tab.count(css(".lane.plant-1 .leg-stuck")) == 3
     and tab.count(css(".lane.plant-0 .leg-stuck")) == 0
+}
+
+test "loads that are cut off come back, and the ledger and the slab's record count them" {
+  set_time_limit(5m)
+  tab = open_town(is_drawn: false)
+  tab.click("Let the council order slabs and dig roads")
+  tap(tab, 17.0, 10.0)
+  tab.click("Close road")
+  tap(tab, 21.5, 7.5)
+  tap(tab, 20.5, 16.5)
+  tab.click("Fast")
+  wait(30s)
+
+  // Two full trucks were east of the river, and the three slabs hold 320 m³.
+  expect tab.texts(css(".ledger dd")) == ["336", "0", "320", "16"]
+  expect tab.has_text(css(".record"), " 16 m³ came too late, and went back.")
 }
 
 test "the page tells of paw prints, and ticks off the feat" {

@@ -58,21 +58,24 @@ pub fn is_amber(color: TestColor) -> Bool {
 
 pub fn is_cobalt(color: TestColor) -> Bool { color.b > 180 and color.r < 90 }
 
-// Whether any of a row of points, a tenth of a tile apart, has a color that's looked for.
+// These are a tenth of a tile apart.
+fn row_of_points(from: (F64, F64), to: (F64, F64)) -> List<(F64, F64)> {
+  steps = (max((to.0 - from.0).abs(), (to.1 - from.1).abs()) * 10.0).to_int_clamped(1, 400)
+  List.filled_by(steps + 1, step => {
+    share = F64(step) / F64(steps)
+    (from.0 + (to.0 - from.0) * share, from.1 + (to.1 - from.1) * share)
+  })
+}
+
+// Whether any point along a line has a color that's looked for.
 pub fn shows_along(
   tab: BrowserTab,
   from: (F64, F64),
   to: (F64, F64),
   is_wanted: fn(TestColor) -> Bool,
 ) -> Bool {
-  steps = (max((to.0 - from.0).abs(), (to.1 - from.1).abs()) * 10.0).to_int_clamped(1, 400)
-  for step in 0..=steps {
-    share = F64(step) / F64(steps)
-    if is_wanted(
-      color_at(tab, from.0 + (to.0 - from.0) * share, from.1 + (to.1 - from.1) * share)
-    ) {
-      return true
-    }
+  for (x, y) in row_of_points(from, to) {
+    if is_wanted(color_at(tab, x, y)) { return true }
   }
 
   false
@@ -87,3 +90,16 @@ pub fn is_gravel(color: TestColor) -> Bool {
 }
 
 pub fn is_red(color: TestColor) -> Bool { color.r > 170 and color.g < 95 and color.b < 95 }
+
+// The places where a line runs into a crack, or the rust beside one.
+pub fn seams_along(tab: BrowserTab, from: (F64, F64), to: (F64, F64)) -> List<(F64, F64)> {
+  var found = List<(F64, F64)>(), was_on_seam = false
+  for at in row_of_points(from, to) {
+    color = color_at(tab, at.0, at.1)
+    is_on_seam = color.g < 100 or color.r > color.b + 30
+    if is_on_seam and not was_on_seam { found.push(at) }
+    was_on_seam = is_on_seam
+  }
+
+  found
+}
