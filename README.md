@@ -27,31 +27,63 @@ over to make room, and never touches yours.
 
 ## The rules
 
-These are proved, in site/src/rules. No other code can write the ledger, the diary or a slab.
+### Proved
+
+These are in site/src/rules. The town can change the ledger, the diary, the clock or a slab only
+through the methods of `Works`, and the claims cover any method that's added later.
 
 - **A pour starts only when it's fully booked.** A slab takes its first unit only if its whole
-  volume is either good concrete in a drum, or has a truck and a loading time still to come.
-- **No truck or loading bay is booked twice at once.** A load is mixed only at its booked time, and
-  only into a truck that has been washed out.
-- **Expired concrete is never poured.** No unit in a slab was over an hour old when it was placed,
-  and no slab holds more than its volume.
-- **Every unit mixed is carried, placed or returned.** What was in a slab that has been broken up
-  still counts as placed.
+  volume is either good concrete in a drum, or has a truck and a loading time still to come. A chain
+  that keeps these rules is always booked, and good concrete is never turned away from a pour that
+  has started and needs it.
+- **A booking is for a truck that exists, at its own plant.** It holds that truck for the loading,
+  the drive, the pour, as long a drive back, and the wash, and the pour ends before the load expires.
+  A load that runs late still holds its truck for the pour and the wash, unless it's written off.
+- **No truck or loading bay is booked twice at once.** A load is mixed only at its booked time, into
+  an empty truck. It's refused then only if that truck is overdue from its last trip.
+- **Expired concrete is never poured.** No unit in a slab was over an hour old when it was placed.
+  Its age counts from its trip's loading time, which nothing changes, by a clock that only moves
+  forward, a tick at a time.
+- **Every unit mixed is carried, placed or returned.** A unit leaves a drum only by being poured or
+  washed out, and no slab holds more than its volume. What's poured stays as it is until the slab is
+  broken up, and even then counts as placed.
 - **A seam lies exactly where the gap was exceeded:** between two units that were placed more than
-  20 minutes apart, and nowhere else.
+  20 minutes apart, and nowhere else. The bands that the picture and the panel go by hide none.
 
-Those proofs are about calls that return, so they don't rule out a panic. They take the town's word
-for where a truck is. So all of this is only tested:
+### Where the proofs stop
 
-- The planner finds a chain when there are trucks enough, and a new one has no pause of over ten
-  minutes. Each chain is checked as it's booked.
-- With no closures, loads are poured at the very ticks that were booked, and leave no seams.
-- Trucks enter only open roads, and pour only at their slab's pump, one at a time. After random
-  building, clearing and closing, every slab is finished once the roads reopen, or says what holds
-  it up.
+- They're about calls that return, so they don't rule out a panic.
+- They know nothing of roads. They take the town's word for how long a drive is, where a truck is,
+  and when it has finished washing. A good load counts toward a full booking even if it's stuck
+  behind a barrier.
+- They take the hour, the 20 minutes and the other times from timing.stet. Tests pin those.
+- They're about one `Works`, and don't stop the town from swapping its own for a new one.
+
+### Checked as it runs
+
+Each chain that the planner proposes, and each new time that's forecast for a truck, is checked
+against the rules above. One that broke them would be a panic.
+
+### Only tested
+
+- The planner finds a chain if the trucks can keep up with a load every 15.5 minutes, and a new one
+  has no pause of over ten. It doesn't try a slower rhythm, so one plant can keep up a long pour only
+  within 26 tiles.
+- While the roads don't change, every trip pours and ends at the very ticks that were booked, and
+  there are no seams.
+- A pour is booked again when a truck runs late, a booking is lost or a drive changes, and when a
+  seam is foreseen and the land or any truck's times have changed. Running pours get trucks first.
+- Through random building, clearing and closing, the trucks on the map are the ones that can be
+  booked, and none misses a loading time or outstays its booking. They enter only open roads, wash
+  out at their plant, and pour only at their slab's pump, one at a time. The drives that a pour starts
+  on fit the roads. Once those reopen, every slab is finished, or truly says what holds it up.
+- A pump that's cut off moves to a road that trucks can reach, as soon as no truck is pouring at it.
 - Paw prints are left only in concrete that's been poured and is still soft.
-- The picture and the panel show what's really there. site/src/app.tests looks for the roads,
-  plants, trucks, bands, seams, prints, animals and night, and reads back the page's figures.
+- Each seam is drawn in its place, and no other is. The shader is run on the CPU for slabs of every
+  shape and direction, and in Chromium for three slabs.
+- The rest of the picture and the panel show what's really there. site/src/app.tests looks for the
+  roads, plants, trucks, bands, prints, animals and night, and reads back the page's figures. The
+  splash under the hose is checked among the shapes that are sent to be drawn, and not in pixels.
 
 Trucks queue at pumps and barriers, but otherwise pass through each other. The page has only been
 run on Chromium's software GPU.

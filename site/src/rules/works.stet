@@ -39,8 +39,8 @@ pub type Works {
   }
   // However late a load runs, its truck stays booked through the pour and the wash.
   claim every _, load in @loads { load.is_written_off or holds_truck(@diary.trips[load.trip]) }
-  // The rest are about every method, even one that's added later. Each exception has its own
-  // claims. Only `tick` moves the clock.
+  // Only `tick` moves the clock. This and the rest cover a method that's added later, and each
+  // method that they leave out has claims of its own.
   claim every method except [tick] { @now == old @now }
   // A load's age counts from when it came into the drum, and nothing makes it any younger.
   claim every method {
