@@ -34,11 +34,12 @@ through the methods of `Works`, and the claims cover any method that's added lat
 
 - **A pour starts only when it's fully booked.** A slab takes its first unit only if its whole
   volume is either good concrete in a drum, or has a truck and a loading time still to come. A chain
-  that keeps these rules is always booked, and good concrete is never turned away from a pour that
-  has started and needs it.
+  that keeps these rules and brings just what's lacking is always booked, and good concrete is never
+  turned away from a pour that has started and needs it.
 - **A booking is for a truck that exists, at its own plant.** It holds that truck for the loading,
-  the drive, the pour, as long a drive back, and the wash, and the pour ends before the load expires.
-  A load that runs late still holds its truck for the pour and the wash, unless it's written off.
+  the drive, the pour, as long a drive back, and the wash, and the pour ends before the load
+  expires. A load that runs late still holds its truck for the pour and the wash, unless it's
+  written off.
 - **No truck or loading bay is booked twice at once.** A load is mixed only at its booked time, into
   an empty truck. It's refused then only if that truck is overdue from its last trip.
 - **Expired concrete is never poured.** No unit in a slab was over an hour old when it was placed.
@@ -67,17 +68,19 @@ against the rules above. One that broke them would be a panic.
 ### Only tested
 
 - The planner finds a chain if the trucks can keep up with a load every 15.5 minutes, and a new one
-  has no pause of over ten. It doesn't try a slower rhythm, so one plant can keep up a long pour only
-  within 26 tiles.
+  has no pause of over ten. It doesn't try a slower rhythm, so one plant can keep up a long pour
+  only within 26 tiles.
 - While the roads don't change, every trip pours and ends at the very ticks that were booked, and
   there are no seams.
 - A pour is booked again when a truck runs late, a booking is lost or a drive changes, and when a
   seam is foreseen and the land or any truck's times have changed. Running pours get trucks first.
 - Through random building, clearing and closing, the trucks on the map are the ones that can be
   booked, and none misses a loading time or outstays its booking. They enter only open roads, wash
-  out at their plant, and pour only at their slab's pump, one at a time. The drives that a pour starts
-  on fit the roads. Once those reopen, every slab is finished, or truly says what holds it up.
-- A pump that's cut off moves to a road that trucks can reach, as soon as no truck is pouring at it.
+  out at their plant, and pour only at their slab's pump, one at a time. The drives that a pour
+  starts on fit the roads. Once those reopen, every slab is finished, or truly says what holds it
+  up.
+- A pump that's cut off moves once no truck is pouring at it, if another of the slab's roads can be
+  reached.
 - Paw prints are left only in concrete that's been poured and is still soft.
 - Each seam is drawn in its place, and no other is. The shader is run on the CPU for slabs of every
   shape and direction, and in Chromium for three slabs.

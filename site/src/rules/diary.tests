@@ -24,6 +24,8 @@ test "a truck can be booked again from the tick when it's free" {
   expect diary.add(trip(1, 200, 400))
 }
 
+expect bay_time == 4 * timing.minute
+
 test "two trucks can load together only at different plants" {
   var diary = Diary.new()
   expect diary.add(trip(1, 100, 300))
