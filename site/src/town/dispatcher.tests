@@ -149,6 +149,25 @@ test "a pump that's cut off while a truck is at it moves once that truck has fin
   expect town.sites[slab].gate() == tile(10, 5) and town.slab(slab).is_finished()
 }
 
+test "one plant keeps up a long pour that's 30 tiles away" {
+  var town = one_street()
+  town.land.pave(tile(16, 5).path_to(tile(33, 5)))
+  slab = outline(edit town, plot(32, 6, 4, 4))
+  run_for(edit town, 5 * hour)
+  expect town.slab(slab).is_finished() and town.slab(slab).seams() == 0
+}
+
+test "a pour that's sent 32 tiles round a closure slows down, and gets no more than one seam" {
+  var town = one_street()
+  slab = outline(edit town, plot(10, 6, 8, 8))
+  run_for(edit town, hour)
+  town.land.pave(tile(0, 5).path_to(tile(0, 0)) + tile(0, 0).path_to(tile(16, 4)))
+  town.toggle_closure(tile(6, 5))
+  run_for(edit town, 14 * hour)
+  expect town.slab(slab).is_finished()
+  expect town.slab(slab).seams() <= 1
+}
+
 // ## The reasons to rebook
 // A closure gives several at once, so each of these tests sets up just one.
 
