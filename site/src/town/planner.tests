@@ -12,6 +12,13 @@ fn works_with(trucks: Int) -> Works {
   works
 }
 
+// Whether a truck is back in time for its next turn, if each load takes 10.5 minutes from its first
+// unit to its last, and is followed by a pause of `pause` minutes.
+fn can_keep_up(trucks: Int, minutes_away: Int, pause: Int) -> Bool {
+  round_trip = 9 + minutes_away + 12 + minutes_away + 9
+  round_trip * 2 <= trucks * (21 + pause * 2)
+}
+
 test "a chain has a trip for each drum, and one for what's left over" {
   chain = plan_pour(order(20, 4, 10), Diary.new()) else panic("no chain")
   expect chain.map(trip => Int(trip.units)) == [8, 8, 4]
@@ -31,11 +38,22 @@ test "a pour isn't begun with too few trucks to keep it going" {
 test "an idle plant takes on a pour just when its first truck is back in time to go again" {
   for trucks in 1..=5 {
     for minutes_away in 0..=39 {
-      // Loads are 15.5 minutes apart, and one may be five minutes later than that.
-      round_trip = 9 + minutes_away + 12 + minutes_away + 9
-      can_keep_up = round_trip * 2 <= trucks * 31 + 10
-      expect (plan_pour(order(96, trucks, minutes_away), Diary.new()) is not none) == can_keep_up
+      expect (plan_pour(order(96, trucks, minutes_away), Diary.new()) is not none)
+        == can_keep_up(trucks, minutes_away, 10)
       expect plan_pour(order(trucks * 8, trucks, minutes_away), Diary.new()) is not none
+    }
+  }
+}
+
+test "a pour that has begun gets no more seams if its trucks can keep up at all" {
+  for trucks in 1..=5 {
+    for minutes_away in 0..=39 {
+      // Its concrete lasts until the next load can come, or else it ran out long ago.
+      for (dry_at, sure_seams) in [(hour, 0), (-hour, 1)] {
+        chain =
+          plan_rest(order(256, trucks, minutes_away), Diary.new(), dry_at) else panic("no chain")
+        expect (seams_in(chain, dry_at) == sure_seams) == can_keep_up(trucks, minutes_away, 20)
+      }
     }
   }
 }
