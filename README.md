@@ -67,9 +67,9 @@ against the rules above. One that broke them would be a panic.
 
 ### Only tested
 
-- The planner finds a chain if the trucks can keep up with a load every 15.5 minutes, and a new one
-  has no pause of over ten. It doesn't try a slower rhythm, so one plant can keep up a long pour
-  only within 26 tiles.
+- An idle plant takes on a pour if its trucks can keep up with pauses of ten minutes, which for a
+  long pour is within 36 tiles. A pour that's in trouble slows to pauses of up to 20, if that saves
+  a seam.
 - While the roads don't change, every trip pours and ends at the very ticks that were booked, and
   there are no seams.
 - A pour is booked again when a truck runs late, a booking is lost or a drive changes, and when a

@@ -5,7 +5,7 @@ import ../rules/timing {
   working_life,
 }
 
-// The planner aims to leave this long between one load and the next, for the trucks to change over.
+// The planner leaves at least this long between loads, for the trucks to change over.
 pub const changeover = 5 * minute
 
 // A new pour is booked only if no pause is longer than this, which leaves room for trouble.
@@ -16,6 +16,7 @@ pub const longest_drive = working_life - loading_time - drum_units * ticks_per_u
 
 const look_ahead = 2 * hour
 const start_step = 10 * minute
+const pause_step = changeover / 2
 
 // A truck that can reach the slab, and how long that takes from its plant.
 pub data Carrier { truck: Int, plant: Int, drive: Int }
@@ -23,29 +24,54 @@ pub data Carrier { truck: Int, plant: Int, drive: Int }
 // What one slab needs, and what there is to deliver it with.
 pub data Order { slab: Int, units: Int, carriers: List<Carrier>, now: Int }
 
+// The planner aims for each `pause` between loads, and gives up at one that's over `limit`.
+data Rhythm { pause: Int, limit: Int? }
+
 // The earliest chain for a new pour that keeps a steady rhythm, if one can start soon.
 pub fn plan_pour(order: Order, diary: Diary) -> List<Trip>? {
+  rhythm = try quickest_rhythm(order, steady_gap)
   for delay in 0..=look_ahead by start_step {
-    chain = chain_from(order.now + delay, order, diary, steady_gap) else continue
+    chain = chain_from(order.now + delay, order, diary, rhythm) else continue
     if chain.first() is some(first) and first.load_at <= order.now + look_ahead { return chain }
   }
 
   none
 }
 
-// The rest of a pour that's in trouble, whose last concrete runs out at `dry_at`. If the trucks are
-// too busy to keep up, one long wait and one seam may be better than a seam at every load.
+// The rest of a pour that's in trouble, whose last concrete runs out at `dry_at`. It slows down if
+// that saves a seam. If the trucks are too busy even so, one long wait and one seam may be better
+// than a seam at every load.
 pub fn plan_rest(order: Order, diary: Diary, dry_at: Int) -> List<Trip>? {
-  due = max(dry_at + changeover, order.now)
-  soonest = try chain_from(due, order, diary, none)
+  soonest = try pauses_up_to(allowed_gap)
+    .filter_map(pause => chain_from(max(dry_at + pause, order.now), order, diary, Rhythm {
+      pause,
+      limit: none,
+    }))
+    .min_by(chain => seams_in(chain, dry_at))
   if seams_in(soonest, dry_at) <= 1 { return soonest }
 
+  rhythm = quickest_rhythm(order, allowed_gap) else return soonest
+  due = max(dry_at + changeover, order.now)
   for delay in start_step..=2 * look_ahead by start_step {
-    if chain_from(due + delay, order, diary, allowed_gap) is some(chain) { return chain }
+    if chain_from(due + delay, order, diary, rhythm) is some(chain) { return chain }
   }
 
   soonest
 }
+
+// The quickest rhythm that the trucks could keep if they had nothing else to do.
+fn quickest_rhythm(order: Order, limit: Int) -> Rhythm? {
+  pauses_up_to(limit)
+    .map(pause => Rhythm { pause, limit })
+    .first_where(rhythm => chain_from(order.now, order, Diary.new(), rhythm) is not none)
+}
+
+fn pauses_up_to(limit: Int) -> List<Int> {
+  List.filled_by((limit - changeover) / pause_step + 1, k => changeover + k * pause_step)
+}
+
+expect pauses_up_to(steady_gap).last() == steady_gap
+expect pauses_up_to(allowed_gap).last() == allowed_gap
 
 // The pause before each trip of a chain, where the concrete before them runs out at `dry_at`.
 pub fn pauses_in(chain: [Trip], dry_at: Int) -> List<Int> {
@@ -59,18 +85,18 @@ fn seams_in(chain: [Trip], dry_at: Int) -> Int {
   pauses_in(chain, dry_at).count(pause => pause > allowed_gap)
 }
 
-// Gives each load in turn to the best truck, and gives up at a pause that's over `longest_pause`.
-fn chain_from(start: Int, order: Order, diary: Diary, longest_pause: Int?) -> List<Trip>? {
+// Gives each load in turn to the best truck.
+fn chain_from(start: Int, order: Order, diary: Diary, rhythm: Rhythm) -> List<Trip>? {
+  // A short drive is worth a slightly longer pause, but never one that's too long.
+  leeway = min(2 * minute, (rhythm.limit else allowed_gap) - rhythm.pause)
   var chain = List<Trip>(), taken = diary.trips.values(), left = order.units, due = start
   while left > 0 {
     units = min(left, drum_units)
     offers = order.carriers.map(carrier => earliest_trip(carrier, units, due, order, taken))
-
-    // A short drive is worth a slightly longer pause.
     trip = try offers.min_by(
-      offer => (max(offer.pour_at, due + 2 * minute), offer.free_at - offer.load_at, offer.pour_at)
+      offer => (max(offer.pour_at, due + leeway), offer.free_at - offer.load_at, offer.pour_at)
     )
-    if longest_pause is some(limit)
+    if rhythm.limit is some(limit)
         and chain.last() is some(last)
         and trip.pour_at - last.last_unit_at() > limit {
       return none
@@ -79,7 +105,7 @@ fn chain_from(start: Int, order: Order, diary: Diary, longest_pause: Int?) -> Li
     chain.push(trip)
     taken.push(trip)
     left -= units
-    due = trip.last_unit_at() + changeover
+    due = trip.last_unit_at() + rhythm.pause
   }
 
   chain
