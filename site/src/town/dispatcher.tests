@@ -149,6 +149,30 @@ test "a pump that's cut off while a truck is at it moves once that truck has fin
   expect town.sites[slab].gate() == tile(10, 5) and town.slab(slab).is_finished()
 }
 
+test "a slab is poured from its near end, if the road by its middle is too far round" {
+  var town = one_street()
+  town.land.pave(tile(16, 5).path_to(tile(12, 19)) + tile(12, 19).path_to(tile(12, 8)))
+  slab = outline(edit town, plot(10, 6, 2, 8))
+  run_for(edit town, 4 * hour)
+  expect town.slab(slab).is_finished()
+}
+
+test "a pour that's been left too far from its plant goes on from a nearer one" {
+  var town = one_street()
+  slab = outline(edit town, plot(13, 6, 4, 4))
+  run_for(edit town, hour)
+  town.land.pave(tile(1, 5).path_to(tile(18, 23)) + tile(18, 23).path_to(tile(16, 5)))
+  town.toggle_closure(tile(9, 5))
+  run_for(edit town, hour)
+  expect town.sites[slab].holdup == :too_far
+
+  // The new plant's gate is by the slab's western side, and no road joins it to the street.
+  town.build_plant(plot(9, 10, 4, 4))
+  town.land.pave(town.plants[1].gate().path_to(tile(12, 9)))
+  run_for(edit town, 4 * hour)
+  expect town.slab(slab).is_finished()
+}
+
 test "one plant keeps up a long pour that's 30 tiles away" {
   var town = one_street()
   town.land.pave(tile(16, 5).path_to(tile(33, 5)))
