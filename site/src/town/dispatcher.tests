@@ -1,5 +1,6 @@
 import ../rules/timing { hour }
 import ./grid { Plot }
+import ./inspector { run_checked, run_to_the_end }
 import ./samples { one_street, plot, tile }
 import ./town { Refusal }
 
@@ -171,6 +172,42 @@ test "a pour that's been left too far from its plant goes on from a nearer one" 
   town.land.pave(town.plants[1].gate().path_to(tile(12, 9)))
   run_for(edit town, 4 * hour)
   expect town.slab(slab).is_finished()
+}
+
+type Length = Int where 2 <= it <= 8
+type Row = Int where 15 <= it <= 22
+type Minutes = Int where 0 <= it <= 60
+
+test "whichever of a slab's roads is near enough to a plant, it's poured from that one" (
+  width: Length,
+  height: Length,
+  turn: Row,
+  far_turn: Row,
+  open_for: Minutes,
+) {
+  set_time_limit(3m)
+  var town = one_street()
+  _ = outline(edit town, plot(8, 6, width, height))
+
+  // Once the street is closed, one road leads round to the slab's west side, and one to its north.
+  for (x, y) in [(7, turn), (18, far_turn)] {
+    town.land.pave(tile(1, 5).path_to(tile(1, y)) + tile(1, y).path_to(tile(x, y)))
+    town.land.pave(tile(x, y).path_to(tile(x, 7)))
+  }
+
+  town.land.pave(tile(18, 7).path_to(tile(18, 5)) + [tile(17, 5)])
+  run_checked(edit town, open_for * minute)
+  town.toggle_closure(tile(5, 5))
+  run_to_the_end(edit town)
+}
+
+test "a slab that's too far for a long pour says so, even while a truck is cut off" {
+  var town = pour_under_way()
+  town.land.pave(tile(1, 5).path_to(tile(1, 23)) + tile(1, 23).path_to(tile(17, 20)))
+  far = outline(edit town, plot(15, 13, 2, 8))
+  town.toggle_closure(tile(9, 5))
+  run_to_the_end(edit town)
+  expect town.sites[far].holdup == :too_far
 }
 
 test "one plant keeps up a long pour that's 30 tiles away" {

@@ -1,7 +1,8 @@
 // Watches a town from outside, for the rules that the proofs take the town's word for.
-import ../rules/timing { minute }
+import ../rules/timing { hour, indefinitely, minute }
 import ./dispatcher
 import ./grid { Side, Tile }
+import ./site { Site }
 import ./town { Town }
 import ./truck { Truck }
 
@@ -13,6 +14,44 @@ pub fn run_checked(edit town: Town, ticks: Int) {
     for id, _ in town.sites { check_slab(id, town) }
     check_bookings(town)
   }
+}
+
+// Runs until nothing more is booked, when each slab has to be finished, or truly say why it isn't.
+pub fn run_to_the_end(edit town: Town) {
+  var hours = 0
+  while hours < 3 or town.works.diary.trips.any((_, trip) => trip.free_at < indefinitely) {
+    run_checked(edit town, hour)
+    hours += 1
+    expect hours < 60
+  }
+
+  for id, site in town.sites {
+    if not town.slab(id).is_finished() { expect is_true_holdup(site, town) }
+  }
+}
+
+// This goes by all of the slab's roads, and not by the one that its pump is on.
+fn is_true_holdup(site: Site, town: Town) -> Bool {
+  has_road = site.plot.border().any(beside => town.land.has_road(beside))
+  nearest = site.plot.border().filter_map(beside => tiles_from_plant(beside, town)).min()
+
+  // A load is all poured in time from 39 tiles away, but to start on more than five loads, a
+  // plant's trucks have to keep up.
+  slab = town.slab(site.id)
+  reach = if slab.is_begun() or slab.volume <= 5 * 8 { 39 } else { 36 }
+  match site.holdup else return false {
+    :no_road => not has_road
+    :cut_off => has_road and nearest is none
+    :too_far => nearest is some(tiles) and tiles > reach
+    // These are stuck for good, where a road has been taken away.
+    :trucks_busy => nearest is some(tiles)
+      and tiles <= (if town.plants.size == 1 { reach } else { 39 })
+      and town.trucks.any(truck => truck.job != :parked)
+  }
+}
+
+fn tiles_from_plant(to: Tile, town: Town) -> Int? {
+  town.plants.filter_map((_, built) => tiles_between(built.gate(), to, town)).min()
 }
 
 fn check_truck(was: Truck, truck: Truck, town: Town) {
@@ -66,7 +105,7 @@ fn check_bookings(town: Town) {
 }
 
 // The length of the shortest drive over open roads, found without Route.
-pub fn tiles_between(from: Tile, to: Tile, town: Town) -> Int? {
+fn tiles_between(from: Tile, to: Tile, town: Town) -> Int? {
   var seen = Set<Tile>(), edge: List<Tile> = [from], tiles = 0
   while not edge.is_empty() {
     var next = List<Tile>()

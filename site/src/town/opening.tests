@@ -1,10 +1,9 @@
 // These play the opening town roughly, and check it from outside at every tick.
-import ../rules/timing { hour, indefinitely, minute }
+import ../rules/timing { hour, minute }
 import ./dispatcher
 import ./drivers
-import ./inspector { run_checked, tiles_between }
+import ./inspector { run_checked, run_to_the_end }
 import ./samples { plot, tile }
-import ./site { Site }
 
 type X = Int where -1 <= it <= 36
 type Y = Int where -1 <= it <= 24
@@ -77,24 +76,6 @@ fn busy_town() -> Town {
   town
 }
 
-fn tiles_from_plant(to: Tile, town: Town) -> Int? {
-  town.plants.filter_map((_, built) => tiles_between(built.gate(), to, town)).min()
-}
-
-// Whether a site gives a true reason for being unfinished, in a town where nothing more is booked.
-fn is_true_holdup(site: Site, town: Town) -> Bool {
-  can_be_reached = site.plot.border().any(beside => tiles_from_plant(beside, town) is not none)
-  match site.holdup else return false {
-    :no_road => not site.plot.border().any(beside => town.land.has_road(beside))
-    :cut_off => not can_be_reached and site.gate() is not none
-    // One plant's five trucks can keep up a pour that's 26 tiles away.
-    :too_far =>
-      site.gate() is some(gate) and tiles_from_plant(gate, town) is some(tiles) and tiles > 26
-    // These are stuck for good, where a road has been taken away.
-    :trucks_busy => can_be_reached and town.trucks.any(truck => truck.job != :parked)
-  }
-}
-
 test "the opening town pours four slabs at once without a seam or a wasted load" {
   var town = busy_town()
   run_checked(edit town, 9 * hour)
@@ -116,16 +97,7 @@ test "whatever the player does, trucks keep to open roads, and every pour that c
   }
 
   open_roads(edit town)
-  var hours = 0
-  while hours < 3 or town.works.diary.trips.any((_, trip) => trip.free_at < indefinitely) {
-    run_checked(edit town, hour)
-    hours += 1
-    expect hours < 60
-  }
-
-  for id, site in town.sites {
-    if not town.slab(id).is_finished() { expect is_true_holdup(site, town) }
-  }
+  run_to_the_end(edit town)
 }
 
 test "with no closures, wherever slabs go, each trip keeps to the very ticks that were booked" (
