@@ -79,8 +79,8 @@ against the rules above. One that broke them would be a panic.
   out at their plant, and pour only at their slab's pump, one at a time. The drives that a pour
   starts on fit the roads. Once those reopen, every slab is finished, or truly says what holds it
   up.
-- A pump that's cut off moves once no truck is pouring at it, if another of the slab's roads can be
-  reached.
+- A pump that's cut off or too far from a plant moves once no truck is pouring at it, if another of
+  the slab's roads is near enough.
 - Paw prints are left only in concrete that's been poured and is still soft.
 - Each seam is drawn in its place, and no other is. The shader is run on the CPU for slabs of every
   shape and direction, and in Chromium for three slabs.

@@ -79,13 +79,17 @@ fn settle(order: Order, proposal: List<Trip>?, edit town: Town) {
 }
 
 fn order_for(slab: Int, town: Town) -> Order {
-  carriers = town.trucks.filter_map(truck => {
+  carriers = carriers_for(slab, town).filter(carrier => not is_stranded(carrier.truck, town))
+  Order { slab, units: town.works.shortfall(slab), carriers, now: town.now() }
+}
+
+// The trucks whose plants are near enough to a slab.
+fn carriers_for(slab: Int, town: Town) -> List<Carrier> {
+  town.trucks.filter_map(truck => {
     drive = try drive_time(truck.plant, slab, town)
-    if drive > planner.longest_drive or is_stranded(truck.number, town) { return none }
+    if drive > planner.longest_drive { return none }
     Carrier { truck: truck.number, plant: truck.plant, drive }
   })
-
-  Order { slab, units: town.works.shortfall(slab), carriers, now: town.now() }
 }
 
 fn drive_time(plant: Int, slab: Int, town: Town) -> Int? {
@@ -99,8 +103,15 @@ fn is_stranded(truck: Int, town: Town) -> Bool {
 
 fn holdup_of(order: Order, town: Town) -> Holdup {
   gate = town.sites[order.slab].gate() else return :no_road
-  steps = town.steps_to(gate) else return :cut_off
-  if steps * ticks_per_tile > planner.longest_drive { return :too_far }
-  if town.trucks.any(truck => is_stranded(truck.number, town)) { return :trucks_busy }
-  if planner.plan_pour(order, Diary.new()) is none { :too_far } else { :trucks_busy }
+  if town.steps_to(gate) is none { return :cut_off }
+
+  // It's only the trucks' fault if they could do the job when they were all at home.
+  at_best = Order { ..order, carriers: carriers_for(order.slab, town) }
+  could_be_done = if town.slab(order.slab).is_begun() {
+    not at_best.carriers.is_empty()
+  } else {
+    planner.plan_pour(at_best, Diary.new()) is not none
+  }
+
+  if could_be_done { :trucks_busy } else { :too_far }
 }

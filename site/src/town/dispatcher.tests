@@ -107,7 +107,7 @@ test "nothing is mixed for a slab that can't be booked, and its site says why" {
   var town = one_street()
   town.land.pave(tile(16, 5).path_to(tile(33, 22)))
   town.land.pave(tile(2, 20).path_to(tile(6, 20)))
-  slabs = [plot(8, 10, 3, 3), plot(2, 17, 3, 3), plot(30, 19, 3, 3), plot(30, 9, 3, 8)].map(
+  slabs = [plot(8, 10, 3, 3), plot(2, 17, 3, 3), plot(30, 19, 3, 3), plot(30, 12, 3, 7)].map(
     each_plot => outline(edit town, each_plot)
   )
   run_for(edit town, hour)

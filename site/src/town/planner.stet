@@ -14,6 +14,9 @@ pub const steady_gap = 10 * minute
 // A load from farther away than this would expire before it was all poured.
 pub const longest_drive = working_life - loading_time - drum_units * ticks_per_unit
 
+// From this far away, one plant's trucks can keep up a pour of any size.
+pub const steady_drive = 36 * minute
+
 const look_ahead = 2 * hour
 const start_step = 10 * minute
 const pause_step = changeover / 2

@@ -1,4 +1,5 @@
 import ../rules/works { Works }
+import ./plant
 
 fn order(units: Int, trucks: Int, minutes_away: Int, slab: Int = 0) -> Order {
   carriers =
@@ -18,6 +19,9 @@ fn can_keep_up(trucks: Int, minutes_away: Int, pause: Int) -> Bool {
   round_trip = 9 + minutes_away + 12 + minutes_away + 9
   round_trip * 2 <= trucks * (21 + pause * 2)
 }
+
+expect can_keep_up(plant.trucks_per_plant, steady_drive / minute, 10)
+expect not can_keep_up(plant.trucks_per_plant, steady_drive / minute + 1, 10)
 
 test "a chain has a trip for each drum, and one for what's left over" {
   chain = plan_pour(order(20, 4, 10), Diary.new()) else panic("no chain")

@@ -1,8 +1,10 @@
 // Everything that's been built, and the ways to build more or clear it away.
 import ../rules/slab { Slab }
+import ../rules/timing { indefinitely, ticks_per_tile }
 import ../rules/works { Works }
 import ./grid { Plot, Tile }
 import ./land { Land }
+import ./planner
 import ./plant { Plant, trucks_per_plant }
 import ./route { Route }
 import ./site { Purpose, Site }
@@ -21,7 +23,7 @@ pub table Refusal | reason: Str {
 pub data Roadworks { tile: Tile, since: Int, until: Int }
 
 // `surveyed` is the edition of the land that the routes were worked out for. `pumps_to_move` has
-// the sites whose pumps were then cut off, but couldn't be moved because a truck was pouring there.
+// the sites whose pumps then needed moving, but had a truck pouring at them.
 pub data Town {
   works: Works,
   land: Land = Land.new(),
@@ -155,24 +157,36 @@ pub fn Town.survey(edit self) -> Bool {
     @sites[id].route = @choose_gate(@sites[id]).map(gate => Route.to(gate, @land))
   }
 
-  @pumps_to_move =
-    @sites.keys().filter(id => @is_pouring_at(id) and not @can_reach_pump(@sites[id]))
+  @pumps_to_move = @sites.keys().filter(
+    id => @is_pouring_at(id) and not @best_roads(@sites[id]).any(tile => tile == @sites[id].gate())
+  )
   true
 }
 
-fn Town.can_reach_pump(self, at: Site) -> Bool {
-  at.gate() is some(gate) and @steps_to(gate) is not none
+// The pump stays where it is while no road is better served, unless nothing has been mixed for it
+// yet.
+fn Town.choose_gate(self, at: Site) -> Tile? {
+  if @is_pouring_at(at.id) { return at.gate() }
+  roads = @best_roads(at)
+  if at.gate() is some(gate) and roads.has(gate) {
+    if @is_running(at.id) or @steps_to(gate) is none { return gate }
+  }
+
+  roads.min_by(tile => @awkwardness(tile, at))
 }
 
-// The pump stays where it is while trucks can reach it, unless nothing has been mixed for it yet.
-fn Town.choose_gate(self, at: Site) -> Tile? {
-  current = at.gate()
-  if @is_pouring_at(at.id) or (@is_running(at.id) and @can_reach_pump(at)) { return current }
-
+// The roads beside a slab that trucks can serve best.
+fn Town.best_roads(self, at: Site) -> List<Tile> {
   roads = at.plot.border().filter(tile => @land.has_road(tile))
-  reachable = roads.filter(tile => @steps_to(tile) is not none)
-  if reachable.is_empty() and current is some(gate) and roads.has(gate) { return current }
-  (if reachable.is_empty() { roads } else { reachable }).min_by(tile => @awkwardness(tile, at))
+  least = roads.map(tile => @remoteness(tile)).min()
+  roads.filter(tile => @remoteness(tile) == least)
+}
+
+// All drives that are short enough for any pour count the same, and so do all that are too long for
+// a single load. It's worst to have no open way at all.
+fn Town.remoteness(self, road: Tile) -> Int {
+  steps = @steps_to(road) else return indefinitely
+  (steps * ticks_per_tile).clamp(planner.steady_drive, planner.longest_drive + 1)
 }
 
 // A good gate is near a plant and the middle of the slab, and isn't anyone else's.
