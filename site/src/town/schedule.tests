@@ -18,3 +18,14 @@ test "a truck's row has its loading, driving, pouring and washing, until it's cu
   expect rows_in(town).map(row => row.bars.map(bar => (bar.leg, bar.to)))
     == [[(:stuck, span)], [], [], [], []]
 }
+
+test "the trucks for a slab that's cleared are shown going home, and not as cut off" {
+  var town = one_street()
+  _ = town.outline_slab(plot(13, 6, 4, 4), true)
+  for _ in 0..55 * minute { dispatcher.step(edit town) }
+  expect town.trucks.map(truck => truck.job) == [:parked, :returning, :pouring, :loading, :parked]
+
+  town.clear(tile(14, 7))
+  dispatcher.review(edit town)
+  expect rows_in(town).all(row => row.bars.all(bar => bar.leg is not :stuck | :pour))
+}
