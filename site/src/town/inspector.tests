@@ -61,7 +61,9 @@ fn check_truck(was: Truck, truck: Truck, town: Town) {
 
   expect town.works.loads.has(truck.number) == (truck.job != :parked)
   if town.works.loads.get(truck.number) is some(load) {
-    expect town.now() < town.works.diary.trips[load.trip].free_at
+    free_at = town.works.diary.trips[load.trip].free_at
+    expect town.now() < free_at
+    if free_at >= indefinitely and town.now() % minute == 1 { expect is_cut_off(truck, town) }
   }
 
   // A truck is loaded and washed out at its own plant, and is never loaded straight off the road.
@@ -75,6 +77,14 @@ fn check_truck(was: Truck, truck: Truck, town: Town) {
     expect town.trucks.count(other => other.job == :pouring and town.site_of(other)?.id == site.id)
       == 1
   }
+}
+
+// Whether some part of the way that a truck still has to go isn't open.
+fn is_cut_off(truck: Truck, town: Town) -> Bool {
+  home = town.plants[truck.plant].gate()
+  if tiles_between(truck.next, home, town) is none { return true }
+  site = town.site_of(truck) else return false
+  tiles_between(truck.next, site.gate() else return true, town) is none
 }
 
 fn check_slab(id: Int, town: Town) {
