@@ -17,17 +17,16 @@ pub fn update(edit town: Town) -> Set<Int> {
     load = town.works.loads[truck.number]
     trip = town.works.diary.trips[load.trip]
     var pour_at = trip.pour_at
-    if is_bound_for_site(truck) {
+    if not load.is_written_off {
       pour_at = max(arrival(truck, town), pump_free_at.get(load.slab) else 0)
+      if town.site_of(truck) is none or load.mixed_at + working_life < pour_at < indefinitely {
+        town.works.write_off(truck.number)
+      } else if pour_at < indefinitely {
+        pump_free_at[load.slab] = pour_at + trip.units * ticks_per_unit + ticks_per_tile
+      }
     }
 
     leaves_at = pour_at + trip.units * ticks_per_unit
-    if load.mixed_at + working_life < pour_at < indefinitely and is_bound_for_site(truck) {
-      town.works.write_off(truck.number)
-    } else if is_bound_for_site(truck) and pour_at < indefinitely {
-      pump_free_at[load.slab] = leaves_at + ticks_per_tile
-    }
-
     free_at = min(back_at(truck, leaves_at, town) + washing_time, indefinitely)
     if (pour_at, free_at) != (trip.pour_at, trip.free_at) {
       if not town.works.retime(truck.number, pour_at, free_at) {
@@ -41,8 +40,6 @@ pub fn update(edit town: Town) -> Set<Int> {
   changed
 }
 
-fn is_bound_for_site(truck: Truck) -> Bool { truck.job is :loading | :delivering | :pouring }
-
 // When a truck reaches its site, if there's no queue.
 fn arrival(truck: Truck, town: Town) -> Int {
   if truck.job == :pouring { return truck.since }
@@ -55,12 +52,24 @@ fn arrival(truck: Truck, town: Town) -> Int {
 fn back_at(truck: Truck, leaves_at: Int, town: Town) -> Int {
   home = town.plants[truck.plant].route
   if truck.job == :washing { return truck.since }
-  if truck.job == :returning {
-    return town.now() + (truck.ticks_along(home) else indefinitely)
+  if town.works.loads[truck.number].is_written_off {
+    drive = truck.ticks_along(home) else return indefinitely
+
+    // One that's at its plant's gate turns in at the next tick.
+    return turns_back_at(truck, town.now()) + max(drive, 1)
   }
 
   gate = town.site_of(truck)?.gate() else return indefinitely
   leaves_at + (home.steps_from(gate) else return indefinitely) * ticks_per_tile
+}
+
+// When a truck whose load is written off is free to head for home.
+fn turns_back_at(truck: Truck, now: Int) -> Int {
+  match truck.job {
+    :loading => truck.since + loading_time
+    :pouring => now + ticks_per_unit - (now - truck.since) % ticks_per_unit
+    else => now
+  }
 }
 
 // The trips that are expected to add to a slab, in the order that they'll pour.
