@@ -37,6 +37,16 @@ test "left alone, every load is poured at the very tick that was booked" {
   expect town.trucks.all(truck => truck.job == :parked) and town.works.diary.trips.is_empty()
 }
 
+test "a truck that pours at its plant's own gate is washed out by the time that was booked" {
+  var town = Town.new(0)
+  town.build_plant(plot(1, 1, 4, 4))
+  _ = outline(edit town, plot(3, 6, 2, 2))
+
+  // It loads at tick 1, and then takes 9 minutes to load, 12 to pour and 9 to wash.
+  run_for(edit town, 1 + 30 * minute)
+  expect town.trucks[0].job == :parked
+}
+
 test "slabs that share a plant take turns, and none gets a seam" {
   var town = one_street()
   slabs = [plot(13, 6, 4, 4), plot(6, 6, 3, 3), plot(8, 1, 6, 4), plot(2, 6, 3, 5)].map(
