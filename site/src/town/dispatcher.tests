@@ -1,6 +1,6 @@
 import ../rules/timing { hour }
 import ./grid { Plot }
-import ./inspector { run_checked, run_to_the_end }
+import ./inspector { run_checked, run_on_time, run_to_the_end }
 import ./samples { one_street, plot, tile }
 import ./town { Refusal }
 
@@ -45,6 +45,23 @@ test "a truck that pours at its plant's own gate is washed out by the time that 
   // It loads at tick 1, and then takes 9 minutes to load, 12 to pour and 9 to wash.
   run_for(edit town, 1 + 30 * minute)
   expect town.trucks[0].job == :parked
+}
+
+test "from the plant's gate outward, each trip keeps to the ticks that were booked" {
+  set_time_limit(3m)
+  for tiles in 0..=31 {
+    var town = Town.new(0)
+    town.build_plant(plot(1, 1, 4, 4))
+    town.land.pave(tile(3, 5).path_to(tile(3 + tiles, 5)))
+
+    // The slab touches only the end of the road, and can't be in the river.
+    site = plot(3 + tiles, 6, 2, 8)
+    if not town.land.can_build(site) { continue }
+    slab = outline(edit town, site)
+    run_on_time(edit town, 5 * hour)
+    expect town.slab(slab).is_finished() and town.slab(slab).seams() == 0
+    expect town.slab(slab).units[0].placed_at == 1 + (9 + tiles) * minute
+  }
 }
 
 test "slabs that share a plant take turns, and none gets a seam" {

@@ -16,6 +16,21 @@ pub fn run_checked(edit town: Town, ticks: Int) {
   }
 }
 
+// Each trip has to pour and end at the very ticks that were booked.
+pub fn run_on_time(edit town: Town, ticks: Int) {
+  for _ in 0..ticks {
+    booked = town.works.diary.trips.filter((_, trip) => trip.is_under_way)
+    run_checked(edit town, 1)
+    for id, trip in booked {
+      expect town.works.diary.trips.get(id)
+        == (if town.now() < trip.free_at { some(trip) } else { none })
+      is_at_pump = trip.pour_at <= town.now() < trip.pour_at + trip.units * 6
+      expect town.trucks.any(truck => truck.number == trip.truck and truck.job == :pouring)
+        == is_at_pump
+    }
+  }
+}
+
 // Runs until nothing more is booked, when each slab has to be finished, or truly say why it isn't.
 pub fn run_to_the_end(edit town: Town) {
   var hours = 0

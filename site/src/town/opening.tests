@@ -2,7 +2,7 @@
 import ../rules/timing { hour, minute }
 import ./dispatcher
 import ./drivers
-import ./inspector { run_checked, run_to_the_end }
+import ./inspector { run_checked, run_on_time, run_to_the_end }
 import ./samples { plot, tile }
 
 type X = Int where -1 <= it <= 36
@@ -113,18 +113,4 @@ test "with no closures, wherever slabs go, each trip keeps to the very ticks tha
   run_on_time(edit town, 6 * hour)
   expect town.works.placed() > 200 and town.works.returned == 0
   expect town.works.slabs.all((_, slab) => slab.seams() == 0)
-}
-
-fn run_on_time(edit town: Town, ticks: Int) {
-  for _ in 0..ticks {
-    booked = town.works.diary.trips.filter((_, trip) => trip.is_under_way)
-    run_checked(edit town, 1)
-    for id, trip in booked {
-      expect town.works.diary.trips.get(id)
-        == (if town.now() < trip.free_at { some(trip) } else { none })
-      is_at_pump = trip.pour_at <= town.now() < trip.pour_at + trip.units * 6
-      expect town.trucks.any(truck => truck.number == trip.truck and truck.job == :pouring)
-        == is_at_pump
-    }
-  }
 }
