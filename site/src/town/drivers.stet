@@ -25,6 +25,7 @@ fn work(edit truck: Truck, edit town: Town, traffic: [Truck]) {
     :delivering => deliver(edit truck, edit town, traffic)
     :pouring => if elapsed % ticks_per_unit == 0 and not town.works.pour(truck.number) {
       turn_back(edit truck, edit town)
+      wash_if_home(edit truck, town)
     }
     :returning => drive_home(edit truck, town, traffic)
     :washing => if elapsed >= washing_time { wash_out(edit truck, edit town) }
@@ -73,6 +74,10 @@ fn turn_back(edit truck: Truck, edit town: Town) {
 
 fn drive_home(edit truck: Truck, town: Town, traffic: [Truck]) {
   truck.drive(way_on(truck, town, traffic))
+  wash_if_home(edit truck, town)
+}
+
+fn wash_if_home(edit truck: Truck, town: Town) {
   if truck.is_at(town.plants[truck.plant].gate()) { truck.begin(:washing, town.now()) }
 }
 
