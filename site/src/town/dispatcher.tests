@@ -256,6 +256,55 @@ test "a pour that's sent 32 tiles round a closure slows down, and gets no more t
   expect town.slab(slab).seams() <= 1
 }
 
+// ## Loads that won't be in time
+
+// A slab of two loads, 14 tiles away. The first truck is past (6, 5), and the second is loading.
+fn second_load_shut_in() -> Town {
+  var town = one_street()
+  town.land.pave(tile(16, 5).path_to(tile(17, 5)))
+  _ = outline(edit town, plot(17, 6, 2, 2))
+  run_for(edit town, 17 * minute)
+  town.toggle_closure(tile(6, 5))
+  town
+}
+
+test "a pour doesn't start while a load that it needs is behind a barrier" {
+  var town = second_load_shut_in()
+  run_for(edit town, 15 * minute)
+  expect town.trucks[0].is_at(tile(17, 5)) and not town.slab(1).is_begun()
+
+  town.toggle_closure(tile(6, 5))
+  run_for(edit town, hour)
+  expect town.slab(1).is_finished() and town.slab(1).seams() == 0 and town.works.returned == 0
+}
+
+// The same slab, where the road closes just after the pour has begun.
+fn last_load_shut_out() -> Town {
+  var town = one_street()
+  town.land.pave(tile(16, 5).path_to(tile(17, 5)))
+  _ = outline(edit town, plot(17, 6, 2, 2))
+  run_for(edit town, 24 * minute)
+  expect town.slab(1).is_begun()
+  town.toggle_closure(tile(6, 5))
+  town
+}
+
+test "what will expire before it's poured is booked again in time to follow on" {
+  var town = last_load_shut_out()
+  run_for(edit town, 33 * minute)
+  town.toggle_closure(tile(6, 5))
+  run_for(edit town, 3 * hour)
+  expect town.slab(1).bands().map(band => (band.units, band.first.has_seam))
+    == [(8, false), (5, true), (3, false)]
+}
+
+test "another plant sends a load in place of one that's behind a barrier" {
+  var town = last_load_shut_out()
+  town.build_plant(plot(10, 1, 4, 4))
+  run_for(edit town, 3 * hour)
+  expect town.slab(1).is_finished() and town.slab(1).seams() == 0
+}
+
 // ## The reasons to rebook
 // A closure gives several at once, so each of these tests sets up just one.
 
