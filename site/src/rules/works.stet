@@ -261,9 +261,10 @@ pub fn Works.mix(edit self, id: Int) -> Bool {
 
 // This says what "booked" means without the code's own helpers, so that a slip in them is caught.
 spec fn units_secured(works: Works, slab: Int) -> Int {
-  in_drums = works.loads.values().sum(load => {
-    is_good = not load.is_written_off and works.now <= load.mixed_at + working_life
-    if load.slab == slab and is_good { Int(load.units) } else { 0 }
+  in_drums = works.loads.values().sum(load => if load.slab == slab and not load.is_written_off {
+    units_still_good(load, works.diary.trips[load.trip], works.now)
+  } else {
+    0
   })
 
   to_be_loaded = works.diary.trips.values().sum(trip => {
@@ -274,13 +275,22 @@ spec fn units_secured(works: Works, slab: Int) -> Int {
   in_drums + to_be_loaded
 }
 
+// How many of the units in a drum will still be good at their turns to be poured. The first has its
+// turn when its trip says, or now if that's past.
+spec fn units_still_good(load: Load, trip: Trip, now: Int) -> Int {
+  first_at = max(trip.pour_at + (trip.units - load.units) * ticks_per_unit, now)
+  range_list(0, load.units)
+    .count(k => first_at + k * ticks_per_unit <= load.mixed_at + working_life)
+}
+
 // Moves one unit from a truck's drum to the slab that it was mixed for.
 pub fn Works.pour(edit self, truck: Int) -> Bool {
   require @loads.has(truck)
   spec aboard = (old @loads)[truck]
   spec before = (old @slabs)[aboard.slab]
 
-  // A pour starts only when its full volume is in drums, or has trucks and loading times booked.
+  // A pour starts only when its full volume is in drums and due before it expires, or has trucks
+  // and loading times booked.
   claim if result and before.units.is_empty() {
     units_secured(old self, aboard.slab) >= before.volume
   }
