@@ -33,9 +33,9 @@ These are in site/src/rules. The town can change the ledger, the diary, the cloc
 through the methods of `Works`, and the claims cover any method that's added later.
 
 - **A pour starts only when it's fully booked.** A slab takes its first unit only if its whole
-  volume is either good concrete in a drum, or has a truck and a loading time still to come. A chain
-  that keeps these rules and brings just what's lacking is always booked, and good concrete is never
-  turned away from a pour that has started and needs it.
+  volume is either in a drum and due to be poured before it expires, or has a truck and a loading
+  time still to come. A chain that keeps these rules and brings just what's lacking is always
+  booked, and good concrete is never turned away from a pour that has started and needs it.
 - **A booking is for a truck that exists, at its own plant.** It holds that truck for the loading,
   the drive, the pour, as long a drive back, and the wash, and the pour ends before the load
   expires. A load that runs late still holds its truck for the pour and the wash, unless it's
@@ -55,8 +55,7 @@ through the methods of `Works`, and the claims cover any method that's added lat
 
 - They're about calls that return, so they don't rule out a panic.
 - They know nothing of roads. They take the town's word for how long a drive is, where a truck is,
-  and when it has finished washing. A good load counts toward a full booking even if it's stuck
-  behind a barrier.
+  when it will pour, and when it has finished washing.
 - They take the hour, the 20 minutes and the other times from timing.stet. Tests pin those.
 - They're about one `Works`, and don't stop the town from swapping its own for a new one.
 
@@ -74,6 +73,8 @@ against the rules above. One that broke them would be a panic.
   there are no seams.
 - A pour is booked again when a truck runs late, a booking is lost or a drive changes, and when a
   seam is foreseen and the land or any truck's times have changed. Running pours get trucks first.
+- What a held-up load won't pour in time is booked again at once, from any plant that can reach the
+  slab. If both loads get through, what's left over is returned.
 - Through random building, clearing and closing, the trucks on the map are the ones that can be
   booked, and none misses a loading time or outstays its booking. They enter only open roads, wash
   out at their plant, and pour only at their slab's pump, one at a time. The drives that a pour

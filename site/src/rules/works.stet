@@ -12,6 +12,20 @@ pub fn Load.is_usable(self, now: Int) -> Bool {
   not @is_written_off and now - @mixed_at <= working_life
 }
 
+// When the next unit is due to be poured, where `trip` is the load's own.
+pub fn Load.next_unit_at(self, trip: Trip, now: Int) -> Int {
+  max(trip.pour_at + (trip.units - @units) * ticks_per_unit, now)
+}
+
+// How many of its units are due to be poured before they expire.
+pub fn Load.units_in_time(self, trip: Trip, now: Int) -> Int {
+  claim result == if @is_written_off { 0 } else { units_still_good(self, trip, now) }
+
+  proof count_turns(@units, @next_unit_at(trip, now), @mixed_at + working_life)
+  time_left = @mixed_at + working_life - @next_unit_at(trip, now)
+  if @is_written_off or time_left < 0 { 0 } else { min(time_left / ticks_per_unit + 1, @units) }
+}
+
 // `fleet` has each truck's plant, and goes by the truck's number, as `loads` does. `broken_up` is
 // what had been placed in slabs that are gone.
 pub type Works {
@@ -107,17 +121,22 @@ pub fn Works.placed(self) -> Int {
   @slabs.values().sum(slab => Int(slab.units.size)) + @broken_up
 }
 
+// The units that will reach a slab before they expire, going by the diary.
 pub fn Works.units_on_the_way(self, slab: Int) -> Int {
-  @loads.values()
-    .sum(load => if load.slab == slab and load.is_usable(@now) { Int(load.units) } else { 0 })
+  @loads.values().sum(load => if load.slab == slab {
+    load.units_in_time(@diary.trips[load.trip], @now)
+  } else {
+    0
+  })
 }
 
-// The units that a slab still needs, and that are neither booked nor on their way.
+// The units that a slab still needs, and that are neither booked nor on their way. More than enough
+// may be on the way, if a load that was held up gets through after another was sent in its place.
 pub fn Works.shortfall(self, slab: Int) -> Int {
-  @slabs[slab].volume
-    - @slabs[slab].units.size
-    - @units_on_the_way(slab)
-    - @diary.units_booked(slab, @now)
+  claim result == max(@slabs[slab].volume - @slabs[slab].units.size - units_secured(self, slab), 0)
+
+  lacking = @slabs[slab].volume - @slabs[slab].units.size
+  max(lacking - @units_on_the_way(slab) - @diary.units_booked(slab, @now), 0)
 }
 
 pub fn Works.tick(edit self) {
@@ -281,6 +300,15 @@ spec fn units_still_good(load: Load, trip: Trip, now: Int) -> Int {
   first_at = max(trip.pour_at + (trip.units - load.units) * ticks_per_unit, now)
   range_list(0, load.units)
     .count(k => first_at + k * ticks_per_unit <= load.mixed_at + working_life)
+}
+
+// Counting the turns that come by a deadline is the same as dividing the time that's left.
+proof fn count_turns(turns: Int, first_at: Int, deadline: Int) {
+  require turns >= 0
+  claim range_list(0, turns).count(k => first_at + k * ticks_per_unit <= deadline)
+    == if deadline < first_at { 0 } else { min((deadline - first_at) / ticks_per_unit + 1, turns) }
+
+  if turns > 0 { count_turns(turns - 1, first_at, deadline) }
 }
 
 // Moves one unit from a truck's drum to the slab that it was mixed for.

@@ -97,6 +97,15 @@ test "a pour can't start once a loading time has been missed" {
   expect not works.pour(1)
 }
 
+test "a pour can't start on a load that's due too late to be poured in full" {
+  // The last of eight units is poured 42 ticks after the first, and they expire at tick 240.
+  for (pour_at, lacking) in [(198, 0), (199, 1), (240, 7), (241, 8), (indefinitely, 8)] {
+    var works = first_load_mixed()
+    expect works.retime(1, pour_at, indefinitely)
+    expect works.shortfall(0) == lacking and works.pour(1) == (lacking == 0)
+  }
+}
+
 test "a pour that has started goes on without its bookings" {
   var works = first_load_mixed()
   expect works.pour(1)

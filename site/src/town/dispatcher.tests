@@ -305,6 +305,19 @@ test "another plant sends a load in place of one that's behind a barrier" {
   expect town.slab(1).is_finished() and town.slab(1).seams() == 0
 }
 
+test "if the held-up load gets through after all, the slab takes just what it needs" {
+  var town = last_load_shut_out()
+  town.build_plant(plot(10, 1, 4, 4))
+  run_checked(edit town, 8 * minute)
+  town.toggle_closure(tile(6, 5))
+  run_checked(edit town, minute)
+  expect town.works.units_on_the_way(1) == town.works.carried() and town.works.mixed == 24
+  expect forecast.chain_for(1, town).sum(trip => Int(trip.units)) == 16 - town.slab(1).units.size
+
+  run_to_the_end(edit town)
+  expect town.slab(1).is_finished() and town.slab(1).seams() == 0 and town.works.returned == 8
+}
+
 // ## The reasons to rebook
 // A closure gives several at once, so each of these tests sets up just one.
 
@@ -351,10 +364,10 @@ test "when a truck is a little late, the loads behind it are put back within a m
 
 test "a pour that has lost its bookings gets them back within a minute" {
   var town = pour_under_way()
-  booked = forecast.chain_for(1, town).map(trip => trip.pour_at)
+  booked = forecast.chain_for(1, town).map(trip => trip.last_unit_at())
   town.works.cancel(1)
   run_for(edit town, minute)
-  expect forecast.chain_for(1, town).map(trip => trip.pour_at) == booked
+  expect forecast.chain_for(1, town).map(trip => trip.last_unit_at()) == booked
 }
 
 test "trips that are booked for too long or too short a drive are booked again" {

@@ -5,13 +5,13 @@ import ./samples { one_street, plot, tile }
 import ./town { Refusal }
 import ./truck { Job }
 
-// Two loads for a slab whose gate is at (10, 5), seven tiles from the plant. They leave four
-// minutes apart, so the second has to queue.
-fn two_loads() -> Town {
+// The loads for a slab whose gate is at (10, 5), seven tiles from the plant. They leave four
+// minutes apart, so all but the first have to queue.
+fn loads_on_the_way(count: Int) -> Town {
   var town = one_street()
-  slab = town.outline_slab(plot(10, 6, 2, 2), true) catch _ { panic("no room") }
+  slab = town.outline_slab(plot(10, 6, 2, count), true) catch _ { panic("no room") }
   _ = town.survey()
-  chain = List.filled_by(2, k => Trip {
+  chain = List.filled_by(count, k => Trip {
     slab,
     plant: 0,
     truck: k + 1,
@@ -34,7 +34,7 @@ fn run_to(edit town: Town, minutes: Int) {
 }
 
 test "a truck loads, drives, pours, drives back and washes out, each in its own time" {
-  var town = two_loads(), changes = List<(Int, Job)>()
+  var town = loads_on_the_way(2), changes = List<(Int, Job)>()
   for minutes in 0..60 {
     before = town.trucks[0].job
     run_to(edit town, minutes)
@@ -48,7 +48,7 @@ test "a truck loads, drives, pours, drives back and washes out, each in its own 
 }
 
 test "a truck that comes early queues a tile short of the pump" {
-  var town = two_loads()
+  var town = loads_on_the_way(2)
   run_to(edit town, 25)
   expect town.trucks[1].is_held_up and town.trucks[1].is_at(tile(9, 5))
   run_to(edit town, 60)
@@ -56,7 +56,7 @@ test "a truck that comes early queues a tile short of the pump" {
 }
 
 test "trucks queue at a barrier, and take their loads back when they expire" {
-  var town = two_loads()
+  var town = loads_on_the_way(2)
   town.toggle_closure(tile(8, 5))
   run_to(edit town, 40)
   expect town.trucks[0].is_at(tile(7, 5)) and town.trucks[1].is_at(tile(6, 5))
@@ -66,20 +66,25 @@ test "trucks queue at a barrier, and take their loads back when they expire" {
 }
 
 test "a load that expires while it's being poured is stopped partway" {
-  var town = two_loads()
+  var town = loads_on_the_way(3)
+  run_to(edit town, 16)
   town.toggle_closure(tile(8, 5))
-  run_to(edit town, 54)
+  run_to(edit town, 58)
   town.toggle_closure(tile(8, 5))
+  _ = town.survey()
+  _ = forecast.update(edit town)
+  expected = forecast.chain_for(1, town).map(trip => (trip.pour_at, Int(trip.units)))
   run_to(edit town, 120)
 
-  // The first truck is at the pump from minute 57, and its load expires at 61. The second moves up
-  // at 62.5, and its load expires at 65.
-  expect town.slab(1).bands().map(band => band.units) == [3, 2]
+  // The second truck is at the pump from minute 61, and its load expires at 65. The third moves up
+  // at 66.5, and its load expires at 69.
+  expect town.slab(1).bands().map(band => band.units) == [8, 3, 2]
+  expect expected == [(61 * minute, 3), (66 * minute + 2, 2)]
   expect town.works.returned == 11
 }
 
 test "the forecast knows when a truck that has to queue will pour" {
-  var town = two_loads()
+  var town = loads_on_the_way(2)
   run_to(edit town, 12)
   _ = forecast.update(edit town)
   expected = forecast.chain_for(1, town).map(trip => trip.pour_at)
@@ -114,14 +119,14 @@ test "two trucks that reach a pump at the same tick pour one after the other" {
 }
 
 test "a road can't be cleared from under a truck" {
-  var town = two_loads()
+  var town = loads_on_the_way(2)
   run_to(edit town, 13)
   expect town.clear(tile(6, 5)) fails Refusal.truck_on_road
   expect town.clear(tile(8, 5)) succeeds
 }
 
 test "a pump stays put once concrete is on its way, even if a better road is drawn" {
-  var town = two_loads()
+  var town = loads_on_the_way(2)
   run_to(edit town, 5)
   town.toggle_closure(tile(10, 5))
   town.land.pave([tile(9, 4), tile(10, 4), tile(11, 4)])

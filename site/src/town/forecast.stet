@@ -1,5 +1,5 @@
 // When the trucks that are out will really pour and get back, given the roads as they are now.
-import ../rules/diary { Trip }
+import ../rules/diary { Trip, Units }
 import ../rules/timing {
   allowed_gap, indefinitely, loading_time, ticks_per_tile, ticks_per_unit, washing_time,
   working_life,
@@ -19,10 +19,13 @@ pub fn update(edit town: Town) -> Set<Int> {
     var pour_at = trip.pour_at
     if not load.is_written_off {
       pour_at = max(arrival(truck, town), pump_free_at.get(load.slab) else 0)
-      if town.site_of(truck) is none or load.mixed_at + working_life < pour_at < indefinitely {
+      is_wanted = town.works.slabs.get(load.slab)?.is_finished() == false
+      if not is_wanted or load.mixed_at + working_life < pour_at < indefinitely {
         town.works.write_off(truck.number)
       } else if pour_at < indefinitely {
-        pump_free_at[load.slab] = pour_at + trip.units * ticks_per_unit + ticks_per_tile
+        (timed, now) = (Trip { ..trip, pour_at }, town.now())
+        done_at = load.next_unit_at(timed, now) + load.units_in_time(timed, now) * ticks_per_unit
+        pump_free_at[load.slab] = done_at + ticks_per_tile
       }
     }
 
@@ -45,7 +48,10 @@ fn arrival(truck: Truck, town: Town) -> Int {
   if truck.job == :pouring { return truck.since }
   route = drivers.route_of(truck, town) else return indefinitely
   drive = truck.ticks_along(route) else return indefinitely
-  drive + (if truck.job == :loading { truck.since + loading_time } else { town.now() })
+  if truck.job == :loading { return truck.since + loading_time + drive }
+
+  // One that's waiting at the pump can pour at the next tick.
+  town.now() + max(drive, 1)
 }
 
 // When a truck reaches its plant again, where it `leaves_at` its site if it's still to go there.
@@ -55,8 +61,8 @@ fn back_at(truck: Truck, leaves_at: Int, town: Town) -> Int {
   if town.works.loads[truck.number].is_written_off {
     drive = truck.ticks_along(home) else return indefinitely
 
-    // One that's at its plant's gate turns in at the next tick.
-    return turns_back_at(truck, town.now()) + max(drive, 1)
+    // One that's waiting at its plant's gate turns in at the next tick.
+    return max(turns_back_at(truck, town.now()) + drive, town.now() + 1)
   }
 
   gate = town.site_of(truck)?.gate() else return indefinitely
@@ -66,22 +72,32 @@ fn back_at(truck: Truck, leaves_at: Int, town: Town) -> Int {
 // When a truck whose load is written off is free to head for home.
 fn turns_back_at(truck: Truck, now: Int) -> Int {
   match truck.job {
-    :loading => truck.since + loading_time
+    :loading => truck.since + loading_time + 1
     :pouring => now + ticks_per_unit - (now - truck.since) % ticks_per_unit
     else => now
   }
 }
 
-// The trips that are expected to add to a slab, in the order that they'll pour.
+// The trips that are expected to add to a slab, in the order that they'll pour. Each is cut down to
+// the units that it has still to place, and that the slab will have room for.
 pub fn chain_for(slab: Int, town: Town) -> List<Trip> {
-  town.works.diary.trips.values()
-    .filter(trip => trip.slab == slab and is_expected(trip, town))
-    .sorted_by(trip => trip.pour_at)
+  to_come = town.works.diary.trips.values()
+    .filter_map(trip => if trip.slab == slab { rest_of(trip, town) } else { none })
+  var chain = List<Trip>(), room: Int = town.slab(slab).volume - town.slab(slab).units.size
+  for trip in to_come.sorted_by(each_trip => each_trip.pour_at) {
+    if room <= 0 { break }
+    chain.push(Trip { ..trip, units: min(trip.units, room) })
+    room -= trip.units
+  }
+
+  chain
 }
 
-pub fn is_expected(trip: Trip, town: Town) -> Bool {
-  if not trip.is_under_way { return true }
-  trip.pour_at < indefinitely and town.works.loads[trip.truck].is_usable(town.now())
+fn rest_of(trip: Trip, town: Town) -> Trip? {
+  if not trip.is_under_way { return trip }
+  load = town.works.loads[trip.truck]
+  units = try Units.of(load.units_in_time(trip, town.now()))
+  Trip { ..trip, units, pour_at: load.next_unit_at(trip, town.now()) }
 }
 
 // The longest pause that's still to come in a slab's pour.

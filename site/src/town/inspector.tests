@@ -104,7 +104,10 @@ fn is_cut_off(truck: Truck, town: Town) -> Bool {
 
 fn check_slab(id: Int, town: Town) {
   (site, slab) = (town.sites[id], town.slab(id))
-  expect town.works.shortfall(id) >= 0
+
+  // No load is booked that the slab has no room for.
+  booked = town.works.diary.units_booked(id, town.now())
+  expect booked == 0 or slab.units.size + town.works.units_on_the_way(id) + booked <= slab.volume
   if slab.last_placed_at() != town.now() { return }
 
   // The unit came from a truck that's standing beside this slab.

@@ -121,12 +121,7 @@ pub fn minutes(ticks: Int) -> Int { ticks.ceil_div(minute) }
 
 // The units that aren't placed, and that no trip is expected to bring.
 fn units_missing(id: Int, town: Town) -> Int {
-  expected = forecast.chain_for(id, town).sum(trip => if trip.is_under_way {
-    Int(town.works.loads[trip.truck].units)
-  } else {
-    Int(trip.units)
-  })
-
+  expected = forecast.chain_for(id, town).sum(trip => Int(trip.units))
   town.slab(id).volume - town.slab(id).units.size - expected
 }
 
@@ -142,7 +137,10 @@ fn links_of(id: Int, town: Town) -> List<Link> {
   chain = forecast.chain_for(id, town)
   pauses = planner.pauses_in(chain, slab.last_placed_at() else chain.first()?.pour_at else 0)
   for i, trip in chain {
-    if trip.is_under_way and town.works.loads[trip.truck].units < trip.units { continue }
+    if trip.is_under_way and town.works.loads[trip.truck].trip == slab.units.last()?.trip {
+      continue
+    }
+
     links.push(Link {
       state: if trip.is_under_way { :rolling } else { :booked },
       plant: trip.plant,

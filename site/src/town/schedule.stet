@@ -1,7 +1,6 @@
 // The diary, laid out as the dispatcher's board: a row for each truck, over the next few hours.
 import ../rules/diary { Trip }
 import ../rules/timing { hour, indefinitely, loading_time, ticks_per_unit, washing_time }
-import ./forecast
 import ./town { Town }
 
 pub const span = 2 * hour + hour / 2
@@ -37,7 +36,7 @@ fn legs_of(trip: Trip, town: Town) -> List<(Leg, Int, Int)> {
     (:drive, leaves_at, back_at),
     (:wash, back_at, trip.free_at),
   ]
-  if forecast.is_expected(trip, town) {
+  if not trip.is_under_way or town.works.loads[trip.truck].is_usable(town.now()) {
     legs.push((:pour, trip.pour_at, trip.pour_at + trip.units * ticks_per_unit))
   }
 

@@ -54,7 +54,8 @@ pub fn Town.site_of(self, truck: Truck) -> read Site? {
 
 // A pour is running from when its first load is mixed, unless all that was mixed has been lost.
 pub fn Town.is_running(self, site: Int) -> Bool {
-  not @slab(site).is_finished() and (@slab(site).is_begun() or @works.units_on_the_way(site) > 0)
+  has_load = @works.loads.any((_, load) => load.slab == site and load.is_usable(@now()))
+  not @slab(site).is_finished() and (@slab(site).is_begun() or has_load)
 }
 
 pub fn Town.is_pouring_at(self, site: Int) -> Bool {
