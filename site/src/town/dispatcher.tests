@@ -1,6 +1,7 @@
 import ../rules/timing { hour }
 import ./grid { Plot }
 import ./inspector { run_checked, run_on_time, run_to_the_end }
+import ./opening
 import ./samples { one_street, plot, tile }
 import ./town { Refusal }
 
@@ -316,6 +317,40 @@ test "if the held-up load gets through after all, the slab takes just what it ne
 
   run_to_the_end(edit town)
   expect town.slab(1).is_finished() and town.slab(1).seams() == 0 and town.works.returned == 8
+}
+
+// ## Starting a pour
+
+// A slab of eight loads whose first is past (6, 5), when that road closes. The way round is 32
+// tiles.
+fn first_load_far_ahead() -> Town {
+  var town = one_street()
+  _ = outline(edit town, plot(11, 6, 4, 4))
+  town.land.pave(tile(0, 5).path_to(tile(0, 0)) + tile(0, 0).path_to(tile(16, 4)))
+  run_for(edit town, 14 * minute)
+  town.toggle_closure(tile(6, 5))
+  town
+}
+
+test "the first truck waits at the pump until the next can follow without a seam" {
+  var town = first_load_far_ahead()
+  run_for(edit town, 5 * hour)
+  expect town.slab(1).is_finished() and town.works.returned == 0
+  expect town.slab(1).seams() == 0
+}
+
+test "a slab isn't begun when the rest of its trucks are hours away" {
+  var town = opening.new_town(0)
+  for each_plot in [plot(7, 8, 5, 4), plot(15, 12, 4, 4), plot(24, 9, 4, 5)] {
+    _ = outline(edit town, each_plot)
+  }
+
+  run_for(edit town, 18 * minute)
+  expect town.is_running(2) and not town.slab(2).is_begun()
+  town.toggle_closure(tile(5, 11))
+  run_for(edit town, 12 * hour)
+  expect town.slab(2).is_finished()
+  expect town.slab(2).seams() == 0
 }
 
 // ## The reasons to rebook
