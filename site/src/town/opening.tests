@@ -67,6 +67,16 @@ fn open_roads(edit town: Town) {
   for closed in town.land.tiles_with(:closed_road) { town.toggle_closure(closed) }
 }
 
+fn play(moves: [(Move, Minutes)], edit town: Town) {
+  for (move, minutes) in moves {
+    _ = make(move, edit town) catch _ {}
+
+    // The page has the dispatcher answer a player at once, but not the council.
+    if minutes % 2 == 0 { dispatcher.review(edit town) }
+    run_checked(edit town, minutes * minute)
+  }
+}
+
 fn busy_town() -> Town {
   var town = new_town(0)
   for outline in [plot(7, 8, 5, 4), plot(15, 12, 4, 4), plot(24, 9, 4, 5), plot(8, 17, 4, 4)] {
@@ -88,16 +98,22 @@ test "whatever the player does, trucks keep to open roads, and every pour that c
 ) {
   set_time_limit(3m)
   var town = busy_town()
-  for (move, minutes) in moves {
-    _ = make(move, edit town) catch _ {}
-
-    // The page has the dispatcher answer a player at once, but not the council.
-    if minutes % 2 == 0 { dispatcher.review(edit town) }
-    run_checked(edit town, minutes * minute)
-  }
-
+  play(moves, edit town)
   open_roads(edit town)
   run_to_the_end(edit town)
+}
+
+test "whatever has happened, a slab that's begun after the last change gets no seam" (
+  moves: [(Move, Minutes); 2],
+  last: Move,
+) {
+  set_time_limit(3m)
+  var town = busy_town()
+  play(moves, edit town)
+  _ = make(last, edit town) catch _ {}
+  bare = town.sites.keys().filter(id => not town.slab(id).is_begun())
+  run_to_the_end(edit town)
+  expect bare.all(id => town.slab(id).seams() == 0)
 }
 
 test "with no closures, wherever slabs go, each trip keeps to the very ticks that were booked" (
