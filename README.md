@@ -73,6 +73,8 @@ against the rules above. One that broke them would be a panic.
   there are no seams.
 - A pour is booked again when a truck runs late, a booking is lost or a drive changes, and when a
   seam is foreseen and the land or any truck's times have changed. Running pours get trucks first.
+- A slab isn't begun while a seam is foreseen. Its first truck waits, or its loads go back and it's
+  booked afresh. So only a change after it's begun can give it a seam.
 - What a held-up load won't pour in time is booked again at once, from any plant that can reach the
   slab. If both loads get through, what's left over is returned.
 - Through random building, clearing and closing, the trucks on the map are the ones that can be

@@ -239,7 +239,7 @@ test "loads that are cut off come back, and the ledger and the slab's record cou
 
   // Two full trucks were east of the river, and the three slabs hold 320 m³.
   expect tab.texts(css(".ledger dd")) == ["336", "0", "320", "16"]
-  expect tab.has_text(css(".record"), " 16 m³ came too late, and went back.")
+  expect tab.has_text(css(".record"), " 16 m³ couldn't be poured, and went back.")
 }
 
 test "the page tells of paw prints, and ticks off the feat" {

@@ -56,7 +56,7 @@ pub view Record(id: Int) {
     />
     <small>
       "Ages and pauses are in minutes."
-      if @returned > 0 { " {@returned} m³ came too late, and went back." }
+      if @returned > 0 { " {@returned} m³ couldn't be poured, and went back." }
     </small>
   </div>
 }

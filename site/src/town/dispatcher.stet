@@ -58,12 +58,20 @@ fn book_pour(slab: Int, edit town: Town) {
   settle(order, planner.plan_pour(order, town.works.diary), edit town)
 }
 
+// A slab that's begun takes the best chain there is. One that's still bare takes none that would
+// leave a seam, since it's better to lose the loads that are out and start afresh.
 fn book_rest(slab: Int, edit town: Town) {
   town.works.cancel(slab)
   order = order_for(slab, town)
   last_unit_at = forecast.chain_for(slab, town).last()?.last_unit_at()
-  dry_at = last_unit_at else town.slab(slab).last_placed_at() else town.now()
-  settle(order, planner.plan_rest(order, town.works.diary, dry_at), edit town)
+  dry_at = last_unit_at else town.slab(slab).last_placed_at() else return book_pour(slab, edit town)
+  proposal = planner.plan_rest(order, town.works.diary, dry_at)
+  has_seam = proposal is some(chain) and planner.seams_in(chain, dry_at) > 0
+  settle(
+    order,
+    if has_seam and not town.slab(slab).is_begun() { none } else { proposal },
+    edit town,
+  )
 }
 
 fn settle(order: Order, proposal: List<Trip>?, edit town: Town) {

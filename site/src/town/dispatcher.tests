@@ -321,21 +321,16 @@ test "if the held-up load gets through after all, the slab takes just what it ne
 
 // ## Starting a pour
 
-// A slab of eight loads whose first is past (6, 5), when that road closes. The way round is 32
-// tiles.
-fn first_load_far_ahead() -> Town {
+test "a first load goes back, if the next can't follow it without a seam" {
   var town = one_street()
   _ = outline(edit town, plot(11, 6, 4, 4))
   town.land.pave(tile(0, 5).path_to(tile(0, 0)) + tile(0, 0).path_to(tile(16, 4)))
+
+  // The road closes behind the first truck, and the way round is over 30 tiles.
   run_for(edit town, 14 * minute)
   town.toggle_closure(tile(6, 5))
-  town
-}
-
-test "the first truck waits at the pump until the next can follow without a seam" {
-  var town = first_load_far_ahead()
-  run_for(edit town, 5 * hour)
-  expect town.slab(1).is_finished() and town.works.returned == 0
+  run_for(edit town, 6 * hour)
+  expect town.slab(1).is_finished() and town.works.returned == 8
   expect town.slab(1).seams() == 0
 }
 

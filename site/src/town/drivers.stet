@@ -1,5 +1,6 @@
 // What each driver does at each tick: load, drive, queue, pour, drive back and wash out.
 import ../rules/timing { loading_time, ticks_per_unit, washing_time }
+import ./forecast
 import ./grid { Tile }
 import ./route { Route }
 import ./town { Town }
@@ -62,9 +63,9 @@ fn deliver(edit truck: Truck, edit town: Town, traffic: [Truck]) {
 fn try_pouring(edit truck: Truck, edit town: Town) {
   site = town.site_of(truck) else return
   gate = site.gate() else return
-  if truck.is_at(gate) and not town.is_pouring_at(site.id) and town.works.pour(truck.number) {
-    truck.begin(:pouring, town.now())
-  }
+  if not truck.is_at(gate) or town.is_pouring_at(site.id) { return }
+  if forecast.must_wait_to_begin(site.id, town) { return }
+  if town.works.pour(truck.number) { truck.begin(:pouring, town.now()) }
 }
 
 fn turn_back(edit truck: Truck, edit town: Town) {

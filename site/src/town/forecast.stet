@@ -108,3 +108,9 @@ pub fn worst_pause(slab: Int, town: Town) -> Int {
 }
 
 pub fn is_seam_ahead(slab: Int, town: Town) -> Bool { worst_pause(slab, town) > allowed_gap }
+
+// A slab isn't begun with a seam ahead. Each minute that its first truck waits brings the later
+// loads a minute closer.
+pub fn must_wait_to_begin(slab: Int, town: Town) -> Bool {
+  not town.slab(slab).is_begun() and is_seam_ahead(slab, town)
+}

@@ -27,7 +27,7 @@ pub fn latest(world: World) -> List<News> {
         and truck.since == town.now()
         and town.works.loads[truck.number].units > 0
         and town.site_of(truck) is not none {
-      news.push(News { text: "Truck {truck.number} is too late, and is taking its load back." })
+      news.push(News { text: "Truck {truck.number} can't pour its load, and is taking it back." })
     }
   }
 

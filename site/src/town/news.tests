@@ -30,7 +30,7 @@ test "closing both bridges is reported as a late truck and then a seam" {
   use(:close, edit world, 21.5, 7.5)
   use(:close, edit world, 20.5, 16.5)
   told = headlines(edit world, 2 * hour)
-  expect told.has("Truck 6 is too late, and is taking its load back.")
+  expect told.has("Truck 6 can't pour its load, and is taking it back.")
   expect told.count(text => text.starts_with("Car park 3 has a seam, after a pause of")) == 1
   expect world.feats == [:own_seam]
 }

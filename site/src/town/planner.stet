@@ -84,7 +84,7 @@ pub fn pauses_in(chain: [Trip], dry_at: Int) -> List<Int> {
   )
 }
 
-fn seams_in(chain: [Trip], dry_at: Int) -> Int {
+pub fn seams_in(chain: [Trip], dry_at: Int) -> Int {
   pauses_in(chain, dry_at).count(pause => pause > allowed_gap)
 }
 

@@ -93,6 +93,8 @@ fn outlook(site: Site, pause: Int, town: Town) -> (Mood, Text) {
     return (if is_running { :strained } else { :waiting }, explain(holdup))
   }
 
+  if forecast.must_wait_to_begin(site.id, town) { return (:strained, "Waiting for a late load") }
+
   chain = forecast.chain_for(site.id, town)
   worst = max(forecast.worst_pause(site.id, town), pause)
   if worst > allowed_gap {
@@ -144,7 +146,7 @@ fn links_of(id: Int, town: Town) -> List<Link> {
     links.push(Link {
       state: if trip.is_under_way { :rolling } else { :booked },
       plant: trip.plant,
-      has_seam: pauses[i] > allowed_gap,
+      has_seam: slab.is_begun() and pauses[i] > allowed_gap,
     })
   }
 

@@ -45,3 +45,15 @@ test "a closure shows as missing loads, then as a seam that's foreseen, and then
   run_for(edit town, 3 * hour)
   expect summary(town) == ("1 seam", "pp|pppp")
 }
+
+test "a bare slab whose second load is far behind waits for it, and shows no seam ahead" {
+  var town = one_street()
+  _ = town.outline_slab(plot(11, 6, 2, 2), true)
+  town.land.pave(tile(0, 5).path_to(tile(0, 0)) + tile(0, 0).path_to(tile(16, 4)))
+  run_for(edit town, 17 * minute)
+  town.toggle_closure(tile(6, 5))
+  run_for(edit town, 5 * minute)
+  expect summary(town) == ("Waiting for a late load", "rr")
+  run_for(edit town, 2 * hour)
+  expect summary(town) == ("No seams", "pp") and town.works.returned == 0
+}
