@@ -221,8 +221,9 @@ test "tapping a slab opens its record, and the board shows the trucks that are s
   tap(tab, 21.5, 7.5)
   tap(tab, 20.5, 16.5)
 
-  // Of the eastern plant's trucks, one is at the pump, one is on its way and one is loading.
-  expect tab.count(css(".lane.plant-1 .leg-stuck")) == 3
+  // Of the eastern plant's trucks, one is at the pump and one is loading. A third was on its way,
+  // but turned back at the first closure, and has an open road home.
+  expect tab.count(css(".lane.plant-1 .leg-stuck")) == 2
     and tab.count(css(".lane.plant-0 .leg-stuck")) == 0
 }
 
