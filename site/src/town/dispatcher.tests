@@ -1,8 +1,7 @@
 import ../rules/timing { hour }
 import ./grid { Plot }
 import ./inspector { run_checked, run_on_time, run_to_the_end }
-import ./opening
-import ./samples { one_street, plot, tile }
+import ./samples { busy_town, one_street, plot, tile }
 import ./town { Refusal }
 
 fn run_for(edit town: Town, ticks: Int) {
@@ -335,11 +334,7 @@ test "a first load goes back, if the next can't follow it without a seam" {
 }
 
 test "a slab isn't begun when the rest of its trucks are hours away" {
-  var town = opening.new_town(0)
-  for each_plot in [plot(7, 8, 5, 4), plot(15, 12, 4, 4), plot(24, 9, 4, 5)] {
-    _ = outline(edit town, each_plot)
-  }
-
+  var town = busy_town()
   run_for(edit town, 18 * minute)
   expect town.is_running(2) and not town.slab(2).is_begun()
   town.toggle_closure(tile(5, 11))
@@ -457,6 +452,26 @@ test "a pour that ran dry long ago waits for enough trucks, so as not to get two
 
   book_rest(1, edit town)
   expect pauses(1, town).size == 1 and pauses(1, town)[0] <= 20 * minute
+}
+
+test "a pour that's booked without a seam doesn't get one by being booked again" {
+  var town = busy_town()
+  run_for(edit town, 25)
+  town.break_up(3)
+  run_for(edit town, 21)
+  town.toggle_closure(tile(8, 7))
+  run_for(edit town, 52)
+  town.toggle_closure(tile(8, 7))
+  run_for(edit town, 19)
+  town.break_up(4)
+  run_for(edit town, 37)
+  town.toggle_closure(tile(28, 11))
+
+  // A load will expire partway, so its truck leaves early, and the rest is booked again.
+  run_for(edit town, 10)
+  expect town.works.shortfall(1) == 0 and not forecast.is_seam_ahead(1, town)
+  run_for(edit town, 6 * hour)
+  expect town.slab(1).is_finished() and town.slab(1).seams() == 0
 }
 
 // ## Slabs that are waiting

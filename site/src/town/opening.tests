@@ -3,7 +3,7 @@ import ../rules/timing { hour, minute }
 import ./dispatcher
 import ./drivers
 import ./inspector { run_checked, run_on_time, run_to_the_end }
-import ./samples { plot, tile }
+import ./samples { busy_town, plot, tile }
 
 type X = Int where -1 <= it <= 36
 type Y = Int where -1 <= it <= 24
@@ -75,15 +75,6 @@ fn play(moves: [(Move, Minutes)], edit town: Town) {
     if minutes % 2 == 0 { dispatcher.review(edit town) }
     run_checked(edit town, minutes * minute)
   }
-}
-
-fn busy_town() -> Town {
-  var town = new_town(0)
-  for outline in [plot(7, 8, 5, 4), plot(15, 12, 4, 4), plot(24, 9, 4, 5), plot(8, 17, 4, 4)] {
-    _ = town.outline_slab(outline, false) catch e { panic("{e.reason}") }
-  }
-
-  town
 }
 
 test "the opening town pours four slabs at once without a seam or a wasted load" {

@@ -4,6 +4,7 @@ import shading { vec2 }
 import ./council { Council }
 import ./dog { Dog }
 import ./grid { Plot, Tile }
+import ./opening
 import ./town { Town }
 import ./world { World }
 
@@ -18,6 +19,16 @@ pub fn one_street() -> Town {
   var town = Town.new(0)
   town.land.pave(tile(1, 5).path_to(tile(16, 5)))
   town.build_plant(plot(1, 1, 4, 4)) catch e { panic("{e.reason}") }
+  town
+}
+
+// The opening town, with four slabs to pour.
+pub fn busy_town() -> Town {
+  var town = opening.new_town(0)
+  for outline in [plot(7, 8, 5, 4), plot(15, 12, 4, 4), plot(24, 9, 4, 5), plot(8, 17, 4, 4)] {
+    _ = town.outline_slab(outline, false) catch e { panic("{e.reason}") }
+  }
+
   town
 }
 
