@@ -474,6 +474,34 @@ test "a pour that's booked without a seam doesn't get one by being booked again"
   expect town.slab(1).is_finished() and town.slab(1).seams() == 0
 }
 
+type Road = Int where 0 <= it < 100
+
+test "booking a pour again, at any time, never spoils a chain that has no seam" (
+  closures: [(Road, Minutes); 4],
+) {
+  set_time_limit(3m)
+  var town = busy_town()
+  roads = town.land.tiles_with(:road)
+  for (road, minutes) in closures {
+    town.toggle_closure(roads[road])
+    for _ in 0..minutes {
+      run_for(edit town, minute)
+      review(edit town)
+      for id in town.sites.keys().filter(each_id => has_sound_chain(each_id, town)) {
+        var tried = copy town
+        book_rest(id, edit tried)
+        expect has_sound_chain(id, tried)
+      }
+    }
+  }
+}
+
+fn has_sound_chain(slab: Int, town: Town) -> Bool {
+  town.is_running(slab)
+    and town.works.shortfall(slab) == 0
+    and not forecast.is_seam_ahead(slab, town)
+}
+
 // ## Slabs that are waiting
 
 test "a new slab is booked at once, and unbooked if its road closes before anything is mixed" {
