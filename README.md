@@ -72,7 +72,8 @@ against the rules above. One that broke them would be a panic.
 - While the roads don't change, every trip pours and ends at the very ticks that were booked, and
   there are no seams.
 - A pour is booked again when a truck runs late, a booking is lost or a drive changes, and when a
-  seam is foreseen and the land or any truck's times have changed. Running pours get trucks first.
+  seam is foreseen and the land or any truck's times have changed. Running pours get trucks first,
+  and one that's fully booked with no seam ahead is never given a chain that has one.
 - A slab isn't begun while a seam is foreseen. Its first truck waits, or its loads go back and it's
   booked afresh. So only a change after it's begun can give it a seam.
 - What a held-up load won't pour in time is booked again at once, from any plant that can reach the

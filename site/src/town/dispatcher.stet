@@ -1,6 +1,6 @@
 // The dispatcher books a chain of trips for each slab, and books it again when it's strained.
 import ../rules/diary { Diary, Trip }
-import ../rules/timing { indefinitely, minute, ticks_per_tile }
+import ../rules/timing { indefinitely, minute, ticks_per_tile, ticks_per_unit }
 import ./drivers
 import ./forecast
 import ./planner { Carrier, Order }
@@ -58,20 +58,37 @@ fn book_pour(slab: Int, edit town: Town) {
   settle(order, planner.plan_pour(order, town.works.diary), edit town)
 }
 
-// A slab that's begun takes the best chain there is. One that's still bare takes none that would
-// leave a seam, since it's better to lose the loads that are out and start afresh.
 fn book_rest(slab: Int, edit town: Town) {
+  fallback = sound_bookings(slab, town)
   town.works.cancel(slab)
-  order = order_for(slab, town)
   last_unit_at = forecast.chain_for(slab, town).last()?.last_unit_at()
   dry_at = last_unit_at else town.slab(slab).last_placed_at() else return book_pour(slab, edit town)
-  proposal = planner.plan_rest(order, town.works.diary, dry_at)
-  has_seam = proposal is some(chain) and planner.seams_in(chain, dry_at) > 0
-  settle(
-    order,
-    if has_seam and not town.slab(slab).is_begun() { none } else { proposal },
-    edit town,
-  )
+
+  order = order_for(slab, town)
+  var proposal = planner.plan_rest(order, town.works.diary, dry_at)
+  follows_on = proposal is some(chain) and planner.seams_in(chain, dry_at) == 0
+
+  // A slab that's still bare would rather lose the loads that are out, and start afresh.
+  if not follows_on and not town.slab(slab).is_begun() { proposal = none }
+
+  // The planner picks one load at a time, and can miss a chain as good as the old one.
+  if fallback?.sum(trip => Int(trip.units)) == order.units {
+    if not follows_on or forecast.is_seam_ahead(slab, town) { proposal = fallback }
+  }
+
+  settle(order, proposal, edit town)
+}
+
+// A slab's bookings, if they'd finish it with no seam, and with none of their trucks in a queue.
+fn sound_bookings(slab: Int, town: Town) -> List<Trip>? {
+  if is_strained(slab, town) or forecast.is_seam_ahead(slab, town) { return none }
+  chain = forecast.chain_for(slab, town)
+  for k in 1..chain.size {
+    is_queued = chain[k].pour_at < chain[k - 1].last_unit_at() + ticks_per_unit + ticks_per_tile
+    if is_queued and not (chain[k].is_under_way and chain[k - 1].is_under_way) { return none }
+  }
+
+  chain.filter(trip => not trip.is_under_way)
 }
 
 fn settle(order: Order, proposal: List<Trip>?, edit town: Town) {
