@@ -333,6 +333,18 @@ test "a first load goes back, if the next can't follow it without a seam" {
   expect town.slab(1).seams() == 0
 }
 
+test "a truck that's waiting for a pour to start isn't promised to other slabs meanwhile" {
+  var town = one_street()
+  _ = outline(edit town, plot(11, 6, 4, 4))
+  town.land.pave(tile(0, 5).path_to(tile(0, 0)) + tile(0, 0).path_to(tile(16, 4)))
+  run_for(edit town, 14 * minute)
+  town.toggle_closure(tile(6, 5))
+  run_for(edit town, 2 * minute)
+  promised_at = town.works.diary.trips[town.works.loads[1].trip].free_at
+  run_for(edit town, promised_at - town.now())
+  expect town.works.loads.get(1) is none
+}
+
 test "a slab isn't begun when the rest of its trucks are hours away" {
   var town = busy_town()
   run_for(edit town, 18 * minute)
