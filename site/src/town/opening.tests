@@ -107,6 +107,26 @@ test "whatever has happened, a slab that's begun after the last change gets no s
   expect bare.all(id => town.slab(id).seams() == 0)
 }
 
+test "whatever has happened, once the town is left alone its trucks are free when the diary says" (
+  moves: [(Move, Minutes); 2],
+  last: Move,
+) {
+  set_time_limit(3m)
+  var town = busy_town()
+  play(moves, edit town)
+  _ = make(last, edit town) catch _ {}
+
+  // The dispatcher takes a review to see what it can book, and a queue may shuffle by a minute.
+  run_checked(edit town, 2 * minute)
+  promised = copy town.works.diary.trips
+  for _ in 0..2 * hour {
+    run_checked(edit town, 1)
+    for _, load in town.works.loads {
+      if promised.get(load.trip) is some(trip) { expect town.now() <= trip.free_at + minute }
+    }
+  }
+}
+
 test "with no closures, wherever slabs go, each trip keeps to the very ticks that were booked" (
   slabs: [(Pick, Length, Length, Minutes); 6],
 ) {
