@@ -75,7 +75,8 @@ against the rules above. One that broke them would be a panic.
   seam is foreseen and the land or any truck's times have changed. Running pours get trucks first,
   and one that's fully booked with no seam ahead is never given a chain that has one.
 - A slab isn't begun while a seam is foreseen. Its first truck waits, or its loads go back and it's
-  booked afresh. So only a change after it's begun can give it a seam.
+  booked afresh. If the land is then left alone, it gets no seam, and trucks are free when the board
+  says.
 - What a held-up load won't pour in time is booked again at once, from any plant that can reach the
   slab. If both loads get through, what's left over is returned.
 - Through random building, clearing and closing, the trucks on the map are the ones that can be

@@ -340,9 +340,9 @@ test "a truck that's waiting for a pour to start isn't promised to other slabs m
   run_for(edit town, 14 * minute)
   town.toggle_closure(tile(6, 5))
   run_for(edit town, 2 * minute)
-  promised_at = town.works.diary.trips[town.works.loads[1].trip].free_at
-  run_for(edit town, promised_at - town.now())
-  expect town.works.loads.get(1) is none
+  trip = town.works.loads[1].trip
+  run_for(edit town, town.works.diary.trips[trip].free_at - town.now())
+  expect not town.works.diary.trips.has(trip)
 }
 
 test "a slab isn't begun when the rest of its trucks are hours away" {
@@ -419,13 +419,15 @@ test "trips that are booked for too long or too short a drive are booked again" 
 test "a seam that's ahead is planned away when the land changes, and a lesser pause is left" {
   for (pause, left) in [(20 * minute, 20 * minute), (20 * minute + 1, 5 * minute)] {
     var town = first_of_three()
+    run_for(edit town, 20 * minute)
+    expect town.slab(1).is_begun()
     tamper(1, edit town, later: pause - 5 * minute)
     run_for(edit town, minute)
-    expect pauses(1, town)[0] == pause
+    expect pauses(1, town)[1] == pause
 
     pave_far_away(edit town)
     review(edit town)
-    expect pauses(1, town)[0] == left
+    expect pauses(1, town)[1] == left
   }
 }
 

@@ -12,6 +12,7 @@ import ./truck { Truck }
 // Brings the diary up to date, and returns the slabs that have a trip whose times changed.
 pub fn update(edit town: Town) -> Set<Int> {
   var changed = Set<Int>(), pump_free_at = Map<Int, Int>()
+  stalled = town.sites.keys().filter(id => is_start_in_doubt(id, town))
   out = town.trucks.filter(truck => truck.job != :parked)
   for truck in out.sorted_by(each_truck => arrival(each_truck, town)) {
     load = town.works.loads[truck.number]
@@ -29,7 +30,14 @@ pub fn update(edit town: Town) -> Set<Int> {
       }
     }
 
-    leaves_at = pour_at + trip.units * ticks_per_unit
+    // Until its pour can start, a truck may be kept waiting for as long as its load is good.
+    latest = if stalled.has(load.slab) {
+      max(pour_at, load.mixed_at + working_life)
+    } else {
+      pour_at
+    }
+
+    leaves_at = latest + trip.units * ticks_per_unit
     free_at = min(back_at(truck, leaves_at, town) + washing_time, indefinitely)
     if (pour_at, free_at) != (trip.pour_at, trip.free_at) {
       if not town.works.retime(truck.number, pour_at, free_at) {
@@ -41,6 +49,11 @@ pub fn update(edit town: Town) -> Set<Int> {
   }
 
   changed
+}
+
+fn is_start_in_doubt(slab: Int, town: Town) -> Bool {
+  must_wait_to_begin(slab, town)
+    or (not town.slab(slab).is_begun() and town.sites[slab].holdup is not none)
 }
 
 // When a truck reaches its site, if there's no queue.
