@@ -49,7 +49,10 @@ through the methods of `Works`, and the claims cover any method that's added lat
   washed out, and no slab holds more than its volume. What's poured stays as it is until the slab is
   broken up, and even then counts as placed.
 - **A seam lies exactly where the gap was exceeded:** between two units that were placed more than
-  20 minutes apart, and nowhere else. The bands that the picture and the panel go by hide none.
+  20 minutes apart, and nowhere else.
+- **The bands record every load.** Each unit keeps the trip and truck that it came in. In the bands
+  that the picture and the panel go by, a new one begins at each load and each seam, and nowhere
+  else.
 
 ### Where the proofs stop
 

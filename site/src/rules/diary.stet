@@ -42,6 +42,12 @@ pub spec fn has_time_for_each_leg(trip: Trip) -> Bool {
 }
 
 pub fn Trip.clashes_with(self, other: Trip) -> Bool {
+  // The diary's claims say that this finds every clash. Here it's claimed to find no others.
+  spec is_truck_free =
+    @truck != other.truck or @free_at <= other.load_at or other.free_at <= @load_at
+  spec is_bay_free = @plant != other.plant or (@load_at - other.load_at).abs() >= bay_time
+  claim if is_truck_free and is_bay_free { not result }
+
   (@truck == other.truck and @load_at < other.free_at and other.load_at < @free_at)
     or (@plant == other.plant and -bay_time < @load_at - other.load_at < bay_time)
 }

@@ -42,7 +42,8 @@ pub fn Slab.place(edit self, trip: Int, truck: Int, mixed_at: Int, now: Int) -> 
   }
 
   claim if result {
-    @units[@units.size - 1].placed_at == now and @units[@units.size - 1].mixed_at == mixed_at
+    unit = @units[@units.size - 1]
+    (unit.trip, unit.truck, unit.mixed_at, unit.placed_at) == (trip, truck, mixed_at, now)
   }
 
   if @is_finished() or now - mixed_at > working_life { return false }
@@ -56,6 +57,13 @@ pub fn Slab.starts_band(self, i: Int) -> Bool {
   i == 0 or @units[i].has_seam or @units[i].trip != @units[i - 1].trip
 }
 
+// Of the first `count` units, those that don't follow straight on from one of the same load.
+spec fn firsts_of_bands(units: [Unit], count: Int) -> [Unit] {
+  range_list(0, count)
+    .filter(i => not (i > 0 and units[i].trip == units[i - 1].trip and not units[i].has_seam))
+    .map(i => units[i])
+}
+
 pub fn Slab.bands(self) -> List<Band> {
   // The bands cover the slab in order, and no seam is hidden inside one.
   claim result.sum(band => band.units) == @units.size
@@ -65,8 +73,13 @@ pub fn Slab.bands(self) -> List<Band> {
 
   claim result.count(band => band.first.has_seam) == @units.count(unit => unit.has_seam)
 
+  // Each load has a band of its own, and only a seam splits one.
+  claim result.map(band => band.first) == firsts_of_bands(@units, @units.size)
+
   var bands = List<Band>()
   for i, unit in @units {
+    invariant bands.map(band => band.first) == firsts_of_bands(@units, i)
+
     if @starts_band(i) {
       pause = if i == 0 { 0 } else { unit.placed_at - @units[i - 1].placed_at }
       bands.push(Band { first: unit, units: 0, pause })

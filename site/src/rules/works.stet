@@ -326,15 +326,18 @@ pub fn Works.pour(edit self, truck: Int) -> Bool {
   // Good concrete is never turned away from a pour that needs it.
   claim if (old @slabs).has(aboard.slab)
       and aboard.units > 0
-      and aboard.is_usable(@now)
+      and not aboard.is_written_off
+      and @now <= aboard.mixed_at + working_life
       and before.units.size < before.volume
       and (before.units.size > 0 or old @shortfall(aboard.slab) <= 0) {
     result
   }
 
-  // The slab is told the true age of the unit, and the true time.
+  // The slab is told the unit's true load and age, and the true time.
   claim if result {
     @slabs[aboard.slab].units.size == before.units.size + 1
+      and @slabs[aboard.slab].units[before.units.size].trip == aboard.trip
+      and @slabs[aboard.slab].units[before.units.size].truck == truck
       and @slabs[aboard.slab].units[before.units.size].mixed_at == aboard.mixed_at
       and @slabs[aboard.slab].units[before.units.size].placed_at == @now
   }
