@@ -161,6 +161,22 @@ test "roads are drawn, closed and cleared, and a plant is placed" {
   expect shows_along(tab, (9.12, 5.0), (9.12, 6.8), color => is_red(color))
 }
 
+fn press_all(tab: BrowserTab, keys: Str) {
+  for key in keys.split(' ') { tab.press(key) }
+}
+
+test "a slab can be outlined with the keyboard alone" {
+  set_time_limit(5m)
+  tab = open_town(is_drawn: false)
+  tab.focus(css("canvas"))
+
+  // The aim starts in the middle of the map, at (18, 12).
+  press_all(tab, "2 enter right right right right right right enter right right down")
+  expect tab.texts(css(".hint")) == ["3 × 2 tiles is 24 m³, or 3 loads."]
+  tab.press("enter")
+  expect tab.texts(css(".pour .volume")).has("0 / 24 m³")
+}
+
 test "the dog runs to its ball" {
   set_time_limit(5m)
   tab = open_town(is_drawn: false)
