@@ -1,8 +1,9 @@
-import test_tabs { BrowserTab, becomes_true, css, open_tab, wait }
+import test_tabs { BrowserTab, TestColor, becomes_true, css, open_tab, wait }
 import ./looking {
   color_at, drag, draw, is_amber, is_asphalt, is_cobalt, is_concrete, is_gravel, is_red,
   shows_along, point_at, tap, is_grass, is_water, open_town, seams_along,
 }
+import ./town/tools { Tool }
 
 with test_tabs
 
@@ -175,6 +176,63 @@ test "a slab can be outlined with the keyboard alone" {
   expect tab.texts(css(".hint")) == ["3 × 2 tiles is 24 m³, or 3 loads."]
   tab.press("enter")
   expect tab.texts(css(".pour .volume")).has("0 / 24 m³")
+}
+
+// Uses each tool by keys or by the pointer, and returns the panel and the colors at those places.
+fn after_each_tool(is_by_keys: Bool) -> (List<Text>, List<TestColor>) {
+  tab = open_town(is_drawn: false)
+  tab.press("p")
+  var aim = (18, 12)
+  for tool in Tool.all {
+    (from, to) = trial_of(tool) else continue
+    tab.press("{Int(tool) + 1}")
+    if not is_by_keys {
+      drag(tab, middle_of(from), middle_of(to))
+      continue
+    }
+
+    tab.press("enter")
+    if tool.is_dragged { enter_at(from, edit aim, tab) }
+    enter_at(to, edit aim, tab)
+  }
+
+  tab.press("escape")
+  draw(tab)
+  places = Tool.all.filter_map(trial_of).map(((_, to)) => middle_of(to))
+  seen = (tab.texts(css("aside")), places.map(((x, y)) => color_at(tab, x, y - 0.15)))
+  tab.close()
+  seen
+}
+
+fn enter_at(tile: (Int, Int), edit aim: (Int, Int), tab: BrowserTab) {
+  for _ in 0..(tile.0 - aim.0).abs() {
+    tab.press(if tile.0 < aim.0 { "left" } else { "right" })
+  }
+
+  for _ in 0..(tile.1 - aim.1).abs() {
+    tab.press(if tile.1 < aim.1 { "up" } else { "down" })
+  }
+
+  tab.press("enter")
+  aim = tile
+}
+
+fn middle_of(tile: (Int, Int)) -> (F64, F64) { (F64(tile.0) + 0.5, F64(tile.1) + 0.5) }
+
+// The tiles where a use of each tool starts and ends. A slab's card does what Look does.
+table trial_of(tool: Tool) -> ((Int, Int), (Int, Int))? {
+  :look  => none
+  :slab  => ((13, 13), (11, 14))
+  :road  => ((10, 15), (9, 14))
+  :plant => ((9, 4), (9, 4))
+  :close => ((8, 16), (8, 16))
+  :ball  => ((10, 13), (10, 13))
+  :clear => ((10, 12), (10, 10))
+}
+
+test "every tool does by the keyboard what it does by the pointer" {
+  set_time_limit(10m)
+  expect after_each_tool(true) == after_each_tool(false)
 }
 
 test "the dog runs to its ball" {
