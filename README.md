@@ -21,9 +21,11 @@ It's drawn by WebGPU. A day lasts about ten minutes, and nothing is saved betwee
 - **Throw the ball** for the dog.
 - **Tap a slab** for the record of its loads. Drag, scroll or pinch to look closer.
 
-The keys 1 to 7 pick the tools, P pauses, F hurries and 0 shows the whole town. The panel lists six
-things to try, and has a switch that dismisses the council. The council lets its own old slabs grow
-over to make room, and never touches yours.
+The keys 1 to 7 pick the tools, P pauses, F hurries and 0 shows the whole town. The arrows move
+the map, or aim the tool that's held, and Enter uses it, at each end if it's one that's dragged.
+
+The panel lists six things to try, and has a switch that dismisses the council. The council lets its
+own old slabs grow over to make room, and never touches yours.
 
 ## The rules
 

@@ -20,7 +20,9 @@ canvas.has-tool { cursor: crosshair; }
 .clock small { font-size: 0.8rem; font-weight: 400; }
 
 .toolbar { position: absolute; inset: auto 8px 10px; display: grid; justify-items: center; gap: 6px; pointer-events: none; }
-.hint { margin: 0; padding: 2px 12px; border-radius: 12px; background: #1b2029cc; font-size: 0.85rem; text-align: center; }
+.hint, .key-hint { margin: 0; padding: 2px 12px; border-radius: 12px; background: #1b2029cc; font-size: 0.85rem; text-align: center; }
+.key-hint { display: none; }
+canvas:focus-visible ~ .toolbar .key-hint { display: block; }
 .tools { pointer-events: auto; }
 .tools button { height: 2.3rem; padding: 0 12px; white-space: nowrap; }
 .toasts { --toasts-inset: 12px 352px auto auto; pointer-events: none; }

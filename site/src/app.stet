@@ -61,6 +61,7 @@ view Page() {
 
 view Picture() {
   <canvas
+    id="map"
     role="img"
     aria-label="A town by a river, where mixer trucks carry concrete from plants to building sites."
     tabindex="0"
@@ -73,6 +74,6 @@ view Picture() {
     on.pointerleave={game.leave()}
     on.contextmenu={event.prevent_default()}
     on.wheel.prevent={game.move_view(gestures.wheel(event, always_zooms: true))}
-    on.keydown={game.move_view_by_key(event)}
+    on.keydown={game.press_key(event)}
   ></canvas>
 }

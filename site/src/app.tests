@@ -178,6 +178,24 @@ test "a slab can be outlined with the keyboard alone" {
   expect tab.texts(css(".pour .volume")).has("0 / 24 m³")
 }
 
+test "Enter clears nothing unseen, and the map follows an aim that leaves it" {
+  set_time_limit(5m)
+  tab = open_town(is_drawn: false)
+
+  // The aim is on a slab, with the start set, when the pointer takes over.
+  press_all(tab, "7 enter enter")
+  point_at(tab, 30.0, 20.0)
+  press_all(tab, "enter enter")
+  expect tab.count(css(".pour")) == 3
+  tab.press("enter")
+  expect tab.count(css(".pour")) == 2
+
+  press_all(tab, "+ + + + + +")
+  label_x = tab.bounding_box(css(".site-label")).x
+  for _ in 0..10 { tab.press("left") }
+  expect tab.bounding_box(css(".site-label")).x > label_x + 100.0
+}
+
 // Uses each tool by keys or by the pointer, and returns the panel and the colors at those places.
 fn after_each_tool(is_by_keys: Bool) -> (List<Text>, List<TestColor>) {
   tab = open_town(is_drawn: false)

@@ -26,7 +26,10 @@ fn key_for(tool: Tool) -> Text { "{Int(tool) + 1}" }
 pub fn press_key(event: KeyEvent) {
   shortcut = @listener.press(event, @commands) else return
   match shortcut {
-    :tool(tool) => game.choose_tool(tool)
+    :tool(tool) => {
+      game.choose_tool(tool)
+      if tool != :look { Window.focus("map") }
+    }
     :pause => toggle_speed(:paused)
     :fast => toggle_speed(:fast)
     :show_all => game.show_all()
@@ -76,6 +79,15 @@ pub view Toolbar() {
 
   <div class="toolbar">
     <p class="hint">{@hint}</p>
+    if game.tool != :look {
+      <p class="key-hint">
+        if game.tool.is_dragged {
+          "Or aim with the arrow keys, and press Enter at each end."
+        } else {
+          "Or aim with the arrow keys, and press Enter."
+        }
+      </p>
+    }
     <div class="tools floating" role="group" aria-label="Tools">
       for tool in Tool.all {
         <button

@@ -1,8 +1,9 @@
-// The page's state: the world, how fast it runs, and what the pointer is doing to it.
+// The page's state: the world, how fast it runs, and what the player is doing to it.
 import extra/gestures { Motion, Pointers }
 import widgets/toasts
 import ../town/dispatcher
 import ../rules/timing { minute }
+import ../town/grid { Side, Tile }
 import ../town/report
 import ../town/schedule
 import ../town/tools { Stroke, Tool }
@@ -33,6 +34,12 @@ pub var chosen_slab: Int? = none
 var pointers = Pointers.new()
 var is_dragging_tool = false
 
+// What the keys are doing with the stroke. They're `stretching` it once its start has been set.
+type Keying = idle | aiming | stretching
+
+var keying = Keying.idle
+var aim = Tile { x: grid.columns / 2, y: grid.rows / 2 }
+
 pub fn pass_time(seconds: F64) {
   before = @world.town.now() / minute
   @world.run(F32(seconds * ticks_a_second * @speed.factor))
@@ -51,7 +58,12 @@ fn refresh() {
 
 pub fn set_speed(chosen: Speed) { @speed = chosen }
 
-pub fn choose_tool(chosen: Tool) { (@tool, @stroke, @is_dragging_tool) = (chosen, none, false) }
+pub fn choose_tool(chosen: Tool) {
+  @tool = chosen
+  drop_stroke()
+}
+
+fn drop_stroke() { (@stroke, @is_dragging_tool, @keying) = (none, false, :idle) }
 
 pub fn set_council(is_active: Bool) { @world.council.is_active = is_active }
 
@@ -60,10 +72,6 @@ pub fn set_council(is_active: Bool) { @world.council.is_active = is_active }
 pub fn resize(width: F64, height: F64) { @lens.resize(width, height) }
 
 pub fn move_view(motion: Motion) { @lens.follow(motion) }
-
-pub fn move_view_by_key(event: KeyEvent) {
-  if gestures.key(event, @lens.width, @lens.height) is some(motion) { @lens.follow(motion) }
-}
 
 pub fn show_all() { @lens.show_all() }
 
@@ -78,17 +86,63 @@ pub fn toggle_slab(id: Int) {
   }
 }
 
+// ## The keys
+
+// While a tool is held, the arrows aim it and Enter uses it. Other keys move the view.
+pub fn press_key(event: KeyEvent) {
+  is_for_tool = @tool != :look and not (event.ctrl or event.alt or event.meta)
+  if is_for_tool and side_for(event.key) is some(side) {
+    event.prevent_default()
+    if @aim.beside(side).is_on_map() { @aim = @aim.beside(side) }
+    show_aim()
+  } else if is_for_tool and event.key is "Enter" | " " {
+    event.prevent_default()
+    if not event.repeat { press_enter() }
+  } else if gestures.key(event, @lens.width, @lens.height) is some(motion) {
+    @lens.follow(motion)
+  }
+}
+
+table side_for(key: Str) -> Side? {
+  "ArrowUp"    => :north
+  "ArrowDown"  => :south
+  "ArrowLeft"  => :west
+  "ArrowRight" => :east
+  else         => none
+}
+
+fn show_aim() {
+  at = @aim.center()
+  from = if @keying == :stretching and @stroke is some(begun) { begun.from } else { at }
+  (@stroke, @is_dragging_tool) = (Stroke { tool: @tool, from, to: at }, false)
+  if @keying == :idle { @keying = :aiming }
+  @lens.keep_in_view(at)
+}
+
+// An aim that isn't showing is only shown, so that nothing is cleared unseen.
+fn press_enter() {
+  if @keying == :aiming and @tool.is_dragged {
+    @keying = :stretching
+  } else if @keying != :idle and @stroke is some(finished) {
+    use_tool(finished)
+    @keying = :aiming
+  }
+
+  show_aim()
+}
+
 // ## The pointer
 
 // A second finger, or another button of the mouse, moves the map whatever the tool is.
 pub fn press(event: PointerEvent) {
   @pointers.press(event)
   @is_dragging_tool = @tool.is_dragged and @pointers.count() == 1 and event.button == 0
-  @stroke = stroke_at(event)
+  (@stroke, @keying) = (stroke_at(event), :idle)
 }
 
 pub fn move(event: PointerEvent) {
   motion = @pointers.move(event)
+  @keying = :idle
   if @is_dragging_tool {
     if edit @stroke is some(dragged) { dragged.to = @lens.point_under(event.x, event.y) }
   } else if motion is some(gesture) {
@@ -102,16 +156,16 @@ pub fn move(event: PointerEvent) {
 pub fn lift(event: PointerEvent) {
   is_tap = @pointers.lift(event) and event.button == 0
   if (is_tap or @is_dragging_tool) and @stroke is some(finished) { use_tool(finished) }
-  (@stroke, @is_dragging_tool) = (none, false)
+  drop_stroke()
 }
 
 pub fn cancel(event: PointerEvent) {
   @pointers.cancel(event)
-  (@stroke, @is_dragging_tool) = (none, false)
+  drop_stroke()
 }
 
 pub fn leave() {
-  if not @is_dragging_tool { @stroke = none }
+  if not @is_dragging_tool { drop_stroke() }
 }
 
 fn stroke_at(event: PointerEvent) -> Stroke {

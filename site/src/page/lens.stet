@@ -58,6 +58,12 @@ pub fn Lens.pixel_of(self, point: Vec2) -> (F64, F64) {
   (@place.x + F64(point.x) * @place.scale, @place.y + F64(point.y) * @place.scale)
 }
 
+// Brings a point to the middle of the window, if it's outside.
+pub fn Lens.keep_in_view(edit self, point: Vec2) {
+  (x, y) = @pixel_of(point)
+  if not (0.0 < x < @width and 0.0 < y < @height) { @center_on(point, @place.scale) }
+}
+
 // Zooms in on a plot, and leaves some of its surroundings in view.
 pub fn Lens.show(edit self, plot: Plot) {
   scale = min(@width / F64(plot.width + 8), @height / F64(plot.height + 6))
