@@ -12,6 +12,20 @@ It's drawn by WebGPU. A day lasts about ten minutes, and nothing is saved betwee
     stet prove    # proves the claims
     stet test     # runs the tests, some of them in Chromium
 
+## Open questions
+
+The spec doesn't settle these.
+
+- **Should a bare slab give up its loads to avoid a seam?** It does, since a seam is for good. It
+  could instead start on any full booking, and waste less concrete.
+- **Should a gap before a late load be filled?** New trips are booked after the last load that's
+  expected. So a load that's sent a long way round can leave a seam which a nearer plant might have
+  saved.
+- **Should a town be saved, or Clear be undone?** A reload loses all that the player has built, and
+  Clear breaks up a slab at once, without asking.
+- **Should trucks take up the road?** They queue at pumps and barriers, but otherwise pass through
+  each other, so traffic never makes one late.
+
 ## What you can do
 
 - **Outline slabs**, **draw roads** and bridges, and **place plants**, up to five with five trucks
@@ -60,7 +74,8 @@ through the methods of `Works`, and the claims cover any method that's added lat
 
 - They're about calls that return, so they don't rule out a panic.
 - They know nothing of roads. They take the town's word for how long a drive is, where a truck is,
-  when it will pour, and when it has finished washing.
+  when it will pour, when it has finished washing, and whether its load should be written off.
+- They don't say how far apart a chain's loads are, so starting without a seam ahead is only tested.
 - They take the hour, the 20 minutes and the other times from timing.stet. Tests pin those.
 - They're about one `Works`, and don't stop the town from swapping its own for a new one.
 
@@ -78,10 +93,10 @@ against the rules above. One that broke them would be a panic.
   there are no seams.
 - A pour is booked again when a truck runs late, a booking is lost or a drive changes, and when a
   seam is foreseen and the land or any truck's times have changed. Running pours get trucks first,
-  and one that's fully booked with no seam ahead is never given a chain that has one.
+  and one that's fully booked, with no seam or queue ahead, isn't given a chain that has a seam.
 - A slab isn't begun while a seam is foreseen. Its first truck waits, or its loads go back and it's
-  booked afresh. If the land is then left alone, it gets no seam, and trucks are free when the board
-  says.
+  booked afresh. If the land is then left alone, it gets no seam, and trucks are free within a
+  minute of when the board says.
 - What a held-up load won't pour in time is booked again at once, from any plant that can reach the
   slab. If both loads get through, what's left over is returned.
 - Through random building, clearing and closing, the trucks on the map are the ones that can be
@@ -91,6 +106,7 @@ against the rules above. One that broke them would be a panic.
   up.
 - A pump that's cut off or too far from a plant moves once no truck is pouring at it, if another of
   the slab's roads is near enough.
+- Each tool does by the keyboard what it does by the pointer.
 - Paw prints are left only in concrete that's been poured and is still soft.
 - Each seam is drawn in its place, and no other is. The shader is run on the CPU for slabs of every
   shape and direction, and in Chromium for three slabs.
@@ -98,8 +114,7 @@ against the rules above. One that broke them would be a panic.
   roads, plants, trucks, bands, prints, animals and night, and reads back the page's figures. The
   splash under the hose is checked among the shapes that are sent to be drawn, and not in pixels.
 
-Trucks queue at pumps and barriers, but otherwise pass through each other. The page has only been
-run on Chromium's software GPU.
+The page has only been run on Chromium's software GPU.
 
 ## The code
 

@@ -31,13 +31,8 @@ pub fn update(edit town: Town) -> Set<Int> {
     }
 
     // Until its pour can start, a truck may be kept waiting for as long as its load is good.
-    latest = if stalled.has(load.slab) {
-      max(pour_at, load.mixed_at + working_life)
-    } else {
-      pour_at
-    }
-
-    leaves_at = latest + trip.units * ticks_per_unit
+    waits_until = if stalled.has(load.slab) { load.mixed_at + working_life } else { 0 }
+    leaves_at = max(pour_at, waits_until) + trip.units * ticks_per_unit
     free_at = min(back_at(truck, leaves_at, town) + washing_time, indefinitely)
     if (pour_at, free_at) != (trip.pour_at, trip.free_at) {
       if not town.works.retime(truck.number, pour_at, free_at) {
