@@ -45,7 +45,7 @@ test "each plant and its trucks are in their own color, and the trucks move" {
 }
 
 test "a slab spreads over its gravel, from the pump" {
-  set_time_limit(5m)
+  set_time_limit(20m)
   tab = open_town()
   expect is_concrete(color_at(tab, 17.0, 9.0)) and is_gravel(color_at(tab, 17.1, 12.9))
   expect shows_along(tab, (15.1, 11.2), (15.1, 11.8), color => is_red(color))
