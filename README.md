@@ -12,20 +12,6 @@ It's drawn by WebGPU. A day lasts about ten minutes, and nothing is saved betwee
     stet prove    # proves the claims
     stet test     # runs the tests, some of them in Chromium
 
-## Open questions
-
-The spec doesn't settle these.
-
-- **Should a bare slab give up its loads to avoid a seam?** It does, since a seam is for good. It
-  could instead start on any full booking, and waste less concrete.
-- **Should a gap before a late load be filled?** New trips are booked after the last load that's
-  expected. So a load that's sent a long way round can leave a seam which a nearer plant might have
-  saved.
-- **Should a town be saved, or Clear be undone?** A reload loses all that the player has built, and
-  Clear breaks up a slab at once, without asking.
-- **Should trucks take up the road?** They queue at pumps and barriers, but otherwise pass through
-  each other, so traffic never makes one late.
-
 ## What you can do
 
 - **Outline slabs**, **draw roads** and bridges, and **place plants**, up to five with five trucks
@@ -42,6 +28,14 @@ The panel lists six things to try, and has a switch that dismisses the council. 
 own old slabs grow over to make room, and never touches yours.
 
 ## The rules
+
+The spec leaves these open, and the owner has settled them.
+
+- **A bare slab gives up its loads to avoid a seam,** since a seam is for good.
+- **Trucks pass through each other.** They queue at pumps and barriers, but traffic never makes one
+  late.
+- **A town isn't saved, and Clear can't be undone.** A reload loses all that the player has built,
+  and Clear breaks up a slab at once, without asking.
 
 ### Proved
 
