@@ -1,6 +1,7 @@
 // A small town for tests to build on.
 import random
 import shading { vec2 }
+import ../rules/timing { hour }
 import ./council { Council }
 import ./dog { Dog }
 import ./grid { Plot, Tile }
@@ -40,4 +41,12 @@ pub fn world_of(take town: Town) -> World {
     dog: Dog.new(vec2(34, 22)),
     rng: random.new(1),
   }
+}
+
+// The opening town at 14:00, where the council was dismissed at 10:00.
+pub fn quiet_afternoon() -> Town {
+  var world = World.new(1)
+  world.council.is_active = false
+  world.run(F32(4 * hour))
+  world.town
 }

@@ -1,0 +1,129 @@
+// Spare trucks are sent ahead of a late load.
+import ../rules/timing { hour, minute }
+import ./dispatcher
+import ./grid { Plot }
+import ./inspector { run_checked, run_to_the_end }
+import ./plant
+import ./report
+import ./samples { plot, quiet_afternoon, tile }
+import ./town { Town }
+
+// The opening town has three slabs of its own, and two plants.
+const ours = 4
+const amber = 0
+const new_plant = 2
+
+fn at(hours: Int, minutes: Int, seconds: Int = 0) -> Int {
+  hours * hour + minutes * minute + seconds * minute / 60
+}
+
+fn run_to(edit town: Town, tick: Int) { run_checked(edit town, tick - town.now()) }
+
+fn afternoon_with(outline: Plot) -> Town {
+  var town = quiet_afternoon()
+  _ = town.outline_slab(outline, true) catch e { panic("{e.reason}") }
+  town
+}
+
+// As on the page, the dispatcher answers at once.
+fn toggle(edit town: Town, x: Int, y: Int) {
+  town.toggle_closure(tile(x, y))
+  dispatcher.review(edit town)
+}
+
+fn place_plant(edit town: Town, lot: Plot) {
+  town.build_plant(lot)
+  dispatcher.review(edit town)
+}
+
+fn status(town: Town) -> Text { report.pours_in(town)[0].status }
+
+// Runs to the end, and returns the slab's units, its seams, and the units that went back.
+fn outcome(edit town: Town) -> (Int, Int, Int) {
+  run_to_the_end(edit town)
+  (town.slab(ours).units.size, town.slab(ours).seams(), town.sites[ours].returned)
+}
+
+// The truck of each load that began after `since`, and when it did.
+fn loads_after(since: Int, town: Town) -> List<(Int, Int)> {
+  town.slab(ours)
+    .bands()
+    .map(band => (band.first.truck, band.first.placed_at))
+    .filter(((_, placed_at)) => placed_at > since)
+}
+
+// The last unit was placed at 14:58:45, and truck 6 can't arrive until 15:43:45.
+fn south_slab_with_late_load() -> Town {
+  var town = afternoon_with(plot(23, 13, 4, 3))
+  run_to(edit town, at(15, 0))
+  toggle(edit town, 27, 16)
+  expect status(town) == "Seam ahead: a pause of 45 min"
+  town
+}
+
+test "a plant that's placed by the pump sends a load ahead of the late one" {
+  for placed_at in [at(15, 0), at(15, 7)] {
+    var town = south_slab_with_late_load()
+    run_to(edit town, placed_at)
+    place_plant(edit town, plot(22, 17, 4, 4))
+    expect status(town).starts_with("Pouring until")
+
+    // Five of truck 6's units expire on the way.
+    expect outcome(edit town) == (48, 0, 5)
+    (truck, poured_at) = loads_after(at(15, 0), town)[0]
+    expect plant.of_truck(truck) == new_plant and poured_at <= at(15, 18, 45)
+  }
+}
+
+test "a plant that's placed a minute too late mixes nothing extra" {
+  var town = south_slab_with_late_load()
+  run_to(edit town, at(15, 8))
+  place_plant(edit town, plot(22, 17, 4, 4))
+  expect status(town) == "Seam ahead: a pause of 45 min"
+  expect outcome(edit town) == (48, 1, 5)
+  expect loads_after(at(15, 0), town)[0] == (6, at(15, 43, 45))
+}
+
+// Truck 8 places its last unit at 15:04:45, and the closure sends truck 9 the long way round.
+fn north_slab_closed_at(tick: Int) -> Town {
+  var town = afternoon_with(plot(17, 3, 3, 4))
+  run_to(edit town, tick)
+  toggle(edit town, 22, 7)
+  town
+}
+
+test "an idle plant that's 17 tiles away bridges the pause, and the late load pours next" {
+  var town = north_slab_closed_at(at(14, 50))
+  expect outcome(edit town) == (48, 0, 0)
+  loads = loads_after(at(15, 5), town)
+  expect plant.of_truck(loads[0].0) == amber and loads[0].1 <= at(15, 24, 45) and loads[1].0 == 9
+}
+
+test "nothing is wasted if the road opens again, whether or not the spare truck has been loaded" {
+  for opened_at in [at(14, 50), at(14, 52)] {
+    var town = north_slab_closed_at(at(14, 50))
+    run_to(edit town, opened_at)
+    toggle(edit town, 22, 7)
+    expect outcome(edit town) == (48, 0, 0)
+  }
+}
+
+test "while nothing is late, no spare truck is sent" {
+  var town = afternoon_with(plot(17, 3, 3, 4))
+  expect outcome(edit town) == (48, 0, 0)
+  trucks = [6, 7, 8, 9, 6, 7]
+  expect loads_after(0, town)
+    == List.filled_by(6, k => (trucks[k], at(14, 23, 15) + k * at(0, 15, 30)))
+}
+
+test "a pause of exactly 20 minutes is in time, and one that's a tick longer isn't tried for" {
+  var in_time = north_slab_closed_at(at(14, 58, 30))
+  expect outcome(edit in_time).1 == 0
+  expect loads_after(at(15, 5), in_time)[0].1 == at(15, 24, 45)
+
+  for closed_at in [at(14, 58, 45), at(15, 0)] {
+    var town = north_slab_closed_at(closed_at)
+    expect outcome(edit town) == (48, 1, 1)
+    expect loads_after(at(15, 5), town)[0].0 == 9
+  }
+}
