@@ -2,6 +2,7 @@
 import ../rules/timing { hour, minute }
 import ./dispatcher
 import ./drivers
+import ./hindsight
 import ./inspector { run_checked, run_on_time, run_to_the_end }
 import ./samples { busy_town, plot, tile }
 
@@ -140,4 +141,56 @@ test "with no closures, wherever slabs go, each trip keeps to the very ticks tha
   run_on_time(edit town, 6 * hour)
   expect town.works.placed() > 200 and town.works.returned == 0
   expect town.works.slabs.all((_, slab) => slab.seams() == 0)
+}
+
+// ## Rescues
+
+type Few = Int where 0 <= it <= 3
+type Soon = Int where 0 <= it <= 10
+
+// A road is closed ahead of a load, once the pours have been going for `lead` ticks or more. Soon
+// after, a plant is placed by a road. With some slabs left out, there are trucks to spare.
+data Trouble { left_out: Few, lead: Pick, closure: Pick, wait: Soon, lot: Pick? }
+
+fn town_in(trouble: Trouble) -> Town {
+  var town = busy_town()
+  for k in 0..trouble.left_out { town.break_up((trouble.closure + k) % 4 + 1) }
+  run_checked(edit town, 25 * minute + 2 * trouble.lead)
+  ahead = town.trucks
+    .filter(truck => truck.job is :loading | :delivering)
+    .flat_map(truck => drivers.route_of(truck, town)?.path_from(truck.next, town.land) else [])
+  if choose(trouble.closure, ahead) is some(closed) {
+    _ = town.toggle_closure(closed) catch _ {}
+  }
+
+  run_checked(edit town, trouble.wait * minute)
+  if trouble.lot is some(pick) {
+    lots = town.land.tiles_with(:bare)
+      .map(plant.lot_around)
+      .filter(
+        lot => town.land.can_build(lot) and lot.border().any(beside => town.land.has_road(beside))
+      )
+    _ = town.build_plant(lots[pick % lots.size]) catch _ {}
+  }
+
+  town
+}
+
+fn expect_no_needless_seam(edit town: Town) {
+  dispatcher.review(edit town)
+  then = copy town
+  run_to_the_end(edit town)
+  for id, slab in town.works.slabs {
+    if then.slab(id).is_begun() and slab.seams() > then.slab(id).seams() {
+      expect hindsight.better_trip(id, slab.seams(), then) is none
+    }
+  }
+}
+
+test "a pour gets no seam that one spare truck could have prevented" (troubles: [Trouble; 4]) {
+  set_time_limit(5m)
+  for trouble in troubles {
+    var town = town_in(trouble)
+    expect_no_needless_seam(edit town)
+  }
 }
