@@ -199,13 +199,25 @@ spec fn can_be_booked(trip: Trip, earlier: [Trip], slab: Int, works: Works) -> B
     and every other in works.diary.trips.values() + earlier { not other.clashes_with(trip) }
 }
 
-// Books a whole chain of trips or none of it. It has to make up the slab's shortfall exactly.
+// What a slab still needs, if none of the loads that are out were to get there.
+spec fn units_unbooked(works: Works, slab: Int) -> Int {
+  works.slabs[slab].volume
+    - works.slabs[slab].units.size
+    - works.diary.units_booked(slab, works.now)
+}
+
+// Books a whole chain of trips or none of it. It has to make up the slab's shortfall exactly,
+// except that a slab which is begun may also be sent what it has room for in place of loads that
+// are out.
 pub fn Works.book(edit self, slab: Int, chain: [Trip]) -> Bool {
   require @slabs.has(slab)
+  spec brought = chain.sum(trip => Int(trip.units))
+  spec is_rescue = (old @slabs)[slab].units.size > 0
+    and old @shortfall(slab) < brought <= units_unbooked(old self, slab)
   claim if result { @shortfall(slab) == 0 } else { identical(self, old self) }
   claim result
     == (every k in 0..chain.size { can_be_booked(chain[k], chain[..k], slab, old self) }
-      and chain.sum(trip => Int(trip.units)) == old @shortfall(slab))
+      and (brought == old @shortfall(slab) or is_rescue))
   claim every id, trip in old @diary.trips { @diary.trips.get(id) == trip }
 
   var draft = copy @diary
@@ -222,8 +234,10 @@ pub fn Works.book(edit self, slab: Int, chain: [Trip]) -> Bool {
     if not draft.add(trip) { return false }
   }
 
-  added = draft.units_booked(slab, @now) - @diary.units_booked(slab, @now)
-  if added != @shortfall(slab) { return false }
+  booked = draft.units_booked(slab, @now)
+  extra = booked - @diary.units_booked(slab, @now) - @shortfall(slab)
+  has_room = booked <= @slabs[slab].volume - @slabs[slab].units.size
+  if extra < 0 or (extra > 0 and not (@slabs[slab].is_begun() and has_room)) { return false }
   @diary = draft
   true
 }

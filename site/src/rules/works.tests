@@ -39,6 +39,17 @@ test "a chain is booked whole, and only for the slab's exact volume" {
   }
 }
 
+test "only a slab that's begun is booked a spare load, and for no more than it has room for" {
+  spare = Trip { slab: 0, plant: 1, truck: 6, units: 1, load_at: 10, pour_at: 50, free_at: 200 }
+  var works = first_load_mixed()
+  expect not works.book(0, [spare])
+
+  // That leaves room for 11 units, of which 4 are booked.
+  expect works.pour(1)
+  expect not works.book(0, [Trip { ..spare, units: 8 }])
+  expect works.book(0, [Trip { ..spare, units: 7 }])
+}
+
 test "a chain that needs one truck in two places isn't booked" {
   var works = with_slab(12)
   expect not works.book(0, two_trips().map(trip => Trip { ..trip, truck: 1 }))
