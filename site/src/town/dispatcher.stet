@@ -1,6 +1,6 @@
 // The dispatcher books a chain of trips for each slab, and books it again when it's strained.
 import ../rules/diary { Diary, Trip }
-import ../rules/timing { indefinitely, minute, ticks_per_tile, ticks_per_unit }
+import ../rules/timing { indefinitely, minute, ticks_per_tile }
 import ./drivers
 import ./forecast
 import ./planner { Carrier, Order }
@@ -84,7 +84,7 @@ fn sound_bookings(slab: Int, town: Town) -> List<Trip>? {
   if is_strained(slab, town) or forecast.is_seam_ahead(slab, town) { return none }
   chain = forecast.chain_for(slab, town)
   for k in 1..chain.size {
-    is_queued = chain[k].pour_at < chain[k - 1].last_unit_at() + ticks_per_unit + ticks_per_tile
+    is_queued = chain[k].pour_at < planner.next_turn_after(chain[k - 1])
     if is_queued and not (chain[k].is_under_way and chain[k - 1].is_under_way) { return none }
   }
 

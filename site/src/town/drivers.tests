@@ -93,6 +93,32 @@ test "the forecast knows when a truck that has to queue will pour" {
   expect town.slab(1).bands().map(band => band.first.placed_at) == expected
 }
 
+test "the forecast knows that a load will queue behind a spare truck that's still to be loaded" {
+  var town = one_street()
+  town.build_plant(plot(9, 1, 4, 4))
+  slab = town.outline_slab(plot(10, 6, 2, 3), true)
+  _ = town.survey()
+
+  // The pump is at (10, 5), seven tiles east of one plant and one west of the other.
+  chain = [(1, 6, 1, 11), (0, 1, 13, 29), (1, 7, 18, 28)].map(((plant, truck, load, pour)) => Trip {
+    slab,
+    plant,
+    truck,
+    units: 8,
+    load_at: load * minute,
+    pour_at: pour * minute,
+    free_at: 999,
+  })
+
+  expect town.works.book(slab, chain)
+  run_to(edit town, 15)
+  forecast.update_slab(slab, edit town)
+  expected = forecast.chain_for(slab, town)[1..].map(trip => trip.pour_at)
+  run_to(edit town, 60)
+  expect expected == [28 * minute, 41 * minute]
+  expect town.slab(slab).bands()[1..].map(band => band.first.placed_at) == expected
+}
+
 test "two trucks that reach a pump at the same tick pour one after the other" {
   var town = one_street()
   town.build_plant(plot(15, 1, 4, 4))

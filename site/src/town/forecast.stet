@@ -11,9 +11,17 @@ import ./truck { Truck }
 
 // Brings the diary up to date, and returns the slabs that have a trip whose times changed.
 pub fn update(edit town: Town) -> Set<Int> {
+  retime(town.trucks.filter(truck => truck.job != :parked), edit town)
+}
+
+// The same for one slab, whose loads may have to queue for longer or less now that it's rebooked.
+pub fn update_slab(slab: Int, edit town: Town) {
+  _ = retime(town.trucks.filter(truck => town.site_of(truck)?.id == slab), edit town)
+}
+
+fn retime(out: [Truck], edit town: Town) -> Set<Int> {
   var changed = Set<Int>(), pump_free_at = Map<Int, Int>()
   stalled = town.sites.keys().filter(id => is_start_in_doubt(id, town))
-  out = town.trucks.filter(truck => truck.job != :parked)
   for truck in out.sorted_by(each_truck => arrival(each_truck, town)) {
     load = town.works.loads[truck.number]
     trip = town.works.diary.trips[load.trip]
@@ -24,6 +32,7 @@ pub fn update(edit town: Town) -> Set<Int> {
       if not is_wanted or load.mixed_at + working_life < pour_at < indefinitely {
         town.works.write_off(truck.number)
       } else if pour_at < indefinitely {
+        pour_at = turn_after_bookings(trip, pour_at, town)
         (timed, now) = (Trip { ..trip, pour_at }, town.now())
         done_at = load.next_unit_at(timed, now) + load.units_in_time(timed, now) * ticks_per_unit
         pump_free_at[load.slab] = done_at + ticks_per_tile
@@ -44,6 +53,18 @@ pub fn update(edit town: Town) -> Set<Int> {
   }
 
   changed
+}
+
+// A load that could pour `at` some time may have to wait for a spare truck that's still to be
+// loaded. Bookings that were behind it don't count, since they're put back when it's late.
+fn turn_after_bookings(trip: Trip, at: Int, town: Town) -> Int {
+  if not town.slab(trip.slab).is_begun() { return at }
+  ahead = town.works.diary.trips.values().filter(
+    other => other.slab == trip.slab
+      and not other.is_under_way
+      and other.pour_at < min(at, trip.pour_at)
+  )
+  max(at, ahead.map(planner.next_turn_after).max() else at)
 }
 
 fn is_start_in_doubt(slab: Int, town: Town) -> Bool {
