@@ -4,6 +4,7 @@ import ../rules/timing { indefinitely, minute, ticks_per_tile }
 import ./drivers
 import ./forecast
 import ./planner { Carrier, Order }
+import ./rescue { Pour }
 import ./site { Holdup }
 import ./town { Town }
 
@@ -37,6 +38,7 @@ pub fn review(edit town: Town) {
   }
 
   for id in strained { book_rest(id, edit town) }
+  if is_shaken { send_spares(running, edit town) }
   if is_shaken or town.now() % retry_time == 0 {
     for id in waiting.filter(id => town.works.shortfall(id) > 0) { book_pour(id, edit town) }
   }
@@ -46,10 +48,12 @@ pub fn review(edit town: Town) {
 fn is_strained(slab: Int, town: Town) -> Bool {
   town.works.shortfall(slab) > 0
     or town.works.diary.trips.any(
-      (_, trip) => trip.slab == slab
-        and not trip.is_under_way
-        and drive_time(trip.plant, slab, town) != trip.drive()
+      (_, trip) => trip.slab == slab and not trip.is_under_way and not fits_roads(trip, town)
     )
+}
+
+fn fits_roads(trip: Trip, town: Town) -> Bool {
+  drive_time(trip.plant, trip.slab, town) == trip.drive()
 }
 
 fn book_pour(slab: Int, edit town: Town) {
@@ -59,17 +63,70 @@ fn book_pour(slab: Int, edit town: Town) {
 }
 
 fn book_rest(slab: Int, edit town: Town) {
+  if not town.slab(slab).is_begun() { return book_rest_of_bare(slab, edit town) }
+  booked = rescue.bookings_in(forecast.chain_for(slab, town)).filter(trip => fits_roads(trip, town))
+  pour = unbook(slab, edit town)
+  book_plan(pour, rescue.plan_again(booked, pour), edit town)
+}
+
+// This comes after every running pour has its bookings, so that a rescue takes nothing that one of
+// them needs. A rescue can free trucks, so the others then get another look.
+fn send_spares(running: [Int], edit town: Town) {
+  loop {
+    var is_any_saved = false
+    for id in running {
+      if save_seam(id, edit town) { is_any_saved = true }
+    }
+
+    if not is_any_saved { return }
+  }
+}
+
+fn save_seam(slab: Int, edit town: Town) -> Bool {
+  seams = seams_ahead(slab, town)
+  if seams == 0 or town.works.shortfall(slab) > 0 { return false }
+  chain = forecast.chain_for(slab, town)
+  pour = unbook(slab, edit town)
+  book_plan(pour, rescue.bridge(chain, pour) else chain, edit town)
+  seams_ahead(slab, town) < seams
+}
+
+// A bare slab has none, since it isn't begun until they've gone.
+fn seams_ahead(slab: Int, town: Town) -> Int {
+  planner.seams_in(forecast.chain_for(slab, town), town.slab(slab).last_placed_at() else return 0)
+}
+
+// Cancels a begun slab's bookings, and returns what there is to plan with.
+fn unbook(slab: Int, edit town: Town) -> Pour {
+  town.works.cancel(slab)
+  forecast.update_slab(slab, edit town)
+  Pour {
+    order: order_for(slab, town),
+    spares: trucks_for(slab, town).filter(carrier => not is_stranded(carrier.truck, town)),
+    diary: town.works.diary,
+    loads: forecast.trips_to_come(slab, town),
+    room: town.slab(slab).volume - town.slab(slab).units.size,
+    dry_at: town.slab(slab).last_placed_at() else panic("the slab is bare"),
+  }
+}
+
+fn book_plan(pour: Pour, plan: List<Trip>?, edit town: Town) {
+  settle(pour.order, plan.map(chain => rescue.bookings_in(chain)), edit town)
+  forecast.update_slab(pour.order.slab, edit town)
+}
+
+fn book_rest_of_bare(slab: Int, edit town: Town) {
   fallback = sound_bookings(slab, town)
   town.works.cancel(slab)
-  last_unit_at = forecast.chain_for(slab, town).last()?.last_unit_at()
-  dry_at = last_unit_at else town.slab(slab).last_placed_at() else return book_pour(slab, edit town)
+  dry_at =
+    forecast.chain_for(slab, town).last()?.last_unit_at() else return book_pour(slab, edit town)
 
   order = order_for(slab, town)
   var proposal = planner.plan_rest(order, town.works.diary, dry_at)
   follows_on = proposal is some(chain) and planner.seams_in(chain, dry_at) == 0
 
-  // A slab that's still bare would rather lose the loads that are out, and start afresh.
-  if not follows_on and not town.slab(slab).is_begun() { proposal = none }
+  // It would rather lose the loads that are out, and start afresh.
+  if not follows_on { proposal = none }
 
   // The planner picks one load at a time, and can miss a chain as good as the old one.
   if fallback?.sum(trip => Int(trip.units)) == order.units {
@@ -110,9 +167,13 @@ fn order_for(slab: Int, town: Town) -> Order {
 
 // The trucks whose plants are near enough to a slab.
 fn carriers_for(slab: Int, town: Town) -> List<Carrier> {
+  trucks_for(slab, town).filter(carrier => carrier.drive <= planner.longest_drive)
+}
+
+// The trucks that have an open way to a slab, however long.
+fn trucks_for(slab: Int, town: Town) -> List<Carrier> {
   town.trucks.filter_map(truck => {
     drive = try drive_time(truck.plant, slab, town)
-    if drive > planner.longest_drive { return none }
     Carrier { truck: truck.number, plant: truck.plant, drive }
   })
 }

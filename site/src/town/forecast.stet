@@ -110,16 +110,21 @@ fn turns_back_at(truck: Truck, now: Int) -> Int {
 // The trips that are expected to add to a slab, in the order that they'll pour. Each is cut down to
 // the units that it has still to place, and that the slab will have room for.
 pub fn chain_for(slab: Int, town: Town) -> List<Trip> {
-  to_come = town.works.diary.trips.values()
-    .filter_map(trip => if trip.slab == slab { rest_of(trip, town) } else { none })
   var chain = List<Trip>(), room: Int = town.slab(slab).volume - town.slab(slab).units.size
-  for trip in to_come.sorted_by(each_trip => each_trip.pour_at) {
+  for trip in trips_to_come(slab, town) {
     if room <= 0 { break }
     chain.push(Trip { ..trip, units: min(trip.units, room) })
     room -= trip.units
   }
 
   chain
+}
+
+// The same, whether or not the slab will have room for them.
+pub fn trips_to_come(slab: Int, town: Town) -> List<Trip> {
+  town.works.diary.trips.values()
+    .filter_map(trip => if trip.slab == slab { rest_of(trip, town) } else { none })
+    .sorted_by(trip => trip.pour_at)
 }
 
 fn rest_of(trip: Trip, town: Town) -> Trip? {

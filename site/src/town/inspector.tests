@@ -1,7 +1,9 @@
 // Watches a town from outside, for the rules that the proofs take the town's word for.
 import ../rules/timing { hour, indefinitely, minute }
 import ./dispatcher
+import ./forecast
 import ./grid { Side, Tile }
+import ./planner
 import ./site { Site }
 import ./town { Town }
 import ./truck { Truck }
@@ -105,9 +107,16 @@ fn is_cut_off(truck: Truck, town: Town) -> Bool {
 fn check_slab(id: Int, town: Town) {
   (site, slab) = (town.sites[id], town.slab(id))
 
-  // No load is booked that the slab has no room for.
+  // No load is booked that the slab has no room for, unless it'll all be poured and saves a seam.
   booked = town.works.diary.units_booked(id, town.now())
-  expect booked == 0 or slab.units.size + town.works.units_on_the_way(id) + booked <= slab.volume
+  if booked > 0 and slab.units.size + town.works.units_on_the_way(id) + booked > slab.volume {
+    chain = forecast.chain_for(id, town)
+    dry_at = slab.last_placed_at() else panic("a bare slab is overbooked")
+    out = forecast.trips_to_come(id, town).filter(trip => trip.is_under_way)
+    expect chain.sum(trip => if trip.is_under_way { 0 } else { Int(trip.units) }) == booked
+    expect planner.seams_in(chain, dry_at) < planner.seams_in(out, dry_at)
+  }
+
   if slab.last_placed_at() != town.now() { return }
 
   // The unit came from a truck that's standing beside this slab.

@@ -1,8 +1,8 @@
 // Works out chains of trips. It only proposes them, and Works.book checks each one.
 import ../rules/diary { Diary, Trip }
 import ../rules/timing {
-  allowed_gap, bay_time, drum_units, hour, loading_time, minute, ticks_per_tile, ticks_per_unit, washing_time,
-  working_life,
+  allowed_gap, bay_time, drum_units, hour, loading_time, minute, ticks_per_tile, ticks_per_unit,
+  washing_time, working_life,
 }
 
 // The planner leaves at least this long between loads, for the trucks to change over.
@@ -77,9 +77,7 @@ expect pauses_up_to(steady_gap).last() == steady_gap
 expect pauses_up_to(allowed_gap).last() == allowed_gap
 
 // The soonest that another truck can pour, once this one has left the pump and it has moved up.
-pub fn next_turn_after(trip: Trip) -> Int {
-  trip.last_unit_at() + ticks_per_unit + ticks_per_tile
-}
+pub fn next_turn_after(trip: Trip) -> Int { trip.last_unit_at() + ticks_per_unit + ticks_per_tile }
 
 // The pause before each trip of a chain, where the concrete before them runs out at `dry_at`.
 pub fn pauses_in(chain: [Trip], dry_at: Int) -> List<Int> {
@@ -120,7 +118,7 @@ fn chain_from(start: Int, order: Order, diary: Diary, rhythm: Rhythm) -> List<Tr
 }
 
 // Concrete that comes early only sets in the queue, so a trip never arrives before it's `due`.
-fn earliest_trip(
+pub fn earliest_trip(
   carrier: Carrier,
   units: diary.Units,
   due: Int,

@@ -121,9 +121,10 @@ test "a pause of exactly 20 minutes is in time, and one that's a tick longer isn
   expect outcome(edit in_time).1 == 0
   expect loads_after(at(15, 5), in_time)[0].1 == at(15, 24, 45)
 
-  for closed_at in [at(14, 58, 45), at(15, 0)] {
+  // After the later closure, the last of truck 9's units expires.
+  for (closed_at, expired) in [(at(14, 58, 45), 0), (at(15, 0), 1)] {
     var town = north_slab_closed_at(closed_at)
-    expect outcome(edit town) == (48, 1, 1)
+    expect outcome(edit town) == (48, 1, expired)
     expect loads_after(at(15, 5), town)[0].0 == 9
   }
 }
