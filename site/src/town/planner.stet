@@ -45,12 +45,7 @@ pub fn plan_pour(order: Order, diary: Diary) -> List<Trip>? {
 // that saves a seam. If the trucks are too busy even so, one long wait and one seam may be better
 // than a seam at every load.
 pub fn plan_rest(order: Order, diary: Diary, dry_at: Int) -> List<Trip>? {
-  soonest = try pauses_up_to(allowed_gap)
-    .filter_map(pause => chain_from(max(dry_at + pause, order.now), order, diary, Rhythm {
-      pause,
-      limit: none,
-    }))
-    .min_by(chain => seams_in(chain, dry_at))
+  soonest = try chains_after(dry_at, order, diary).min_by(chain => seams_in(chain, dry_at))
   if seams_in(soonest, dry_at) <= 1 { return soonest }
 
   rhythm = quickest_rhythm(order, allowed_gap) else return soonest
@@ -60,6 +55,15 @@ pub fn plan_rest(order: Order, diary: Diary, dry_at: Int) -> List<Trip>? {
   }
 
   soonest
+}
+
+// A chain for each rhythm that's allowed, from the quickest. Busy trucks may leave longer pauses.
+pub fn chains_after(dry_at: Int, order: Order, diary: Diary) -> List<List<Trip>> {
+  pauses_up_to(allowed_gap)
+    .filter_map(pause => chain_from(max(dry_at + pause, order.now), order, diary, Rhythm {
+      pause,
+      limit: none,
+    }))
 }
 
 // The quickest rhythm that the trucks could keep if they had nothing else to do.

@@ -44,17 +44,38 @@ pub fn bridge(chain: [Trip], pour: Pour) -> List<Trip>? {
   for k, pause in planner.pauses_in(chain, pour.dry_at) {
     if pause <= allowed_gap { continue }
     later = bookings_in(chain[k..])
-    for booked in ways_to_bridge(chain[..k], chain[k], pour) {
-      // The later bookings stay as they are, unless that leaves a gap where a spare has their
-      // truck.
-      for trips in [booked + copy later, booked] {
-        plan = plan_with(trips, pour) else continue
-        if seams_in(plan, pour.dry_at) < seams_in(chain, pour.dry_at) { return plan }
+    for before in lead_ups(chain[..k], chain[k], pour) {
+      for booked in ways_to_bridge(before, chain[k], pour) {
+        // The later bookings are planned afresh if a spare has taken a truck that they need.
+        for trips in [booked + copy later, booked] {
+          plan = plan_with(trips, pour) else continue
+          if seams_in(plan, pour.dry_at) < seams_in(chain, pour.dry_at) { return plan }
+        }
       }
     }
   }
 
   none
+}
+
+// The loads `before` a pause, and then the same with one or more full loads that shorten it. If the
+// `late` load is only a booking, the planner has already tried those.
+fn lead_ups(before: [Trip], late: Trip, pour: Pour) -> List<List<Trip>> {
+  var found: List<List<Trip>> = [before]
+  if not late.is_under_way { return found }
+  diary = line_up(bookings_in(before), pour)?.diary else return found
+  dry_at = before.last()?.last_unit_at() else pour.dry_at
+
+  // No more than this could be poured before the late load expires.
+  units = min(pour.room - units_in(before), working_life / ticks_per_unit)
+  for chain in planner.chains_after(dry_at, Order { ..pour.order, units }, diary) {
+    for k, pause in planner.pauses_in(chain, dry_at) {
+      if pause > allowed_gap or late.pour_at - chain[k].last_unit_at() <= allowed_gap { break }
+      found.push(before + chain[..=k])
+    }
+  }
+
+  found.sorted_by(loads => loads.size)
 }
 
 // The bookings among the loads `before` a pause, with each trip that could keep the pour going

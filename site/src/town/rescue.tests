@@ -128,3 +128,28 @@ test "a pause of exactly 20 minutes is in time, and one that's a tick longer isn
     expect loads_after(at(15, 5), town)[0].0 == 9
   }
 }
+
+// A slab of six loads, three tiles from its plant. The second load is sent 49 tiles round, and will
+// come 51 minutes after the first is done, which is too long for one load to bridge.
+fn long_way_round() -> Town {
+  var town = Town.new(0)
+  town.build_plant(plot(1, 1, 4, 4))
+  corners = [tile(6, 5), tile(0, 5), tile(0, 20), tile(10, 20), tile(10, 4), tile(6, 4)]
+  for k in 1..corners.size { town.land.pave(corners[k - 1].path_to(corners[k])) }
+  _ = town.outline_slab(plot(6, 6, 2, 6), true)
+  run_to(edit town, at(0, 16))
+  toggle(edit town, 4, 5)
+  town
+}
+
+test "a long pause is bridged by several loads" {
+  var town = long_way_round()
+  place_plant(edit town, plot(7, 0, 4, 4))
+  run_to_the_end(edit town)
+  bands = town.slab(1).bands()
+  expect bands[..4].map(band => plant.of_truck(band.first.truck)) == [0, 1, 1, 0]
+  expect town.slab(1).is_finished() and town.slab(1).seams() == 0
+
+  // Only two of the late load's units are in time.
+  expect town.works.returned == 6
+}
