@@ -4,6 +4,7 @@ import ./timing { bay_time, drum_units, loading_time, ticks_per_unit, washing_ti
 pub type Units = Int where 1 <= it <= drum_units
 
 // A trip has its truck from `load_at` until `free_at`, when it's back in its stall and washed out.
+// It's booked to `wait` at the pump if it has to be loaded early.
 pub data Trip {
   slab: Int,
   plant: Int,
@@ -12,6 +13,7 @@ pub data Trip {
   load_at: Int,
   pour_at: Int,
   free_at: Int,
+  wait: Size = 0,
   is_under_way: Bool = false,
 }
 
@@ -19,7 +21,7 @@ pub data Trip {
 pub fn Trip.last_unit_at(self) -> Int { @pour_at + (@units - 1) * ticks_per_unit }
 
 // How long the drive to the slab is booked to take. The drive back takes as long.
-pub fn Trip.drive(self) -> Int { @pour_at - @load_at - loading_time }
+pub fn Trip.drive(self) -> Int { @pour_at - @wait - @load_at - loading_time }
 
 // Whether a truck could keep to these times, and pour the whole load before it expires.
 pub fn Trip.is_workable(self) -> Bool {
@@ -34,9 +36,10 @@ pub fn Trip.is_workable(self) -> Bool {
 // caught.
 pub spec fn has_time_for_each_leg(trip: Trip) -> Bool {
   leaves_plant_at = trip.load_at + loading_time
+  arrives_at = trip.pour_at - trip.wait
   leaves_slab_at = trip.pour_at + trip.units * ticks_per_unit
-  back_at = leaves_slab_at + (trip.pour_at - leaves_plant_at)
-  leaves_plant_at <= trip.pour_at
+  back_at = leaves_slab_at + (arrives_at - leaves_plant_at)
+  leaves_plant_at <= arrives_at
     and leaves_slab_at - ticks_per_unit <= trip.load_at + working_life
     and back_at + washing_time <= trip.free_at
 }

@@ -17,6 +17,13 @@ test can_book {
   0, 199, 999 => false
 }
 
+test "a wait at the pump ages the load, and isn't part of the drive back" {
+  queued = Trip { ..trip(1, 0, 210), pour_at: 86, wait: 10 }
+  expect queued.drive() == 40 and queued.is_workable()
+  expect not Trip { ..queued, free_at: 209 }.is_workable()
+  expect not Trip { ..queued, pour_at: 199, wait: 123, free_at: 999 }.is_workable()
+}
+
 test "a truck can be booked again from the tick when it's free" {
   var diary = Diary.new()
   expect diary.add(trip(1, 0, 200))

@@ -194,3 +194,11 @@ test "a pour gets no seam that one spare truck could have prevented" (troubles: 
     expect_no_needless_seam(edit town)
   }
 }
+
+test "a spare truck is loaded early and queues, if its bay is taken when it would have been" {
+  var town = town_in(Trouble { left_out: 0, lead: 30, closure: 148, wait: 8, lot: 78 })
+  dispatcher.review(edit town)
+  expect town.works.diary.trips.any((_, trip) => trip.slab == 2 and trip.wait > 0)
+  run_to_the_end(edit town)
+  expect town.slab(2).is_finished() and town.slab(2).seams() == 0
+}

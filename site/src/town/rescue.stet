@@ -85,6 +85,7 @@ fn ways_to_bridge(before: [Trip], late: Trip, pour: Pour) -> List<List<Trip>> {
   taken = line_up(booked, pour)?.diary.trips.values() else return []
   ranked = spare_trips(before, late, taken, pour).filter_map(trip => {
     line = try line_up(copy booked + [trip], pour)
+    if not line.chain.has(trip) { return none }
     (units_in(bookings_in(line.chain)) + line.room, -Int(trip.units), trip.drive(), trip)
   })
 
@@ -98,14 +99,22 @@ fn spare_trips(before: [Trip], late: Trip, taken: [Trip], pour: Pour) -> List<Tr
   room = pour.room - units_in(before)
   for k in reverse 0..=before.size {
     dry_at = if k == 0 { pour.dry_at } else { before[k - 1].last_unit_at() }
+    turn_at = dry_at + ticks_per_unit + ticks_per_tile
     for size in 1..=min(room, drum_units) {
       needed_from = if size == room { 0 } else { ends_by - (size - 1) * ticks_per_unit }
-      due = max(needed_from, dry_at + ticks_per_unit + ticks_per_tile)
+      due = max(needed_from, turn_at)
       latest = min(dry_at + allowed_gap, next_at - 1)
       if due > latest { continue }
       for carrier in pour.spares {
         trip = planner.earliest_trip(carrier, size, due, pour.order, taken)
-        if trip.pour_at <= latest and trip.is_workable() { trips.push(trip) }
+        if trip.pour_at <= latest and trip.is_workable() {
+          trips.push(trip)
+        } else if k > 0 and due == turn_at {
+          // Its bay may be free sooner, and then it can queue behind the load before.
+          early = planner.earliest_trip(carrier, size, before[k - 1].pour_at + 1, pour.order, taken)
+          wait = Size.of(turn_at - early.pour_at) else continue
+          trips.push(Trip { ..early, wait, pour_at: turn_at, free_at: early.free_at + wait })
+        }
       }
     }
 
@@ -125,8 +134,8 @@ fn plan_with(booked: [Trip], pour: Pour) -> List<Trip>? {
   line.chain + try planner.plan_rest(Order { ..pour.order, units: line.room }, line.diary, dry_at)
 }
 
-// Gives each load its turn at the pump. A load that's out waits for it, and a booking that would
-// have to wait is left out. It's none if a wait would cost another slab its booking.
+// Gives each load its turn at the pump. A load that's out waits for it, and a booking that
+// wouldn't pour when it says is left out. It's none if a wait would cost another slab its booking.
 fn line_up(booked: [Trip], pour: Pour) -> Line? {
   var line = Line { chain: [], diary: pour.diary, room: pour.room }, turn_at = 0
   for trip in (pour.loads + booked).sorted_by(each_trip => each_trip.pour_at) {
@@ -138,7 +147,7 @@ fn line_up(booked: [Trip], pour: Pour) -> Line? {
       load = Trip { ..trip, units, pour_at: trip.pour_at + wait }
       turn_at = planner.next_turn_after(load)
       if line.room > 0 { line.push(Trip { ..load, units: min(units, line.room) }) }
-    } else if wait == 0 and line.room > 0 {
+    } else if line.room > 0 and wait == 0 and (trip.wait == 0 or trip.pour_at == turn_at) {
       units = min(Int(trip.units), line.room)
       shrunk = Trip { ..trip, units, free_at: trip.free_at - (trip.units - units) * ticks_per_unit }
       if not line.diary.add(shrunk) { continue }
