@@ -4,7 +4,7 @@ import ./timing { bay_time, drum_units, loading_time, ticks_per_unit, washing_ti
 pub type Units = Int where 1 <= it <= drum_units
 
 // A trip has its truck from `load_at` until `free_at`, when it's back in its stall and washed out.
-// It's booked to `wait` at the pump if it has to be loaded early.
+// Where that saves a seam, it may be booked to `wait` in a queue before it pours.
 pub data Trip {
   slab: Int,
   plant: Int,
@@ -20,8 +20,10 @@ pub data Trip {
 // The first unit is placed at `pour_at`. The gap before the next load is counted from the last.
 pub fn Trip.last_unit_at(self) -> Int { @pour_at + (@units - 1) * ticks_per_unit }
 
+pub fn Trip.arrives_at(self) -> Int { @pour_at - @wait }
+
 // How long the drive to the slab is booked to take. The drive back takes as long.
-pub fn Trip.drive(self) -> Int { @pour_at - @wait - @load_at - loading_time }
+pub fn Trip.drive(self) -> Int { @arrives_at() - @load_at - loading_time }
 
 // Whether a truck could keep to these times, and pour the whole load before it expires.
 pub fn Trip.is_workable(self) -> Bool {

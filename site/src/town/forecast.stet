@@ -32,7 +32,7 @@ fn retime(out: [Truck], edit town: Town) -> Set<Int> {
       if not is_wanted or load.mixed_at + working_life < pour_at < indefinitely {
         town.works.write_off(truck.number)
       } else if pour_at < indefinitely {
-        pour_at = turn_after_bookings(trip, pour_at, town)
+        pour_at = max(pour_at, turn_after_bookings(truck, trip, town))
         (timed, now) = (Trip { ..trip, pour_at }, town.now())
         done_at = load.next_unit_at(timed, now) + load.units_in_time(timed, now) * ticks_per_unit
         pump_free_at[load.slab] = done_at + ticks_per_tile
@@ -55,16 +55,18 @@ fn retime(out: [Truck], edit town: Town) -> Set<Int> {
   changed
 }
 
-// A load that could pour `at` some time may have to wait for a spare truck that's still to be
-// loaded. Bookings that were behind it don't count, since they're put back when it's late.
-fn turn_after_bookings(trip: Trip, at: Int, town: Town) -> Int {
-  if not town.slab(trip.slab).is_begun() { return at }
-  ahead = town.works.diary.trips.values().filter(
-    other => other.slab == trip.slab
-      and not other.is_under_way
-      and other.pour_at < min(at, trip.pour_at)
-  )
-  max(at, ahead.map(planner.next_turn_after).max() else at)
+// A load may have to wait for a spare truck that's still to be loaded. Bookings that were behind it
+// don't count, since they're put back when it's late.
+fn turn_after_bookings(truck: Truck, trip: Trip, town: Town) -> Int {
+  if not town.slab(trip.slab).is_begun() { return 0 }
+  due_at = min(arrival(truck, town), trip.pour_at)
+  town.works.diary.trips.values()
+      .filter(
+        other => other.slab == trip.slab and not other.is_under_way and other.arrives_at() < due_at
+      )
+      .map(planner.next_turn_after)
+      .max()
+    else 0
 }
 
 fn is_start_in_doubt(slab: Int, town: Town) -> Bool {
@@ -131,7 +133,9 @@ fn rest_of(trip: Trip, town: Town) -> Trip? {
   if not trip.is_under_way { return trip }
   load = town.works.loads[trip.truck]
   units = try Units.of(load.units_in_time(trip, town.now()))
-  Trip { ..trip, units, pour_at: load.next_unit_at(trip, town.now()) }
+  pour_at = load.next_unit_at(trip, town.now())
+  truck = try town.trucks.first_where(each_truck => each_truck.number == trip.truck)
+  Trip { ..trip, units, pour_at, wait: max(pour_at - arrival(truck, town), 0) }
 }
 
 // The longest pause that's still to come in a slab's pour.

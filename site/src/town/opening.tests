@@ -2,8 +2,10 @@
 import ../rules/timing { hour, minute }
 import ./dispatcher
 import ./drivers
+import ./forecast
 import ./hindsight
 import ./inspector { run_checked, run_on_time, run_to_the_end }
+import ./planner
 import ./samples { busy_town, plot, tile }
 
 type X = Int where -1 <= it <= 36
@@ -148,14 +150,14 @@ test "with no closures, wherever slabs go, each trip keeps to the very ticks tha
 type Few = Int where 0 <= it <= 3
 type Soon = Int where 0 <= it <= 10
 
-// A road is closed ahead of a load, once the pours have been going for `lead` ticks or more. Soon
+// A road is closed ahead of a load, once the pours have had a `lead`. Soon
 // after, a plant is placed by a road. With some slabs left out, there are trucks to spare.
 data Trouble { left_out: Few, lead: Pick, closure: Pick, wait: Soon, lot: Pick? }
 
 fn town_in(trouble: Trouble) -> Town {
   var town = busy_town()
   for k in 0..trouble.left_out { town.break_up((trouble.closure + k) % 4 + 1) }
-  run_checked(edit town, 25 * minute + 2 * trouble.lead)
+  run_checked(edit town, (25 + trouble.lead / 2) * minute)
   ahead = town.trucks
     .filter(truck => truck.job is :loading | :delivering)
     .flat_map(truck => drivers.route_of(truck, town)?.path_from(truck.next, town.land) else [])
@@ -176,14 +178,34 @@ fn town_in(trouble: Trouble) -> Town {
   town
 }
 
+// The seams, both made and foreseen, of each slab that's begun and fully booked.
+fn seams_in_sight(town: Town) -> Map<Int, Int> {
+  booked =
+    town.sites.keys().filter(id => town.slab(id).is_begun() and town.works.shortfall(id) == 0)
+  Map.of(booked, id => {
+    dry_at = town.slab(id).last_placed_at() else panic("it's bare")
+    (id, town.slab(id).seams() + planner.seams_in(forecast.chain_for(id, town), dry_at))
+  })
+}
+
+// A seam can come into sight late, when a bare slab's trucks are found to be waiting or a pump
+// moves. After that, the pours have to turn out as well as was foreseen.
 fn expect_no_needless_seam(edit town: Town) {
   dispatcher.review(edit town)
-  then = copy town
+  expect_no_better_trip(town)
+  while not town.pumps_to_move.is_empty() { run_checked(edit town, 1) }
+  run_checked(edit town, 2 * minute - town.now() % minute)
+  dispatcher.review(edit town)
+  expect_no_better_trip(town)
+
+  foreseen = seams_in_sight(town)
   run_to_the_end(edit town)
-  for id, slab in town.works.slabs {
-    if then.slab(id).is_begun() and slab.seams() > then.slab(id).seams() {
-      expect hindsight.better_trip(id, slab.seams(), then) is none
-    }
+  expect foreseen.all((id, seams) => town.slab(id).seams() <= seams)
+}
+
+fn expect_no_better_trip(town: Town) {
+  for id, seams in seams_in_sight(town) {
+    if seams > town.slab(id).seams() { expect hindsight.better_trip(id, seams, town) is none }
   }
 }
 
@@ -195,10 +217,24 @@ test "a pour gets no seam that one spare truck could have prevented" (troubles: 
   }
 }
 
-test "a spare truck is loaded early and queues, if its bay is taken when it would have been" {
-  var town = town_in(Trouble { left_out: 0, lead: 30, closure: 148, wait: 8, lot: 78 })
-  dispatcher.review(edit town)
-  expect town.works.diary.trips.any((_, trip) => trip.slab == 2 and trip.wait > 0)
+test "a booking is put back by itself, if that closes the pause after it" {
+  var town = town_in(Trouble { left_out: 0, lead: 18, closure: 0, wait: 0, lot: 48 })
   run_to_the_end(edit town)
   expect town.slab(2).is_finished() and town.slab(2).seams() == 0
+}
+
+test "a truck that's only free sooner is booked to queue, and fills the slab before a seam" {
+  var town = town_in(Trouble { left_out: 0, lead: 116, closure: 148, wait: 0, lot: none })
+  make(:block_truck(148), edit town)
+  dispatcher.review(edit town)
+  expect town.works.diary.trips.any((_, trip) => trip.slab == 2 and trip.wait > 0)
+  expect_no_needless_seam(edit town)
+}
+
+test "a load that's booked between two seams is put back to join the rest, which leaves one" {
+  var town = town_in(Trouble { left_out: 1, lead: 10, closure: 161, wait: 2, lot: none })
+  play([(:outline(161, 3, 3), 2), (:toggle_gate(20), 5), (:pave(168, 35, 11), 2)], edit town)
+  make(:toggle(196), edit town)
+  expect_no_needless_seam(edit town)
+  expect town.slab(1).is_finished() and town.slab(1).seams() == 1
 }

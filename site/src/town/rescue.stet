@@ -2,9 +2,7 @@
 // leave a seam. A plan is a chain of all the loads still to be poured, whether they're out or to be
 // booked.
 import ../rules/diary { Diary, Trip, Units }
-import ../rules/timing {
-  allowed_gap, drum_units, indefinitely, ticks_per_tile, ticks_per_unit, working_life,
-}
+import ../rules/timing { allowed_gap, drum_units, indefinitely, ticks_per_unit, working_life }
 import ./planner { Carrier, Order, seams_in }
 
 // A slab that has `room` for more, and had its last unit at `dry_at`. Its `loads` are out, and the
@@ -22,6 +20,10 @@ pub data Pour {
 // Loads in the order that they'll pour, the diary with them in it, and the room that they leave.
 data Line { chain: List<Trip>, diary: Diary, room: Int }
 
+// A pause that would leave a seam, between the loads `before` it and the `late` one. A spare truck
+// `may_start_late` if it takes the place of a booking that did.
+data Gap { before: List<Trip>, late: Trip, may_start_late: Bool = false }
+
 pub fn bookings_in(chain: [Trip]) -> List<Trip> { chain.filter(trip => not trip.is_under_way) }
 
 fn units_in(trips: [Trip]) -> Int { trips.sum(trip => Int(trip.units)) }
@@ -31,7 +33,7 @@ pub fn plan_again(booked: [Trip], pour: Pour) -> List<Trip>? {
   afresh = plan_with([], pour)
   if afresh is some(chain) and seams_in(chain, pour.dry_at) == 0 { return chain }
 
-  ahead = booked.count(trip => pour.loads.any(load => trip.pour_at < load.pour_at))
+  ahead = booked.count(trip => pour.loads.any(load => trip.arrives_at() < load.arrives_at()))
   counts = List.filled_by(ahead, k => k + 1) + [booked.size]
   kept = counts.map(count => plan_with(booked[..count], pour))
   ([afresh] + kept)
@@ -43,11 +45,12 @@ pub fn plan_again(booked: [Trip], pour: Pour) -> List<Trip>? {
 pub fn bridge(chain: [Trip], pour: Pour) -> List<Trip>? {
   for k, pause in planner.pauses_in(chain, pour.dry_at) {
     if pause <= allowed_gap { continue }
+    gap = Gap { before: copy chain[..k], late: chain[k] }
     later = bookings_in(chain[k..])
-    for before in lead_ups(chain[..k], chain[k], pour) {
-      for booked in ways_to_bridge(before, chain[k], pour) {
-        // The later bookings are planned afresh if a spare has taken a truck that they need.
-        for trips in [booked + copy later, booked] {
+    for tried in widened(gap, pour) + [gap] + narrowed(gap, pour) {
+      for booked in ways_to_bridge(tried, pour) {
+        // The planner can miss a chain as good as the later bookings.
+        for trips in [booked, booked + copy later] {
           plan = plan_with(trips, pour) else continue
           if seams_in(plan, pour.dry_at) < seams_in(chain, pour.dry_at) { return plan }
         }
@@ -58,69 +61,88 @@ pub fn bridge(chain: [Trip], pour: Pour) -> List<Trip>? {
   none
 }
 
-// The loads `before` a pause, and then the same with one or more full loads that shorten it. If the
-// `late` load is only a booking, the planner has already tried those.
-fn lead_ups(before: [Trip], late: Trip, pour: Pour) -> List<List<Trip>> {
-  var found: List<List<Trip>> = [before]
-  if not late.is_under_way { return found }
-  diary = line_up(bookings_in(before), pour)?.diary else return found
-  dry_at = before.last()?.last_unit_at() else pour.dry_at
+// The gap with one booking taken out, so that it can be moved. Only one that's next to a seam can
+// go without making another.
+fn widened(gap: Gap, pour: Pour) -> List<Gap> {
+  var gaps = List<Gap>()
+  for k, pause in planner.pauses_in(gap.before, pour.dry_at) {
+    (is_last, follows_seam) = (k == gap.before.size - 1, pause > allowed_gap)
+    if gap.before[k].is_under_way or not (is_last or follows_seam) { continue }
+    before = gap.before[..k] + gap.before[k + 1..]
+    gaps.push(Gap { ..gap, before, may_start_late: is_last and follows_seam })
+  }
+
+  gaps
+}
+
+// The gap with one or more full loads put in, the fewest first. The planner has already tried that
+// if the late load is only booked.
+fn narrowed(gap: Gap, pour: Pour) -> List<Gap> {
+  if not gap.late.is_under_way { return [] }
+  diary = line_up(bookings_in(gap.before), pour)?.diary else return []
+  dry_at = gap.before.last()?.last_unit_at() else pour.dry_at
 
   // No more than this could be poured before the late load expires.
-  units = min(pour.room - units_in(before), working_life / ticks_per_unit)
+  units = min(pour.room - units_in(gap.before), working_life / ticks_per_unit)
+  var gaps = List<Gap>()
   for chain in planner.chains_after(dry_at, Order { ..pour.order, units }, diary) {
     for k, pause in planner.pauses_in(chain, dry_at) {
-      if pause > allowed_gap or late.pour_at - chain[k].last_unit_at() <= allowed_gap { break }
-      found.push(before + chain[..=k])
+      if pause > allowed_gap or gap.late.pour_at - chain[k].last_unit_at() <= allowed_gap { break }
+      gaps.push(Gap { ..gap, before: gap.before + chain[..=k] })
     }
   }
 
-  found.sorted_by(loads => loads.size)
+  gaps.sorted_by(each_gap => each_gap.before.size)
 }
 
-// The bookings among the loads `before` a pause, with each trip that could keep the pour going
-// until the `late` load. Those that waste least come first, and then the fullest and the nearest.
-fn ways_to_bridge(before: [Trip], late: Trip, pour: Pour) -> List<List<Trip>> {
-  booked = bookings_in(before)
+// The bookings before a gap, with each spare trip that fits among them. Those that waste least come
+// first, and then those that queue least, the fullest and the nearest.
+fn ways_to_bridge(gap: Gap, pour: Pour) -> List<List<Trip>> {
+  booked = bookings_in(gap.before)
   taken = line_up(booked, pour)?.diary.trips.values() else return []
-  ranked = spare_trips(before, late, taken, pour).filter_map(trip => {
+  ranked = spare_trips(gap, taken, pour).filter_map(trip => {
     line = try line_up(copy booked + [trip], pour)
-    if not line.chain.has(trip) { return none }
-    (units_in(bookings_in(line.chain)) + line.room, -Int(trip.units), trip.drive(), trip)
+    fitted = bookings_in(line.chain)
+    if not fitted.any(other => (other.truck, other.load_at) == (trip.truck, trip.load_at)) {
+      return none
+    }
+
+    queuing = fitted.sum(other => Int(other.wait))
+    ((units_in(fitted) + line.room, queuing, -Int(trip.units), trip.drive()), trip)
   })
 
-  ranked.sorted_by(way => (way.0, way.1, way.2)).map(way => booked + [way.3])
+  ranked.sorted_by(((rank, _)) => rank).map(((_, trip)) => booked + [trip])
 }
 
-// For each truck and size of load, the earliest trip that ends near enough to the `late` load, or
-// fills the slab. A truck that's needed elsewhere by then may go in sooner, and make others queue.
-fn spare_trips(before: [Trip], late: Trip, taken: [Trip], pour: Pour) -> List<Trip> {
-  var trips = List<Trip>(), ends_by = late.pour_at - allowed_gap, next_at = late.pour_at
-  room = pour.room - units_in(before)
-  for k in reverse 0..=before.size {
-    dry_at = if k == 0 { pour.dry_at } else { before[k - 1].last_unit_at() }
-    turn_at = dry_at + ticks_per_unit + ticks_per_tile
+// For each truck and size of load, the earliest trip that ends near enough to the late load, or
+// that fills the slab before it. A truck that's busy by then may go in at an earlier place instead,
+// and make the loads behind it queue.
+fn spare_trips(gap: Gap, taken: [Trip], pour: Pour) -> List<Trip> {
+  var trips = List<Trip>(), ends_by = gap.late.pour_at - allowed_gap, next = gap.late
+  room = pour.room - units_in(gap.before)
+  for place in reverse 0..=gap.before.size {
+    previous = gap.before[..place].last()
+    dry_at = previous?.last_unit_at() else pour.dry_at
+    turn_at = previous.map(planner.next_turn_after) else dry_at
+    latest = min(
+      next.arrives_at() - 1,
+      if gap.may_start_late { indefinitely } else { dry_at + allowed_gap },
+    )
     for size in 1..=min(room, drum_units) {
-      needed_from = if size == room { 0 } else { ends_by - (size - 1) * ticks_per_unit }
-      due = max(needed_from, turn_at)
-      latest = min(dry_at + allowed_gap, next_at - 1)
-      if due > latest { continue }
-      for carrier in pour.spares {
-        trip = planner.earliest_trip(carrier, size, due, pour.order, taken)
-        if trip.pour_at <= latest and trip.is_workable() {
-          trips.push(trip)
-        } else if k > 0 and due == turn_at {
-          // Its bay may be free sooner, and then it can queue behind the load before.
-          early = planner.earliest_trip(carrier, size, before[k - 1].pour_at + 1, pour.order, taken)
-          wait = Size.of(turn_at - early.pour_at) else continue
-          trips.push(Trip { ..early, wait, pour_at: turn_at, free_at: early.free_at + wait })
-        }
+      needed_from = if size == room { turn_at } else { ends_by - (size - 1) * ticks_per_unit }
+      var dues: List<Int> = [max(needed_from, turn_at)]
+
+      // If its bay is taken, it may be loaded sooner and queue.
+      if needed_from <= turn_at and previous is some(load) { dues.push(load.arrives_at() + 1) }
+      for due in dues.filter(each_due => each_due <= latest) {
+        offers =
+          pour.spares.map(carrier => planner.earliest_trip(carrier, size, due, pour.order, taken))
+        trips.append(offers.filter(trip => trip.pour_at <= latest and trip.is_workable()))
       }
     }
 
-    if k == 0 or not before[k - 1].is_under_way { break }
-    next_at = before[k - 1].pour_at
-    ends_by -= planner.next_turn_after(before[k - 1]) - next_at
+    next = previous else break
+    ends_by -= turn_at - next.pour_at
   }
 
   trips
@@ -134,41 +156,42 @@ fn plan_with(booked: [Trip], pour: Pour) -> List<Trip>? {
   line.chain + try planner.plan_rest(Order { ..pour.order, units: line.room }, line.diary, dry_at)
 }
 
-// Gives each load its turn at the pump. A load that's out waits for it, and a booking that
-// wouldn't pour when it says is left out. It's none if a wait would cost another slab its booking.
+// Gives each load its turn at the pump, and leaves out the bookings that can't then be kept. It's
+// none if a truck that's out would queue for so long that another slab lost its booking.
 fn line_up(booked: [Trip], pour: Pour) -> Line? {
   var line = Line { chain: [], diary: pour.diary, room: pour.room }, turn_at = 0
-  for trip in (pour.loads + booked).sorted_by(each_trip => each_trip.pour_at) {
-    wait = max(turn_at - trip.pour_at, 0)
-    if trip.is_under_way {
-      if wait > 0 and not hold_up(trip.truck, wait, edit line.diary) { return none }
-      time_left = trip.load_at + working_life - (trip.pour_at + wait)
-      units = Units.of(min(time_left.floor_div(ticks_per_unit) + 1, trip.units)) else continue
-      load = Trip { ..trip, units, pour_at: trip.pour_at + wait }
-      turn_at = planner.next_turn_after(load)
-      if line.room > 0 { line.push(Trip { ..load, units: min(units, line.room) }) }
-    } else if line.room > 0 and wait == 0 and (trip.wait == 0 or trip.pour_at == turn_at) {
-      units = min(Int(trip.units), line.room)
-      shrunk = Trip { ..trip, units, free_at: trip.free_at - (trip.units - units) * ticks_per_unit }
-      if not line.diary.add(shrunk) { continue }
-      turn_at = planner.next_turn_after(shrunk)
-      line.push(shrunk)
+  for trip in (pour.loads + booked).sorted_by(each_trip => each_trip.arrives_at()) {
+    pour_at = max(turn_at, if trip.is_under_way { trip.pour_at } else { trip.arrives_at() })
+    delay = pour_at - trip.pour_at
+    if trip.is_under_way and delay > 0 and not hold_up(trip.truck, delay, edit line.diary) {
+      return none
     }
+
+    in_time = (trip.load_at + working_life - pour_at).floor_div(ticks_per_unit) + 1
+    good = Units.of(min(in_time, trip.units)) else continue
+
+    // As in the forecast, a load that's out keeps its whole turn, even if there's no room for it.
+    if trip.is_under_way {
+      turn_at = planner.next_turn_after(Trip { ..trip, units: good, pour_at })
+    }
+
+    units = Units.of(min(line.room, good)) else continue
+    free_at = trip.free_at + delay - (trip.units - units) * ticks_per_unit
+    load = Trip { ..trip, units, pour_at, free_at, wait: trip.wait + delay }
+    if not trip.is_under_way and not line.diary.add(load) { continue }
+    line.chain.push(load)
+    line.room -= units
+    turn_at = max(turn_at, planner.next_turn_after(load))
   }
 
   line
 }
 
-fn Line.push(edit self, trip: Trip) {
-  @chain.push(trip)
-  @room -= trip.units
-}
-
 // Keeps a truck that's out for longer, and says whether it can still keep its other bookings.
-fn hold_up(truck: Int, wait: Int, edit diary: Diary) -> Bool {
+fn hold_up(truck: Int, delay: Int, edit diary: Diary) -> Bool {
   size = diary.trips.size
   for id, trip in diary.trips.filter((_, trip) => trip.truck == truck and trip.is_under_way) {
-    diary.retime(id, trip.pour_at + wait, min(trip.free_at + wait, indefinitely))
+    diary.retime(id, trip.pour_at + delay, min(trip.free_at + delay, indefinitely))
   }
 
   diary.trips.size == size
