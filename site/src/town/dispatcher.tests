@@ -1,6 +1,7 @@
 import ../rules/timing { hour }
 import ./grid { Plot }
 import ./inspector { run_checked, run_on_time, run_to_the_end }
+import ./opening { Trouble, town_in }
 import ./samples { busy_town, one_street, plot, tile }
 import ./town { Refusal }
 
@@ -514,6 +515,30 @@ fn has_sound_chain(slab: Int, town: Town) -> Bool {
   town.is_running(slab)
     and town.works.shortfall(slab) == 0
     and not forecast.is_seam_ahead(slab, town)
+}
+
+test "rescuing one slab leaves every other running pour its trucks and its times" (
+  troubles: [Trouble; 4],
+) {
+  set_time_limit(3m)
+  for trouble in troubles {
+    var town = town_in(trouble)
+    _ = town.survey()
+    _ = forecast.update(edit town)
+    running = town.sites.keys().filter(id => town.is_running(id))
+    for id in town.sites.keys().filter(each_id => not running.has(each_id)) {
+      town.works.cancel(id)
+    }
+
+    for id in running { book_rest(id, edit town) }
+    _ = forecast.update(edit town)
+    for id in running {
+      others = town.works.diary.trips.filter((_, trip) => trip.slab != id)
+      _ = save_seam(id, edit town)
+      _ = forecast.update(edit town)
+      expect town.works.diary.trips.filter((_, trip) => trip.slab != id) == others
+    }
+  }
 }
 
 // ## Slabs that are waiting

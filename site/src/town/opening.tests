@@ -11,7 +11,7 @@ import ./samples { busy_town, plot, tile }
 type X = Int where -1 <= it <= 36
 type Y = Int where -1 <= it <= 24
 type Length = Int where 1 <= it <= 6
-type Pick = Int where 0 <= it < 200
+pub type Pick = Int where 0 <= it < 200
 type Minutes = Int where 0 <= it <= 45
 
 // A Pick chooses one of the roads, since a random tile seldom has one.
@@ -147,14 +147,14 @@ test "with no closures, wherever slabs go, each trip keeps to the very ticks tha
 
 // ## Rescues
 
-type Few = Int where 0 <= it <= 3
-type Soon = Int where 0 <= it <= 10
+pub type Few = Int where 0 <= it <= 3
+pub type Soon = Int where 0 <= it <= 10
 
 // A road is closed ahead of a load, once the pours have had a `lead`. Soon
 // after, a plant is placed by a road. With some slabs left out, there are trucks to spare.
-data Trouble { left_out: Few, lead: Pick, closure: Pick, wait: Soon, lot: Pick? }
+pub data Trouble { left_out: Few, lead: Pick, closure: Pick, wait: Soon, lot: Pick? }
 
-fn town_in(trouble: Trouble) -> Town {
+pub fn town_in(trouble: Trouble) -> Town {
   var town = busy_town()
   for k in 0..trouble.left_out { town.break_up((trouble.closure + k) % 4 + 1) }
   run_checked(edit town, (25 + trouble.lead / 2) * minute)

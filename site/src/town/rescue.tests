@@ -129,21 +129,58 @@ test "a pause of exactly 20 minutes is in time, and one that's a tick longer isn
   }
 }
 
-// A slab of six loads, three tiles from its plant. The second load is sent 49 tiles round, and will
-// come 51 minutes after the first is done, which is too long for one load to bridge.
-fn long_way_round() -> Town {
+test "a rescue takes the trucks and loading times of a slab that's waiting" {
+  var town = afternoon_with(plot(17, 3, 3, 4))
+  run_to(edit town, at(14, 50))
+  waiting = town.outline_slab(plot(6, 13, 8, 3), true)
+  dispatcher.review(edit town)
+  expect town.works.diary.trips.any(
+    (_, trip) => trip.plant == amber and trip.load_at == at(14, 50, 15)
+  )
+
+  toggle(edit town, 22, 7)
+  expect town.works.diary.trips.any(
+    (_, trip) => trip.slab == ours and trip.load_at == at(14, 50, 15)
+  )
+  expect outcome(edit town) == (48, 0, 0)
+  expect town.slab(waiting).is_finished() and town.slab(waiting).seams() == 0
+}
+
+test "a new road or a reopened one brings a spare truck that had no way to come" {
+  for is_reopened in [true, false] {
+    var town = afternoon_with(plot(17, 3, 3, 4))
+    for y in [9, 13] { toggle(edit town, 5, y) }
+    run_to(edit town, at(14, 50))
+    toggle(edit town, 22, 7)
+    run_to(edit town, at(14, 55))
+    expect status(town) == "Seam ahead: a pause of 23 min"
+
+    if is_reopened {
+      town.toggle_closure(tile(5, 9))
+    } else {
+      town.land.pave(tile(6, 10).path_to(tile(6, 8)))
+    }
+
+    dispatcher.review(edit town)
+    expect status(town).starts_with("Pouring until") and outcome(edit town) == (48, 0, 0)
+  }
+}
+
+// A slab of so many `loads`, three tiles from its plant. The second load is sent 49 tiles round,
+// and will come 51 minutes after the first is done, which is too long for one load to bridge.
+fn long_way_round(loads: Int) -> Town {
   var town = Town.new(0)
   town.build_plant(plot(1, 1, 4, 4))
   corners = [tile(6, 5), tile(0, 5), tile(0, 20), tile(10, 20), tile(10, 4), tile(6, 4)]
   for k in 1..corners.size { town.land.pave(corners[k - 1].path_to(corners[k])) }
-  _ = town.outline_slab(plot(6, 6, 2, 6), true)
+  _ = town.outline_slab(plot(6, 6, 2, loads), true)
   run_to(edit town, at(0, 16))
   toggle(edit town, 4, 5)
   town
 }
 
 test "a long pause is bridged by several loads" {
-  var town = long_way_round()
+  var town = long_way_round(6)
   place_plant(edit town, plot(7, 0, 4, 4))
   run_to_the_end(edit town)
   bands = town.slab(1).bands()
@@ -152,4 +189,40 @@ test "a long pause is bridged by several loads" {
 
   // Only two of the late load's units are in time.
   expect town.works.returned == 6
+}
+
+test "a spare truck that fills the slab is sent, though all of the late load then goes back" {
+  var town = long_way_round(2)
+  place_plant(edit town, plot(7, 0, 4, 4))
+  expect report.pours_in(town)[0].links.map(link => link.plant) == [0, 1]
+  run_to_the_end(edit town)
+  expect town.slab(1).is_finished() and town.slab(1).seams() == 0 and town.works.returned == 8
+}
+
+// The last unit was placed at tick 0, so the next is needed by 80. A truck at the pump's own plant
+// could just do that, and truck 1 comes at 82 with all that's lacking. It's free at 312.
+fn pour_with_truck_promised_at(load_at: Int) -> Pour {
+  var diary = Diary.new()
+  late = Trip { slab: 1, plant: 0, truck: 1, units: 8, load_at: -100, pour_at: 82, free_at: 312 }
+  expect diary.add(late)
+  diary.set_off(0)
+  expect diary.add(Trip { ..late, slab: 2, load_at, pour_at: load_at + 36, free_at: 999 })
+  carriers: List<Carrier> = [Carrier { truck: 6, plant: 1, drive: 0 }]
+  Pour {
+    order: Order { slab: 1, units: 0, carriers, now: 43 },
+    spares: carriers,
+    diary,
+    loads: [diary.trips[0]],
+    room: 8,
+    dry_at: 0,
+  }
+}
+
+test "a rescue wastes no more than it must, and doesn't make a truck late for another slab" {
+  pour = pour_with_truck_promised_at(320)
+  expect bridge(pour.loads, pour)?.map(trip => (trip.truck, Int(trip.units), trip.pour_at))
+    == [(6, 1, 80), (1, 7, 90)]
+
+  promised = pour_with_truck_promised_at(319)
+  expect bridge(promised.loads, promised) is none
 }
