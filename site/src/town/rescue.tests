@@ -1,11 +1,12 @@
 // Spare trucks are sent ahead of a late load.
-import ../rules/timing { hour, minute }
+import ../rules/timing { hour, minute, ticks_per_unit }
 import ./dispatcher
 import ./grid { Plot }
 import ./inspector { run_checked, run_to_the_end }
 import ./plant
 import ./report
 import ./samples { plot, quiet_afternoon, tile }
+import ./schedule
 import ./town { Town }
 
 // The opening town has three slabs of its own, and two plants.
@@ -73,6 +74,29 @@ test "a plant that's placed by the pump sends a load ahead of the late one" {
     (truck, poured_at) = loads_after(at(15, 0), town)[0]
     expect plant.of_truck(truck) == new_plant and poured_at <= at(15, 18, 45)
   }
+}
+
+// The trucks that the board shows pouring, in order, and the units that each bar stands for.
+fn pours_on_board(town: Town) -> List<(Int, Int)> {
+  schedule.rows_in(town)
+    .flat_map(row => row.bars.filter(bar => bar.leg == :pour).map(bar => (bar, row.truck)))
+    .sorted_by(((bar, _)) => bar.from)
+    .map(((bar, truck)) => (truck, (bar.to - bar.from) / ticks_per_unit))
+}
+
+test "the card's links and the board show the new order at once" {
+  var town = south_slab_with_late_load()
+  place_plant(edit town, plot(22, 17, 4, 4))
+  links = report.pours_in(town)[0].links[3..]
+  expect links.map(link => (link.state, link.plant, link.has_seam)) == [
+    (:booked, new_plant, false),
+    (:rolling, 1, false),
+    (:booked, new_plant, false),
+    (:booked, new_plant, false),
+  ]
+
+  // Truck 8 is just leaving the pump.
+  expect pours_on_board(town) == [(8, 0), (11, 8), (6, 3), (11, 8), (12, 5)]
 }
 
 test "a plant that's placed a minute too late mixes nothing extra" {
@@ -195,6 +219,7 @@ test "a spare truck that fills the slab is sent, though all of the late load the
   var town = long_way_round(2)
   place_plant(edit town, plot(7, 0, 4, 4))
   expect report.pours_in(town)[0].links.map(link => link.plant) == [0, 1]
+  expect pours_on_board(town).map(((truck, _)) => truck) == [1, 6]
   run_to_the_end(edit town)
   expect town.slab(1).is_finished() and town.slab(1).seams() == 0 and town.works.returned == 8
 }

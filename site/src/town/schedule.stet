@@ -1,6 +1,7 @@
 // The diary, laid out as the dispatcher's board: a row for each truck, over the next few hours.
 import ../rules/diary { Trip }
 import ../rules/timing { hour, indefinitely, loading_time, ticks_per_unit, washing_time }
+import ./forecast
 import ./town { Town }
 
 pub const span = 2 * hour + hour / 2
@@ -37,8 +38,17 @@ fn legs_of(trip: Trip, town: Town) -> List<(Leg, Int, Int)> {
     (:wash, back_at, trip.free_at),
   ]
   if not trip.is_under_way or town.works.loads[trip.truck].is_usable(town.now()) {
-    legs.push((:pour, trip.pour_at, trip.pour_at + trip.units * ticks_per_unit))
+    legs.push((:pour, trip.pour_at, trip.pour_at + units_poured(trip, town) * ticks_per_unit))
   }
 
   legs
+}
+
+// A late load pours only what hasn't expired, and what a spare truck has left room for.
+fn units_poured(trip: Trip, town: Town) -> Int {
+  if not trip.is_under_way { return trip.units }
+  if not town.sites.has(trip.slab) { return 0 }
+  rest = forecast.chain_for(trip.slab, town)
+    .first_where(other => other.truck == trip.truck and other.is_under_way)
+  trip.units - town.works.loads[trip.truck].units + (rest?.units else 0)
 }
