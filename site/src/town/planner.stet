@@ -130,6 +130,10 @@ pub fn earliest_trip(
   taken: [Trip],
 ) -> Trip {
   var load_at = max(due - carrier.drive - loading_time, order.now + 1)
+  nearby = taken.filter(
+    booked => (booked.truck == carrier.truck and booked.free_at > load_at)
+      or (booked.plant == carrier.plant and booked.load_at + bay_time > load_at)
+  )
   loop {
     pour_at = load_at + loading_time + carrier.drive
     free_at = pour_at + units * ticks_per_unit + carrier.drive + washing_time
@@ -143,7 +147,7 @@ pub fn earliest_trip(
       free_at,
     }
 
-    other = taken.first_where(booked => booked.clashes_with(trip)) else return trip
+    other = nearby.first_where(booked => booked.clashes_with(trip)) else return trip
     load_at = if other.truck == trip.truck {
       max(other.free_at, other.load_at + bay_time)
     } else {
