@@ -153,6 +153,20 @@ test "a pause of exactly 20 minutes is in time, and one that's a tick longer isn
   }
 }
 
+test "from when a seam is made, the slab's card says so, and how the pour is going" {
+  var town = north_slab_closed_at(at(15, 0))
+  run_to(edit town, at(15, 37, 30))
+  expect status(town) == "Seam ahead: a pause of 33 min"
+  run_to(edit town, at(15, 37, 45))
+  while not town.slab(ours).is_finished() {
+    expect status(town) == "1 seam so far. Pouring until 16:22"
+    expect report.pours_in(town)[0].mood == :scarred
+    run_checked(edit town, 1)
+  }
+
+  expect status(town) == "1 seam"
+}
+
 test "a rescue takes the trucks and loading times of a slab that's waiting" {
   var town = afternoon_with(plot(17, 3, 3, 4))
   run_to(edit town, at(14, 50))
