@@ -57,3 +57,22 @@ test "a bare slab whose second load is far behind waits for it, and shows no sea
   run_for(edit town, 2 * hour)
   expect summary(town) == ("No seams", "pp") and town.works.returned == 0
 }
+
+type Minutes = Int where 0 <= it <= 70
+
+test "whatever else a card says, it gives the slab's seams, and isn't green if there are any" (
+  spells: [Minutes; 6],
+) {
+  set_time_limit(3m)
+  var town = town_after(20 * minute)
+  for spell in spells {
+    town.toggle_closure(tile(8, 5))
+    for _ in 0..spell {
+      run_for(edit town, minute)
+      (pour, seams) = (pours_in(town)[0], town.slab(1).seams())
+      expect pour.status.starts_with(if seams == 1 { "1 seam" } else { "{seams} seams" })
+        == (seams > 0)
+      if seams > 0 { expect pour.mood is :scarred | :strained }
+    }
+  }
+}
