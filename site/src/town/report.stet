@@ -49,7 +49,7 @@ fn pour_at(site: Site, town: Town) -> Pour {
   (mood, status) = if slab.is_finished() {
     verdict(slab, site)
   } else {
-    outlook(site, pause else 0, town)
+    with_seams(outlook(site, pause else 0, town), slab.seams())
   }
 
   Pour {
@@ -85,6 +85,16 @@ fn verdict(slab: Slab, site: Site) -> (Mood, Text) {
   } else {
     (:scarred, "{slab.seams().with_noun("seam", "seams")}{paws}")
   }
+}
+
+// A pour that has a seam never looks steady again.
+fn with_seams(going: (Mood, Text), seams: Int) -> (Mood, Text) {
+  if seams == 0 { return going }
+  (mood, status) = going
+  (
+    if mood == :strained { mood } else { :scarred },
+    "{seams.with_noun("seam", "seams")} so far. {status}",
+  )
 }
 
 fn outlook(site: Site, pause: Int, town: Town) -> (Mood, Text) {
