@@ -1,6 +1,6 @@
 import ../rules/timing { hour }
 import ./dispatcher
-import ./samples { one_street, plot, tile }
+import ./samples { one_street, plot, quiet_afternoon, tile }
 
 // Six loads for a slab whose gate is nine tiles from the plant.
 fn town_after(ticks: Int) -> Town {
@@ -75,4 +75,12 @@ test "whatever else a card says, it gives the slab's seams, and isn't green if t
       if seams > 0 { expect pour.mood is :scarred | :strained }
     }
   }
+}
+
+test "with no plant in town a slab needs one, unless it has no road either" {
+  var town = quiet_afternoon()
+  for _, built in copy town.plants { town.clear(built.plot.tiles()[0]) }
+  for outline in [plot(17, 3, 3, 4), plot(1, 0, 3, 3)] { _ = town.outline_slab(outline, true) }
+  dispatcher.review(edit town)
+  expect pours_in(town)[..2].map(pour => pour.status) == ["Needs a plant", "Needs a road beside it"]
 }
