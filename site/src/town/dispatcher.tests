@@ -143,6 +143,26 @@ test "nothing is mixed for a slab that can't be booked, and its site says why" {
   expect town.works.mixed == 0
 }
 
+test "whichever of its road, its way and its plant a slab lacks, it gives a true reason" (
+  is_begun: Bool,
+  has_road: Bool,
+  is_closed: Bool,
+  has_plant: Bool,
+) {
+  var town = one_street()
+  _ = outline(edit town, plot(16, 6, 2, 8))
+  if is_begun { run_for(edit town, 30 * minute) }
+
+  // A closure at the pump sends the trucks home, so that the plant can be cleared.
+  town.toggle_closure(tile(16, 5))
+  run_for(edit town, 2 * hour)
+  if not is_closed { town.toggle_closure(tile(16, 5)) }
+  if not has_road { town.clear(tile(16, 5)) }
+  if not has_plant { town.clear(tile(1, 1)) }
+  run_to_the_end(edit town)
+  expect town.slab(1).is_finished() == (has_road and has_plant and not is_closed)
+}
+
 test "the loads for a slab that's broken up go back to the plant" {
   var town = pour_under_way()
   (placed, carried) = (town.works.placed(), town.works.carried())
