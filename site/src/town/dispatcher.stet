@@ -189,6 +189,7 @@ fn is_stranded(truck: Int, town: Town) -> Bool {
 
 fn holdup_of(order: Order, town: Town) -> Holdup {
   gate = town.sites[order.slab].gate() else return :no_road
+  if town.plants.is_empty() { return :no_plant }
   if town.steps_to(gate) is none { return :cut_off }
 
   // It's only the trucks' fault if they could do the job when they were all at home.

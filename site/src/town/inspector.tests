@@ -58,6 +58,7 @@ fn is_true_holdup(site: Site, town: Town) -> Bool {
   reach = if slab.is_begun() or slab.volume <= 5 * 8 { 39 } else { 36 }
   match site.holdup else return false {
     :no_road => not has_road
+    :no_plant => has_road and town.plants.is_empty()
     :cut_off => has_road and nearest is none and not town.plants.is_empty()
     :too_far => nearest is some(tiles) and tiles > reach
     // These are stuck for good, where a road has been taken away.

@@ -123,6 +123,7 @@ fn outlook(site: Site, pause: Int, town: Town) -> (Mood, Text) {
 
 table explain(holdup: Holdup) -> Str {
   :no_road     => "Needs a road beside it"
+  :no_plant    => "Needs a plant"
   :cut_off     => "No open road from a plant"
   :too_far     => "Too far: needs a nearer plant"
   :trucks_busy => "Waiting for trucks"
