@@ -1,4 +1,4 @@
-import test_tabs { BrowserTab, TestColor, becomes_true, css, open_tab, wait }
+import test_tabs { BoundingBox, BrowserTab, TestColor, becomes_true, css, open_tab, wait }
 import ./looking {
   color_at, drag, draw, is_amber, is_asphalt, is_cobalt, is_concrete, is_gravel, is_red,
   shows_along, point_at, tap, is_grass, is_water, open_town, seams_along,
@@ -415,6 +415,50 @@ test "on a phone the controls fit, and a pinch zooms without using the tool" {
   tab.finger_up()
   expect tab.bounding_box(css(".site-label", text: "2")).y > before.y + 20.0
   expect tab.count(css(".pour")) == 3 and tab.count(css(".toast")) == 0
+}
+
+// Where the whole town lies on the screen, going by the labels of the two slabs that are being
+// poured, which are at (10.5, 20.8) and (17, 14.8).
+fn town_on_screen(tab: BrowserTab) -> BoundingBox {
+  (west, east) = (
+    tab.bounding_box(css(".site-label", text: "2")),
+    tab.bounding_box(css(".site-label", text: "3")),
+  )
+  (x, y) = (west.x + west.width / 2.0, west.y + west.height / 2.0)
+  scale = (east.x + east.width / 2.0 - x) / 6.5
+  BoundingBox {
+    x: x - 10.5 * scale,
+    y: y - 20.8 * scale,
+    width: 36.0 * scale,
+    height: 24.0 * scale,
+  }
+}
+
+test "with the whole town shown, the tiles at its top and bottom can be pointed at" {
+  set_time_limit(5m)
+  for (width, height) in [(1420, 720), (390, 844)] {
+    tab = open_town(is_drawn: false)
+    tab.resize(width, height)
+    tab.click("Pause")
+    tab.click("Show the whole town")
+    wait(200ms)
+    town = town_on_screen(tab)
+    tab.click("Slab")
+    wait(200ms)
+    expect town_on_screen(tab) == town
+
+    scale = town.width / 36.0
+    for (x, y) in [(1.5, 0.5), (8.5, 0.5), (14.5, 20.5), (14.5, 22.5)] {
+      tab.point_at(css("canvas"), town.x + x * scale, town.y + y * scale)
+      tab.pointer_down()
+      tab.point_at(css("canvas"), town.x + (x + 2.0) * scale, town.y + (y + 1.0) * scale)
+      expect tab.texts(css(".hint")) == ["3 × 2 tiles is 24 m³, or 3 loads."]
+      tab.point_at(css("canvas"), town.x + x * scale, town.y + y * scale)
+      tab.pointer_up()
+    }
+
+    tab.close()
+  }
 }
 
 test "random clicks don't break the page" {
