@@ -461,6 +461,31 @@ test "with the whole town shown, the tiles at its top and bottom can be pointed 
   }
 }
 
+test "in any window and with any tool, the whole town stays put, and clear of every control" {
+  set_time_limit(5m)
+  tab = open_town(is_drawn: false)
+  tab.click("Pause")
+  for (width, height) in [
+    (1420, 720), (1920, 700), (1000, 600), (844, 390), (390, 844), (360, 640),
+  ] {
+    tab.resize(width, height)
+    tab.press("1")
+    wait(200ms)
+    (town, map) = (town_on_screen(tab), tab.bounding_box(css("canvas")))
+    expect town.x > -1.0 and town.x + town.width < map.width + 1.0
+    expect town.y > 0.0 and town.y + town.height < map.height and town.height > map.height / 3.0
+
+    // A tool that's picked by its key shows both lines of hints.
+    for tool in Tool.all {
+      tab.press("{Int(tool) + 1}")
+      wait(200ms)
+      controls = tab.bounding_boxes(css(".clock, .tools, .hint, .key-hint"))
+      expect controls.size == (if tool == :look { 3 } else { 4 })
+      expect town_on_screen(tab) == town and not controls.any(box => box.overlaps(town))
+    }
+  }
+}
+
 test "random clicks don't break the page" {
   set_time_limit(5m)
   open_town(is_drawn: false).run_random_steps(40)
