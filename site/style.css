@@ -6,7 +6,7 @@ html, body { margin: 0; height: 100%; overflow: hidden; }
 main { position: fixed; inset: 0; display: flex; background: var(--panel); }
 
 /* The map, and what floats over it */
-.map { position: relative; flex: 1; min-width: 0; min-height: 0; overflow: hidden; }
+.map { position: relative; display: flex; flex-direction: column; flex: 1; min-width: 0; min-height: 0; overflow: hidden; }
 canvas { position: absolute; inset: 0; width: 100%; height: 100%; touch-action: none; cursor: grab; outline-offset: -2px; }
 canvas.has-tool { cursor: crosshair; }
 .floating { display: flex; align-items: center; gap: 2px; padding: 4px; border-radius: 14px; background: #1b2029ee; box-shadow: 0 4px 16px #0005; }
@@ -15,12 +15,17 @@ canvas.has-tool { cursor: crosshair; }
 .floating button[aria-pressed=true] { background: var(--signal); color: #1b2029; }
 .no-gpu { position: absolute; top: 40%; left: 50%; translate: -50%; padding: 1rem; }
 
-.clock { position: absolute; top: 12px; left: 12px; }
+/* The whole town is shown in the clearing, between the clock and the toolbar */
+.clearing { flex: 1; margin: 6px 0; pointer-events: none; }
+
+.clock { position: relative; align-self: start; margin: 12px 0 0 12px; }
 .clock time { display: flex; align-items: baseline; gap: 8px; padding: 0 10px; font-size: 1.3rem; font-weight: 700; font-variant-numeric: tabular-nums; }
 .clock small { font-size: 0.8rem; font-weight: 400; }
 
-.toolbar { position: absolute; inset: auto 8px 10px; display: grid; justify-items: center; gap: 6px; pointer-events: none; }
-.hint, .key-hint { margin: 0; padding: 2px 12px; border-radius: 12px; background: #1b2029cc; font-size: 0.85rem; text-align: center; }
+.toolbar { position: relative; margin: 0 8px 10px; display: grid; justify-items: center; gap: 6px; pointer-events: none; }
+.hints { grid-area: 1 / 1; display: flex; flex-wrap: wrap; place-content: end center; gap: 4px 6px; }
+.hints.spacer { visibility: hidden; }
+.hints p { margin: 0; padding: 2px 12px; border-radius: 12px; background: #1b2029cc; font-size: 0.85rem; text-align: center; }
 .key-hint { display: none; }
 canvas:focus-visible ~ .toolbar .key-hint { display: block; }
 .tools { pointer-events: auto; }

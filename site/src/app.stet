@@ -7,10 +7,12 @@ import widgets/toasts
 import widgets/tooltips
 import ./page/controls
 import ./page/game
+import ./page/lens { Clearing }
 import ./page/panel
 import ./picture/scene { Scene }
 
 var screen: HTMLCanvasElement? = none
+var clearing: HTMLElement? = none
 var has_gpu: Bool? = none
 
 // A browser may take its GPU away, as after a long sleep, and then have none for a while. The world
@@ -28,7 +30,7 @@ task find_gpu {
 }
 
 task play {
-  run while @has_gpu == true and @screen is some(canvas)
+  run while @has_gpu == true and @screen is some(canvas) and @clearing is some(strip)
 
   var scene = Scene.new(game.world), last_frame = await Window.next_frame()
   loop {
@@ -38,7 +40,11 @@ task play {
     game.pass_time(min(now - last_frame, 250.0) / 1000.0)
     last_frame = now
     graphics.resize_to_display(canvas)
-    game.resize(F64(canvas.client_width), F64(canvas.client_height))
+    game.resize(F64(canvas.client_width), F64(canvas.client_height), Clearing {
+      top: F64(strip.offset_top),
+      height: F64(strip.offset_height),
+    })
+
     scene.follow(game.world)
     scene.draw(canvas, game.world, game.lens.camera(), game.stroke)
   }
@@ -51,6 +57,7 @@ view Page() {
       <panel.Labels/>
       if @has_gpu == false { <p class="no-gpu floating">"This page needs WebGPU."</p> }
       <controls.Clock/>
+      <div class="clearing" on.mount={@clearing = element}></div>
       <controls.Toolbar/>
     </div>
     <panel.Panel/>

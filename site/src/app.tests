@@ -1,7 +1,7 @@
 import test_tabs { BoundingBox, BrowserTab, TestColor, becomes_true, css, open_tab, wait }
 import ./looking {
   color_at, drag, draw, is_amber, is_asphalt, is_cobalt, is_concrete, is_gravel, is_red,
-  shows_along, point_at, tap, is_grass, is_water, open_town, seams_along,
+  shows_along, point_at, tap, is_grass, is_water, open_town, seams_along, to_pixels,
 }
 import ./town/tools { Tool }
 
@@ -295,8 +295,8 @@ test "the panel's ledger adds up, and it tells how each slab is going" {
   drag(tab, (31.5, 20.5), (33.5, 22.0))
   expect tab.texts(css(".site-label.mood-waiting")) == ["4 Needs a road beside it"]
   label = tab.bounding_box(css(".site-label.mood-waiting"))
-  expect (label.x + label.width / 2.0 - 32.5 * 30.0).abs() < 2.0
-    and label.y < 23.0 * 30.0 < label.y + label.height
+  (x, y) = to_pixels(tab, 32.5, 23.0)
+  expect (label.x + label.width / 2.0 - x).abs() < 2.0 and label.y < y < label.y + label.height
 }
 
 test "tapping a slab opens its record, and the board shows the trucks that are stuck" {

@@ -6,7 +6,7 @@ import test_tabs { BrowserTab, TestColor, css, open_blank_tab, wait }
 pub fn open_town(is_drawn: Bool = true) -> BrowserTab {
   tab = open_blank_tab()
   tab.add_gpu()
-  tab.resize(1420, 720)  // This leaves the map 30 pixels to a tile.
+  tab.resize(1420, 868)  // This leaves the map 30 pixels to a tile.
   tab.set_frame_rate(10)
   tab.set_gpu_drawing(false)
   tab.visit("/")
@@ -21,10 +21,11 @@ pub fn draw(tab: BrowserTab) {
   tab.set_gpu_drawing(false)
 }
 
-fn to_pixels(tab: BrowserTab, x: F64, y: F64) -> (F64, F64) {
-  box = tab.bounding_box(css("canvas"))
-  scale = min(box.width / 36.0, box.height / 24.0)
-  (box.width / 2.0 + (x - 18.0) * scale, box.height / 2.0 + (y - 12.0) * scale)
+pub fn to_pixels(tab: BrowserTab, x: F64, y: F64) -> (F64, F64) {
+  box = tab.bounding_box(css(".clearing"))
+  (top, height) = (box.y.round(), box.height.round())
+  scale = min(box.width / 36.0, height / 24.0)
+  (box.width / 2.0 + (x - 18.0) * scale, top + height / 2.0 + (y - 12.0) * scale)
 }
 
 pub fn color_at(tab: BrowserTab, x: F64, y: F64) -> TestColor {

@@ -78,15 +78,17 @@ pub view Toolbar() {
   live hint = game.stroke?.measurements() else game.tool.hint
 
   <div class="toolbar">
-    <p class="hint">{@hint}</p>
-    if game.tool != :look {
-      <p class="key-hint">
-        if game.tool.is_dragged {
-          "Or aim with the arrow keys, and press Enter at each end."
-        } else {
-          "Or aim with the arrow keys, and press Enter."
-        }
-      </p>
+    <div class="hints">
+      <p class="hint">{@hint}</p>
+      if game.tool != :look { <p class="key-hint">{key_hint(game.tool)}</p> }
+    </div>
+
+    // These keep room for the longest hints, so that picking a tool doesn't shift the map.
+    for tool in Tool.all {
+      <div class="hints spacer" aria-hidden="true">
+        <p>{tool.hint}</p>
+        if tool != :look { <p>{key_hint(tool)}</p> }
+      </div>
     }
     <div class="tools floating" role="group" aria-label="Tools">
       for tool in Tool.all {
@@ -102,6 +104,10 @@ pub view Toolbar() {
       }
     </div>
   </div>
+}
+
+fn key_hint(tool: Tool) -> Text {
+  "Or aim with the arrow keys, and press Enter{if tool.is_dragged { " at each end" } else { "" }}."
 }
 
 view ToolIcon(tool: Tool) {

@@ -8,7 +8,7 @@ import ../town/report
 import ../town/schedule
 import ../town/tools { Stroke, Tool }
 import ../town/world { World, ticks_a_second }
-import ./lens { Lens }
+import ./lens { Clearing, Lens }
 
 pub table Speed | label: Str | factor: F64 {
   paused        | "Pause"    | 0.0
@@ -69,7 +69,7 @@ pub fn set_council(is_active: Bool) { @world.council.is_active = is_active }
 
 // ## The view
 
-pub fn resize(width: F64, height: F64) { @lens.resize(width, height) }
+pub fn resize(width: F64, height: F64, clearing: Clearing) { @lens.resize(width, height, clearing) }
 
 pub fn move_view(motion: Motion) { @lens.follow(motion) }
 

@@ -5,24 +5,30 @@ import ../town/grid { Plot, columns, rows }
 
 const closest_scale = 170.0
 
+// The strip across the window that no control covers, in CSS pixels from the top.
+pub data Clearing { top: F64, height: F64 }
+
 // The window is `width` by `height` CSS pixels, and the placement's scale is pixels to a tile. The
-// whole map is kept in view until someone moves it.
+// whole map is kept in the clearing until someone moves it.
 pub type Lens {
   pub readonly width: F64 = 1.0,
   pub readonly height: F64 = 1.0,
+  clearing: Clearing = Clearing { top: 0.0, height: 1.0 },
   place: Placement = Placement {},
   is_moved: Bool = false,
 }
 
 pub fn Lens.new() -> Lens { Lens {} }
 
-pub fn Lens.resize(edit self, width: F64, height: F64) {
+pub fn Lens.resize(edit self, width: F64, height: F64, clearing: Clearing) {
   (@width, @height) = (max(width, 1.0), max(height, 1.0))
+  @clearing = Clearing { ..clearing, height: max(clearing.height, 1.0) }
   if not @is_moved { @show_all() }
 }
 
 pub fn Lens.show_all(edit self) {
   @center_on(vec2(F32(columns), F32(rows)) / 2, @scale_to_fit())
+  @place.y += @clearing.top + (@clearing.height - @height) / 2.0
   @is_moved = false
 }
 
@@ -47,7 +53,7 @@ pub fn Lens.follow(edit self, motion: Motion) {
   @center_on(middle.max(Vec2.zero()).min(vec2(F32(columns), F32(rows))), @place.scale)
 }
 
-fn Lens.scale_to_fit(self) -> F64 { min(@width / F64(columns), @height / F64(rows)) }
+fn Lens.scale_to_fit(self) -> F64 { min(@width / F64(columns), @clearing.height / F64(rows)) }
 
 pub fn Lens.point_under(self, x: F64, y: F64) -> Vec2 {
   (across, down) = @place.point_under(x, y)
