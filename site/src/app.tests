@@ -335,6 +335,46 @@ test "loads that are cut off come back, and the ledger and the slab's record cou
   expect tab.has_text(css(".record"), " 16 m³ couldn't be poured, and went back.")
 }
 
+fn hurry_to(tab: BrowserTab, time: Str) {
+  tab.click("Fast")
+  while not tab.has_text(css("time"), time) { wait(100ms) }
+  tab.click("Pause")
+}
+
+// The road is closed at 15:00, which sends the fourth of six loads the long way round.
+fn slab_with_late_load() -> BrowserTab {
+  tab = open_town(is_drawn: false)
+  tab.click("Let the council order slabs and dig roads")
+  hurry_to(tab, "14:00")
+  tab.click("Slab")
+  drag(tab, (23.5, 13.5), (26.5, 15.5))
+  hurry_to(tab, "15:00")
+  tab.click("Close road")
+  tap(tab, 27.5, 16.5)
+  tab
+}
+
+test "a plant that's placed while paused takes the seam off the card at once" {
+  set_time_limit(5m)
+  tab = slab_with_late_load()
+  expect tab.texts(css(".mood-strained .outlook")) == ["Seam ahead: a pause of 45 min"]
+  expect tab.count(css(".mood-strained .seam")) == 1
+
+  tab.click("Plant")
+  tap(tab, 24.0, 19.0)
+  expect tab.texts(css(".mood-steady .outlook")) == ["Pouring until 16:13"]
+  expect tab.count(css(".mood-steady .seam")) == 0 and tab.count(css(".load-booked.plant-2")) == 3
+  expect tab.count(css(".lane.plant-2 .leg-pour")) == 3
+}
+
+test "a slab that has got a seam says so while it's still being poured" {
+  set_time_limit(5m)
+  tab = slab_with_late_load()
+  hurry_to(tab, "15:45")
+  expect tab.texts(css(".mood-scarred .outlook"))[0] == "1 seam so far. Pouring until 16:28"
+  expect tab.count(css(".mood-steady")) == 0
+}
+
 test "the page tells of paw prints, and ticks off the feat" {
   set_time_limit(5m)
   tab = open_town(is_drawn: false)
