@@ -85,9 +85,11 @@ fn send_spares(running: [Int], edit town: Town) {
 fn save_seam(slab: Int, edit town: Town) -> Bool {
   seams = seams_ahead(slab, town)
   if seams == 0 or town.works.shortfall(slab) > 0 { return false }
-  chain = forecast.chain_for(slab, town)
-  pour = unbook(slab, edit town)
-  book_plan(pour, rescue.bridge(chain, pour) else chain, edit town)
+
+  // The search is made on a copy, so that nothing is disturbed if it fails.
+  var trial = copy town
+  plan = rescue.bridge(forecast.chain_for(slab, town), unbook(slab, edit trial)) else return false
+  book_plan(unbook(slab, edit town), plan, edit town)
   seams_ahead(slab, town) < seams
 }
 

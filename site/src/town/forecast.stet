@@ -60,13 +60,10 @@ fn retime(out: [Truck], edit town: Town) -> Set<Int> {
 fn turn_after_bookings(truck: Truck, trip: Trip, town: Town) -> Int {
   if not town.slab(trip.slab).is_begun() { return 0 }
   due_at = min(arrival(truck, town), trip.pour_at)
-  town.works.diary.trips.values()
-      .filter(
-        other => other.slab == trip.slab and not other.is_under_way and other.arrives_at() < due_at
-      )
-      .map(planner.next_turn_after)
-      .max()
-    else 0
+  ahead = town.works.diary.trips.values().filter(
+    other => other.slab == trip.slab and not other.is_under_way and other.arrives_at() < due_at
+  )
+  ahead.map(planner.next_turn_after).max() else 0
 }
 
 fn is_start_in_doubt(slab: Int, town: Town) -> Bool {
