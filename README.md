@@ -3,8 +3,9 @@
 A small town by a river, where mixer trucks carry concrete from batching plants to slabs. Concrete
 expires an hour after it's mixed, and a pause of over 20 minutes in a pour leaves a seam for good.
 So the dispatcher books a whole chain of trips before each pour begins, down to washing out, and
-books it again when a closed road strains it. Every load leaves a band in the color of its plant's
-sand. Left alone, the council orders slabs and digs up roads, and the dog finds the wet concrete.
+books it again when a closed road strains it, with spare trucks ahead of a late load if that saves a
+seam. Every load leaves a band in the color of its plant's sand. Left alone, the council orders
+slabs and digs up roads, and the dog finds the wet concrete.
 
 It's drawn by WebGPU. A day lasts about ten minutes, and nothing is saved between visits.
 
@@ -45,11 +46,12 @@ through the methods of `Works`, and the claims cover any method that's added lat
 - **A pour starts only when it's fully booked.** A slab takes its first unit only if its whole
   volume is either in a drum and due to be poured before it expires, or has a truck and a loading
   time still to come. A chain that keeps these rules and brings just what's lacking is always
-  booked, and good concrete is never turned away from a pour that has started and needs it.
+  booked, and good concrete is never turned away from a pour that has started and needs it. Only a
+  slab that's begun can be booked more than it lacks, and not more than it has room for.
 - **A booking is for a truck that exists, at its own plant.** It holds that truck for the loading,
-  the drive, the pour, as long a drive back, and the wash, and the pour ends before the load
-  expires. A load that runs late still holds its truck for the pour and the wash, unless it's
-  written off.
+  the drive, any wait that's booked, the pour, as long a drive back, and the wash, and the pour ends
+  before the load expires. A load that runs late still holds its truck for the pour and the wash,
+  unless it's written off.
 - **No truck or loading bay is booked twice at once.** A load is mixed only at its booked time, into
   an empty truck. It's refused then only if that truck is overdue from its last trip.
 - **Expired concrete is never poured.** No unit in a slab was over an hour old when it was placed.
@@ -69,7 +71,8 @@ through the methods of `Works`, and the claims cover any method that's added lat
 - They're about calls that return, so they don't rule out a panic.
 - They know nothing of roads. They take the town's word for how long a drive is, where a truck is,
   when it will pour, when it has finished washing, and whether its load should be written off.
-- They don't say how far apart a chain's loads are, so starting without a seam ahead is only tested.
+- They don't say how far apart a chain's loads are, so starting without a seam ahead, and rescues,
+  are only tested.
 - They take the hour, the 20 minutes and the other times from timing.stet. Tests pin those.
 - They're about one `Works`, and don't stop the town from swapping its own for a new one.
 
@@ -93,6 +96,17 @@ against the rules above. One that broke them would be a panic.
   minute of when the board says.
 - What a held-up load won't pour in time is booked again at once, from any plant that can reach the
   slab. If both loads get through, what's left over is returned.
+- When a begun slab has a seam ahead, spare trucks from any plant are booked to pour before the late
+  load. They're looked for as soon as the seam is foreseen, and whenever the land or a truck's times
+  change. A truck or loading time is spare if no other running pour has booked it, so slabs that are
+  waiting give theirs up. A pause of exactly 20 minutes is in time.
+- The late load still pours what there's room for and hasn't expired. Later bookings shrink to
+  match, and the rest is returned, even if that's the whole load. Nothing extra is mixed unless it
+  saves a seam. The card and the board show the new order at once.
+- If the roads then stay as they are, a pour gets no seam that one spare truck could have prevented,
+  within the limits below. The test tries every trip that any truck could make.
+- Rescuing one slab leaves every other running pour its trucks and its times, and so never gives it
+  a seam. While nothing is late, no spare truck is sent.
 - Through random building, clearing and closing, the trucks on the map are the ones that can be
   booked, and none misses a loading time or outstays its booking. They enter only open roads, wash
   out at their plant, and pour only at their slab's pump, one at a time. The drives that a pour
@@ -100,6 +114,10 @@ against the rules above. One that broke them would be a panic.
   up.
 - A pump that's cut off or too far from a plant moves once no truck is pouring at it, if another of
   the slab's roads is near enough.
+- A slab with no road beside it says so, and otherwise one in a town with no plant says "Needs a
+  plant". An unfinished slab's card gives its seams in words, and isn't green if it has any.
+- With the whole town shown, no tile is under the clock, the toolbar or the hints, in windows from a
+  phone's up. Picking a tool doesn't shift the map.
 - Each tool does by the keyboard what it does by the pointer.
 - Paw prints are left only in concrete that's been poured and is still soft.
 - Each seam is drawn in its place, and no other is. The shader is run on the CPU for slabs of every
@@ -110,12 +128,25 @@ against the rules above. One that broke them would be a panic.
 
 The page has only been run on Chromium's software GPU.
 
+### Limits on rescues
+
+- A rescue is sent only if the rest of the pour can be booked too, and ends with fewer seams. It
+  isn't sent just to put a seam off.
+- Where it takes several loads, all but the last are full ones from within 39 tiles, picked one at a
+  time at an even rhythm. So it can miss a bridge of several part loads, from trucks that are each
+  free only briefly. The last load, or the only one, can be of any size and from any distance.
+- It never moves another running pour's bookings, even if that pour could manage. So it isn't sent
+  if the late truck would then queue into its next trip for one.
+- Of the slab's own bookings before the pause, it moves just one, which has to be next to a seam.
+- It goes by where the pump stands, and doesn't move it nearer to a spare truck. If the pump is cut
+  off while a truck is pouring, the search waits until it has moved.
+
 ## The code
 
 | In site/src | |
 |-|-|
 | rules/ | the slab, the diary and the ledger, in whole numbers, with their claims |
-| town/ | the land, the dispatcher, the drivers, the council and the dog. Start with world.stet |
+| town/ | the land, the dispatcher and its rescues, the drivers, the council and the dog. Start with world.stet |
 | picture/ | the shaders and models. Start with scene.stet, and then solid.stet |
 | page/ | the page's state, controls and panel |
 
