@@ -140,6 +140,8 @@ The page has only been run on Chromium's software GPU.
 - Of the slab's own bookings before the pause, it moves just one, which has to be next to a seam.
 - It goes by where the pump stands, and doesn't move it nearer to a spare truck. If the pump is cut
   off while a truck is pouring, the search waits until it has moved.
+- It trusts the forecast, which can be wrong about a queue. Where the pump is at a plant's own gate,
+  that plant's truck can get in ahead of one that's waiting, whose load may then expire.
 
 ## The code
 
