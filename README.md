@@ -20,7 +20,8 @@ It's drawn by WebGPU. A day lasts about ten minutes, and nothing is saved betwee
 - **Close a road**, and watch the board and the chains of loads give way. The council's roadworks
   can't be opened, so draw a way round them.
 - **Throw the ball** for the dog.
-- **Tap a slab** for the record of its loads. Drag, scroll or pinch to look closer.
+- **Tap a slab**, or its card, for the record of its loads, and to **order its pour** for a time or
+  from a plant. Drag, scroll or pinch to look closer.
 
 The keys 1 to 7 pick the tools, P pauses, F hurries and 0 shows the whole town. The arrows move
 the map, or aim the tool that's held, and Enter uses it, at each end if it's one that's dragged.
@@ -37,6 +38,42 @@ The spec leaves these open, and the owner has settled them.
   late.
 - **A town isn't saved, and Clear can't be undone.** A reload loses all that the player has built,
   and Clear breaks up a slab at once, without asking.
+
+### Orders
+
+Every unfinished slab, yours or the council's, has an order with two settings, at the top of its
+record. Whatever the order, a pour starts only when it's fully booked, with no seam ahead.
+
+**Start** is "As soon as possible", "On hold", or any quarter hour in the next 24 hours.
+
+- A held slab has no bookings, and says "On hold" whatever else it lacks. With "Hold my new slabs"
+  switched on, those that you outline begin held.
+- A slab with a set time is booked at once, to place its first unit at exactly that time. A truck
+  that comes early waits. If the trucks can't manage it, the slab is booked as soon after as they
+  can, and says "Booked to start at 14:23, asked for 14:15". A start on the next day adds
+  "tomorrow".
+- Running pours get trucks first. Next come slabs with a set time, earliest first and then by
+  number. The rest are booked round those.
+- While nothing is late and no road, plant or order changes, a slab that's booked for a set time
+  starts no later than its card says, whatever is outlined meanwhile.
+- A slab that's held, or whose set time is still to come, doesn't keep the council from ordering
+  others.
+
+**Plant** is "Any plant", or one of the town's.
+
+- Only that plant's trucks serve the slab, in rescues too, and its pump goes by that plant alone.
+  The card says "Amber only".
+- Its holdups are "Needs the Amber plant", "No open road from Amber" and "Too far from Amber", after
+  "Needs a road beside it". A new plant that takes the name serves it.
+- If a begun slab has a seam ahead that "Any plant" would save, its card adds "Another plant could
+  save it". The dispatcher never makes that choice for you.
+
+**Changing an order** is free until the slab's first unit is placed.
+
+- Loads that are already mixed go back, and count as returned, if the slab is put on hold, if it's
+  given a time later than its booked start, or if their plant is now ruled out. Others go on, like
+  any loads for a bare slab.
+- Once it's begun, the only change is to "Any plant", and a rescue is then looked for at once.
 
 ### Proved
 
