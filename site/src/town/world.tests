@@ -50,3 +50,27 @@ test "roadworks can't be opened or cleared, and end by themselves" {
   world.step()
   expect world.town.land.is_open(tile(14, 4))
 }
+
+// Sums up every trip that's in the diary at each minute, and every unit that's placed.
+fn fingerprint_of_two_days(seed: Int) -> Int {
+  var world = World.new(seed), sum = 0
+  for outline in [plot(17, 3, 3, 4), plot(23, 13, 4, 3), plot(6, 13, 8, 3), plot(24, 8, 4, 4)] {
+    _ = world.town.outline_slab(outline, true) catch e { panic("{e.reason}") }
+  }
+
+  for _ in 0..2 * day / minute {
+    world.run_until(world.town.now() + minute)
+    trips = world.town.works.diary.trips.values()
+    booked =
+      trips.sum(trip => trip.slab * trip.truck * (trip.load_at + trip.pour_at + trip.free_at))
+    sum = (sum * 31 + booked + world.town.works.placed()) % 1_000_000_007
+  }
+
+  sum
+}
+
+// The figures are from before slabs had orders. Any change to how pours are booked will alter them.
+test "with no orders given, two days of slabs and roadworks are booked and poured as ever" {
+  set_time_limit(3m)
+  expect [1, 2, 3].map(seed => fingerprint_of_two_days(seed)) == [251712516, 542676323, 356680330]
+}
