@@ -3,7 +3,7 @@ import ../rules/diary { Diary, Trip }
 import ../rules/timing { indefinitely, minute, ticks_per_tile }
 import ./drivers
 import ./forecast
-import ./planner { Carrier, Order }
+import ./planner { Carrier, Need }
 import ./rescue { Pour }
 import ./site { Holdup }
 import ./town { Town }
@@ -58,8 +58,8 @@ fn fits_roads(trip: Trip, town: Town) -> Bool {
 
 fn book_pour(slab: Int, edit town: Town) {
   town.works.cancel(slab)
-  order = order_for(slab, town)
-  settle(order, planner.plan_pour(order, town.works.diary), edit town)
+  need = need_of(slab, town)
+  settle(need, planner.plan_pour(need, town.works.diary), edit town)
 }
 
 fn book_rest(slab: Int, edit town: Town) {
@@ -103,7 +103,7 @@ fn unbook(slab: Int, edit town: Town) -> Pour {
   town.works.cancel(slab)
   forecast.update_slab(slab, edit town)
   Pour {
-    order: order_for(slab, town),
+    need: need_of(slab, town),
     spares: trucks_for(slab, town).filter(carrier => not is_stranded(carrier.truck, town)),
     diary: town.works.diary,
     loads: forecast.trips_to_come(slab, town),
@@ -113,8 +113,8 @@ fn unbook(slab: Int, edit town: Town) -> Pour {
 }
 
 fn book_plan(pour: Pour, plan: List<Trip>?, edit town: Town) {
-  settle(pour.order, plan.map(chain => rescue.bookings_in(chain)), edit town)
-  forecast.update_slab(pour.order.slab, edit town)
+  settle(pour.need, plan.map(chain => rescue.bookings_in(chain)), edit town)
+  forecast.update_slab(pour.need.slab, edit town)
 }
 
 fn book_rest_of_bare(slab: Int, edit town: Town) {
@@ -123,19 +123,19 @@ fn book_rest_of_bare(slab: Int, edit town: Town) {
   dry_at =
     forecast.chain_for(slab, town).last()?.last_unit_at() else return book_pour(slab, edit town)
 
-  order = order_for(slab, town)
-  var proposal = planner.plan_rest(order, town.works.diary, dry_at)
+  need = need_of(slab, town)
+  var proposal = planner.plan_rest(need, town.works.diary, dry_at)
   follows_on = proposal is some(chain) and planner.seams_in(chain, dry_at) == 0
 
   // It would rather lose the loads that are out, and start afresh.
   if not follows_on { proposal = none }
 
   // The planner picks one load at a time, and can miss a chain as good as the old one.
-  if fallback?.sum(trip => Int(trip.units)) == order.units {
+  if fallback?.sum(trip => Int(trip.units)) == need.units {
     if not follows_on or forecast.is_seam_ahead(slab, town) { proposal = fallback }
   }
 
-  settle(order, proposal, edit town)
+  settle(need, proposal, edit town)
 }
 
 // A slab's bookings, if they'd finish it with no seam, and with none of their trucks in a queue.
@@ -150,21 +150,21 @@ fn sound_bookings(slab: Int, town: Town) -> List<Trip>? {
   chain.filter(trip => not trip.is_under_way)
 }
 
-fn settle(order: Order, proposal: List<Trip>?, edit town: Town) {
+fn settle(need: Need, proposal: List<Trip>?, edit town: Town) {
   if proposal is some(chain) {
-    if not town.works.book(order.slab, chain) {
+    if not town.works.book(need.slab, chain) {
       panic("the planner proposed a chain that can't be booked")
     }
 
-    town.sites[order.slab].holdup = none
+    town.sites[need.slab].holdup = none
   } else {
-    town.sites[order.slab].holdup = holdup_of(order, town)
+    town.sites[need.slab].holdup = holdup_of(need, town)
   }
 }
 
-fn order_for(slab: Int, town: Town) -> Order {
+fn need_of(slab: Int, town: Town) -> Need {
   carriers = carriers_for(slab, town).filter(carrier => not is_stranded(carrier.truck, town))
-  Order { slab, units: town.works.shortfall(slab), carriers, now: town.now() }
+  Need { slab, units: town.works.shortfall(slab), carriers, now: town.now() }
 }
 
 // The trucks whose plants are near enough to a slab.
@@ -189,14 +189,14 @@ fn is_stranded(truck: Int, town: Town) -> Bool {
   town.works.diary.trips.any((_, trip) => trip.truck == truck and trip.free_at >= indefinitely)
 }
 
-fn holdup_of(order: Order, town: Town) -> Holdup {
-  gate = town.sites[order.slab].gate() else return :no_road
+fn holdup_of(need: Need, town: Town) -> Holdup {
+  gate = town.sites[need.slab].gate() else return :no_road
   if town.plants.is_empty() { return :no_plant }
   if town.steps_to(gate) is none { return :cut_off }
 
   // It's only the trucks' fault if they could do the job when they were all at home.
-  at_best = Order { ..order, carriers: carriers_for(order.slab, town) }
-  could_be_done = if town.slab(order.slab).is_begun() {
+  at_best = Need { ..need, carriers: carriers_for(need.slab, town) }
+  could_be_done = if town.slab(need.slab).is_begun() {
     not at_best.carriers.is_empty()
   } else {
     planner.plan_pour(at_best, Diary.new()) is not none

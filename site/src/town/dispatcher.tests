@@ -606,7 +606,7 @@ test "trucks that are cut off from their plant aren't booked until they can get 
   (near, far) = (outline(edit town, plot(2, 7, 2, 2)), outline(edit town, plot(26, 21, 2, 2)))
   review(edit town)
   expect town.works.diary.trips.values().map(trip => trip.free_at) == List.filled(5, indefinitely)
-  expect order_for(near, town).carriers.is_empty()
+  expect need_of(near, town).carriers.is_empty()
   expect town.sites[near].holdup == :trucks_busy and town.sites[far].holdup == :too_far
 
   town.toggle_closure(tile(4, 5))

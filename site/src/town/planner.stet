@@ -25,17 +25,17 @@ const pause_step = changeover / 2
 pub data Carrier { truck: Int, plant: Int, drive: Int }
 
 // What one slab needs, and what there is to deliver it with.
-pub data Order { slab: Int, units: Int, carriers: List<Carrier>, now: Int }
+pub data Need { slab: Int, units: Int, carriers: List<Carrier>, now: Int }
 
 // The planner aims for each `pause` between loads, and gives up at one that's over `limit`.
 data Rhythm { pause: Int, limit: Int? }
 
 // The earliest chain for a new pour that keeps a steady rhythm, if one can start soon.
-pub fn plan_pour(order: Order, diary: Diary) -> List<Trip>? {
-  rhythm = try quickest_rhythm(order, steady_gap)
+pub fn plan_pour(need: Need, diary: Diary) -> List<Trip>? {
+  rhythm = try quickest_rhythm(need, steady_gap)
   for delay in 0..=look_ahead by start_step {
-    chain = chain_from(order.now + delay, order, diary, rhythm) else continue
-    if chain.first() is some(first) and first.load_at <= order.now + look_ahead { return chain }
+    chain = chain_from(need.now + delay, need, diary, rhythm) else continue
+    if chain.first() is some(first) and first.load_at <= need.now + look_ahead { return chain }
   }
 
   none
@@ -44,33 +44,33 @@ pub fn plan_pour(order: Order, diary: Diary) -> List<Trip>? {
 // The rest of a pour that's in trouble, whose last concrete runs out at `dry_at`. It slows down if
 // that saves a seam. If the trucks are too busy even so, one long wait and one seam may be better
 // than a seam at every load.
-pub fn plan_rest(order: Order, diary: Diary, dry_at: Int) -> List<Trip>? {
-  soonest = try chains_after(dry_at, order, diary).min_by(chain => seams_in(chain, dry_at))
+pub fn plan_rest(need: Need, diary: Diary, dry_at: Int) -> List<Trip>? {
+  soonest = try chains_after(dry_at, need, diary).min_by(chain => seams_in(chain, dry_at))
   if seams_in(soonest, dry_at) <= 1 { return soonest }
 
-  rhythm = quickest_rhythm(order, allowed_gap) else return soonest
-  due = max(dry_at + changeover, order.now)
+  rhythm = quickest_rhythm(need, allowed_gap) else return soonest
+  due = max(dry_at + changeover, need.now)
   for delay in start_step..=2 * look_ahead by start_step {
-    if chain_from(due + delay, order, diary, rhythm) is some(chain) { return chain }
+    if chain_from(due + delay, need, diary, rhythm) is some(chain) { return chain }
   }
 
   soonest
 }
 
 // A chain for each rhythm that's allowed, from the quickest. Busy trucks may leave longer pauses.
-pub fn chains_after(dry_at: Int, order: Order, diary: Diary) -> List<List<Trip>> {
+pub fn chains_after(dry_at: Int, need: Need, diary: Diary) -> List<List<Trip>> {
   pauses_up_to(allowed_gap)
-    .filter_map(pause => chain_from(max(dry_at + pause, order.now), order, diary, Rhythm {
+    .filter_map(pause => chain_from(max(dry_at + pause, need.now), need, diary, Rhythm {
       pause,
       limit: none,
     }))
 }
 
 // The quickest rhythm that the trucks could keep if they had nothing else to do.
-fn quickest_rhythm(order: Order, limit: Int) -> Rhythm? {
+fn quickest_rhythm(need: Need, limit: Int) -> Rhythm? {
   pauses_up_to(limit)
     .map(pause => Rhythm { pause, limit })
-    .first_where(rhythm => chain_from(order.now, order, Diary.new(), rhythm) is not none)
+    .first_where(rhythm => chain_from(need.now, need, Diary.new(), rhythm) is not none)
 }
 
 fn pauses_up_to(limit: Int) -> List<Int> {
@@ -96,13 +96,13 @@ pub fn seams_in(chain: [Trip], dry_at: Int) -> Int {
 }
 
 // Gives each load in turn to the best truck.
-fn chain_from(start: Int, order: Order, diary: Diary, rhythm: Rhythm) -> List<Trip>? {
+fn chain_from(start: Int, need: Need, diary: Diary, rhythm: Rhythm) -> List<Trip>? {
   // A short drive is worth a slightly longer pause, but never one that's too long.
   leeway = min(2 * minute, (rhythm.limit else allowed_gap) - rhythm.pause)
-  var chain = List<Trip>(), taken = diary.trips.values(), left = order.units, due = start
+  var chain = List<Trip>(), taken = diary.trips.values(), left = need.units, due = start
   while left > 0 {
     units = min(left, drum_units)
-    offers = order.carriers.map(carrier => earliest_trip(carrier, units, due, order, taken))
+    offers = need.carriers.map(carrier => earliest_trip(carrier, units, due, need, taken))
     trip = try offers.min_by(
       offer => (max(offer.pour_at, due + leeway), offer.free_at - offer.load_at, offer.pour_at)
     )
@@ -126,10 +126,10 @@ pub fn earliest_trip(
   carrier: Carrier,
   units: diary.Units,
   due: Int,
-  order: Order,
+  need: Need,
   taken: [Trip],
 ) -> Trip {
-  var load_at = max(due - carrier.drive - loading_time, order.now + 1)
+  var load_at = max(due - carrier.drive - loading_time, need.now + 1)
   nearby = taken.filter(
     booked => (booked.truck == carrier.truck and booked.free_at > load_at)
       or (booked.plant == carrier.plant and booked.load_at + bay_time > load_at)
@@ -138,7 +138,7 @@ pub fn earliest_trip(
     pour_at = load_at + loading_time + carrier.drive
     free_at = pour_at + units * ticks_per_unit + carrier.drive + washing_time
     trip = Trip {
-      slab: order.slab,
+      slab: need.slab,
       plant: carrier.plant,
       truck: carrier.truck,
       units,

@@ -1,10 +1,10 @@
 import ../rules/works { Works }
 import ./plant
 
-fn order(units: Int, trucks: Int, minutes_away: Int, slab: Int = 0) -> Order {
+fn need(units: Int, trucks: Int, minutes_away: Int, slab: Int = 0) -> Need {
   carriers =
     List.filled_by(trucks, truck => Carrier { truck, plant: 0, drive: minutes_away * minute })
-  Order { slab, units, carriers, now: 0 }
+  Need { slab, units, carriers, now: 0 }
 }
 
 fn works_with(trucks: Int) -> Works {
@@ -24,7 +24,7 @@ expect can_keep_up(plant.trucks_per_plant, steady_drive / minute, 10)
 expect not can_keep_up(plant.trucks_per_plant, steady_drive / minute + 1, 10)
 
 test "a chain has a trip for each drum, and one for what's left over" {
-  chain = plan_pour(order(20, 4, 10), Diary.new()) else panic("no chain")
+  chain = plan_pour(need(20, 4, 10), Diary.new()) else panic("no chain")
   expect chain.map(trip => Int(trip.units)) == [8, 8, 4]
 
   // It's 9 minutes to load, 10 to drive, 12 to pour, 10 to drive back and 9 to wash out.
@@ -34,17 +34,17 @@ test "a chain has a trip for each drum, and one for what's left over" {
 }
 
 test "a pour isn't begun with too few trucks to keep it going" {
-  expect plan_pour(order(80, 2, 10), Diary.new()) is none
-  expect plan_pour(order(80, 3, 10), Diary.new()) is not none
-  expect plan_pour(order(8, 0, 10), Diary.new()) is none
+  expect plan_pour(need(80, 2, 10), Diary.new()) is none
+  expect plan_pour(need(80, 3, 10), Diary.new()) is not none
+  expect plan_pour(need(8, 0, 10), Diary.new()) is none
 }
 
 test "an idle plant takes on a pour just when its first truck is back in time to go again" {
   for trucks in 1..=5 {
     for minutes_away in 0..=39 {
-      expect (plan_pour(order(96, trucks, minutes_away), Diary.new()) is not none)
+      expect (plan_pour(need(96, trucks, minutes_away), Diary.new()) is not none)
         == can_keep_up(trucks, minutes_away, 10)
-      expect plan_pour(order(trucks * 8, trucks, minutes_away), Diary.new()) is not none
+      expect plan_pour(need(trucks * 8, trucks, minutes_away), Diary.new()) is not none
     }
   }
 }
@@ -55,7 +55,7 @@ test "a pour that has begun gets no more seams if its trucks can keep up at all"
       // Its concrete lasts until the next load can come, or else it ran out long ago.
       for (dry_at, sure_seams) in [(hour, 0), (-hour, 1)] {
         chain =
-          plan_rest(order(256, trucks, minutes_away), Diary.new(), dry_at) else panic("no chain")
+          plan_rest(need(256, trucks, minutes_away), Diary.new(), dry_at) else panic("no chain")
         expect (seams_in(chain, dry_at) == sure_seams) == can_keep_up(trucks, minutes_away, 20)
       }
     }
@@ -63,12 +63,12 @@ test "a pour that has begun gets no more seams if its trucks can keep up at all"
 }
 
 test "a pour that has begun is finished with whatever trucks there are" {
-  chain = plan_rest(order(24, 1, 10), Diary.new(), 0) else panic("no chain")
+  chain = plan_rest(need(24, 1, 10), Diary.new(), 0) else panic("no chain")
   expect chain.size == 3 and seams_in(chain, 0) == 2
 }
 
 test "a pour that can't escape a seam goes on at once, unless waiting saves it a second one" {
-  at_once = plan_rest(order(24, 3, 0), Diary.new(), -hour) else panic("no chain")
+  at_once = plan_rest(need(24, 3, 0), Diary.new(), -hour) else panic("no chain")
   expect at_once[0].load_at == 1 and seams_in(at_once, -hour) == 1
 
   // One truck can't keep up, and the other is away for an hour and a half.
@@ -83,16 +83,16 @@ test "a pour that can't escape a seam goes on at once, unless waiting saves it a
     free_at: 90 * minute,
   })
 
-  later = plan_rest(order(24, 2, 10), diary, -hour) else panic("no chain")
+  later = plan_rest(need(24, 2, 10), diary, -hour) else panic("no chain")
   expect later[0].load_at > hour / 2 and seams_in(later, -hour) == 1
 }
 
 test "a second pour waits until trucks are free" {
   var works = works_with(3)
   works.add_slab(0, 40)
-  first = plan_pour(order(40, 3, 10), works.diary) else panic("no chain")
+  first = plan_pour(need(40, 3, 10), works.diary) else panic("no chain")
   expect works.book(0, first)
-  second = plan_pour(order(40, 3, 10, slab: 1), works.diary) else panic("no chain")
+  second = plan_pour(need(40, 3, 10, slab: 1), works.diary) else panic("no chain")
   expect second[0].load_at >= first[2].free_at
 }
 
@@ -107,7 +107,7 @@ test "every chain that's proposed can be booked, and is steady" (
   var works = works_with(trucks)
   for slab, (volume, minutes_away) in pours {
     works.add_slab(slab, volume)
-    chain = plan_pour(order(volume, trucks, minutes_away, slab: slab), works.diary) else continue
+    chain = plan_pour(need(volume, trucks, minutes_away, slab: slab), works.diary) else continue
     expect works.book(slab, chain)
     expect pauses_in(chain[1..], chain[0].last_unit_at()).all(pause => 0 < pause <= 10 * minute)
     expect chain.all(trip => trip.last_unit_at() <= trip.load_at + 60 * minute)

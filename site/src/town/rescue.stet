@@ -3,13 +3,13 @@
 // booked.
 import ../rules/diary { Diary, Trip, Units }
 import ../rules/timing { allowed_gap, drum_units, indefinitely, ticks_per_unit, working_life }
-import ./planner { Carrier, Order, seams_in }
+import ./planner { Carrier, Need, seams_in }
 
 // A slab that has `room` for more, and had its last unit at `dry_at`. Its `loads` are out, and the
 // `diary` has no other trips for it. The `spares` include trucks that are too far off for a full
 // load.
 pub data Pour {
-  order: Order,
+  need: Need,
   spares: List<Carrier>,
   diary: Diary,
   loads: List<Trip>,
@@ -85,7 +85,7 @@ fn narrowed(gap: Gap, pour: Pour) -> List<Gap> {
   // No more than this could be poured before the late load expires.
   units = min(pour.room - units_in(gap.before), working_life / ticks_per_unit)
   var gaps = List<Gap>()
-  for chain in planner.chains_after(dry_at, Order { ..pour.order, units }, diary) {
+  for chain in planner.chains_after(dry_at, Need { ..pour.need, units }, diary) {
     for k, pause in planner.pauses_in(chain, dry_at) {
       if pause > allowed_gap or gap.late.pour_at - chain[k].last_unit_at() <= allowed_gap { break }
       gaps.push(Gap { ..gap, before: gap.before + chain[..=k] })
@@ -136,7 +136,7 @@ fn spare_trips(gap: Gap, taken: [Trip], pour: Pour) -> List<Trip> {
       if needed_from <= turn_at and previous is some(load) { dues.push(load.arrives_at() + 1) }
       for due in dues.filter(each_due => each_due <= latest) {
         offers =
-          pour.spares.map(carrier => planner.earliest_trip(carrier, size, due, pour.order, taken))
+          pour.spares.map(carrier => planner.earliest_trip(carrier, size, due, pour.need, taken))
         trips.append(offers.filter(trip => trip.pour_at <= latest and trip.is_workable()))
       }
     }
@@ -153,7 +153,7 @@ fn spare_trips(gap: Gap, taken: [Trip], pour: Pour) -> List<Trip> {
 fn plan_with(booked: [Trip], pour: Pour) -> List<Trip>? {
   line = try line_up(booked, pour)
   dry_at = line.chain.last()?.last_unit_at() else pour.dry_at
-  line.chain + try planner.plan_rest(Order { ..pour.order, units: line.room }, line.diary, dry_at)
+  line.chain + try planner.plan_rest(Need { ..pour.need, units: line.room }, line.diary, dry_at)
 }
 
 // Gives each load its turn at the pump, and leaves out the bookings that can't then be kept. It's

@@ -248,7 +248,7 @@ fn pour_with_truck_promised_at(load_at: Int) -> Pour {
   expect diary.add(Trip { ..late, slab: 2, load_at, pour_at: load_at + 36, free_at: 999 })
   carriers: List<Carrier> = [Carrier { truck: 6, plant: 1, drive: 0 }]
   Pour {
-    order: Order { slab: 1, units: 0, carriers, now: 43 },
+    need: Need { slab: 1, units: 0, carriers, now: 43 },
     spares: carriers,
     diary,
     loads: [diary.trips[0]],
