@@ -2,6 +2,7 @@
 // drive and what to book, but can only mix, pour and return concrete through these methods. So the
 // rules here hold whatever they do.
 import ./diary { Diary, Trip }
+import ./order { Order, keeps_to }
 import ./slab { Slab }
 import ./timing { indefinitely, loading_time, ticks_per_unit, washing_time, working_life }
 
@@ -27,7 +28,7 @@ pub fn Load.units_in_time(self, trip: Trip, now: Int) -> Int {
 }
 
 // `fleet` has each truck's plant, and goes by the truck's number, as `loads` does. `broken_up` is
-// what had been placed in slabs that are gone.
+// what had been placed in slabs that are gone. `orders` has those that the player has given.
 pub type Works {
   pub readonly now: Int,
   pub readonly diary: Diary,
@@ -37,6 +38,7 @@ pub type Works {
   pub readonly mixed: Int = 0,
   pub readonly returned: Int = 0,
   broken_up: Int = 0,
+  orders: Map<Int, Order> = Map(),
 }
   // Every unit that's been mixed is carried, placed or returned.
   claim @mixed == units_in_drums(@loads) + units_in_slabs(@slabs) + @broken_up + @returned
@@ -53,6 +55,10 @@ pub type Works {
   }
   // However late a load runs, its truck stays booked through the pour and the wash.
   claim every _, load in @loads { load.is_written_off or holds_truck(@diary.trips[load.trip]) }
+  // Every booking keeps to its slab's order, so a slab that's held has none.
+  claim every _, trip in @diary.trips {
+    trip.is_under_way or keeps_to(@order_of(trip.slab), trip.plant, trip.pour_at)
+  }
   // Only `tick` moves the clock. This and the rest cover a method that's added later, and each
   // method that they leave out has claims of its own.
   claim every method except [tick] { @now == old @now }
@@ -72,6 +78,7 @@ pub type Works {
   claim every method except [wash_out] { @returned == old @returned }
   // Only `pour` puts concrete in a slab, so no pour can start without meeting its claims.
   claim every method except [add_slab, break_up, pour] { @slabs == old @slabs }
+  claim every method except [set_order, break_up] { @orders == old @orders }
 
 spec fn is_trip_of(truck: Int, load: Load, trip: Trip) -> Bool {
   trip.is_under_way
@@ -120,6 +127,8 @@ pub fn Works.placed(self) -> Int {
 
   @slabs.values().sum(slab => Int(slab.units.size)) + @broken_up
 }
+
+pub fn Works.order_of(self, slab: Int) -> Order { @orders.get(slab) else Order {} }
 
 // The units that will reach a slab before they expire, going by the diary.
 pub fn Works.units_on_the_way(self, slab: Int) -> Int {
@@ -181,10 +190,41 @@ pub fn Works.add_slab(edit self, id: Int, volume: Size) {
 
 pub fn Works.break_up(edit self, id: Int) {
   claim not @slabs.has(id) and is_same_apart_from(id, old @slabs, @slabs)
+  claim is_same_apart_from(id, old @orders, @orders)
 
   slab = @slabs.swap_remove(id) else return
   @broken_up += slab.units.size
   @diary.cancel(id)
+  @orders.swap_remove(id)
+}
+
+// Until its first unit is placed, a slab can be given any order. After that, it can only be opened
+// to any plant. It loses its bookings if the order rules one of them out.
+pub fn Works.set_order(edit self, id: Int, wanted: Order) -> Bool {
+  require @slabs.has(id)
+  spec was = old @order_of(id)
+  claim result
+    == (@slabs[id].units.size == 0 or wanted == was or wanted == Order { ..was, plant: none })
+  claim if result { @order_of(id) == wanted } else { identical(self, old self) }
+  claim is_same_apart_from(id, old @orders, @orders)
+
+  // No other slab loses a booking by it, and nor does a pour that has begun.
+  claim every trip_id, trip in old @diary.trips {
+    (trip.slab == id and @slabs[id].units.size == 0) or @diary.trips.get(trip_id) == trip
+  }
+
+  given = @order_of(id)
+  is_narrowed = wanted.plant is not none and wanted.plant != given.plant
+  if @slabs[id].is_begun() and (wanted.start != given.start or is_narrowed) { return false }
+
+  is_ruled_out = @diary.trips.any(
+    (_, trip) => trip.slab == id
+      and not trip.is_under_way
+      and not wanted.allows(trip.plant, trip.pour_at)
+  )
+  if is_ruled_out { @diary.cancel(id) }
+  @orders[id] = wanted
+  true
 }
 
 // ## Bookings
@@ -195,6 +235,7 @@ spec fn can_be_booked(trip: Trip, earlier: [Trip], slab: Int, works: Works) -> B
     and not trip.is_under_way
     and trip.load_at >= works.now
     and works.fleet.get(trip.truck) == trip.plant
+    and keeps_to(works.order_of(slab), trip.plant, trip.pour_at)
     and diary.has_time_for_each_leg(trip)
     and every other in works.diary.trips.values() + earlier { not other.clashes_with(trip) }
 }
@@ -231,6 +272,7 @@ pub fn Works.book(edit self, slab: Int, chain: [Trip]) -> Bool {
       return false
     }
 
+    if not @order_of(slab).allows(trip.plant, trip.pour_at) { return false }
     if not draft.add(trip) { return false }
   }
 
@@ -278,6 +320,12 @@ pub fn Works.mix(edit self, id: Int) -> Bool {
   }
 
   claim is_same_apart_from(booked.truck, old @loads, @loads)
+
+  // Nothing is mixed for a slab that's held, or at a plant that its order rules out.
+  claim if result {
+    ordered = @order_of(booked.slab)
+    ordered.start != :held and (ordered.plant is none or ordered.plant == @fleet.get(booked.truck))
+  }
 
   // A booking can be kept. Its truck is there to be loaded, unless it's overdue from its last trip.
   claim if booked.load_at == @now and not booked.is_under_way and not result {
@@ -337,8 +385,14 @@ pub fn Works.pour(edit self, truck: Int) -> Bool {
     units_secured(old self, aboard.slab) >= before.volume
   }
 
-  // Good concrete is never turned away from a pour that needs it.
+  // No unit is placed while its slab is held, before its set time, or from a plant that's ruled
+  // out.
+  spec is_as_ordered = keeps_to(old @order_of(aboard.slab), (old @fleet)[truck], old @now)
+  claim if result { is_as_ordered }
+
+  // Good concrete is never turned away from a pour that needs it, if the order allows it.
   claim if (old @slabs).has(aboard.slab)
+      and is_as_ordered
       and aboard.units > 0
       and not aboard.is_written_off
       and @now <= aboard.mixed_at + working_life
@@ -374,6 +428,7 @@ pub fn Works.pour(edit self, truck: Int) -> Bool {
 
   load = @loads[truck]
   if not @slabs.has(load.slab) or load.units == 0 or load.is_written_off { return false }
+  if not @order_of(load.slab).allows(@fleet[truck], @now) { return false }
   if not @slabs[load.slab].is_begun() and @shortfall(load.slab) > 0 { return false }
   if not @slabs[load.slab].place(load.trip, truck, load.mixed_at, @now) { return false }
   @loads[truck].units -= 1

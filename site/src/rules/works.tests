@@ -1,3 +1,4 @@
+import ./order { Start }
 import ./timing { minute }
 
 // Trucks 1 and 2 load at ticks 0 and 40, for a slab of 12 units.
@@ -151,4 +152,58 @@ test "a slab that's broken up takes no more, and its concrete still counts as pl
   works.break_up(0)
   expect not works.pour(1) and works.diary.trips.size == 1
   expect totals(works) == (8, 7, 1, 0)
+}
+
+// ## Orders
+
+test "a chain is booked only if it keeps to the slab's order" {
+  for (given, is_booked) in [
+    (Order { start: :held }, false),
+    (Order { start: :at(61) }, false),
+    (Order { start: :at(60) }, true),
+    (Order { plant: 1 }, false),
+    (Order { plant: 0 }, true),
+  ] {
+    var works = with_slab(12)
+    expect works.set_order(0, given)
+    expect works.book(0, two_trips()) == is_booked
+  }
+}
+
+test "a slab loses its bookings to an order that rules one out, and keeps them otherwise" {
+  for (given, trips) in [
+    (Order { start: :held }, 0),
+    (Order { start: :at(61) }, 0),
+    (Order { plant: 1 }, 0),
+    (Order { start: :at(60), plant: 0 }, 2),
+  ] {
+    var works = with_slab(12)
+    expect works.book(0, two_trips()) and works.set_order(0, given)
+    expect works.diary.trips.size == trips
+  }
+}
+
+test "a load that's mixed isn't poured before the set time, while held, or if it's ruled out" {
+  var works = with_slab(8)
+  expect works.book(0, two_trips()[..1]) and works.mix(0)
+  wait(edit works, 59)
+  for given in [Order { start: :held }, Order { plant: 1 }, Order { start: :at(60) }] {
+    expect works.set_order(0, given) and not works.pour(1)
+  }
+
+  wait(edit works, 1)
+  expect works.pour(1)
+}
+
+test "once a slab is begun, the only change to its order is to any plant" {
+  var works = first_load_mixed()
+  given = Order { start: :at(0), plant: 0 }
+  expect works.set_order(0, given) and works.pour(1)
+  for start in [Start.soon, :held, :at(60)] {
+    expect not works.set_order(0, Order { ..given, start })
+  }
+
+  expect not works.set_order(0, Order { ..given, plant: 1 })
+  expect works.set_order(0, Order { ..given, plant: none }) and works.shortfall(0) == 0
+  expect not works.set_order(0, given)
 }
