@@ -37,10 +37,14 @@ pub fn Council.step(edit self, edit town: Town, edit rng: Rng) {
 
 // The council gives way to any slab that's waiting for trucks.
 fn has_trucks_to_spare(town: Town) -> Bool {
-  unfinished = town.sites.values().filter(site => not town.slab(site.id).is_finished())
+  unfinished = town.sites.values()
+    .filter(site => not town.slab(site.id).is_finished() and not is_put_off(site.id, town))
   unfinished.count(site => site.holdup is none) <= town.plants.size
     and not unfinished.any(site => site.holdup == :trucks_busy)
 }
+
+// A slab that the player has put off doesn't count toward any of the council's limits.
+fn is_put_off(slab: Int, town: Town) -> Bool { town.order_of(slab).start == :held }
 
 fn order_slab(edit town: Town, edit rng: Rng) {
   if own_slabs(town).size >= most_slabs { retire_oldest(edit town) }
@@ -55,11 +59,13 @@ fn order_slab(edit town: Town, edit rng: Rng) {
 }
 
 fn own_slabs(town: Town) -> List<Int> {
-  town.sites.filter_map((id, site) => if site.is_players or site.retired_at is not none {
-    none
-  } else {
-    id
-  })
+  town.sites.filter_map(
+    (id, site) => if site.is_players or site.retired_at is not none or is_put_off(id, town) {
+      none
+    } else {
+      id
+    }
+  )
 }
 
 // The player's slabs are never retired.

@@ -59,7 +59,8 @@ fn fits_roads(trip: Trip, town: Town) -> Bool {
 fn book_pour(slab: Int, edit town: Town) {
   town.works.cancel(slab)
   need = need_of(slab, town)
-  settle(need, planner.plan_pour(need, town.works.diary), edit town)
+  is_held = town.order_of(slab).start == :held
+  settle(need, if is_held { none } else { planner.plan_pour(need, town.works.diary) }, edit town)
 }
 
 fn book_rest(slab: Int, edit town: Town) {
@@ -190,6 +191,7 @@ fn is_stranded(truck: Int, town: Town) -> Bool {
 }
 
 fn holdup_of(need: Need, town: Town) -> Holdup {
+  if town.order_of(need.slab).start == :held { return :held }
   gate = town.sites[need.slab].gate() else return :no_road
   if town.plants.is_empty() { return :no_plant }
   if town.steps_to(gate) is none { return :cut_off }

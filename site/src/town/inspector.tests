@@ -18,6 +18,8 @@ pub fn run_checked(edit town: Town, ticks: Int) {
   }
 }
 
+pub fn run_to(edit town: Town, tick: Int) { run_checked(edit town, tick - town.now()) }
+
 // Each trip has to pour and end at the very ticks that were booked.
 pub fn run_on_time(edit town: Town, ticks: Int) {
   for _ in 0..ticks {
@@ -56,7 +58,10 @@ fn is_true_holdup(site: Site, town: Town) -> Bool {
   // plant's trucks have to keep up.
   slab = town.slab(site.id)
   reach = if slab.is_begun() or slab.volume <= 5 * 8 { 39 } else { 36 }
+  is_held = town.order_of(site.id).start == :held
+  if is_held != (site.holdup == :held) { return false }
   match site.holdup else return false {
+    :held => true
     :no_road => not has_road
     :no_plant => has_road and town.plants.is_empty()
     :cut_off => has_road and nearest is none and not town.plants.is_empty()

@@ -122,6 +122,7 @@ fn outlook(site: Site, pause: Int, town: Town) -> (Mood, Text) {
 }
 
 table explain(holdup: Holdup) -> Str {
+  :held        => "On hold"
   :no_road     => "Needs a road beside it"
   :no_plant    => "Needs a plant"
   :cut_off     => "No open road from a plant"

@@ -1,11 +1,11 @@
 // Spare trucks are sent ahead of a late load.
-import ../rules/timing { hour, minute, ticks_per_unit }
+import ../rules/timing { ticks_per_unit }
 import ./dispatcher
 import ./grid { Plot }
-import ./inspector { run_checked, run_to_the_end }
+import ./inspector { run_checked, run_to, run_to_the_end }
 import ./plant
 import ./report
-import ./samples { plot, quiet_afternoon, tile }
+import ./samples { at, plot, quiet_afternoon, tile }
 import ./schedule
 import ./town { Town }
 
@@ -13,12 +13,6 @@ import ./town { Town }
 const ours = 4
 const amber = 0
 const new_plant = 2
-
-fn at(hours: Int, minutes: Int, seconds: Int = 0) -> Int {
-  hours * hour + minutes * minute + seconds * minute / 60
-}
-
-fn run_to(edit town: Town, tick: Int) { run_checked(edit town, tick - town.now()) }
 
 fn afternoon_with(outline: Plot) -> Town {
   var town = quiet_afternoon()

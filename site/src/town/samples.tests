@@ -1,13 +1,17 @@
 // A small town for tests to build on.
 import random
 import shading { vec2 }
-import ../rules/timing { hour }
+import ../rules/timing { hour, minute }
 import ./council { Council }
 import ./dog { Dog }
 import ./grid { Plot, Tile }
 import ./opening
 import ./town { Town }
 import ./world { World }
+
+pub fn at(hours: Int, minutes: Int, seconds: Int = 0) -> Int {
+  hours * hour + minutes * minute + seconds * minute / 60
+}
 
 pub fn tile(x: Int, y: Int) -> Tile { Tile { x, y } }
 

@@ -19,7 +19,7 @@ pub table Purpose | title: Str {
 }
 
 // Why the dispatcher couldn't book a pour, when it last tried.
-pub type Holdup = no_road | no_plant | cut_off | too_far | trucks_busy
+pub type Holdup = held | no_road | no_plant | cut_off | too_far | trucks_busy
 
 pub data PawPrint { at: Vec2, facing: Vec2, made_at: Int }
 

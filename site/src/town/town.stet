@@ -1,4 +1,5 @@
 // Everything that's been built, and the ways to build more or clear it away.
+import ../rules/order { Order }
 import ../rules/slab { Slab }
 import ../rules/timing { indefinitely, ticks_per_tile }
 import ../rules/works { Works }
@@ -17,6 +18,7 @@ pub table Refusal | reason: Str {
   trucks_out      | "That plant still has trucks out."
   truck_on_road   | "There's a truck on that road."
   roadworks       | "The council is still digging there. Draw a road round it."
+  pour_begun      | "That pour has begun, so it can only be opened to any plant."
 }
 
 // A road that the council has closed, which nobody else can open.
@@ -32,6 +34,7 @@ pub data Town {
   sites: Map<Int, Site> = Map(),
   trucks: List<Truck> = [],
   roadworks: Roadworks? = none,
+  holds_new_slabs: Bool = false,
   next_site: Int = 1,
   surveyed: Int = -1,
   pumps_to_move: List<Int> = [],
@@ -42,6 +45,8 @@ pub fn Town.new(now: Int) -> Town { Town { works: Works.new(now) } }
 pub fn Town.now(self) -> Int { @works.now }
 
 pub fn Town.slab(self, site: Int) -> read Slab { @works.slabs[site] }
+
+pub fn Town.order_of(self, site: Int) -> Order { @works.order_of(site) }
 
 pub fn Town.site_at(self, tile: Tile) -> Int? {
   @sites.filter_map((id, site) => if site.plot.has(tile) { id } else { none }).first()
@@ -88,6 +93,10 @@ pub fn Town.outline_slab(edit self, plot: Plot, is_players: Bool) -> Int {
   @land.build_on(plot)
   @sites[id] = Site { id, plot, purpose: Purpose.all[(id - 1) % Purpose.all.size], is_players }
   @works.add_slab(id, site.volume_of(plot))
+  if is_players and @holds_new_slabs and not @works.set_order(id, Order { start: :held }) {
+    panic("a new slab can't be held")
+  }
+
   id
 }
 
@@ -147,6 +156,9 @@ fn Town.pull_down(edit self, doomed: Plant) {
 }
 
 // ## Routes
+
+// Has the next survey go over everything, as it does when the land has changed.
+pub fn Town.unsettle(edit self) { @surveyed = -1 }
 
 // Works out the routes again if the land has changed or a pump can now move, and says if it did.
 pub fn Town.survey(edit self) -> Bool {

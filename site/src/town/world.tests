@@ -1,4 +1,5 @@
 import ../rules/timing { day }
+import ./orders
 import ./samples { plot, tile }
 
 test "the world opens on one scarred slab, and two that are being poured" {
@@ -38,6 +39,17 @@ test "the council never breaks up a player's slab, and does nothing once it's di
   sites = world.town.sites.filter((_, site) => site.retired_at is none).keys()
   world.run_until(5 * day)
   expect world.town.sites.keys() == sites and world.town.land.tiles_with(:closed_road).is_empty()
+}
+
+test "the council goes on ordering slabs, however many of its own are held" {
+  var world = World.new(1)
+  while world.town.now() < 2 * day {
+    id = world.town.next_site
+    world.step()
+    if world.town.sites.has(id) { orders.set_start(id, :held, edit world.town) }
+  }
+
+  expect world.town.sites.count((_, site) => site.holdup == :held) > 8
 }
 
 test "roadworks can't be opened or cleared, and end by themselves" {
