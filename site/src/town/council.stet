@@ -1,6 +1,7 @@
 // The council keeps the town busy. It orders slabs, retires its old ones, and digs up roads at the
 // worst possible times.
 import random { Rng }
+import ../rules/order { Order }
 import ../rules/timing { hour, minute }
 import ./drivers
 import ./grid { Plot, Side, Tile }
@@ -111,7 +112,9 @@ fn find_room(town: Town, edit rng: Rng) -> Plot? {
 }
 
 fn is_well_served(plot: Plot, town: Town) -> Bool {
-  plot.border().count(tile => town.steps_to(tile) is some(steps) and steps <= farthest_site) >= 3
+  plot.border()
+      .count(tile => town.steps_to(tile, Order {}) is some(steps) and steps <= farthest_site)
+    >= 3
 }
 
 // The roads that loaded trucks have still to drive, apart from those at gates.

@@ -173,9 +173,10 @@ fn carriers_for(slab: Int, town: Town) -> List<Carrier> {
   trucks_for(slab, town).filter(carrier => carrier.drive <= planner.longest_drive)
 }
 
-// The trucks that have an open way to a slab, however long.
+// The trucks that a slab's order allows, and that have an open way to it, however long.
 fn trucks_for(slab: Int, town: Town) -> List<Carrier> {
   town.trucks.filter_map(truck => {
+    if not town.order_of(slab).allows_plant(truck.plant) { return none }
     drive = try drive_time(truck.plant, slab, town)
     Carrier { truck: truck.number, plant: truck.plant, drive }
   })
@@ -191,10 +192,11 @@ fn is_stranded(truck: Int, town: Town) -> Bool {
 }
 
 fn holdup_of(need: Need, town: Town) -> Holdup {
-  if town.order_of(need.slab).start == :held { return :held }
+  order = town.order_of(need.slab)
+  if order.start == :held { return :held }
   gate = town.sites[need.slab].gate() else return :no_road
-  if town.plants.is_empty() { return :no_plant }
-  if town.steps_to(gate) is none { return :cut_off }
+  if not town.plants.any((id, _) => order.allows_plant(id)) { return :no_plant }
+  if town.steps_to(gate, order) is none { return :cut_off }
 
   // It's only the trucks' fault if they could do the job when they were all at home.
   at_best = Need { ..need, carriers: carriers_for(need.slab, town) }

@@ -16,6 +16,7 @@ pub fn better_trip(slab: Int, seams: Int, town: Town) -> Trip? {
     trips.filter(trip => trip.is_under_way or (trip.slab != slab and town.is_running(trip.slab)))
   last_at = try own.map(arrival => arrival.at).max()
   for truck in town.trucks {
+    if town.order_of(slab).plant is some(only) and truck.plant != only { continue }
     tiles = town.plants[truck.plant].steps_to(gate, town.land) else continue
     in_the_way = taken.filter(trip => trip.plant == truck.plant)
     for load_at in town.now() + 1..last_at - (9 + tiles) * minute {

@@ -4,6 +4,7 @@ import ./dispatcher
 import ./forecast
 import ./grid { Side, Tile }
 import ./planner
+import ./plant { Plant }
 import ./site { Site }
 import ./town { Town }
 import ./truck { Truck }
@@ -52,7 +53,9 @@ pub fn run_to_the_end(edit town: Town) {
 // This goes by all of the slab's roads, and not by the one that its pump is on.
 fn is_true_holdup(site: Site, town: Town) -> Bool {
   has_road = site.plot.border().any(beside => town.land.has_road(beside))
-  nearest = site.plot.border().filter_map(beside => tiles_from_plant(beside, town)).min()
+  only = town.order_of(site.id).plant
+  plants = town.plants.values().filter(built => only is none or only == built.id)
+  nearest = site.plot.border().filter_map(beside => tiles_from_plant(beside, plants, town)).min()
 
   // A load is all poured in time from 39 tiles away, but to start on more than five loads, a
   // plant's trucks have to keep up.
@@ -63,18 +66,18 @@ fn is_true_holdup(site: Site, town: Town) -> Bool {
   match site.holdup else return false {
     :held => true
     :no_road => not has_road
-    :no_plant => has_road and town.plants.is_empty()
-    :cut_off => has_road and nearest is none and not town.plants.is_empty()
+    :no_plant => has_road and plants.is_empty()
+    :cut_off => has_road and nearest is none and not plants.is_empty()
     :too_far => nearest is some(tiles) and tiles > reach
     // These are stuck for good, where a road has been taken away.
     :trucks_busy => nearest is some(tiles)
-      and tiles <= (if town.plants.size == 1 { reach } else { 39 })
+      and tiles <= (if plants.size == 1 { reach } else { 39 })
       and town.trucks.any(truck => truck.job != :parked)
   }
 }
 
-fn tiles_from_plant(to: Tile, town: Town) -> Int? {
-  town.plants.filter_map((_, built) => tiles_between(built.gate(), to, town)).min()
+fn tiles_from_plant(to: Tile, plants: [Plant], town: Town) -> Int? {
+  plants.filter_map(built => tiles_between(built.gate(), to, town)).min()
 }
 
 fn check_truck(was: Truck, truck: Truck, town: Town) {

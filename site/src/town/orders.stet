@@ -5,17 +5,22 @@ import ./town { Refusal, Town }
 pub fn set_start(slab: Int, start: Start, edit town: Town) {
   if start == town.order_of(slab).start { return }
   change(slab, Order { ..town.order_of(slab), start }, edit town)
-  if start == :held { send_back(slab, edit town) }
+}
+
+// If `only` is none, any plant may serve the slab.
+pub fn set_plant(slab: Int, only: Int?, edit town: Town) {
+  if only == town.order_of(slab).plant { return }
+  if only is some(id) and not town.plants.has(id) { fail Refusal.no_such_plant }
+  change(slab, Order { ..town.order_of(slab), plant: only }, edit town)
 }
 
 fn change(slab: Int, wanted: Order, edit town: Town) {
   if not town.works.set_order(slab, wanted) { fail Refusal.pour_begun }
-  town.unsettle()
-}
-
-// Writes off the loads that have been mixed for a slab.
-fn send_back(slab: Int, edit town: Town) {
   for truck, _ in town.works.loads.filter((_, load) => load.slab == slab) {
-    town.works.write_off(truck)
+    if wanted.start == :held or not wanted.allows_plant(town.works.fleet[truck]) {
+      town.works.write_off(truck)
+    }
   }
+
+  town.unsettle()
 }

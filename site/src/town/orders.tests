@@ -1,14 +1,16 @@
 // The player orders pours, in the opening town at 14:00.
-import ../rules/timing { hour }
 import ./dispatcher
 import ./grid { Plot }
 import ./inspector { run_to, run_to_the_end }
+import ./plant
 import ./report
-import ./samples { at, plot, quiet_afternoon }
+import ./samples { at, plot, quiet_afternoon, tile }
 import ./schedule
 
 // The opening town has three slabs of its own.
 const ours = 4
+const amber = 0
+const cobalt = 1
 
 // As on the page, the dispatcher answers each of these at once.
 fn outline(edit town: Town, where_to: Plot) -> Int {
@@ -19,6 +21,16 @@ fn outline(edit town: Town, where_to: Plot) -> Int {
 
 fn choose_start(edit town: Town, start: Start, slab: Int = ours) {
   set_start(slab, start, edit town)
+  dispatcher.review(edit town)
+}
+
+fn choose_plant(edit town: Town, only: Int?, slab: Int = ours) {
+  set_plant(slab, only, edit town)
+  dispatcher.review(edit town)
+}
+
+fn toggle(edit town: Town, x: Int, y: Int) {
+  town.toggle_closure(tile(x, y))
   dispatcher.review(edit town)
 }
 
@@ -100,4 +112,98 @@ test "a slab can be held at any tick until its first unit is placed, and not aft
   run_to(edit begun, at(14, 23, 15))
   expect set_start(ours, :held, edit begun) fails Refusal.pour_begun
   expect outcome(edit begun) == (48, 0, 0)
+}
+
+// ## From one plant
+
+fn with_the_slab_from(only: Int) -> Town {
+  var town = with_the_slab()
+  choose_plant(edit town, only)
+  town
+}
+
+fn plants_in(town: Town) -> Set<Int> {
+  Set.of(loads(town).map(((truck, _)) => plant.of_truck(truck)))
+}
+
+test "a slab that's Amber only is poured by Amber's trucks, though Cobalt is nearer" {
+  var town = with_the_slab_from(amber)
+  mixed = town.works.mixed
+  expect card(town).only_plant == amber and town.sites[ours].gate() == tile(18, 7)
+  expect outcome(edit town) == (48, 0, 0) and town.works.mixed == mixed + 48
+  trucks = [1, 2, 3, 4, 5, 1]
+  expect loads(town) == List.filled_by(6, k => (trucks[k], at(14, 26, 15) + k * at(0, 15, 30)))
+  expect card(town).only_plant is none
+}
+
+test "the pump goes by the chosen plant alone" {
+  var town = quiet_afternoon()
+  _ = outline(edit town, plot(24, 8, 4, 4))
+  expect town.sites[ours].gate() == tile(28, 10)
+  choose_plant(edit town, amber)
+  expect town.sites[ours].gate() == tile(25, 7)
+  choose_plant(edit town, none)
+  expect town.sites[ours].gate() == tile(28, 10)
+}
+
+test "a slab that its plant can't reach names that plant" {
+  var town = with_the_slab_from(amber)
+  for y in [9, 13] { toggle(edit town, 5, y) }
+  expect card(town).status == "No open road from Amber"
+
+  // This way round is by the eastern bridges, and 46 tiles long.
+  toggle(edit town, 5, 13)
+  toggle(edit town, 14, 12)
+  expect card(town).status == "Too far from Amber"
+  expect outcome(edit town) == (0, 0, 0)
+}
+
+test "a slab whose plant is cleared needs it, after a road, and a new one of that name serves it" {
+  var town = with_the_slab_from(amber)
+  roadless = outline(edit town, plot(1, 0, 3, 3))
+  choose_plant(edit town, amber, slab: roadless)
+  town.clear(tile(2, 11))
+  dispatcher.review(edit town)
+  expect card(town).status == "Needs the Amber plant" and card(town).only_plant == amber
+  expect card(town, slab: roadless).status == "Needs a road beside it"
+  expect set_plant(ours, 2, edit town) fails Refusal.no_such_plant
+
+  town.build_plant(plot(8, 3, 4, 4))
+  expect outcome(edit town) == (48, 0, 0) and plants_in(town) == Set.of([amber])
+}
+
+test "loads that are mixed go back only if their plant is ruled out" {
+  for (only, returned) in [(amber, 16), (cobalt, 0)] {
+    var town = with_the_slab()
+    run_to(edit town, at(14, 20))
+    choose_plant(edit town, only)
+    expect outcome(edit town) == (48, 0, returned) and plants_in(town) == Set.of([only])
+  }
+}
+
+// Truck 9 is sent the long way round, and only Amber could bridge the pause.
+fn cobalt_slab_with_late_load() -> Town {
+  var town = with_the_slab_from(cobalt)
+  run_to(edit town, at(14, 50))
+  toggle(edit town, 22, 7)
+  expect card(town).status == "Seam ahead: a pause of 23 min"
+  town
+}
+
+test "no other plant rescues a slab that's Cobalt only, and its order is fixed once it's begun" {
+  var town = cobalt_slab_with_late_load()
+  expect set_plant(ours, amber, edit town) fails Refusal.pour_begun
+  expect set_start(ours, :held, edit town) fails Refusal.pour_begun
+  expect outcome(edit town) == (48, 1, 0) and plants_in(town) == Set.of([cobalt])
+  expect town.slab(ours).units.first_where(unit => unit.has_seam)?.placed_at == at(15, 27, 45)
+}
+
+test "a rescue is looked for as soon as any plant is chosen" {
+  var town = cobalt_slab_with_late_load()
+  run_to(edit town, at(14, 55))
+  choose_plant(edit town, none)
+  expect card(town).status.starts_with("Pouring until")
+  expect outcome(edit town) == (48, 0, 0)
+  expect loads(town)
+    .any(((truck, placed_at)) => plant.of_truck(truck) == amber and placed_at <= at(15, 24, 45))
 }

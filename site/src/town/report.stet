@@ -26,6 +26,7 @@ pub data Pour {
   pause: Int?,
   mood: Mood,
   status: Text,
+  only_plant: Int?,
   links: List<Link>,
 }
 
@@ -62,6 +63,7 @@ fn pour_at(site: Site, town: Town) -> Pour {
     pause,
     mood,
     status,
+    only_plant: if slab.is_finished() { none } else { town.order_of(site.id).plant },
     links: links_of(site.id, town),
   }
 }
@@ -100,7 +102,8 @@ fn with_seams(going: (Mood, Text), seams: Int) -> (Mood, Text) {
 fn outlook(site: Site, pause: Int, town: Town) -> (Mood, Text) {
   is_running = town.is_running(site.id)
   if site.holdup is some(holdup) {
-    return (if is_running { :strained } else { :waiting }, explain(holdup))
+    only = town.order_of(site.id).plant.map(id => plant.names[id])
+    return (if is_running { :strained } else { :waiting }, explain(holdup, only))
   }
 
   if forecast.must_wait_to_begin(site.id, town) { return (:strained, "Waiting for a late load") }
@@ -121,13 +124,21 @@ fn outlook(site: Site, pause: Int, town: Town) -> (Mood, Text) {
   (:steady, "Pouring until {clock_text(chain[chain.size - 1].last_unit_at())}")
 }
 
-table explain(holdup: Holdup) -> Str {
-  :held        => "On hold"
-  :no_road     => "Needs a road beside it"
-  :no_plant    => "Needs a plant"
-  :cut_off     => "No open road from a plant"
-  :too_far     => "Too far: needs a nearer plant"
-  :trucks_busy => "Waiting for trucks"
+// `only` is the name of the one plant that may serve the slab, if its order has one.
+table explain(holdup: Holdup, only: Str?) -> Text {
+  :held        | _          => "On hold"
+  :no_road     | _          => "Needs a road beside it"
+  :no_plant    | none       => "Needs a plant"
+  :no_plant    | some(name) => "Needs the {name} plant"
+  :cut_off     | none       => "No open road from a plant"
+  :cut_off     | some(name) => "No open road from {name}"
+  :too_far     | none       => "Too far: needs a nearer plant"
+  :too_far     | some(name) => "Too far from {name}"
+  :trucks_busy | _          => "Waiting for trucks"
+}
+
+pub fn plant_text(only: Int?) -> Text {
+  if only is some(id) { "{plant.names[id]} only" } else { "Any plant" }
 }
 
 // This rounds up, so that a pause which leaves a seam never reads as the 20 minutes that's allowed.

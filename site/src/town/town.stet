@@ -19,6 +19,7 @@ pub table Refusal | reason: Str {
   truck_on_road   | "There's a truck on that road."
   roadworks       | "The council is still digging there. Draw a road round it."
   pour_begun      | "That pour has begun, so it can only be opened to any plant."
+  no_such_plant   | "That plant has been cleared."
 }
 
 // A road that the council has closed, which nobody else can open.
@@ -182,7 +183,7 @@ fn Town.choose_gate(self, at: Site) -> Tile? {
   if @is_pouring_at(at.id) { return at.gate() }
   roads = @best_roads(at)
   if at.gate() is some(gate) and roads.has(gate) {
-    if @is_running(at.id) or @steps_to(gate) is none { return gate }
+    if @is_running(at.id) or @steps_to(gate, @order_of(at.id)) is none { return gate }
   }
 
   roads.min_by(tile => @awkwardness(tile, at))
@@ -191,14 +192,14 @@ fn Town.choose_gate(self, at: Site) -> Tile? {
 // The roads beside a slab that trucks can serve best.
 fn Town.best_roads(self, at: Site) -> List<Tile> {
   roads = at.plot.border().filter(tile => @land.has_road(tile))
-  least = roads.map(tile => @remoteness(tile)).min()
-  roads.filter(tile => @remoteness(tile) == least)
+  least = roads.map(tile => @remoteness(tile, at)).min()
+  roads.filter(tile => @remoteness(tile, at) == least)
 }
 
 // All drives that are short enough for any pour count the same, and so do all that are too long for
 // a single load. It's worst to have no open way at all.
-fn Town.remoteness(self, road: Tile) -> Int {
-  steps = @steps_to(road) else return indefinitely
+fn Town.remoteness(self, road: Tile, at: Site) -> Int {
+  steps = @steps_to(road, @order_of(at.id)) else return indefinitely
   (steps * ticks_per_tile).clamp(planner.steady_drive, planner.longest_drive + 1)
 }
 
@@ -209,10 +210,16 @@ fn Town.awkwardness(self, gate: Tile, at: Site) -> Int {
       (id, other) => id != at.id and other.gate() == gate and not @slab(id).is_finished()
     )
   reach = ((gate.center() - at.plot.center()).length_squared() * 2).to_int_clamped(0, 999)
-  reach + (@steps_to(gate) else 0) + (if is_shared { 20 } else { 0 })
+  reach + (@steps_to(gate, @order_of(at.id)) else 0) + (if is_shared { 20 } else { 0 })
 }
 
-// The number of tiles from the nearest plant.
-pub fn Town.steps_to(self, tile: Tile) -> Int? {
-  @plants.filter_map((_, built) => built.steps_to(tile, @land)).min()
+// The number of tiles from the nearest plant that an order allows.
+pub fn Town.steps_to(self, tile: Tile, given: Order) -> Int? {
+  @plants
+    .filter_map((id, built) => if given.allows_plant(id) {
+      built.steps_to(tile, @land)
+    } else {
+      none
+    })
+    .min()
 }
