@@ -95,7 +95,7 @@ fn save_seam(slab: Int, edit town: Town) -> Bool {
 }
 
 // A bare slab has none, since it isn't begun until they've gone.
-fn seams_ahead(slab: Int, town: Town) -> Int {
+pub fn seams_ahead(slab: Int, town: Town) -> Int {
   planner.seams_in(forecast.chain_for(slab, town), town.slab(slab).last_placed_at() else return 0)
 }
 

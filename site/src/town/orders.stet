@@ -1,5 +1,6 @@
 // The player's changes to a slab's order. The dispatcher answers each at its next review.
 import ../rules/order { Order, Start }
+import ./dispatcher
 import ./town { Refusal, Town }
 
 pub fn set_start(slab: Int, start: Start, edit town: Town) {
@@ -23,4 +24,22 @@ fn change(slab: Int, wanted: Order, edit town: Town) {
   }
 
   town.unsettle()
+}
+
+// Whether a begun slab would end with fewer seams if it were opened to any plant now. That's tried
+// on a copy of the town, so the answer is just what the dispatcher would do.
+pub fn could_any_plant_save(slab: Int, town: Town) -> Bool {
+  if town.order_of(slab).plant is none or not town.slab(slab).is_begun() { return false }
+  seams = seams_to_come(slab, town)
+  if seams == 0 { return false }
+
+  var trial = copy town
+  set_plant(slab, none, edit trial) catch e { panic("any plant is refused: {e.reason}") }
+  dispatcher.review(edit trial)
+  seams_to_come(slab, trial) < seams
+}
+
+// A pour whose rest can't be booked will run dry, which makes one more.
+fn seams_to_come(slab: Int, town: Town) -> Int {
+  dispatcher.seams_ahead(slab, town) + (if town.works.shortfall(slab) > 0 { 1 } else { 0 })
 }

@@ -207,3 +207,33 @@ test "a rescue is looked for as soon as any plant is chosen" {
   expect loads(town)
     .any(((truck, placed_at)) => plant.of_truck(truck) == amber and placed_at <= at(15, 24, 45))
 }
+
+test "a card says that another plant could save the pour for just as long as that's true" {
+  var town = cobalt_slab_with_late_load()
+  while not town.slab(ours).is_finished() {
+    expect card(town).could_be_saved == (town.now() <= at(14, 58, 30))
+    if town.now() <= at(15, 0) {
+      var opened = copy town
+      choose_plant(edit opened, none)
+      expect not card(opened).could_be_saved
+      expect (outcome(edit opened).1 == 0) == card(town).could_be_saved
+    }
+
+    run_to(edit town, town.now() + 1)
+  }
+}
+
+test "another plant could save a pour that's cut off from its own, unless that's cut off too" {
+  var town = with_the_slab_from(amber)
+  run_to(edit town, at(14, 30))
+  expect not card(town).could_be_saved
+  for y in [9, 13] { toggle(edit town, 5, y) }
+  expect card(town).status == "No open road from Amber" and card(town).could_be_saved
+
+  var opened = copy town
+  choose_plant(edit opened, none)
+  expect outcome(edit opened).1 == 0
+
+  toggle(edit town, 28, 11)
+  expect not card(town).could_be_saved
+}

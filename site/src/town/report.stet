@@ -3,6 +3,7 @@ import shading { Vec2, vec2 }
 import ../rules/slab { Slab }
 import ../rules/timing { allowed_gap, clock_text, drum_units, minute }
 import ./forecast
+import ./orders
 import ./planner
 import ./plant
 import ./site { Holdup, Site }
@@ -27,6 +28,7 @@ pub data Pour {
   mood: Mood,
   status: Text,
   only_plant: Int?,
+  could_be_saved: Bool,
   links: List<Link>,
 }
 
@@ -64,6 +66,7 @@ fn pour_at(site: Site, town: Town) -> Pour {
     mood,
     status,
     only_plant: if slab.is_finished() { none } else { town.order_of(site.id).plant },
+    could_be_saved: orders.could_any_plant_save(site.id, town),
     links: links_of(site.id, town),
   }
 }
