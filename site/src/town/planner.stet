@@ -1,8 +1,8 @@
 // Works out chains of trips. It only proposes them, and Works.book checks each one.
 import ../rules/diary { Diary, Trip }
 import ../rules/timing {
-  allowed_gap, bay_time, drum_units, hour, loading_time, minute, ticks_per_tile, ticks_per_unit,
-  washing_time, working_life,
+  allowed_gap, bay_time, drum_units, hour, indefinitely, loading_time, minute, ticks_per_tile,
+  ticks_per_unit, washing_time, working_life,
 }
 
 // The planner leaves at least this long between loads, for the trucks to change over.
@@ -36,6 +36,56 @@ pub fn plan_pour(need: Need, diary: Diary) -> List<Trip>? {
   for delay in 0..=look_ahead by start_step {
     chain = chain_from(need.now + delay, need, diary, rhythm) else continue
     if chain.first() is some(first) and first.load_at <= need.now + look_ahead { return chain }
+  }
+
+  none
+}
+
+// A steady chain for a new pour that starts at `set_time`, or else as soon after as one is found.
+// It's none only if the trucks couldn't keep up, however long it waited for them.
+pub fn plan_pour_at(set_time: Int, need: Need, diary: Diary) -> List<Trip>? {
+  if quickest_rhythm(need, steady_gap) is none { return none }
+  var taken = diary.trips.values(), start = set_time
+  all_free_at = taken.map(trip => trip.free_at).filter(at => at < indefinitely).max() else need.now
+  loop {
+    taken.retain(trip => trip.free_at > start - working_life)
+    first = try first_trip(start, start == set_time, need, taken)
+    var least_overrun = indefinitely
+    for pause in pauses_up_to(steady_gap) {
+      rhythm = Rhythm { pause, limit: steady_gap }
+      chain = try add_loads([first], first.last_unit_at() + pause, need, taken, rhythm)
+      if overrun(chain, rhythm) == 0 { return chain }
+      least_overrun = min(least_overrun, overrun(chain, rhythm))
+    }
+
+    if start > all_free_at + working_life { return none }
+
+    // The load that was too late can't come any sooner, so the start has to move toward it.
+    start = first.pour_at + max(least_overrun, minute)
+  }
+}
+
+// The trip that can pour soonest from `start` on. It's only at the set time that one `may_wait`,
+// since nothing else would keep its driver from pouring.
+fn first_trip(start: Int, may_wait: Bool, need: Need, taken: [Trip]) -> Trip? {
+  units = min(need.units, drum_units)
+  var offers = need.carriers.map(carrier => earliest_trip(carrier, units, start, need, taken))
+  if may_wait {
+    offers += offers.filter_map(offer => loaded_early(offer, start, need.now, taken))
+  }
+
+  offers.min_by(offer => (offer.pour_at, offer.free_at - offer.load_at))
+}
+
+// A trip that would be late for `start`, with its truck loaded before the bay is taken.
+fn loaded_early(late: Trip, start: Int, now: Int, taken: [Trip]) -> Trip? {
+  by = late.pour_at - start
+  var trip = Trip { ..late, load_at: late.load_at - by, pour_at: start, free_at: late.free_at - by }
+  while trip.load_at > now and trip.is_workable() {
+    other = taken.first_where(booked => booked.clashes_with(trip)) else return trip
+    if other.truck == trip.truck { return none }
+    load_at = other.load_at - bay_time
+    trip = Trip { ..trip, load_at, wait: trip.wait + trip.load_at - load_at }
   }
 
   none
@@ -95,23 +145,29 @@ pub fn seams_in(chain: [Trip], dry_at: Int) -> Int {
   pauses_in(chain, dry_at).count(pause => pause > allowed_gap)
 }
 
-// Gives each load in turn to the best truck.
 fn chain_from(start: Int, need: Need, diary: Diary, rhythm: Rhythm) -> List<Trip>? {
+  chain = try add_loads([], start, need, diary.trips.values(), rhythm)
+  if overrun(chain, rhythm) == 0 { chain } else { none }
+}
+
+// How far a chain's last pause is over the rhythm's limit.
+fn overrun(chain: [Trip], rhythm: Rhythm) -> Int {
+  [.., before, last] = chain else return 0
+  max(last.pour_at - before.last_unit_at() - (rhythm.limit else return 0), 0)
+}
+
+// Gives each load in turn to the best truck, from `start` on. It stops at one that overruns.
+fn add_loads(begun: [Trip], start: Int, need: Need, booked: [Trip], rhythm: Rhythm) -> List<Trip>? {
   // A short drive is worth a slightly longer pause, but never one that's too long.
   leeway = min(2 * minute, (rhythm.limit else allowed_gap) - rhythm.pause)
-  var chain = List<Trip>(), taken = diary.trips.values(), left = need.units, due = start
-  while left > 0 {
+  var chain: List<Trip> = copy begun, taken = booked + begun, due = start
+  var left = need.units - begun.sum(trip => Int(trip.units))
+  while left > 0 and overrun(chain, rhythm) == 0 {
     units = min(left, drum_units)
     offers = need.carriers.map(carrier => earliest_trip(carrier, units, due, need, taken))
     trip = try offers.min_by(
       offer => (max(offer.pour_at, due + leeway), offer.free_at - offer.load_at, offer.pour_at)
     )
-    if rhythm.limit is some(limit)
-        and chain.last() is some(last)
-        and trip.pour_at - last.last_unit_at() > limit {
-      return none
-    }
-
     chain.push(trip)
     taken.push(trip)
     left -= units

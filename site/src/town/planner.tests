@@ -113,3 +113,56 @@ test "every chain that's proposed can be booked, and is steady" (
     expect chain.all(trip => trip.last_unit_at() <= trip.load_at + 60 * minute)
   }
 }
+
+// ## Set times
+
+test "idle trucks start at the very tick that's set, or as soon as they can get there" {
+  for (set_time, starts_at) in [(0, 1 + 19 * minute), (78, 78), (24 * hour, 24 * hour)] {
+    chain = plan_pour_at(set_time, need(48, 5, 10), Diary.new()) else panic("no chain")
+    expect chain[0].pour_at == starts_at and chain.all(trip => trip.wait == 0)
+    expect pauses_in(chain[1..], chain[0].last_unit_at()) == List.filled(5, 5 * minute)
+  }
+
+  expect plan_pour_at(hour, need(80, 2, 10), Diary.new()) is none
+}
+
+test "a first load whose bay is taken is mixed early, unless it would then expire" {
+  for (minutes_away, starts_at, wait) in [
+    (10, 2 * hour, 4 * minute),
+    (39, 2 * hour + 4 * minute, 0),
+  ] {
+    var works = works_with(2)
+    works.add_slab(0, 8)
+    first = plan_pour_at(2 * hour, need(8, 2, minutes_away), works.diary) else panic("no chain")
+    expect works.book(0, first)
+    second = plan_pour_at(2 * hour, need(8, 2, minutes_away), works.diary) else panic("no chain")
+    expect (second[0].pour_at, Int(second[0].wait)) == (starts_at, wait)
+  }
+}
+
+type Quarter = Int where 0 <= it <= 12
+
+test "a pour with a set time is booked whenever idle trucks could do it, and is steady" (
+  trucks: Few,
+  pours: [(Volume, MinutesAway, Quarter); 5],
+) {
+  var works = works_with(trucks)
+  for slab, (volume, minutes_away, quarter) in pours {
+    works.add_slab(slab, volume)
+    (wanted, set_time) = (need(volume, trucks, minutes_away, slab: slab), quarter * 15 * minute)
+    plan = plan_pour_at(set_time, wanted, works.diary)
+    expect (plan is none) == (plan_pour(wanted, Diary.new()) is none)
+    chain = plan else continue
+
+    // Trying every tick in turn does no better, to within a minute.
+    for start in set_time..chain[0].pour_at - minute {
+      for pause in [5 * minute, 7 * minute + 2, 10 * minute] {
+        tried = chain_from(start, wanted, works.diary, Rhythm { pause, limit: 10 * minute })
+        expect tried?.first()?.pour_at != start
+      }
+    }
+
+    expect works.book(slab, chain) and chain[0].pour_at >= set_time
+    expect pauses_in(chain[1..], chain[0].last_unit_at()).all(pause => 0 < pause <= 10 * minute)
+  }
+}
