@@ -1,9 +1,17 @@
 // What the player has ordered for a slab: when its pour starts, and which plant serves it.
+import ./timing { day, minute }
+
+pub const quarter_hour = 15 * minute
 
 pub type Start = soon | held | at(tick: Int)
 
 // If `plant` is none, any plant may serve the slab.
 pub data Order { start: Start = :soon, plant: Int? = none }
+
+// The times that a start can be set for, which are the quarter hours in the next 24 hours.
+pub fn times_after(now: Int) -> List<Int> {
+  List.filled_by(day / quarter_hour, k => (now / quarter_hour + 1 + k) * quarter_hour)
+}
 
 pub fn Order.set_time(self) -> Int? {
   if @start is :at(tick) { tick } else { none }

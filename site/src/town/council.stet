@@ -45,7 +45,13 @@ fn has_trucks_to_spare(town: Town) -> Bool {
 }
 
 // A slab that the player has put off doesn't count toward any of the council's limits.
-fn is_put_off(slab: Int, town: Town) -> Bool { town.order_of(slab).start == :held }
+fn is_put_off(slab: Int, town: Town) -> Bool {
+  match town.order_of(slab).start {
+    :soon => false
+    :held => true
+    :at(tick) => town.now() < tick
+  }
+}
 
 fn order_slab(edit town: Town, edit rng: Rng) {
   if own_slabs(town).size >= most_slabs { retire_oldest(edit town) }

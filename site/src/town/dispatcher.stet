@@ -17,7 +17,8 @@ pub fn step(edit town: Town) {
   drivers.step(edit town)
 }
 
-// Pours that are running come first, so new ones only get the trucks that those leave.
+// Pours that are running come first, so new ones only get the trucks that those leave. Of the new
+// ones, those with a set time come first.
 pub fn review(edit town: Town) {
   has_land_changed = town.survey()
   if not has_land_changed and town.now() % minute != 0 { return }
@@ -26,7 +27,9 @@ pub fn review(edit town: Town) {
   is_shaken = has_land_changed or not retimed.is_empty()
   unfinished = town.sites.keys().filter(id => not town.slab(id).is_finished())
   running = unfinished.filter(id => town.is_running(id))
-  waiting = unfinished.filter(id => not town.is_running(id))
+  waiting = unfinished
+    .filter(id => not town.is_running(id))
+    .sorted_by(id => (town.order_of(id).set_time() else indefinitely, id))
   strained = running.filter(
     id => retimed.has(id)
       or is_strained(id, town)
@@ -59,8 +62,13 @@ fn fits_roads(trip: Trip, town: Town) -> Bool {
 fn book_pour(slab: Int, edit town: Town) {
   town.works.cancel(slab)
   need = need_of(slab, town)
-  is_held = town.order_of(slab).start == :held
-  settle(need, if is_held { none } else { planner.plan_pour(need, town.works.diary) }, edit town)
+  proposal = match town.order_of(slab).start {
+    :soon => planner.plan_pour(need, town.works.diary)
+    :held => none
+    :at(tick) => planner.plan_pour_at(tick, need, town.works.diary)
+  }
+
+  settle(need, proposal, edit town)
 }
 
 fn book_rest(slab: Int, edit town: Town) {

@@ -27,7 +27,8 @@ fn retime(out: [Truck], edit town: Town) -> Set<Int> {
     trip = town.works.diary.trips[load.trip]
     var pour_at = trip.pour_at
     if not load.is_written_off {
-      pour_at = max(arrival(truck, town), pump_free_at.get(load.slab) else 0)
+      ready_at = max(arrival(truck, town), town.order_of(load.slab).set_time() else 0)
+      pour_at = max(ready_at, pump_free_at.get(load.slab) else 0)
       is_wanted = town.works.slabs.get(load.slab)?.is_finished() == false
       if not is_wanted or load.mixed_at + working_life < pour_at < indefinitely {
         town.works.write_off(truck.number)

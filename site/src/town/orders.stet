@@ -1,10 +1,12 @@
 // The player's changes to a slab's order. The dispatcher answers each at its next review.
 import ../rules/order { Order, Start }
 import ./dispatcher
+import ./forecast
 import ./town { Refusal, Town }
 
 pub fn set_start(slab: Int, start: Start, edit town: Town) {
   if start == town.order_of(slab).start { return }
+  if start is :at(tick) and not order.times_after(town.now()).has(tick) { fail Refusal.bad_time }
   change(slab, Order { ..town.order_of(slab), start }, edit town)
 }
 
@@ -16,13 +18,21 @@ pub fn set_plant(slab: Int, only: Int?, edit town: Town) {
 }
 
 fn change(slab: Int, wanted: Order, edit town: Town) {
+  is_put_off = match wanted.start {
+    :soon => false
+    :held => true
+    :at(tick) => forecast.chain_for(slab, town).first() is some(first) and tick > first.pour_at
+  }
+
   if not town.works.set_order(slab, wanted) { fail Refusal.pour_begun }
   for truck, _ in town.works.loads.filter((_, load) => load.slab == slab) {
-    if wanted.start == :held or not wanted.allows_plant(town.works.fleet[truck]) {
+    if is_put_off or not wanted.allows_plant(town.works.fleet[truck]) {
       town.works.write_off(truck)
     }
   }
 
+  // A slab that has no load out is booked afresh, and not by what suited its old order.
+  if not town.is_running(slab) { town.works.cancel(slab) }
   town.unsettle()
 }
 

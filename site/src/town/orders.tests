@@ -1,7 +1,8 @@
 // The player orders pours, in the opening town at 14:00.
+import ../rules/timing { day, minute }
 import ./dispatcher
 import ./grid { Plot }
-import ./inspector { run_to, run_to_the_end }
+import ./inspector { run_on_time, run_to, run_to_the_end }
 import ./plant
 import ./report
 import ./samples { at, plot, quiet_afternoon, tile }
@@ -236,4 +237,141 @@ test "another plant could save a pour that's cut off from its own, unless that's
 
   toggle(edit town, 28, 11)
   expect not card(town).could_be_saved
+}
+
+// ## At a set time
+
+fn with_the_slab_at(tick: Int) -> Town {
+  var town = with_the_slab()
+  choose_start(edit town, :at(tick))
+  town
+}
+
+// When the first load was mixed, and when its first unit was placed.
+fn first_unit(town: Town, slab: Int = ours) -> (Int, Int) {
+  (town.slab(slab).units[0].mixed_at, town.slab(slab).units[0].placed_at)
+}
+
+test "a slab with a set time is booked at once, and begins at that very tick" {
+  var town = with_the_slab_at(at(16, 0))
+  expect card(town).status == "Booked to start at 16:00"
+  expect outcome(edit town) == (48, 0, 0) and first_unit(town) == (at(15, 37), at(16, 0))
+  expect town.slab(ours).last_placed_at() == at(17, 28)
+}
+
+test "a slab that's set for too soon says when it will start, and when it was asked for" {
+  var town = with_the_slab_at(at(14, 15))
+  run_to(edit town, at(14, 20))
+  expect card(town).status == "Booked to start at 14:23, asked for 14:15"
+  expect outcome(edit town) == (48, 0, 0) and first_unit(town).1 == at(14, 23, 15)
+}
+
+test "a start is tomorrow's until midnight" {
+  var town = with_the_slab_at(day + at(9, 0))
+  expect card(town).status == "Booked to start at 09:00 tomorrow"
+  run_to(edit town, day)
+  expect card(town).status == "Booked to start at 09:00"
+  expect outcome(edit town) == (48, 0, 0) and first_unit(town).1 == day + at(9, 0)
+}
+
+test "a start can only be set for a quarter hour in the next 24 hours" {
+  var town = with_the_slab()
+  for tick in [at(13, 45), at(14, 0), at(14, 20), day + at(14, 15)] {
+    expect set_start(ours, :at(tick), edit town) fails Refusal.bad_time
+  }
+
+  expect set_start(ours, :at(day + at(14, 0)), edit town) succeeds
+}
+
+test "a slab with a set time goes ahead of an older one, which is booked round it" {
+  var town = quiet_afternoon()
+  (older, newer) = (outline(edit town, plot(23, 13, 4, 3)), outline(edit town, plot(17, 3, 3, 4)))
+  for slab in [older, newer] { choose_plant(edit town, cobalt, slab: slab) }
+  expect card(town, slab: older).status == "Booked to start at 14:17"
+  expect card(town, slab: newer).status == "Booked to start at 15:20"
+
+  choose_start(edit town, :at(at(15, 0)), slab: newer)
+  expect outcome(edit town, slab: newer) == (48, 0, 0)
+  expect first_unit(town, slab: newer).1 == at(15, 0)
+  expect outcome(edit town, slab: older) == (48, 0, 0)
+}
+
+test "of two slabs that need the same trucks, the earlier time comes first, and then the number" {
+  for (older_time, winner) in [(at(16, 0), ours), (at(16, 15), ours + 1)] {
+    var town = quiet_afternoon()
+    (older, newer) = (outline(edit town, plot(23, 13, 4, 3)), outline(edit town, plot(17, 3, 3, 4)))
+    for (slab, tick) in [(newer, at(16, 0)), (older, older_time)] {
+      choose_plant(edit town, amber, slab: slab)
+      choose_start(edit town, :at(tick), slab: slab)
+    }
+
+    expect card(town, slab: winner).status == "Booked to start at 16:00"
+    expect card(town, slab: older + newer - winner).status.contains(", asked for 16:")
+  }
+}
+
+test "a set time takes no truck from a running pour, and is booked however long that takes" {
+  var town = with_the_slab_from(amber)
+  choose_start(edit town, :held)
+  long = outline(edit town, plot(29, 13, 7, 3))
+  choose_plant(edit town, amber, slab: long)
+  run_to(edit town, at(14, 1))
+  booked = forecast.chain_for(long, town)
+
+  choose_start(edit town, :at(at(14, 30)))
+  expect forecast.chain_for(long, town) == booked
+  starts_at = forecast.chain_for(ours, town)[0].pour_at
+  expect starts_at > at(17, 0)
+  expect outcome(edit town) == (48, 0, 0) and first_unit(town).1 == starts_at
+}
+
+test "two slabs can start together, though their first loads need the same bay at once" {
+  var town = quiet_afternoon()
+  slabs = [plot(26, 9, 2, 2), plot(26, 12, 2, 2)].map(where_to => outline(edit town, where_to))
+  for slab in slabs { choose_start(edit town, :at(at(15, 0)), slab: slab) }
+  expect town.works.diary.trips.any((_, trip) => trip.wait > 0)
+  run_on_time(edit town, 120 * minute)
+  expect slabs.all(slab => first_unit(town, slab: slab).1 == at(15, 0))
+}
+
+// It's mixed for the long way round, which is opened before it leaves.
+fn first_truck_early() -> Town {
+  var town = with_the_slab()
+  toggle(edit town, 22, 7)
+  choose_plant(edit town, cobalt)
+  choose_start(edit town, :at(at(15, 0)))
+  run_to(edit town, at(14, 25))
+  toggle(edit town, 22, 7)
+  town
+}
+
+test "a truck that comes early waits at the pump" {
+  var town = first_truck_early()
+  run_to(edit town, at(14, 42) - 1)
+  expect not town.trucks.any(truck => truck.is_at(tile(18, 7)))
+  run_to(edit town, at(14, 42))
+  expect town.trucks.any(truck => truck.is_at(tile(18, 7)))
+  expect card(town).status == "Booked to start at 15:00"
+  expect outcome(edit town) == (48, 0, 0) and first_unit(town) == (at(14, 19), at(15, 0))
+}
+
+test "a load that's waiting goes back for a later time, and is poured for a sooner one" {
+  for (start, starts_at, returned) in [
+    (Start.at(at(15, 15)), at(15, 15), 8),
+    (Start.at(at(14, 45)), at(14, 45), 0),
+    (Start.soon, at(14, 43, 15), 0),
+  ] {
+    var town = first_truck_early()
+    run_to(edit town, at(14, 43))
+    choose_start(edit town, start)
+    expect outcome(edit town) == (48, 0, returned) and first_unit(town).1 == starts_at
+  }
+}
+
+test "a load that's mixed is kept for the very time that it's booked to start" {
+  var town = with_the_slab_at(at(15, 0))
+  run_to(edit town, at(14, 40))
+  set_start(ours, :soon, edit town)
+  choose_start(edit town, :at(at(15, 0)))
+  expect outcome(edit town) == (48, 0, 0) and first_unit(town) == (at(14, 37), at(15, 0))
 }

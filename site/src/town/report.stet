@@ -1,7 +1,7 @@
 // How each pour is going, in the words and figures that the page shows.
 import shading { Vec2, vec2 }
 import ../rules/slab { Slab }
-import ../rules/timing { allowed_gap, clock_text, drum_units, minute }
+import ../rules/timing { allowed_gap, clock_text, day, drum_units, minute }
 import ./forecast
 import ./orders
 import ./planner
@@ -121,10 +121,26 @@ fn outlook(site: Site, pause: Int, town: Town) -> (Mood, Text) {
 
   first = chain.first() else return (:waiting, "Waiting for the dispatcher")
   if not town.slab(site.id).is_begun() {
-    return (:steady, "Booked to start at {clock_text(first.pour_at)}")
+    return (:steady, booked_text(first.pour_at, town.order_of(site.id).set_time(), town.now()))
   }
 
   (:steady, "Pouring until {clock_text(chain[chain.size - 1].last_unit_at())}")
+}
+
+fn booked_text(starts_at: Int, set_time: Int?, now: Int) -> Text {
+  asked_for = set_time else return "Booked to start at {clock_text(starts_at)}"
+  booked = "Booked to start at {time_text(starts_at, now)}"
+  if starts_at < asked_for + minute {
+    booked
+  } else {
+    "{booked}, asked for {clock_text(asked_for)}"
+  }
+}
+
+// The time of day, and which day if it's a later one.
+pub fn time_text(tick: Int, now: Int) -> Text {
+  if tick / day <= now / day { return clock_text(tick) }
+  "{clock_text(tick)} {if tick / day == now / day + 1 { "tomorrow" } else { "on day {tick / day + 1}" }}"
 }
 
 // `only` is the name of the one plant that may serve the slab, if its order has one.

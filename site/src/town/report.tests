@@ -84,3 +84,16 @@ test "with no plant in town a slab needs one, unless it has no road either" {
   dispatcher.review(edit town)
   expect pours_in(town)[..2].map(pour => pour.status) == ["Needs a plant", "Needs a road beside it"]
 }
+
+test "a start gives its day only if it has a set time, and what was asked only if that differs" {
+  now = 23 * hour
+  for (starts_at, set_time, text) in [
+    (day, none, "00:00"),
+    (day + 3, some(day), "00:00 tomorrow"),
+    (day + minute, some(day - 15 * minute), "00:01 tomorrow, asked for 23:45"),
+    (day - minute, some(day - 15 * minute), "23:59, asked for 23:45"),
+    (2 * day + hour, some(day + 22 * hour), "01:00 on day 3, asked for 22:00"),
+  ] {
+    expect booked_text(starts_at, set_time, now) == "Booked to start at {text}"
+  }
+}

@@ -19,6 +19,7 @@ pub table Refusal | reason: Str {
   truck_on_road   | "There's a truck on that road."
   roadworks       | "The council is still digging there. Draw a road round it."
   pour_begun      | "That pour has begun, so it can only be opened to any plant."
+  bad_time        | "A start has to be at a quarter hour in the next 24 hours."
   no_such_plant   | "That plant has been cleared."
 }
 

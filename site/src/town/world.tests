@@ -52,6 +52,16 @@ test "the council goes on ordering slabs, however many of its own are held" {
   expect world.town.sites.count((_, site) => site.holdup == :held) > 8
 }
 
+test "the council goes on ordering slabs while others wait for their set times" {
+  var world = World.new(1)
+  for outline in [plot(17, 3, 3, 4), plot(23, 13, 4, 3), plot(24, 8, 4, 4)] {
+    orders.set_start(world.town.outline_slab(outline, true), :at(day), edit world.town)
+  }
+
+  world.run_until(12 * hour)
+  expect world.town.sites.count((_, site) => not site.is_players) > 3
+}
+
 test "roadworks can't be opened or cleared, and end by themselves" {
   var world = World.new(1)
   world.town.start_roadworks(tile(14, 4), 11 * hour)
