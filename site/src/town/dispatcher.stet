@@ -6,6 +6,7 @@ import ./forecast
 import ./planner { Carrier, Need }
 import ./rescue { Pour }
 import ./site { Holdup }
+import ./timetable
 import ./town { Town }
 
 const retry_time = 5 * minute
@@ -20,6 +21,7 @@ pub fn step(edit town: Town) {
 // Pours that are running come first, so new ones only get the trucks that those leave. Of the new
 // ones, those with a set time come first.
 pub fn review(edit town: Town) {
+  is_settled = town.is_settled()
   has_land_changed = town.survey()
   if not has_land_changed and town.now() % minute != 0 { return }
 
@@ -36,12 +38,20 @@ pub fn review(edit town: Town) {
       or (is_shaken and forecast.is_seam_ahead(id, town))
   )
 
+  promised = timetable.bookings_of(waiting, town)
   if is_shaken {
     for id in waiting { town.works.cancel(id) }
   }
 
   for id in strained { book_rest(id, edit town) }
-  if is_shaken { send_spares(running, edit town) }
+  if is_shaken {
+    send_spares(running, edit town)
+
+    // The trucks of a slab that's been cleared are retimed too, but they aren't late.
+    is_any_late = town.sites.any((id, _) => retimed.has(id))
+    timetable.book(promised, is_settled and not is_any_late, edit town)
+  }
+
   if is_shaken or town.now() % retry_time == 0 {
     for id in waiting.filter(id => town.works.shortfall(id) > 0) { book_pour(id, edit town) }
   }
@@ -55,11 +65,11 @@ fn is_strained(slab: Int, town: Town) -> Bool {
     )
 }
 
-fn fits_roads(trip: Trip, town: Town) -> Bool {
+pub fn fits_roads(trip: Trip, town: Town) -> Bool {
   drive_time(trip.plant, trip.slab, town) == trip.drive()
 }
 
-fn book_pour(slab: Int, edit town: Town) {
+pub fn book_pour(slab: Int, edit town: Town) {
   town.works.cancel(slab)
   need = need_of(slab, town)
   proposal = match town.order_of(slab).start {

@@ -116,6 +116,16 @@ fn is_cut_off(truck: Truck, town: Town) -> Bool {
 fn check_slab(id: Int, town: Town) {
   (site, slab) = (town.sites[id], town.slab(id))
 
+  // Nothing is booked or on its way to a slab that's held, or from a plant that's ruled out.
+  given = town.order_of(id)
+  for _, trip in town.works.diary.trips {
+    if trip.slab != id or (trip.is_under_way and town.works.loads[trip.truck].is_written_off) {
+      continue
+    }
+
+    expect given.start != :held and (given.plant is none or given.plant == trip.plant)
+  }
+
   // No load is booked that the slab has no room for, unless it'll all be poured and saves a seam.
   booked = town.works.diary.units_booked(id, town.now())
   if booked > 0 and slab.units.size + town.works.units_on_the_way(id) + booked > slab.volume {

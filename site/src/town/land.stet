@@ -6,7 +6,12 @@ import ./grid { Plot, Tile, columns, rows }
 pub type Cover = bare | tree | built | road | closed_road
 
 // `edition` goes up at each change, so that what's worked out from the land can be kept until then.
-pub type Land { covers: List<Cover>, pub readonly edition: Int = 0 }
+// `road_edition` goes up only when a road changes.
+pub type Land {
+  covers: List<Cover>,
+  pub readonly edition: Int = 0,
+  pub readonly road_edition: Int = 0,
+}
 
 pub fn Land.new() -> Land { Land { covers: List.filled(columns * rows, Cover.bare) } }
 
@@ -36,6 +41,7 @@ pub fn Land.can_build(self, plot: Plot) -> Bool {
 pub fn Land.set(edit self, tile: Tile, cover: Cover) {
   require tile.is_on_map()
 
+  if @has_road(tile) or cover is :road | :closed_road { @road_edition += 1 }
   @covers[tile.index()] = cover
   @edition += 1
 }

@@ -1,12 +1,15 @@
 // These play the opening town roughly, and check it from outside at every tick.
+import random { Rng }
+import ../rules/order
 import ../rules/timing { hour, minute }
 import ./dispatcher
 import ./drivers
 import ./forecast
 import ./hindsight
 import ./inspector { run_checked, run_on_time, run_to_the_end }
+import ./orders
 import ./planner
-import ./samples { busy_town, plot, tile }
+import ./samples { busy_town, outline_anywhere, plot, tile }
 
 type X = Int where -1 <= it <= 36
 type Y = Int where -1 <= it <= 24
@@ -237,4 +240,79 @@ test "a load that's booked between two seams is put back to join the rest, which
   make(:toggle(196), edit town)
   expect_no_needless_seam(edit town)
   expect town.slab(1).is_finished() and town.slab(1).seams() == 1
+}
+
+// ## Orders
+
+// Changes one setting of an unfinished slab, which is most often one that's about to begin.
+fn reorder(edit town: Town, edit rng: Rng) {
+  unfinished = town.sites.keys().filter(id => not town.slab(id).is_finished())
+  due = unfinished.filter(id => town.is_running(id) and not town.slab(id).is_begun())
+  id = rng.choice(unfinished + due + due) else return
+  match rng.below(8) {
+    0 => orders.set_start(id, :held, edit town)
+    1 => orders.set_start(id, :soon, edit town)
+    2..=4 => orders.set_start(id, :at(order.times_after(town.now())[rng.below(6)]), edit town)
+    5 => orders.set_plant(id, none, edit town)
+    else => orders.set_plant(id, rng.choice(town.plants.keys()), edit town)
+  }
+}
+
+fn any_move(edit rng: Rng) -> Move {
+  (pick, x, y) = (rng.below(200), rng.below(36), rng.below(24))
+  match rng.below(10) {
+    0..=2 => :block_truck(pick)
+    3..=5 => :open_roads
+    6 => :toggle_gate(pick)
+    7 => :pave(pick, x, y)
+    8 => :build_plant(x, y)
+    else => :clear_plot(pick)
+  }
+}
+
+// A town where orders have been changed again and again, among closures and new slabs.
+fn town_with_orders(seed: Int) -> Town {
+  var town = busy_town(), rng = random.new(seed)
+  for _ in 0..30 {
+    run_checked(edit town, rng.below(3) * rng.below(10 * minute))
+    match rng.below(6) {
+      0 => _ = outline_anywhere(edit town, edit rng)
+      1 | 2 => _ = make(any_move(edit rng), edit town) catch _ {}
+      else => _ = reorder(edit town, edit rng) catch _ {}
+    }
+
+    dispatcher.review(edit town)
+  }
+
+  town
+}
+
+// This looks at the slabs themselves. An order is fixed once its slab is begun, or else loosened.
+fn expect_poured_as_ordered(town: Town) {
+  for id, slab in town.works.slabs {
+    given = town.order_of(id)
+    expect slab.units.all(
+      unit => given.start != :held
+        and unit.placed_at >= (given.set_time() else 0)
+        and (given.plant is none or given.plant == plant.of_truck(unit.truck))
+    )
+  }
+}
+
+fn expect_orders_met(seed: Int) {
+  var town = town_with_orders(seed)
+  bare = town.sites.keys().filter(id => not town.slab(id).is_begun())
+  run_to_the_end(edit town)
+  expect bare.all(id => town.slab(id).seams() == 0)
+
+  open_roads(edit town)
+  run_to_the_end(edit town)
+  expect_poured_as_ordered(town)
+}
+
+test "however orders are changed, each pour that can be is finished as ordered, and begun soundly" (
+  seed: u32,
+) {
+  set_time_limit(5m)
+  expect_orders_met(seed)
 }

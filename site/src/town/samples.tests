@@ -1,5 +1,5 @@
 // A small town for tests to build on.
-import random
+import random { Rng }
 import shading { vec2 }
 import ../rules/timing { hour, minute }
 import ./council { Council }
@@ -35,6 +35,17 @@ pub fn busy_town() -> Town {
   }
 
   town
+}
+
+// Outlines a slab of up to 5 × 5 tiles beside a road, unless no room is found for one.
+pub fn outline_anywhere(edit town: Town, edit rng: Rng) -> Int? {
+  for _ in 0..200 {
+    outline = plot(rng.below(34), rng.below(22), 2 + rng.below(4), 2 + rng.below(4))
+    if not outline.border().any(beside => town.land.has_road(beside)) { continue }
+    return town.outline_slab(outline, true) catch _ { continue }
+  }
+
+  none
 }
 
 // A world round a town, with no council, and the dog far away.

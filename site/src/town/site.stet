@@ -23,13 +23,15 @@ pub type Holdup = held | no_road | no_plant | cut_off | too_far | trucks_busy
 
 pub data PawPrint { at: Vec2, facing: Vec2, made_at: Int }
 
-// `route` leads to the tile where the pump stands, once the site has a road.
+// `route` leads to the tile where the pump stands, once the site has a road. `approaches` has
+// how far each tile round it was from a plant when that was chosen.
 pub data Site {
   id: Int,
   plot: Plot,
   purpose: Purpose,
   is_players: Bool,
   route: Route? = none,
+  approaches: List<Int?> = [],
   holdup: Holdup? = none,
   returned: Int = 0,
   prints: List<PawPrint> = [],

@@ -26,8 +26,9 @@ pub table Refusal | reason: Str {
 // A road that the council has closed, which nobody else can open.
 pub data Roadworks { tile: Tile, since: Int, until: Int }
 
-// `surveyed` is the edition of the land that the routes were worked out for. `pumps_to_move` has
-// the sites whose pumps then needed moving, but had a truck pouring at them.
+// `surveyed` is the edition of the land that the routes were worked out for, and `surveyed_roads`
+// that of its roads. `pumps_to_move` has the sites whose pumps then needed moving, but had a truck
+// pouring at them.
 pub data Town {
   works: Works,
   land: Land = Land.new(),
@@ -39,6 +40,7 @@ pub data Town {
   holds_new_slabs: Bool = false,
   next_site: Int = 1,
   surveyed: Int = -1,
+  surveyed_roads: Int = -1,
   pumps_to_move: List<Int> = [],
 }
 
@@ -80,6 +82,7 @@ pub fn Town.build_plant(edit self, plot: Plot) {
   @land.build_on(plot)
   @land.pave([gate])
   @plants[id] = Plant.new(id, plot, facing, @land)
+  @unsettle()
   for stall in 0..trucks_per_plant {
     number = plant.truck_number(id, stall)
     @works.add_truck(number, id)
@@ -155,21 +158,26 @@ fn Town.pull_down(edit self, doomed: Plant) {
   @land.fill(doomed.plot, :bare)
   @trucks.retain(truck => truck.plant != doomed.id)
   @plants.retain((id, _) => id != doomed.id)
+  @unsettle()
 }
 
 // ## Routes
 
-// Has the next survey go over everything, as it does when the land has changed.
-pub fn Town.unsettle(edit self) { @surveyed = -1 }
+// Whether the roads, the plants and the orders are as they were at the last survey.
+pub fn Town.is_settled(self) -> Bool { @surveyed_roads == @land.road_edition }
+
+// A change to a plant or an order counts for as much as one to the roads.
+pub fn Town.unsettle(edit self) { (@surveyed, @surveyed_roads) = (-1, -1) }
 
 // Works out the routes again if the land has changed or a pump can now move, and says if it did.
 pub fn Town.survey(edit self) -> Bool {
   if @surveyed == @land.edition and @pumps_to_move.all(id => @is_pouring_at(id)) { return false }
-  @surveyed = @land.edition
+  (@surveyed, @surveyed_roads) = (@land.edition, @land.road_edition)
   for _, edit built in @plants { built.route = Route.to(built.gate(), @land) }
   for id in @sites.keys() {
     if @slab(id).is_finished() { continue }
     @sites[id].route = @choose_gate(@sites[id]).map(gate => Route.to(gate, @land))
+    @sites[id].approaches = @approaches_to(@sites[id])
   }
 
   @pumps_to_move = @sites.keys().filter(
@@ -185,9 +193,17 @@ fn Town.choose_gate(self, at: Site) -> Tile? {
   roads = @best_roads(at)
   if at.gate() is some(gate) and roads.has(gate) {
     if @is_running(at.id) or @steps_to(gate, @order_of(at.id)) is none { return gate }
+
+    // Making way for another slab's pump would spoil the trips that are booked for a set time.
+    is_timed = @order_of(at.id).set_time() is not none
+    if is_timed and at.approaches == @approaches_to(at) { return gate }
   }
 
   roads.min_by(tile => @awkwardness(tile, at))
+}
+
+fn Town.approaches_to(self, at: Site) -> List<Int?> {
+  at.plot.border().map(tile => @steps_to(tile, @order_of(at.id)))
 }
 
 // The roads beside a slab that trucks can serve best.

@@ -1,0 +1,106 @@
+// A slab that's booked for a set time keeps its start.
+import random { Rng }
+import ../rules/order
+import ../rules/timing { minute }
+import ./inspector { run_checked, run_to, run_to_the_end }
+import ./opening
+import ./orders
+import ./samples { at, outline_anywhere, plot, quiet_afternoon, tile }
+
+// When each slab that has a set time was begun, or is booked to be.
+fn set_starts(town: Town) -> Map<Int, Int> {
+  var starts = Map<Int, Int>()
+  for id in town.sites.keys().filter(each_id => town.order_of(each_id).set_time() is not none) {
+    booked_at = forecast.chain_for(id, town).first()?.pour_at
+    starts[id] = town.slab(id).units.first()?.placed_at else booked_at else continue
+  }
+
+  starts
+}
+
+// Most of the slabs are set for the next five hours, so that they compete for trucks.
+fn town_with_set_times(edit rng: Rng) -> Town {
+  var town = opening.new_town(0)
+  for _ in 0..8 {
+    id = outline_anywhere(edit town, edit rng) else continue
+    if rng.below(2) == 0 { orders.set_plant(id, rng.below(2), edit town) }
+    if rng.below(4) > 0 {
+      orders.set_start(id, :at(order.times_after(town.now())[rng.below(20)]), edit town)
+    }
+
+    run_checked(edit town, rng.below(5 * minute))
+  }
+
+  dispatcher.review(edit town)
+  town
+}
+
+fn expect_starts_kept(seed: Int) {
+  var rng = random.new(seed)
+  var town = town_with_set_times(edit rng)
+  var promised = set_starts(town)
+  for _ in 0..12 {
+    if rng.below(4) == 0 and rng.choice(town.sites.keys()) is some(id) {
+      town.break_up(id)
+    } else {
+      town.holds_new_slabs = rng.below(5) == 0
+      _ = outline_anywhere(edit town, edit rng)
+    }
+
+    run_checked(edit town, 1 + rng.below(30 * minute))
+    starts = set_starts(town)
+    expect promised.all((id, tick) => not town.sites.has(id) or starts[id] <= tick)
+    promised = starts
+  }
+
+  run_to_the_end(edit town)
+  expect promised.all((id, tick) => town.slab(id).units[0].placed_at == tick)
+  expect town.works.slabs.all((_, slab) => slab.seams() == 0)
+}
+
+test "a slab with a set time starts no later than it's booked to, whatever is outlined or cleared" (
+  seed: u32,
+) {
+  set_time_limit(5m)
+  expect_starts_kept(seed)
+}
+
+test "a set start isn't put back when a pour that has trucks out is cleared" {
+  expect_starts_kept(29)
+}
+
+test "a pump that's booked for a set time moves for a new road, and not for a new slab" {
+  var town = quiet_afternoon()
+  town.break_up(3)
+  across = town.outline_slab(plot(17, 8, 3, 2), true)
+  slab = town.outline_slab(plot(17, 3, 3, 4), true)
+  orders.set_start(slab, :at(at(18, 0)), edit town)
+  run_to(edit town, at(16, 0))
+  booked = forecast.chain_for(slab, town)
+  expect town.sites[slab].gate() == tile(19, 7) and town.slab(across).is_finished()
+
+  // The road by its middle is free now, since the slab across the street is finished.
+  _ = town.outline_slab(plot(6, 13, 2, 2), true)
+  dispatcher.review(edit town)
+  expect town.sites[slab].gate() == tile(19, 7) and forecast.chain_for(slab, town) == booked
+
+  town.land.pave(tile(20, 6).path_to(tile(20, 4)))
+  dispatcher.review(edit town)
+  expect town.sites[slab].gate() != tile(19, 7) and set_starts(town)[slab] == at(18, 0)
+}
+
+test "a slab that's booked later than it asked moves up when trucks are freed" {
+  var town = quiet_afternoon()
+  (long, slab) =
+    (town.outline_slab(plot(29, 13, 7, 3), true), town.outline_slab(plot(17, 3, 3, 4), true))
+  for (id, tick) in [(long, at(15, 0)), (slab, at(16, 0))] {
+    orders.set_plant(id, 0, edit town)
+    orders.set_start(id, :at(tick), edit town)
+  }
+
+  run_to(edit town, at(14, 5))
+  expect set_starts(town)[slab] > at(17, 0)
+  town.break_up(long)
+  dispatcher.review(edit town)
+  expect set_starts(town)[slab] == at(16, 0)
+}
