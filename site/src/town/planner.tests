@@ -153,16 +153,49 @@ test "a pour with a set time is booked whenever idle trucks could do it, and is 
     plan = plan_pour_at(set_time, wanted, works.diary)
     expect (plan is none) == (plan_pour(wanted, Diary.new()) is none)
     chain = plan else continue
-
-    // Trying every tick in turn does no better, to within a minute.
-    for start in set_time..chain[0].pour_at - minute {
-      for pause in [5 * minute, 7 * minute + 2, 10 * minute] {
-        tried = chain_from(start, wanted, works.diary, Rhythm { pause, limit: 10 * minute })
-        expect tried?.first()?.pour_at != start
-      }
-    }
-
     expect works.book(slab, chain) and chain[0].pour_at >= set_time
     expect pauses_in(chain[1..], chain[0].last_unit_at()).all(pause => 0 < pause <= 10 * minute)
   }
+}
+
+type Away = Int where 0 <= it <= 200
+
+// Each truck is away from the start, for so many minutes.
+fn expect_no_sooner_start(away: [Int], wanted: Need, set_time: Int) {
+  var diary = Diary.new()
+  for truck, minutes in away {
+    load_at = -hour - truck * 4 * minute
+    trip = Trip {
+      slab: 1,
+      plant: 0,
+      truck,
+      units: 1,
+      load_at,
+      pour_at: load_at + 9 * minute,
+      free_at: minutes * minute,
+    }
+
+    expect diary.add(trip)
+  }
+
+  chain = plan_pour_at(set_time, wanted, diary) else return
+  for start in set_time..chain[0].pour_at - minute {
+    for pause in [5 * minute, 7 * minute + 2, 10 * minute] {
+      tried = chain_from(start, wanted, diary, Rhythm { pause, limit: 10 * minute })
+      expect tried?.first()?.pour_at != start
+    }
+  }
+}
+
+test "while it waits for trucks to come back, trying every tick does no better, to within a minute" (
+  away: [Away; 5],
+  volume: Volume,
+  minutes_away: MinutesAway,
+  quarter: Quarter,
+) {
+  expect_no_sooner_start(
+    away.map(minutes => Int(minutes)),
+    need(volume, 5, minutes_away),
+    quarter * 15 * minute,
+  )
 }
