@@ -138,6 +138,13 @@ fn book_plan(pour: Pour, plan: List<Trip>?, edit town: Town) {
 
 fn book_rest_of_bare(slab: Int, edit town: Town) {
   fallback = sound_bookings(slab, town)
+
+  // A load from far away may be mixed before the first one is. A set start doesn't wait for it.
+  is_first_to_come = forecast.chain_for(slab, town).first()?.is_under_way == false
+  if town.order_of(slab).set_time() is not none and is_first_to_come and fallback is not none {
+    return
+  }
+
   town.works.cancel(slab)
   dry_at =
     forecast.chain_for(slab, town).last()?.last_unit_at() else return book_pour(slab, edit town)

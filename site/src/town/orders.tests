@@ -1,4 +1,5 @@
 // The player orders pours, in the opening town at 14:00.
+import ../rules/diary { Trip }
 import ../rules/timing { day, minute }
 import ./dispatcher
 import ./grid { Plot }
@@ -374,4 +375,33 @@ test "a load that's mixed is kept for the very time that it's booked to start" {
   set_start(ours, :soon, edit town)
   choose_start(edit town, :at(at(15, 0)))
   expect outcome(edit town) == (48, 0, 0) and first_unit(town) == (at(14, 37), at(15, 0))
+}
+
+test "a set start is kept when a later load, that was mixed before the first, runs a little late" {
+  var town = quiet_afternoon()
+  _ = outline(edit town, plot(26, 9, 2, 2))
+  choose_start(edit town, :at(at(15, 0)))
+
+  // The second load is given to Amber, which is 29 tiles away.
+  [first, second] = forecast.chain_for(ours, town) else panic("it takes two loads")
+  farther = 29 * minute - second.drive()
+  town.works.cancel(ours)
+  expect town.works.book(ours, [
+    first,
+    Trip {
+      ..second,
+      plant: amber,
+      truck: 1,
+      load_at: second.load_at - farther,
+      free_at: second.free_at + farther,
+    },
+  ])
+
+  run_to(edit town, at(14, 45))
+  expect town.is_running(ours)
+  toggle(edit town, 5, 9)
+  run_to(edit town, at(14, 46))
+  toggle(edit town, 5, 9)
+  expect card(town).status == "Booked to start at 15:00"
+  expect outcome(edit town) == (16, 0, 0) and first_unit(town).1 == at(15, 0)
 }
