@@ -53,7 +53,7 @@ canvas:focus-visible ~ .toolbar .key-hint { display: block; }
 .fuse.burning i { background: #ff7361; }
 
 /* The panel */
-aside { flex: none; display: flex; flex-direction: column; gap: 10px; box-sizing: border-box; width: 340px; padding: 0 16px; overflow: hidden auto; }
+aside { flex: none; display: flex; flex-direction: column; gap: 10px; box-sizing: border-box; width: 340px; padding: 0 16px; overflow: hidden auto; scroll-padding-bottom: 48px; }
 aside > * { flex: none; }
 aside header::before { content: ""; display: block; height: 7px; margin: 0 -16px 12px; background: repeating-linear-gradient(-50deg, var(--signal) 0 12px, var(--panel) 12px 24px); }
 aside h1 { margin: 0; font-size: 1.45rem; font-weight: 800; }
@@ -61,6 +61,8 @@ aside header p { margin: 2px 0 0; color: var(--muted-foreground); font-size: 0.8
 aside h2 { display: flex; justify-content: space-between; align-items: baseline; margin: 0 0 6px; font-size: 0.95rem; }
 aside small { color: var(--muted-foreground); font-size: 0.76rem; font-weight: 400; }
 .council { position: sticky; bottom: 0; margin-top: auto; padding: 10px 0; background: var(--panel); font-size: 0.88rem; }
+
+.hold { margin-bottom: 6px; font-size: 0.88rem; }
 
 .feats { margin: 0; padding: 0; border: 0; font-size: 0.88rem; }
 .feats summary { padding: 0; color: var(--signal); font-weight: 400; }
@@ -79,6 +81,8 @@ aside small { color: var(--muted-foreground); font-size: 0.76rem; font-weight: 4
 .pour:hover { background: #ffffff1a; }
 .volume { color: var(--muted-foreground); font-size: 0.8rem; font-variant-numeric: tabular-nums; }
 .outlook { grid-column: 1 / -1; color: var(--mood); font-size: 0.82rem; }
+.advice { grid-column: 1 / -1; color: var(--signal); font-size: 0.82rem; }
+.pour .only { color: var(--livery); font-weight: 700; white-space: nowrap; }
 .chain { grid-column: 1 / -1; display: flex; gap: 2px; margin-top: 2px; }
 .chain i { position: relative; flex: 1; height: 10px; box-sizing: border-box; border-radius: 3px; }
 .load-poured { background: color-mix(in srgb, var(--livery) 22%, #a8adb3); }
@@ -89,6 +93,10 @@ aside small { color: var(--muted-foreground); font-size: 0.76rem; font-weight: 4
 .chain .seam::before { content: ""; position: absolute; top: -3px; left: -6.5px; width: 3px; height: 15px; rotate: 12deg; background: #ff7361; }
 
 .pour[aria-expanded=true] { box-shadow: inset 0 0 0 1.5px var(--mood); }
+.settings { display: grid; grid-template-columns: 4fr 3fr; gap: 2px 8px; margin-bottom: 6px; scroll-margin-top: 110px; }
+.settings label { gap: 1px; color: var(--muted-foreground); font-size: 0.76rem; }
+.settings label > button { width: 100%; min-width: 0; color: var(--foreground); font-size: 0.88rem; white-space: nowrap; }
+.settings > small { grid-column: 1 / -1; }
 .record { margin-bottom: 10px; }
 .record th, .record td { background: var(--panel); height: auto; min-width: 0; padding: 2px 3px; font-size: 0.8rem; }
 .record .truck { color: var(--livery); font-weight: 700; }

@@ -2,8 +2,10 @@
 import extra/gestures { Motion, Pointers }
 import widgets/toasts
 import ../town/dispatcher
+import ../rules/order { Start }
 import ../rules/timing { minute }
 import ../town/grid { Side, Tile }
+import ../town/orders
 import ../town/report
 import ../town/schedule
 import ../town/tools { Stroke, Tool }
@@ -56,7 +58,11 @@ fn refresh() {
   @board = schedule.rows_in(@world.town)
 }
 
-pub fn set_speed(chosen: Speed) { @speed = chosen }
+// A pause can come between two minutes, and the cards have to be true of that very tick.
+pub fn set_speed(chosen: Speed) {
+  @speed = chosen
+  refresh()
+}
 
 pub fn choose_tool(chosen: Tool) {
   @tool = chosen
@@ -66,6 +72,32 @@ pub fn choose_tool(chosen: Tool) {
 fn drop_stroke() { (@stroke, @is_dragging_tool, @keying) = (none, false, :idle) }
 
 pub fn set_council(is_active: Bool) { @world.council.is_active = is_active }
+
+// The dispatcher answers at once, even while the world is paused.
+fn answer() {
+  dispatcher.review(edit @world.town)
+  refresh()
+}
+
+// ## Orders
+
+pub fn hold_new_slabs(is_on: Bool) { @world.town.holds_new_slabs = is_on }
+
+pub fn set_start(slab: Int, start: Start) {
+  _ = orders.set_start(slab, start, edit @world.town) catch refusal {
+    toasts.show(refusal.reason, kind: :warning)
+  }
+
+  answer()
+}
+
+pub fn set_plant(slab: Int, only: Int?) {
+  _ = orders.set_plant(slab, only, edit @world.town) catch refusal {
+    toasts.show(refusal.reason, kind: :warning)
+  }
+
+  answer()
+}
 
 // ## The view
 
@@ -173,10 +205,8 @@ fn stroke_at(event: PointerEvent) -> Stroke {
   Stroke { tool: @tool, from: at, to: at }
 }
 
-// The dispatcher answers at once, even while the world is paused.
 fn use_tool(finished: Stroke) {
   if finished.tool == :look { @chosen_slab = @world.town.site_at(finished.tile()) }
   _ = finished.apply(edit @world) catch refusal { toasts.show(refusal.reason, kind: :warning) }
-  dispatcher.review(edit @world.town)
-  refresh()
+  answer()
 }

@@ -5,6 +5,7 @@ import ../town/report { Pour }
 import ./board
 import ./game
 import ./record
+import ./settings
 
 pub view Panel() {
   <aside>
@@ -17,13 +18,25 @@ pub view Panel() {
     <board.Board/>
     <section aria-label="Slabs">
       <h2>"Slabs" <small>"one link for each load"</small></h2>
+      <label class="hold">
+        <input
+          type="checkbox"
+          role="switch"
+          checked={game.world.town.holds_new_slabs}
+          on.change={game.hold_new_slabs(checked)}
+        />
+        "Hold my new slabs"
+      </label>
       if game.pours.is_empty() {
         <p class="muted">"There are none. Drag one out with the Slab tool."</p>
       }
       // The slab that's chosen comes to the top, where its record can be seen without scrolling.
       for pour in game.pours.sorted_by(each_pour => each_pour.id != game.chosen_slab) {
         <Card pour={pour}/>
-        if pour.id == game.chosen_slab { <record.Record id={pour.id}/> }
+        if pour.id == game.chosen_slab {
+          if not pour.is_finished() { <settings.Settings id={pour.id}/> }
+          <record.Record id={pour.id}/>
+        }
       }
     </section>
     <label class="council">
@@ -77,6 +90,9 @@ view Card(pour: Pour) {
     <span class="number-tag">{pour.id}</span>
     <strong>
       {pour.title} if pour.is_players { <small>" yours"</small> }
+      if pour.only_plant is some(only) {
+        " " <small class="only plant-{only}">{report.plant_text(only)}</small>
+      }
     </strong>
     <span class="volume">"{pour.placed} / {pour.volume} m³"</span>
     <span class="chain" aria-hidden="true">
@@ -85,6 +101,7 @@ view Card(pour: Pour) {
       }
     </span>
     <span class="outlook">{pour.status}</span>
+    if pour.could_be_saved { <span class="advice">"Another plant could save it"</span> }
   </button>
 }
 

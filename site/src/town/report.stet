@@ -1,5 +1,6 @@
 // How each pour is going, in the words and figures that the page shows.
 import shading { Vec2, vec2 }
+import ../rules/order { Start }
 import ../rules/slab { Slab }
 import ../rules/timing { allowed_gap, clock_text, day, drum_units, minute }
 import ./forecast
@@ -138,7 +139,7 @@ fn booked_text(starts_at: Int, set_time: Int?, now: Int) -> Text {
 }
 
 // The time of day, and which day if it's a later one.
-pub fn time_text(tick: Int, now: Int) -> Text {
+fn time_text(tick: Int, now: Int) -> Text {
   if tick / day <= now / day { return clock_text(tick) }
   "{clock_text(tick)} {if tick / day == now / day + 1 { "tomorrow" } else { "on day {tick / day + 1}" }}"
 }
@@ -154,6 +155,14 @@ table explain(holdup: Holdup, only: Str?) -> Text {
   :too_far     | none       => "Too far: needs a nearer plant"
   :too_far     | some(name) => "Too far from {name}"
   :trucks_busy | _          => "Waiting for trucks"
+}
+
+pub fn start_text(start: Start, now: Int) -> Text {
+  match start {
+    :soon => "As soon as possible"
+    :held => "On hold"
+    :at(tick) => time_text(tick, now)
+  }
 }
 
 pub fn plant_text(only: Int?) -> Text {
