@@ -316,3 +316,20 @@ test "however orders are changed, each pour that can be is finished as ordered, 
   set_time_limit(5m)
   expect_orders_met(seed)
 }
+
+test "whether another plant could save a pour goes by where its pump is about to move" {
+  for (seed, slab, could_be_saved) in [(606, 3, true), (3182, 4, false)] {
+    var town = town_with_orders(seed), rng = random.new(seed)
+    make(:block_truck(rng.below(200)), edit town)
+    dispatcher.review(edit town)
+    expect town.pumps_to_move == [slab]
+    expect orders.could_any_plant_save(slab, town) == could_be_saved
+
+    var opened = copy town
+    orders.set_plant(slab, none, edit opened)
+    run_to_the_end(edit town)
+    run_to_the_end(edit opened)
+    expect opened.slab(slab).is_finished() and opened.slab(slab).seams() == 0
+    expect (town.slab(slab).is_finished() and town.slab(slab).seams() == 0) != could_be_saved
+  }
+}

@@ -1,5 +1,6 @@
 // The player's changes to a slab's order. The dispatcher answers each at its next review.
 import ../rules/order { Order, Start }
+import ../rules/timing { allowed_gap }
 import ./dispatcher
 import ./forecast
 import ./town { Refusal, Town }
@@ -39,14 +40,23 @@ fn change(slab: Int, wanted: Order, edit town: Town) {
 // Whether a begun slab would end with fewer seams if it were opened to any plant now. That's tried
 // on a copy of the town, so the answer is just what the dispatcher would do.
 pub fn could_any_plant_save(slab: Int, town: Town) -> Bool {
-  if town.order_of(slab).plant is none or not town.slab(slab).is_begun() { return false }
-  seams = seams_to_come(slab, town)
-  if seams == 0 { return false }
+  if town.order_of(slab).plant is none { return false }
+  dry_at = town.slab(slab).last_placed_at() else return false
+
+  // Nothing can save a pause that's already too long, and a pour may be left that way for days.
+  past_saving = if town.now() - dry_at > allowed_gap { 1 } else { 0 }
+  if seams_to_come(slab, town) <= past_saving { return false }
 
   var trial = copy town
   set_plant(slab, none, edit trial) catch e { panic("any plant is refused: {e.reason}") }
-  dispatcher.review(edit trial)
-  seams_to_come(slab, trial) < seams
+  seams_in_the_end(slab, trial) < seams_in_the_end(slab, town)
+}
+
+// If the pump has to move, what can be done isn't known until its truck has finished.
+fn seams_in_the_end(slab: Int, take town: Town) -> Int {
+  dispatcher.review(edit town)
+  while town.pumps_to_move.has(slab) { dispatcher.step(edit town) }
+  town.slab(slab).seams() + seams_to_come(slab, town)
 }
 
 // A pour whose rest can't be booked will run dry, which makes one more.
