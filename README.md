@@ -77,14 +77,18 @@ record. Whatever the order, a pour starts only when it's fully booked, with no s
 
 ### Proved
 
-These are in site/src/rules. The town can change the ledger, the diary, the clock or a slab only
-through the methods of `Works`, and the claims cover any method that's added later.
+These are in site/src/rules. The town can change the ledger, the diary, the clock, a slab or its
+order only through the methods of `Works`, and the claims cover any method that's added later.
 
 - **A pour starts only when it's fully booked.** A slab takes its first unit only if its whole
   volume is either in a drum and due to be poured before it expires, or has a truck and a loading
   time still to come. A chain that keeps these rules and brings just what's lacking is always
-  booked, and good concrete is never turned away from a pour that has started and needs it. Only a
-  slab that's begun can be booked more than it lacks, and not more than it has room for.
+  booked, and good concrete that the order allows is never turned away from a pour that has started
+  and needs it. Only a slab that's begun can be booked more than it lacks, and not more than it has
+  room for.
+- **Every pour keeps to its order.** Nothing is booked, mixed or placed for a slab while it's held.
+  No unit is placed before its slab's set time, or comes from a plant that's ruled out. Any
+  order can be given until the first unit is placed, and after that the only change is to any plant.
 - **A booking is for a truck that exists, at its own plant.** It holds that truck for the loading,
   the drive, any wait that's booked, the pour, as long a drive back, and the wash, and the pour ends
   before the load expires. A load that runs late still holds its truck for the pour and the wash,
@@ -110,6 +114,7 @@ through the methods of `Works`, and the claims cover any method that's added lat
   when it will pour, when it has finished washing, and whether its load should be written off.
 - They don't say how far apart a chain's loads are, so starting without a seam ahead, and rescues,
   are only tested.
+- They say that a pour doesn't start before its set time. That it starts on time is only tested.
 - They take the hour, the 20 minutes and the other times from timing.stet. Tests pin those.
 - They're about one `Works`, and don't stop the town from swapping its own for a new one.
 
@@ -149,6 +154,12 @@ against the rules above. One that broke them would be a panic.
   out at their plant, and pour only at their slab's pump, one at a time. The drives that a pour
   starts on fit the roads. Once those reopen, every slab is finished, or truly says what holds it
   up.
+- The rest of the rules of orders: when a set start is booked and whose trucks it takes, which loads
+  go back, where the pump stands, what the council does and what the cards say. Set starts are
+  followed through random outlining and clearing, and orders are changed at random among closures.
+- With no orders given, two days of three towns are booked and poured just as before there were any.
+- An order can be given by pointer or keyboard in a wide window and a phone's, and neither setting
+  loses the focus as the clock runs.
 - A pump that's cut off or too far from a plant moves once no truck is pouring at it, if another of
   the slab's roads is near enough.
 - A slab with no road beside it says so, and otherwise one in a town with no plant says "Needs a
@@ -165,6 +176,23 @@ against the rules above. One that broke them would be a panic.
 
 The page has only been run on Chromium's software GPU.
 
+### Limits on set times
+
+- There's no limit on how far ahead a start is looked for. The pour has to keep pauses of ten
+  minutes, like any new one.
+- The search picks one truck at a time, at each of three rhythms. If the set time fails, it skips
+  ahead by as long as a load was late, and by at least a minute. So it can be a minute later than
+  need be, and can miss a start that only fits between other bookings.
+- A start that's within the minute that was asked for doesn't say "asked for". One that's two or
+  more days off says "on day 3".
+- It never moves the bookings of a running pour, or of a slab whose time comes first. To be on time,
+  a first load may be mixed early and wait, if the bay is taken.
+- A slab keeps the trucks that it's booked, unless they're needed first, its drives change or it can
+  start sooner. When clearing a slab frees trucks, another moves up only as far as it can without
+  putting back a set start.
+- Once a load is mixed, the start goes by the loads that are out. No spare truck is sent ahead of a
+  late first load, or to meet a time that's been brought forward.
+
 ### Limits on rescues
 
 - A rescue is sent only if the rest of the pour can be booked too, and ends with fewer seams. It
@@ -179,16 +207,19 @@ The page has only been run on Chromium's software GPU.
   off while a truck is pouring, the search waits until it has moved.
 - It trusts the forecast, which can be wrong about a queue. Where the pump is at a plant's own gate,
   that plant's truck can get in ahead of one that's waiting, whose load may then expire.
+- "Another plant could save it" goes by the rescue that would be found at once, or once the pump has
+  moved. A pour whose rest can't be booked at all counts as having a seam ahead.
 
 ## The code
 
 | In site/src | |
 |-|-|
-| rules/ | the slab, the diary and the ledger, in whole numbers, with their claims |
-| town/ | the land, the dispatcher and its rescues, the drivers, the council and the dog. Start with world.stet |
+| rules/ | the slab, its order, the diary and the ledger, in whole numbers, with their claims |
+| town/ | the land, the dispatcher with its timetable and rescues, the drivers, the council and the dog. Start with world.stet |
 | picture/ | the shaders and models. Start with scene.stet, and then solid.stet |
 | page/ | the page's state, controls and panel |
 
-The page uses Stet's look, icons, gestures, shortcuts, toasts, tooltips and data table. It leaves
-extra/zoomable, which scales markup, since the shaders draw the town afresh at each zoom. It also
-leaves widgets/dialog, since a slab's record goes in the panel, where it doesn't hide the pour.
+The page uses Stet's look, icons, gestures, shortcuts, menus, toasts, tooltips and data table. It
+leaves extra/zoomable, which scales markup, since the shaders draw the town afresh at each zoom. It
+leaves widgets/dialog, since a slab's record goes in the panel, where it doesn't hide the pour. And
+it leaves widgets/combobox, since typing "16" in the Start select already finds 16:00.
