@@ -125,6 +125,8 @@ against the rules above. One that broke them would be a panic.
 
 ### Only tested
 
+Here "any plant" and "any truck" mean those that the slab's order allows.
+
 - An idle plant takes on a pour if its trucks can keep up with pauses of ten minutes, which for a
   long pour is within 36 tiles. A pour that's in trouble slows to pauses of up to 20, if that saves
   a seam.
@@ -162,8 +164,9 @@ against the rules above. One that broke them would be a panic.
   loses the focus as the clock runs.
 - A pump that's cut off or too far from a plant moves once no truck is pouring at it, if another of
   the slab's roads is near enough.
-- A slab with no road beside it says so, and otherwise one in a town with no plant says "Needs a
-  plant". An unfinished slab's card gives its seams in words, and isn't green if it has any.
+- Unless it's held, a slab with no road beside it says so, and otherwise one in a town with no plant
+  says that it needs one. An unfinished slab's card gives its seams in words, and isn't green if it
+  has any.
 - With the whole town shown, no tile is under the clock, the toolbar or the hints, in windows from a
   phone's up. Picking a tool doesn't shift the map.
 - Each tool does by the keyboard what it does by the pointer.
@@ -187,9 +190,9 @@ The page has only been run on Chromium's software GPU.
   more days off says "on day 3".
 - It never moves the bookings of a running pour, or of a slab whose time comes first. To be on time,
   a first load may be mixed early and wait, if the bay is taken.
-- A slab keeps the trucks that it's booked, unless they're needed first, its drives change or it can
-  start sooner. When clearing a slab frees trucks, another moves up only as far as it can without
-  putting back a set start.
+- A slab keeps the trucks that it's booked, unless they're needed first, its drives or its order
+  change, or it can start sooner. When clearing a slab frees trucks, another moves up only as far as
+  it can without putting back a set start.
 - Once a load is mixed, the start goes by the loads that are out. No spare truck is sent ahead of a
   late first load, or to meet a time that's been brought forward.
 
