@@ -16,7 +16,7 @@ It's drawn by WebGPU. A day lasts about ten minutes, and nothing is saved betwee
 ## What you can do
 
 - **Outline slabs**, **draw roads** and bridges, and **place plants**, up to five with five trucks
-  each. **Clear** takes any of those away.
+  each. **Clear** takes any of those away, and **Undo clear** brings a slab back.
 - **Close a road**, and watch the board and the chains of loads give way. The council's roadworks
   can't be opened, so draw a way round them.
 - **Throw the ball** for the dog.
@@ -25,6 +25,7 @@ It's drawn by WebGPU. A day lasts about ten minutes, and nothing is saved betwee
 
 The keys 1 to 7 pick the tools, P pauses, F hurries and 0 shows the whole town. The arrows move
 the map, or aim the tool that's held, and Enter uses it, at each end if it's one that's dragged.
+Ctrl+Z or Cmd+Z undoes the clearing of a slab.
 
 The panel lists six things to try, and has a switch that dismisses the council. The council lets its
 own old slabs grow over to make room, and never touches yours.
@@ -36,8 +37,24 @@ The spec leaves these open, and the owner has settled them.
 - **A bare slab gives up its loads to avoid a seam,** since a seam is for good.
 - **Trucks pass through each other.** They queue at pumps and barriers, but traffic never makes one
   late.
-- **A town isn't saved, and Clear can't be undone.** A reload loses all that the player has built,
-  and Clear breaks up a slab at once, without asking.
+- **A town isn't saved.** A reload loses all that the player has built.
+
+### Undoing Clear
+
+Clear breaks up a slab at once, without asking. A button, "Undo clear", then shows beside the clock,
+and works while paused too. Until it's used, the town runs just as if there were no undo.
+
+- It brings back every slab that the tap or drag broke up, yours or the council's. Each is in its
+  old place, with its number, name, order, bands, seams, paw prints and record. Cards, labels and
+  the board answer at once.
+- An unfinished one carries on where it left off, with the loads and bookings that it had.
+- Roads, trees and plants stay cleared.
+- Only the last tap or drag that broke up a slab can be undone, and only once. The offer has no time
+  limit. With nothing to undo, there's no button, and the keys do nothing.
+- A slab that the council lets grow over is never offered, and doesn't end the offer. That goes for
+  one that you clear while the grass is taking it, too.
+- If a road, a plant or a slab now stands on any of that ground, nothing comes back. The page says
+  "Something has been built there.", and the offer stays.
 
 ### Orders
 
