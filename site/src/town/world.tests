@@ -1,6 +1,7 @@
 import ../rules/timing { day }
 import ./orders
 import ./samples { plot, tile }
+import ./tools { Stroke }
 
 test "the world opens on one scarred slab, and two that are being poured" {
   town = World.new(1).town
@@ -74,7 +75,7 @@ test "roadworks can't be opened or cleared, and end by themselves" {
 }
 
 // Sums up every trip that's in the diary at each minute, and every unit that's placed.
-fn fingerprint_of_two_days(seed: Int) -> Int {
+fn fingerprint_of_two_days(seed: Int, is_clearing: Bool = false) -> Int {
   var world = World.new(seed), sum = 0
   for outline in [plot(17, 3, 3, 4), plot(23, 13, 4, 3), plot(6, 13, 8, 3), plot(24, 8, 4, 4)] {
     _ = world.town.outline_slab(outline, true) catch e { panic("{e.reason}") }
@@ -82,6 +83,7 @@ fn fingerprint_of_two_days(seed: Int) -> Int {
 
   for _ in 0..2 * day / minute {
     world.run_until(world.town.now() + minute)
+    if is_clearing and world.town.now() % (97 * minute) == 0 { clear_a_pour(edit world) }
     trips = world.town.works.diary.trips.values()
     booked =
       trips.sum(trip => trip.slab * trip.truck * (trip.load_at + trip.pour_at + trip.free_at))
@@ -91,8 +93,22 @@ fn fingerprint_of_two_days(seed: Int) -> Int {
   sum
 }
 
+fn clear_a_pour(edit world: World) {
+  id = world.town.sites.keys().first_where(each_id => world.town.is_running(each_id)) else return
+  at = world.town.sites[id].plot.center()
+  Stroke { tool: :clear, from: at, to: at }.apply(edit world)
+  dispatcher.review(edit world.town)
+}
+
 // The figures are from before slabs had orders. Any change to how pours are booked will alter them.
 test "with no orders given, two days of slabs and roadworks are booked and poured as ever" {
   set_time_limit(3m)
   expect [1, 2, 3].map(seed => fingerprint_of_two_days(seed)) == [251712516, 542676323, 356680330]
+}
+
+// The figures are from before Clear could be undone.
+test "until a clear is undone, two days of slabs and clearing are booked and poured as ever" {
+  set_time_limit(3m)
+  expect [1, 2, 3].map(seed => fingerprint_of_two_days(seed, is_clearing: true))
+    == [95720150, 902585724, 502718287]
 }
