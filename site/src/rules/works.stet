@@ -27,8 +27,12 @@ pub fn Load.units_in_time(self, trip: Trip, now: Int) -> Int {
   if @is_written_off or time_left < 0 { 0 } else { min(time_left / ticks_per_unit + 1, @units) }
 }
 
+// A slab and its order, as they were when it was broken up.
+pub data Cleared { slab: Slab, order: Order }
+
 // `fleet` has each truck's plant, and goes by the truck's number, as `loads` does. `broken_up` is
-// what had been placed in slabs that are gone. `orders` has those that the player has given.
+// what had been placed in slabs that are gone, and `cleared` has those that can be brought back.
+// `orders` has those that the player has given.
 pub type Works {
   pub readonly now: Int,
   pub readonly diary: Diary,
@@ -37,6 +41,7 @@ pub type Works {
   pub readonly loads: Map<Int, Load> = Map(),
   pub readonly mixed: Int = 0,
   pub readonly returned: Int = 0,
+  pub readonly cleared: Map<Int, Cleared> = Map(),
   broken_up: Int = 0,
   orders: Map<Int, Order> = Map(),
 }
@@ -59,6 +64,9 @@ pub type Works {
   claim every _, trip in @diary.trips {
     trip.is_under_way or keeps_to(@order_of(trip.slab), trip.plant, trip.pour_at)
   }
+  // A slab that's gone has no bookings, and nothing takes its number while it can be brought back.
+  claim every _, trip in @diary.trips { trip.is_under_way or @slabs.has(trip.slab) }
+  claim every id, _ in @cleared { not @slabs.has(id) }
   // Only `tick` moves the clock. This and the rest cover a method that's added later, and each
   // method that they leave out has claims of its own.
   claim every method except [tick] { @now == old @now }
@@ -76,9 +84,11 @@ pub type Works {
   claim every method except [mix, pour, write_off, wash_out] { @loads == old @loads }
   claim every method except [mix] { @mixed == old @mixed }
   claim every method except [wash_out] { @returned == old @returned }
-  // Only `pour` puts concrete in a slab, so no pour can start without meeting its claims.
-  claim every method except [add_slab, break_up, pour] { @slabs == old @slabs }
-  claim every method except [set_order, break_up] { @orders == old @orders }
+  // Only `pour` puts new concrete in a slab, so no pour can start without meeting its claims.
+  claim every method except [add_slab, break_up, bring_back, pour] { @slabs == old @slabs }
+  claim every method except [set_order, break_up, bring_back] { @orders == old @orders }
+  // Nothing changes a slab while it's waiting to be brought back.
+  claim every method except [break_up, bring_back, forget_cleared] { @cleared == old @cleared }
 
 spec fn is_trip_of(truck: Int, load: Load, trip: Trip) -> Bool {
   trip.is_under_way
@@ -181,21 +191,51 @@ pub fn Works.remove_plant(edit self, plant: Int) -> Bool {
 // ## Slabs
 
 pub fn Works.add_slab(edit self, id: Int, volume: Size) {
-  require not @slabs.has(id)
+  require not @slabs.has(id) and not @cleared.has(id)
   claim @slabs.get(id) is some(slab) and slab.volume == volume and slab.units.is_empty()
   claim is_same_apart_from(id, old @slabs, @slabs)
 
   @slabs[id] = Slab.new(volume)
 }
 
-pub fn Works.break_up(edit self, id: Int) {
+// A slab that `is_kept` can be brought back.
+pub fn Works.break_up(edit self, id: Int, is_kept: Bool = false) {
   claim not @slabs.has(id) and is_same_apart_from(id, old @slabs, @slabs)
   claim is_same_apart_from(id, old @orders, @orders)
+  claim is_same_apart_from(id, old @cleared, @cleared)
+  claim if is_kept and (old @slabs).has(id) {
+    @cleared.get(id) == Cleared { slab: (old @slabs)[id], order: old @order_of(id) }
+  } else {
+    @cleared == old @cleared
+  }
 
   slab = @slabs.swap_remove(id) else return
   @broken_up += slab.units.size
+  if is_kept { @cleared[id] = Cleared { slab, order: @order_of(id) } }
   @diary.cancel(id)
   @orders.swap_remove(id)
+}
+
+pub fn Works.bring_back(edit self, id: Int) {
+  require @cleared.has(id)
+  spec kept = (old @cleared)[id]
+  claim @slabs.get(id) == kept.slab and is_same_apart_from(id, old @slabs, @slabs)
+  claim @order_of(id) == kept.order and is_same_apart_from(id, old @orders, @orders)
+  claim not @cleared.has(id) and is_same_apart_from(id, old @cleared, @cleared)
+
+  // Its concrete isn't counted twice.
+  claim @placed() == old @placed()
+
+  Cleared { slab, order } = @cleared.swap_remove(id) else panic("it wasn't kept")
+  @broken_up -= slab.units.size
+  @slabs[id] = slab
+  @orders[id] = order
+}
+
+pub fn Works.forget_cleared(edit self) {
+  claim @cleared.is_empty()
+
+  @cleared = Map()
 }
 
 // Until its first unit is placed, a slab can be given any order. After that, it can only be opened

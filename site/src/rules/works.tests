@@ -154,6 +154,18 @@ test "a slab that's broken up takes no more, and its concrete still counts as pl
   expect totals(works) == (8, 7, 1, 0)
 }
 
+test "a slab that was kept comes back with its units and its order, and is counted once" {
+  var works = first_load_mixed()
+  expect works.set_order(0, Order { plant: 0 }) and works.pour(1)
+  was = copy works.slabs[0]
+  works.break_up(0, is_kept: true)
+  expect not works.pour(1) and totals(works) == (8, 7, 1, 0)
+
+  works.bring_back(0)
+  expect works.slabs[0] == was and works.order_of(0).plant == 0 and works.cleared.is_empty()
+  expect totals(works) == (8, 7, 1, 0) and works.pour(1)
+}
+
 // ## Orders
 
 test "a chain is booked only if it keeps to the slab's order" {
