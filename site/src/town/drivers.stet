@@ -86,6 +86,7 @@ fn wash_out(edit truck: Truck, edit town: Town) {
   load = town.works.loads[truck.number]
   town.plants[truck.plant].returned += load.units
   if edit town.sites.get(load.slab) is some(site) { site.returned += load.units }
+  if edit town.cleared.get(load.slab) is some(site) { site.returned += load.units }
   town.works.wash_out(truck.number)
   truck.begin(:parked, town.now())
 }

@@ -45,7 +45,7 @@ pub fn Stroke.apply(self, edit world: World) {
       if world.town.land.has_road(@tile()) { world.closed_road_at = world.town.now() }
     }
     :ball => if @tile().is_on_map() { world.dog.throw_ball(@to, world.town.now()) }
-    :clear => for tile in @path() { world.town.clear(tile) }
+    :clear => world.town.clear_along(@path())
   }
 }
 

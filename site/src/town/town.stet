@@ -21,6 +21,7 @@ pub table Refusal | reason: Str {
   pour_begun      | "That pour has begun, so it can only be opened to any plant."
   bad_time        | "A start has to be at a quarter hour in the next 24 hours."
   no_such_plant   | "That plant has been cleared."
+  built_over      | "Something has been built there."
 }
 
 // A road that the council has closed, which nobody else can open.
@@ -28,13 +29,14 @@ pub data Roadworks { tile: Tile, since: Int, until: Int }
 
 // `surveyed` is the edition of the land that the routes were worked out for, and `surveyed_roads`
 // that of its roads. `pumps_to_move` has the sites whose pumps then needed moving, but had a truck
-// pouring at them.
+// pouring at them. `cleared` has the sites that an undo would bring back.
 pub data Town {
   works: Works,
   land: Land = Land.new(),
   houses: List<Plot> = [],
   plants: Map<Int, Plant> = Map(),
   sites: Map<Int, Site> = Map(),
+  cleared: Map<Int, Site> = Map(),
   trucks: List<Truck> = [],
   roadworks: Roadworks? = none,
   holds_new_slabs: Bool = false,
@@ -131,6 +133,21 @@ pub fn Town.finish_roadworks(edit self) {
 
 // ## Clearing
 
+// One tap or drag. The slabs that it breaks up can be brought back, even if it's refused partway,
+// unless the council was letting them grow over.
+pub fn Town.clear_along(edit self, path: [Tile]) {
+  var is_first_slab = true
+  for tile in path {
+    if @site_at(tile) is some(id) and @sites[id].retired_at is none {
+      if is_first_slab { @forget_cleared() }
+      is_first_slab = false
+      @break_up(id, is_kept: true)
+    } else {
+      @clear(tile)
+    }
+  }
+}
+
 // Takes away the slab, plant, road or tree that's on a tile. Houses stay.
 pub fn Town.clear(edit self, tile: Tile) {
   if @roadworks?.tile == tile { fail Refusal.roadworks }
@@ -147,10 +164,28 @@ pub fn Town.clear(edit self, tile: Tile) {
   }
 }
 
-pub fn Town.break_up(edit self, id: Int) {
+pub fn Town.break_up(edit self, id: Int, is_kept: Bool = false) {
+  if is_kept { @cleared[id] = @sites[id] }
   @land.fill(@sites[id].plot, :bare)
   @sites.retain((other, _) => other != id)
-  @works.break_up(id)
+  @works.break_up(id, is_kept: is_kept)
+}
+
+pub fn Town.bring_back_cleared(edit self) {
+  for id, site in @cleared {
+    @land.build_on(site.plot)
+    @sites[id] = site
+    @works.bring_back(id)
+  }
+
+  // The dispatcher and the council both take the oldest first.
+  @sites = Map.of(@sites.values().sorted_by(site => site.id), site => (site.id, site))
+  @forget_cleared()
+}
+
+fn Town.forget_cleared(edit self) {
+  @cleared = Map()
+  @works.forget_cleared()
 }
 
 fn Town.pull_down(edit self, doomed: Plant) {

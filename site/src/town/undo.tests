@@ -1,0 +1,204 @@
+// The player clears slabs and brings them back, in the opening town at 14:00.
+import ../rules/order { Start }
+import ../rules/timing { day, hour }
+import ./grid { Plot }
+import ./inspector { run_to, run_to_the_end }
+import ./orders
+import ./report
+import ./samples { at, plot, quiet_afternoon, tile }
+import ./world { World }
+import ./land
+
+// The opening town has three slabs of its own.
+const ours = 4
+const amber = 0
+
+// As on the page, the dispatcher answers each of these at once.
+fn drag(edit town: Town, from: (Int, Int), to: (Int, Int)) {
+  town.clear_along(tile(from.0, from.1).path_to(tile(to.0, to.1)))
+  dispatcher.review(edit town)
+}
+
+fn tap(edit town: Town, x: Int, y: Int) { drag(edit town, (x, y), (x, y)) }
+
+fn outline(edit town: Town, where_to: Plot, start: Start = :soon, only: Int? = none) -> Int {
+  id = town.outline_slab(where_to, true)
+  dispatcher.review(edit town)
+  orders.set_plant(id, only, edit town)
+  orders.set_start(id, start, edit town)
+  dispatcher.review(edit town)
+  id
+}
+
+// It takes 48 units.
+fn with_the_slab(start: Start = :soon, only: Int? = none) -> Town {
+  var town = quiet_afternoon()
+  _ = outline(edit town, plot(17, 3, 3, 4), start: start, only: only)
+  town
+}
+
+fn clear_the_slab(edit town: Town) { tap(edit town, 18, 4) }
+
+fn card(town: Town, slab: Int = ours) -> report.Pour {
+  report.pours_in(town).first_where(pour => pour.id == slab) else panic("it has no card")
+}
+
+// ## What's offered
+
+test "a finished slab comes back hours later just as it was, and only once" {
+  var town = quiet_afternoon()
+  was = copy town
+  expect not is_offered(town)
+  tap(edit town, 8, 9)
+  expect town.sites.keys() == [2, 3] and is_offered(town)
+
+  run_to(edit town, at(16, 0))
+  bring_back(edit town)
+  expect card(town, slab: 1).status == "1 seam, and 32 paw prints" and not is_offered(town)
+  expect town.slab(1) == was.slab(1) and town.slab(1).bands().size == 12
+  expect town.sites.values() == was.sites.values() and town.works.placed() == was.works.placed()
+  expect town.land.tiles_with(:built) == was.land.tiles_with(:built)
+}
+
+test "one undo brings back all the slabs of a drag, and none of its roads or plants" {
+  var town = quiet_afternoon()
+  drag(edit town, (2, 10), (16, 10))
+  expect town.sites.keys() == [2]
+  bring_back(edit town)
+  expect town.sites.keys() == [1, 2, 3] and not town.plants.has(amber)
+  expect not town.land.has_road(tile(14, 10))
+}
+
+test "a drag that's refused partway can be undone as far as it went" {
+  var town = quiet_afternoon()
+  town.start_roadworks(tile(14, 9), day)
+  expect drag(edit town, (8, 9), (16, 9)) fails Refusal.roadworks
+  expect town.sites.keys() == [2, 3]
+  bring_back(edit town)
+  expect town.sites.keys() == [1, 2, 3]
+}
+
+test "only the last tap that broke up a slab is undone" {
+  var town = quiet_afternoon()
+  for (x, y) in [(8, 9), (8, 18), (2, 7)] { tap(edit town, x, y) }
+  for _ in 0..2 {
+    bring_back(edit town)
+    expect town.sites.keys() == [2, 3] and not town.land.has_road(tile(2, 7))
+  }
+}
+
+test "nothing comes back while a road is on the ground, and the offer stays" {
+  var town = quiet_afternoon()
+  tap(edit town, 8, 9)
+  town.land.pave(tile(9, 7).path_to(tile(9, 9)))
+  was = copy town
+  expect bring_back(edit town) fails Refusal.built_over
+  expect town == was
+
+  for y in [8, 9] { tap(edit town, 9, y) }
+  bring_back(edit town)
+  expect town.sites.keys() == [1, 2, 3]
+}
+
+test "a plant, a slab or a closed road on one slab's ground keeps the whole drag from coming back" (
+  cover: land.Cover,
+  is_plant: Bool,
+) {
+  var town = quiet_afternoon()
+  drag(edit town, (8, 9), (16, 9))
+  match cover {
+    :built if is_plant => town.build_plant(plot(15, 11, 4, 4))
+    :built => _ = outline(edit town, plot(15, 14, 2, 2))
+    else => town.land.set(tile(18, 14), cover)
+  }
+
+  is_refused = {
+    bring_back(edit town)
+    false
+  } catch _ {
+    true
+  }
+
+  expect is_refused == (cover is not :bare | :tree)
+  expect is_offered(town) == is_refused and town.sites.has(1) != is_refused
+}
+
+test "the offer outlasts days of the council's slabs growing over" {
+  var world = World.new(1)
+  own = world.town.outline_slab(plot(33, 21, 2, 2), true)
+  tap(edit world.town, 33, 21)
+  world.run(F32(3 * day))
+  expect not world.town.sites.has(1) and world.town.cleared.keys() == [own]
+  bring_back(edit world.town)
+  expect world.town.sites[own].is_players
+}
+
+test "a slab that's cleared while it grows over isn't offered, and doesn't end the offer" {
+  var town = quiet_afternoon()
+  town.sites[1].retired_at = town.now()
+  tap(edit town, 8, 18)
+  tap(edit town, 8, 9)
+  bring_back(edit town)
+  expect town.sites.keys() == [2, 3]
+}
+
+// ## Orders
+
+test "a slab comes back with its own number and order, though another has been outlined" {
+  var town = with_the_slab(start: :held, only: amber)
+  clear_the_slab(edit town)
+  expect outline(edit town, plot(23, 13, 4, 3)) == 5
+  bring_back(edit town)
+  expect town.sites[ours].name() == "Café terrace 4" and card(town).is_players
+  expect card(town).status == "On hold" and card(town).only_plant == amber
+}
+
+test "a slab isn't held by the switch when it comes back" {
+  var town = with_the_slab()
+  clear_the_slab(edit town)
+  town.holds_new_slabs = true
+  bring_back(edit town)
+  expect town.order_of(ours).start == :soon
+}
+
+test "a slab that comes back before its set time starts at that time" {
+  var town = with_the_slab(start: :at(at(16, 0)))
+  run_to(edit town, at(14, 10))
+  clear_the_slab(edit town)
+  run_to(edit town, at(14, 30))
+  bring_back(edit town)
+  expect card(town).status == "Booked to start at 16:00"
+  run_to_the_end(edit town)
+  expect town.slab(ours).units[0].placed_at == at(16, 0)
+}
+
+test "a slab that comes back after its set time starts as soon as it can" {
+  var town = with_the_slab(start: :at(at(16, 0)))
+  clear_the_slab(edit town)
+  run_to(edit town, at(17, 0))
+  bring_back(edit town)
+  expect card(town).status == "Booked to start at 17:23, asked for 16:00"
+}
+
+// ## Pours
+
+// It has 13 units. Truck 7 is at the pump with three more, and truck 8 is on its way.
+fn pour_at_14_45() -> Town {
+  var town = with_the_slab()
+  run_to(edit town, at(14, 45))
+  expect town.slab(ours).units.size == 13
+  town
+}
+
+test "a pour that comes back hours later gets a seam, and its record counts what went back" {
+  var town = pour_at_14_45()
+  poured = copy town.slab(ours).units
+  clear_the_slab(edit town)
+  run_to(edit town, town.now() + 3 * hour)
+  bring_back(edit town)
+  expect card(town).status.starts_with("Seam ahead") and town.sites[ours].returned == 11
+
+  run_to_the_end(edit town)
+  expect town.slab(ours).is_finished() and town.slab(ours).units[..13] == poured
+  expect town.slab(ours).seams() == 1 and town.slab(ours).units[13].has_seam
+}
