@@ -18,9 +18,11 @@ canvas.has-tool { cursor: crosshair; }
 /* The whole town is shown in the clearing, between the clock and the toolbar */
 .clearing { flex: 1; margin: 6px 0; pointer-events: none; }
 
-.clock { position: relative; align-self: start; margin: 12px 0 0 12px; }
+.top { position: relative; align-self: start; display: flex; gap: 6px; margin: 12px 8px 0 12px; }
+.clock { flex: none; }
 .clock time { display: flex; align-items: baseline; gap: 8px; padding: 0 10px; font-size: 1.3rem; font-weight: 700; font-variant-numeric: tabular-nums; }
 .clock small { font-size: 0.8rem; font-weight: 400; }
+.undo button { color: var(--signal); }
 
 .toolbar { position: relative; margin: 0 8px 10px; display: grid; justify-items: center; gap: 6px; pointer-events: none; }
 .hints { grid-area: 1 / 1; display: flex; flex-wrap: wrap; place-content: end center; gap: 4px 6px; }
@@ -123,5 +125,7 @@ aside small { color: var(--muted-foreground); font-size: 0.76rem; font-weight: 4
   main { flex-direction: column; }
   aside { width: auto; height: 34%; }
   .site-label { scale: 0.8; }
+  .undo button { flex: auto; padding: 0 6px; line-height: 1; white-space: normal; }
+  .undo svg { display: none; }
   .toasts { --toasts-inset: 64px 12px auto auto; }
 }

@@ -56,7 +56,7 @@ view Page() {
       <Picture/>
       <panel.Labels/>
       if @has_gpu == false { <p class="no-gpu floating">"This page needs WebGPU."</p> }
-      <controls.Clock/>
+      <div class="top"><controls.Clock/><controls.Undo/></div>
       <div class="clearing" on.mount={@clearing = element}></div>
       <controls.Toolbar/>
     </div>

@@ -523,6 +523,123 @@ test "with the clock running, an order is given by pointer or by keys, on a phon
   give_orders_in_window(390, 844)
 }
 
+// ## Undoing Clear
+
+// The council is dismissed, and the clock is left paused at 14:00 with Clear in hand.
+fn ready_to_clear() -> BrowserTab {
+  tab = open_town(is_drawn: false)
+  tab.click("Let the council order slabs and dig roads")
+  hurry_to(tab, "14:00")
+  tab.click("Clear")
+  tab
+}
+
+fn slabs_listed(tab: BrowserTab) -> List<Text> { tab.texts(css(".pour .number-tag")).sorted() }
+
+test "a slab that's brought back has its card, its record and its seam as they were" {
+  set_time_limit(10m)
+  tab = ready_to_clear()
+  tab.click("Look")
+  tap(tab, 8.5, 9.5)
+  draw(tab)
+  (loads, seams) = (tab.texts(css(".record tbody tr")), seams_along(tab, (8.8, 10.0), (10.4, 10.0)))
+  expect loads.size == 12 and not seams.is_empty() and not tab.is_visible("Undo clear")
+
+  tab.click("Clear")
+  tap(tab, 8.5, 9.5)
+  hurry_to(tab, "16:00")
+  draw(tab)
+  expect slabs_listed(tab) == ["2", "3"] and is_grass(color_at(tab, 9.5, 10.0))
+
+  tab.click("Undo clear")
+  expect tab.texts(css(".pour"))[0] == "1 Market square 96 / 96 m³ 1 seam, and 32 paw prints"
+  expect tab.texts(css(".record tbody tr")) == loads and not tab.is_visible("Undo clear")
+  draw(tab)
+  expect seams_along(tab, (8.8, 10.0), (10.4, 10.0)) == seams
+}
+
+test "the keys undo a whole drag, or the last tap that broke up a slab, and then do nothing" {
+  set_time_limit(5m)
+  tab = ready_to_clear()
+  drag(tab, (8.5, 9.5), (16.5, 9.5))
+  expect slabs_listed(tab) == ["2"]
+  tab.press("meta+z")
+  expect slabs_listed(tab) == ["1", "2", "3"]
+
+  for (x, y) in [(8.5, 9.5), (8.5, 18.5), (2.5, 7.5)] { tap(tab, x, y) }
+  tab.focus("Hold my new slabs")
+  for _ in 0..2 {
+    tab.press("ctrl+z")
+    expect slabs_listed(tab) == ["2", "3"] and tab.count(css(".undo, .toast")) == 0
+  }
+}
+
+test "the page says when something has been built there, and still offers to undo" {
+  set_time_limit(5m)
+  tab = ready_to_clear()
+  tap(tab, 8.5, 9.5)
+  tab.click("Road")
+  drag(tab, (9.5, 7.5), (9.5, 9.5))
+  tab.click("Undo clear")
+  expect tab.is_visible("Something has been built there.") and slabs_listed(tab) == ["2", "3"]
+
+  tab.click("Clear")
+  for y in [8.5, 9.5] { tap(tab, 9.5, y) }
+  tab.click("Undo clear")
+  expect slabs_listed(tab) == ["1", "2", "3"]
+}
+
+test "in any window, a clear is undone by pointer or by keys, and the map stays put" {
+  set_time_limit(10m)
+  tab = open_town(is_drawn: false)
+  tab.click("Pause")
+  var aim = (18, 12)
+  for (width, height) in [(1420, 720), (390, 844), (360, 640)] {
+    tab.resize(width, height)
+    wait(200ms)
+    town = town_on_screen(tab)
+    for is_by_keys in [false, true] {
+      if is_by_keys {
+        press_all(tab, "7 enter")
+        for _ in 0..2 { enter_at((8, 9), edit aim, tab) }
+      } else {
+        tab.click("Clear")
+        tap(tab, 8.5, 9.5)
+      }
+
+      wait(200ms)
+      button = tab.bounding_box("Undo clear")
+      expect slabs_listed(tab) == ["2", "3"] and town_on_screen(tab) == town
+      expect button.x + button.width <= F64(width) and not tab.overflows_horizontally("Undo clear")
+      expect not button.overlaps(town) and not button.overlaps(tab.bounding_box(css(".clock")))
+
+      if is_by_keys {
+        tab_to(tab, "Undo clear")
+        tab.press("enter")
+      } else {
+        tab.click("Undo clear")
+      }
+
+      wait(200ms)
+      expect slabs_listed(tab) == ["1", "2", "3"] and town_on_screen(tab) == town
+    }
+  }
+}
+
+test "on a touch screen, a finger clears a slab and brings it back" {
+  set_time_limit(5m)
+  tab = open_town(is_drawn: false)
+  tab.resize(390, 844)
+  wait(200ms)
+  tab.tap("Clear")
+  (x, y) = to_pixels(tab, 8.5, 9.5)
+  tab.finger_down(css("canvas"), x, y)
+  tab.finger_up()
+  expect slabs_listed(tab) == ["2", "3"]
+  tab.tap("Undo clear")
+  expect slabs_listed(tab) == ["1", "2", "3"]
+}
+
 // ## The rest of the page
 
 test "the page tells of paw prints, and ticks off the feat" {

@@ -5,7 +5,7 @@ import ../rules/timing { clock_text, day }
 import ../town/tools { Tool }
 import ./game { Speed }
 
-type Shortcut = tool(Tool) | pause | fast | show_all
+type Shortcut = tool(Tool) | pause | fast | show_all | undo
 
 live commands = Tool.all.map(tool => Command {
   id: Shortcut.tool(tool),
@@ -18,6 +18,11 @@ live commands = Tool.all.map(tool => Command {
     Command { id: Shortcut.fast, label: "Fast", keys: "f" },
     Command { id: Shortcut.show_all, label: "Show the whole town", keys: "0" },
   ]
+  + (if game.can_undo {
+    [Command { id: Shortcut.undo, label: "Undo clear", keys: "mod+z" }]
+  } else {
+    []
+  })
 
 var listener = Listener()
 
@@ -33,6 +38,7 @@ pub fn press_key(event: KeyEvent) {
     :pause => toggle_speed(:paused)
     :fast => toggle_speed(:fast)
     :show_all => game.show_all()
+    :undo => game.undo_clear()
   }
 }
 
@@ -72,6 +78,21 @@ pub view Clock() {
       <Icon name={icons.scan}/>
     </button>
   </div>
+}
+
+pub view Undo() {
+  if game.can_undo {
+    <div class="undo floating">
+      <button
+        data-tip="Bring back what was broken up"
+        data-tip-keys="Ctrl+Z"
+        on.click={game.undo_clear()}
+      >
+        <Icon name={icons.undo_2}/>
+        "Undo clear"
+      </button>
+    </div>
+  }
 }
 
 pub view Toolbar() {

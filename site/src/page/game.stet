@@ -9,6 +9,7 @@ import ../town/orders
 import ../town/report
 import ../town/schedule
 import ../town/tools { Stroke, Tool }
+import ../town/undo
 import ../town/world { World, ticks_a_second }
 import ./lens { Clearing, Lens }
 
@@ -29,6 +30,8 @@ pub var stroke: Stroke? = none
 // These aren't live, since they would then be worked out on every frame and not once a minute.
 pub var pours = report.pours_in(@world.town)
 pub var board = schedule.rows_in(@world.town)
+
+pub live can_undo = undo.is_offered(@world.town)
 
 // The slab whose record is open.
 pub var chosen_slab: Int? = none
@@ -76,6 +79,14 @@ pub fn set_council(is_active: Bool) { @world.council.is_active = is_active }
 // The dispatcher answers at once, even while the world is paused.
 fn answer() {
   dispatcher.review(edit @world.town)
+  refresh()
+}
+
+pub fn undo_clear() {
+  _ = undo.bring_back(edit @world.town) catch refusal {
+    toasts.show(refusal.reason, kind: :warning)
+  }
+
   refresh()
 }
 
