@@ -589,6 +589,20 @@ test "the page says when something has been built there, and still offers to und
   expect slabs_listed(tab) == ["1", "2", "3"]
 }
 
+test "the card, the label and the board of a pour answer an undo at once, while paused" {
+  set_time_limit(10m)
+  tab = slab_to_order()
+  hurry_to(tab, "14:45")
+  shown = tab.texts(css("aside, .site-label"))
+  tab.click("Clear")
+  tap(tab, 18.0, 4.0)
+  expect tab.count(css(".site-label, .lane .leg-pour")) == 0
+
+  tab.click("Undo clear")
+  expect tab.texts(css(".pour"))[0] == "4 Café terrace yours 13 / 48 m³ Pouring until 15:51"
+  expect tab.texts(css("aside, .site-label")) == shown and tab.count(css(".lane .leg-pour")) == 5
+}
+
 test "in any window, a clear is undone by pointer or by keys, and the map stays put" {
   set_time_limit(10m)
   tab = open_town(is_drawn: false)

@@ -32,7 +32,8 @@ pub data Cleared { slab: Slab, order: Order }
 
 // `fleet` has each truck's plant, and goes by the truck's number, as `loads` does. `broken_up` is
 // what had been placed in slabs that are gone, and `cleared` has those that can be brought back.
-// `orders` has those that the player has given.
+// `interrupted` has the trips that those were counting on, and `orders` those that the player has
+// given.
 pub type Works {
   pub readonly now: Int,
   pub readonly diary: Diary,
@@ -42,6 +43,7 @@ pub type Works {
   pub readonly mixed: Int = 0,
   pub readonly returned: Int = 0,
   pub readonly cleared: Map<Int, Cleared> = Map(),
+  pub readonly interrupted: Map<Int, Trip> = Map(),
   broken_up: Int = 0,
   orders: Map<Int, Order> = Map(),
 }
@@ -80,8 +82,17 @@ pub type Works {
       }
     }
   }
+  // A load that's written off stays so, unless that was only because its slab was cleared.
+  claim every method except [recall] {
+    every truck, load in @loads {
+      load.is_written_off or (old @loads).get(truck)?.is_written_off != true
+    }
+  }
+  claim every method except [break_up] {
+    every id, trip in @interrupted { (old @interrupted).get(id) == trip }
+  }
   // Concrete gets into a drum only by being mixed, and out only by being poured or washed out.
-  claim every method except [mix, pour, write_off, wash_out] { @loads == old @loads }
+  claim every method except [mix, pour, write_off, recall, wash_out] { @loads == old @loads }
   claim every method except [mix] { @mixed == old @mixed }
   claim every method except [wash_out] { @returned == old @returned }
   // Only `pour` puts new concrete in a slab, so no pour can start without meeting its claims.
@@ -102,11 +113,10 @@ spec fn holds_truck(trip: Trip) -> Bool {
     and min(trip.pour_at + trip.units * ticks_per_unit + washing_time, indefinitely) <= trip.free_at
 }
 
-// A load can only shrink or be written off.
+// A load can only shrink.
 spec fn is_same_load(was: Load, load: Load) -> Bool {
   (load.trip, load.slab, load.mixed_at) == (was.trip, was.slab, was.mixed_at)
     and load.units <= was.units
-    and (load.is_written_off or not was.is_written_off)
 }
 
 // Whether two maps agree, apart from at one key.
@@ -209,9 +219,25 @@ pub fn Works.break_up(edit self, id: Int, is_kept: Bool = false) {
     @cleared == old @cleared
   }
 
+  // A load that was already on its way back can't be recalled.
+  claim every trip_id, trip in @interrupted {
+    (old @interrupted).get(trip_id) == trip
+      or (is_kept
+        and trip.slab == id
+        and (old @diary).trips.get(trip_id) == trip
+        and not (trip.is_under_way and @loads[trip.truck].is_written_off))
+  }
+
   slab = @slabs.swap_remove(id) else return
   @broken_up += slab.units.size
-  if is_kept { @cleared[id] = Cleared { slab, order: @order_of(id) } }
+  if is_kept {
+    @cleared[id] = Cleared { slab, order: @order_of(id) }
+    for trip_id, trip in @diary.trips {
+      is_lost = trip.is_under_way and @loads[trip.truck].is_written_off
+      if trip.slab == id and not is_lost { @interrupted[trip_id] = trip }
+    }
+  }
+
   @diary.cancel(id)
   @orders.swap_remove(id)
 }
@@ -233,9 +259,9 @@ pub fn Works.bring_back(edit self, id: Int) {
 }
 
 pub fn Works.forget_cleared(edit self) {
-  claim @cleared.is_empty()
+  claim @cleared.is_empty() and @interrupted.is_empty()
 
-  @cleared = Map()
+  (@cleared, @interrupted) = (Map(), Map())
 }
 
 // Until its first unit is placed, a slab can be given any order. After that, it can only be opened
@@ -481,6 +507,20 @@ pub fn Works.write_off(edit self, truck: Int) {
   claim is_same_apart_from(truck, old @loads, @loads)
 
   if edit @loads.get(truck) is some(load) { load.is_written_off = true }
+}
+
+// Takes back the writing off of a load whose slab was cleared. Its truck is held for the pour
+// again, and loses any booking that's in the way.
+pub fn Works.recall(edit self, truck: Int) {
+  require @loads.has(truck) and @interrupted.has(@loads[truck].trip)
+  claim @loads.get(truck) == Load { ..(old @loads)[truck], is_written_off: false }
+  claim is_same_apart_from(truck, old @loads, @loads)
+
+  id = @loads[truck].trip
+  pour_at = max(@diary.trips[id].pour_at, @loads[truck].mixed_at + loading_time)
+  @diary.retime(id, pour_at, pour_at + @diary.trips[id].units * ticks_per_unit + washing_time)
+  @loads[truck].is_written_off = false
+  @interrupted.swap_remove(id)
 }
 
 // Ends a truck's trip, and returns whatever is left in its drum.

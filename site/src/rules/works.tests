@@ -166,6 +166,21 @@ test "a slab that was kept comes back with its units and its order, and is count
   expect totals(works) == (8, 7, 1, 0) and works.pour(1)
 }
 
+test "a load that's recalled holds its truck again, and is no younger" {
+  var works = first_load_mixed()
+  expect works.pour(1)
+  works.break_up(0, is_kept: true)
+  works.write_off(1)
+  expect works.retime(1, 60, 90) and works.interrupted.size == 2
+
+  works.bring_back(0)
+  expect not works.pour(1)
+  works.recall(1)
+  expect works.diary.trips[0].free_at == 144 and works.pour(1)
+  wait(edit works, 60 * minute + 1)
+  expect not works.pour(1)
+}
+
 // ## Orders
 
 test "a chain is booked only if it keeps to the slab's order" {

@@ -18,13 +18,16 @@ pub fn step(edit town: Town) {
   drivers.step(edit town)
 }
 
-// Pours that are running come first, so new ones only get the trucks that those leave. Of the new
-// ones, those with a set time come first.
 pub fn review(edit town: Town) {
   is_settled = town.is_settled()
   has_land_changed = town.survey()
   if not has_land_changed and town.now() % minute != 0 { return }
+  rebook(is_settled, has_land_changed, Map(), edit town)
+}
 
+// Pours that are running come first, so new ones only get the trucks that those leave. Of the new
+// ones, those with a set time come first, and then those that `had` a chain before they were cleared.
+pub fn rebook(is_settled: Bool, has_land_changed: Bool, had: Map<Int, List<Trip>>, edit town: Town) {
   retimed = forecast.update(edit town)
   is_shaken = has_land_changed or not retimed.is_empty()
   unfinished = town.sites.keys().filter(id => not town.slab(id).is_finished())
@@ -52,6 +55,7 @@ pub fn review(edit town: Town) {
     timetable.book(promised, is_settled and not is_any_late, edit town)
   }
 
+  for id, chain in had { _ = timetable.book_as_before(id, chain, edit town) }
   if is_shaken or town.now() % retry_time == 0 {
     for id in waiting.filter(id => town.works.shortfall(id) > 0) { book_pour(id, edit town) }
   }
@@ -81,7 +85,7 @@ pub fn book_pour(slab: Int, edit town: Town) {
   settle(need, proposal, edit town)
 }
 
-fn book_rest(slab: Int, edit town: Town) {
+pub fn book_rest(slab: Int, edit town: Town) {
   if not town.slab(slab).is_begun() { return book_rest_of_bare(slab, edit town) }
   booked = rescue.bookings_in(forecast.chain_for(slab, town)).filter(trip => fits_roads(trip, town))
   pour = unbook(slab, edit town)

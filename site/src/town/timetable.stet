@@ -38,7 +38,7 @@ fn book_soonest(slab: Int, was: [Trip], edit town: Town) {
 }
 
 // Says whether the chain still suits the slab and the roads, and its trucks are still free.
-fn book_as_before(slab: Int, chain: [Trip], edit town: Town) -> Bool {
+pub fn book_as_before(slab: Int, chain: [Trip], edit town: Town) -> Bool {
   town.works.cancel(slab)
   is_booked = chain.all(trip => dispatcher.fits_roads(trip, town)) and town.works.book(slab, chain)
   if is_booked { town.sites[slab].holdup = none }

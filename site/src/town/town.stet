@@ -171,7 +171,9 @@ pub fn Town.break_up(edit self, id: Int, is_kept: Bool = false) {
   @works.break_up(id, is_kept: is_kept)
 }
 
-pub fn Town.bring_back_cleared(edit self) {
+// The `recalled` trucks go on with their loads.
+pub fn Town.bring_back_cleared(edit self, recalled: [Int]) {
+  for truck in recalled { @works.recall(truck) }
   for id, site in @cleared {
     @land.build_on(site.plot)
     @sites[id] = site

@@ -5,6 +5,7 @@ import ./grid { Plot }
 import ./inspector { run_to, run_to_the_end }
 import ./orders
 import ./report
+import ./schedule
 import ./samples { at, plot, quiet_afternoon, tile }
 import ./world { World }
 import ./land
@@ -12,6 +13,7 @@ import ./land
 // The opening town has three slabs of its own.
 const ours = 4
 const amber = 0
+const cobalt = 1
 
 // As on the page, the dispatcher answers each of these at once.
 fn drag(edit town: Town, from: (Int, Int), to: (Int, Int)) {
@@ -188,6 +190,89 @@ fn pour_at_14_45() -> Town {
   run_to(edit town, at(14, 45))
   expect town.slab(ours).units.size == 13
   town
+}
+
+// The truck of each load, and when it placed its first unit.
+fn loads(town: Town) -> List<(Int, Int)> {
+  town.slab(ours).bands().map(band => (band.first.truck, band.first.placed_at))
+}
+
+// Runs to the end, and returns the slab's units, its seams, and all the units that went back.
+fn outcome(edit town: Town, slab: Int = ours) -> (Int, Int, Int) {
+  run_to_the_end(edit town)
+  (town.slab(slab).units.size, town.slab(slab).seams(), town.works.returned)
+}
+
+test "a pour that's brought back at once goes on with the loads and bookings that it had" {
+  var town = pour_at_14_45()
+  board = schedule.rows_in(town)
+  clear_the_slab(edit town)
+  bring_back(edit town)
+  expect card(town).status == "Pouring until 15:51" and schedule.rows_in(town) == board
+  expect outcome(edit town) == (48, 0, 0)
+  expect loads(town)[1..] == [
+    (7, at(14, 38, 45)), (8, at(14, 54, 15)), (9, at(15, 9, 45)), (6, at(15, 25, 15)),
+    (7, at(15, 40, 45)),
+  ]
+}
+
+test "at whatever tick a slab is cleared and brought back at once, it's poured just as it would be" {
+  set_time_limit(3m)
+  var town = with_the_slab(), untouched = copy town
+  run_to_the_end(edit untouched)
+  while town.works.diary.trips.size > 0 {
+    clear_the_slab(edit town)
+    bring_back(edit town)
+    run_to(edit town, town.now() + 1)
+  }
+
+  expect loads(town) == loads(untouched) and outcome(edit town) == (48, 0, 0)
+}
+
+// Slab 4 is running, 5 is booked to follow it, and 6 is waiting for trucks.
+fn three_for_cobalt() -> Town {
+  var town = quiet_afternoon()
+  for where_to in [plot(23, 13, 4, 3), plot(17, 3, 3, 4), plot(24, 8, 4, 4)] {
+    _ = outline(edit town, where_to, only: cobalt)
+  }
+
+  run_to(edit town, at(14, 7))
+  town
+}
+
+test "a slab that's waiting gets its bookings back from one that has only been booked since" {
+  var town = three_for_cobalt()
+  booked = forecast.chain_for(5, town)
+  tap(edit town, 18, 4)
+  expect forecast.chain_for(6, town).any(trip => booked.any(was => was.clashes_with(trip)))
+  bring_back(edit town)
+  expect forecast.chain_for(5, town) == booked
+}
+
+test "a pour that has set off with those trucks keeps them, and the slab is booked round it" {
+  var town = three_for_cobalt()
+  tap(edit town, 18, 4)
+  run_to(edit town, at(14, 8))
+  booked = forecast.chain_for(6, town)
+  bring_back(edit town)
+  expect forecast.chain_for(6, town) == booked and outcome(edit town, slab: 5) == (48, 0, 0)
+}
+
+test "a load that was going back before the clear isn't recalled" {
+  var town = with_the_slab()
+  run_to(edit town, at(14, 5))
+  orders.set_plant(ours, amber, edit town)
+  clear_the_slab(edit town)
+  bring_back(edit town)
+  expect outcome(edit town) == (48, 0, 8)
+}
+
+test "a slab whose plant has been cleared since is booked from another" {
+  var town = with_the_slab(start: :at(at(16, 0)))
+  clear_the_slab(edit town)
+  tap(edit town, 30, 10)
+  bring_back(edit town)
+  expect outcome(edit town) == (48, 0, 0) and loads(town)[0] == (1, at(16, 0))
 }
 
 test "a pour that comes back hours later gets a seam, and its record counts what went back" {
