@@ -65,7 +65,8 @@ fn try_pouring(edit truck: Truck, edit town: Town) {
   gate = site.gate() else return
   if not truck.is_at(gate) or town.is_pouring_at(site.id) { return }
   if forecast.must_wait_to_begin(site.id, town) { return }
-  if town.works.pour(truck.number) { truck.begin(:pouring, town.now()) }
+  since = town.now() - forecast.head_start(truck, town)
+  if town.works.pour(truck.number) { truck.begin(:pouring, since) }
 }
 
 fn turn_back(edit truck: Truck, edit town: Town) {

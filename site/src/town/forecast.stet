@@ -33,7 +33,7 @@ fn retime(out: [Truck], edit town: Town) -> Set<Int> {
       if not is_wanted or load.mixed_at + working_life < pour_at < indefinitely {
         town.works.write_off(truck.number)
       } else if pour_at < indefinitely {
-        pour_at = max(pour_at, turn_after_bookings(truck, trip, town))
+        pour_at = max(pour_at, turn_after_bookings(truck, trip, town)) - head_start(truck, town)
         (timed, now) = (Trip { ..trip, pour_at }, town.now())
         done_at = load.next_unit_at(timed, now) + load.units_in_time(timed, now) * ticks_per_unit
         pump_free_at[load.slab] = done_at + ticks_per_tile
@@ -56,11 +56,19 @@ fn retime(out: [Truck], edit town: Town) -> Set<Int> {
   changed
 }
 
+// How long a truck had poured for, if it left the pump when its slab was cleared. Its pour counts as
+// starting that much before it's back, so that each unit that's left is due at the right tick.
+pub fn head_start(truck: Truck, town: Town) -> Int {
+  if truck.job != :delivering { return 0 }
+  load = town.works.loads[truck.number]
+  (town.works.diary.trips[load.trip].units - load.units) * ticks_per_unit
+}
+
 // A load may have to wait for a spare truck that's still to be loaded. Bookings that were behind it
 // don't count, since they're put back when it's late.
 fn turn_after_bookings(truck: Truck, trip: Trip, town: Town) -> Int {
   if not town.slab(trip.slab).is_begun() { return 0 }
-  due_at = min(arrival(truck, town), trip.pour_at)
+  due_at = min(arrival(truck, town), trip.pour_at + head_start(truck, town))
   ahead = town.works.diary.trips.values().filter(
     other => other.slab == trip.slab and not other.is_under_way and other.arrives_at() < due_at
   )

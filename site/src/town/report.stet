@@ -186,13 +186,12 @@ fn links_of(id: Int, town: Town) -> List<Link> {
     has_seam: band.first.has_seam,
   })
 
-  // The truck at the pump is still in the chain, but already has its band.
+  // The truck at the pump is still in the chain, but already has its band, unless a seam will split it.
   chain = forecast.chain_for(id, town)
   pauses = planner.pauses_in(chain, slab.last_placed_at() else chain.first()?.pour_at else 0)
   for i, trip in chain {
-    if trip.is_under_way and town.works.loads[trip.truck].trip == slab.units.last()?.trip {
-      continue
-    }
+    has_band = trip.is_under_way and town.works.loads[trip.truck].trip == slab.units.last()?.trip
+    if has_band and pauses[i] <= allowed_gap { continue }
 
     links.push(Link {
       state: if trip.is_under_way { :rolling } else { :booked },

@@ -3,6 +3,7 @@ import ../rules/diary { Trip }
 import ../rules/timing { hour, indefinitely, loading_time, ticks_per_unit, washing_time }
 import ./forecast
 import ./town { Town }
+import ./truck { Truck }
 
 pub const span = 2 * hour + hour / 2
 
@@ -16,19 +17,19 @@ pub data Row { key truck: Int, plant: Int, bars: List<Bar> }
 pub fn rows_in(town: Town) -> List<Row> {
   trips = town.works.diary.trips.values().sorted_by(trip => trip.load_at)
   town.trucks.sorted_by(truck => truck.number).map(truck => {
-    bars = trips.filter(trip => trip.truck == truck.number).flat_map(trip => bars_of(trip, town))
+    bars = trips.filter(trip => trip.truck == truck.number).flat_map(trip => bars_of(trip, truck, town))
     Row { truck: truck.number, plant: truck.plant, bars }
   })
 }
 
-fn bars_of(trip: Trip, town: Town) -> List<Bar> {
-  legs_of(trip, town).filter_map(((leg, start, end)) => {
+fn bars_of(trip: Trip, truck: Truck, town: Town) -> List<Bar> {
+  legs_of(trip, truck, town).filter_map(((leg, start, end)) => {
     (from, to) = (max(start - town.now(), 0), min(end - town.now(), span))
     if from < to { Bar { leg, slab: trip.slab, from, to } } else { none }
   })
 }
 
-fn legs_of(trip: Trip, town: Town) -> List<(Leg, Int, Int)> {
+fn legs_of(trip: Trip, truck: Truck, town: Town) -> List<(Leg, Int, Int)> {
   if trip.free_at >= indefinitely { return [(:stuck, trip.load_at, trip.free_at)] }
 
   (leaves_at, back_at) = (trip.load_at + loading_time, trip.free_at - washing_time)
@@ -38,7 +39,8 @@ fn legs_of(trip: Trip, town: Town) -> List<(Leg, Int, Int)> {
     (:wash, back_at, trip.free_at),
   ]
   if not trip.is_under_way or town.works.loads[trip.truck].is_usable(town.now()) {
-    legs.push((:pour, trip.pour_at, trip.pour_at + units_poured(trip, town) * ticks_per_unit))
+    starts_at = trip.pour_at + (if trip.is_under_way { forecast.head_start(truck, town) } else { 0 })
+    legs.push((:pour, starts_at, trip.pour_at + units_poured(trip, town) * ticks_per_unit))
   }
 
   legs

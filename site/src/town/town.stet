@@ -171,9 +171,14 @@ pub fn Town.break_up(edit self, id: Int, is_kept: Bool = false) {
   @works.break_up(id, is_kept: is_kept)
 }
 
-// The `recalled` trucks go on with their loads.
+// The `recalled` trucks go on with their loads, and turn round if they were heading home.
 pub fn Town.bring_back_cleared(edit self, recalled: [Int]) {
-  for truck in recalled { @works.recall(truck) }
+  for edit truck in @trucks {
+    if not recalled.has(truck.number) { continue }
+    @works.recall(truck.number)
+    if truck.job == :returning { truck.begin(:delivering, @works.now) }
+  }
+
   for id, site in @cleared {
     @land.build_on(site.plot)
     @sites[id] = site

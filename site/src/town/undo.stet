@@ -16,11 +16,17 @@ pub fn bring_back(edit town: Town) {
   town = resumed(trucks_to_recall(town), town)
 }
 
+// A load that can no longer be poured in time is written off again by the forecast.
 fn trucks_to_recall(town: Town) -> List<Int> {
   town.trucks.filter_map(truck => {
     load = try town.works.loads.get(truck.number)
-    is_on_its_way = truck.job is :loading | :delivering | :pouring
-    if is_on_its_way and town.works.interrupted.has(load.trip) { truck.number } else { none }
+    is_of_use = match truck.job {
+      :parked | :washing => false
+      :returning => load.units > 0
+      :loading | :delivering | :pouring => true
+    }
+
+    if is_of_use and town.works.interrupted.has(load.trip) { truck.number } else { none }
   })
 }
 

@@ -275,6 +275,46 @@ test "a slab whose plant has been cleared since is booked from another" {
   expect outcome(edit town) == (48, 0, 0) and loads(town)[0] == (1, at(16, 0))
 }
 
+fn pour_brought_back_at(tick: Int) -> Town {
+  var town = pour_at_14_45()
+  clear_the_slab(edit town)
+  run_to(edit town, tick)
+  bring_back(edit town)
+  town
+}
+
+fn pour_bars(truck: Int, town: Town) -> List<(Int, Int)> {
+  schedule.rows_in(town)[truck - 1].bars.filter_map(bar => if bar.leg == :pour {
+    (town.now() + bar.from, town.now() + bar.to)
+  } else {
+    none
+  })
+}
+
+// Truck 7 is two tiles from the pump.
+test "trucks that had set off home turn round, and one goes on with the rest of its load" {
+  var town = pour_brought_back_at(at(14, 48, 15))
+  expect card(town).status.starts_with("Pouring until")
+  expect pour_bars(7, town)[0] == (at(14, 50, 15), at(14, 54, 45))
+
+  expect outcome(edit town) == (48, 0, 0) and loads(town)[2].0 == 8
+  expect town.slab(ours).units[13..16].map(unit => (unit.truck, unit.placed_at))
+    == [(7, at(14, 50, 15)), (7, at(14, 51, 45)), (7, at(14, 53, 15))]
+}
+
+// Truck 7 leaves at 14:46:15, and can be back in time from up to nine tiles away.
+test "however long a pour was away, its card foresees the seams that it gets, and when it ends" {
+  set_time_limit(3m)
+  for tick in at(14, 45)..at(15, 15) {
+    var town = pour_brought_back_at(tick)
+    (shown, ends_at) = (card(town), forecast.chain_for(ours, town).last()?.last_unit_at())
+    run_to_the_end(edit town)
+    expect town.slab(ours).is_finished() and town.slab(ours).last_placed_at() == ends_at
+    expect town.slab(ours).seams() == shown.links.count(link => link.has_seam)
+    expect town.slab(ours).seams() == (if tick <= at(14, 55, 15) { 0 } else { 1 })
+  }
+}
+
 test "a pour that comes back hours later gets a seam, and its record counts what went back" {
   var town = pour_at_14_45()
   poured = copy town.slab(ours).units
