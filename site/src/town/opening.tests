@@ -10,6 +10,7 @@ import ./inspector { run_checked, run_on_time, run_to_the_end }
 import ./orders
 import ./planner
 import ./samples { busy_town, outline_anywhere, plot, tile }
+import ./undo
 
 type X = Int where -1 <= it <= 36
 type Y = Int where -1 <= it <= 24
@@ -332,4 +333,88 @@ test "whether another plant could save a pour goes by where its pump is about to
     expect opened.slab(slab).is_finished() and opened.slab(slab).seams() == 0
     expect (town.slab(slab).is_finished() and town.slab(slab).seams() == 0) != could_be_saved
   }
+}
+
+// ## Undoing Clear
+
+// Clears one or two slabs, which are most often running, and returns their numbers.
+fn clear_some(edit town: Town, edit rng: Rng) -> List<Int> {
+  all = town.sites.keys()
+  running = all.filter(id => town.is_running(id))
+  picked = List
+    .filled_by(1 + rng.below(4) / 3, _ => rng.choice(all + running + running))
+    .filter_map(id => id)
+  town.clear_along(picked.map(id => town.sites[id].plot.tiles()[0]))
+  dispatcher.review(edit town)
+  town.cleared.keys()
+}
+
+// A town that's been played for a while, with orders and perhaps a closure.
+fn town_to_clear(edit rng: Rng) -> Town {
+  var town = busy_town()
+  for _ in 0..8 {
+    run_checked(edit town, rng.below(20 * minute))
+    match rng.below(8) {
+      0..=2 => _ = outline_anywhere(edit town, edit rng)
+      3 => _ = make(any_move(edit rng), edit town) catch _ {}
+      else => _ = reorder(edit town, edit rng) catch _ {}
+    }
+
+    dispatcher.review(edit town)
+  }
+
+  town
+}
+
+// The running pours that are fully booked with no seam ahead, and aren't about to be found late.
+fn pours_on_time(town: Town) -> List<Int> {
+  var checked = copy town
+  retimed = forecast.update(edit checked)
+  town.sites.keys().filter(
+    id => town.is_running(id)
+      and not retimed.has(id)
+      and checked.works.shortfall(id) == 0
+      and not forecast.is_seam_ahead(id, town)
+  )
+}
+
+fn pour_times(slab: Int, town: Town) -> List<(Int, Int)> {
+  forecast.chain_for(slab, town).map(trip => (trip.truck, trip.pour_at))
+}
+
+fn expect_undo_to_be_sound(seed: Int) {
+  var rng = random.new(seed)
+  var town = town_to_clear(edit rng)
+  was = copy town
+  slabs = clear_some(edit town, edit rng)
+  for _ in 0..rng.below(4) {
+    run_checked(edit town, rng.below(1 + rng.below(30 * minute)))
+    match rng.below(4) {
+      0 => _ = make(any_move(edit rng), edit town) catch _ {}
+      1 => _ = reorder(edit town, edit rng) catch _ {}
+      else => _ = outline_anywhere(edit town, edit rng)
+    }
+
+    dispatcher.review(edit town)
+  }
+
+  (before, others) = (copy town, pours_on_time(town))
+  undo.bring_back(edit town) catch _ { return }
+
+  expect slabs.all(id => town.slab(id) == was.slab(id) and town.order_of(id) == was.order_of(id))
+  expect others.all(id => pour_times(id, town) == pour_times(id, before))
+
+  bare = town.sites.keys().filter(id => not town.slab(id).is_begun())
+  expect_no_needless_seam(edit town)
+  expect bare.all(id => town.slab(id).seams() == 0)
+  expect others.all(id => town.slab(id).seams() == before.slab(id).seams())
+  expect slabs.all(id => town.slab(id).units[..was.slab(id).units.size] == was.slab(id).units)
+  expect_poured_as_ordered(town)
+}
+
+test "whenever a slab is brought back, it's finished if it can be, and no running pour suffers" (
+  seed: u32,
+) {
+  set_time_limit(5m)
+  expect_undo_to_be_sound(seed)
 }

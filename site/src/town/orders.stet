@@ -60,6 +60,6 @@ fn seams_in_the_end(slab: Int, take town: Town) -> Int {
 }
 
 // A pour whose rest can't be booked will run dry, which makes one more.
-fn seams_to_come(slab: Int, town: Town) -> Int {
+pub fn seams_to_come(slab: Int, town: Town) -> Int {
   dispatcher.seams_ahead(slab, town) + (if town.works.shortfall(slab) > 0 { 1 } else { 0 })
 }

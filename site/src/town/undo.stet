@@ -2,6 +2,7 @@
 import ../rules/diary { Trip }
 import ./dispatcher
 import ./forecast
+import ./orders
 import ./timetable
 import ./town { Refusal, Town }
 
@@ -13,21 +14,49 @@ pub fn bring_back(edit town: Town) {
 
   // The council may have just changed the land.
   dispatcher.review(edit town)
-  town = resumed(trucks_to_recall(town), town)
+  town = resumed_sparing(town.sites.keys().filter(id => town.is_running(id)), town)
 }
 
-// A load that can no longer be poured in time is written off again by the forecast.
-fn trucks_to_recall(town: Town) -> List<Int> {
-  town.trucks.filter_map(truck => {
-    load = try town.works.loads.get(truck.number)
-    is_of_use = match truck.job {
-      :parked | :washing => false
-      :returning => load.units > 0
-      :loading | :delivering | :pouring => true
-    }
+// Recalls each load that it can without harm to the `spared` slabs, which may have been booked its
+// truck since. That's tried on copies of the town.
+fn resumed_sparing(spared: [Int], town: Town) -> Town {
+  (trucks, with_none) = (trucks_to_recall(town), resumed([], copy town))
+  if trucks.is_empty() { return with_none }
+  with_all = resumed(trucks, copy town)
+  if are_no_worse(spared, with_all, with_none) { return with_all }
 
-    if is_of_use and town.works.interrupted.has(load.trip) { truck.number } else { none }
+  var recalled = List<Int>()
+  for truck in trucks {
+    recalled.push(truck)
+    if not are_no_worse(spared, resumed(recalled, copy town), copy with_none) { _ = recalled.pop() }
+  }
+
+  resumed(recalled, copy town)
+}
+
+// This looks ahead to the next forecast, which may hold a truck for longer.
+fn are_no_worse(slabs: [Int], take town: Town, take other: Town) -> Bool {
+  _ = forecast.update(edit town)
+  _ = forecast.update(edit other)
+  slabs.all(id => if other.works.shortfall(id) > 0 or forecast.is_seam_ahead(id, other) {
+    orders.seams_to_come(id, town) <= orders.seams_to_come(id, other)
+  } else {
+    forecast.chain_for(id, town) == forecast.chain_for(id, other)
   })
+}
+
+// Those that were due first come first. One that's now too late is written off again by the
+// forecast.
+fn trucks_to_recall(town: Town) -> List<Int> {
+  town.trucks
+    .filter_map(truck => {
+      load = try town.works.loads.get(truck.number)
+      trip = try town.works.interrupted.get(load.trip)
+      is_done = truck.job == :washing or (truck.job == :returning and load.units == 0)
+      if is_done { none } else { (trip.pour_at, truck.number) }
+    })
+    .sorted()
+    .map(((_, number)) => number)
 }
 
 // The town with the slabs back, each on its old bookings if it can still have them all.

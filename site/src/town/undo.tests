@@ -327,3 +327,20 @@ test "a pour that comes back hours later gets a seam, and its record counts what
   expect town.slab(ours).is_finished() and town.slab(ours).units[..13] == poured
   expect town.slab(ours).seams() == 1 and town.slab(ours).units[13].has_seam
 }
+
+// ## Other slabs
+
+test "a load isn't recalled if a pour that has set off since is counting on its truck" {
+  var town = with_the_slab(only: cobalt)
+  run_to(edit town, at(14, 45))
+  other = outline(edit town, plot(24, 8, 4, 4), only: cobalt)
+  clear_the_slab(edit town)
+  run_to(edit town, at(14, 46))
+  booked = forecast.chain_for(other, town)
+  expect town.is_running(other)
+
+  bring_back(edit town)
+  expect forecast.chain_for(other, town) == booked
+  expect not town.works.loads[7].is_written_off and town.works.loads[8].is_written_off
+  expect outcome(edit town, slab: other) == (64, 0, 8) and town.slab(ours).is_finished()
+}
