@@ -517,8 +517,9 @@ pub fn Works.recall(edit self, truck: Int) {
   claim is_same_apart_from(truck, old @loads, @loads)
 
   id = @loads[truck].trip
-  pour_at = max(@diary.trips[id].pour_at, @loads[truck].mixed_at + loading_time)
-  @diary.retime(id, pour_at, pour_at + @diary.trips[id].units * ticks_per_unit + washing_time)
+  pour_at = max(@interrupted[id].pour_at, @loads[truck].mixed_at + loading_time)
+  washed_at = pour_at + @diary.trips[id].units * ticks_per_unit + washing_time
+  @diary.retime(id, pour_at, min(washed_at, indefinitely))
   @loads[truck].is_written_off = false
   @interrupted.swap_remove(id)
 }

@@ -171,7 +171,7 @@ test "a load that's recalled holds its truck again, and is no younger" {
   expect works.pour(1)
   works.break_up(0, is_kept: true)
   works.write_off(1)
-  expect works.retime(1, 60, 90) and works.interrupted.size == 2
+  expect works.retime(1, indefinitely, 90) and works.interrupted.size == 2
 
   works.bring_back(0)
   expect not works.pour(1)

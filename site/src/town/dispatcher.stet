@@ -26,8 +26,14 @@ pub fn review(edit town: Town) {
 }
 
 // Pours that are running come first, so new ones only get the trucks that those leave. Of the new
-// ones, those with a set time come first, and then those that `had` a chain before they were cleared.
-pub fn rebook(is_settled: Bool, has_land_changed: Bool, had: Map<Int, List<Trip>>, edit town: Town) {
+// ones, those with a set time come first, and then those that `had` a chain before they were
+// cleared.
+pub fn rebook(
+  is_settled: Bool,
+  has_land_changed: Bool,
+  had: Map<Int, List<Trip>>,
+  edit town: Town,
+) {
   retimed = forecast.update(edit town)
   is_shaken = has_land_changed or not retimed.is_empty()
   unfinished = town.sites.keys().filter(id => not town.slab(id).is_finished())

@@ -56,8 +56,8 @@ fn retime(out: [Truck], edit town: Town) -> Set<Int> {
   changed
 }
 
-// How long a truck had poured for, if it left the pump when its slab was cleared. Its pour counts as
-// starting that much before it's back, so that each unit that's left is due at the right tick.
+// How long a truck had poured for, if it left the pump when its slab was cleared. Its pour counts
+// as starting that much before it's back, so that each unit that's left is due at the right tick.
 pub fn head_start(truck: Truck, town: Town) -> Int {
   if truck.job != :delivering { return 0 }
   load = town.works.loads[truck.number]

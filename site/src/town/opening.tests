@@ -11,6 +11,7 @@ import ./orders
 import ./planner
 import ./samples { busy_town, outline_anywhere, plot, tile }
 import ./undo
+import ./timetable
 
 type X = Int where -1 <= it <= 36
 type Y = Int where -1 <= it <= 24
@@ -417,4 +418,35 @@ test "whenever a slab is brought back, it's finished if it can be, and no runnin
 ) {
   set_time_limit(5m)
   expect_undo_to_be_sound(seed)
+}
+
+fn expect_undo_to_be_exact(seed: Int) {
+  var rng = random.new(seed)
+  var town = town_to_clear(edit rng)
+  (was, on_time) = (copy town, pours_on_time(town))
+  slabs = clear_some(edit town, edit rng)
+  is_promised = town.sites.keys().any(
+    id => town.order_of(id).set_time() is not none and pour_times(id, town) != pour_times(id, was)
+  )
+  undo.bring_back(edit town)
+  if is_promised or on_time != was.sites.keys().filter(id => was.is_running(id)) { return }
+  for id in slabs {
+    (chain, had) = (forecast.chain_for(id, town), forecast.chain_for(id, was))
+
+    // At any change to the land, a waiting slab's pump may move, and a late set start may move up.
+    is_sooner = was.order_of(id).set_time() is not none and timetable.is_before(chain, had)
+    is_moved = is_sooner or town.sites[id].gate() != was.sites[id].gate()
+    if was.is_running(id) or (not had.is_empty() and not is_moved) { expect chain == had }
+  }
+}
+
+test "an undo at once gives back every load and booking, unless a pour is late or a set start has moved" (
+  seed: u32,
+) {
+  set_time_limit(5m)
+  expect_undo_to_be_exact(seed)
+}
+
+test "a recalled load doesn't cost its truck the bookings that come after it" {
+  for seed in [0, 17] { expect_undo_to_be_exact(seed) }
 }

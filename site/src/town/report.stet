@@ -186,7 +186,8 @@ fn links_of(id: Int, town: Town) -> List<Link> {
     has_seam: band.first.has_seam,
   })
 
-  // The truck at the pump is still in the chain, but already has its band, unless a seam will split it.
+  // The truck at the pump is still in the chain, but already has its band, unless a seam will split
+  // it.
   chain = forecast.chain_for(id, town)
   pauses = planner.pauses_in(chain, slab.last_placed_at() else chain.first()?.pour_at else 0)
   for i, trip in chain {

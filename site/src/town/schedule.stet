@@ -17,7 +17,8 @@ pub data Row { key truck: Int, plant: Int, bars: List<Bar> }
 pub fn rows_in(town: Town) -> List<Row> {
   trips = town.works.diary.trips.values().sorted_by(trip => trip.load_at)
   town.trucks.sorted_by(truck => truck.number).map(truck => {
-    bars = trips.filter(trip => trip.truck == truck.number).flat_map(trip => bars_of(trip, truck, town))
+    bars =
+      trips.filter(trip => trip.truck == truck.number).flat_map(trip => bars_of(trip, truck, town))
     Row { truck: truck.number, plant: truck.plant, bars }
   })
 }
@@ -39,7 +40,8 @@ fn legs_of(trip: Trip, truck: Truck, town: Town) -> List<(Leg, Int, Int)> {
     (:wash, back_at, trip.free_at),
   ]
   if not trip.is_under_way or town.works.loads[trip.truck].is_usable(town.now()) {
-    starts_at = trip.pour_at + (if trip.is_under_way { forecast.head_start(truck, town) } else { 0 })
+    starts_at =
+      trip.pour_at + (if trip.is_under_way { forecast.head_start(truck, town) } else { 0 })
     legs.push((:pour, starts_at, trip.pour_at + units_poured(trip, town) * ticks_per_unit))
   }
 

@@ -46,6 +46,6 @@ pub fn book_as_before(slab: Int, chain: [Trip], edit town: Town) -> Bool {
 }
 
 // An empty chain never starts.
-fn is_before(chain: [Trip], other: [Trip]) -> Bool {
+pub fn is_before(chain: [Trip], other: [Trip]) -> Bool {
   chain.first() is some(first) and (other.is_empty() or first.pour_at < other[0].pour_at)
 }

@@ -5,7 +5,9 @@ import ../rules/timing { minute }
 import ./inspector { run_checked, run_to, run_to_the_end }
 import ./opening
 import ./orders
+import ./undo
 import ./samples { at, outline_anywhere, plot, quiet_afternoon, tile }
+import ../rules/works
 
 // When each slab that has a set time was begun, or is booked to be.
 fn set_starts(town: Town) -> Map<Int, Int> {
@@ -63,6 +65,46 @@ test "a slab with a set time starts no later than it's booked to, whatever is ou
 ) {
   set_time_limit(5m)
   expect_starts_kept(seed)
+}
+
+fn is_too_late_to_finish(load: works.Load, town: Town) -> Bool {
+  not load.is_written_off
+    and load.units_in_time(town.works.diary.trips[load.trip], town.now()) < load.units
+}
+
+fn expect_starts_kept_through_undo(seed: Int) {
+  var rng = random.new(seed)
+  var town = town_with_set_times(edit rng)
+  for _ in 0..6 {
+    run_checked(edit town, rng.below(30 * minute))
+    id = rng.choice(town.sites.keys()) else return
+    if town.slab(id).is_begun() and town.is_running(id) { continue }
+    town.clear_along(town.sites[id].plot.tiles())
+    dispatcher.review(edit town)
+    run_checked(edit town, rng.below(2) * rng.below(20 * minute))
+
+    promised = set_starts(town)
+    undo.bring_back(edit town)
+    expect promised.all((other, tick) => set_starts(town)[other] <= tick)
+
+    // A start is only promised while nothing is late.
+    if town.works.loads.any((_, load) => is_too_late_to_finish(load, town)) { return }
+    run_checked(edit town, 2 * minute)
+    expect promised.all((other, tick) => set_starts(town)[other] <= tick)
+  }
+
+  promised = set_starts(town)
+  run_to_the_end(edit town)
+  expect promised.all((id, tick) => town.slab(id).units[0].placed_at <= tick)
+}
+
+test "a set start isn't put back when a slab that's bare or finished is brought back" (seed: u32) {
+  set_time_limit(5m)
+  expect_starts_kept_through_undo(seed)
+}
+
+test "a bare slab that's brought back doesn't keep its loads waiting for trucks that it has lost" {
+  for seed in [341, 371, 591] { expect_starts_kept_through_undo(seed) }
 }
 
 test "a set start isn't put back when a pour that has trucks out is cleared" {

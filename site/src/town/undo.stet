@@ -14,34 +14,53 @@ pub fn bring_back(edit town: Town) {
 
   // The council may have just changed the land.
   dispatcher.review(edit town)
-  town = resumed_sparing(town.sites.keys().filter(id => town.is_running(id)), town)
+  running = town.sites.keys().filter(id => town.is_running(id))
+  timed = town.sites.keys().filter(id => not running.has(id) and not comes_last(id, town))
+  var chosen = resumed_sparing(running, town)
+
+  // A set start that a card has given is put back only to save a seam.
+  if not are_no_worse(timed, copy chosen, copy town) {
+    polite = resumed_sparing(running + timed, town)
+    begun = town.cleared.keys().filter(id => polite.slab(id).is_begun())
+    if begun.all(id => orders.seams_to_come(id, polite) <= orders.seams_to_come(id, chosen)) {
+      chosen = polite
+    }
+  }
+
+  town = chosen
 }
 
 // Recalls each load that it can without harm to the `spared` slabs, which may have been booked its
 // truck since. That's tried on copies of the town.
 fn resumed_sparing(spared: [Int], town: Town) -> Town {
-  (trucks, with_none) = (trucks_to_recall(town), resumed([], copy town))
+  (trucks, with_none) = (trucks_to_recall(town), resumed([], spared, copy town))
   if trucks.is_empty() { return with_none }
-  with_all = resumed(trucks, copy town)
+  with_all = resumed(trucks, spared, copy town)
   if are_no_worse(spared, with_all, with_none) { return with_all }
 
   var recalled = List<Int>()
   for truck in trucks {
     recalled.push(truck)
-    if not are_no_worse(spared, resumed(recalled, copy town), copy with_none) { _ = recalled.pop() }
+    if not are_no_worse(spared, resumed(recalled, spared, copy town), copy with_none) {
+      _ = recalled.pop()
+    }
   }
 
-  resumed(recalled, copy town)
+  resumed(recalled, spared, copy town)
 }
 
 // This looks ahead to the next forecast, which may hold a truck for longer.
 fn are_no_worse(slabs: [Int], take town: Town, take other: Town) -> Bool {
   _ = forecast.update(edit town)
   _ = forecast.update(edit other)
-  slabs.all(id => if other.works.shortfall(id) > 0 or forecast.is_seam_ahead(id, other) {
+  slabs.all(id => {
+    (chain, others) = (forecast.chain_for(id, town), forecast.chain_for(id, other))
+    if not other.is_running(id) { return not timetable.is_before(others, chain) }
+    if other.works.shortfall(id) == 0 and not forecast.is_seam_ahead(id, other) {
+      return chain == others
+    }
+
     orders.seams_to_come(id, town) <= orders.seams_to_come(id, other)
-  } else {
-    forecast.chain_for(id, town) == forecast.chain_for(id, other)
   })
 }
 
@@ -59,8 +78,9 @@ fn trucks_to_recall(town: Town) -> List<Int> {
     .map(((_, number)) => number)
 }
 
-// The town with the slabs back, each on its old bookings if it can still have them all.
-fn resumed(recalled: [Int], take town: Town) -> Town {
+// The town with the slabs back, each on its old bookings if it can still have them all. It takes
+// them from any slab but those that are `spared`.
+fn resumed(recalled: [Int], spared: [Int], take town: Town) -> Town {
   (slabs, had) = (town.cleared.keys().sorted(), copy town.works.interrupted)
   town.bring_back_cleared(recalled)
   _ = town.survey()
@@ -68,18 +88,35 @@ fn resumed(recalled: [Int], take town: Town) -> Town {
 
   chains = Map.of(slabs, id => (id, bookings_left(id, had, town)))
   for id, chain in chains {
-    if not comes_last(id, town) { _ = timetable.book_as_before(id, chain, edit town) }
+    if comes_last(id, town) { continue }
+    for trip in town.works.diary.trips.values() {
+      is_in_the_way = not trip.is_under_way and chain.any(was => was.clashes_with(trip))
+      if is_in_the_way and not spared.has(trip.slab) { town.works.cancel(trip.slab) }
+    }
+
+    _ = timetable.book_as_before(id, chain, edit town)
   }
 
   for id in slabs { forecast.update_slab(id, edit town) }
   for id in slabs.filter(each_id => town.is_running(each_id)) {
-    if town.works.shortfall(id) > 0 or is_late(id, had, town) {
-      dispatcher.book_rest(id, edit town)
-    }
+    if town.works.shortfall(id) > 0 or is_late(id, had, town) { book_again(id, edit town) }
   }
 
   dispatcher.rebook(true, true, chains.filter((id, _) => comes_last(id, town)), edit town)
   town
+}
+
+// A bare slab gives up its loads if it has lost the trucks that were to follow them.
+fn book_again(slab: Int, edit town: Town) {
+  was_booked = town.sites[slab].holdup is none
+  dispatcher.book_rest(slab, edit town)
+  if was_booked and town.sites[slab].holdup == :trucks_busy and not town.slab(slab).is_begun() {
+    for truck, _ in town.works.loads.filter((_, load) => load.slab == slab) {
+      town.works.write_off(truck)
+    }
+  }
+
+  forecast.update_slab(slab, edit town)
 }
 
 // Such a slab only gets the trucks that the others leave.

@@ -330,12 +330,13 @@ test "a pour that comes back hours later gets a seam, and its record counts what
 
 // ## Other slabs
 
+// Truck 8 has begun its second tile back, and would now be late for its next load.
 test "a load isn't recalled if a pour that has set off since is counting on its truck" {
   var town = with_the_slab(only: cobalt)
   run_to(edit town, at(14, 45))
   other = outline(edit town, plot(24, 8, 4, 4), only: cobalt)
   clear_the_slab(edit town)
-  run_to(edit town, at(14, 46))
+  run_to(edit town, at(14, 46, 30))
   booked = forecast.chain_for(other, town)
   expect town.is_running(other)
 
@@ -343,4 +344,47 @@ test "a load isn't recalled if a pour that has set off since is counting on its 
   expect forecast.chain_for(other, town) == booked
   expect not town.works.loads[7].is_written_off and town.works.loads[8].is_written_off
   expect outcome(edit town, slab: other) == (64, 0, 8) and town.slab(ours).is_finished()
+}
+
+test "a slab gets its bookings back from one with a set time, if that can still start on time" {
+  var town = with_the_slab(start: :at(at(16, 0)))
+  booked = forecast.chain_for(ours, town)
+  clear_the_slab(edit town)
+  other = outline(edit town, plot(23, 13, 4, 3), start: :at(at(16, 0)))
+  expect forecast.chain_for(other, town).any(trip => booked.any(was => was.clashes_with(trip)))
+
+  bring_back(edit town)
+  expect forecast.chain_for(ours, town) == booked
+  expect card(town, slab: other).status == "Booked to start at 16:00"
+}
+
+test "a set start that has moved up since the clear isn't put back for a slab that's bare" {
+  for cleared_at in [at(14, 0), at(14, 50)] {
+    var town = with_the_slab(start: :at(at(15, 0)), only: amber)
+    other = outline(edit town, plot(29, 13, 7, 3), start: :at(at(16, 0)), only: amber)
+    run_to(edit town, cleared_at)
+    expect card(town, slab: other).status.ends_with("asked for 16:00")
+    clear_the_slab(edit town)
+    expect card(town, slab: other).status == "Booked to start at 16:00"
+
+    bring_back(edit town)
+    run_to_the_end(edit town)
+    expect town.slab(other).units[0].placed_at == at(16, 0)
+    expect town.slab(ours).is_finished() and town.slab(ours).seams() == 0
+  }
+}
+
+test "a begun pour takes its trucks back from a set start, where it would otherwise get a seam" {
+  var town = with_the_slab(only: amber)
+  other = outline(edit town, plot(29, 13, 7, 3), start: :held, only: amber)
+  run_to(edit town, at(14, 30))
+  orders.set_start(other, :at(at(15, 30)), edit town)
+  dispatcher.review(edit town)
+  (booked, status) = (forecast.chain_for(ours, town), card(town, slab: other).status)
+  clear_the_slab(edit town)
+  expect card(town, slab: other).status == "Booked to start at 15:30"
+
+  bring_back(edit town)
+  expect forecast.chain_for(ours, town) == booked and card(town, slab: other).status == status
+  expect outcome(edit town) == (48, 0, 0) and town.slab(other).seams() == 0
 }
