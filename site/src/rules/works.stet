@@ -228,10 +228,11 @@ pub fn Works.break_up(edit self, id: Int, is_kept: Bool = false) {
         and not (trip.is_under_way and @loads[trip.truck].is_written_off))
   }
 
+  given = @order_of(id)
   slab = @slabs.swap_remove(id) else return
   @broken_up += slab.units.size
   if is_kept {
-    @cleared[id] = Cleared { slab, order: @order_of(id) }
+    @cleared[id] = Cleared { slab, order: given }
     for trip_id, trip in @diary.trips {
       is_lost = trip.is_under_way and @loads[trip.truck].is_written_off
       if trip.slab == id and not is_lost { @interrupted[trip_id] = trip }
