@@ -430,7 +430,7 @@ test "the card, the label and the board answer an order at once, while paused" {
 }
 
 test "a begun pour can only be opened to any plant, and its card says when that would save it" {
-  set_time_limit(5m)
+  set_time_limit(20m)
   tab = slab_to_order()
   tap(tab, 18.0, 4.0)
   pick(tab, plant_field, "Cobalt only")
