@@ -47,7 +47,8 @@ and works while paused too. Until it's used, the town runs just as if there were
 - It brings back every slab that the tap or drag broke up, yours or the council's. Each is in its
   old place, with its number, name, order, bands, seams, paw prints and record. Cards, labels and
   the board answer at once.
-- An unfinished one carries on where it left off, with the loads and bookings that it had.
+- An unfinished one carries on where it left off, with the loads and bookings that it had, within
+  the limits on undoing below.
 - Roads, trees and plants stay cleared.
 - Only the last tap or drag that broke up a slab can be undone, and only once. The offer has no time
   limit. With nothing to undo, there's no button, and the keys do nothing.
@@ -118,6 +119,9 @@ order only through the methods of `Works`, and the claims cover any method that'
 - **Every unit mixed is carried, placed or returned.** A unit leaves a drum only by being poured or
   washed out, and no slab holds more than its volume. What's poured stays as it is until the slab is
   broken up, and even then counts as placed.
+- **A slab that's brought back is just as it was cleared,** with every unit unchanged, and its
+  order. It comes back only once, and its concrete isn't counted twice. A load that's been written
+  off is wanted again only if it was still wanted when its slab was cleared, and it's no younger.
 - **A seam lies exactly where the gap was exceeded:** between two units that were placed more than
   20 minutes apart, and nowhere else.
 - **The bands record every load.** Each unit keeps the trip and truck that it came in. In the bands
@@ -128,10 +132,13 @@ order only through the methods of `Works`, and the claims cover any method that'
 
 - They're about calls that return, so they don't rule out a panic.
 - They know nothing of roads. They take the town's word for how long a drive is, where a truck is,
-  when it will pour, when it has finished washing, and whether its load should be written off.
+  when it will pour, when it has finished washing, and whether its load should be written off
+  or recalled.
 - They don't say how far apart a chain's loads are, so starting without a seam ahead, and rescues,
   are only tested.
 - They say that a pour doesn't start before its set time. That it starts on time is only tested.
+- They don't say which slabs an undo brings back, or that their places, names, paw prints, loads and
+  bookings come with them. Those are only tested.
 - They take the hour, the 20 minutes and the other times from timing.stet. Tests pin those.
 - They're about one `Works`, and don't stop the town from swapping its own for a new one.
 
@@ -147,8 +154,8 @@ Here "any plant" and "any truck" mean those that the slab's order allows.
 - An idle plant takes on a pour if its trucks can keep up with pauses of ten minutes, which for a
   long pour is within 36 tiles. A pour that's in trouble slows to pauses of up to 20, if that saves
   a seam.
-- While the roads don't change, every trip pours and ends at the very ticks that were booked, and
-  there are no seams.
+- While the roads don't change and no pour is cleared, every trip pours and ends at the very ticks
+  that were booked, and there are no seams.
 - A pour is booked again when a truck runs late, a booking is lost or a drive changes, and when a
   seam is foreseen and the land or any truck's times have changed. Running pours get trucks first,
   and one that's fully booked, with no seam or queue ahead, isn't given a chain that has a seam.
@@ -177,6 +184,11 @@ Here "any plant" and "any truck" mean those that the slab's order allows.
   go back, where the pump stands, what the council does and what the cards say. Set starts are
   followed through random outlining and clearing, and orders are changed at random among closures.
 - With no orders given, two days of three towns are booked and poured just as before there were any.
+- Until an undo, two days of three towns whose pours are being cleared go just as before there was
+  one.
+- The rest of the rules of undoing Clear. Slabs are cleared and brought back at random, among
+  closures and orders, and no other pour that's on time is moved or given a seam. The button works
+  by pointer, touch or keyboard, covers no tile, and doesn't shift the map.
 - An order can be given by pointer or keyboard in a wide window and a phone's, and neither setting
   loses the focus as the clock runs.
 - A pump that's cut off or too far from a plant moves once no truck is pouring at it, if another of
@@ -195,6 +207,23 @@ Here "any plant" and "any truck" mean those that the slab's order allows.
   splash under the hose is checked among the shapes that are sent to be drawn, and not in pixels.
 
 The page has only been run on Chromium's software GPU.
+
+### Limits on undoing
+
+The town doesn't wait for an undo, so some of what a pour had may have gone.
+
+- The pause goes on counting while the slab is away. If it passes 20 minutes, there's a seam.
+- A truck that's taking a load home turns round, even with part of one. The load is lost once the
+  truck has reached its yard, or if it would expire first. The slab's record counts all that went
+  back.
+- The slab gets its old bookings only if it can have them all, they still fit the roads, and no load
+  is late. Otherwise it's booked afresh. As at any change to the land, a waiting slab's pump may
+  move, and a set start that's late may move up.
+- Another running pour keeps the trucks that it's been booked since. A load that would make one of
+  them late goes home. A bare slab gives up its loads if it has lost the trucks to follow them.
+- A slab with a set time also keeps the start that its card gives, even if the clear is what let it
+  move up, and the slab that's brought back is booked round it. The exception is a begun pour that
+  would otherwise have a seam ahead. That one is late, and gets trucks first.
 
 ### Limits on set times
 
@@ -223,6 +252,8 @@ The page has only been run on Chromium's software GPU.
 - It never moves another running pour's bookings, even if that pour could manage. So it isn't sent
   if the late truck would then queue into its next trip for one.
 - Of the slab's own bookings before the pause, it moves just one, which has to be next to a seam.
+- It can miss a rescue that only brings the booking after the pause forward, to a time that's in
+  reach of both its neighbors. That was seen once in 15,000 random towns.
 - It goes by where the pump stands, and doesn't move it nearer to a spare truck. If the pump is cut
   off while a truck is pouring, the search waits until it has moved.
 - It trusts the forecast, which can be wrong about a queue. Where the pump is at a plant's own gate,
@@ -242,4 +273,5 @@ The page has only been run on Chromium's software GPU.
 The page uses Stet's look, icons, gestures, shortcuts, menus, toasts, tooltips and data table. It
 leaves extra/zoomable, which scales markup, since the shaders draw the town afresh at each zoom. It
 leaves widgets/dialog, since a slab's record goes in the panel, where it doesn't hide the pour. And
-it leaves widgets/combobox, since typing "16" in the Start select already finds 16:00.
+it leaves widgets/combobox, since typing "16" in the Start select already finds 16:00. "Undo
+clear" isn't a toast's button, since a toast can be dismissed, and the offer has to stay.
