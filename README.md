@@ -13,6 +13,13 @@ It's drawn by WebGPU. A day lasts about ten minutes, and nothing is saved betwee
     stet prove    # proves the claims
     stet test     # runs the tests, some of them in Chromium
 
+## Open questions
+
+- **Should an undo be able to put back a set start?** Clearing a slab can let another's set start
+  move up onto its trucks. Today that start is kept, as its card promised, so a bare slab can come
+  back with later bookings than it had, even while paused.
+- **Should a slab be offered if you clear it while it's growing over?** Today it isn't.
+
 ## What you can do
 
 - **Outline slabs**, **draw roads** and bridges, and **place plants**, up to five with five trucks
@@ -52,8 +59,7 @@ and works while paused too. Until it's used, the town runs just as if there were
 - Roads, trees and plants stay cleared.
 - Only the last tap or drag that broke up a slab can be undone, and only once. The offer has no time
   limit. With nothing to undo, there's no button, and the keys do nothing.
-- A slab that the council lets grow over is never offered, and doesn't end the offer. That goes for
-  one that you clear while the grass is taking it, too.
+- A slab that the council lets grow over is never offered, and doesn't end the offer.
 - If a road, a plant or a slab now stands on any of that ground, nothing comes back. The page says
   "Something has been built there.", and the offer stays.
 
