@@ -101,22 +101,24 @@ record. Whatever the order, a pour starts only when it's fully booked, with no s
 
 ### Proved
 
-These are in site/src/rules. The town can change the ledger, the diary, the clock, a slab or its
-order only through the methods of `Works`, and the claims cover any method that's added later.
+These are in site/src/rules. The town can change the ledger, the diary of bookings, the clock, a
+slab or its order only through the methods of `Works`, and the claims cover any method that's added
+later.
 
 - **A pour starts only when it's fully booked.** A slab takes its first unit only if its whole
   volume is either in a drum and due to be poured before it expires, or has a truck and a loading
-  time still to come. A chain that keeps these rules and brings just what's lacking is always
-  booked, and good concrete that the order allows is never turned away from a pour that has started
-  and needs it. Only a slab that's begun can be booked more than it lacks, and not more than it has
+  time still to come. A chain of trips that keeps these rules and brings just what's lacking is
+  never refused. Spare loads can be booked only for a slab that's begun, and only as much as it has
   room for.
+- **A pour that has started takes the concrete that it needs,** unless the load has expired, the
+  order rules it out, or the dispatcher has sent it back.
 - **Every pour keeps to its order.** Nothing is booked, mixed or placed for a slab while it's held.
-  No unit is placed before its slab's set time, or comes from a plant that's ruled out. Any
-  order can be given until the first unit is placed, and after that the only change is to any plant.
+  No unit is placed before its slab's set time, or comes from a plant that's ruled out. The order
+  can be changed until the first unit is placed, and after that only to "Any plant".
 - **A booking is for a truck that exists, at its own plant.** It holds that truck for the loading,
   the drive, any wait that's booked, the pour, as long a drive back, and the wash, and the pour ends
   before the load expires. A load that runs late still holds its truck for the pour and the wash,
-  unless it's written off.
+  unless it's sent back.
 - **No truck or loading bay is booked twice at once.** A load is mixed only at its booked time, into
   an empty truck. It's refused then only if that truck is overdue from its last trip.
 - **Expired concrete is never poured.** No unit in a slab was over an hour old when it was placed.
@@ -125,26 +127,26 @@ order only through the methods of `Works`, and the claims cover any method that'
 - **Every unit mixed is carried, placed or returned.** A unit leaves a drum only by being poured or
   washed out, and no slab holds more than its volume. What's poured stays as it is until the slab is
   broken up, and even then counts as placed.
-- **A slab that's brought back is just as it was cleared,** with every unit unchanged, and its
-  order. It comes back only once, and its concrete isn't counted twice. A load that's been written
-  off is wanted again only if it was still wanted when its slab was cleared, and it's no younger.
+- **A slab that's brought back has the concrete and the order that it had,** with every unit and
+  seam unchanged. It comes back only once, and its concrete isn't counted twice. A load that was
+  already going back before the clear is never recalled, and a recalled load keeps its age.
 - **A seam lies exactly where the gap was exceeded:** between two units that were placed more than
   20 minutes apart, and nowhere else.
-- **The bands record every load.** Each unit keeps the trip and truck that it came in. In the bands
-  that the picture and the panel go by, a new one begins at each load and each seam, and nowhere
-  else.
+- **The bands record every load that's poured.** Each unit keeps the trip and truck that it came in.
+  A new band begins at each load and each seam, and nowhere else.
 
 ### Where the proofs stop
 
+- **They don't say that the dispatcher chooses well.** It can cancel a booking or send a good load
+  back at any time, even once a pour has begun. So it's only tested that it finds a chain, starts on
+  time with no seam ahead, rescues a pour, and finishes it.
+- **They don't say that an undone pour carries on as it would have.** Which slabs come back, and
+  their places, names, paw prints, loads and bookings, are only tested. A pour can come back with
+  other bookings and get a seam, even if the clock was paused throughout. REVIEWS.md has cases.
+- **They know nothing of roads or of the screen.** They take the town's word for how long a drive
+  is, where a truck is, when it will pour, and when it has finished washing. What the picture and
+  the panel show is only tested.
 - They're about calls that return, so they don't rule out a panic.
-- They know nothing of roads. They take the town's word for how long a drive is, where a truck is,
-  when it will pour, when it has finished washing, and whether its load should be written off
-  or recalled.
-- They don't say how far apart a chain's loads are, so starting without a seam ahead, and rescues,
-  are only tested.
-- They say that a pour doesn't start before its set time. That it starts on time is only tested.
-- They don't say which slabs an undo brings back, or that their places, names, paw prints, loads and
-  bookings come with them. Those are only tested.
 - They take the hour, the 20 minutes and the other times from timing.stet. Tests pin those.
 - They're about one `Works`, and don't stop the town from swapping its own for a new one.
 
