@@ -73,3 +73,75 @@ it need be.**
   town/opening.tests, finds a spare truck that would have saved a seam.
 - **At 320 pixels wide,** the right edges of "Undo clear" and "Clear" are cut off. Both can still be
   read. The ticket asks only for 390.
+
+## 2027-01-09, at 7235c0b
+
+The last review went mostly into undoing and set starts, so I looked elsewhere: which plant gets a
+pour, long drives, long play, the keys and the pointer, and what the panel shows in small windows.
+The code hasn't changed since, so its findings stand, and I don't repeat them.
+
+On the page, in Chromium, I tried an 8 × 8 slab, five plants, a town with everything cleared, typing
+in the selects, two-finger taps and double clicks. In a scratch copy I ran the town's code through
+about 11,000 random plays with large slabs, closures and redrawn roads, and left 30 towns to the
+council for 60 days each. Nothing panicked or hung, the ledger added up in the long runs, and no pour
+that said "Pouring until" got a seam unless something was changed. I didn't try a real GPU or a real
+touch screen.
+
+Tiles and cases are given as in the last review.
+
+### Bugs
+
+All three were seen on the page.
+
+**1. A slab can wait hours for trucks while a plant that could pour it stands idle.**
+
+- At 14:00, outline (6, 12) to (13, 15), and make it "Cobalt only". Then outline (25, 9) to
+  (27, 13), which is Helipad 5, and give it no order.
+- It should be booked at once, to start at 14:39. Amber is 30 tiles away, and none of its five
+  trucks has anything on the board. README.md says that "an idle plant takes on a pour if its trucks
+  can keep up with pauses of ten minutes, which for a long pour is within 36 tiles". They can: made
+  "Amber only", it starts at 14:39, and ends with pauses of 8 minutes and no seam.
+- With "Any plant", its card says "Waiting for trucks" beside Amber's five empty rows, and later
+  "Booked to start at 16:55", which is when it starts. So allowing more plants makes it 2 hours and
+  16 minutes later. With two "Cobalt only" slabs ahead, the town's code lost almost four hours.
+- It can happen with no orders too, though seldom. At 14:00, outline (7, 12) to (13, 14), and then
+  (0, 3) to (1, 9). The second is booked for 15:40, and for 14:39 if it's made "Cobalt only".
+
+**2. A double click on "Undo clear" can take away a plant or a road, which can't be undone.**
+
+- At 14:00, drag the map so that the Amber plant is just right of the clock. Pick Clear, and clear
+  Market square 1. Click "Undo clear" twice, a tenth of a second apart, without moving the pointer.
+- The slab should come back, and nothing else should change. Both clicks were meant for the button,
+  which is there to mend a slip of Clear, and an undo works "only once".
+- The slab comes back, and the second click clears the Amber plant, which was behind the button. Its
+  five trucks leave the board, with no message and nothing to undo.
+- The map has to have been moved or zoomed, as it is after a tap on any card. With the whole town
+  shown, there's no tile behind the button.
+
+**3. On a phone, tapping a finished slab seems to do nothing.**
+
+- At 390 × 844, with the page just opened, tap Market square 1 at (8, 9) with Look.
+- Its record should come into view. The hint says "tap a slab for its record", and so does
+  README.md. Tapping an unfinished slab does scroll the panel to its card.
+- Nothing that's on the screen changes. The panel stays at its top, and the record opens 219 pixels
+  below the bottom of the window. Finished slabs are the ones with a whole record to read.
+- It also happens at 1420 × 720 once the town has five plants, where the record opens behind the
+  council's switch and only the top of the card shows. And on the phone, with seven slabs listed, a
+  tap on the last card sent it and its whole table above the top of the panel.
+
+### For the owner to decide
+
+- **A pump keeps to a busy plant's side of a slab, while another plant could pour from the other
+  side.** At 10:03, close (11, 7) and (21, 16). Outline (8, 4) to (9, 6), and then (10, 4) to
+  (12, 6). The second says "Waiting for trucks", and starts at 12:47. Made "Cobalt only", its pump
+  moves two tiles, past the barrier, and it's booked for 11:12. README.md gives this limit only for
+  rescues. Should the pump of a waiting slab go where there are trucks?
+- **On a small phone that's held sideways, the town is the size of a stamp.** It's 76 × 51 pixels at
+  740 × 360, and 91 × 61 at 667 × 375, with two labels over much of it. At 740 × 360 the panel shows
+  less than one card, and tapping a slab leaves its order out of view. At 683 × 325, which is a
+  laptop's window zoomed to 200%, the town is 42 × 28. It's 304 × 203 at 844 × 390, the only such
+  window that's tested.
+- **After a start is chosen, P doesn't pause.** The select keeps the focus, so P opens its list
+  while the clock runs on. The digits go to the list too, and pick no tool.
+- **The arrows don't move the map until it has the focus,** as when the page has just opened, or
+  after the key 1. README.md says only that they move it.
