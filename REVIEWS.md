@@ -109,8 +109,9 @@ All three were seen on the page.
 
 **2. A double click on "Undo clear" can take away a plant or a road, which can't be undone.**
 
-- At 14:00, drag the map so that the Amber plant is just right of the clock. Pick Clear, and clear
-  Market square 1. Click "Undo clear" twice, a tenth of a second apart, without moving the pointer.
+- At 14:00, clear Market square 1. With Look, drag the map so that the Amber plant is behind "Undo
+  clear", and pick Clear again. Click the button twice, a tenth of a second apart, without moving
+  the pointer.
 - The slab should come back, and nothing else should change. Both clicks were meant for the button,
   which is there to mend a slip of Clear, and an undo works "only once".
 - The slab comes back, and the second click clears the Amber plant, which was behind the button. Its
@@ -137,8 +138,8 @@ All three were seen on the page.
   moves two tiles, past the barrier, and it's booked for 11:12. README.md gives this limit only for
   rescues. Should the pump of a waiting slab go where there are trucks?
 - **On a small phone that's held sideways, the town is the size of a stamp.** It's 76 × 51 pixels at
-  740 × 360, and 91 × 61 at 667 × 375, with two labels over much of it. At 740 × 360 the panel shows
-  less than one card, and tapping a slab leaves its order out of view. At 683 × 325, which is a
+  740 × 360, and 91 × 61 at 667 × 375, with two labels over much of it. At 740 × 360 the panel has
+  room for just one card, and tapping a slab leaves its order out of view. At 683 × 325, which is a
   laptop's window zoomed to 200%, the town is 42 × 28. It's 304 × 203 at 844 × 390, the only such
   window that's tested.
 - **After a start is chosen, P doesn't pause.** The select keeps the focus, so P opens its list
