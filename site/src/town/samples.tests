@@ -58,6 +58,9 @@ pub fn world_of(take town: Town) -> World {
   }
 }
 
+// The opening town at 10:00, with no council.
+pub fn quiet_morning() -> Town { World.new(1).town }
+
 // The opening town at 14:00, where the council was dismissed at 10:00.
 pub fn quiet_afternoon() -> Town {
   var world = World.new(1)

@@ -1,4 +1,4 @@
-// The player clears slabs and brings them back, in the opening town at 14:00.
+// The player clears slabs and brings them back, in the opening town.
 import ../rules/order { Start }
 import ../rules/timing { day, hour }
 import ./grid { Plot }
@@ -6,7 +6,7 @@ import ./inspector { run_to, run_to_the_end }
 import ./orders
 import ./report
 import ./schedule
-import ./samples { at, plot, quiet_afternoon, tile }
+import ./samples { at, plot, quiet_afternoon, quiet_morning, tile }
 import ./world { World }
 import ./land
 
@@ -387,4 +387,61 @@ test "a begun pour takes its trucks back from a set start, where it would otherw
   bring_back(edit town)
   expect forecast.chain_for(ours, town) == booked and card(town, slab: other).status == status
   expect outcome(edit town) == (48, 0, 0) and town.slab(other).seams() == 0
+}
+
+// ## Undoing at once
+
+fn close(edit town: Town, x: Int, y: Int) {
+  town.toggle_closure(tile(x, y))
+  dispatcher.review(edit town)
+}
+
+fn statuses(town: Town) -> List<Text> { [2, 3].map(id => card(town, slab: id).status) }
+
+test "a pour gets back the trucks that a late one was booked when it was cleared" {
+  var town = quiet_morning()
+  run_to(edit town, at(10, 3))
+  for (x, y) in [(22, 7), (20, 16)] { close(edit town, x, y) }
+  run_to(edit town, at(10, 10))
+  var untouched = copy town
+  tap(edit town, 8, 18)
+  bring_back(edit town)
+  expect statuses(town) == ["Pouring until 11:31", "Seam ahead: a pause of 55 min"]
+
+  run_to_the_end(edit town)
+  run_to_the_end(edit untouched)
+  expect town.slab(2).is_finished() and town.slab(2).seams() == 0
+  expect [2, 3].all(id => town.slab(id) == untouched.slab(id))
+}
+
+test "a pour that the clear had spared a seam has it ahead again" {
+  var town = quiet_morning()
+  run_to(edit town, at(10, 12))
+  close(edit town, 5, 15)
+  was = statuses(town)
+  tap(edit town, 16, 9)
+  expect card(town, slab: 2).status.starts_with("Pouring until")
+
+  bring_back(edit town)
+  expect statuses(town) == was and was[0].starts_with("Seam ahead")
+  expect was[1] == "Pouring until 12:17"
+}
+
+// The clear lets a set start move up onto the trucks of Car park 3.
+fn set_start_behind_the_car_park() -> Town {
+  var town = quiet_morning()
+  run_to(edit town, at(10, 3))
+  _ = outline(edit town, plot(16, 5, 2, 2), start: :at(at(10, 15)))
+  run_to(edit town, at(10, 10))
+  town
+}
+
+test "a set start that the clear had let move up goes back to what it was" {
+  var town = set_start_behind_the_car_park()
+  was = card(town).status
+  tap(edit town, 16, 9)
+  expect card(town).status != was
+
+  bring_back(edit town)
+  expect card(town, slab: 3).status == "Pouring until 12:17" and card(town).status == was
 }
