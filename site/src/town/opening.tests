@@ -9,6 +9,7 @@ import ./hindsight
 import ./inspector { run_checked, run_on_time, run_to_the_end }
 import ./orders
 import ./planner
+import ./report
 import ./samples { busy_town, outline_anywhere, plot, tile }
 import ./undo
 import ./timetable
@@ -418,6 +419,37 @@ test "whenever a slab is brought back, it's finished if it can be, and no runnin
 ) {
   set_time_limit(5m)
   expect_undo_to_be_sound(seed)
+}
+
+fn expect_same_pours(town: Town, other: Town) {
+  expect town.works.slabs == other.works.slabs and town.works.loads == other.works.loads
+  expect town.works.diary.trips == other.works.diary.trips and town.trucks == other.trucks
+}
+
+fn expect_undo_to_leave_no_trace(seed: Int) {
+  var rng = random.new(seed)
+  var town = town_to_clear(edit rng)
+
+  // The dispatcher doesn't answer the council at once, so the last closure may be news to it.
+  for _ in 0..rng.below(3) {
+    run_checked(edit town, rng.below(10 * minute))
+    _ = make(:block_truck(rng.below(200)), edit town) catch _ {}
+  }
+
+  var untouched = copy town
+  _ = clear_some(edit town, edit rng)
+  undo.bring_back(edit town)
+  expect report.pours_in(town) == report.pours_in(untouched)
+  for _ in 0..12 {
+    expect_same_pours(town, untouched)
+    run_checked(edit town, 15 * minute)
+    run_checked(edit untouched, 15 * minute)
+  }
+}
+
+test "whatever state a town is in, clearing slabs and undoing at once changes no pour" (seed: u32) {
+  set_time_limit(5m)
+  expect_undo_to_leave_no_trace(seed)
 }
 
 fn expect_undo_to_be_exact(seed: Int) {
