@@ -54,8 +54,12 @@ and works while paused too. Until it's used, the town runs just as if there were
 - It brings back every slab that the tap or drag broke up, yours or the council's. Each is in its
   old place, with its number, name, order, bands, seams, paw prints and record. Cards, labels and
   the board answer at once.
-- An unfinished one carries on where it left off, with the loads and bookings that it had, within
-  the limits on undoing below.
+- If the clock hasn't moved, the tap or drag took no road or plant, and you've changed nothing
+  since, every pour goes on just as if you had never cleared. Even a pour or a set start that the
+  clear helped goes back to what it had. A change is one to a road, a plant or an order, or a new
+  slab. Trees, the ball and the panel's switches don't count.
+- Otherwise an unfinished one carries on where it left off, with the loads and bookings that it had,
+  within the limits on undoing below.
 - Roads, trees and plants stay cleared.
 - Only the last tap or drag that broke up a slab can be undone, and only once. The offer has no time
   limit. With nothing to undo, there's no button, and the keys do nothing.
@@ -141,14 +145,14 @@ later.
   back at any time, even once a pour has begun. So it's only tested that it finds a chain, starts on
   time with no seam ahead, rescues a pour, and finishes it.
 - **They don't say that an undone pour carries on as it would have.** Which slabs come back, and
-  their places, names, paw prints, loads and bookings, are only tested. A pour can come back with
-  other bookings and get a seam, even if the clock was paused throughout. REVIEWS.md has cases.
+  their places, names, paw prints, loads and bookings, are only tested.
 - **They know nothing of roads or of the screen.** They take the town's word for how long a drive
   is, where a truck is, when it will pour, and when it has finished washing. What the picture and
   the panel show is only tested.
 - They're about calls that return, so they don't rule out a panic.
 - They take the hour, the 20 minutes and the other times from timing.stet. Tests pin those.
-- They're about one `Works`, and don't stop the town from swapping its own for a new one.
+- They're about one `Works`, and don't stop the town from swapping its own for another. An undo at
+  once does that: it goes back to the one from before the clear, earlier in the same tick.
 
 ### Checked as it runs
 
@@ -194,9 +198,11 @@ Here "any plant" and "any truck" mean those that the slab's order allows.
 - With no orders given, two days of three towns are booked and poured just as before there were any.
 - Until an undo, two days of three towns whose pours are being cleared go just as before there was
   one.
+- Clearing only slabs, and undoing before anything else happens, changes no pour. Random towns are
+  run on beside ones that were never cleared.
 - The rest of the rules of undoing Clear. Slabs are cleared and brought back at random, among
-  closures and orders, and no other pour that's on time is moved or given a seam. The button works
-  by pointer, touch or keyboard, covers no tile, and doesn't shift the map.
+  closures and orders, and after a change no other pour that's on time is moved or given a seam. The
+  button works by pointer, touch or keyboard, covers no tile, and doesn't shift the map.
 - An order can be given by pointer or keyboard in a wide window and a phone's, and neither setting
   loses the focus as the clock runs.
 - A pump that's cut off or too far from a plant moves once no truck is pouring at it, if another of
@@ -218,7 +224,8 @@ The page has only been run on Chromium's software GPU.
 
 ### Limits on undoing
 
-The town doesn't wait for an undo, so some of what a pour had may have gone.
+The town doesn't wait for an undo. So once the clock has moved or something has changed, some of
+what a pour had may have gone.
 
 - The pause goes on counting while the slab is away. If it passes 20 minutes, there's a seam.
 - A truck that's taking a load home turns round, even with part of one. The load is lost once the

@@ -10,7 +10,7 @@ import ./inspector { run_checked, run_on_time, run_to_the_end }
 import ./orders
 import ./planner
 import ./report
-import ./samples { busy_town, outline_anywhere, plot, tile }
+import ./samples { busy_town, change_something, outline_anywhere, plot, tile }
 import ./undo
 import ./timetable
 
@@ -401,6 +401,7 @@ fn expect_undo_to_be_sound(seed: Int) {
   }
 
   (before, others) = (copy town, pours_on_time(town))
+  change_something(edit town)
   undo.bring_back(edit town) catch _ { return }
 
   expect slabs.all(id => town.slab(id) == was.slab(id) and town.order_of(id) == was.order_of(id))
@@ -460,6 +461,7 @@ fn expect_undo_to_be_exact(seed: Int) {
   is_promised = town.sites.keys().any(
     id => town.order_of(id).set_time() is not none and pour_times(id, town) != pour_times(id, was)
   )
+  change_something(edit town)
   undo.bring_back(edit town)
   if is_promised or on_time != was.sites.keys().filter(id => was.is_running(id)) { return }
   for id in slabs {
@@ -472,7 +474,7 @@ fn expect_undo_to_be_exact(seed: Int) {
   }
 }
 
-test "an undo at once gives back every load and booking, unless a pour is late or a set start has moved" (
+test "an undo after a change gives back every booking, unless a pour is late or a set start has moved" (
   seed: u32,
 ) {
   set_time_limit(5m)

@@ -48,6 +48,9 @@ pub fn outline_anywhere(edit town: Town, edit rng: Rng) -> Int? {
   none
 }
 
+// Stands for a change that no pour notices. After one, an undo has to fit its slabs in again.
+pub fn change_something(edit town: Town) { town.changes += 1 }
+
 // A world round a town, with no council, and the dog far away.
 pub fn world_of(take town: Town) -> World {
   World {

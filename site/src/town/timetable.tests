@@ -6,7 +6,7 @@ import ./inspector { run_checked, run_to, run_to_the_end }
 import ./opening
 import ./orders
 import ./undo
-import ./samples { at, outline_anywhere, plot, quiet_afternoon, tile }
+import ./samples { at, change_something, outline_anywhere, plot, quiet_afternoon, tile }
 import ../rules/works
 
 // When each slab that has a set time was begun, or is booked to be.
@@ -84,6 +84,7 @@ fn expect_starts_kept_through_undo(seed: Int) {
     run_checked(edit town, rng.below(2) * rng.below(20 * minute))
 
     promised = set_starts(town)
+    change_something(edit town)
     undo.bring_back(edit town)
     expect promised.all((other, tick) => set_starts(town)[other] <= tick)
 
@@ -98,7 +99,9 @@ fn expect_starts_kept_through_undo(seed: Int) {
   expect promised.all((id, tick) => town.slab(id).units[0].placed_at <= tick)
 }
 
-test "a set start isn't put back when a slab that's bare or finished is brought back" (seed: u32) {
+test "a set start isn't put back when a bare or finished slab is brought back after a change" (
+  seed: u32,
+) {
   set_time_limit(5m)
   expect_starts_kept_through_undo(seed)
 }

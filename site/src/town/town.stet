@@ -29,7 +29,8 @@ pub data Roadworks { tile: Tile, since: Int, until: Int }
 
 // `surveyed` is the edition of the land that the routes were worked out for, and `surveyed_roads`
 // that of its roads. `pumps_to_move` has the sites whose pumps then needed moving, but had a truck
-// pouring at them. `cleared` has the sites that an undo would bring back.
+// pouring at them. `cleared` has the sites that an undo would bring back, and `before_clear` is the
+// whole town as that tap or drag found it. `changes` counts those to plants and orders.
 pub data Town {
   works: Works,
   land: Land = Land.new(),
@@ -37,10 +38,12 @@ pub data Town {
   plants: Map<Int, Plant> = Map(),
   sites: Map<Int, Site> = Map(),
   cleared: Map<Int, Site> = Map(),
+  before_clear: Frozen<Town>? = none,
   trucks: List<Truck> = [],
   roadworks: Roadworks? = none,
   holds_new_slabs: Bool = false,
   next_site: Int = 1,
+  changes: Int = 0,
   surveyed: Int = -1,
   surveyed_roads: Int = -1,
   pumps_to_move: List<Int> = [],
@@ -136,10 +139,15 @@ pub fn Town.finish_roadworks(edit self) {
 // One tap or drag. The slabs that it breaks up can be brought back, even if it's refused partway,
 // unless the council was letting them grow over.
 pub fn Town.clear_along(edit self, path: [Tile]) {
-  var is_first_slab = true
+  var before = copy self, is_first_slab = true
+  before.forget_cleared()
   for tile in path {
     if @site_at(tile) is some(id) and @sites[id].retired_at is none {
-      if is_first_slab { @forget_cleared() }
+      if is_first_slab {
+        @forget_cleared()
+        @before_clear = Frozen.of(before)
+      }
+
       is_first_slab = false
       @break_up(id, is_kept: true)
     } else {
@@ -190,8 +198,30 @@ pub fn Town.bring_back_cleared(edit self, recalled: [Int]) {
   @forget_cleared()
 }
 
+// The town as if the last clear had broken up no slab. It's none if the clock has moved since that
+// began, or if a road, a plant or an order has changed, or a slab has been outlined.
+pub fn Town.as_if_never_cleared(self) -> Town? {
+  var was = (try @before_clear).into_owned()
+  is_untouched = (was.now(), was.land.road_edition, was.changes, was.next_site)
+    == (@now(), @land.road_edition, @changes, @next_site)
+  if not is_untouched { return none }
+
+  // Trees stay cleared, and so do slabs that were growing over.
+  is_surveyed = was.surveyed == was.land.edition
+  for id in was.sites.keys() {
+    if not @sites.has(id) and not @cleared.has(id) { was.break_up(id) }
+  }
+
+  (was.land, was.holds_new_slabs) = (@land, @holds_new_slabs)
+  for _, site in @cleared { was.land.build_on(site.plot) }
+
+  // A fresh survey would have the dispatcher book its pours again.
+  if is_surveyed { was.surveyed = was.land.edition }
+  was
+}
+
 fn Town.forget_cleared(edit self) {
-  @cleared = Map()
+  (@cleared, @before_clear) = (Map(), none)
   @works.forget_cleared()
 }
 
@@ -209,7 +239,10 @@ fn Town.pull_down(edit self, doomed: Plant) {
 pub fn Town.is_settled(self) -> Bool { @surveyed_roads == @land.road_edition }
 
 // A change to a plant or an order counts for as much as one to the roads.
-pub fn Town.unsettle(edit self) { (@surveyed, @surveyed_roads) = (-1, -1) }
+pub fn Town.unsettle(edit self) {
+  (@surveyed, @surveyed_roads) = (-1, -1)
+  @changes += 1
+}
 
 // Works out the routes again if the land has changed or a pump can now move, and says if it did.
 pub fn Town.survey(edit self) -> Bool {

@@ -11,7 +11,11 @@ pub fn is_offered(town: Town) -> Bool { not town.cleared.is_empty() }
 pub fn bring_back(edit town: Town) {
   if not is_offered(town) { return }
   if town.cleared.any((_, site) => not town.land.can_build(site.plot)) { fail Refusal.built_over }
+  town = town.as_if_never_cleared() else carried_on(town)
+}
 
+// Something has happened since the clear, so the slabs are fitted in among the pours as they are.
+fn carried_on(take town: Town) -> Town {
   // The council may have just changed the land.
   dispatcher.review(edit town)
   running = town.sites.keys().filter(id => town.is_running(id))
@@ -27,7 +31,7 @@ pub fn bring_back(edit town: Town) {
     }
   }
 
-  town = chosen
+  chosen
 }
 
 // Recalls each load that it can without harm to the `spared` slabs, which may have been booked its

@@ -6,7 +6,7 @@ import ./inspector { run_to, run_to_the_end }
 import ./orders
 import ./report
 import ./schedule
-import ./samples { at, plot, quiet_afternoon, quiet_morning, tile }
+import ./samples { at, change_something, plot, quiet_afternoon, quiet_morning, tile }
 import ./world { World }
 import ./land
 
@@ -40,6 +40,12 @@ fn with_the_slab(start: Start = :soon, only: Int? = none) -> Town {
 }
 
 fn clear_the_slab(edit town: Town) { tap(edit town, 18, 4) }
+
+// Tries both an undo at once, and one that comes after a change.
+fn bring_back_each_way(edit town: Town) {
+  if each(false, true) { change_something(edit town) }
+  bring_back(edit town)
+}
 
 fn card(town: Town, slab: Int = ours) -> report.Pour {
   report.pours_in(town).first_where(pour => pour.id == slab) else panic("it has no card")
@@ -159,8 +165,8 @@ test "a slab isn't held by the switch when it comes back" {
   var town = with_the_slab()
   clear_the_slab(edit town)
   town.holds_new_slabs = true
-  bring_back(edit town)
-  expect town.order_of(ours).start == :soon
+  bring_back_each_way(edit town)
+  expect town.order_of(ours).start == :soon and town.holds_new_slabs
 }
 
 test "a slab that comes back before its set time starts at that time" {
@@ -207,7 +213,7 @@ test "a pour that's brought back at once goes on with the loads and bookings tha
   var town = pour_at_14_45()
   board = schedule.rows_in(town)
   clear_the_slab(edit town)
-  bring_back(edit town)
+  bring_back_each_way(edit town)
   expect card(town).status == "Pouring until 15:51" and schedule.rows_in(town) == board
   expect outcome(edit town) == (48, 0, 0)
   expect loads(town)[1..] == [
@@ -218,10 +224,12 @@ test "a pour that's brought back at once goes on with the loads and bookings tha
 
 test "at whatever tick a slab is cleared and brought back at once, it's poured just as it would be" {
   set_time_limit(3m)
+  is_changed = each(false, true)
   var town = with_the_slab(), untouched = copy town
   run_to_the_end(edit untouched)
   while town.works.diary.trips.size > 0 {
     clear_the_slab(edit town)
+    if is_changed { change_something(edit town) }
     bring_back(edit town)
     run_to(edit town, town.now() + 1)
   }
@@ -245,7 +253,7 @@ test "a slab that's waiting gets its bookings back from one that has only been b
   booked = forecast.chain_for(5, town)
   tap(edit town, 18, 4)
   expect forecast.chain_for(6, town).any(trip => booked.any(was => was.clashes_with(trip)))
-  bring_back(edit town)
+  bring_back_each_way(edit town)
   expect forecast.chain_for(5, town) == booked
 }
 
@@ -263,7 +271,7 @@ test "a load that was going back before the clear isn't recalled" {
   run_to(edit town, at(14, 5))
   orders.set_plant(ours, amber, edit town)
   clear_the_slab(edit town)
-  bring_back(edit town)
+  bring_back_each_way(edit town)
   expect outcome(edit town) == (48, 0, 8)
 }
 
@@ -358,7 +366,7 @@ test "a slab gets its bookings back from one with a set time, if that can still 
   expect card(town, slab: other).status == "Booked to start at 16:00"
 }
 
-test "a set start that has moved up since the clear isn't put back for a slab that's bare" {
+test "after a change, a set start that has moved up isn't put back for a slab that's bare" {
   for cleared_at in [at(14, 0), at(14, 50)] {
     var town = with_the_slab(start: :at(at(15, 0)), only: amber)
     other = outline(edit town, plot(29, 13, 7, 3), start: :at(at(16, 0)), only: amber)
@@ -367,6 +375,7 @@ test "a set start that has moved up since the clear isn't put back for a slab th
     clear_the_slab(edit town)
     expect card(town, slab: other).status == "Booked to start at 16:00"
 
+    change_something(edit town)
     bring_back(edit town)
     run_to_the_end(edit town)
     expect town.slab(other).units[0].placed_at == at(16, 0)
@@ -384,7 +393,7 @@ test "a begun pour takes its trucks back from a set start, where it would otherw
   clear_the_slab(edit town)
   expect card(town, slab: other).status == "Booked to start at 15:30"
 
-  bring_back(edit town)
+  bring_back_each_way(edit town)
   expect forecast.chain_for(ours, town) == booked and card(town, slab: other).status == status
   expect outcome(edit town) == (48, 0, 0) and town.slab(other).seams() == 0
 }
@@ -444,4 +453,70 @@ test "a set start that the clear had let move up goes back to what it was" {
 
   bring_back(edit town)
   expect card(town, slab: 3).status == "Pouring until 12:17" and card(town).status == was
+}
+
+test "trees, a slab that's growing over and taps that do nothing don't spoil an undo at once" {
+  var town = set_start_behind_the_car_park()
+  town.sites[1].retired_at = town.now()
+  (was, tree) = (copy town, town.land.tiles_with(:tree)[0])
+  town.clear_along([tree, tile(8, 9), tile(16, 9)])
+  dispatcher.review(edit town)
+  tap(edit town, 16, 9)
+  expect outline(edit town, plot(14, 9, 2, 2)) fails Refusal.no_room
+
+  bring_back(edit town)
+  expect town.works.diary == was.works.diary and town.sites.keys() == [2, 3, 4]
+  expect town.land.at(tree) == :bare and town.land.at(tile(8, 9)) == :bare
+  expect town.land.at(tile(16, 9)) == :built and not is_offered(town)
+}
+
+test "a second clear is undone to just where the first had left the pours" {
+  var town = set_start_behind_the_car_park()
+  tap(edit town, 8, 18)
+  was = copy town
+  tap(edit town, 16, 9)
+  bring_back(edit town)
+  expect town.works.diary == was.works.diary and town.sites == was.sites and not is_offered(town)
+}
+
+type Change = tick | road | closure | new_plant | no_plant | new_slab | order
+
+fn make(change: Change, edit town: Town) {
+  match change {
+    :tick => run_to(edit town, town.now() + 1)
+    :road => town.land.pave([tile(1, 7)])
+    :closure => town.toggle_closure(tile(2, 7))
+    :new_plant => town.build_plant(plot(22, 17, 4, 4))
+    :no_plant => town.clear(tile(30, 10))
+    :new_slab => _ = town.outline_slab(plot(23, 13, 2, 2), true)
+    :order => orders.set_plant(5, cobalt, edit town)
+  }
+
+  dispatcher.review(edit town)
+}
+
+test "an undo takes back nothing else that's been done since the clear" (change: Change) {
+  var town = with_the_slab(start: :at(at(15, 0)), only: amber)
+  other = outline(edit town, plot(29, 13, 7, 3), start: :at(at(16, 0)), only: amber)
+  clear_the_slab(edit town)
+  make(change, edit town)
+  was = copy town
+
+  bring_back(edit town)
+  expect town.now() == was.now() and town.plants == was.plants and town.trucks == was.trucks
+  expect town.sites.size == was.sites.size + 1 and town.order_of(other) == was.order_of(other)
+  expect town.land.tiles_with(:road) == was.land.tiles_with(:road)
+  expect card(town, slab: other).status == "Booked to start at 16:00"
+}
+
+test "a drag that took a road or a plant is undone like one that came before a change" {
+  for taken in [tile(2, 7), tile(30, 10)] {
+    var town = with_the_slab(start: :at(at(15, 0)), only: amber)
+    other = outline(edit town, plot(29, 13, 7, 3), start: :at(at(16, 0)), only: amber)
+    town.clear_along([taken, tile(18, 4)])
+    dispatcher.review(edit town)
+    bring_back(edit town)
+    expect town.land.at(taken) == :bare and town.trucks.size == town.plants.size * 5
+    expect card(town, slab: other).status == "Booked to start at 16:00"
+  }
 }
