@@ -405,3 +405,32 @@ test "a set start is kept when a later load, that was mixed before the first, ru
   expect card(town).status == "Booked to start at 15:00"
   expect outcome(edit town) == (16, 0, 0) and first_unit(town).1 == at(15, 0)
 }
+
+// ## From any plant
+
+fn booked_start(town: Town, slab: Int) -> Int {
+  forecast.chain_for(slab, town).first()?.pour_at else panic("it isn't booked")
+}
+
+test "a slab is booked at once from an idle plant, while a nearer one is busy for hours" {
+  var town = quiet_afternoon()
+  long = outline(edit town, plot(6, 12, 8, 4))
+  choose_plant(edit town, cobalt, slab: long)
+  other = outline(edit town, plot(25, 9, 3, 5))
+  expect card(town, slab: other).status == "Booked to start at 14:39"
+
+  expect outcome(edit town, slab: long) == (128, 0, 0) and town.slab(other).seams() == 0
+  expect [long, other].map(id => first_unit(town, slab: id).1 / minute)
+    == [at(14, 32) / minute, at(14, 39) / minute]
+}
+
+test "with no orders, a slab doesn't wait for a near plant when a far one could start sooner" {
+  var town = quiet_afternoon()
+  (first, second) = (outline(edit town, plot(7, 12, 7, 3)), outline(edit town, plot(0, 3, 2, 7)))
+  expect card(town, slab: first).status == "Booked to start at 14:26"
+  expect booked_start(town, second) < at(14, 40)
+
+  expect outcome(edit town, slab: first) == (84, 0, 0) and town.slab(second).seams() == 0
+  expect first_unit(town, slab: first).1 < at(14, 27)
+    and first_unit(town, slab: second).1 < at(14, 40)
+}
