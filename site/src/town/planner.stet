@@ -27,6 +27,27 @@ pub data Carrier { truck: Int, plant: Int, drive: Int }
 // What one slab needs, and what there is to deliver it with.
 pub data Need { slab: Int, units: Int, carriers: List<Carrier>, now: Int }
 
+// The same need, with one plant's trucks alone.
+fn Need.served_by(self, plant: Int) -> Need {
+  Need { ..self, carriers: @carriers.filter(carrier => carrier.plant == plant) }
+}
+
+// Allowing more plants never makes a start later, with a set time or without.
+pub proof fn any_plant_starts_no_later(need: Need, plant: Int, set_time: Int, diary: Diary) {
+  require need.carriers.any(carrier => carrier.plant == plant)
+  claim starts_no_later(plan_pour(need, diary), plan_pour(need.served_by(plant), diary))
+  claim starts_no_later(
+    plan_pour_at(set_time, need, diary),
+    plan_pour_at(set_time, need.served_by(plant), diary),
+  )
+}
+
+spec fn starts_no_later(plan: List<Trip>?, other: List<Trip>?) -> Bool {
+  if other?.first() is some(theirs) {
+    plan?.first() is some(ours) and ours.pour_at <= theirs.pour_at
+  }
+}
+
 // The planner aims for each `pause` between loads, and gives up at one that's over `limit`.
 data Rhythm { pause: Int, limit: Int? }
 

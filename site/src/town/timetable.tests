@@ -1,7 +1,7 @@
-// A slab that's booked for a set time keeps its start.
+// A slab that's booked for a set time keeps its start, and no order makes a start needlessly late.
 import random { Rng }
 import ../rules/order
-import ../rules/timing { minute }
+import ../rules/timing { indefinitely, minute }
 import ./inspector { run_checked, run_to, run_to_the_end }
 import ./opening
 import ./orders
@@ -148,4 +148,42 @@ test "a slab that's booked later than it asked moves up when trucks are freed" {
   town.break_up(long)
   dispatcher.review(edit town)
   expect set_starts(town)[slab] == at(16, 0)
+}
+
+// ## Choosing a plant
+
+fn booked_start(slab: Int, town: Town) -> Int {
+  forecast.chain_for(slab, town).first()?.pour_at else indefinitely
+}
+
+// A slab that was on hold is let go, with the other slabs' bookings and its pump just as they are.
+fn start_if_ordered(slab: Int, given: order.Order, take town: Town) -> Int {
+  expect town.works.set_order(slab, given)
+  dispatcher.book_pour(slab, edit town)
+  booked_start(slab, town)
+}
+
+fn expect_any_plant_soonest(seed: Int) {
+  var rng = random.new(seed)
+  var town = town_with_set_times(edit rng)
+  _ = town.build_plant(plot(rng.below(32), rng.below(20), 4, 4)) catch _ {}
+  town.holds_new_slabs = true
+  for _ in 0..4 {
+    run_checked(edit town, rng.below(60 * minute))
+    id = outline_anywhere(edit town, edit rng) else return
+    dispatcher.review(edit town)
+    for start in [order.Start.soon, :at(order.times_after(town.now())[rng.below(8)])] {
+      from_any = start_if_ordered(id, order.Order { start }, town)
+      for only, _ in town.plants {
+        expect from_any <= start_if_ordered(id, order.Order { start, plant: only }, town)
+      }
+    }
+  }
+}
+
+test "with the same pump and trucks, any plant never books a later start than one plant would" (
+  seed: u32,
+) {
+  set_time_limit(5m)
+  expect_any_plant_soonest(seed)
 }
