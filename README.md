@@ -89,6 +89,8 @@ record. Whatever the order, a pour starts only when it's fully booked, with no s
 
 **Plant** is "Any plant", or one of the town's.
 
+- With the same pump and the same trucks free, "Any plant" never books a slab to start later than
+  naming one plant would, with a set time or without.
 - Only that plant's trucks serve the slab, in rescues too, and its pump goes by that plant alone.
   The card says "Amber only".
 - Its holdups are "Needs the Amber plant", "No open road from Amber" and "Too far from Amber", after
@@ -138,6 +140,13 @@ later.
   20 minutes apart, and nowhere else.
 - **The bands record every load that's poured.** Each unit keeps the trip and truck that it came in.
   A new band begins at each load and each seam, and nowhere else.
+
+One more is in site/src/town/planner.stet.
+
+- **Allowing more plants never makes a planned start later.** Given the same trucks, drives and
+  diary, if one plant alone gets a chain for a new pour, all the plants together get one that starts
+  no later, with a set time or without. That the dispatcher gives the planner the right trucks, and
+  books what it proposes, is only tested.
 
 ### Where the proofs stop
 

@@ -12,7 +12,6 @@ import ./planner
 import ./report
 import ./samples { busy_town, change_something, outline_anywhere, plot, tile }
 import ./undo
-import ./timetable
 
 type X = Int where -1 <= it <= 36
 type Y = Int where -1 <= it <= 24
@@ -468,7 +467,7 @@ fn expect_undo_to_be_exact(seed: Int) {
     (chain, had) = (forecast.chain_for(id, town), forecast.chain_for(id, was))
 
     // At any change to the land, a waiting slab's pump may move, and a late set start may move up.
-    is_sooner = was.order_of(id).set_time() is not none and timetable.is_before(chain, had)
+    is_sooner = was.order_of(id).set_time() is not none and planner.is_before(chain, had)
     is_moved = is_sooner or town.sites[id].gate() != was.sites[id].gate()
     if was.is_running(id) or (not had.is_empty() and not is_moved) { expect chain == had }
   }

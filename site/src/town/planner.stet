@@ -27,19 +27,34 @@ pub data Carrier { truck: Int, plant: Int, drive: Int }
 // What one slab needs, and what there is to deliver it with.
 pub data Need { slab: Int, units: Int, carriers: List<Carrier>, now: Int }
 
-// The same need, with one plant's trucks alone.
-fn Need.served_by(self, plant: Int) -> Need {
-  Need { ..self, carriers: @carriers.filter(carrier => carrier.plant == plant) }
+// The planner aims for each `pause` between loads, and gives up at one that's over `limit`.
+data Rhythm { pause: Int, limit: Int? }
+
+// The earliest chain for a new pour that keeps a steady rhythm, if one can start soon.
+pub fn plan_pour(need: Need, diary: Diary) -> List<Trip>? { soonest_chain(none, need, diary) }
+
+// A steady chain for a new pour that starts at `set_time`, or else as soon after as one is found.
+// It's none only if the trucks couldn't keep up, however long it waited for them.
+pub fn plan_pour_at(set_time: Int, need: Need, diary: Diary) -> List<Trip>? {
+  soonest_chain(set_time, need, diary)
 }
 
 // Allowing more plants never makes a start later, with a set time or without.
 pub proof fn any_plant_starts_no_later(need: Need, plant: Int, set_time: Int, diary: Diary) {
   require need.carriers.any(carrier => carrier.plant == plant)
-  claim starts_no_later(plan_pour(need, diary), plan_pour(need.served_by(plant), diary))
-  claim starts_no_later(
-    plan_pour_at(set_time, need, diary),
-    plan_pour_at(set_time, need.served_by(plant), diary),
-  )
+
+  spec alone = need.served_by(plant)
+  claim if plan_pour(need, diary) returns plan and plan_pour(alone, diary) returns other {
+    starts_no_later(plan, other)
+  }
+
+  claim if plan_pour_at(set_time, need, diary) returns plan
+      and plan_pour_at(set_time, alone, diary) returns other {
+    starts_no_later(plan, other)
+  }
+
+  prove alone.has_one_plant()
+  prove if need.has_one_plant() { identical(alone, need) }
 }
 
 spec fn starts_no_later(plan: List<Trip>?, other: List<Trip>?) -> Bool {
@@ -48,23 +63,73 @@ spec fn starts_no_later(plan: List<Trip>?, other: List<Trip>?) -> Bool {
   }
 }
 
-// The planner aims for each `pause` between loads, and gives up at one that's over `limit`.
-data Rhythm { pause: Int, limit: Int? }
+// A search among all the trucks sets off with the nearest, at their rhythm, and can miss a chain
+// that a farther plant would keep up by itself. So each plant is tried alone too.
+fn soonest_chain(set_time: Int?, need: Need, diary: Diary) -> List<Trip>? {
+  claim if need.has_one_plant() {
+    result == search(set_time, need, diary)
+  } else {
+    every carrier in need.carriers {
+      starts_no_later(result, search(set_time, need.served_by(carrier.plant), diary))
+    }
+  }
 
-// The earliest chain for a new pour that keeps a steady rhythm, if one can start soon.
-pub fn plan_pour(need: Need, diary: Diary) -> List<Trip>? {
+  var best = search(set_time, need, diary)
+  if need.has_one_plant() { return best }
+  var tried = List<Int>()
+  for at, carrier in need.carriers {
+    invariant every plant in tried {
+      starts_no_later(best, search(set_time, need.served_by(plant), diary))
+    }
+
+    invariant every k in 0..at { tried.has(need.carriers[k].plant) }
+
+    if tried.has(carrier.plant) { continue }
+    tried.push(carrier.plant)
+    chain = search(set_time, need.served_by(carrier.plant), diary) else continue
+    if is_before(chain, best else []) { best = chain }
+  }
+
+  best
+}
+
+fn Need.has_one_plant(self) -> Bool {
+  @carriers.all(carrier => carrier.plant == @carriers[0].plant)
+}
+
+fn Need.served_by(self, plant: Int) -> Need {
+  Need { ..self, carriers: @carriers.filter(carrier => carrier.plant == plant) }
+}
+
+// An empty chain never starts.
+pub fn is_before(chain: [Trip], other: [Trip]) -> Bool {
+  chain.first() is some(first) and (other.is_empty() or first.pour_at < other[0].pour_at)
+}
+
+fn search(set_time: Int?, need: Need, diary: Diary) -> List<Trip>? {
+  if set_time is some(tick) {
+    steady_chain_at(tick, need, diary)
+  } else {
+    steady_chain(need, diary)
+  }
+}
+
+fn steady_chain(need: Need, diary: Diary) -> List<Trip>? {
   rhythm = try quickest_rhythm(need, steady_gap)
+
+  // Only the trips from these trucks' plants can be in the way.
+  taken =
+    diary.trips.values().filter(trip => need.carriers.any(carrier => carrier.plant == trip.plant))
   for delay in 0..=look_ahead by start_step {
-    chain = chain_from(need.now + delay, need, diary, rhythm) else continue
+    chain = try add_loads([], need.now + delay, need, taken, rhythm)
+    if overrun(chain, rhythm) > 0 { continue }
     if chain.first() is some(first) and first.load_at <= need.now + look_ahead { return chain }
   }
 
   none
 }
 
-// A steady chain for a new pour that starts at `set_time`, or else as soon after as one is found.
-// It's none only if the trucks couldn't keep up, however long it waited for them.
-pub fn plan_pour_at(set_time: Int, need: Need, diary: Diary) -> List<Trip>? {
+fn steady_chain_at(set_time: Int, need: Need, diary: Diary) -> List<Trip>? {
   if quickest_rhythm(need, steady_gap) is none { return none }
   var taken = diary.trips.values(), start = set_time
   all_free_at = taken.map(trip => trip.free_at).filter(at => at < indefinitely).max() else need.now

@@ -3,6 +3,7 @@
 import ../rules/diary { Trip }
 import ./dispatcher
 import ./forecast
+import ./planner { is_before }
 import ./town { Town }
 
 // What's booked for each of these slabs that has a set time, in the same order.
@@ -43,9 +44,4 @@ pub fn book_as_before(slab: Int, chain: [Trip], edit town: Town) -> Bool {
   is_booked = chain.all(trip => dispatcher.fits_roads(trip, town)) and town.works.book(slab, chain)
   if is_booked { town.sites[slab].holdup = none }
   is_booked
-}
-
-// An empty chain never starts.
-pub fn is_before(chain: [Trip], other: [Trip]) -> Bool {
-  chain.first() is some(first) and (other.is_empty() or first.pour_at < other[0].pour_at)
 }

@@ -3,6 +3,7 @@ import ../rules/diary { Trip }
 import ./dispatcher
 import ./forecast
 import ./orders
+import ./planner
 import ./timetable
 import ./town { Refusal, Town }
 
@@ -59,7 +60,7 @@ fn are_no_worse(slabs: [Int], take town: Town, take other: Town) -> Bool {
   _ = forecast.update(edit other)
   slabs.all(id => {
     (chain, others) = (forecast.chain_for(id, town), forecast.chain_for(id, other))
-    if not other.is_running(id) { return not timetable.is_before(others, chain) }
+    if not other.is_running(id) { return not planner.is_before(others, chain) }
     if other.works.shortfall(id) == 0 and not forecast.is_seam_ahead(id, other) {
       return chain == others
     }
