@@ -434,3 +434,24 @@ test "with no orders, a slab doesn't wait for a near plant when a far one could 
   expect first_unit(town, slab: first).1 < at(14, 27)
     and first_unit(town, slab: second).1 < at(14, 40)
 }
+
+// ## Changing the plant for a set time
+
+test "a slab whose one good load can't be followed is booked afresh as soon as its plant is chosen" {
+  var town = quiet_afternoon()
+  for (where_to, tick) in [
+    (plot(15, 17, 2, 3), at(15, 15)), (plot(6, 13, 8, 3), at(16, 0)), (plot(9, 3, 4, 4), at(15, 0)),
+  ] {
+    choose_start(edit town, :at(tick), slab: outline(edit town, where_to))
+  }
+
+  run_to(edit town, at(15, 5))
+  choose_plant(edit town, amber)
+  expect card(town).status == "Booked to start at 16:44, asked for 15:15"
+
+  starts_at = booked_start(town, ours)
+  run_to_the_end(edit town)
+  expect [4, 5, 6].map(id => first_unit(town, slab: id).1) == [starts_at, at(16, 0), at(15, 0)]
+  expect [4, 5, 6].all(id => town.slab(id).is_finished() and town.slab(id).seams() == 0)
+  expect plants_in(town) == Set.of([amber])
+}
