@@ -1,7 +1,7 @@
 // A slab that's booked for a set time keeps its start, and no order makes a start needlessly late.
 import random { Rng }
 import ../rules/order
-import ../rules/timing { indefinitely, minute }
+import ../rules/timing { hour, indefinitely, minute }
 import ./inspector { run_checked, run_to, run_to_the_end }
 import ./opening
 import ./orders
@@ -186,4 +186,52 @@ test "with the same pump and trucks, any plant never books a later start than on
 ) {
   set_time_limit(5m)
   expect_any_plant_soonest(seed)
+}
+
+fn is_about_to_begin(slab: Int, town: Town) -> Bool {
+  town.is_running(slab)
+    and not town.slab(slab).is_begun()
+    and (town.order_of(slab).set_time() else 0) > town.now()
+}
+
+// As on the page, the dispatcher answers each order at once.
+fn held_and_set_again(slab: Int, take town: Town) -> Town {
+  for start in [order.Start.held, town.order_of(slab).start] {
+    orders.set_start(slab, start, edit town)
+    dispatcher.review(edit town)
+  }
+
+  town
+}
+
+fn expect_no_wait_for_new_plant(slab: Int, only: Int?, take town: Town) {
+  changed_at = town.now()
+  orders.set_plant(slab, only, edit town)
+  dispatcher.review(edit town)
+  afresh = booked_start(slab, held_and_set_again(slab, copy town))
+  if afresh == indefinitely { return }
+  expect town.works.shortfall(slab) == 0 and town.sites[slab].holdup is none
+
+  run_to(edit town, max(changed_at + hour, afresh))
+  expect town.slab(slab).units.any(unit => unit.mixed_at <= changed_at or unit.placed_at <= afresh)
+}
+
+fn expect_plant_changes_answered(seed: Int) {
+  var rng = random.new(seed)
+  var town = town_with_set_times(edit rng)
+  for _ in 0..20 {
+    run_checked(edit town, rng.below(30 * minute))
+    id = rng.choice(town.sites.keys().filter(each_id => is_about_to_begin(each_id, town)))
+      else continue
+    for only in [none, some(0), some(1)] {
+      if only != town.order_of(id).plant { expect_no_wait_for_new_plant(id, only, town) }
+    }
+  }
+}
+
+test "after a change of plant, a set start is booked at once, and isn't kept waiting by a lost load" (
+  seed: u32,
+) {
+  set_time_limit(5m)
+  expect_plant_changes_answered(seed)
 }
