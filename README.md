@@ -103,6 +103,10 @@ record. Whatever the order, a pour starts only when it's fully booked, with no s
 - Loads that are already mixed go back, and count as returned, if the slab is put on hold, if it's
   given a time later than its booked start, or if their plant is now ruled out. Others go on, like
   any loads for a bare slab.
+- A slab with a set time is booked at once after a change of plant too. If that can't be done round
+  the loads that it has left, or none of them would be poured, it gives them up. It then starts as
+  soon as holding it and setting it again would allow. The same goes for a time that's set while
+  loads are out.
 - Once it's begun, the only change is to "Any plant", and a rescue is then looked for at once.
 
 ### Proved
@@ -204,6 +208,7 @@ Here "any plant" and "any truck" mean those that the slab's order allows.
 - The rest of the rules of orders: when a set start is booked and whose trucks it takes, which loads
   go back, where the pump stands, what the council does and what the cards say. Set starts are
   followed through random outlining and clearing, and orders are changed at random among closures.
+  A change of plant is compared with holding the slab and setting it again.
 - With no orders given, two days of three towns are booked and poured just as before there were any.
 - Until an undo, two days of three towns whose pours are being cleared go just as before there was
   one.

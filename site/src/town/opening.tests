@@ -11,6 +11,7 @@ import ./orders
 import ./planner
 import ./report
 import ./samples { busy_town, change_something, outline_anywhere, plot, tile }
+import ./timetable { held_and_set_again }
 import ./undo
 
 type X = Int where -1 <= it <= 36
@@ -317,6 +318,30 @@ test "however orders are changed, each pour that can be is finished as ordered, 
 ) {
   set_time_limit(5m)
   expect_orders_met(seed)
+}
+
+fn expect_no_gain_from_holding(seed: Int) {
+  town = town_with_orders(seed)
+  for id in town.sites.keys().filter(each_id => not town.slab(each_id).is_begun()) {
+    given = town.order_of(id)
+    if (given.set_time() else 0) <= town.now() { continue }
+    for only in town.plants.keys().filter(plant => given.plant != plant) {
+      var changed = copy town
+      orders.set_plant(id, only, edit changed)
+      dispatcher.review(edit changed)
+      afresh = forecast.chain_for(id, held_and_set_again(id, copy changed))
+      expect afresh.is_empty() or changed.works.shortfall(id) == 0
+      expect changed.is_running(id)
+        or not planner.is_before(afresh, forecast.chain_for(id, changed))
+    }
+  }
+}
+
+test "among late pours too, a set start gains nothing by being held after a change of plant" (
+  seed: u32,
+) {
+  set_time_limit(5m)
+  expect_no_gain_from_holding(seed)
 }
 
 test "whether another plant could save a pour goes by where its pump is about to move" {

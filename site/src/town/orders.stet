@@ -1,14 +1,16 @@
-// The player's changes to a slab's order. The dispatcher answers each at its next review.
+// The player's changes to a slab's order. The dispatcher answers each by its next review.
 import ../rules/order { Order, Start }
-import ../rules/timing { allowed_gap }
+import ../rules/timing { allowed_gap, working_life }
 import ./dispatcher
 import ./forecast
+import ./planner
 import ./town { Refusal, Town }
 
 pub fn set_start(slab: Int, start: Start, edit town: Town) {
   if start == town.order_of(slab).start { return }
   if start is :at(tick) and not order.times_after(town.now()).has(tick) { fail Refusal.bad_time }
   change(slab, Order { ..town.order_of(slab), start }, edit town)
+  if town.is_running(slab) { start_afresh_if_sooner(slab, edit town) }
 }
 
 // If `only` is none, any plant may serve the slab.
@@ -16,6 +18,7 @@ pub fn set_plant(slab: Int, only: Int?, edit town: Town) {
   if only == town.order_of(slab).plant { return }
   if only is some(id) and not town.plants.has(id) { fail Refusal.no_such_plant }
   change(slab, Order { ..town.order_of(slab), plant: only }, edit town)
+  start_afresh_if_sooner(slab, edit town)
 }
 
 fn change(slab: Int, wanted: Order, edit town: Town) {
@@ -35,6 +38,43 @@ fn change(slab: Int, wanted: Order, edit town: Town) {
   // A slab that has no load out is booked afresh, and not by what suited its old order.
   if not town.is_running(slab) { town.works.cancel(slab) }
   town.unsettle()
+}
+
+// A slab that keeps a load it can't use has no place among the set starts. And since pumps and late
+// pours are settled again at each change, even one with no load can gain by being held and set
+// again. So that's tried for the player, on a copy of the town.
+fn start_afresh_if_sooner(slab: Int, edit town: Town) {
+  given = town.order_of(slab)
+  if given.set_time() is none or town.slab(slab).is_begun() { return }
+  dispatcher.review(edit town)
+  if town.is_running(slab) and can_use_its_loads(slab, copy town) { return }
+
+  loop {
+    // A start that counts on those loads wouldn't be kept.
+    chain = forecast.chain_for(slab, town)
+    booked = if chain.any(trip => trip.is_under_way) { [] } else { chain }
+    if booked.first()?.pour_at == given.set_time() { return }
+    var afresh = copy town
+    for wanted in [Order { ..given, start: :held }, given] {
+      change(slab, wanted, edit afresh)
+      dispatcher.review(edit afresh)
+    }
+
+    if not planner.is_before(forecast.chain_for(slab, afresh), booked) { return }
+    town = afresh
+  }
+}
+
+// Whether a bare slab is fully booked, and will go on to pour a load that's already mixed.
+fn can_use_its_loads(slab: Int, take town: Town) -> Bool {
+  if town.works.shortfall(slab) > 0 { return false }
+  asked_at = town.now()
+  while town.now() < asked_at + working_life {
+    dispatcher.step(edit town)
+    if town.slab(slab).units.any(unit => unit.mixed_at <= asked_at) { return true }
+  }
+
+  false
 }
 
 // Whether a begun slab would end with fewer seams if it were opened to any plant now. That's tried

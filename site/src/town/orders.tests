@@ -437,7 +437,7 @@ test "with no orders, a slab doesn't wait for a near plant when a far one could 
 
 // ## Changing the plant for a set time
 
-test "a slab whose one good load can't be followed is booked afresh as soon as its plant is chosen" {
+fn three_set_starts_at_15_05() -> Town {
   var town = quiet_afternoon()
   for (where_to, tick) in [
     (plot(15, 17, 2, 3), at(15, 15)), (plot(6, 13, 8, 3), at(16, 0)), (plot(9, 3, 4, 4), at(15, 0)),
@@ -446,6 +446,11 @@ test "a slab whose one good load can't be followed is booked afresh as soon as i
   }
 
   run_to(edit town, at(15, 5))
+  town
+}
+
+test "a slab whose one good load can't be followed is booked afresh as soon as its plant is chosen" {
+  var town = three_set_starts_at_15_05()
   choose_plant(edit town, amber)
   expect card(town).status == "Booked to start at 16:44, asked for 15:15"
 
@@ -454,4 +459,20 @@ test "a slab whose one good load can't be followed is booked afresh as soon as i
   expect [4, 5, 6].map(id => first_unit(town, slab: id).1) == [starts_at, at(16, 0), at(15, 0)]
   expect [4, 5, 6].all(id => town.slab(id).is_finished() and town.slab(id).seams() == 0)
   expect plants_in(town) == Set.of([amber])
+}
+
+test "it's the same if the plant is chosen first, and the time is set afterward" {
+  var town = three_set_starts_at_15_05()
+  choose_start(edit town, :soon)
+  choose_plant(edit town, amber)
+  expect card(town).status == "Waiting for trucks"
+  choose_start(edit town, :at(at(15, 15)))
+  expect card(town).status == "Booked to start at 16:44, asked for 15:15"
+}
+
+test "a set start keeps the loads that its new plant can follow" {
+  var town = with_the_slab_at(at(15, 0))
+  run_to(edit town, at(14, 55))
+  choose_plant(edit town, cobalt)
+  expect outcome(edit town) == (48, 0, 0) and first_unit(town) == (at(14, 37), at(15, 0))
 }

@@ -195,7 +195,7 @@ fn is_about_to_begin(slab: Int, town: Town) -> Bool {
 }
 
 // As on the page, the dispatcher answers each order at once.
-fn held_and_set_again(slab: Int, take town: Town) -> Town {
+pub fn held_and_set_again(slab: Int, take town: Town) -> Town {
   for start in [order.Start.held, town.order_of(slab).start] {
     orders.set_start(slab, start, edit town)
     dispatcher.review(edit town)
@@ -234,4 +234,8 @@ test "after a change of plant, a set start is booked at once, and isn't kept wai
 ) {
   set_time_limit(5m)
   expect_plant_changes_answered(seed)
+}
+
+test "a pump that had stayed put for a set time moves, if the slab's new plant can then start sooner" {
+  expect_plant_changes_answered(30)
 }
