@@ -1,8 +1,13 @@
 // A load doesn't expire behind a fresher one, where letting it go first would save a seam.
+import random
+import ../rules/timing { indefinitely, minute, working_life }
 import ./dispatcher
-import ./inspector { run_to, run_to_the_end }
-import ./samples { at, plot, quiet_morning, tile }
+import ./drivers
+import ./grid { Side }
+import ./inspector { run_checked, run_to, run_to_the_end }
+import ./samples { at, outline_anywhere, plot, quiet_morning, tile }
 import ./town { Town }
+import ./truck { Truck }
 
 // As on the page, the dispatcher answers at once.
 fn toggle(edit town: Town, x: Int, y: Int) {
@@ -32,4 +37,115 @@ test "opening a road again adds no seam, though a fresher load can then get ther
       .count(unit => unit.truck == 1 and at(10, 46) <= unit.mixed_at < at(10, 47))
     == 8
   expect town.works.returned == 0
+}
+
+// ## In any town
+// Each pair of loads is played out twice: as the roads bring them, and with the fresher one picked
+// up and put on the road behind the older. That needs nothing of the dispatcher's own.
+
+fn ticks_to_pump(truck: Truck, town: Town) -> Int? {
+  if truck.job is not :loading | :delivering { return none }
+  loading = if truck.job == :loading { truck.since + 9 * minute - town.now() } else { 0 }
+  loading + try truck.ticks_along(try drivers.route_of(truck, town))
+}
+
+// Whether a fresher load will be at the pump first, and the older one is short of time.
+fn is_in_the_way(fresher: Truck, older: Truck, town: Town) -> Bool {
+  first = ticks_to_pump(fresher, town) else return false
+  second = ticks_to_pump(older, town) else return false
+  (ahead, behind) = (town.works.loads[fresher.number], town.works.loads[older.number])
+  time_left = behind.mixed_at + working_life - town.now()
+  (ahead.slab == behind.slab and town.slab(ahead.slab).is_begun())
+    and (ahead.mixed_at > behind.mixed_at
+      and not ahead.is_written_off
+      and not behind.is_written_off)
+    and first <= second <= time_left
+    and time_left < first + 40 * minute
+}
+
+fn played_out(take town: Town) -> Town {
+  run_to_the_end(edit town)
+  town
+}
+
+// A pour that's never finished counts as having one more seam.
+fn seams_and_end(slab: Int, town: Town) -> (Int, Int) {
+  if not town.slab(slab).is_finished() { return (town.slab(slab).seams() + 1, indefinitely) }
+  (town.slab(slab).seams(), town.slab(slab).last_placed_at() else 0)
+}
+
+fn units_poured(truck: Truck, was: Town, town: Town) -> Int {
+  load = was.works.loads[truck.number]
+  town.slab(load.slab).units.count(unit => unit.trip == load.trip)
+}
+
+// The `town` has been surveyed, but the dispatcher hasn't answered yet.
+fn expect_no_gain_by_swapping(fresher: Truck, older: Truck, town: Town) {
+  route = drivers.route_of(older, town) else return
+  behind = Side.all
+      .map(side => older.next.beside(side))
+      .first_where(
+        road => town.land.is_open(road) and route.next_from(road, town.land) == older.next
+      )
+    else return
+  var swapped = copy town
+  for edit truck in swapped.trucks {
+    if truck.number != fresher.number { continue }
+    (truck.behind, truck.tile, truck.next) = (behind, behind, behind)
+    (truck.job, truck.progress) = (:delivering, 0)
+  }
+
+  (really, instead) = (played_out(copy town), played_out(swapped))
+  slab = town.works.loads[older.number].slab
+  is_saved = seams_and_end(slab, instead).0 < seams_and_end(slab, really).0
+    and units_poured(older, town, instead) > units_poured(older, town, really)
+  is_harmless = town.sites.keys().filter(id => id != slab and town.is_running(id)).all(id => {
+    (ours, theirs) = (seams_and_end(id, instead), seams_and_end(id, really))
+    ours.0 <= theirs.0 and ours.1 <= theirs.1
+  })
+
+  expect not (is_saved and is_harmless)
+}
+
+fn expect_no_load_lost_in_a_queue(take town: Town) {
+  _ = town.survey()
+  town.unsettle()
+  for older in town.trucks.filter(truck => truck.job == :delivering) {
+    for fresher in town.trucks.filter(truck => is_in_the_way(truck, older, town)) {
+      expect_no_gain_by_swapping(fresher, older, town)
+    }
+  }
+}
+
+// What expires is hardest to make up for when a pour has little else to come.
+fn has_a_last_load(truck: Truck, town: Town) -> Bool {
+  truck.job is :loading | :delivering
+    and town.works.diary.units_booked(town.works.loads[truck.number].slab, town.now()) <= 8
+}
+
+// A road is closed ahead of a load in a busy town, and opened again at each of several times.
+fn expect_no_needless_expiry(seed: Int) {
+  var rng = random.new(seed), town = quiet_morning()
+  for _ in 0..3 { _ = outline_anywhere(edit town, edit rng) }
+  run_checked(edit town, (20 + rng.below(50)) * minute)
+  is_any_load = seed % 4 == 0
+  ahead = town.trucks
+    .filter(truck => has_a_last_load(truck, town) or (is_any_load and truck.job == :delivering))
+    .flat_map(truck => drivers.route_of(truck, town)?.path_from(truck.next, town.land) else [])
+  closed = rng.choice(ahead) else return
+  town.toggle_closure(closed)
+  expect_no_load_lost_in_a_queue(copy town)
+  for _ in 0..24 {
+    run_checked(edit town, 1 + rng.below(3 * minute))
+    var opened = copy town
+    opened.toggle_closure(closed)
+    expect_no_load_lost_in_a_queue(opened)
+  }
+}
+
+test "whenever a road closes or opens, no load expires behind a fresher one at the cost of a seam" (
+  seed: u32,
+) {
+  set_time_limit(5m)
+  for k in 0..4 { expect_no_needless_expiry(Int(seed) * 4 + k) }
 }
