@@ -44,6 +44,8 @@ The spec leaves these open, and the owner has settled them.
 - **A bare slab gives up its loads to avoid a seam,** since a seam is for good.
 - **Trucks pass through each other.** They queue at pumps and barriers, but traffic never makes one
   late.
+- **A load doesn't expire behind a fresher one,** where letting it go first would save a seam and
+  harm no other running pour. The fresher truck waits short of the pump, and lets it by.
 - **A town isn't saved.** A reload loses all that the player has built.
 
 ### Undoing Clear
@@ -198,6 +200,8 @@ Here "any plant" and "any truck" mean those that the slab's order allows.
   saves a seam. The card and the board show the new order at once.
 - If the roads then stay as they are, a pour gets no seam that one spare truck could have prevented,
   within the limits below. The test tries every trip that any truck could make.
+- An older load goes ahead of a fresher one where that saves a seam and harms no other pour. Roads
+  are closed and opened at random, and each such pair of loads is played out both ways.
 - Rescuing one slab leaves every other running pour its trucks and its times, and so never gives it
   a seam. While nothing is late, no spare truck is sent.
 - Through random building, clearing and closing, the trucks on the map are the ones that can be
@@ -285,8 +289,10 @@ what a pour had may have gone.
   reach of both its neighbors. That was seen once in 15,000 random towns.
 - It goes by where the pump stands, and doesn't move it nearer to a spare truck. If the pump is cut
   off while a truck is pouring, the search waits until it has moved.
-- It trusts the forecast, which can be wrong about a queue. Where the pump is at a plant's own gate,
-  that plant's truck can get in ahead of one that's waiting, whose load may then expire.
+- It trusts the forecast, which can be up to a minute out about a queue, as where the pump is at a
+  plant's own gate.
+- A truck gives way to an older load only to save a seam, and not once it has begun to pour. Another
+  pour counts as harmed if it would get a seam, end later or lose concrete that's on its way.
 - "Another plant could save it" goes by the rescue that would be found at once, or once the pump has
   moved. A pour whose rest can't be booked at all counts as having a seam ahead.
 

@@ -4,6 +4,7 @@ import ../rules/timing { indefinitely, minute, ticks_per_tile }
 import ./drivers
 import ./forecast
 import ./planner { Carrier, Need }
+import ./queue
 import ./rescue { Pour }
 import ./site { Holdup }
 import ./timetable
@@ -25,10 +26,25 @@ pub fn review(edit town: Town) {
   rebook(is_settled, has_land_changed, Map(), edit town)
 }
 
+pub fn rebook(
+  is_settled: Bool,
+  has_land_changed: Bool,
+  had: Map<Int, List<Trip>>,
+  edit town: Town,
+) {
+  queue.let_older_loads_first(edit town, tried => {
+    var trial = copy tried
+    book_in_turn(is_settled, has_land_changed, had, edit trial)
+    trial
+  })
+
+  book_in_turn(is_settled, has_land_changed, had, edit town)
+}
+
 // Pours that are running come first, so new ones only get the trucks that those leave. Of the new
 // ones, those with a set time come first, and then those that `had` a chain before they were
 // cleared.
-pub fn rebook(
+fn book_in_turn(
   is_settled: Bool,
   has_land_changed: Bool,
   had: Map<Int, List<Trip>>,

@@ -2,6 +2,7 @@
 import ../rules/timing { loading_time, ticks_per_unit, washing_time }
 import ./forecast
 import ./grid { Tile }
+import ./queue
 import ./route { Route }
 import ./town { Town }
 import ./truck { Truck }
@@ -64,7 +65,10 @@ fn try_pouring(edit truck: Truck, edit town: Town) {
   site = town.site_of(truck) else return
   gate = site.gate() else return
   if not truck.is_at(gate) or town.is_pouring_at(site.id) { return }
-  if forecast.must_wait_to_begin(site.id, town) { return }
+  if forecast.must_wait_to_begin(site.id, town) or queue.waits_for(truck, town) is not none {
+    return
+  }
+
   since = town.now() - forecast.head_start(truck, town)
   if town.works.pour(truck.number) { truck.begin(:pouring, since) }
 }
@@ -90,6 +94,7 @@ fn wash_out(edit truck: Truck, edit town: Town) {
   if edit town.cleared.get(load.slab) is some(site) { site.returned += load.units }
   town.works.wash_out(truck.number)
   truck.begin(:parked, town.now())
+  truck.gives_way_to = none
 }
 
 // The route that a truck is following.
@@ -103,6 +108,9 @@ fn way_on(truck: Truck, town: Town, traffic: [Truck]) -> Tile? {
   route = try route_of(truck, town)
   next = try route.next_from(truck.tile, town.land)
   if not town.land.is_open(next) { return none }
+
+  // One that's giving way leaves the pump clear.
+  if next == route.goal and queue.waits_for(truck, town) is not none { return none }
 
   is_shut = route.steps_from(truck.tile) is none
   is_queue = traffic.any(
@@ -118,4 +126,10 @@ fn is_ahead_for_site(other: Truck, truck: Truck, town: Town) -> Bool {
   truck.job == :delivering
     and other.job is :delivering | :pouring
     and town.site_of(other)?.id == town.site_of(truck)?.id
+    and not lets_by(other, truck, town)
+}
+
+fn lets_by(other: Truck, truck: Truck, town: Town) -> Bool {
+  queue.waits_for(other, town) is not none
+    and forecast.arrival(truck, town) < forecast.arrival(other, town)
 }

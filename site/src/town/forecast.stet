@@ -6,6 +6,7 @@ import ../rules/timing {
 }
 import ./drivers
 import ./planner
+import ./queue
 import ./town { Town }
 import ./truck { Truck }
 
@@ -22,7 +23,7 @@ pub fn update_slab(slab: Int, edit town: Town) {
 fn retime(out: [Truck], edit town: Town) -> Set<Int> {
   var changed = Set<Int>(), pump_free_at = Map<Int, Int>()
   stalled = town.sites.keys().filter(id => is_start_in_doubt(id, town))
-  for truck in out.sorted_by(each_truck => arrival(each_truck, town)) {
+  for truck in out.sorted_by(each_truck => (arrival(each_truck, town), direct_arrival(each_truck, town))) {
     load = town.works.loads[truck.number]
     trip = town.works.diary.trips[load.trip]
     var pour_at = trip.pour_at
@@ -80,8 +81,14 @@ fn is_start_in_doubt(slab: Int, town: Town) -> Bool {
     or (not town.slab(slab).is_begun() and town.sites[slab].holdup is not none)
 }
 
+// When a truck joins the queue at its site, which is just behind any that it's giving way to.
+pub fn arrival(truck: Truck, town: Town) -> Int {
+  older = queue.waits_for(truck, town) else return direct_arrival(truck, town)
+  max(direct_arrival(truck, town), arrival(older, town) + 1)
+}
+
 // When a truck reaches its site, if there's no queue.
-fn arrival(truck: Truck, town: Town) -> Int {
+fn direct_arrival(truck: Truck, town: Town) -> Int {
   if truck.job == :pouring { return truck.since }
   route = drivers.route_of(truck, town) else return indefinitely
   drive = truck.ticks_along(route) else return indefinitely

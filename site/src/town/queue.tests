@@ -1,13 +1,12 @@
 // A load doesn't expire behind a fresher one, where letting it go first would save a seam.
 import random
-import ../rules/timing { indefinitely, minute, working_life }
+import ../rules/diary { Trip }
+import ../rules/timing { minute }
 import ./dispatcher
 import ./drivers
 import ./grid { Side }
 import ./inspector { run_checked, run_to, run_to_the_end }
-import ./samples { at, outline_anywhere, plot, quiet_morning, tile }
-import ./town { Town }
-import ./truck { Truck }
+import ./samples { at, one_street, outline_anywhere, plot, quiet_morning, tile }
 
 // As on the page, the dispatcher answers at once.
 fn toggle(edit town: Town, x: Int, y: Int) {
@@ -37,6 +36,82 @@ test "opening a road again adds no seam, though a fresher load can then get ther
       .count(unit => unit.truck == 1 and at(10, 46) <= unit.mixed_at < at(10, 47))
     == 8
   expect town.works.returned == 0
+}
+
+test "the fresher truck waits a tile short of the pump, and both pour when the board says" {
+  var town = ball_court_with_late_load()
+  toggle(edit town, 5, 16)
+  foreseen = forecast.chain_for(2, town).map(trip => (trip.truck, trip.pour_at))
+  expect foreseen == [(1, at(11, 25, 15)), (2, at(11, 38, 15))]
+
+  run_to(edit town, at(11, 25))
+  expect town.trucks[1].is_held_up and ticks_to_pump(town.trucks[1], town) == minute
+  run_to_the_end(edit town)
+  expect town.slab(2).bands()[12..].map(band => (band.first.truck, band.first.placed_at))
+    == foreseen
+}
+
+test "a truck stops giving way if the older load is sent the long way round again" {
+  var town = ball_court_with_late_load()
+  toggle(edit town, 5, 16)
+  run_to(edit town, at(11, 16))
+  toggle(edit town, 14, 13)
+  run_to(edit town, at(11, 24, 45))
+  expect town.trucks[1].job == :pouring
+}
+
+test "no truck gives way if that would make it late for another pour, and give that one a seam" {
+  var town = quiet_morning()
+  for where_to in [plot(9, 12, 5, 3), plot(8, 4, 2, 3), plot(26, 9, 2, 5)] {
+    _ = town.outline_slab(where_to, true)
+  }
+
+  run_to(edit town, at(10, 47))
+  toggle(edit town, 9, 16)
+  run_to(edit town, at(10, 57))
+  toggle(edit town, 9, 16)
+  expect is_losing_units(town.trucks[3], town)
+    and not fresher_ahead_of(town.trucks[3], town).is_empty()
+  run_to_the_end(edit town)
+  expect town.slab(3).is_finished() and town.slab(3).seams() == 0
+}
+
+// The pump is at (11, 5). Truck 1 is held three tiles west of it, and truck 6 two tiles east.
+test "a load that would all expire in the queue goes first too" {
+  var town = one_street()
+  town.build_plant(plot(14, 1, 4, 4))
+  slab = town.outline_slab(plot(10, 6, 2, 3), true)
+  _ = town.survey()
+  chain = [(0, 2, 1, 8), (0, 1, 15, 8), (1, 6, 30, 5)].map(((plant, truck, load, tiles)) => Trip {
+    slab,
+    plant,
+    truck,
+    units: 8,
+    load_at: load * minute,
+    pour_at: (load + 9 + tiles) * minute,
+    free_at: 999,
+  })
+
+  expect town.works.book(slab, chain)
+  while town.now() < at(1, 1) {
+    if town.now() == at(0, 20) {
+      for x in [9, 12] { town.toggle_closure(tile(x, 5)) }
+    }
+
+    if town.now() == at(0, 45) {
+      for x in [3, 16] { town.toggle_closure(tile(x, 5)) }
+    }
+
+    _ = town.survey()
+    town.works.tick()
+    drivers.step(edit town)
+  }
+
+  // The plants are shut, so there's no other load to be had.
+  for x in [9, 12] { town.toggle_closure(tile(x, 5)) }
+  run_to_the_end(edit town)
+  expect town.slab(slab).is_finished()
+  expect town.slab(slab).bands().map(band => band.first.truck) == [2, 1, 6]
 }
 
 // ## In any town

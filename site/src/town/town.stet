@@ -248,6 +248,9 @@ pub fn Town.unsettle(edit self) {
 pub fn Town.survey(edit self) -> Bool {
   if @surveyed == @land.edition and @pumps_to_move.all(id => @is_pouring_at(id)) { return false }
   (@surveyed, @surveyed_roads) = (@land.edition, @land.road_edition)
+
+  // The dispatcher settles each queue afresh, by the new routes.
+  for edit truck in @trucks { truck.gives_way_to = none }
   for _, edit built in @plants { built.route = Route.to(built.gate(), @land) }
   for id in @sites.keys() {
     if @slab(id).is_finished() { continue }

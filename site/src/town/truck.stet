@@ -6,7 +6,8 @@ import ./route { Route }
 pub type Job = parked | loading | delivering | pouring | returning | washing
 
 // A truck on the road is `progress` ticks of the way from `tile` to `next`, and came from `behind`.
-// It began its job at the tick `since`.
+// It began its job at the tick `since`. `gives_way_to` is the trip of an older load that's to pour
+// before it.
 pub data Truck {
   number: Int,
   plant: Int,
@@ -18,6 +19,7 @@ pub data Truck {
   next: Tile,
   progress: Int = 0,
   is_held_up: Bool = false,
+  gives_way_to: Int? = none,
 }
 
 pub fn Truck.begin(edit self, job: Job, now: Int) {
