@@ -654,6 +654,49 @@ test "on a touch screen, a finger clears a slab and brings it back" {
   expect slabs_listed(tab) == ["1", "2", "3"]
 }
 
+// ## Double clicks
+
+// A click or a tap at a place in the window, whatever is there.
+fn press_at(tab: BrowserTab, at: (F64, F64), is_finger: Bool = false) {
+  if is_finger {
+    tab.finger_down(css("main"), at.0, at.1)
+    tab.finger_up()
+  } else {
+    tab.point_at(css("main"), at.0, at.1)
+    tab.pointer_down()
+    tab.pointer_up()
+  }
+}
+
+fn middle_of_box(box: BoundingBox) -> (F64, F64) {
+  (box.x + box.width / 2.0, box.y + box.height / 2.0)
+}
+
+test "a double click on Undo clear leaves the plant behind it, and a click a second later doesn't" {
+  set_time_limit(10m)
+  for is_finger in [false, true] {
+    tab = ready_to_clear()
+    tap(tab, 8.5, 9.5)
+    button = middle_of_box(tab.bounding_box("Undo clear"))
+    tab.click("Look")
+    point_at(tab, 2.5, 11.5)
+    tab.pointer_down()
+    tab.point_at(css("canvas"), button.0, button.1)
+    tab.pointer_up()
+    tab.click("Clear")
+
+    press_at(tab, button, is_finger: is_finger)
+    wait(100ms)
+    press_at(tab, button, is_finger: is_finger)
+    expect slabs_listed(tab) == ["1", "2", "3"] and tab.count(css(".lane")) == 10
+
+    wait(1s)
+    press_at(tab, button, is_finger: is_finger)
+    expect tab.count(css(".lane")) == 5
+    tab.close()
+  }
+}
+
 // ## The rest of the page
 
 test "the page tells of paw prints, and ticks off the feat" {
