@@ -697,6 +697,55 @@ test "a double click on Undo clear leaves the plant behind it, and a click a sec
   }
 }
 
+// The Slab tool refuses any tap on the map with a toast, so that shows which taps get through.
+fn taps_refused(tab: BrowserTab) -> Int { tab.count(css(".toast", showing: "from 2 to 8 tiles")) }
+
+// The control at `box` goes when it's pressed, and leaves the map behind it.
+fn expect_place_to_be_kept(tab: BrowserTab, box: BoundingBox, is_finger: Bool) {
+  press_at(tab, middle_of_box(box), is_finger: is_finger)
+  for corner in [(box.x + 1.0, box.y + 1.0), (box.x + box.width - 1.0, box.y + box.height - 1.0)] {
+    wait(200ms)
+    press_at(tab, corner, is_finger: is_finger)
+    expect taps_refused(tab) == 0
+  }
+
+  // The map answers just below it at once, and in its place once the time is up.
+  press_at(tab, (box.x + 1.0, box.y + box.height + 12.0), is_finger: is_finger)
+  expect taps_refused(tab) == 1
+  tab.click(css(".toast button"))
+  wait(550ms)
+  press_at(tab, middle_of_box(box), is_finger: is_finger)
+  expect taps_refused(tab) == 1
+  tab.click(css(".toast button"))
+  wait(550ms)
+}
+
+test "for half a second, no control that goes when it's pressed lets a tap through to the map" {
+  set_time_limit(10m)
+  tab = open_town(is_drawn: false)
+  tab.click("Pause")
+  tab.resize(390, 844)
+  wait(200ms)
+  tab.click("Slab")
+  drag(tab, (17.5, 3.5), (19.5, 6.5))
+  tab.click("Look")
+  tap(tab, 18.0, 4.0)
+  for (is_finger, start) in [(false, "12:00"), (true, "12:15")] {
+    tab.click("Clear")
+    tap(tab, 8.5, 9.5)
+    tab.click("Slab")
+    expect_place_to_be_kept(tab, tab.bounding_box("Undo clear"), is_finger)
+    expect slabs_listed(tab).has("1")
+
+    tap(tab, 8.5, 14.5)
+    expect_place_to_be_kept(tab, tab.bounding_box(css(".toast button")), is_finger)
+
+    tab.click(css(start_field))
+    expect_place_to_be_kept(tab, tab.bounding_box(role(:option, start)), is_finger)
+    expect tab.texts(css(start_field)) == [start]
+  }
+}
+
 // ## The rest of the page
 
 test "the page tells of paw prints, and ticks off the feat" {
