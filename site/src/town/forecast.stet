@@ -23,7 +23,9 @@ pub fn update_slab(slab: Int, edit town: Town) {
 fn retime(out: [Truck], edit town: Town) -> Set<Int> {
   var changed = Set<Int>(), pump_free_at = Map<Int, Int>()
   stalled = town.sites.keys().filter(id => is_start_in_doubt(id, town))
-  for truck in out.sorted_by(each_truck => (arrival(each_truck, town), direct_arrival(each_truck, town))) {
+  for truck in out.sorted_by(
+    each_truck => (arrival(each_truck, town), direct_arrival(each_truck, town))
+  ) {
     load = town.works.loads[truck.number]
     trip = town.works.diary.trips[load.trip]
     var pour_at = trip.pour_at
