@@ -68,6 +68,9 @@ and works while paused too. Until it's used, the town runs just as if there were
 - A slab that the council lets grow over is never offered, and doesn't end the offer.
 - If a road, a plant or a slab now stands on any of that ground, nothing comes back. The page says
   "Something has been built there.", and the offer stays.
+- For half a second after the button is pressed, a click or tap in its place does nothing, whatever
+  tool is held. The rest of the map answers as usual. Nor does the map take a second click on a
+  toast's button, or on a choice in a list that was covering it.
 
 ### Orders
 
@@ -220,7 +223,8 @@ Here "any plant" and "any truck" mean those that the slab's order allows.
   run on beside ones that were never cleared.
 - The rest of the rules of undoing Clear. Slabs are cleared and brought back at random, among
   closures and orders, and after a change no other pour that's on time is moved or given a seam. The
-  button works by pointer, touch or keyboard, covers no tile, and doesn't shift the map.
+  button works by pointer, touch or keyboard, covers no tile, and doesn't shift the map. A double
+  click on it, or on any other control that then goes, doesn't reach the map.
 - An order can be given by pointer or keyboard in a wide window and a phone's, and neither setting
   loses the focus as the clock runs.
 - A pump that's cut off or too far from a plant moves once no truck is pouring at it, if another of

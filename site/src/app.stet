@@ -9,6 +9,7 @@ import ./page/controls
 import ./page/game
 import ./page/lens { Clearing }
 import ./page/panel
+import ./page/presses
 import ./picture/scene { Scene }
 
 var screen: HTMLCanvasElement? = none
@@ -51,7 +52,7 @@ task play {
 }
 
 view Page() {
-  <main class="dark" on.keydown={controls.press_key(event)}>
+  <main class="dark" on.mount={presses.watch()} on.keydown={controls.press_key(event)}>
     <div class="map">
       <Picture/>
       <panel.Labels/>
@@ -74,7 +75,7 @@ view Picture() {
     tabindex="0"
     class.has-tool={game.tool != :look}
     on.mount={@screen = element}
-    on.pointerdown={game.press(event)}
+    on.pointerdown={if not presses.is_stray(event) { game.press(event) }}
     on.pointermove={game.move(event)}
     on.pointerup={game.lift(event)}
     on.pointercancel={game.cancel(event)}

@@ -582,6 +582,10 @@ test "the page says when something has been built there, and still offers to und
   drag(tab, (9.5, 7.5), (9.5, 9.5))
   tab.click("Undo clear")
   expect tab.is_visible("Something has been built there.") and slabs_listed(tab) == ["2", "3"]
+  wait(100ms)
+  tab.click("Undo clear")
+  expect tab.count(css(".toast")) == 1
+  wait(600ms)
 
   tab.click("Clear")
   for y in [8.5, 9.5] { tap(tab, 9.5, y) }
@@ -714,7 +718,9 @@ fn expect_place_to_be_kept(tab: BrowserTab, box: BoundingBox, is_finger: Bool) {
   expect taps_refused(tab) == 1
   tab.click(css(".toast button"))
   wait(550ms)
-  press_at(tab, middle_of_box(box), is_finger: is_finger)
+
+  // A finger would go on to click the button of a toast that came up under it.
+  press_at(tab, middle_of_box(box))
   expect taps_refused(tab) == 1
   tab.click(css(".toast button"))
   wait(550ms)

@@ -4,6 +4,7 @@ import widgets/shortcuts { Command, Listener }
 import ../rules/timing { clock_text, day }
 import ../town/tools { Tool }
 import ./game { Speed }
+import ./presses
 
 type Shortcut = tool(Tool) | pause | fast | show_all | undo
 
@@ -86,7 +87,7 @@ pub view Undo() {
       <button
         data-tip="Bring back what was broken up"
         data-tip-keys="Ctrl+Z"
-        on.click={game.undo_clear()}
+        on.click={if not presses.is_second_click(event) { game.undo_clear() }}
       >
         <Icon name={icons.undo_2}/>
         "Undo clear"
