@@ -752,6 +752,65 @@ test "for half a second, no control that goes when it's pressed lets a tap throu
   }
 }
 
+// ## Finding a slab's record
+
+// Whether the first of these is all in view in the panel, above the council's switch.
+fn is_in_view(tab: BrowserTab, selector: Str) -> Bool {
+  box = tab.bounding_boxes(css(selector))[0]
+  tab.bounding_box(css("aside")).y <= box.y + 0.5
+    and box.y + box.height <= tab.bounding_box(css(".council")).y
+}
+
+fn expect_record_in_view(tab: BrowserTab, number: Str) {
+  wait(100ms)
+  expect tab.texts(css(".pour[aria-expanded=true] .number-tag")) == [number]
+  expect is_in_view(tab, ".pour[aria-expanded=true]")
+  expect is_in_view(tab, ".record thead") and is_in_view(tab, ".record tbody tr")
+}
+
+fn paused_in_window(width: Int, height: Int) -> BrowserTab {
+  tab = open_town(is_drawn: false)
+  tab.click("Pause")
+  tab.resize(width, height)
+  wait(200ms)
+  tab
+}
+
+test "on a phone, a tap on a finished slab brings its record into view" {
+  set_time_limit(5m)
+  tab = paused_in_window(390, 844)
+  press_at(tab, to_pixels(tab, 8.5, 9.5), is_finger: true)
+  expect_record_in_view(tab, "1")
+}
+
+test "on a phone, so does a tap on its card at the foot of a long list" {
+  set_time_limit(5m)
+  tab = paused_in_window(390, 844)
+  tab.click("Slab")
+  for (from, to) in [
+    ((17, 3), (19, 6)), ((9, 3), (12, 6)), ((25, 9), (27, 13)), ((6, 13), (13, 15)),
+  ] {
+    drag(tab, middle_of(from), middle_of(to))
+  }
+
+  expect tab.count(css(".pour")) == 7
+  tab.scroll_by(css("aside"), 0.0, 2000.0)
+  tab.tap(css(".pour", showing: "96 / 96"))
+  expect_record_in_view(tab, "1")
+}
+
+test "in a wide window, the record isn't left behind the council's switch by five plants' trucks" {
+  set_time_limit(5m)
+  tab = paused_in_window(1420, 720)
+  tab.click("Plant")
+  for (x, y) in [(10.0, 5.0), (24.0, 19.0), (26.0, 11.0)] { tap(tab, x, y) }
+  expect tab.count(css(".lane")) == 25
+
+  tab.click("Look")
+  tap(tab, 8.5, 9.5)
+  expect_record_in_view(tab, "1")
+}
+
 // ## The rest of the page
 
 test "the page tells of paw prints, and ticks off the feat" {
