@@ -811,6 +811,41 @@ test "in a wide window, the record isn't left behind the council's switch by fiv
   expect_record_in_view(tab, "1")
 }
 
+// An unfinished slab has its order where a finished one has its first load.
+fn expect_slab_in_view(tab: BrowserTab, number: Str) {
+  if tab.count(css(".settings")) == 0 { return expect_record_in_view(tab, number) }
+  wait(100ms)
+  expect tab.texts(css(".pour[aria-expanded=true] .number-tag")) == [number]
+  expect is_in_view(tab, ".pour[aria-expanded=true]") and is_in_view(tab, start_field)
+}
+
+test "wherever the panel is, any slab that's tapped comes into view, and the panel then stays put" {
+  set_time_limit(10m)
+  for (width, height) in [(390, 844), (1420, 600)] {
+    tab = paused_in_window(width, height)
+    for (number, x, y) in [("1", 8.5, 9.5), ("3", 16.5, 9.5)] {
+      tab.scroll_by(css("aside"), 0.0, 2000.0)
+      tab.click(css(".pour", showing: if number == "1" { "Market square" } else { "Car park" }))
+      expect_slab_in_view(tab, number)
+
+      // Its record is open already.
+      tab.click("Show the whole town")
+      for down in [-2000.0, 2000.0] {
+        tab.scroll_by(css("aside"), 0.0, down)
+        tap(tab, x, y)
+        expect_slab_in_view(tab, number)
+      }
+    }
+
+    // Car park 3 is finished at 12:17.
+    tab.click("Let the council order slabs and dig roads")
+    tab.scroll_by(css("aside"), 0.0, -2000.0)
+    hurry_to(tab, "12:30")
+    expect tab.count(css(".settings")) == 0 and is_in_view(tab, "h1")
+    tab.close()
+  }
+}
+
 // ## The rest of the page
 
 test "the page tells of paw prints, and ticks off the feat" {
