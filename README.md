@@ -28,7 +28,8 @@ It's drawn by WebGPU. A day lasts about ten minutes, and nothing is saved betwee
   can't be opened, so draw a way round them.
 - **Throw the ball** for the dog.
 - **Tap a slab**, or its card, for the record of its loads, and to **order its pour** for a time or
-  from a plant. Drag, scroll or pinch to look closer.
+  from a plant. The panel scrolls to show its card, with its order or its first load, and then stays
+  where you leave it. Drag, scroll or pinch to look closer.
 
 The keys 1 to 7 pick the tools, P pauses, F hurries and 0 shows the whole town. The arrows move
 the map, or aim the tool that's held, and Enter uses it, at each end if it's one that's dragged.
@@ -225,6 +226,8 @@ Here "any plant" and "any truck" mean those that the slab's order allows.
   closures and orders, and after a change no other pour that's on time is moved or given a seam. The
   button works by pointer, touch or keyboard, covers no tile, and doesn't shift the map. A double
   click on it, or on any other control that then goes, doesn't reach the map.
+- A slab that's tapped comes into view in the panel, clear of the council's switch, in a wide window
+  and a phone's.
 - An order can be given by pointer or keyboard in a wide window and a phone's, and neither setting
   loses the focus as the clock runs.
 - A pump that's cut off or too far from a plant moves once no truck is pouring at it, if another of

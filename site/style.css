@@ -94,7 +94,7 @@ aside small { color: var(--muted-foreground); font-size: 0.76rem; font-weight: 4
 .chain .seam { margin-left: 6px; }
 .chain .seam::before { content: ""; position: absolute; top: -3px; left: -6.5px; width: 3px; height: 15px; rotate: 12deg; background: #ff7361; }
 
-.pour[aria-expanded=true] { box-shadow: inset 0 0 0 1.5px var(--mood); }
+.pour[aria-expanded=true] { box-shadow: inset 0 0 0 1.5px var(--mood); scroll-margin: 4px 0 90px; }
 .settings { display: grid; grid-template-columns: 4fr 3fr; gap: 2px 8px; margin-bottom: 6px; scroll-margin-top: 110px; }
 .settings label { gap: 1px; color: var(--muted-foreground); font-size: 0.76rem; }
 .settings label > button { width: 100%; min-width: 0; color: var(--foreground); font-size: 0.88rem; white-space: nowrap; }

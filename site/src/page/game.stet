@@ -124,9 +124,15 @@ pub fn toggle_slab(id: Int) {
     @chosen_slab = none
     @lens.show_all()
   } else if @world.town.sites.get(id) is some(site) {
-    @chosen_slab = id
+    open_record(id)
     @lens.show(site.plot)
   }
+}
+
+// The style sheet has the panel show an order's card too, or the first load under a finished one.
+fn open_record(id: Int) {
+  @chosen_slab = id
+  Window.scroll_into_view(if @world.town.slab(id).is_finished() { "card-{id}" } else { "order" })
 }
 
 // ## The keys
@@ -217,7 +223,10 @@ fn stroke_at(event: PointerEvent) -> Stroke {
 }
 
 fn use_tool(finished: Stroke) {
-  if finished.tool == :look { @chosen_slab = @world.town.site_at(finished.tile()) }
+  if finished.tool == :look {
+    if @world.town.site_at(finished.tile()) is some(id) { open_record(id) } else { @chosen_slab = none }
+  }
+
   _ = finished.apply(edit @world) catch refusal { toasts.show(refusal.reason, kind: :warning) }
   answer()
 }

@@ -83,6 +83,7 @@ view Feats() {
 
 view Card(pour: Pour) {
   <button
+    id="card-{pour.id}"
     class="plain pour mood-{pour.mood.name}"
     aria-expanded={pour.id == game.chosen_slab}
     on.click={game.toggle_slab(pour.id)}

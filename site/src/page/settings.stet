@@ -14,13 +14,7 @@ pub view Settings(id: Int) {
     [none] + game.world.town.plants.keys().sorted().map(only => some(only)),
   )
 
-  <div
-    class="settings"
-    role="group"
-    aria-label="Order"
-    id="order"
-    on.mount={Window.scroll_into_view("order")}
-  >
+  <div class="settings" role="group" aria-label="Order" id="order">
     <label class="start">
       "Start"
       <Select popup_label="Start" aria-disabled={@is_begun}>
