@@ -13,13 +13,6 @@ It's drawn by WebGPU. A day lasts about ten minutes, and nothing is saved betwee
     stet prove    # proves the claims
     stet test     # runs the tests, some of them in Chromium
 
-## Open questions
-
-- **Should an undo be able to put back a set start?** Clearing a slab can let another's set start
-  move up onto its trucks. Today that start is kept, as its card promised, so a bare slab can come
-  back with later bookings than it had, even while paused.
-- **Should a slab be offered if you clear it while it's growing over?** Today it isn't.
-
 ## What you can do
 
 - **Outline slabs**, **draw roads** and bridges, and **place plants**, up to five with five trucks
@@ -219,7 +212,7 @@ Here "any plant" and "any truck" mean those that the slab's order allows.
   A change of plant is compared with holding the slab and setting it again.
 - With no orders given, two days of three towns are booked and poured just as before there were any.
 - Until an undo, two days of three towns whose pours are being cleared go just as before there was
-  one.
+  one, apart from starts that one plant can make sooner.
 - Clearing only slabs, and undoing before anything else happens, changes no pour. Random towns are
   run on beside ones that were never cleared.
 - The rest of the rules of undoing Clear. Slabs are cleared and brought back at random, among
@@ -252,7 +245,10 @@ The page has only been run on Chromium's software GPU.
 The town doesn't wait for an undo. So once the clock has moved or something has changed, some of
 what a pour had may have gone.
 
-- The pause goes on counting while the slab is away. If it passes 20 minutes, there's a seam.
+- Clear doesn't pause the clock. The pause in a pour goes on counting while the slab is away, and if
+  it passes 20 minutes, there's a seam.
+- The council may build on cleared ground, and the slab can't come back then.
+- A slab that you clear while it's growing over isn't offered.
 - A truck that's taking a load home turns round, even with part of one. The load is lost once the
   truck has reached its yard, or if it would expire first. The slab's record counts all that went
   back.
@@ -264,6 +260,13 @@ what a pour had may have gone.
 - A slab with a set time also keeps the start that its card gives, even if the clear is what let it
   move up, and the slab that's brought back is booked round it. The exception is a begun pour that
   would otherwise have a seam ahead. That one is late, and gets trucks first.
+
+### Limits on choosing a plant
+
+- A pump doesn't move to find free trucks. So a slab can wait for a busy plant, when another could
+  pour it sooner from its other side. Naming that plant moves the pump.
+- Orders are compared at the moment of booking. "As soon as possible" is looked for in steps of ten
+  minutes, so booking it again later, with any order, can find a start that's a little sooner.
 
 ### Limits on set times
 
@@ -303,12 +306,19 @@ what a pour had may have gone.
 - "Another plant could save it" goes by the rescue that would be found at once, or once the pump has
   moved. A pour whose rest can't be booked at all counts as having a seam ahead.
 
+### Limits of the page
+
+- On a small phone that's held sideways, the whole town is only about 76 × 51 pixels, and the panel
+  has room for one card. At 320 pixels wide, the edges of "Undo clear" and "Clear" are cut off.
+- The keys go to whatever has the focus. After a start is chosen, P and the digits go to its list,
+  and the arrows don't move the map until it has the focus.
+
 ## The code
 
 | In site/src | |
 |-|-|
 | rules/ | the slab, its order, the diary and the ledger, in whole numbers, with their claims |
-| town/ | the land, the dispatcher with its timetable and rescues, the drivers, the council and the dog. Start with world.stet |
+| town/ | the land, the dispatcher with its timetable, queues and rescues, the drivers, the council and the dog. Start with world.stet |
 | picture/ | the shaders and models. Start with scene.stet, and then solid.stet |
 | page/ | the page's state, controls and panel |
 
