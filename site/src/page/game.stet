@@ -224,7 +224,11 @@ fn stroke_at(event: PointerEvent) -> Stroke {
 
 fn use_tool(finished: Stroke) {
   if finished.tool == :look {
-    if @world.town.site_at(finished.tile()) is some(id) { open_record(id) } else { @chosen_slab = none }
+    if @world.town.site_at(finished.tile()) is some(id) {
+      open_record(id)
+    } else {
+      @chosen_slab = none
+    }
   }
 
   _ = finished.apply(edit @world) catch refusal { toasts.show(refusal.reason, kind: :warning) }

@@ -10,8 +10,7 @@ import ./inspector { run_checked, run_on_time, run_to_the_end }
 import ./orders
 import ./planner
 import ./report
-import ./samples { busy_town, change_something, outline_anywhere, plot, tile }
-import ./timetable { held_and_set_again }
+import ./samples { busy_town, change_something, held_and_set_again, outline_anywhere, plot, tile }
 import ./undo
 
 type X = Int where -1 <= it <= 36

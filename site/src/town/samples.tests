@@ -1,11 +1,14 @@
 // A small town for tests to build on.
 import random { Rng }
 import shading { vec2 }
+import ../rules/order { Start }
 import ../rules/timing { hour, minute }
 import ./council { Council }
+import ./dispatcher
 import ./dog { Dog }
 import ./grid { Plot, Tile }
 import ./opening
+import ./orders
 import ./town { Town }
 import ./world { World }
 
@@ -50,6 +53,16 @@ pub fn outline_anywhere(edit town: Town, edit rng: Rng) -> Int? {
 
 // Stands for a change that no pour notices. After one, an undo has to fit its slabs in again.
 pub fn change_something(edit town: Town) { town.changes += 1 }
+
+// As on the page, the dispatcher answers each order at once.
+pub fn held_and_set_again(slab: Int, take town: Town) -> Town {
+  for start in [Start.held, town.order_of(slab).start] {
+    orders.set_start(slab, start, edit town)
+    dispatcher.review(edit town)
+  }
+
+  town
+}
 
 // A world round a town, with no council, and the dog far away.
 pub fn world_of(take town: Town) -> World {

@@ -6,7 +6,9 @@ import ./inspector { run_checked, run_to, run_to_the_end }
 import ./opening
 import ./orders
 import ./undo
-import ./samples { at, change_something, outline_anywhere, plot, quiet_afternoon, tile }
+import ./samples {
+  at, change_something, held_and_set_again, outline_anywhere, plot, quiet_afternoon, tile,
+}
 import ../rules/works
 
 // When each slab that has a set time was begun, or is booked to be.
@@ -192,16 +194,6 @@ fn is_about_to_begin(slab: Int, town: Town) -> Bool {
   town.is_running(slab)
     and not town.slab(slab).is_begun()
     and (town.order_of(slab).set_time() else 0) > town.now()
-}
-
-// As on the page, the dispatcher answers each order at once.
-pub fn held_and_set_again(slab: Int, take town: Town) -> Town {
-  for start in [order.Start.held, town.order_of(slab).start] {
-    orders.set_start(slab, start, edit town)
-    dispatcher.review(edit town)
-  }
-
-  town
 }
 
 fn expect_no_wait_for_new_plant(slab: Int, only: Int?, take town: Town) {
