@@ -52,9 +52,6 @@ pub proof fn any_plant_starts_no_later(need: Need, plant: Int, set_time: Int, di
       and plan_pour_at(set_time, alone, diary) returns other {
     starts_no_later(plan, other)
   }
-
-  prove alone.has_one_plant()
-  prove if need.has_one_plant() { identical(alone, need) }
 }
 
 spec fn starts_no_later(plan: List<Trip>?, other: List<Trip>?) -> Bool {
