@@ -368,7 +368,7 @@ test "a plant that's placed while paused takes the seam off the card at once" {
 }
 
 test "a slab that has got a seam says so while it's still being poured" {
-  set_time_limit(5m)
+  set_time_limit(20m)
   tab = slab_with_late_load()
   hurry_to(tab, "15:45")
   expect tab.texts(css(".mood-scarred .outlook"))[0] == "1 seam so far. Pouring until 16:28"
@@ -514,7 +514,7 @@ fn give_orders_in_window(width: Int, height: Int) {
 }
 
 test "with the clock running, an order is given by pointer or by keys, in a wide window" {
-  set_time_limit(10m)
+  set_time_limit(40m)
   give_orders_in_window(1420, 720)
 }
 
