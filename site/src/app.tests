@@ -848,6 +848,89 @@ test "wherever the panel is, any slab that's tapped comes into view, and the pan
 
 // ## The rest of the page
 
+// The clock is left running.
+fn play_to(tab: BrowserTab, time: Str) {
+  tab.click("Play")
+  while not tab.has_text(css("time"), time) { wait(100ms) }
+}
+
+test "a slab's label gives the minutes of a pause, once that's over ten" {
+  set_time_limit(5m)
+  tab = paused_in_window(1420, 868)
+  tab.click("Let the council order slabs and dig roads")
+  tab.click("Close road")
+  tap(tab, 22.5, 7.5)
+  tap(tab, 20.5, 16.5)
+  for (time, car_park) in [("10:21", "3"), ("10:22", "3 11 min"), ("10:28", "3 17 min")] {
+    play_to(tab, time)
+    expect tab.texts(css(".site-label")) == ["2", car_park]
+  }
+}
+
+test "Clear refuses a plant that has trucks out, and leaves a house without a word" {
+  set_time_limit(5m)
+  tab = paused_in_window(1420, 868)
+  tab.click("Clear")
+  tap(tab, 2.5, 11.5)
+  expect tab.is_visible("That plant still has trucks out.") and tab.count(css(".lane")) == 10
+
+  tap(tab, 17.5, 17.5)
+  expect tab.count(css(".toast")) == 1 and not tab.is_visible("Undo clear")
+  tab.click("Slab")
+  drag(tab, (17.5, 17.5), (18.5, 18.5))
+  expect tab.is_visible("That needs clear, dry ground.")
+}
+
+test "a card opens its record and zooms in, and a tap on the map opens one and doesn't" {
+  set_time_limit(5m)
+  tab = paused_in_window(1420, 868)
+  whole = town_on_screen(tab)
+  tab.click(css(".pour", showing: "Car park"))
+  wait(200ms)
+  expect tab.texts(css(".pour[aria-expanded=true] .number-tag")) == ["3"]
+  expect tab.count(css(".settings, .record")) == 2 and town_on_screen(tab).width > whole.width * 2.0
+
+  tab.click(css(".pour", showing: "Car park"))
+  wait(200ms)
+  expect tab.count(css(".settings, .record")) == 0 and town_on_screen(tab) == whole
+
+  tap(tab, 8.5, 9.5)
+  expect_record_in_view(tab, "1")
+  expect town_on_screen(tab) == whole
+  tap(tab, 10.5, 14.5)
+  expect tab.count(css(".record")) == 0
+}
+
+test "the keys zoom in and show the whole town again, and Escape puts a tool down" {
+  set_time_limit(5m)
+  tab = paused_in_window(1420, 868)
+  whole = town_on_screen(tab)
+  tab.focus(css("canvas"))
+  press_all(tab, "+ +")
+  wait(200ms)
+  expect town_on_screen(tab).width > whole.width * 1.2
+  tab.press("0")
+  wait(200ms)
+  expect town_on_screen(tab) == whole
+
+  for (key, tool) in [("7", "Clear"), ("escape", "Look")] {
+    tab.press(key)
+    expect tab.texts(css(".tools [aria-pressed=true]")) == [tool]
+  }
+}
+
+test "F and P each pick their speed, and go back to Play if it's picked already" {
+  set_time_limit(5m)
+  tab = open_town(is_drawn: false)
+  tab.focus(css("canvas"))
+  for (key, speed) in [
+    ("f", "Fast"), ("f", "Play"), ("p", "Pause"), ("f", "Fast"), ("p", "Pause"), ("p", "Play"),
+  ] {
+    tab.press(key)
+    expect tab.attribute(css(".clock [aria-pressed=true]"), "aria-label") == speed
+  }
+}
+
 test "the page tells of paw prints, and ticks off the feat" {
   set_time_limit(5m)
   tab = open_town(is_drawn: false)

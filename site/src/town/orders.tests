@@ -36,6 +36,11 @@ fn toggle(edit town: Town, x: Int, y: Int) {
   dispatcher.review(edit town)
 }
 
+fn draw_road(edit town: Town, from: (Int, Int), to: (Int, Int)) {
+  town.land.pave(tile(from.0, from.1).path_to(tile(to.0, to.1)))
+  dispatcher.review(edit town)
+}
+
 // It takes 48 units.
 fn with_the_slab(is_held: Bool = false) -> Town {
   var town = quiet_afternoon()
@@ -158,6 +163,21 @@ test "a slab that its plant can't reach names that plant" {
   toggle(edit town, 14, 12)
   expect card(town).status == "Too far from Amber"
   expect outcome(edit town) == (0, 0, 0)
+}
+
+test "a road that's drawn over a closure doesn't open it, but a new bridge is a way round" {
+  var town = quiet_afternoon()
+  for (x, y) in [(22, 7), (21, 16)] { toggle(edit town, x, y) }
+  _ = outline(edit town, plot(15, 17, 2, 3))
+  choose_plant(edit town, cobalt)
+  expect card(town).status == "No open road from Cobalt"
+  draw_road(edit town, (20, 7), (24, 7))
+  expect card(town).status == "No open road from Cobalt" and not town.land.is_open(tile(22, 7))
+
+  draw_road(edit town, (19, 12), (27, 12))
+  draw_road(edit town, (19, 12), (19, 15))
+  expect card(town).status == "Booked to start at 14:26"
+  expect outcome(edit town) == (24, 0, 0) and loads(town).map(((truck, _)) => truck) == [6, 7, 8]
 }
 
 test "a slab whose plant is cleared needs it, after a road, and a new one of that name serves it" {
@@ -433,6 +453,20 @@ test "with no orders, a slab doesn't wait for a near plant when a far one could 
   expect outcome(edit town, slab: first) == (84, 0, 0) and town.slab(second).seams() == 0
   expect first_unit(town, slab: first).1 < at(14, 27)
     and first_unit(town, slab: second).1 < at(14, 40)
+}
+
+test "a slab that's too far is booked once a nearer plant is placed, which takes the free name" {
+  var town = quiet_afternoon()
+  town.clear(tile(2, 11))
+  toggle(edit town, 22, 7)
+  _ = outline(edit town, plot(1, 8, 2, 2))
+  expect card(town).status == "Too far: needs a nearer plant"
+
+  town.build_plant(plot(8, 3, 4, 4))
+  dispatcher.review(edit town)
+  expect town.plants[amber].plot == plot(8, 3, 4, 4) and plant.names[amber] == "Amber"
+  expect card(town).status == "Booked to start at 14:17"
+  expect outcome(edit town) == (16, 0, 0) and loads(town).map(((truck, _)) => truck) == [1, 2]
 }
 
 // ## Changing the plant for a set time

@@ -6,7 +6,8 @@ import ./inspector { run_to, run_to_the_end }
 import ./orders
 import ./report
 import ./schedule
-import ./samples { at, change_something, plot, quiet_afternoon, quiet_morning, tile }
+import ./samples { at, change_something, plot, quiet_afternoon, quiet_morning, tile, world_of }
+import ./tools { Stroke }
 import ./world { World }
 import ./land
 
@@ -453,6 +454,29 @@ test "a set start that the clear had let move up goes back to what it was" {
 
   bring_back(edit town)
   expect card(town, slab: 3).status == "Pouring until 12:17" and card(town).status == was
+}
+
+test "the ball and the switch don't spoil an undo at once, but a new road anywhere does" {
+  for (is_road_drawn, car_park, start) in [(false, "12:17", "11:03"), (true, "12:28", "10:35")] {
+    var world = world_of(set_start_behind_the_car_park())
+    tap(edit world.town, 16, 9)
+    if is_road_drawn {
+      make(:road, edit world.town)
+    } else {
+      Stroke { tool: :ball, from: tile(10, 14).center(), to: tile(10, 14).center() }.apply(
+        edit world
+      )
+      dispatcher.review(edit world.town)
+      world.town.holds_new_slabs = true
+    }
+
+    var town = world.town
+    bring_back(edit town)
+    expect card(town).status == "Booked to start at {start}, asked for 10:15"
+    expect card(town, slab: 3).status == "Pouring until {car_park}"
+    run_to_the_end(edit town)
+    expect [3, ours].all(id => town.slab(id).is_finished() and town.slab(id).seams() == 0)
+  }
 }
 
 test "trees, a slab that's growing over and taps that do nothing don't spoil an undo at once" {
