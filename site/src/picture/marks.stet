@@ -1,8 +1,8 @@
 // What's drawn over the town to explain it: the way that each load is going, and what the player's
 // tool is about to do.
 import shading { Rgb, srgb, vec2 }
-import ../town/drivers
 import ../town/grid { Plot, Tile }
+import ../town/journey
 import ../town/plant
 import ../town/site
 import ../town/tools { Stroke }
@@ -16,7 +16,7 @@ const go_ahead = srgb(0xfff3b0)
 // A line of dots runs ahead of each loaded truck, in its lane.
 pub fn add_routes(edit stage: Stage, town: Town) {
   for truck in town.trucks.filter(each_truck => each_truck.job == :delivering) {
-    path = drivers.route_of(truck, town)?.path_from(truck.next, town.land) else continue
+    path = journey.route_of(truck, town)?.path_from(truck.next, town.land) else continue
     dots = [-0.16, 0.17, 0.5].map(
       x => column(F32(x), 0.2, 0.05, 0, 0, paints.livery(truck.plant)).finished(:bulb)
     )

@@ -3,8 +3,8 @@
 import random { Rng }
 import ../rules/order { Order }
 import ../rules/timing { hour, minute }
-import ./drivers
 import ./grid { Plot, Side, Tile }
+import ./journey
 import ./opening
 import ./town { Town }
 
@@ -127,7 +127,7 @@ fn is_well_served(plot: Plot, town: Town) -> Bool {
 fn busy_roads(town: Town) -> List<Tile> {
   if town.roadworks is not none { return [] }
   ahead = town.trucks.filter(truck => truck.job == :delivering).flat_map(truck => {
-    route = drivers.route_of(truck, town) else return []
+    route = journey.route_of(truck, town) else return []
     route.path_from(truck.next, town.land)
   })
 

@@ -128,19 +128,14 @@ fn send_spares(running: [Int], edit town: Town) {
 }
 
 fn save_seam(slab: Int, edit town: Town) -> Bool {
-  seams = seams_ahead(slab, town)
+  seams = forecast.seams_ahead(slab, town)
   if seams == 0 or town.works.shortfall(slab) > 0 { return false }
 
   // The search is made on a copy, so that nothing is disturbed if it fails.
   var trial = copy town
   plan = rescue.bridge(forecast.chain_for(slab, town), unbook(slab, edit trial)) else return false
   book_plan(unbook(slab, edit town), plan, edit town)
-  seams_ahead(slab, town) < seams
-}
-
-// A bare slab has none, since it isn't begun until they've gone.
-pub fn seams_ahead(slab: Int, town: Town) -> Int {
-  planner.seams_in(forecast.chain_for(slab, town), town.slab(slab).last_placed_at() else return 0)
+  forecast.seams_ahead(slab, town) < seams
 }
 
 // Cancels a begun slab's bookings, and returns what there is to plan with.

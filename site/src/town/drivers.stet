@@ -2,8 +2,7 @@
 import ../rules/timing { loading_time, ticks_per_unit, washing_time }
 import ./forecast
 import ./grid { Tile }
-import ./queue
-import ./route { Route }
+import ./journey
 import ./town { Town }
 import ./truck { Truck }
 
@@ -65,7 +64,7 @@ fn try_pouring(edit truck: Truck, edit town: Town) {
   site = town.site_of(truck) else return
   gate = site.gate() else return
   if not truck.is_at(gate) or town.is_pouring_at(site.id) { return }
-  if forecast.must_wait_to_begin(site.id, town) or queue.waits_for(truck, town) is not none {
+  if forecast.must_wait_to_begin(site.id, town) or journey.waits_for(truck, town) is not none {
     return
   }
 
@@ -97,20 +96,14 @@ fn wash_out(edit truck: Truck, edit town: Town) {
   truck.gives_way_to = none
 }
 
-// The route that a truck is following.
-pub fn route_of(truck: Truck, town: Town) -> read Route? {
-  if truck.job == :returning { return town.plants[truck.plant].route }
-  (try town.site_of(truck)).route
-}
-
 // The tile that a truck may enter now, which is none if it has to wait.
 fn way_on(truck: Truck, town: Town, traffic: [Truck]) -> Tile? {
-  route = try route_of(truck, town)
+  route = try journey.route_of(truck, town)
   next = try route.next_from(truck.tile, town.land)
   if not town.land.is_open(next) { return none }
 
   // One that's giving way leaves the pump clear.
-  if next == route.goal and queue.waits_for(truck, town) is not none { return none }
+  if next == route.goal and journey.waits_for(truck, town) is not none { return none }
 
   is_shut = route.steps_from(truck.tile) is none
   is_queue = traffic.any(
@@ -130,6 +123,6 @@ fn is_ahead_for_site(other: Truck, truck: Truck, town: Town) -> Bool {
 }
 
 fn lets_by(other: Truck, truck: Truck, town: Town) -> Bool {
-  queue.waits_for(other, town) is not none
-    and forecast.arrival(truck, town) < forecast.arrival(other, town)
+  journey.waits_for(other, town) is not none
+    and journey.arrival(truck, town) < journey.arrival(other, town)
 }

@@ -1,14 +1,16 @@
-// When the trucks that are out will really pour and get back, given the roads as they are now.
+// When the trucks that are out will really pour and get back, given the roads as they are now, and
+// so how each pour will turn out.
 import ../rules/diary { Trip, Units }
 import ../rules/timing {
   allowed_gap, indefinitely, loading_time, ticks_per_tile, ticks_per_unit, washing_time,
   working_life,
 }
-import ./drivers
+import ./journey { arrival, direct_arrival }
 import ./planner
-import ./queue
 import ./town { Town }
 import ./truck { Truck }
+
+// ## The trucks
 
 // Brings the diary up to date, and returns the slabs that have a trip whose times changed.
 pub fn update(edit town: Town) -> Set<Int> {
@@ -83,23 +85,6 @@ fn is_start_in_doubt(slab: Int, town: Town) -> Bool {
     or (not town.slab(slab).is_begun() and town.sites[slab].holdup is not none)
 }
 
-// When a truck joins the queue at its site, which is just behind any that it's giving way to.
-pub fn arrival(truck: Truck, town: Town) -> Int {
-  older = queue.waits_for(truck, town) else return direct_arrival(truck, town)
-  max(direct_arrival(truck, town), arrival(older, town) + 1)
-}
-
-// When a truck reaches its site, if there's no queue.
-fn direct_arrival(truck: Truck, town: Town) -> Int {
-  if truck.job == :pouring { return truck.since }
-  route = drivers.route_of(truck, town) else return indefinitely
-  drive = truck.ticks_along(route) else return indefinitely
-  if truck.job == :loading { return truck.since + loading_time + drive }
-
-  // One that's waiting at the pump can pour at the next tick.
-  town.now() + max(drive, 1)
-}
-
 // When a truck reaches its plant again, where it `leaves_at` its site if it's still to go there.
 fn back_at(truck: Truck, leaves_at: Int, town: Town) -> Int {
   home = town.plants[truck.plant].route
@@ -123,6 +108,8 @@ fn turns_back_at(truck: Truck, now: Int) -> Int {
     else => now
   }
 }
+
+// ## The pours
 
 // The trips that are expected to add to a slab, in the order that they'll pour. Each is cut down to
 // the units that it has still to place, and that the slab will have room for.
@@ -166,4 +153,19 @@ pub fn is_seam_ahead(slab: Int, town: Town) -> Bool { worst_pause(slab, town) > 
 // loads a minute closer.
 pub fn must_wait_to_begin(slab: Int, town: Town) -> Bool {
   not town.slab(slab).is_begun() and is_seam_ahead(slab, town)
+}
+
+// A bare slab has none, since it isn't begun until they've gone.
+pub fn seams_ahead(slab: Int, town: Town) -> Int {
+  planner.seams_in(chain_for(slab, town), town.slab(slab).last_placed_at() else return 0)
+}
+
+// A pour whose rest can't be booked will run dry, which makes one more.
+pub fn seams_to_come(slab: Int, town: Town) -> Int {
+  seams_ahead(slab, town) + (if town.works.shortfall(slab) > 0 { 1 } else { 0 })
+}
+
+pub fn ends_at(slab: Int, town: Town) -> Int {
+  if town.works.shortfall(slab) > 0 { return indefinitely }
+  chain_for(slab, town).last()?.last_unit_at() else indefinitely
 }

@@ -3,10 +3,10 @@ import random { Rng }
 import ../rules/order
 import ../rules/timing { hour, minute }
 import ./dispatcher
-import ./drivers
 import ./forecast
 import ./hindsight
 import ./inspector { run_checked, run_on_time, run_to_the_end }
+import ./journey
 import ./orders
 import ./planner
 import ./report
@@ -55,7 +55,7 @@ fn make(move: Move, edit town: Town) {
     :block_truck(pick) => {
       ahead = town.trucks
         .filter(truck => truck.is_on_road())
-        .flat_map(truck => drivers.route_of(truck, town)?.path_from(truck.next, town.land) else [])
+        .flat_map(truck => journey.route_of(truck, town)?.path_from(truck.next, town.land) else [])
       town.toggle_closure(choose(pick, ahead) else return)
     }
     :toggle_gate(pick) => {
@@ -165,7 +165,7 @@ pub fn town_in(trouble: Trouble) -> Town {
   run_checked(edit town, (25 + trouble.lead / 2) * minute)
   ahead = town.trucks
     .filter(truck => truck.job is :loading | :delivering)
-    .flat_map(truck => drivers.route_of(truck, town)?.path_from(truck.next, town.land) else [])
+    .flat_map(truck => journey.route_of(truck, town)?.path_from(truck.next, town.land) else [])
   if choose(trouble.closure, ahead) is some(closed) {
     _ = town.toggle_closure(closed) catch _ {}
   }

@@ -85,7 +85,7 @@ pub fn could_any_plant_save(slab: Int, town: Town) -> Bool {
 
   // Nothing can save a pause that's already too long, and a pour may be left that way for days.
   past_saving = if town.now() - dry_at > allowed_gap { 1 } else { 0 }
-  if seams_to_come(slab, town) <= past_saving { return false }
+  if forecast.seams_to_come(slab, town) <= past_saving { return false }
 
   var trial = copy town
   set_plant(slab, none, edit trial) catch e { panic("any plant is refused: {e.reason}") }
@@ -96,10 +96,5 @@ pub fn could_any_plant_save(slab: Int, town: Town) -> Bool {
 fn seams_in_the_end(slab: Int, take town: Town) -> Int {
   dispatcher.review(edit town)
   while town.pumps_to_move.has(slab) { dispatcher.step(edit town) }
-  town.slab(slab).seams() + seams_to_come(slab, town)
-}
-
-// A pour whose rest can't be booked will run dry, which makes one more.
-pub fn seams_to_come(slab: Int, town: Town) -> Int {
-  dispatcher.seams_ahead(slab, town) + (if town.works.shortfall(slab) > 0 { 1 } else { 0 })
+  town.slab(slab).seams() + forecast.seams_to_come(slab, town)
 }

@@ -1,7 +1,7 @@
 // A load doesn't expire behind a fresher one, where letting it go first would save a seam.
 import random
 import ../rules/diary { Trip }
-import ../rules/timing { minute }
+import ../rules/timing { indefinitely, minute }
 import ./dispatcher
 import ./drivers
 import ./grid { Side }
@@ -121,7 +121,7 @@ test "a load that would all expire in the queue goes first too" {
 fn ticks_to_pump(truck: Truck, town: Town) -> Int? {
   if truck.job is not :loading | :delivering { return none }
   loading = if truck.job == :loading { truck.since + 9 * minute - town.now() } else { 0 }
-  loading + try truck.ticks_along(try drivers.route_of(truck, town))
+  loading + try truck.ticks_along(try journey.route_of(truck, town))
 }
 
 // Whether a fresher load will be at the pump first, and the older one is short of time.
@@ -156,7 +156,7 @@ fn units_poured(truck: Truck, was: Town, town: Town) -> Int {
 
 // The `town` has been surveyed, but the dispatcher hasn't answered yet.
 fn expect_no_gain_by_swapping(fresher: Truck, older: Truck, town: Town) {
-  route = drivers.route_of(older, town) else return
+  route = journey.route_of(older, town) else return
   behind = Side.all
       .map(side => older.next.beside(side))
       .first_where(
@@ -206,7 +206,7 @@ fn expect_no_needless_expiry(seed: Int) {
   is_any_load = seed % 4 == 0
   ahead = town.trucks
     .filter(truck => has_a_last_load(truck, town) or (is_any_load and truck.job == :delivering))
-    .flat_map(truck => drivers.route_of(truck, town)?.path_from(truck.next, town.land) else [])
+    .flat_map(truck => journey.route_of(truck, town)?.path_from(truck.next, town.land) else [])
   closed = rng.choice(ahead) else return
   town.toggle_closure(closed)
   expect_no_load_lost_in_a_queue(copy town)

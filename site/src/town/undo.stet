@@ -2,8 +2,7 @@
 import ../rules/diary { Trip }
 import ./dispatcher
 import ./forecast
-import ./orders
-import ./planner
+import ./harm
 import ./timetable
 import ./town { Refusal, Town }
 
@@ -24,10 +23,10 @@ fn carried_on(take town: Town) -> Town {
   var chosen = resumed_sparing(running, town)
 
   // A set start that a card has given is put back only to save a seam.
-  if not are_no_worse(timed, copy chosen, copy town) {
+  if harm.is_any_disturbed(timed, copy chosen, copy town) {
     polite = resumed_sparing(running + timed, town)
     begun = town.cleared.keys().filter(id => polite.slab(id).is_begun())
-    if begun.all(id => orders.seams_to_come(id, polite) <= orders.seams_to_come(id, chosen)) {
+    if begun.all(id => forecast.seams_to_come(id, polite) <= forecast.seams_to_come(id, chosen)) {
       chosen = polite
     }
   }
@@ -41,32 +40,17 @@ fn resumed_sparing(spared: [Int], town: Town) -> Town {
   (trucks, with_none) = (trucks_to_recall(town), resumed([], spared, copy town))
   if trucks.is_empty() { return with_none }
   with_all = resumed(trucks, spared, copy town)
-  if are_no_worse(spared, with_all, with_none) { return with_all }
+  if not harm.is_any_disturbed(spared, with_all, with_none) { return with_all }
 
   var recalled = List<Int>()
   for truck in trucks {
     recalled.push(truck)
-    if not are_no_worse(spared, resumed(recalled, spared, copy town), copy with_none) {
+    if harm.is_any_disturbed(spared, resumed(recalled, spared, copy town), copy with_none) {
       _ = recalled.pop()
     }
   }
 
   resumed(recalled, spared, copy town)
-}
-
-// This looks ahead to the next forecast, which may hold a truck for longer.
-fn are_no_worse(slabs: [Int], take town: Town, take other: Town) -> Bool {
-  _ = forecast.update(edit town)
-  _ = forecast.update(edit other)
-  slabs.all(id => {
-    (chain, others) = (forecast.chain_for(id, town), forecast.chain_for(id, other))
-    if not other.is_running(id) { return not planner.is_before(others, chain) }
-    if other.works.shortfall(id) == 0 and not forecast.is_seam_ahead(id, other) {
-      return chain == others
-    }
-
-    orders.seams_to_come(id, town) <= orders.seams_to_come(id, other)
-  })
 }
 
 // Those that were due first come first. One that's now too late is written off again by the
