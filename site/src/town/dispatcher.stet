@@ -1,16 +1,26 @@
-// The dispatcher books a chain of trips for each slab, and books it again when it's strained.
-import ../rules/diary { Diary, Trip }
-import ../rules/timing { indefinitely, minute, ticks_per_tile }
+// The dispatcher says who gets trucks, and in what order. A slab is booked round those before it:
+//
+// 1. Running pours, oldest first. Each keeps its bookings unless they're strained.
+// 2. Rescues, for running pours that have a seam ahead.
+// 3. Slabs that are waiting for a set time, earliest first and then by number.
+// 4. After an undo, any other slab that it brought back, if that can have its old bookings.
+// 5. All the rest, by number.
+import ../rules/diary { Trip }
+import ../rules/timing { indefinitely, minute }
+import ./booking
 import ./drivers
 import ./forecast
-import ./planner { Carrier, Need }
 import ./queue
-import ./rescue { Pour }
-import ./site { Holdup }
 import ./timetable
-import ./town { Town }
+import ./town { Change, Town }
 
 const retry_time = 5 * minute
+
+// The `slabs` that are still to be served once the running pours have been, in turn. If the town
+// `is_shaken`, by a change or by a truck's new times, they've had to give up their bookings. Those
+// with a set time had been `promised` some, which `is_binding` if nothing is late, and no road,
+// plant or order has changed.
+data Waiting { slabs: List<Int>, is_shaken: Bool, promised: Map<Int, List<Trip>>, is_binding: Bool }
 
 // Moves the town on by one tick.
 pub fn step(edit town: Town) {
@@ -19,39 +29,43 @@ pub fn step(edit town: Town) {
   drivers.step(edit town)
 }
 
+// The bookings are looked over once a minute, and whenever something has changed.
 pub fn review(edit town: Town) {
-  is_settled = town.is_settled()
-  has_land_changed = town.survey()
-  if not has_land_changed and town.now() % minute != 0 { return }
-  rebook(is_settled, has_land_changed, Map(), edit town)
+  change = town.survey()
+  if change == :nothing and town.now() % minute != 0 { return }
+  settle_queues(change, edit town)
+  waiting = serve_running_pours(change, edit town)
+  serve_set_starts(waiting, edit town)
+  serve_the_rest(waiting, edit town)
 }
 
-pub fn rebook(
-  is_settled: Bool,
-  has_land_changed: Bool,
-  had: Map<Int, List<Trip>>,
-  edit town: Town,
-) {
+// The same, once slabs have been brought back and surveyed. `old_chains` has the bookings of those
+// that would otherwise come last.
+pub fn review_after_undo(old_chains: Map<Int, List<Trip>>, edit town: Town) {
+  settle_queues(:ground, edit town)
+  waiting = serve_running_pours(:ground, edit town)
+  serve_set_starts(waiting, edit town)
+  for id, chain in old_chains { _ = booking.book_as_before(id, chain, edit town) }
+  serve_the_rest(waiting, edit town)
+}
+
+// Whether a slab only gets the trucks that running pours and set starts leave.
+pub fn comes_last(slab: Int, town: Town) -> Bool {
+  not town.is_running(slab) and town.order_of(slab).set_time() is none
+}
+
+// Who gives way at a pump is judged by the running pours alone, so only those are booked on trial.
+fn settle_queues(change: Change, edit town: Town) {
   queue.let_older_loads_first(edit town, tried => {
     var trial = copy tried
-    book_in_turn(is_settled, has_land_changed, had, edit trial)
+    _ = serve_running_pours(change, edit trial)
     trial
   })
-
-  book_in_turn(is_settled, has_land_changed, had, edit town)
 }
 
-// Pours that are running come first, so new ones only get the trucks that those leave. Of the new
-// ones, those with a set time come first, and then those that `had` a chain before they were
-// cleared.
-fn book_in_turn(
-  is_settled: Bool,
-  has_land_changed: Bool,
-  had: Map<Int, List<Trip>>,
-  edit town: Town,
-) {
+fn serve_running_pours(change: Change, edit town: Town) -> Waiting {
   retimed = forecast.update(edit town)
-  is_shaken = has_land_changed or not retimed.is_empty()
+  is_shaken = change != :nothing or not retimed.is_empty()
   unfinished = town.sites.keys().filter(id => not town.slab(id).is_finished())
   running = unfinished.filter(id => town.is_running(id))
   waiting = unfinished
@@ -59,7 +73,7 @@ fn book_in_turn(
     .sorted_by(id => (town.order_of(id).set_time() else indefinitely, id))
   strained = running.filter(
     id => retimed.has(id)
-      or is_strained(id, town)
+      or booking.is_strained(id, town)
       or (is_shaken and forecast.is_seam_ahead(id, town))
   )
 
@@ -68,50 +82,12 @@ fn book_in_turn(
     for id in waiting { town.works.cancel(id) }
   }
 
-  for id in strained { book_rest(id, edit town) }
-  if is_shaken {
-    send_spares(running, edit town)
+  for id in strained { booking.book_rest(id, edit town) }
+  if is_shaken { send_spares(running, edit town) }
 
-    // The trucks of a slab that's been cleared are retimed too, but they aren't late.
-    is_any_late = town.sites.any((id, _) => retimed.has(id))
-    timetable.book(promised, is_settled and not is_any_late, edit town)
-  }
-
-  for id, chain in had { _ = timetable.book_as_before(id, chain, edit town) }
-  if is_shaken or town.now() % retry_time == 0 {
-    for id in waiting.filter(id => town.works.shortfall(id) > 0) { book_pour(id, edit town) }
-  }
-}
-
-// Whether a slab has lost a load or a booking, or has a booking that the roads no longer fit.
-fn is_strained(slab: Int, town: Town) -> Bool {
-  town.works.shortfall(slab) > 0
-    or town.works.diary.trips.any(
-      (_, trip) => trip.slab == slab and not trip.is_under_way and not fits_roads(trip, town)
-    )
-}
-
-pub fn fits_roads(trip: Trip, town: Town) -> Bool {
-  drive_time(trip.plant, trip.slab, town) == trip.drive()
-}
-
-pub fn book_pour(slab: Int, edit town: Town) {
-  town.works.cancel(slab)
-  need = need_of(slab, town)
-  proposal = match town.order_of(slab).start {
-    :soon => planner.plan_pour(need, town.works.diary)
-    :held => none
-    :at(tick) => planner.plan_pour_at(tick, need, town.works.diary)
-  }
-
-  settle(need, proposal, edit town)
-}
-
-pub fn book_rest(slab: Int, edit town: Town) {
-  if not town.slab(slab).is_begun() { return book_rest_of_bare(slab, edit town) }
-  booked = rescue.bookings_in(forecast.chain_for(slab, town)).filter(trip => fits_roads(trip, town))
-  pour = unbook(slab, edit town)
-  book_plan(pour, rescue.plan_again(booked, pour), edit town)
+  // The trucks of a slab that's been cleared are retimed too, but they aren't late.
+  is_binding = change != :supply and not town.sites.any((id, _) => retimed.has(id))
+  Waiting { slabs: waiting, is_shaken, promised, is_binding }
 }
 
 // This comes after every running pour has its bookings, so that a rescue takes nothing that one of
@@ -120,137 +96,22 @@ fn send_spares(running: [Int], edit town: Town) {
   loop {
     var is_any_saved = false
     for id in running {
-      if save_seam(id, edit town) { is_any_saved = true }
+      if booking.save_seam(id, edit town) { is_any_saved = true }
     }
 
     if not is_any_saved { return }
   }
 }
 
-fn save_seam(slab: Int, edit town: Town) -> Bool {
-  seams = forecast.seams_ahead(slab, town)
-  if seams == 0 or town.works.shortfall(slab) > 0 { return false }
-
-  // The search is made on a copy, so that nothing is disturbed if it fails.
-  var trial = copy town
-  plan = rescue.bridge(forecast.chain_for(slab, town), unbook(slab, edit trial)) else return false
-  book_plan(unbook(slab, edit town), plan, edit town)
-  forecast.seams_ahead(slab, town) < seams
-}
-
-// Cancels a begun slab's bookings, and returns what there is to plan with.
-fn unbook(slab: Int, edit town: Town) -> Pour {
-  town.works.cancel(slab)
-  forecast.update_slab(slab, edit town)
-  Pour {
-    need: need_of(slab, town),
-    spares: trucks_for(slab, town).filter(carrier => not is_stranded(carrier.truck, town)),
-    diary: town.works.diary,
-    loads: forecast.trips_to_come(slab, town),
-    room: town.slab(slab).volume - town.slab(slab).units.size,
-    dry_at: town.slab(slab).last_placed_at() else panic("the slab is bare"),
+fn serve_set_starts(waiting: Waiting, edit town: Town) {
+  if waiting.is_shaken {
+    timetable.book(waiting.promised, waiting.is_binding, edit town)
   }
 }
 
-fn book_plan(pour: Pour, plan: List<Trip>?, edit town: Town) {
-  settle(pour.need, plan.map(chain => rescue.bookings_in(chain)), edit town)
-  forecast.update_slab(pour.need.slab, edit town)
-}
-
-fn book_rest_of_bare(slab: Int, edit town: Town) {
-  fallback = sound_bookings(slab, town)
-
-  // A load from far away may be mixed before the first one is. A set start doesn't wait for it.
-  is_first_to_come = forecast.chain_for(slab, town).first()?.is_under_way == false
-  if town.order_of(slab).set_time() is not none and is_first_to_come and fallback is not none {
-    return
-  }
-
-  town.works.cancel(slab)
-  dry_at =
-    forecast.chain_for(slab, town).last()?.last_unit_at() else return book_pour(slab, edit town)
-
-  need = need_of(slab, town)
-  var proposal = planner.plan_rest(need, town.works.diary, dry_at)
-  follows_on = proposal is some(chain) and planner.seams_in(chain, dry_at) == 0
-
-  // It would rather lose the loads that are out, and start afresh.
-  if not follows_on { proposal = none }
-
-  // The planner picks one load at a time, and can miss a chain as good as the old one.
-  if fallback?.sum(trip => Int(trip.units)) == need.units {
-    if not follows_on or forecast.is_seam_ahead(slab, town) { proposal = fallback }
-  }
-
-  settle(need, proposal, edit town)
-}
-
-// A slab's bookings, if they'd finish it with no seam, and with none of their trucks in a queue.
-fn sound_bookings(slab: Int, town: Town) -> List<Trip>? {
-  if is_strained(slab, town) or forecast.is_seam_ahead(slab, town) { return none }
-  chain = forecast.chain_for(slab, town)
-  for k in 1..chain.size {
-    is_queued = chain[k].pour_at < planner.next_turn_after(chain[k - 1])
-    if is_queued and not (chain[k].is_under_way and chain[k - 1].is_under_way) { return none }
-  }
-
-  chain.filter(trip => not trip.is_under_way)
-}
-
-fn settle(need: Need, proposal: List<Trip>?, edit town: Town) {
-  if proposal is some(chain) {
-    if not town.works.book(need.slab, chain) {
-      panic("the planner proposed a chain that can't be booked")
-    }
-
-    town.sites[need.slab].holdup = none
-  } else {
-    town.sites[need.slab].holdup = holdup_of(need, town)
-  }
-}
-
-fn need_of(slab: Int, town: Town) -> Need {
-  carriers = carriers_for(slab, town).filter(carrier => not is_stranded(carrier.truck, town))
-  Need { slab, units: town.works.shortfall(slab), carriers, now: town.now() }
-}
-
-// The trucks whose plants are near enough to a slab.
-fn carriers_for(slab: Int, town: Town) -> List<Carrier> {
-  trucks_for(slab, town).filter(carrier => carrier.drive <= planner.longest_drive)
-}
-
-// The trucks that a slab's order allows, and that have an open way to it, however long.
-fn trucks_for(slab: Int, town: Town) -> List<Carrier> {
-  town.trucks.filter_map(truck => {
-    if not town.order_of(slab).allows_plant(truck.plant) { return none }
-    drive = try drive_time(truck.plant, slab, town)
-    Carrier { truck: truck.number, plant: truck.plant, drive }
-  })
-}
-
-fn drive_time(plant: Int, slab: Int, town: Town) -> Int? {
-  gate = try town.sites[slab].gate()
-  (try town.plants[plant].steps_to(gate, town.land)) * ticks_per_tile
-}
-
-fn is_stranded(truck: Int, town: Town) -> Bool {
-  town.works.diary.trips.any((_, trip) => trip.truck == truck and trip.free_at >= indefinitely)
-}
-
-fn holdup_of(need: Need, town: Town) -> Holdup {
-  order = town.order_of(need.slab)
-  if order.start == :held { return :held }
-  gate = town.sites[need.slab].gate() else return :no_road
-  if not town.plants.any((id, _) => order.allows_plant(id)) { return :no_plant }
-  if town.steps_to(gate, order) is none { return :cut_off }
-
-  // It's only the trucks' fault if they could do the job when they were all at home.
-  at_best = Need { ..need, carriers: carriers_for(need.slab, town) }
-  could_be_done = if town.slab(need.slab).is_begun() {
-    not at_best.carriers.is_empty()
-  } else {
-    planner.plan_pour(at_best, Diary.new()) is not none
-  }
-
-  if could_be_done { :trucks_busy } else { :too_far }
+// Each slab that's still unbooked is tried, though only now and then while nothing changes.
+fn serve_the_rest(waiting: Waiting, edit town: Town) {
+  if not waiting.is_shaken and town.now() % retry_time != 0 { return }
+  unbooked = waiting.slabs.filter(id => town.works.shortfall(id) > 0)
+  for id in unbooked { booking.book_pour(id, edit town) }
 }

@@ -485,7 +485,7 @@ test "a pour that ran dry long ago waits for enough trucks, so as not to get two
     free_at: now + 2 * hour,
   }))
 
-  book_rest(1, edit town)
+  booking.book_rest(1, edit town)
   expect pauses(1, town).size == 1 and pauses(1, town)[0] <= 20 * minute
 }
 
@@ -524,7 +524,7 @@ test "booking a pour again, at any time, never spoils a chain that has no seam" 
       review(edit town)
       for id in town.sites.keys().filter(each_id => has_sound_chain(each_id, town)) {
         var tried = copy town
-        book_rest(id, edit tried)
+        booking.book_rest(id, edit tried)
         expect has_sound_chain(id, tried)
       }
     }
@@ -550,11 +550,11 @@ test "rescuing one slab leaves every other running pour its trucks and its times
       town.works.cancel(id)
     }
 
-    for id in running { book_rest(id, edit town) }
+    for id in running { booking.book_rest(id, edit town) }
     _ = forecast.update(edit town)
     for id in running {
       others = town.works.diary.trips.filter((_, trip) => trip.slab != id)
-      _ = save_seam(id, edit town)
+      _ = booking.save_seam(id, edit town)
       _ = forecast.update(edit town)
       expect town.works.diary.trips.filter((_, trip) => trip.slab != id) == others
     }
@@ -606,7 +606,7 @@ test "trucks that are cut off from their plant aren't booked until they can get 
   (near, far) = (outline(edit town, plot(2, 7, 2, 2)), outline(edit town, plot(26, 21, 2, 2)))
   review(edit town)
   expect town.works.diary.trips.values().map(trip => trip.free_at) == List.filled(5, indefinitely)
-  expect need_of(near, town).carriers.is_empty()
+  expect booking.need_of(near, town).carriers.is_empty()
   expect town.sites[near].holdup == :trucks_busy and town.sites[far].holdup == :too_far
 
   town.toggle_closure(tile(4, 5))

@@ -156,7 +156,7 @@ test "a pump stays put once concrete is on its way, even if a better road is dra
   run_to(edit town, 5)
   town.toggle_closure(tile(10, 5))
   town.land.pave([tile(9, 4), tile(10, 4), tile(11, 4)])
-  expect town.survey() and town.sites[1].gate() == tile(11, 5)
+  expect town.survey() == :supply and town.sites[1].gate() == tile(11, 5)
   town.toggle_closure(tile(10, 5))
-  expect town.survey() and town.sites[1].gate() == tile(11, 5)
+  expect town.survey() == :supply and town.sites[1].gate() == tile(11, 5)
 }

@@ -1,7 +1,7 @@
 // Books the slabs that are waiting for a set time. Other pours start round their bookings, and the
 // planner may not find such a tight fit twice. So what was booked is kept unless there's better.
 import ../rules/diary { Trip }
-import ./dispatcher
+import ./booking { book_as_before, book_pour }
 import ./forecast
 import ./planner { is_before }
 import ./town { Town }
@@ -32,16 +32,8 @@ fn book_soonest(slab: Int, was: [Trip], edit town: Town) {
   is_possible = book_as_before(slab, was, edit town)
   if is_possible and was[0].pour_at == town.order_of(slab).set_time() { return }
 
-  dispatcher.book_pour(slab, edit town)
+  book_pour(slab, edit town)
   if is_possible and not is_before(forecast.chain_for(slab, town), was) {
     _ = book_as_before(slab, was, edit town)
   }
-}
-
-// Says whether the chain still suits the slab and the roads, and its trucks are still free.
-pub fn book_as_before(slab: Int, chain: [Trip], edit town: Town) -> Bool {
-  town.works.cancel(slab)
-  is_booked = chain.all(trip => dispatcher.fits_roads(trip, town)) and town.works.book(slab, chain)
-  if is_booked { town.sites[slab].holdup = none }
-  is_booked
 }

@@ -2,6 +2,7 @@
 import random { Rng }
 import ../rules/order
 import ../rules/timing { hour, indefinitely, minute }
+import ./dispatcher
 import ./inspector { run_checked, run_to, run_to_the_end }
 import ./opening
 import ./orders
@@ -161,7 +162,7 @@ fn booked_start(slab: Int, town: Town) -> Int {
 // A slab that was on hold is let go, with the other slabs' bookings and its pump just as they are.
 fn start_if_ordered(slab: Int, given: order.Order, take town: Town) -> Int {
   expect town.works.set_order(slab, given)
-  dispatcher.book_pour(slab, edit town)
+  booking.book_pour(slab, edit town)
   booked_start(slab, town)
 }
 

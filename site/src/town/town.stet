@@ -24,6 +24,10 @@ pub table Refusal | reason: Str {
   built_over      | "Something has been built there."
 }
 
+// What has changed, as the dispatcher sees it. A road, a plant or an order bears on the `supply` of
+// trucks to a slab. Anything else is only a change to the `ground`, such as a slab or a tree.
+pub type Change = nothing | ground | supply
+
 // A road that the council has closed, which nobody else can open.
 pub data Roadworks { tile: Tile, since: Int, until: Int }
 
@@ -235,18 +239,16 @@ fn Town.pull_down(edit self, doomed: Plant) {
 
 // ## Routes
 
-// Whether the roads, the plants and the orders are as they were at the last survey.
-pub fn Town.is_settled(self) -> Bool { @surveyed_roads == @land.road_edition }
-
 // A change to a plant or an order counts for as much as one to the roads.
 pub fn Town.unsettle(edit self) {
   (@surveyed, @surveyed_roads) = (-1, -1)
   @changes += 1
 }
 
-// Works out the routes again if the land has changed or a pump can now move, and says if it did.
-pub fn Town.survey(edit self) -> Bool {
-  if @surveyed == @land.edition and @pumps_to_move.all(id => @is_pouring_at(id)) { return false }
+// Works out the routes again if the land has changed or a pump can now move, and says what changed.
+pub fn Town.survey(edit self) -> Change {
+  if @surveyed == @land.edition and @pumps_to_move.all(id => @is_pouring_at(id)) { return :nothing }
+  change: Change = if @surveyed_roads == @land.road_edition { :ground } else { :supply }
   (@surveyed, @surveyed_roads) = (@land.edition, @land.road_edition)
 
   // The dispatcher settles each queue afresh, by the new routes.
@@ -261,7 +263,7 @@ pub fn Town.survey(edit self) -> Bool {
   @pumps_to_move = @sites.keys().filter(
     id => @is_pouring_at(id) and not @best_roads(@sites[id]).any(tile => tile == @sites[id].gate())
   )
-  true
+  change
 }
 
 // The pump stays where it is while no road is better served, unless nothing has been mixed for it

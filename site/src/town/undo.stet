@@ -1,9 +1,9 @@
 // Undoes the last tap or drag of Clear that broke up a slab.
 import ../rules/diary { Trip }
-import ./dispatcher
+import ./booking
+import ./dispatcher { comes_last }
 import ./forecast
 import ./harm
-import ./timetable
 import ./town { Refusal, Town }
 
 pub fn is_offered(town: Town) -> Bool { not town.cleared.is_empty() }
@@ -83,7 +83,7 @@ fn resumed(recalled: [Int], spared: [Int], take town: Town) -> Town {
       if is_in_the_way and not spared.has(trip.slab) { town.works.cancel(trip.slab) }
     }
 
-    _ = timetable.book_as_before(id, chain, edit town)
+    _ = booking.book_as_before(id, chain, edit town)
   }
 
   for id in slabs { forecast.update_slab(id, edit town) }
@@ -91,14 +91,14 @@ fn resumed(recalled: [Int], spared: [Int], take town: Town) -> Town {
     if town.works.shortfall(id) > 0 or is_late(id, had, town) { book_again(id, edit town) }
   }
 
-  dispatcher.rebook(true, true, chains.filter((id, _) => comes_last(id, town)), edit town)
+  dispatcher.review_after_undo(chains.filter((id, _) => comes_last(id, town)), edit town)
   town
 }
 
 // A bare slab gives up its loads if it has lost the trucks that were to follow them.
 fn book_again(slab: Int, edit town: Town) {
   was_booked = town.sites[slab].holdup is none
-  dispatcher.book_rest(slab, edit town)
+  booking.book_rest(slab, edit town)
   if was_booked and town.sites[slab].holdup == :trucks_busy and not town.slab(slab).is_begun() {
     for truck, _ in town.works.loads.filter((_, load) => load.slab == slab) {
       town.works.write_off(truck)
@@ -106,11 +106,6 @@ fn book_again(slab: Int, edit town: Town) {
   }
 
   forecast.update_slab(slab, edit town)
-}
-
-// Such a slab only gets the trucks that the others leave.
-fn comes_last(slab: Int, town: Town) -> Bool {
-  not town.is_running(slab) and town.order_of(slab).set_time() is none
 }
 
 // The bookings that a slab `had`, less those whose loading times have passed or whose plants have
