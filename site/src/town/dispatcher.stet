@@ -11,6 +11,7 @@ import ./booking
 import ./drivers
 import ./forecast
 import ./queue
+import ./survey
 import ./timetable
 import ./town { Change, Town }
 
@@ -31,7 +32,7 @@ pub fn step(edit town: Town) {
 
 // The bookings are looked over once a minute, and whenever something has changed.
 pub fn review(edit town: Town) {
-  change = town.survey()
+  change = survey.update(edit town)
   if change == :nothing and town.now() % minute != 0 { return }
   settle_queues(change, edit town)
   waiting = serve_running_pours(change, edit town)

@@ -543,7 +543,7 @@ test "rescuing one slab leaves every other running pour its trucks and its times
   set_time_limit(3m)
   for trouble in troubles {
     var town = town_in(trouble)
-    _ = town.survey()
+    _ = survey.update(edit town)
     _ = forecast.update(edit town)
     running = town.sites.keys().filter(id => town.is_running(id))
     for id in town.sites.keys().filter(each_id => not running.has(each_id)) {

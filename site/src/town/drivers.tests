@@ -2,6 +2,7 @@ import ../rules/diary { Trip }
 import ../rules/timing { minute }
 import ./forecast
 import ./samples { one_street, plot, tile }
+import ./survey
 import ./town { Refusal }
 import ./truck { Job }
 
@@ -10,7 +11,7 @@ import ./truck { Job }
 fn loads_on_the_way(count: Int) -> Town {
   var town = one_street()
   slab = town.outline_slab(plot(10, 6, 2, count), true) catch _ { panic("no room") }
-  _ = town.survey()
+  _ = survey.update(edit town)
   chain = List.filled_by(count, k => Trip {
     slab,
     plant: 0,
@@ -26,7 +27,7 @@ fn loads_on_the_way(count: Int) -> Town {
 }
 
 fn run_to(edit town: Town, minutes: Int) {
-  _ = town.survey()
+  _ = survey.update(edit town)
   while town.now() < minutes * minute {
     town.works.tick()
     step(edit town)
@@ -71,7 +72,7 @@ test "a load that expires while it's being poured is stopped partway" {
   town.toggle_closure(tile(8, 5))
   run_to(edit town, 58)
   town.toggle_closure(tile(8, 5))
-  _ = town.survey()
+  _ = survey.update(edit town)
   _ = forecast.update(edit town)
   expected = forecast.chain_for(1, town).map(trip => (trip.pour_at, Int(trip.units)))
   run_to(edit town, 120)
@@ -97,7 +98,7 @@ test "the forecast knows that a load will queue behind a spare truck that's stil
   var town = one_street()
   town.build_plant(plot(9, 1, 4, 4))
   slab = town.outline_slab(plot(10, 6, 2, 3), true)
-  _ = town.survey()
+  _ = survey.update(edit town)
 
   // The pump is at (10, 5), seven tiles east of one plant and one west of the other.
   chain = [(1, 6, 1, 11), (0, 1, 13, 29), (1, 7, 18, 28)].map(((plant, truck, load, pour)) => Trip {
@@ -124,7 +125,7 @@ test "two trucks that reach a pump at the same tick pour one after the other" {
   town.build_plant(plot(15, 1, 4, 4))
   town.land.pave(tile(16, 5).path_to(tile(17, 5)))
   slab = town.outline_slab(plot(10, 6, 2, 2), true)
-  _ = town.survey()
+  _ = survey.update(edit town)
 
   // The pump is at (11, 5), eight tiles east of one plant and six west of the other.
   chain = [(0, 1, minute), (1, 6, 3 * minute)].map(((plant, truck, load_at)) => Trip {
@@ -156,7 +157,7 @@ test "a pump stays put once concrete is on its way, even if a better road is dra
   run_to(edit town, 5)
   town.toggle_closure(tile(10, 5))
   town.land.pave([tile(9, 4), tile(10, 4), tile(11, 4)])
-  expect town.survey() == :supply and town.sites[1].gate() == tile(11, 5)
+  expect survey.update(edit town) == :supply and town.sites[1].gate() == tile(11, 5)
   town.toggle_closure(tile(10, 5))
-  expect town.survey() == :supply and town.sites[1].gate() == tile(11, 5)
+  expect survey.update(edit town) == :supply and town.sites[1].gate() == tile(11, 5)
 }

@@ -7,6 +7,7 @@ import ./drivers
 import ./grid { Side }
 import ./inspector { run_checked, run_to, run_to_the_end }
 import ./samples { at, one_street, outline_anywhere, plot, quiet_morning, tile }
+import ./survey
 
 // As on the page, the dispatcher answers at once.
 fn toggle(edit town: Town, x: Int, y: Int) {
@@ -81,7 +82,7 @@ test "a load that would all expire in the queue goes first too" {
   var town = one_street()
   town.build_plant(plot(14, 1, 4, 4))
   slab = town.outline_slab(plot(10, 6, 2, 3), true)
-  _ = town.survey()
+  _ = survey.update(edit town)
   chain = [(0, 2, 1, 8), (0, 1, 15, 8), (1, 6, 30, 5)].map(((plant, truck, load, tiles)) => Trip {
     slab,
     plant,
@@ -102,7 +103,7 @@ test "a load that would all expire in the queue goes first too" {
       for x in [3, 16] { town.toggle_closure(tile(x, 5)) }
     }
 
-    _ = town.survey()
+    _ = survey.update(edit town)
     town.works.tick()
     drivers.step(edit town)
   }
@@ -183,7 +184,7 @@ fn expect_no_gain_by_swapping(fresher: Truck, older: Truck, town: Town) {
 }
 
 fn expect_no_load_lost_in_a_queue(take town: Town) {
-  _ = town.survey()
+  _ = survey.update(edit town)
   town.unsettle()
   for older in town.trucks.filter(truck => truck.job == :delivering) {
     for fresher in town.trucks.filter(truck => is_in_the_way(truck, older, town)) {

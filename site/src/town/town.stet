@@ -1,13 +1,10 @@
 // Everything that's been built, and the ways to build more or clear it away.
 import ../rules/order { Order }
 import ../rules/slab { Slab }
-import ../rules/timing { indefinitely, ticks_per_tile }
 import ../rules/works { Works }
 import ./grid { Plot, Tile }
 import ./land { Land }
-import ./planner
 import ./plant { Plant, trucks_per_plant }
-import ./route { Route }
 import ./site { Purpose, Site }
 import ./truck { Truck }
 
@@ -78,6 +75,17 @@ pub fn Town.is_running(self, site: Int) -> Bool {
 
 pub fn Town.is_pouring_at(self, site: Int) -> Bool {
   @trucks.any(truck => truck.job == :pouring and @site_of(truck)?.id == site)
+}
+
+// The number of tiles from the nearest plant that an order allows.
+pub fn Town.steps_to(self, tile: Tile, given: Order) -> Int? {
+  @plants
+    .filter_map((id, built) => if given.allows_plant(id) {
+      built.steps_to(tile, @land)
+    } else {
+      none
+    })
+    .min()
 }
 
 // ## Building
@@ -237,86 +245,8 @@ fn Town.pull_down(edit self, doomed: Plant) {
   @unsettle()
 }
 
-// ## Routes
-
 // A change to a plant or an order counts for as much as one to the roads.
 pub fn Town.unsettle(edit self) {
   (@surveyed, @surveyed_roads) = (-1, -1)
   @changes += 1
-}
-
-// Works out the routes again if the land has changed or a pump can now move, and says what changed.
-pub fn Town.survey(edit self) -> Change {
-  if @surveyed == @land.edition and @pumps_to_move.all(id => @is_pouring_at(id)) { return :nothing }
-  change: Change = if @surveyed_roads == @land.road_edition { :ground } else { :supply }
-  (@surveyed, @surveyed_roads) = (@land.edition, @land.road_edition)
-
-  // The dispatcher settles each queue afresh, by the new routes.
-  for edit truck in @trucks { truck.gives_way_to = none }
-  for _, edit built in @plants { built.route = Route.to(built.gate(), @land) }
-  for id in @sites.keys() {
-    if @slab(id).is_finished() { continue }
-    @sites[id].route = @choose_gate(@sites[id]).map(gate => Route.to(gate, @land))
-    @sites[id].approaches = @approaches_to(@sites[id])
-  }
-
-  @pumps_to_move = @sites.keys().filter(
-    id => @is_pouring_at(id) and not @best_roads(@sites[id]).any(tile => tile == @sites[id].gate())
-  )
-  change
-}
-
-// The pump stays where it is while no road is better served, unless nothing has been mixed for it
-// yet.
-fn Town.choose_gate(self, at: Site) -> Tile? {
-  if @is_pouring_at(at.id) { return at.gate() }
-  roads = @best_roads(at)
-  if at.gate() is some(gate) and roads.has(gate) {
-    if @is_running(at.id) or @steps_to(gate, @order_of(at.id)) is none { return gate }
-
-    // Making way for another slab's pump would spoil the trips that are booked for a set time.
-    is_timed = @order_of(at.id).set_time() is not none
-    if is_timed and at.approaches == @approaches_to(at) { return gate }
-  }
-
-  roads.min_by(tile => @awkwardness(tile, at))
-}
-
-fn Town.approaches_to(self, at: Site) -> List<Int?> {
-  at.plot.border().map(tile => @steps_to(tile, @order_of(at.id)))
-}
-
-// The roads beside a slab that trucks can serve best.
-fn Town.best_roads(self, at: Site) -> List<Tile> {
-  roads = at.plot.border().filter(tile => @land.has_road(tile))
-  least = roads.map(tile => @remoteness(tile, at)).min()
-  roads.filter(tile => @remoteness(tile, at) == least)
-}
-
-// All drives that are short enough for any pour count the same, and so do all that are too long for
-// a single load. It's worst to have no open way at all.
-fn Town.remoteness(self, road: Tile, at: Site) -> Int {
-  steps = @steps_to(road, @order_of(at.id)) else return indefinitely
-  (steps * ticks_per_tile).clamp(planner.steady_drive, planner.longest_drive + 1)
-}
-
-// A good gate is near a plant and the middle of the slab, and isn't anyone else's.
-fn Town.awkwardness(self, gate: Tile, at: Site) -> Int {
-  is_shared = @plants.any((_, built) => built.gate() == gate)
-    or @sites.any(
-      (id, other) => id != at.id and other.gate() == gate and not @slab(id).is_finished()
-    )
-  reach = ((gate.center() - at.plot.center()).length_squared() * 2).to_int_clamped(0, 999)
-  reach + (@steps_to(gate, @order_of(at.id)) else 0) + (if is_shared { 20 } else { 0 })
-}
-
-// The number of tiles from the nearest plant that an order allows.
-pub fn Town.steps_to(self, tile: Tile, given: Order) -> Int? {
-  @plants
-    .filter_map((id, built) => if given.allows_plant(id) {
-      built.steps_to(tile, @land)
-    } else {
-      none
-    })
-    .min()
 }

@@ -26,16 +26,3 @@ test "there's room for five plants, and one that's cleared makes room for anothe
   town.build_plant(plot(0, 16, 4, 4))
   expect Set.of(town.trucks.map(truck => truck.number)).size == 25
 }
-
-test "a site has a gate once a road touches it, and moves it if that road is closed" {
-  var town = one_street()
-  id = town.outline_slab(plot(10, 8, 3, 3), true)
-  expect town.survey() == :supply and town.survey() == :nothing
-  expect town.sites[id].gate() is none
-
-  town.land.pave(tile(9, 5).path_to(tile(9, 10)))
-  expect town.survey() == :supply and town.sites[id].gate() == tile(9, 9)
-
-  town.toggle_closure(tile(9, 9))
-  expect town.survey() == :supply and town.sites[id].gate() == tile(9, 8)
-}

@@ -4,6 +4,7 @@ import ./booking
 import ./dispatcher { comes_last }
 import ./forecast
 import ./harm
+import ./survey
 import ./town { Refusal, Town }
 
 pub fn is_offered(town: Town) -> Bool { not town.cleared.is_empty() }
@@ -72,7 +73,7 @@ fn trucks_to_recall(town: Town) -> List<Int> {
 fn resumed(recalled: [Int], spared: [Int], take town: Town) -> Town {
   (slabs, had) = (town.cleared.keys().sorted(), copy town.works.interrupted)
   town.bring_back_cleared(recalled)
-  _ = town.survey()
+  _ = survey.update(edit town)
   for id in town.sites.keys().filter(each_id => comes_last(each_id, town)) { town.works.cancel(id) }
 
   chains = Map.of(slabs, id => (id, bookings_left(id, had, town)))
