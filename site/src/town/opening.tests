@@ -10,7 +10,7 @@ import ./journey
 import ./orders
 import ./planner
 import ./report
-import ./samples { busy_town, change_something, held_and_set_again, outline_anywhere, plot, tile }
+import ./samples { busy_town, held_and_set_again, outline_anywhere, plot, tile }
 import ./undo
 
 type X = Int where -1 <= it <= 36
@@ -369,7 +369,7 @@ fn clear_some(edit town: Town, edit rng: Rng) -> List<Int> {
   picked = List
     .filled_by(1 + rng.below(4) / 3, _ => rng.choice(all + running + running))
     .filter_map(id => id)
-  town.clear_along(picked.map(id => town.sites[id].plot.tiles()[0]))
+  undo.clear_along(picked.map(id => town.sites[id].plot.tiles()[0]), edit town)
   dispatcher.review(edit town)
   town.cleared.keys()
 }
@@ -424,8 +424,7 @@ fn expect_undo_to_be_sound(seed: Int) {
   }
 
   (before, others) = (copy town, pours_on_time(town))
-  change_something(edit town)
-  undo.bring_back(edit town) catch _ { return }
+  undo.refit(edit town) catch _ { return }
 
   expect slabs.all(id => town.slab(id) == was.slab(id) and town.order_of(id) == was.order_of(id))
   expect others.all(id => pour_times(id, town) == pour_times(id, before))
@@ -484,8 +483,7 @@ fn expect_undo_to_be_exact(seed: Int) {
   is_promised = town.sites.keys().any(
     id => town.order_of(id).set_time() is not none and pour_times(id, town) != pour_times(id, was)
   )
-  change_something(edit town)
-  undo.bring_back(edit town)
+  undo.refit(edit town)
   if is_promised or on_time != was.sites.keys().filter(id => was.is_running(id)) { return }
   for id in slabs {
     (chain, had) = (forecast.chain_for(id, town), forecast.chain_for(id, was))

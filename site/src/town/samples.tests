@@ -51,9 +51,6 @@ pub fn outline_anywhere(edit town: Town, edit rng: Rng) -> Int? {
   none
 }
 
-// Stands for a change that no pour notices. After one, an undo has to fit its slabs in again.
-pub fn change_something(edit town: Town) { town.changes += 1 }
-
 // As on the page, the dispatcher answers each order at once.
 pub fn held_and_set_again(slab: Int, take town: Town) -> Town {
   for start in [Start.held, town.order_of(slab).start] {

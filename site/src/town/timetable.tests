@@ -7,9 +7,7 @@ import ./inspector { run_checked, run_to, run_to_the_end }
 import ./opening
 import ./orders
 import ./undo
-import ./samples {
-  at, change_something, held_and_set_again, outline_anywhere, plot, quiet_afternoon, tile,
-}
+import ./samples { at, held_and_set_again, outline_anywhere, plot, quiet_afternoon, tile }
 import ../rules/works
 
 // When each slab that has a set time was begun, or is booked to be.
@@ -82,13 +80,12 @@ fn expect_starts_kept_through_undo(seed: Int) {
     run_checked(edit town, rng.below(30 * minute))
     id = rng.choice(town.sites.keys()) else return
     if town.slab(id).is_begun() and town.is_running(id) { continue }
-    town.clear_along(town.sites[id].plot.tiles())
+    undo.clear_along(town.sites[id].plot.tiles(), edit town)
     dispatcher.review(edit town)
     run_checked(edit town, rng.below(2) * rng.below(20 * minute))
 
     promised = set_starts(town)
-    change_something(edit town)
-    undo.bring_back(edit town)
+    undo.refit(edit town)
     expect promised.all((other, tick) => set_starts(town)[other] <= tick)
 
     // A start is only promised while nothing is late.

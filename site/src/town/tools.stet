@@ -5,6 +5,7 @@ import ./grid { Plot, Tile }
 import ./plant
 import ./site
 import ./town { Refusal }
+import ./undo
 import ./world { World }
 
 // A tool that `is_dragged` works on all that a drag covers. With any other, a drag moves the map.
@@ -45,7 +46,7 @@ pub fn Stroke.apply(self, edit world: World) {
       if world.town.land.has_road(@tile()) { world.closed_road_at = world.town.now() }
     }
     :ball => if @tile().is_on_map() { world.dog.throw_ball(@to, world.town.now()) }
-    :clear => world.town.clear_along(@path())
+    :clear => undo.clear_along(@path(), edit world.town)
   }
 }
 

@@ -148,26 +148,6 @@ pub fn Town.finish_roadworks(edit self) {
 
 // ## Clearing
 
-// One tap or drag. The slabs that it breaks up can be brought back, even if it's refused partway,
-// unless the council was letting them grow over.
-pub fn Town.clear_along(edit self, path: [Tile]) {
-  var before = copy self, is_first_slab = true
-  before.forget_cleared()
-  for tile in path {
-    if @site_at(tile) is some(id) and @sites[id].retired_at is none {
-      if is_first_slab {
-        @forget_cleared()
-        @before_clear = Frozen.of(before)
-      }
-
-      is_first_slab = false
-      @break_up(id, is_kept: true)
-    } else {
-      @clear(tile)
-    }
-  }
-}
-
 // Takes away the slab, plant, road or tree that's on a tile. Houses stay.
 pub fn Town.clear(edit self, tile: Tile) {
   if @roadworks?.tile == tile { fail Refusal.roadworks }
@@ -184,57 +164,19 @@ pub fn Town.clear(edit self, tile: Tile) {
   }
 }
 
+// The ledger holds on to a slab that `is_kept`, so that it can be put back.
 pub fn Town.break_up(edit self, id: Int, is_kept: Bool = false) {
-  if is_kept { @cleared[id] = @sites[id] }
   @land.fill(@sites[id].plot, :bare)
   @sites.retain((other, _) => other != id)
   @works.break_up(id, is_kept: is_kept)
 }
 
-// The `recalled` trucks go on with their loads, and turn round if they were heading home.
-pub fn Town.bring_back_cleared(edit self, recalled: [Int]) {
-  for edit truck in @trucks {
-    if not recalled.has(truck.number) { continue }
-    @works.recall(truck.number)
-    if truck.job == :returning { truck.begin(:delivering, @works.now) }
-  }
-
-  for id, site in @cleared {
-    @land.build_on(site.plot)
-    @sites[id] = site
-    @works.bring_back(id)
-  }
+pub fn Town.put_back(edit self, kept: Site) {
+  @land.build_on(kept.plot)
+  @works.bring_back(kept.id)
 
   // The dispatcher and the council both take the oldest first.
-  @sites = Map.of(@sites.values().sorted_by(site => site.id), site => (site.id, site))
-  @forget_cleared()
-}
-
-// The town as if the last clear had broken up no slab. It's none if the clock has moved since that
-// began, or if a road, a plant or an order has changed, or a slab has been outlined.
-pub fn Town.as_if_never_cleared(self) -> Town? {
-  var was = (try @before_clear).into_owned()
-  is_untouched = (was.now(), was.land.road_edition, was.changes, was.next_site)
-    == (@now(), @land.road_edition, @changes, @next_site)
-  if not is_untouched { return none }
-
-  // Trees stay cleared, and so do slabs that were growing over.
-  is_surveyed = was.surveyed == was.land.edition
-  for id in was.sites.keys() {
-    if not @sites.has(id) and not @cleared.has(id) { was.break_up(id) }
-  }
-
-  (was.land, was.holds_new_slabs) = (@land, @holds_new_slabs)
-  for _, site in @cleared { was.land.build_on(site.plot) }
-
-  // A fresh survey would have the dispatcher book its pours again.
-  if is_surveyed { was.surveyed = was.land.edition }
-  was
-}
-
-fn Town.forget_cleared(edit self) {
-  (@cleared, @before_clear) = (Map(), none)
-  @works.forget_cleared()
+  @sites = Map.of((@sites.values() + [kept]).sorted_by(site => site.id), site => (site.id, site))
 }
 
 fn Town.pull_down(edit self, doomed: Plant) {

@@ -6,7 +6,7 @@ import ./inspector { run_to, run_to_the_end }
 import ./orders
 import ./report
 import ./schedule
-import ./samples { at, change_something, plot, quiet_afternoon, quiet_morning, tile, world_of }
+import ./samples { at, plot, quiet_afternoon, quiet_morning, tile, world_of }
 import ./tools { Stroke }
 import ./world { World }
 import ./land
@@ -18,7 +18,7 @@ const cobalt = 1
 
 // As on the page, the dispatcher answers each of these at once.
 fn drag(edit town: Town, from: (Int, Int), to: (Int, Int)) {
-  town.clear_along(tile(from.0, from.1).path_to(tile(to.0, to.1)))
+  clear_along(tile(from.0, from.1).path_to(tile(to.0, to.1)), edit town)
   dispatcher.review(edit town)
 }
 
@@ -42,10 +42,9 @@ fn with_the_slab(start: Start = :soon, only: Int? = none) -> Town {
 
 fn clear_the_slab(edit town: Town) { tap(edit town, 18, 4) }
 
-// Tries both an undo at once, and one that comes after a change.
+// Nothing has happened since the clear, so the town would be rewound. This tries a refit too.
 fn bring_back_each_way(edit town: Town) {
-  if each(false, true) { change_something(edit town) }
-  bring_back(edit town)
+  if each(false, true) { refit(edit town) } else { bring_back(edit town) }
 }
 
 fn card(town: Town, slab: Int = ours) -> report.Pour {
@@ -225,13 +224,12 @@ test "a pour that's brought back at once goes on with the loads and bookings tha
 
 test "at whatever tick a slab is cleared and brought back at once, it's poured just as it would be" {
   set_time_limit(3m)
-  is_changed = each(false, true)
+  is_refitted = each(false, true)
   var town = with_the_slab(), untouched = copy town
   run_to_the_end(edit untouched)
   while town.works.diary.trips.size > 0 {
     clear_the_slab(edit town)
-    if is_changed { change_something(edit town) }
-    bring_back(edit town)
+    if is_refitted { refit(edit town) } else { bring_back(edit town) }
     run_to(edit town, town.now() + 1)
   }
 
@@ -376,8 +374,7 @@ test "after a change, a set start that has moved up isn't put back for a slab th
     clear_the_slab(edit town)
     expect card(town, slab: other).status == "Booked to start at 16:00"
 
-    change_something(edit town)
-    bring_back(edit town)
+    refit(edit town)
     run_to_the_end(edit town)
     expect town.slab(other).units[0].placed_at == at(16, 0)
     expect town.slab(ours).is_finished() and town.slab(ours).seams() == 0
@@ -483,7 +480,7 @@ test "trees, a slab that's growing over and taps that do nothing don't spoil an 
   var town = set_start_behind_the_car_park()
   town.sites[1].retired_at = town.now()
   (was, tree) = (copy town, town.land.tiles_with(:tree)[0])
-  town.clear_along([tree, tile(8, 9), tile(16, 9)])
+  clear_along([tree, tile(8, 9), tile(16, 9)], edit town)
   dispatcher.review(edit town)
   tap(edit town, 16, 9)
   expect outline(edit town, plot(14, 9, 2, 2)) fails Refusal.no_room
@@ -537,7 +534,7 @@ test "a drag that took a road or a plant is undone like one that came before a c
   for taken in [tile(2, 7), tile(30, 10)] {
     var town = with_the_slab(start: :at(at(15, 0)), only: amber)
     other = outline(edit town, plot(29, 13, 7, 3), start: :at(at(16, 0)), only: amber)
-    town.clear_along([taken, tile(18, 4)])
+    clear_along([taken, tile(18, 4)], edit town)
     dispatcher.review(edit town)
     bring_back(edit town)
     expect town.land.at(taken) == :bare and town.trucks.size == town.plants.size * 5
