@@ -24,9 +24,9 @@ fn run_for(edit world: World, ticks: Int) {
 }
 
 fn shut_plant(edit world: World, ticks: Int) {
-  world.town.land.set(tile(3, 5), :closed_road)
+  world.town.set_cover(tile(3, 5), :closed_road)
   run_for(edit world, ticks)
-  world.town.land.set(tile(3, 5), :road)
+  world.town.set_cover(tile(3, 5), :road)
 }
 
 // The units that came after a pause of over 20 minutes.

@@ -95,7 +95,7 @@ fn clear_overgrown(edit town: Town) {
     for tile in plot.grown().tiles() {
       is_clear = town.land.at(tile) == :bare
         and Side.all.all(side => town.land.at(tile.beside(side)) != :built)
-      if is_clear and opening.is_wooded(tile) { town.land.set(tile, :tree) }
+      if is_clear and opening.is_wooded(tile) { town.set_cover(tile, :tree) }
     }
   }
 }

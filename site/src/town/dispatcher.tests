@@ -53,7 +53,7 @@ test "from the plant's gate outward, each trip keeps to the ticks that were book
   for tiles in 0..=31 {
     var town = Town.new(0)
     town.build_plant(plot(1, 1, 4, 4))
-    town.land.pave(tile(3, 5).path_to(tile(3 + tiles, 5)))
+    town.pave(tile(3, 5).path_to(tile(3 + tiles, 5)))
 
     // The slab touches only the end of the road, and can't be in the river.
     site = plot(3 + tiles, 6, 2, 8)
@@ -101,7 +101,7 @@ test "a new road round a closure saves the pour" {
   var town = pour_under_way()
   town.toggle_closure(tile(9, 5))
   run_for(edit town, 4 * minute)
-  town.land.pave(tile(8, 4).path_to(tile(10, 4)))
+  town.pave(tile(8, 4).path_to(tile(10, 4)))
   run_for(edit town, 4 * hour)
   expect town.slab(1).is_finished() and town.slab(1).seams() == 0
 }
@@ -123,8 +123,8 @@ test "a load turns back at once if the only way round is too long for it" {
   var town = one_street()
   _ = outline(edit town, plot(13, 6, 2, 2))
   run_for(edit town, 11 * minute)
-  town.land.pave(tile(1, 5).path_to(tile(18, 23)))
-  town.land.pave(tile(18, 23).path_to(tile(16, 5)))
+  town.pave(tile(1, 5).path_to(tile(18, 23)))
+  town.pave(tile(18, 23).path_to(tile(16, 5)))
   town.toggle_closure(tile(9, 5))
   run_for(edit town, minute)
   expect town.trucks[0].job == :returning and town.works.loads[1].units == 8
@@ -133,8 +133,8 @@ test "a load turns back at once if the only way round is too long for it" {
 
 test "nothing is mixed for a slab that can't be booked, and its site says why" {
   var town = one_street()
-  town.land.pave(tile(16, 5).path_to(tile(33, 22)))
-  town.land.pave(tile(2, 20).path_to(tile(6, 20)))
+  town.pave(tile(16, 5).path_to(tile(33, 22)))
+  town.pave(tile(2, 20).path_to(tile(6, 20)))
   slabs = [plot(8, 10, 3, 3), plot(2, 17, 3, 3), plot(30, 19, 3, 3), plot(30, 12, 3, 7)].map(
     each_plot => outline(edit town, each_plot)
   )
@@ -200,7 +200,7 @@ test "a pump that's cut off while a truck is at it moves once that truck has fin
 
 test "a slab is poured from its near end, if the road by its middle is too far round" {
   var town = one_street()
-  town.land.pave(tile(16, 5).path_to(tile(12, 19)) + tile(12, 19).path_to(tile(12, 8)))
+  town.pave(tile(16, 5).path_to(tile(12, 19)) + tile(12, 19).path_to(tile(12, 8)))
   slab = outline(edit town, plot(10, 6, 2, 8))
   run_for(edit town, 4 * hour)
   expect town.slab(slab).is_finished()
@@ -210,14 +210,14 @@ test "a pour that's been left too far from its plant goes on from a nearer one" 
   var town = one_street()
   slab = outline(edit town, plot(13, 6, 4, 4))
   run_for(edit town, hour)
-  town.land.pave(tile(1, 5).path_to(tile(18, 23)) + tile(18, 23).path_to(tile(16, 5)))
+  town.pave(tile(1, 5).path_to(tile(18, 23)) + tile(18, 23).path_to(tile(16, 5)))
   town.toggle_closure(tile(9, 5))
   run_for(edit town, hour)
   expect town.sites[slab].holdup == :too_far
 
   // The new plant's gate is by the slab's western side, and no road joins it to the street.
   town.build_plant(plot(9, 10, 4, 4))
-  town.land.pave(town.plants[1].gate().path_to(tile(12, 9)))
+  town.pave(town.plants[1].gate().path_to(tile(12, 9)))
   run_for(edit town, 4 * hour)
   expect town.slab(slab).is_finished()
 }
@@ -239,11 +239,11 @@ test "whichever of a slab's roads is near enough to a plant, it's poured from th
 
   // Once the street is closed, one road leads round to the slab's west side, and one to its north.
   for (x, y) in [(7, turn), (18, far_turn)] {
-    town.land.pave(tile(1, 5).path_to(tile(1, y)) + tile(1, y).path_to(tile(x, y)))
-    town.land.pave(tile(x, y).path_to(tile(x, 7)))
+    town.pave(tile(1, 5).path_to(tile(1, y)) + tile(1, y).path_to(tile(x, y)))
+    town.pave(tile(x, y).path_to(tile(x, 7)))
   }
 
-  town.land.pave(tile(18, 7).path_to(tile(18, 5)) + [tile(17, 5)])
+  town.pave(tile(18, 7).path_to(tile(18, 5)) + [tile(17, 5)])
   run_checked(edit town, open_for * minute)
   town.toggle_closure(tile(5, 5))
   run_to_the_end(edit town)
@@ -251,7 +251,7 @@ test "whichever of a slab's roads is near enough to a plant, it's poured from th
 
 test "a slab that's too far for a long pour says so, even while a truck is cut off" {
   var town = pour_under_way()
-  town.land.pave(tile(1, 5).path_to(tile(1, 23)) + tile(1, 23).path_to(tile(17, 20)))
+  town.pave(tile(1, 5).path_to(tile(1, 23)) + tile(1, 23).path_to(tile(17, 20)))
   far = outline(edit town, plot(15, 13, 2, 8))
   town.toggle_closure(tile(9, 5))
   run_to_the_end(edit town)
@@ -260,7 +260,7 @@ test "a slab that's too far for a long pour says so, even while a truck is cut o
 
 test "one plant keeps up a long pour that's 30 tiles away" {
   var town = one_street()
-  town.land.pave(tile(16, 5).path_to(tile(33, 5)))
+  town.pave(tile(16, 5).path_to(tile(33, 5)))
   slab = outline(edit town, plot(32, 6, 4, 4))
   run_for(edit town, 5 * hour)
   expect town.slab(slab).is_finished() and town.slab(slab).seams() == 0
@@ -270,7 +270,7 @@ test "a pour that's sent 32 tiles round a closure slows down, and gets no more t
   var town = one_street()
   slab = outline(edit town, plot(10, 6, 8, 8))
   run_for(edit town, hour)
-  town.land.pave(tile(0, 5).path_to(tile(0, 0)) + tile(0, 0).path_to(tile(16, 4)))
+  town.pave(tile(0, 5).path_to(tile(0, 0)) + tile(0, 0).path_to(tile(16, 4)))
   town.toggle_closure(tile(6, 5))
   run_for(edit town, 14 * hour)
   expect town.slab(slab).is_finished()
@@ -282,7 +282,7 @@ test "a pour that's sent 32 tiles round a closure slows down, and gets no more t
 // A slab of two loads, 14 tiles away. The first truck is past (6, 5), and the second is loading.
 fn second_load_shut_in() -> Town {
   var town = one_street()
-  town.land.pave(tile(16, 5).path_to(tile(17, 5)))
+  town.pave(tile(16, 5).path_to(tile(17, 5)))
   _ = outline(edit town, plot(17, 6, 2, 2))
   run_for(edit town, 17 * minute)
   town.toggle_closure(tile(6, 5))
@@ -302,7 +302,7 @@ test "a pour doesn't start while a load that it needs is behind a barrier" {
 // The same slab, where the road closes just after the pour has begun.
 fn last_load_shut_out() -> Town {
   var town = one_street()
-  town.land.pave(tile(16, 5).path_to(tile(17, 5)))
+  town.pave(tile(16, 5).path_to(tile(17, 5)))
   _ = outline(edit town, plot(17, 6, 2, 2))
   run_for(edit town, 24 * minute)
   expect town.slab(1).is_begun()
@@ -344,7 +344,7 @@ test "if the held-up load gets through after all, the slab takes just what it ne
 test "a first load goes back, if the next can't follow it without a seam" {
   var town = one_street()
   _ = outline(edit town, plot(11, 6, 4, 4))
-  town.land.pave(tile(0, 5).path_to(tile(0, 0)) + tile(0, 0).path_to(tile(16, 4)))
+  town.pave(tile(0, 5).path_to(tile(0, 0)) + tile(0, 0).path_to(tile(16, 4)))
 
   // The road closes behind the first truck, and the way round is over 30 tiles.
   run_for(edit town, 14 * minute)
@@ -357,7 +357,7 @@ test "a first load goes back, if the next can't follow it without a seam" {
 test "a truck that's waiting for a pour to start isn't promised to other slabs meanwhile" {
   var town = one_street()
   _ = outline(edit town, plot(11, 6, 4, 4))
-  town.land.pave(tile(0, 5).path_to(tile(0, 0)) + tile(0, 0).path_to(tile(16, 4)))
+  town.pave(tile(0, 5).path_to(tile(0, 0)) + tile(0, 0).path_to(tile(16, 4)))
   run_for(edit town, 14 * minute)
   town.toggle_closure(tile(6, 5))
   run_for(edit town, 2 * minute)
@@ -409,7 +409,7 @@ fn tamper(slab: Int, edit town: Town, later: Int = 0, extra_drive: Int = 0) {
 
 fn hold_up(truck: Int, edit town: Town, ticks: Int) { town.trucks[truck - 1].since += ticks }
 
-fn pave_far_away(edit town: Town) { town.land.pave([tile(30, 20)]) }
+fn pave_far_away(edit town: Town) { town.pave([tile(30, 20)]) }
 
 test "when a truck is a little late, the loads behind it are put back within a minute" {
   var town = first_of_three()
@@ -598,8 +598,8 @@ test "a slab that's behind a long pour says that it's waiting for trucks" {
 
 test "trucks that are cut off from their plant aren't booked until they can get back" {
   var town = one_street()
-  town.land.pave(tile(16, 5).path_to(tile(33, 5)))
-  town.land.pave(tile(1, 5).path_to(tile(1, 23)) + tile(1, 23).path_to(tile(28, 23)))
+  town.pave(tile(16, 5).path_to(tile(33, 5)))
+  town.pave(tile(1, 5).path_to(tile(1, 23)) + tile(1, 23).path_to(tile(28, 23)))
   _ = outline(edit town, plot(31, 6, 5, 2))
   run_for(edit town, 76 * minute)
   town.toggle_closure(tile(4, 5))

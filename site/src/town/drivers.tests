@@ -123,7 +123,7 @@ test "the forecast knows that a load will queue behind a spare truck that's stil
 test "two trucks that reach a pump at the same tick pour one after the other" {
   var town = one_street()
   town.build_plant(plot(15, 1, 4, 4))
-  town.land.pave(tile(16, 5).path_to(tile(17, 5)))
+  town.pave(tile(16, 5).path_to(tile(17, 5)))
   slab = town.outline_slab(plot(10, 6, 2, 2), true)
   _ = survey.update(edit town)
 
@@ -156,7 +156,7 @@ test "a pump stays put once concrete is on its way, even if a better road is dra
   var town = loads_on_the_way(2)
   run_to(edit town, 5)
   town.toggle_closure(tile(10, 5))
-  town.land.pave([tile(9, 4), tile(10, 4), tile(11, 4)])
+  town.pave([tile(9, 4), tile(10, 4), tile(11, 4)])
   expect survey.update(edit town) == :supply and town.sites[1].gate() == tile(11, 5)
   town.toggle_closure(tile(10, 5))
   expect survey.update(edit town) == :supply and town.sites[1].gate() == tile(11, 5)

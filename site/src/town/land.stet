@@ -5,13 +5,8 @@ import ./grid { Plot, Tile, columns, rows }
 // A road over the river is a bridge. `built` is a house, a plant or a slab.
 pub type Cover = bare | tree | built | road | closed_road
 
-// `edition` goes up at each change, so that what's worked out from the land can be kept until then.
-// `road_edition` goes up only when a road changes.
-pub type Land {
-  covers: List<Cover>,
-  pub readonly edition: Int = 0,
-  pub readonly road_edition: Int = 0,
-}
+// `edition` goes up at each change, so that the land's picture can be kept until then.
+pub type Land { covers: List<Cover>, pub readonly edition: Int = 0 }
 
 pub fn Land.new() -> Land { Land { covers: List.filled(columns * rows, Cover.bare) } }
 
@@ -41,7 +36,6 @@ pub fn Land.can_build(self, plot: Plot) -> Bool {
 pub fn Land.set(edit self, tile: Tile, cover: Cover) {
   require tile.is_on_map()
 
-  if @has_road(tile) or cover is :road | :closed_road { @road_edition += 1 }
   @covers[tile.index()] = cover
   @edition += 1
 }
@@ -57,13 +51,6 @@ pub fn Land.build_on(edit self, plot: Plot) {
   }
 
   @fill(plot, :built)
-}
-
-// Lays a road wherever the path is free. A road that's closed stays closed.
-pub fn Land.pave(edit self, path: [Tile]) {
-  for tile in path {
-    if @at(tile) is :bare | :tree { @set(tile, :road) }
-  }
 }
 
 pub fn Land.tiles_with(self, cover: Cover) -> List<Tile> {

@@ -24,14 +24,10 @@ pub fn new_town(now: Int) -> Town {
   var town = Town.new(now)
   plant_trees(edit town)
   for (x1, y1, x2, y2) in streets {
-    town.land.pave(Tile { x: x1, y: y1 }.path_to(Tile { x: x2, y: y2 }))
+    town.pave(Tile { x: x1, y: y1 }.path_to(Tile { x: x2, y: y2 }))
   }
 
-  for (left, top) in houses {
-    house = Plot { left, top, width: 2, height: 2 }
-    town.houses.push(house)
-    town.land.fill(house, :built)
-  }
+  for (left, top) in houses { town.build_house(Plot { left, top, width: 2, height: 2 }) }
 
   for lot in [plant.lot_around(Tile { x: 2, y: 11 }), plant.lot_around(Tile { x: 30, y: 10 })] {
     town.build_plant(lot) catch e {
@@ -51,6 +47,6 @@ pub fn is_wooded(tile: Tile) -> Bool {
 
 fn plant_trees(edit town: Town) {
   for tile in town.land.tiles_with(:bare) {
-    if is_wooded(tile) { town.land.set(tile, :tree) }
+    if is_wooded(tile) { town.set_cover(tile, :tree) }
   }
 }

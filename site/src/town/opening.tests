@@ -49,7 +49,7 @@ fn make(move: Move, edit town: Town) {
     }
     :toggle(pick) => town.toggle_closure(road(pick, town))
     :dig_up(pick) => town.clear(road(pick, town))
-    :pave(pick, x, y) => town.land.pave(road(pick, town).path_to(tile(x, y)))
+    :pave(pick, x, y) => town.pave(road(pick, town).path_to(tile(x, y)))
     :build_plant(x, y) => town.build_plant(plant.lot_around(tile(x, y)))
     :clear(x, y) => town.clear(tile(x, y))
     :block_truck(pick) => {

@@ -37,7 +37,7 @@ fn change(slab: Int, wanted: Order, edit town: Town) {
 
   // A slab that has no load out is booked afresh, and not by what suited its old order.
   if not town.is_running(slab) { town.works.cancel(slab) }
-  town.unsettle()
+  town.note(:supply)
 }
 
 // A slab that keeps a load it can't use has no place among the set starts. And since pumps and late

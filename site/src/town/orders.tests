@@ -37,7 +37,7 @@ fn toggle(edit town: Town, x: Int, y: Int) {
 }
 
 fn draw_road(edit town: Town, from: (Int, Int), to: (Int, Int)) {
-  town.land.pave(tile(from.0, from.1).path_to(tile(to.0, to.1)))
+  town.pave(tile(from.0, from.1).path_to(tile(to.0, to.1)))
   dispatcher.review(edit town)
 }
 

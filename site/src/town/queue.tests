@@ -185,7 +185,7 @@ fn expect_no_gain_by_swapping(fresher: Truck, older: Truck, town: Town) {
 
 fn expect_no_load_lost_in_a_queue(take town: Town) {
   _ = survey.update(edit town)
-  town.unsettle()
+  town.note(:supply)
   for older in town.trucks.filter(truck => truck.job == :delivering) {
     for fresher in town.trucks.filter(truck => is_in_the_way(truck, older, town)) {
       expect_no_gain_by_swapping(fresher, older, town)

@@ -49,7 +49,7 @@ test "a closure shows as missing loads, then as a seam that's foreseen, and then
 test "a bare slab whose second load is far behind waits for it, and shows no seam ahead" {
   var town = one_street()
   _ = town.outline_slab(plot(11, 6, 2, 2), true)
-  town.land.pave(tile(0, 5).path_to(tile(0, 0)) + tile(0, 0).path_to(tile(16, 4)))
+  town.pave(tile(0, 5).path_to(tile(0, 0)) + tile(0, 0).path_to(tile(16, 4)))
   run_for(edit town, 17 * minute)
   town.toggle_closure(tile(6, 5))
   run_for(edit town, 5 * minute)

@@ -190,7 +190,7 @@ test "a new road or a reopened one brings a spare truck that had no way to come"
     if is_reopened {
       town.toggle_closure(tile(5, 9))
     } else {
-      town.land.pave(tile(6, 10).path_to(tile(6, 8)))
+      town.pave(tile(6, 10).path_to(tile(6, 8)))
     }
 
     dispatcher.review(edit town)
@@ -204,7 +204,7 @@ fn long_way_round(loads: Int) -> Town {
   var town = Town.new(0)
   town.build_plant(plot(1, 1, 4, 4))
   corners = [tile(6, 5), tile(0, 5), tile(0, 20), tile(10, 20), tile(10, 4), tile(6, 4)]
-  for k in 1..corners.size { town.land.pave(corners[k - 1].path_to(corners[k])) }
+  for k in 1..corners.size { town.pave(corners[k - 1].path_to(corners[k])) }
   _ = town.outline_slab(plot(6, 6, 2, loads), true)
   run_to(edit town, at(0, 16))
   toggle(edit town, 4, 5)

@@ -3,8 +3,10 @@ fn tile(x: Int, y: Int) -> Tile { Tile { x, y } }
 // A loop of road round a block, whose corners are (0, 0) and (4, 2).
 fn ring_road() -> Land {
   var land = Land.new()
-  land.pave(tile(0, 0).path_to(tile(4, 2)))
-  land.pave(tile(4, 2).path_to(tile(0, 0)))
+  for road in tile(0, 0).path_to(tile(4, 2)) + tile(4, 2).path_to(tile(0, 0)) {
+    land.set(road, :road)
+  }
+
   land
 }
 

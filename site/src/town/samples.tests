@@ -25,7 +25,7 @@ pub fn plot(left: Int, top: Int, width: Int, height: Int) -> Plot {
 // One plant, whose gate at (3, 5) is on a street that runs east to (16, 5).
 pub fn one_street() -> Town {
   var town = Town.new(0)
-  town.land.pave(tile(1, 5).path_to(tile(16, 5)))
+  town.pave(tile(1, 5).path_to(tile(16, 5)))
   town.build_plant(plot(1, 1, 4, 4)) catch e { panic("{e.reason}") }
   town
 }

@@ -5,10 +5,9 @@ import ./town { Change, Town }
 
 // Works them out again if the town has changed or a pump can now move, and says what changed.
 pub fn update(edit town: Town) -> Change {
-  is_pump_free = town.pumps_to_move.any(id => not town.is_pouring_at(id))
-  if town.surveyed == town.land.edition and not is_pump_free { return :nothing }
-  change: Change = if town.surveyed_roads == town.land.road_edition { :ground } else { :supply }
-  (town.surveyed, town.surveyed_roads) = (town.land.edition, town.land.road_edition)
+  if town.pumps_to_move.any(id => not town.is_pouring_at(id)) { town.note(:ground) }
+  change = town.take_change()
+  if change == :nothing { return change }
 
   // The dispatcher settles each queue afresh, by the new routes.
   for edit truck in town.trucks { truck.gives_way_to = none }

@@ -129,7 +129,7 @@ test "a pump that's booked for a set time moves for a new road, and not for a ne
   dispatcher.review(edit town)
   expect town.sites[slab].gate() == tile(19, 7) and forecast.chain_for(slab, town) == booked
 
-  town.land.pave(tile(20, 6).path_to(tile(20, 4)))
+  town.pave(tile(20, 6).path_to(tile(20, 4)))
   dispatcher.review(edit town)
   expect town.sites[slab].gate() != tile(19, 7) and set_starts(town)[slab] == at(18, 0)
 }

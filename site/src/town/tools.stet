@@ -39,7 +39,7 @@ pub fn Stroke.apply(self, edit world: World) {
   match @tool {
     :look => return
     :slab => _ = world.town.outline_slab(@plot(), true)
-    :road => world.town.land.pave(@path())
+    :road => world.town.pave(@path())
     :plant => world.town.build_plant(@plot())
     :close => {
       world.town.toggle_closure(@tile())

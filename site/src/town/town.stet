@@ -3,7 +3,7 @@ import ../rules/order { Order }
 import ../rules/slab { Slab }
 import ../rules/works { Works }
 import ./grid { Plot, Tile }
-import ./land { Land }
+import ./land { Cover, Land }
 import ./plant { Plant, trucks_per_plant }
 import ./site { Purpose, Site }
 import ./truck { Truck }
@@ -28,26 +28,27 @@ pub type Change = nothing | ground | supply
 // A road that the council has closed, which nobody else can open.
 pub data Roadworks { tile: Tile, since: Int, until: Int }
 
-// `surveyed` is the edition of the land that the routes were worked out for, and `surveyed_roads`
-// that of its roads. `pumps_to_move` has the sites whose pumps then needed moving, but had a truck
+// Only the town's own methods can change its `land`, so that each change is noted. `unsurveyed` is
+// the greatest since the last survey, and `supply_changes` counts all of that kind, for the undo.
+//
+// `pumps_to_move` has the sites whose pumps needed moving at the last survey, but had a truck
 // pouring at them. `cleared` has the sites that an undo would bring back, and `before_clear` is the
-// whole town as that tap or drag found it. `changes` counts those to plants and orders.
-pub data Town {
-  works: Works,
-  land: Land = Land.new(),
-  houses: List<Plot> = [],
-  plants: Map<Int, Plant> = Map(),
-  sites: Map<Int, Site> = Map(),
-  cleared: Map<Int, Site> = Map(),
-  before_clear: Frozen<Town>? = none,
-  trucks: List<Truck> = [],
-  roadworks: Roadworks? = none,
-  holds_new_slabs: Bool = false,
-  next_site: Int = 1,
-  changes: Int = 0,
-  surveyed: Int = -1,
-  surveyed_roads: Int = -1,
-  pumps_to_move: List<Int> = [],
+// whole town as that tap or drag found it.
+pub type Town {
+  pub works: Works,
+  pub readonly land: Land = Land.new(),
+  pub readonly houses: List<Plot> = [],
+  pub plants: Map<Int, Plant> = Map(),
+  pub sites: Map<Int, Site> = Map(),
+  pub trucks: List<Truck> = [],
+  pub readonly roadworks: Roadworks? = none,
+  pub holds_new_slabs: Bool = false,
+  pub next_site: Int = 1,
+  unsurveyed: Change = :nothing,
+  pub readonly supply_changes: Int = 0,
+  pub pumps_to_move: List<Int> = [],
+  pub cleared: Map<Int, Site> = Map(),
+  pub before_clear: Frozen<Town>? = none,
 }
 
 pub fn Town.new(now: Int) -> Town { Town { works: Works.new(now) } }
@@ -88,7 +89,44 @@ pub fn Town.steps_to(self, tile: Tile, given: Order) -> Int? {
     .min()
 }
 
+// ## Changes
+
+pub fn Town.note(edit self, change: Change) {
+  if Int(change) > Int(@unsurveyed) { @unsurveyed = change }
+  if change == :supply { @supply_changes += 1 }
+}
+
+// The greatest change that's been noted since this was last called.
+pub fn Town.take_change(edit self) -> Change { replace(edit @unsurveyed, :nothing) }
+
+pub fn Town.set_cover(edit self, tile: Tile, cover: Cover) {
+  @note(if @land.has_road(tile) or cover is :road | :closed_road { :supply } else { :ground })
+  @land.set(tile, cover)
+}
+
+// Takes on a land that has the same roads, and loses any slab that doesn't stand on it. This alone
+// isn't noted, so no pour is booked again for it.
+pub fn Town.swap_land(edit self, take ground: Land) {
+  @land = ground
+  for id in @sites.keys() {
+    if @land.can_build(@sites[id].plot) { @remove_site(id) }
+  }
+}
+
 // ## Building
+
+// Lays a road wherever the path is free. A road that's closed stays closed.
+pub fn Town.pave(edit self, path: [Tile]) {
+  for tile in path {
+    if @land.at(tile) is :bare | :tree { @set_cover(tile, :road) }
+  }
+}
+
+pub fn Town.build_house(edit self, plot: Plot) {
+  @houses.push(plot)
+  @land.fill(plot, :built)
+  @note(:ground)
+}
 
 pub fn Town.build_plant(edit self, plot: Plot) {
   id = List.filled_by(plant.names.size, k => k).first_where(k => not @plants.has(k))
@@ -97,9 +135,9 @@ pub fn Town.build_plant(edit self, plot: Plot) {
   facing = plant.best_facing(plot, @land) else fail Refusal.no_room
   gate = plant.gate_of(plot, facing)
   @land.build_on(plot)
-  @land.pave([gate])
+  @pave([gate])
   @plants[id] = Plant.new(id, plot, facing, @land)
-  @unsettle()
+  @note(:supply)
   for stall in 0..trucks_per_plant {
     number = plant.truck_number(id, stall)
     @works.add_truck(number, id)
@@ -115,6 +153,7 @@ pub fn Town.outline_slab(edit self, plot: Plot, is_players: Bool) -> Int {
   @land.build_on(plot)
   @sites[id] = Site { id, plot, purpose: Purpose.all[(id - 1) % Purpose.all.size], is_players }
   @works.add_slab(id, site.volume_of(plot))
+  @note(:ground)
   if is_players and @holds_new_slabs and not @works.set_order(id, Order { start: :held }) {
     panic("a new slab can't be held")
   }
@@ -127,21 +166,21 @@ pub fn Town.outline_slab(edit self, plot: Plot, is_players: Bool) -> Int {
 pub fn Town.toggle_closure(edit self, tile: Tile) {
   if @roadworks?.tile == tile { fail Refusal.roadworks }
   match @land.at(tile) {
-    :road => @land.set(tile, :closed_road)
-    :closed_road => @land.set(tile, :road)
+    :road => @set_cover(tile, :closed_road)
+    :closed_road => @set_cover(tile, :road)
     else => return
   }
 }
 
 pub fn Town.start_roadworks(edit self, tile: Tile, until: Int) {
-  @land.set(tile, :closed_road)
+  @set_cover(tile, :closed_road)
   @roadworks = Roadworks { tile, since: @now(), until }
 }
 
 // Opens the road again, if it's time.
 pub fn Town.finish_roadworks(edit self) {
   if @roadworks is some(roadworks) and @now() >= roadworks.until {
-    @land.set(roadworks.tile, :road)
+    @set_cover(roadworks.tile, :road)
     @roadworks = none
   }
 }
@@ -160,13 +199,18 @@ pub fn Town.clear(edit self, tile: Tile) {
       truck => truck.job is not :parked | :washing and (truck.tile == tile or truck.next == tile)
     )
     if is_in_use { fail Refusal.truck_on_road }
-    @land.set(tile, :bare)
+    @set_cover(tile, :bare)
   }
 }
 
 // The ledger holds on to a slab that `is_kept`, so that it can be put back.
 pub fn Town.break_up(edit self, id: Int, is_kept: Bool = false) {
   @land.fill(@sites[id].plot, :bare)
+  @remove_site(id, is_kept: is_kept)
+  @note(:ground)
+}
+
+fn Town.remove_site(edit self, id: Int, is_kept: Bool = false) {
   @sites.retain((other, _) => other != id)
   @works.break_up(id, is_kept: is_kept)
 }
@@ -174,6 +218,7 @@ pub fn Town.break_up(edit self, id: Int, is_kept: Bool = false) {
 pub fn Town.put_back(edit self, kept: Site) {
   @land.build_on(kept.plot)
   @works.bring_back(kept.id)
+  @note(:ground)
 
   // The dispatcher and the council both take the oldest first.
   @sites = Map.of((@sites.values() + [kept]).sorted_by(site => site.id), site => (site.id, site))
@@ -184,11 +229,5 @@ fn Town.pull_down(edit self, doomed: Plant) {
   @land.fill(doomed.plot, :bare)
   @trucks.retain(truck => truck.plant != doomed.id)
   @plants.retain((id, _) => id != doomed.id)
-  @unsettle()
-}
-
-// A change to a plant or an order counts for as much as one to the roads.
-pub fn Town.unsettle(edit self) {
-  (@surveyed, @surveyed_roads) = (-1, -1)
-  @changes += 1
+  @note(:supply)
 }

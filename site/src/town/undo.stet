@@ -47,8 +47,8 @@ pub fn bring_back(edit town: Town) {
 // order, and no new slab.
 fn is_untouched(town: Town) -> Bool {
   town.before_clear is some(before)
-    and (before.now(), before.land.road_edition, before.changes, before.next_site)
-      == (town.now(), town.land.road_edition, town.changes, town.next_site)
+    and (before.now(), before.supply_changes, before.next_site)
+      == (town.now(), town.supply_changes, town.next_site)
 }
 
 // ## The two ways
@@ -57,16 +57,10 @@ fn is_untouched(town: Town) -> Bool {
 // were growing over.
 fn rewind(edit town: Town) {
   var before = (town.before_clear.take() else panic("nothing was cleared")).into_owned()
-  is_surveyed = before.surveyed == before.land.edition
-  for id in before.sites.keys() {
-    if not town.sites.has(id) and not town.cleared.has(id) { before.break_up(id) }
-  }
-
-  (before.land, before.holds_new_slabs) = (town.land, town.holds_new_slabs)
-  for _, site in town.cleared { before.land.build_on(site.plot) }
-
-  // A fresh survey would have the dispatcher book its pours again.
-  if is_surveyed { before.surveyed = before.land.edition }
+  var ground = copy town.land
+  for _, site in town.cleared { ground.build_on(site.plot) }
+  before.swap_land(ground)
+  before.holds_new_slabs = town.holds_new_slabs
   town = before
 }
 

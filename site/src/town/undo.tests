@@ -98,7 +98,7 @@ test "only the last tap that broke up a slab is undone" {
 test "nothing comes back while a road is on the ground, and the offer stays" {
   var town = quiet_afternoon()
   tap(edit town, 8, 9)
-  town.land.pave(tile(9, 7).path_to(tile(9, 9)))
+  town.pave(tile(9, 7).path_to(tile(9, 9)))
   was = copy town
   expect bring_back(edit town) fails Refusal.built_over
   expect town == was
@@ -117,7 +117,7 @@ test "a plant, a slab or a closed road on one slab's ground keeps the whole drag
   match cover {
     :built if is_plant => town.build_plant(plot(15, 11, 4, 4))
     :built => _ = outline(edit town, plot(15, 14, 2, 2))
-    else => town.land.set(tile(18, 14), cover)
+    else => town.set_cover(tile(18, 14), cover)
   }
 
   is_refused = {
@@ -505,7 +505,7 @@ type Change = tick | road | closure | new_plant | no_plant | new_slab | order
 fn make(change: Change, edit town: Town) {
   match change {
     :tick => run_to(edit town, town.now() + 1)
-    :road => town.land.pave([tile(1, 7)])
+    :road => town.pave([tile(1, 7)])
     :closure => town.toggle_closure(tile(2, 7))
     :new_plant => town.build_plant(plot(22, 17, 4, 4))
     :no_plant => town.clear(tile(30, 10))

@@ -61,7 +61,7 @@ fn World.play_the_night(edit self) {
 }
 
 fn World.set_plant_gates(edit self, cover: Cover) {
-  for _, plant in @town.plants { @town.land.set(plant.gate(), cover) }
+  for gate in @town.plants.map((_, plant) => plant.gate()) { @town.set_cover(gate, cover) }
 }
 
 fn World.order(edit self, plot: Plot) {
