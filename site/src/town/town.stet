@@ -1,4 +1,4 @@
-// Everything that's been built, and the ways to build more or clear it away.
+// Everything that's been built, and a note of what has changed in it.
 import ../rules/order { Order }
 import ../rules/slab { Slab }
 import ../rules/works { Works }
@@ -7,6 +7,8 @@ import ./land { Cover, Land }
 import ./plant { Plant, trucks_per_plant }
 import ./site { Purpose, Site }
 import ./truck { Truck }
+
+part building, clearing, closures
 
 pub table Refusal | reason: Str {
   no_room         | "That needs clear, dry ground."
@@ -22,11 +24,8 @@ pub table Refusal | reason: Str {
 }
 
 // What has changed, as the dispatcher sees it. A road, a plant or an order bears on the `supply` of
-// trucks to a slab. Anything else is only a change to the `ground`, such as a slab or a tree.
+// trucks to a slab. Anything else, such as a slab or a tree, is a lesser change to the `ground`.
 pub type Change = nothing | ground | supply
-
-// A road that the council has closed, which nobody else can open.
-pub data Roadworks { tile: Tile, since: Int, until: Int }
 
 // Only the town's own methods can change its `land`, so that each change is noted. `unsurveyed` is
 // the greatest since the last survey, and `supply_changes` counts all of that kind, for the undo.
@@ -102,132 +101,4 @@ pub fn Town.take_change(edit self) -> Change { replace(edit @unsurveyed, :nothin
 pub fn Town.set_cover(edit self, tile: Tile, cover: Cover) {
   @note(if @land.has_road(tile) or cover is :road | :closed_road { :supply } else { :ground })
   @land.set(tile, cover)
-}
-
-// Takes on a land that has the same roads, and loses any slab that doesn't stand on it. This alone
-// isn't noted, so no pour is booked again for it.
-pub fn Town.swap_land(edit self, take ground: Land) {
-  @land = ground
-  for id in @sites.keys() {
-    if @land.can_build(@sites[id].plot) { @remove_site(id) }
-  }
-}
-
-// ## Building
-
-// Lays a road wherever the path is free. A road that's closed stays closed.
-pub fn Town.pave(edit self, path: [Tile]) {
-  for tile in path {
-    if @land.at(tile) is :bare | :tree { @set_cover(tile, :road) }
-  }
-}
-
-pub fn Town.build_house(edit self, plot: Plot) {
-  @houses.push(plot)
-  @land.fill(plot, :built)
-  @note(:ground)
-}
-
-pub fn Town.build_plant(edit self, plot: Plot) {
-  id = List.filled_by(plant.names.size, k => k).first_where(k => not @plants.has(k))
-    else fail Refusal.too_many_plants
-  if not @land.can_build(plot) { fail Refusal.no_room }
-  facing = plant.best_facing(plot, @land) else fail Refusal.no_room
-  gate = plant.gate_of(plot, facing)
-  @land.build_on(plot)
-  @pave([gate])
-  @plants[id] = Plant.new(id, plot, facing, @land)
-  @note(:supply)
-  for stall in 0..trucks_per_plant {
-    number = plant.truck_number(id, stall)
-    @works.add_truck(number, id)
-    @trucks.push(Truck { number, plant: id, stall, behind: gate, tile: gate, next: gate })
-  }
-}
-
-pub fn Town.outline_slab(edit self, plot: Plot, is_players: Bool) -> Int {
-  if not site.is_slab_sized(plot) { fail Refusal.wrong_size }
-  if not @land.can_build(plot) { fail Refusal.no_room }
-  id = @next_site
-  @next_site += 1
-  @land.build_on(plot)
-  @sites[id] = Site { id, plot, purpose: Purpose.all[(id - 1) % Purpose.all.size], is_players }
-  @works.add_slab(id, site.volume_of(plot))
-  @note(:ground)
-  if is_players and @holds_new_slabs and not @works.set_order(id, Order { start: :held }) {
-    panic("a new slab can't be held")
-  }
-
-  id
-}
-
-// ## Closures
-
-pub fn Town.toggle_closure(edit self, tile: Tile) {
-  if @roadworks?.tile == tile { fail Refusal.roadworks }
-  match @land.at(tile) {
-    :road => @set_cover(tile, :closed_road)
-    :closed_road => @set_cover(tile, :road)
-    else => return
-  }
-}
-
-pub fn Town.start_roadworks(edit self, tile: Tile, until: Int) {
-  @set_cover(tile, :closed_road)
-  @roadworks = Roadworks { tile, since: @now(), until }
-}
-
-// Opens the road again, if it's time.
-pub fn Town.finish_roadworks(edit self) {
-  if @roadworks is some(roadworks) and @now() >= roadworks.until {
-    @set_cover(roadworks.tile, :road)
-    @roadworks = none
-  }
-}
-
-// ## Clearing
-
-// Takes away the slab, plant, road or tree that's on a tile. Houses stay.
-pub fn Town.clear(edit self, tile: Tile) {
-  if @roadworks?.tile == tile { fail Refusal.roadworks }
-  if @site_at(tile) is some(id) {
-    @break_up(id)
-  } else if @plants.values().first_where(built => built.plot.has(tile)) is some(found) {
-    @pull_down(found)
-  } else if @land.at(tile) != :built {
-    is_in_use = @trucks.any(
-      truck => truck.job is not :parked | :washing and (truck.tile == tile or truck.next == tile)
-    )
-    if is_in_use { fail Refusal.truck_on_road }
-    @set_cover(tile, :bare)
-  }
-}
-
-// The ledger holds on to a slab that `is_kept`, so that it can be put back.
-pub fn Town.break_up(edit self, id: Int, is_kept: Bool = false) {
-  @land.fill(@sites[id].plot, :bare)
-  @remove_site(id, is_kept: is_kept)
-  @note(:ground)
-}
-
-fn Town.remove_site(edit self, id: Int, is_kept: Bool = false) {
-  @sites.retain((other, _) => other != id)
-  @works.break_up(id, is_kept: is_kept)
-}
-
-pub fn Town.put_back(edit self, kept: Site) {
-  @land.build_on(kept.plot)
-  @works.bring_back(kept.id)
-  @note(:ground)
-
-  // The dispatcher and the council both take the oldest first.
-  @sites = Map.of((@sites.values() + [kept]).sorted_by(site => site.id), site => (site.id, site))
-}
-
-fn Town.pull_down(edit self, doomed: Plant) {
-  if not @works.remove_plant(doomed.id) { fail Refusal.trucks_out }
-  @land.fill(doomed.plot, :bare)
-  @trucks.retain(truck => truck.plant != doomed.id)
-  @plants.retain((id, _) => id != doomed.id)
-  @note(:supply)
 }
