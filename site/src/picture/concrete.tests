@@ -1,8 +1,7 @@
 // These run the slabs' shader on the CPU, where it can be tried on many slabs.
 import shading { Camera2d }
 import ../rules/timing { hour, minute }
-import ../town/dispatcher
-import ../town/samples { one_street, plot, tile, world_of }
+import ../town/samples { one_street, plot, run_for, tile, world_of }
 import ../town/site { Site }
 
 type Length = Int where 2 <= it <= 8
@@ -19,13 +18,9 @@ fn two_slabs(width: Int, height: Int, id: Int) -> World {
   world_of(town)
 }
 
-fn run_for(edit world: World, ticks: Int) {
-  for _ in 0..ticks { dispatcher.step(edit world.town) }
-}
-
 fn shut_plant(edit world: World, ticks: Int) {
   world.town.set_cover(tile(3, 5), :closed_road)
-  run_for(edit world, ticks)
+  run_for(edit world.town, ticks)
   world.town.set_cover(tile(3, 5), :road)
 }
 
@@ -104,11 +99,11 @@ test "several seams are each drawn in their place, whichever way the slab is pou
     for id in [2, 3] {
       var world = two_slabs(width, height, id)
       for _ in 0..3 {
-        run_for(edit world, hour)
+        run_for(edit world.town, hour)
         shut_plant(edit world, hour)
       }
 
-      run_for(edit world, 4 * hour)
+      run_for(edit world.town, 4 * hour)
       expect world.town.slab(id).is_finished() and late_units(world.town.slab(id)).size == 3
       check_seams(world)
     }
@@ -124,12 +119,12 @@ test "on a slab of any shape, wet or dry, a seam is drawn at each long pause and
   set_time_limit(3m)
   var world = two_slabs(width, height, Int(id) + 2)
   for (open_for, shut_for) in closures {
-    run_for(edit world, (20 + open_for) * minute)
+    run_for(edit world.town, (20 + open_for) * minute)
     check_seams(world)
     shut_plant(edit world, shut_for * minute)
   }
 
-  run_for(edit world, 12 * hour)
+  run_for(edit world.town, 12 * hour)
   expect world.town.works.slabs.all((_, slab) => slab.is_finished())
   check_seams(world)
 }

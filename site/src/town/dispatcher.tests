@@ -1,22 +1,13 @@
 import ../rules/timing { hour }
-import ./grid { Plot }
 import ./inspector { run_checked, run_on_time, run_to_the_end }
 import ./opening { Trouble, town_in }
-import ./samples { busy_town, one_street, plot, tile }
+import ./samples { busy_town, one_street, plot, run_for, tile }
 import ./town { Refusal }
-
-fn run_for(edit town: Town, ticks: Int) {
-  for _ in 0..ticks { step(edit town) }
-}
-
-fn outline(edit town: Town, where_to: Plot) -> Int {
-  town.outline_slab(where_to, true) catch e { panic("{e.reason}") }
-}
 
 // A slab of 64 units at the end of the street, an hour into its pour.
 fn pour_under_way() -> Town {
   var town = one_street()
-  _ = outline(edit town, plot(13, 6, 4, 4))
+  _ = town.outline_slab(plot(13, 6, 4, 4), true)
   run_for(edit town, hour)
   expect town.slab(1).is_begun()
   town
@@ -24,7 +15,7 @@ fn pour_under_way() -> Town {
 
 test "left alone, every load is poured at the very tick that was booked" {
   var town = one_street()
-  slab = outline(edit town, plot(13, 6, 4, 4))
+  slab = town.outline_slab(plot(13, 6, 4, 4), true)
   review(edit town)
   booked = forecast.chain_for(slab, town).map(trip => (trip.truck, trip.load_at, trip.pour_at))
   expect booked.size == 8
@@ -41,7 +32,7 @@ test "left alone, every load is poured at the very tick that was booked" {
 test "a truck that pours at its plant's own gate is washed out by the time that was booked" {
   var town = Town.new(0)
   town.build_plant(plot(1, 1, 4, 4))
-  _ = outline(edit town, plot(3, 6, 2, 2))
+  _ = town.outline_slab(plot(3, 6, 2, 2), true)
 
   // It loads at tick 1, and then takes 9 minutes to load, 12 to pour and 9 to wash.
   run_for(edit town, 1 + 30 * minute)
@@ -58,7 +49,7 @@ test "from the plant's gate outward, each trip keeps to the ticks that were book
     // The slab touches only the end of the road, and can't be in the river.
     site = plot(3 + tiles, 6, 2, 8)
     if not town.land.can_build(site) { continue }
-    slab = outline(edit town, site)
+    slab = town.outline_slab(site, true)
     run_on_time(edit town, 5 * hour)
     expect town.slab(slab).is_finished() and town.slab(slab).seams() == 0
     expect town.slab(slab).units[0].placed_at == 1 + (9 + tiles) * minute
@@ -68,7 +59,7 @@ test "from the plant's gate outward, each trip keeps to the ticks that were book
 test "slabs that share a plant take turns, and none gets a seam" {
   var town = one_street()
   slabs = [plot(13, 6, 4, 4), plot(6, 6, 3, 3), plot(8, 1, 6, 4), plot(2, 6, 3, 5)].map(
-    each_plot => outline(edit town, each_plot)
+    each_plot => town.outline_slab(each_plot, true)
   )
   run_for(edit town, 12 * hour)
   expect slabs.all(id => town.slab(id).is_finished() and town.slab(id).seams() == 0)
@@ -121,7 +112,7 @@ test "when a load is held up, those behind it are put back so that they won't qu
 
 test "a load turns back at once if the only way round is too long for it" {
   var town = one_street()
-  _ = outline(edit town, plot(13, 6, 2, 2))
+  _ = town.outline_slab(plot(13, 6, 2, 2), true)
   run_for(edit town, 11 * minute)
   town.pave(tile(1, 5).path_to(tile(18, 23)))
   town.pave(tile(18, 23).path_to(tile(16, 5)))
@@ -136,7 +127,7 @@ test "nothing is mixed for a slab that can't be booked, and its site says why" {
   town.pave(tile(16, 5).path_to(tile(33, 22)))
   town.pave(tile(2, 20).path_to(tile(6, 20)))
   slabs = [plot(8, 10, 3, 3), plot(2, 17, 3, 3), plot(30, 19, 3, 3), plot(30, 12, 3, 7)].map(
-    each_plot => outline(edit town, each_plot)
+    each_plot => town.outline_slab(each_plot, true)
   )
   run_for(edit town, hour)
   expect slabs.map(id => town.sites[id].holdup) == [:no_road, :cut_off, :too_far, :too_far]
@@ -150,7 +141,7 @@ test "whichever of its road, its way and its plant a slab lacks, it gives a true
   has_plant: Bool,
 ) {
   var town = one_street()
-  _ = outline(edit town, plot(16, 6, 2, 8))
+  _ = town.outline_slab(plot(16, 6, 2, 8), true)
   if is_begun { run_for(edit town, 30 * minute) }
 
   // A closure at the pump sends the trucks home, so that the plant can be cleared.
@@ -174,7 +165,7 @@ test "the loads for a slab that's broken up go back to the plant" {
 test "a plant that's cleared before its turn hands its trips to another" {
   var town = one_street()
   town.build_plant(plot(9, 1, 4, 4))
-  slab = outline(edit town, plot(13, 6, 4, 4))
+  slab = town.outline_slab(plot(13, 6, 4, 4), true)
   review(edit town)
   expect town.works.diary.trips.any((_, trip) => trip.plant == 1)
 
@@ -187,7 +178,7 @@ test "a plant that's cleared before its turn hands its trips to another" {
 
 test "a pump that's cut off while a truck is at it moves once that truck has finished" {
   var town = one_street()
-  slab = outline(edit town, plot(9, 6, 6, 3))
+  slab = town.outline_slab(plot(9, 6, 6, 3), true)
   run_for(edit town, 20 * minute)
   expect town.is_pouring_at(slab) and town.sites[slab].gate() == tile(11, 5)
 
@@ -201,14 +192,14 @@ test "a pump that's cut off while a truck is at it moves once that truck has fin
 test "a slab is poured from its near end, if the road by its middle is too far round" {
   var town = one_street()
   town.pave(tile(16, 5).path_to(tile(12, 19)) + tile(12, 19).path_to(tile(12, 8)))
-  slab = outline(edit town, plot(10, 6, 2, 8))
+  slab = town.outline_slab(plot(10, 6, 2, 8), true)
   run_for(edit town, 4 * hour)
   expect town.slab(slab).is_finished()
 }
 
 test "a pour that's been left too far from its plant goes on from a nearer one" {
   var town = one_street()
-  slab = outline(edit town, plot(13, 6, 4, 4))
+  slab = town.outline_slab(plot(13, 6, 4, 4), true)
   run_for(edit town, hour)
   town.pave(tile(1, 5).path_to(tile(18, 23)) + tile(18, 23).path_to(tile(16, 5)))
   town.toggle_closure(tile(9, 5))
@@ -235,7 +226,7 @@ test "whichever of a slab's roads is near enough to a plant, it's poured from th
 ) {
   set_time_limit(3m)
   var town = one_street()
-  _ = outline(edit town, plot(8, 6, width, height))
+  _ = town.outline_slab(plot(8, 6, width, height), true)
 
   // Once the street is closed, one road leads round to the slab's west side, and one to its north.
   for (x, y) in [(7, turn), (18, far_turn)] {
@@ -252,7 +243,7 @@ test "whichever of a slab's roads is near enough to a plant, it's poured from th
 test "a slab that's too far for a long pour says so, even while a truck is cut off" {
   var town = pour_under_way()
   town.pave(tile(1, 5).path_to(tile(1, 23)) + tile(1, 23).path_to(tile(17, 20)))
-  far = outline(edit town, plot(15, 13, 2, 8))
+  far = town.outline_slab(plot(15, 13, 2, 8), true)
   town.toggle_closure(tile(9, 5))
   run_to_the_end(edit town)
   expect town.sites[far].holdup == :too_far
@@ -261,14 +252,14 @@ test "a slab that's too far for a long pour says so, even while a truck is cut o
 test "one plant keeps up a long pour that's 30 tiles away" {
   var town = one_street()
   town.pave(tile(16, 5).path_to(tile(33, 5)))
-  slab = outline(edit town, plot(32, 6, 4, 4))
+  slab = town.outline_slab(plot(32, 6, 4, 4), true)
   run_for(edit town, 5 * hour)
   expect town.slab(slab).is_finished() and town.slab(slab).seams() == 0
 }
 
 test "a pour that's sent 32 tiles round a closure slows down, and gets no more than one seam" {
   var town = one_street()
-  slab = outline(edit town, plot(10, 6, 8, 8))
+  slab = town.outline_slab(plot(10, 6, 8, 8), true)
   run_for(edit town, hour)
   town.pave(tile(0, 5).path_to(tile(0, 0)) + tile(0, 0).path_to(tile(16, 4)))
   town.toggle_closure(tile(6, 5))
@@ -283,7 +274,7 @@ test "a pour that's sent 32 tiles round a closure slows down, and gets no more t
 fn second_load_shut_in() -> Town {
   var town = one_street()
   town.pave(tile(16, 5).path_to(tile(17, 5)))
-  _ = outline(edit town, plot(17, 6, 2, 2))
+  _ = town.outline_slab(plot(17, 6, 2, 2), true)
   run_for(edit town, 17 * minute)
   town.toggle_closure(tile(6, 5))
   town
@@ -303,7 +294,7 @@ test "a pour doesn't start while a load that it needs is behind a barrier" {
 fn last_load_shut_out() -> Town {
   var town = one_street()
   town.pave(tile(16, 5).path_to(tile(17, 5)))
-  _ = outline(edit town, plot(17, 6, 2, 2))
+  _ = town.outline_slab(plot(17, 6, 2, 2), true)
   run_for(edit town, 24 * minute)
   expect town.slab(1).is_begun()
   town.toggle_closure(tile(6, 5))
@@ -343,7 +334,7 @@ test "if the held-up load gets through after all, the slab takes just what it ne
 
 test "a first load goes back, if the next can't follow it without a seam" {
   var town = one_street()
-  _ = outline(edit town, plot(11, 6, 4, 4))
+  _ = town.outline_slab(plot(11, 6, 4, 4), true)
   town.pave(tile(0, 5).path_to(tile(0, 0)) + tile(0, 0).path_to(tile(16, 4)))
 
   // The road closes behind the first truck, and the way round is over 30 tiles.
@@ -356,7 +347,7 @@ test "a first load goes back, if the next can't follow it without a seam" {
 
 test "a truck that's waiting for a pour to start isn't promised to other slabs meanwhile" {
   var town = one_street()
-  _ = outline(edit town, plot(11, 6, 4, 4))
+  _ = town.outline_slab(plot(11, 6, 4, 4), true)
   town.pave(tile(0, 5).path_to(tile(0, 0)) + tile(0, 0).path_to(tile(16, 4)))
   run_for(edit town, 14 * minute)
   town.toggle_closure(tile(6, 5))
@@ -382,7 +373,7 @@ test "a slab isn't begun when the rest of its trucks are hours away" {
 // Three loads for a slab that's eleven tiles away. The first is being mixed.
 fn first_of_three() -> Town {
   var town = one_street()
-  _ = outline(edit town, plot(13, 6, 3, 2))
+  _ = town.outline_slab(plot(13, 6, 3, 2), true)
   run_for(edit town, minute)
   expect pauses(1, town) == [5 * minute, 5 * minute]
   town
@@ -454,7 +445,7 @@ test "a seam that's ahead is planned away when the land changes, and a lesser pa
 
 test "a seam that's ahead is planned away when another slab's truck is retimed" {
   var town = first_of_three()
-  other = outline(edit town, plot(6, 6, 2, 2))
+  other = town.outline_slab(plot(6, 6, 2, 2), true)
   run_for(edit town, 5 * minute)
   truck = forecast.chain_for(other, town)[0].truck
   tamper(1, edit town, later: hour)
@@ -465,7 +456,7 @@ test "a seam that's ahead is planned away when another slab's truck is retimed" 
 
 test "a pour that ran dry long ago waits for enough trucks, so as not to get two seams" {
   var town = one_street()
-  _ = outline(edit town, plot(6, 6, 3, 2))
+  _ = town.outline_slab(plot(6, 6, 3, 2), true)
   run_for(edit town, 14 * minute)
   town.works.cancel(1)
   for _ in 0..hour {
@@ -474,7 +465,7 @@ test "a pour that ran dry long ago waits for enough trucks, so as not to get two
   }
 
   // All but the first truck are taken for two hours.
-  (slab, now) = (outline(edit town, plot(8, 10, 4, 2)), town.now())
+  (slab, now) = (town.outline_slab(plot(8, 10, 4, 2), true), town.now())
   expect town.works.book(slab, List.filled_by(4, k => Trip {
     slab,
     plant: 0,
@@ -566,7 +557,7 @@ test "rescuing one slab leaves every other running pour its trucks and its times
 test "a new slab is booked at once, and unbooked if its road closes before anything is mixed" {
   var town = one_street()
   run_for(edit town, 7)
-  slab = outline(edit town, plot(13, 6, 3, 2))
+  slab = town.outline_slab(plot(13, 6, 3, 2), true)
   review(edit town)
   expect town.works.shortfall(slab) == 0
 
@@ -578,7 +569,7 @@ test "a new slab is booked at once, and unbooked if its road closes before anyth
 test "a pour that's running late takes the trucks of one that hasn't begun" {
   var town = pour_under_way()
   run_for(edit town, 3 * minute)
-  waiting = outline(edit town, plot(8, 1, 6, 4))
+  waiting = town.outline_slab(plot(8, 1, 6, 4), true)
   review(edit town)
   starts_at = forecast.chain_for(waiting, town)[0].pour_at
   loading = town.trucks.first_where(truck => truck.job == :loading) else panic("none is loading")
@@ -590,8 +581,8 @@ test "a pour that's running late takes the trucks of one that hasn't begun" {
 
 test "a slab that's behind a long pour says that it's waiting for trucks" {
   var town = one_street()
-  _ = outline(edit town, plot(10, 6, 8, 8))
-  waiting = outline(edit town, plot(11, 1, 6, 4))
+  _ = town.outline_slab(plot(10, 6, 8, 8), true)
+  waiting = town.outline_slab(plot(11, 1, 6, 4), true)
   run_for(edit town, hour)
   expect town.sites[waiting].holdup == :trucks_busy
 }
@@ -600,10 +591,11 @@ test "trucks that are cut off from their plant aren't booked until they can get 
   var town = one_street()
   town.pave(tile(16, 5).path_to(tile(33, 5)))
   town.pave(tile(1, 5).path_to(tile(1, 23)) + tile(1, 23).path_to(tile(28, 23)))
-  _ = outline(edit town, plot(31, 6, 5, 2))
+  _ = town.outline_slab(plot(31, 6, 5, 2), true)
   run_for(edit town, 76 * minute)
   town.toggle_closure(tile(4, 5))
-  (near, far) = (outline(edit town, plot(2, 7, 2, 2)), outline(edit town, plot(26, 21, 2, 2)))
+  (near, far) =
+    (town.outline_slab(plot(2, 7, 2, 2), true), town.outline_slab(plot(26, 21, 2, 2), true))
   review(edit town)
   expect town.works.diary.trips.values().map(trip => trip.free_at) == List.filled(5, indefinitely)
   expect booking.need_of(near, town).carriers.is_empty()

@@ -26,9 +26,10 @@ fn loads_on_the_way(count: Int) -> Town {
   town
 }
 
-fn run_to(edit town: Town, minutes: Int) {
+// Only the drivers are at work, so nothing is booked again or forecast.
+fn drive_until(edit town: Town, tick: Int) {
   _ = survey.update(edit town)
-  while town.now() < minutes * minute {
+  while town.now() < tick {
     town.works.tick()
     step(edit town)
   }
@@ -38,7 +39,7 @@ test "a truck loads, drives, pours, drives back and washes out, each in its own 
   var town = loads_on_the_way(2), changes = List<(Int, Job)>()
   for minutes in 0..60 {
     before = town.trucks[0].job
-    run_to(edit town, minutes)
+    drive_until(edit town, minutes * minute)
     if town.trucks[0].job != before { changes.push((minutes, town.trucks[0].job)) }
   }
 
@@ -50,32 +51,32 @@ test "a truck loads, drives, pours, drives back and washes out, each in its own 
 
 test "a truck that comes early queues a tile short of the pump" {
   var town = loads_on_the_way(2)
-  run_to(edit town, 25)
+  drive_until(edit town, 25 * minute)
   expect town.trucks[1].is_held_up and town.trucks[1].is_at(tile(9, 5))
-  run_to(edit town, 60)
+  drive_until(edit town, 60 * minute)
   expect town.slab(1).is_finished() and town.works.returned == 0
 }
 
 test "trucks queue at a barrier, and take their loads back when they expire" {
   var town = loads_on_the_way(2)
   town.toggle_closure(tile(8, 5))
-  run_to(edit town, 40)
+  drive_until(edit town, 40 * minute)
   expect town.trucks[0].is_at(tile(7, 5)) and town.trucks[1].is_at(tile(6, 5))
-  run_to(edit town, 90)
+  drive_until(edit town, 90 * minute)
   expect town.works.placed() == 0 and town.works.returned == 16
   expect town.plants[0].returned == 16 and town.sites[1].returned == 16
 }
 
 test "a load that expires while it's being poured is stopped partway" {
   var town = loads_on_the_way(3)
-  run_to(edit town, 16)
+  drive_until(edit town, 16 * minute)
   town.toggle_closure(tile(8, 5))
-  run_to(edit town, 58)
+  drive_until(edit town, 58 * minute)
   town.toggle_closure(tile(8, 5))
   _ = survey.update(edit town)
   _ = forecast.update(edit town)
   expected = forecast.chain_for(1, town).map(trip => (trip.pour_at, Int(trip.units)))
-  run_to(edit town, 120)
+  drive_until(edit town, 120 * minute)
 
   // The second truck is at the pump from minute 61, and its load expires at 65. The third moves up
   // at 66.5, and its load expires at 69.
@@ -86,10 +87,10 @@ test "a load that expires while it's being poured is stopped partway" {
 
 test "the forecast knows when a truck that has to queue will pour" {
   var town = loads_on_the_way(2)
-  run_to(edit town, 12)
+  drive_until(edit town, 12 * minute)
   _ = forecast.update(edit town)
   expected = forecast.chain_for(1, town).map(trip => trip.pour_at)
-  run_to(edit town, 60)
+  drive_until(edit town, 60 * minute)
   expect expected == [17 * minute, 30 * minute]
   expect town.slab(1).bands().map(band => band.first.placed_at) == expected
 }
@@ -112,10 +113,10 @@ test "the forecast knows that a load will queue behind a spare truck that's stil
   })
 
   expect town.works.book(slab, chain)
-  run_to(edit town, 15)
+  drive_until(edit town, 15 * minute)
   forecast.update_slab(slab, edit town)
   expected = forecast.chain_for(slab, town)[1..].map(trip => trip.pour_at)
-  run_to(edit town, 60)
+  drive_until(edit town, 60 * minute)
   expect expected == [28 * minute, 41 * minute]
   expect town.slab(slab).bands()[1..].map(band => band.first.placed_at) == expected
 }
@@ -139,22 +140,22 @@ test "two trucks that reach a pump at the same tick pour one after the other" {
   })
 
   expect town.works.book(slab, chain)
-  run_to(edit town, 18)
+  drive_until(edit town, 18 * minute)
   expect town.trucks.count(truck => truck.is_at(tile(11, 5))) == 2
-  run_to(edit town, 60)
+  drive_until(edit town, 60 * minute)
   expect town.slab(slab).bands().map(band => (band.first.truck, band.units)) == [(1, 8), (6, 8)]
 }
 
 test "a road can't be cleared from under a truck" {
   var town = loads_on_the_way(2)
-  run_to(edit town, 13)
+  drive_until(edit town, 13 * minute)
   expect town.clear(tile(6, 5)) fails Refusal.truck_on_road
   expect town.clear(tile(8, 5)) succeeds
 }
 
 test "a pump stays put once concrete is on its way, even if a better road is drawn" {
   var town = loads_on_the_way(2)
-  run_to(edit town, 5)
+  drive_until(edit town, 5 * minute)
   town.toggle_closure(tile(10, 5))
   town.pave([tile(9, 4), tile(10, 4), tile(11, 4)])
   expect survey.update(edit town) == :supply and town.sites[1].gate() == tile(11, 5)

@@ -1,13 +1,7 @@
 import shading { vec2 }
 import ../rules/timing { hour, minute }
-import ./samples { plot, tile }
+import ./samples { plot, quiet_world, tile }
 import ./tools { Stroke, Tool }
-
-fn quiet_world() -> World {
-  var world = World.new(1)
-  world.council.is_active = false
-  world
-}
 
 fn use(tool: Tool, edit world: World, x: F32, y: F32) {
   Stroke { tool, from: vec2(x, y), to: vec2(x, y) }.apply(edit world) catch e {

@@ -9,8 +9,9 @@ import ./inspector { run_checked, run_on_time, run_to_the_end }
 import ./journey
 import ./orders
 import ./planner
+import ./player { choose_plant, held_and_set_again }
 import ./report
-import ./samples { busy_town, held_and_set_again, outline_anywhere, plot, tile }
+import ./samples { busy_town, outline_anywhere, plot, tile }
 import ./undo
 
 type X = Int where -1 <= it <= 36
@@ -326,8 +327,7 @@ fn expect_no_gain_from_holding(seed: Int) {
     if (given.set_time() else 0) <= town.now() { continue }
     for only in town.plants.keys().filter(plant => given.plant != plant) {
       var changed = copy town
-      orders.set_plant(id, only, edit changed)
-      dispatcher.review(edit changed)
+      choose_plant(edit changed, only, slab: id)
       afresh = forecast.chain_for(id, held_and_set_again(id, copy changed))
       expect afresh.is_empty() or changed.works.shortfall(id) == 0
       expect changed.is_running(id)

@@ -2,72 +2,26 @@
 import ../rules/diary { Trip }
 import ../rules/timing { day, minute }
 import ./dispatcher
-import ./grid { Plot }
 import ./inspector { run_on_time, run_to, run_to_the_end }
 import ./plant
-import ./report
+import ./player {
+  amber, booked_start, card, choose_plant, choose_start, cobalt, draw_road, loads, ours, outcome,
+  outline, place_plant, toggle, with_the_slab,
+}
 import ./samples { at, plot, quiet_afternoon, tile }
 import ./schedule
 
-// The opening town has three slabs of its own.
-const ours = 4
-const amber = 0
-const cobalt = 1
+// ## On hold
 
-// As on the page, the dispatcher answers each of these at once.
-fn outline(edit town: Town, where_to: Plot) -> Int {
-  id = town.outline_slab(where_to, true) catch e { panic("{e.reason}") }
-  dispatcher.review(edit town)
-  id
-}
-
-fn choose_start(edit town: Town, start: Start, slab: Int = ours) {
-  set_start(slab, start, edit town)
-  dispatcher.review(edit town)
-}
-
-fn choose_plant(edit town: Town, only: Int?, slab: Int = ours) {
-  set_plant(slab, only, edit town)
-  dispatcher.review(edit town)
-}
-
-fn toggle(edit town: Town, x: Int, y: Int) {
-  town.toggle_closure(tile(x, y))
-  dispatcher.review(edit town)
-}
-
-fn draw_road(edit town: Town, from: (Int, Int), to: (Int, Int)) {
-  town.pave(tile(from.0, from.1).path_to(tile(to.0, to.1)))
-  dispatcher.review(edit town)
-}
-
-// It takes 48 units.
-fn with_the_slab(is_held: Bool = false) -> Town {
+fn with_new_slabs_held() -> Town {
   var town = quiet_afternoon()
-  town.holds_new_slabs = is_held
+  town.holds_new_slabs = true
   _ = outline(edit town, plot(17, 3, 3, 4))
   town
 }
 
-fn card(town: Town, slab: Int = ours) -> report.Pour {
-  report.pours_in(town).first_where(pour => pour.id == slab) else panic("it has no card")
-}
-
-// Runs to the end, and returns the slab's units, its seams, and all the units that went back.
-fn outcome(edit town: Town, slab: Int = ours) -> (Int, Int, Int) {
-  run_to_the_end(edit town)
-  (town.slab(slab).units.size, town.slab(slab).seams(), town.works.returned)
-}
-
-// The truck of each load, and when it placed its first unit.
-fn loads(town: Town, slab: Int = ours) -> List<(Int, Int)> {
-  town.slab(slab).bands().map(band => (band.first.truck, band.first.placed_at))
-}
-
-// ## On hold
-
 test "a slab that begins held has nothing booked or mixed until it's let go" {
-  var town = with_the_slab(is_held: true)
+  var town = with_new_slabs_held()
   mixed = town.works.mixed
   expect card(town).status == "On hold" and card(town).mood == :waiting
   expect schedule.rows_in(town).all(row => row.bars.is_empty())
@@ -80,7 +34,7 @@ test "a slab that begins held has nothing booked or mixed until it's let go" {
 }
 
 test "only the player's slabs begin held, and they say so whatever else they lack" {
-  var town = with_the_slab(is_held: true)
+  var town = with_new_slabs_held()
   councils = town.outline_slab(plot(23, 13, 4, 3), false)
   roadless = outline(edit town, plot(1, 0, 3, 3))
   expect card(town, slab: councils).status == "Booked to start at 14:17"
@@ -123,18 +77,12 @@ test "a slab can be held at any tick until its first unit is placed, and not aft
 
 // ## From one plant
 
-fn with_the_slab_from(only: Int) -> Town {
-  var town = with_the_slab()
-  choose_plant(edit town, only)
-  town
-}
-
 fn plants_in(town: Town) -> Set<Int> {
   Set.of(loads(town).map(((truck, _)) => plant.of_truck(truck)))
 }
 
 test "a slab that's Amber only is poured by Amber's trucks, though Cobalt is nearer" {
-  var town = with_the_slab_from(amber)
+  var town = with_the_slab(only: amber)
   mixed = town.works.mixed
   expect card(town).only_plant == amber and town.sites[ours].gate() == tile(18, 7)
   expect outcome(edit town) == (48, 0, 0) and town.works.mixed == mixed + 48
@@ -154,7 +102,7 @@ test "the pump goes by the chosen plant alone" {
 }
 
 test "a slab that its plant can't reach names that plant" {
-  var town = with_the_slab_from(amber)
+  var town = with_the_slab(only: amber)
   for y in [9, 13] { toggle(edit town, 5, y) }
   expect card(town).status == "No open road from Amber"
 
@@ -181,7 +129,7 @@ test "a road that's drawn over a closure doesn't open it, but a new bridge is a 
 }
 
 test "a slab whose plant is cleared needs it, after a road, and a new one of that name serves it" {
-  var town = with_the_slab_from(amber)
+  var town = with_the_slab(only: amber)
   roadless = outline(edit town, plot(1, 0, 3, 3))
   choose_plant(edit town, amber, slab: roadless)
   town.clear(tile(2, 11))
@@ -205,7 +153,7 @@ test "loads that are mixed go back only if their plant is ruled out" {
 
 // Truck 9 is sent the long way round, and only Amber could bridge the pause.
 fn cobalt_slab_with_late_load() -> Town {
-  var town = with_the_slab_from(cobalt)
+  var town = with_the_slab(only: cobalt)
   run_to(edit town, at(14, 50))
   toggle(edit town, 22, 7)
   expect card(town).status == "Seam ahead: a pause of 23 min"
@@ -246,7 +194,7 @@ test "a card says that another plant could save the pour for just as long as tha
 }
 
 test "another plant could save a pour that's cut off from its own, unless that's cut off too" {
-  var town = with_the_slab_from(amber)
+  var town = with_the_slab(only: amber)
   run_to(edit town, at(14, 30))
   expect not card(town).could_be_saved
   for y in [9, 13] { toggle(edit town, 5, y) }
@@ -262,33 +210,27 @@ test "another plant could save a pour that's cut off from its own, unless that's
 
 // ## At a set time
 
-fn with_the_slab_at(tick: Int) -> Town {
-  var town = with_the_slab()
-  choose_start(edit town, :at(tick))
-  town
-}
-
 // When the first load was mixed, and when its first unit was placed.
 fn first_unit(town: Town, slab: Int = ours) -> (Int, Int) {
   (town.slab(slab).units[0].mixed_at, town.slab(slab).units[0].placed_at)
 }
 
 test "a slab with a set time is booked at once, and begins at that very tick" {
-  var town = with_the_slab_at(at(16, 0))
+  var town = with_the_slab(start: :at(at(16, 0)))
   expect card(town).status == "Booked to start at 16:00"
   expect outcome(edit town) == (48, 0, 0) and first_unit(town) == (at(15, 37), at(16, 0))
   expect town.slab(ours).last_placed_at() == at(17, 28)
 }
 
 test "a slab that's set for too soon says when it will start, and when it was asked for" {
-  var town = with_the_slab_at(at(14, 15))
+  var town = with_the_slab(start: :at(at(14, 15)))
   run_to(edit town, at(14, 20))
   expect card(town).status == "Booked to start at 14:23, asked for 14:15"
   expect outcome(edit town) == (48, 0, 0) and first_unit(town).1 == at(14, 23, 15)
 }
 
 test "a start is tomorrow's until midnight" {
-  var town = with_the_slab_at(day + at(9, 0))
+  var town = with_the_slab(start: :at(day + at(9, 0)))
   expect card(town).status == "Booked to start at 09:00 tomorrow"
   run_to(edit town, day)
   expect card(town).status == "Booked to start at 09:00"
@@ -332,7 +274,7 @@ test "of two slabs that need the same trucks, the earlier time comes first, and 
 }
 
 test "a set time takes no truck from a running pour, and is booked however long that takes" {
-  var town = with_the_slab_from(amber)
+  var town = with_the_slab(only: amber)
   choose_start(edit town, :held)
   long = outline(edit town, plot(29, 13, 7, 3))
   choose_plant(edit town, amber, slab: long)
@@ -390,7 +332,7 @@ test "a load that's waiting goes back for a later time, and is poured for a soon
 }
 
 test "a load that's mixed is kept for the very time that it's booked to start" {
-  var town = with_the_slab_at(at(15, 0))
+  var town = with_the_slab(start: :at(at(15, 0)))
   run_to(edit town, at(14, 40))
   set_start(ours, :soon, edit town)
   choose_start(edit town, :at(at(15, 0)))
@@ -428,10 +370,6 @@ test "a set start is kept when a later load, that was mixed before the first, ru
 
 // ## From any plant
 
-fn booked_start(town: Town, slab: Int) -> Int {
-  forecast.chain_for(slab, town).first()?.pour_at else panic("it isn't booked")
-}
-
 test "a slab is booked at once from an idle plant, while a nearer one is busy for hours" {
   var town = quiet_afternoon()
   long = outline(edit town, plot(6, 12, 8, 4))
@@ -448,7 +386,7 @@ test "with no orders, a slab doesn't wait for a near plant when a far one could 
   var town = quiet_afternoon()
   (first, second) = (outline(edit town, plot(7, 12, 7, 3)), outline(edit town, plot(0, 3, 2, 7)))
   expect card(town, slab: first).status == "Booked to start at 14:26"
-  expect booked_start(town, second) < at(14, 40)
+  expect booked_start(town, slab: second) < at(14, 40)
 
   expect outcome(edit town, slab: first) == (84, 0, 0) and town.slab(second).seams() == 0
   expect first_unit(town, slab: first).1 < at(14, 27)
@@ -462,8 +400,7 @@ test "a slab that's too far is booked once a nearer plant is placed, which takes
   _ = outline(edit town, plot(1, 8, 2, 2))
   expect card(town).status == "Too far: needs a nearer plant"
 
-  town.build_plant(plot(8, 3, 4, 4))
-  dispatcher.review(edit town)
+  place_plant(edit town, plot(8, 3, 4, 4))
   expect town.plants[amber].plot == plot(8, 3, 4, 4) and plant.names[amber] == "Amber"
   expect card(town).status == "Booked to start at 14:17"
   expect outcome(edit town) == (16, 0, 0) and loads(town).map(((truck, _)) => truck) == [1, 2]
@@ -488,7 +425,7 @@ test "a slab whose one good load can't be followed is booked afresh as soon as i
   choose_plant(edit town, amber)
   expect card(town).status == "Booked to start at 16:44, asked for 15:15"
 
-  starts_at = booked_start(town, ours)
+  starts_at = booked_start(town)
   run_to_the_end(edit town)
   expect [4, 5, 6].map(id => first_unit(town, slab: id).1) == [starts_at, at(16, 0), at(15, 0)]
   expect [4, 5, 6].all(id => town.slab(id).is_finished() and town.slab(id).seams() == 0)
@@ -505,7 +442,7 @@ test "it's the same if the plant is chosen first, and the time is set afterward"
 }
 
 test "a set start keeps the loads that its new plant can follow" {
-  var town = with_the_slab_at(at(15, 0))
+  var town = with_the_slab(start: :at(at(15, 0)))
   run_to(edit town, at(14, 55))
   choose_plant(edit town, cobalt)
   expect outcome(edit town) == (48, 0, 0) and first_unit(town) == (at(14, 37), at(15, 0))

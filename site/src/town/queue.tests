@@ -2,18 +2,12 @@
 import random
 import ../rules/diary { Trip }
 import ../rules/timing { indefinitely, minute }
-import ./dispatcher
 import ./drivers
 import ./grid { Side }
 import ./inspector { run_checked, run_to, run_to_the_end }
+import ./player { toggle }
 import ./samples { at, one_street, outline_anywhere, plot, quiet_morning, tile }
 import ./survey
-
-// As on the page, the dispatcher answers at once.
-fn toggle(edit town: Town, x: Int, y: Int) {
-  town.toggle_closure(tile(x, y))
-  dispatcher.review(edit town)
-}
 
 // Truck 1 has been sent the long way round to Ball court 2, and truck 2 is about to follow it.
 fn ball_court_with_late_load() -> Town {

@@ -1,6 +1,6 @@
 import ../rules/timing { hour }
 import ./dispatcher
-import ./samples { one_street, plot, quiet_afternoon, tile }
+import ./samples { one_street, plot, quiet_afternoon, run_for, tile }
 
 // Six loads for a slab whose gate is nine tiles from the plant.
 fn town_after(ticks: Int) -> Town {
@@ -8,10 +8,6 @@ fn town_after(ticks: Int) -> Town {
   _ = town.outline_slab(plot(11, 6, 4, 3), true) catch _ { panic("no room") }
   run_for(edit town, ticks)
   town
-}
-
-fn run_for(edit town: Town, ticks: Int) {
-  for _ in 0..ticks { dispatcher.step(edit town) }
 }
 
 // The status, and a letter for each link, with a bar for a seam.

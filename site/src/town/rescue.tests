@@ -1,58 +1,28 @@
 // Spare trucks are sent ahead of a late load.
 import ../rules/timing { ticks_per_unit }
 import ./dispatcher
-import ./grid { Plot }
 import ./inspector { run_checked, run_to, run_to_the_end }
 import ./plant
-import ./report
+import ./player { amber, card, loads, ours, outcome, outline, place_plant, toggle, with_the_slab }
 import ./samples { at, plot, quiet_afternoon, tile }
 import ./schedule
 import ./town { Town }
 
-// The opening town has three slabs of its own, and two plants.
-const ours = 4
-const amber = 0
+// The opening town has two plants of its own.
 const new_plant = 2
 
-fn afternoon_with(outline: Plot) -> Town {
-  var town = quiet_afternoon()
-  _ = town.outline_slab(outline, true) catch e { panic("{e.reason}") }
-  town
-}
-
-// As on the page, the dispatcher answers at once.
-fn toggle(edit town: Town, x: Int, y: Int) {
-  town.toggle_closure(tile(x, y))
-  dispatcher.review(edit town)
-}
-
-fn place_plant(edit town: Town, lot: Plot) {
-  town.build_plant(lot)
-  dispatcher.review(edit town)
-}
-
-fn status(town: Town) -> Text { report.pours_in(town)[0].status }
-
-// Runs to the end, and returns the slab's units, its seams, and the units that went back.
-fn outcome(edit town: Town) -> (Int, Int, Int) {
-  run_to_the_end(edit town)
-  (town.slab(ours).units.size, town.slab(ours).seams(), town.sites[ours].returned)
-}
-
-// The truck of each load that began after `since`, and when it did.
+// The loads that began after `since`.
 fn loads_after(since: Int, town: Town) -> List<(Int, Int)> {
-  town.slab(ours)
-    .bands()
-    .map(band => (band.first.truck, band.first.placed_at))
-    .filter(((_, placed_at)) => placed_at > since)
+  loads(town).filter(((_, placed_at)) => placed_at > since)
 }
 
 // The last unit was placed at 14:58:45, and truck 6 can't arrive until 15:43:45.
 fn south_slab_with_late_load() -> Town {
-  var town = afternoon_with(plot(23, 13, 4, 3))
+  var town = quiet_afternoon()
+  _ = outline(edit town, plot(23, 13, 4, 3))
   run_to(edit town, at(15, 0))
   toggle(edit town, 27, 16)
-  expect status(town) == "Seam ahead: a pause of 45 min"
+  expect card(town).status == "Seam ahead: a pause of 45 min"
   town
 }
 
@@ -61,10 +31,10 @@ test "a plant that's placed by the pump sends a load ahead of the late one" {
     var town = south_slab_with_late_load()
     run_to(edit town, placed_at)
     place_plant(edit town, plot(22, 17, 4, 4))
-    expect status(town).starts_with("Pouring until")
+    expect card(town).status.starts_with("Pouring until")
 
     // Five of truck 6's units expire on the way.
-    expect outcome(edit town) == (48, 0, 5)
+    expect outcome(edit town) == (48, 0, 5) and town.sites[ours].returned == 5
     (truck, poured_at) = loads_after(at(15, 0), town)[0]
     expect plant.of_truck(truck) == new_plant and poured_at <= at(15, 18, 45)
   }
@@ -81,7 +51,7 @@ fn pours_on_board(town: Town) -> List<(Int, Int)> {
 test "the card's links and the board show the new order at once" {
   var town = south_slab_with_late_load()
   place_plant(edit town, plot(22, 17, 4, 4))
-  links = report.pours_in(town)[0].links[3..]
+  links = card(town).links[3..]
   expect links.map(link => (link.state, link.plant, link.has_seam)) == [
     (:booked, new_plant, false),
     (:rolling, 1, false),
@@ -97,14 +67,14 @@ test "a plant that's placed a minute too late mixes nothing extra" {
   var town = south_slab_with_late_load()
   run_to(edit town, at(15, 8))
   place_plant(edit town, plot(22, 17, 4, 4))
-  expect status(town) == "Seam ahead: a pause of 45 min"
-  expect outcome(edit town) == (48, 1, 5)
+  expect card(town).status == "Seam ahead: a pause of 45 min"
+  expect outcome(edit town) == (48, 1, 5) and town.sites[ours].returned == 5
   expect loads_after(at(15, 0), town)[0] == (6, at(15, 43, 45))
 }
 
 // Truck 8 places its last unit at 15:04:45, and the closure sends truck 9 the long way round.
 fn north_slab_closed_at(tick: Int) -> Town {
-  var town = afternoon_with(plot(17, 3, 3, 4))
+  var town = with_the_slab()
   run_to(edit town, tick)
   toggle(edit town, 22, 7)
   town
@@ -113,8 +83,8 @@ fn north_slab_closed_at(tick: Int) -> Town {
 test "an idle plant that's 17 tiles away bridges the pause, and the late load pours next" {
   var town = north_slab_closed_at(at(14, 50))
   expect outcome(edit town) == (48, 0, 0)
-  loads = loads_after(at(15, 5), town)
-  expect plant.of_truck(loads[0].0) == amber and loads[0].1 <= at(15, 24, 45) and loads[1].0 == 9
+  later = loads_after(at(15, 5), town)
+  expect plant.of_truck(later[0].0) == amber and later[0].1 <= at(15, 24, 45) and later[1].0 == 9
 }
 
 test "nothing is wasted if the road opens again, whether or not the spare truck has been loaded" {
@@ -127,7 +97,7 @@ test "nothing is wasted if the road opens again, whether or not the spare truck 
 }
 
 test "while nothing is late, no spare truck is sent" {
-  var town = afternoon_with(plot(17, 3, 3, 4))
+  var town = with_the_slab()
   expect outcome(edit town) == (48, 0, 0)
   trucks = [6, 7, 8, 9, 6, 7]
   expect loads_after(0, town)
@@ -142,7 +112,7 @@ test "a pause of exactly 20 minutes is in time, and one that's a tick longer isn
   // After the later closure, the last of truck 9's units expires.
   for (closed_at, expired) in [(at(14, 58, 45), 0), (at(15, 0), 1)] {
     var town = north_slab_closed_at(closed_at)
-    expect outcome(edit town) == (48, 1, expired)
+    expect outcome(edit town) == (48, 1, expired) and town.sites[ours].returned == expired
     expect loads_after(at(15, 5), town)[0].0 == 9
   }
 }
@@ -150,22 +120,21 @@ test "a pause of exactly 20 minutes is in time, and one that's a tick longer isn
 test "from when a seam is made, the slab's card says so, and how the pour is going" {
   var town = north_slab_closed_at(at(15, 0))
   run_to(edit town, at(15, 37, 30))
-  expect status(town) == "Seam ahead: a pause of 33 min"
+  expect card(town).status == "Seam ahead: a pause of 33 min"
   run_to(edit town, at(15, 37, 45))
   while not town.slab(ours).is_finished() {
-    expect status(town) == "1 seam so far. Pouring until 16:22"
-    expect report.pours_in(town)[0].mood == :scarred
+    expect card(town).status == "1 seam so far. Pouring until 16:22"
+    expect card(town).mood == :scarred
     run_checked(edit town, 1)
   }
 
-  expect status(town) == "1 seam"
+  expect card(town).status == "1 seam"
 }
 
 test "a rescue takes the trucks and loading times of a slab that's waiting" {
-  var town = afternoon_with(plot(17, 3, 3, 4))
+  var town = with_the_slab()
   run_to(edit town, at(14, 50))
-  waiting = town.outline_slab(plot(6, 13, 8, 3), true)
-  dispatcher.review(edit town)
+  waiting = outline(edit town, plot(6, 13, 8, 3))
   expect town.works.diary.trips.any(
     (_, trip) => trip.plant == amber and trip.load_at == at(14, 50, 15)
   )
@@ -180,12 +149,12 @@ test "a rescue takes the trucks and loading times of a slab that's waiting" {
 
 test "a new road or a reopened one brings a spare truck that had no way to come" {
   for is_reopened in [true, false] {
-    var town = afternoon_with(plot(17, 3, 3, 4))
+    var town = with_the_slab()
     for y in [9, 13] { toggle(edit town, 5, y) }
     run_to(edit town, at(14, 50))
     toggle(edit town, 22, 7)
     run_to(edit town, at(14, 55))
-    expect status(town) == "Seam ahead: a pause of 23 min"
+    expect card(town).status == "Seam ahead: a pause of 23 min"
 
     if is_reopened {
       town.toggle_closure(tile(5, 9))
@@ -194,18 +163,18 @@ test "a new road or a reopened one brings a spare truck that had no way to come"
     }
 
     dispatcher.review(edit town)
-    expect status(town).starts_with("Pouring until") and outcome(edit town) == (48, 0, 0)
+    expect card(town).status.starts_with("Pouring until") and outcome(edit town) == (48, 0, 0)
   }
 }
 
-// A slab of so many `loads`, three tiles from its plant. The second load is sent 49 tiles round,
+// A slab of `load_count` loads, three tiles from its plant. The second load is sent 49 tiles round,
 // and will come 51 minutes after the first is done, which is too long for one load to bridge.
-fn long_way_round(loads: Int) -> Town {
+fn long_way_round(load_count: Int) -> Town {
   var town = Town.new(0)
   town.build_plant(plot(1, 1, 4, 4))
   corners = [tile(6, 5), tile(0, 5), tile(0, 20), tile(10, 20), tile(10, 4), tile(6, 4)]
   for k in 1..corners.size { town.pave(corners[k - 1].path_to(corners[k])) }
-  _ = town.outline_slab(plot(6, 6, 2, loads), true)
+  _ = town.outline_slab(plot(6, 6, 2, load_count), true)
   run_to(edit town, at(0, 16))
   toggle(edit town, 4, 5)
   town
@@ -226,7 +195,7 @@ test "a long pause is bridged by several loads" {
 test "a spare truck that fills the slab is sent, though all of the late load then goes back" {
   var town = long_way_round(2)
   place_plant(edit town, plot(7, 0, 4, 4))
-  expect report.pours_in(town)[0].links.map(link => link.plant) == [0, 1]
+  expect card(town, slab: 1).links.map(link => link.plant) == [0, 1]
   expect pours_on_board(town).map(((truck, _)) => truck) == [1, 6]
   run_to_the_end(edit town)
   expect town.slab(1).is_finished() and town.slab(1).seams() == 0 and town.works.returned == 8

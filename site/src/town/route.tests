@@ -1,4 +1,4 @@
-fn tile(x: Int, y: Int) -> Tile { Tile { x, y } }
+import ./samples { tile }
 
 // A loop of road round a block, whose corners are (0, 0) and (4, 2).
 fn ring_road() -> Land {

@@ -1,14 +1,12 @@
 // A small town for tests to build on.
 import random { Rng }
 import shading { vec2 }
-import ../rules/order { Start }
 import ../rules/timing { hour, minute }
 import ./council { Council }
 import ./dispatcher
 import ./dog { Dog }
 import ./grid { Plot, Tile }
 import ./opening
-import ./orders
 import ./town { Town }
 import ./world { World }
 
@@ -20,6 +18,11 @@ pub fn tile(x: Int, y: Int) -> Tile { Tile { x, y } }
 
 pub fn plot(left: Int, top: Int, width: Int, height: Int) -> Plot {
   Plot { left, top, width, height }
+}
+
+// Runs the town without the inspector, who is slow and objects to tampering.
+pub fn run_for(edit town: Town, ticks: Int) {
+  for _ in 0..ticks { dispatcher.step(edit town) }
 }
 
 // One plant, whose gate at (3, 5) is on a street that runs east to (16, 5).
@@ -51,16 +54,6 @@ pub fn outline_anywhere(edit town: Town, edit rng: Rng) -> Int? {
   none
 }
 
-// As on the page, the dispatcher answers each order at once.
-pub fn held_and_set_again(slab: Int, take town: Town) -> Town {
-  for start in [Start.held, town.order_of(slab).start] {
-    orders.set_start(slab, start, edit town)
-    dispatcher.review(edit town)
-  }
-
-  town
-}
-
 // A world round a town, with no council, and the dog far away.
 pub fn world_of(take town: Town) -> World {
   World {
@@ -71,13 +64,18 @@ pub fn world_of(take town: Town) -> World {
   }
 }
 
-// The opening town at 10:00, with no council.
-pub fn quiet_morning() -> Town { World.new(1).town }
+// The opening world at 10:00, with the council dismissed.
+pub fn quiet_world() -> World {
+  var world = World.new(1)
+  world.council.is_active = false
+  world
+}
+
+pub fn quiet_morning() -> Town { quiet_world().town }
 
 // The opening town at 14:00, where the council was dismissed at 10:00.
 pub fn quiet_afternoon() -> Town {
-  var world = World.new(1)
-  world.council.is_active = false
+  var world = quiet_world()
   world.run(F32(4 * hour))
   world.town
 }

@@ -6,8 +6,9 @@ import ./dispatcher
 import ./inspector { run_checked, run_to, run_to_the_end }
 import ./opening
 import ./orders
+import ./player { booked_start, choose_plant, held_and_set_again }
 import ./undo
-import ./samples { at, held_and_set_again, outline_anywhere, plot, quiet_afternoon, tile }
+import ./samples { at, outline_anywhere, plot, quiet_afternoon, tile }
 import ../rules/works
 
 // When each slab that has a set time was begun, or is booked to be.
@@ -152,15 +153,11 @@ test "a slab that's booked later than it asked moves up when trucks are freed" {
 
 // ## Choosing a plant
 
-fn booked_start(slab: Int, town: Town) -> Int {
-  forecast.chain_for(slab, town).first()?.pour_at else indefinitely
-}
-
 // A slab that was on hold is let go, with the other slabs' bookings and its pump just as they are.
 fn start_if_ordered(slab: Int, given: order.Order, take town: Town) -> Int {
   expect town.works.set_order(slab, given)
   booking.book_pour(slab, edit town)
-  booked_start(slab, town)
+  booked_start(town, slab: slab)
 }
 
 fn expect_any_plant_soonest(seed: Int) {
@@ -196,9 +193,8 @@ fn is_about_to_begin(slab: Int, town: Town) -> Bool {
 
 fn expect_no_wait_for_new_plant(slab: Int, only: Int?, take town: Town) {
   changed_at = town.now()
-  orders.set_plant(slab, only, edit town)
-  dispatcher.review(edit town)
-  afresh = booked_start(slab, held_and_set_again(slab, copy town))
+  choose_plant(edit town, only, slab: slab)
+  afresh = booked_start(held_and_set_again(slab, copy town), slab: slab)
   if afresh == indefinitely { return }
   expect town.works.shortfall(slab) == 0 and town.sites[slab].holdup is none
 

@@ -1,54 +1,22 @@
 // The player clears slabs and brings them back, in the opening town.
-import ../rules/order { Start }
 import ../rules/timing { day, hour }
-import ./grid { Plot }
 import ./inspector { run_to, run_to_the_end }
 import ./orders
-import ./report
+import ./player {
+  amber, card, choose_start, clear_at, clear_between, cobalt, loads, ours, outcome, outline, toggle,
+  with_the_slab,
+}
 import ./schedule
 import ./samples { at, plot, quiet_afternoon, quiet_morning, tile, world_of }
 import ./tools { Stroke }
 import ./world { World }
 import ./land
 
-// The opening town has three slabs of its own.
-const ours = 4
-const amber = 0
-const cobalt = 1
-
-// As on the page, the dispatcher answers each of these at once.
-fn drag(edit town: Town, from: (Int, Int), to: (Int, Int)) {
-  clear_along(tile(from.0, from.1).path_to(tile(to.0, to.1)), edit town)
-  dispatcher.review(edit town)
-}
-
-fn tap(edit town: Town, x: Int, y: Int) { drag(edit town, (x, y), (x, y)) }
-
-fn outline(edit town: Town, where_to: Plot, start: Start = :soon, only: Int? = none) -> Int {
-  id = town.outline_slab(where_to, true)
-  dispatcher.review(edit town)
-  orders.set_plant(id, only, edit town)
-  orders.set_start(id, start, edit town)
-  dispatcher.review(edit town)
-  id
-}
-
-// It takes 48 units.
-fn with_the_slab(start: Start = :soon, only: Int? = none) -> Town {
-  var town = quiet_afternoon()
-  _ = outline(edit town, plot(17, 3, 3, 4), start: start, only: only)
-  town
-}
-
-fn clear_the_slab(edit town: Town) { tap(edit town, 18, 4) }
+fn clear_the_slab(edit town: Town) { clear_at(edit town, 18, 4) }
 
 // Nothing has happened since the clear, so the town would be rewound. This tries a refit too.
 fn bring_back_each_way(edit town: Town) {
   if each(false, true) { refit(edit town) } else { bring_back(edit town) }
-}
-
-fn card(town: Town, slab: Int = ours) -> report.Pour {
-  report.pours_in(town).first_where(pour => pour.id == slab) else panic("it has no card")
 }
 
 // ## What's offered
@@ -57,7 +25,7 @@ test "a finished slab comes back hours later just as it was, and only once" {
   var town = quiet_afternoon()
   was = copy town
   expect not is_offered(town)
-  tap(edit town, 8, 9)
+  clear_at(edit town, 8, 9)
   expect town.sites.keys() == [2, 3] and is_offered(town)
 
   run_to(edit town, at(16, 0))
@@ -70,7 +38,7 @@ test "a finished slab comes back hours later just as it was, and only once" {
 
 test "one undo brings back all the slabs of a drag, and none of its roads or plants" {
   var town = quiet_afternoon()
-  drag(edit town, (2, 10), (16, 10))
+  clear_between(edit town, (2, 10), (16, 10))
   expect town.sites.keys() == [2]
   bring_back(edit town)
   expect town.sites.keys() == [1, 2, 3] and not town.plants.has(amber)
@@ -80,7 +48,7 @@ test "one undo brings back all the slabs of a drag, and none of its roads or pla
 test "a drag that's refused partway can be undone as far as it went" {
   var town = quiet_afternoon()
   town.start_roadworks(tile(14, 9), day)
-  expect drag(edit town, (8, 9), (16, 9)) fails Refusal.roadworks
+  expect clear_between(edit town, (8, 9), (16, 9)) fails Refusal.roadworks
   expect town.sites.keys() == [2, 3]
   bring_back(edit town)
   expect town.sites.keys() == [1, 2, 3]
@@ -88,7 +56,7 @@ test "a drag that's refused partway can be undone as far as it went" {
 
 test "only the last tap that broke up a slab is undone" {
   var town = quiet_afternoon()
-  for (x, y) in [(8, 9), (8, 18), (2, 7)] { tap(edit town, x, y) }
+  for (x, y) in [(8, 9), (8, 18), (2, 7)] { clear_at(edit town, x, y) }
   for _ in 0..2 {
     bring_back(edit town)
     expect town.sites.keys() == [2, 3] and not town.land.has_road(tile(2, 7))
@@ -97,13 +65,13 @@ test "only the last tap that broke up a slab is undone" {
 
 test "nothing comes back while a road is on the ground, and the offer stays" {
   var town = quiet_afternoon()
-  tap(edit town, 8, 9)
+  clear_at(edit town, 8, 9)
   town.pave(tile(9, 7).path_to(tile(9, 9)))
   was = copy town
   expect bring_back(edit town) fails Refusal.built_over
   expect town == was
 
-  for y in [8, 9] { tap(edit town, 9, y) }
+  for y in [8, 9] { clear_at(edit town, 9, y) }
   bring_back(edit town)
   expect town.sites.keys() == [1, 2, 3]
 }
@@ -113,7 +81,7 @@ test "a plant, a slab or a closed road on one slab's ground keeps the whole drag
   is_plant: Bool,
 ) {
   var town = quiet_afternoon()
-  drag(edit town, (8, 9), (16, 9))
+  clear_between(edit town, (8, 9), (16, 9))
   match cover {
     :built if is_plant => town.build_plant(plot(15, 11, 4, 4))
     :built => _ = outline(edit town, plot(15, 14, 2, 2))
@@ -134,7 +102,7 @@ test "a plant, a slab or a closed road on one slab's ground keeps the whole drag
 test "the offer outlasts days of the council's slabs growing over" {
   var world = World.new(1)
   own = world.town.outline_slab(plot(33, 21, 2, 2), true)
-  tap(edit world.town, 33, 21)
+  clear_at(edit world.town, 33, 21)
   world.run(F32(3 * day))
   expect not world.town.sites.has(1) and world.town.cleared.keys() == [own]
   bring_back(edit world.town)
@@ -144,8 +112,8 @@ test "the offer outlasts days of the council's slabs growing over" {
 test "a slab that's cleared while it grows over isn't offered, and doesn't end the offer" {
   var town = quiet_afternoon()
   town.sites[1].retired_at = town.now()
-  tap(edit town, 8, 18)
-  tap(edit town, 8, 9)
+  clear_at(edit town, 8, 18)
+  clear_at(edit town, 8, 9)
   bring_back(edit town)
   expect town.sites.keys() == [2, 3]
 }
@@ -198,17 +166,6 @@ fn pour_at_14_45() -> Town {
   town
 }
 
-// The truck of each load, and when it placed its first unit.
-fn loads(town: Town) -> List<(Int, Int)> {
-  town.slab(ours).bands().map(band => (band.first.truck, band.first.placed_at))
-}
-
-// Runs to the end, and returns the slab's units, its seams, and all the units that went back.
-fn outcome(edit town: Town, slab: Int = ours) -> (Int, Int, Int) {
-  run_to_the_end(edit town)
-  (town.slab(slab).units.size, town.slab(slab).seams(), town.works.returned)
-}
-
 test "a pour that's brought back at once goes on with the loads and bookings that it had" {
   var town = pour_at_14_45()
   board = schedule.rows_in(town)
@@ -250,7 +207,7 @@ fn three_for_cobalt() -> Town {
 test "a slab that's waiting gets its bookings back from one that has only been booked since" {
   var town = three_for_cobalt()
   booked = forecast.chain_for(5, town)
-  tap(edit town, 18, 4)
+  clear_at(edit town, 18, 4)
   expect forecast.chain_for(6, town).any(trip => booked.any(was => was.clashes_with(trip)))
   bring_back_each_way(edit town)
   expect forecast.chain_for(5, town) == booked
@@ -258,7 +215,7 @@ test "a slab that's waiting gets its bookings back from one that has only been b
 
 test "a pour that has set off with those trucks keeps them, and the slab is booked round it" {
   var town = three_for_cobalt()
-  tap(edit town, 18, 4)
+  clear_at(edit town, 18, 4)
   run_to(edit town, at(14, 8))
   booked = forecast.chain_for(6, town)
   bring_back(edit town)
@@ -277,7 +234,7 @@ test "a load that was going back before the clear isn't recalled" {
 test "a slab whose plant has been cleared since is booked from another" {
   var town = with_the_slab(start: :at(at(16, 0)))
   clear_the_slab(edit town)
-  tap(edit town, 30, 10)
+  clear_at(edit town, 30, 10)
   bring_back(edit town)
   expect outcome(edit town) == (48, 0, 0) and loads(town)[0] == (1, at(16, 0))
 }
@@ -385,8 +342,7 @@ test "a begun pour takes its trucks back from a set start, where it would otherw
   var town = with_the_slab(only: amber)
   other = outline(edit town, plot(29, 13, 7, 3), start: :held, only: amber)
   run_to(edit town, at(14, 30))
-  orders.set_start(other, :at(at(15, 30)), edit town)
-  dispatcher.review(edit town)
+  choose_start(edit town, :at(at(15, 30)), slab: other)
   (booked, status) = (forecast.chain_for(ours, town), card(town, slab: other).status)
   clear_the_slab(edit town)
   expect card(town, slab: other).status == "Booked to start at 15:30"
@@ -398,20 +354,15 @@ test "a begun pour takes its trucks back from a set start, where it would otherw
 
 // ## Undoing at once
 
-fn close(edit town: Town, x: Int, y: Int) {
-  town.toggle_closure(tile(x, y))
-  dispatcher.review(edit town)
-}
-
 fn statuses(town: Town) -> List<Text> { [2, 3].map(id => card(town, slab: id).status) }
 
 test "a pour gets back the trucks that a late one was booked when it was cleared" {
   var town = quiet_morning()
   run_to(edit town, at(10, 3))
-  for (x, y) in [(22, 7), (20, 16)] { close(edit town, x, y) }
+  for (x, y) in [(22, 7), (20, 16)] { toggle(edit town, x, y) }
   run_to(edit town, at(10, 10))
   var untouched = copy town
-  tap(edit town, 8, 18)
+  clear_at(edit town, 8, 18)
   bring_back(edit town)
   expect statuses(town) == ["Pouring until 11:31", "Seam ahead: a pause of 55 min"]
 
@@ -424,9 +375,9 @@ test "a pour gets back the trucks that a late one was booked when it was cleared
 test "a pour that the clear had spared a seam has it ahead again" {
   var town = quiet_morning()
   run_to(edit town, at(10, 12))
-  close(edit town, 5, 15)
+  toggle(edit town, 5, 15)
   was = statuses(town)
-  tap(edit town, 16, 9)
+  clear_at(edit town, 16, 9)
   expect card(town, slab: 2).status.starts_with("Pouring until")
 
   bring_back(edit town)
@@ -446,7 +397,7 @@ fn set_start_behind_the_car_park() -> Town {
 test "a set start that the clear had let move up goes back to what it was" {
   var town = set_start_behind_the_car_park()
   was = card(town).status
-  tap(edit town, 16, 9)
+  clear_at(edit town, 16, 9)
   expect card(town).status != was
 
   bring_back(edit town)
@@ -456,7 +407,7 @@ test "a set start that the clear had let move up goes back to what it was" {
 test "the ball and the switch don't spoil an undo at once, but a new road anywhere does" {
   for (is_road_drawn, car_park, start) in [(false, "12:17", "11:03"), (true, "12:28", "10:35")] {
     var world = world_of(set_start_behind_the_car_park())
-    tap(edit world.town, 16, 9)
+    clear_at(edit world.town, 16, 9)
     if is_road_drawn {
       make(:road, edit world.town)
     } else {
@@ -482,7 +433,7 @@ test "trees, a slab that's growing over and taps that do nothing don't spoil an 
   (was, tree) = (copy town, town.land.tiles_with(:tree)[0])
   clear_along([tree, tile(8, 9), tile(16, 9)], edit town)
   dispatcher.review(edit town)
-  tap(edit town, 16, 9)
+  clear_at(edit town, 16, 9)
   expect outline(edit town, plot(14, 9, 2, 2)) fails Refusal.no_room
 
   bring_back(edit town)
@@ -493,9 +444,9 @@ test "trees, a slab that's growing over and taps that do nothing don't spoil an 
 
 test "a second clear is undone to just where the first had left the pours" {
   var town = set_start_behind_the_car_park()
-  tap(edit town, 8, 18)
+  clear_at(edit town, 8, 18)
   was = copy town
-  tap(edit town, 16, 9)
+  clear_at(edit town, 16, 9)
   bring_back(edit town)
   expect town.works.diary == was.works.diary and town.sites == was.sites and not is_offered(town)
 }
