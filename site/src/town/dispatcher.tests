@@ -1,6 +1,6 @@
 import ../rules/timing { hour }
 import ./inspector { run_checked, run_on_time, run_to_the_end }
-import ./opening { Trouble, town_in }
+import ./random_play { Trouble, town_in }
 import ./samples { busy_town, one_street, plot, run_for, tile }
 import ./town { Refusal }
 

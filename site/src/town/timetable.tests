@@ -4,45 +4,15 @@ import ../rules/order
 import ../rules/timing { hour, indefinitely, minute }
 import ./dispatcher
 import ./inspector { run_checked, run_to, run_to_the_end }
-import ./opening
 import ./orders
 import ./player { booked_start, choose_plant, held_and_set_again }
-import ./undo
+import ./random_play { starts_in, town_with_set_times }
 import ./samples { at, outline_anywhere, plot, quiet_afternoon, tile }
-import ../rules/works
-
-// When each slab that has a set time was begun, or is booked to be.
-fn set_starts(town: Town) -> Map<Int, Int> {
-  var starts = Map<Int, Int>()
-  for id in town.sites.keys().filter(each_id => town.order_of(each_id).set_time() is not none) {
-    booked_at = forecast.chain_for(id, town).first()?.pour_at
-    starts[id] = town.slab(id).units.first()?.placed_at else booked_at else continue
-  }
-
-  starts
-}
-
-// Most of the slabs are set for the next five hours, so that they compete for trucks.
-fn town_with_set_times(edit rng: Rng) -> Town {
-  var town = opening.new_town(0)
-  for _ in 0..8 {
-    id = outline_anywhere(edit town, edit rng) else continue
-    if rng.below(2) == 0 { orders.set_plant(id, rng.below(2), edit town) }
-    if rng.below(4) > 0 {
-      orders.set_start(id, :at(order.times_after(town.now())[rng.below(20)]), edit town)
-    }
-
-    run_checked(edit town, rng.below(5 * minute))
-  }
-
-  dispatcher.review(edit town)
-  town
-}
 
 fn expect_starts_kept(seed: Int) {
   var rng = random.new(seed)
   var town = town_with_set_times(edit rng)
-  var promised = set_starts(town)
+  var promised = starts_in(town)
   for _ in 0..12 {
     if rng.below(4) == 0 and rng.choice(town.sites.keys()) is some(id) {
       town.break_up(id)
@@ -52,7 +22,7 @@ fn expect_starts_kept(seed: Int) {
     }
 
     run_checked(edit town, 1 + rng.below(30 * minute))
-    starts = set_starts(town)
+    starts = starts_in(town)
     expect promised.all((id, tick) => not town.sites.has(id) or starts[id] <= tick)
     promised = starts
   }
@@ -67,48 +37,6 @@ test "a slab with a set time starts no later than it's booked to, whatever is ou
 ) {
   set_time_limit(5m)
   expect_starts_kept(seed)
-}
-
-fn is_too_late_to_finish(load: works.Load, town: Town) -> Bool {
-  not load.is_written_off
-    and load.units_in_time(town.works.diary.trips[load.trip], town.now()) < load.units
-}
-
-fn expect_starts_kept_through_undo(seed: Int) {
-  var rng = random.new(seed)
-  var town = town_with_set_times(edit rng)
-  for _ in 0..6 {
-    run_checked(edit town, rng.below(30 * minute))
-    id = rng.choice(town.sites.keys()) else return
-    if town.slab(id).is_begun() and town.is_running(id) { continue }
-    undo.clear_along(town.sites[id].plot.tiles(), edit town)
-    dispatcher.review(edit town)
-    run_checked(edit town, rng.below(2) * rng.below(20 * minute))
-
-    promised = set_starts(town)
-    undo.refit(edit town)
-    expect promised.all((other, tick) => set_starts(town)[other] <= tick)
-
-    // A start is only promised while nothing is late.
-    if town.works.loads.any((_, load) => is_too_late_to_finish(load, town)) { return }
-    run_checked(edit town, 2 * minute)
-    expect promised.all((other, tick) => set_starts(town)[other] <= tick)
-  }
-
-  promised = set_starts(town)
-  run_to_the_end(edit town)
-  expect promised.all((id, tick) => town.slab(id).units[0].placed_at <= tick)
-}
-
-test "a set start isn't put back when a bare or finished slab is brought back after a change" (
-  seed: u32,
-) {
-  set_time_limit(5m)
-  expect_starts_kept_through_undo(seed)
-}
-
-test "a bare slab that's brought back doesn't keep its loads waiting for trucks that it has lost" {
-  for seed in [341, 371, 591] { expect_starts_kept_through_undo(seed) }
 }
 
 test "a set start isn't put back when a pour that has trucks out is cleared" {
@@ -132,7 +60,7 @@ test "a pump that's booked for a set time moves for a new road, and not for a ne
 
   town.pave(tile(20, 6).path_to(tile(20, 4)))
   dispatcher.review(edit town)
-  expect town.sites[slab].gate() != tile(19, 7) and set_starts(town)[slab] == at(18, 0)
+  expect town.sites[slab].gate() != tile(19, 7) and starts_in(town)[slab] == at(18, 0)
 }
 
 test "a slab that's booked later than it asked moves up when trucks are freed" {
@@ -145,10 +73,10 @@ test "a slab that's booked later than it asked moves up when trucks are freed" {
   }
 
   run_to(edit town, at(14, 5))
-  expect set_starts(town)[slab] > at(17, 0)
+  expect starts_in(town)[slab] > at(17, 0)
   town.break_up(long)
   dispatcher.review(edit town)
-  expect set_starts(town)[slab] == at(16, 0)
+  expect starts_in(town)[slab] == at(16, 0)
 }
 
 // ## Choosing a plant

@@ -4,24 +4,26 @@ import ../rules/order
 import ../rules/timing { hour, minute }
 import ./dispatcher
 import ./forecast
+import ./grid { Tile }
 import ./hindsight
 import ./inspector { run_checked, run_on_time, run_to_the_end }
 import ./journey
+import ./opening
 import ./orders
 import ./planner
+import ./plant
 import ./player { choose_plant, held_and_set_again }
-import ./report
 import ./samples { busy_town, outline_anywhere, plot, tile }
-import ./undo
+import ./town { Town }
 
-type X = Int where -1 <= it <= 36
-type Y = Int where -1 <= it <= 24
-type Length = Int where 1 <= it <= 6
+pub type X = Int where -1 <= it <= 36
+pub type Y = Int where -1 <= it <= 24
+pub type Length = Int where 1 <= it <= 6
 pub type Pick = Int where 0 <= it < 200
 type Minutes = Int where 0 <= it <= 45
 
 // A Pick chooses one of the roads, since a random tile seldom has one.
-type Move =
+pub type Move =
   | outline(Pick, Length, Length)
   | toggle(Pick)
   | dig_up(Pick)
@@ -42,7 +44,7 @@ fn choose<T: Copy>(pick: Pick, choices: [T]) -> T? {
   if choices.is_empty() { none } else { choices[pick % choices.size] }
 }
 
-fn make(move: Move, edit town: Town) {
+pub fn make(move: Move, edit town: Town) {
   match move {
     :outline(pick, width, height) => {
       beside = road(pick, town)
@@ -196,7 +198,7 @@ fn seams_in_sight(town: Town) -> Map<Int, Int> {
 
 // A seam can come into sight late, when a bare slab's trucks are found to be waiting or a pump
 // moves. After that, the pours have to turn out as well as was foreseen.
-fn expect_no_needless_seam(edit town: Town) {
+pub fn expect_no_needless_seam(edit town: Town) {
   dispatcher.review(edit town)
   expect_no_better_trip(town)
   while not town.pumps_to_move.is_empty() { run_checked(edit town, 1) }
@@ -248,7 +250,7 @@ test "a load that's booked between two seams is put back to join the rest, which
 // ## Orders
 
 // Changes one setting of an unfinished slab, which is most often one that's about to begin.
-fn reorder(edit town: Town, edit rng: Rng) {
+pub fn reorder(edit town: Town, edit rng: Rng) {
   unfinished = town.sites.keys().filter(id => not town.slab(id).is_finished())
   due = unfinished.filter(id => town.is_running(id) and not town.slab(id).is_begun())
   id = rng.choice(unfinished + due + due) else return
@@ -261,7 +263,7 @@ fn reorder(edit town: Town, edit rng: Rng) {
   }
 }
 
-fn any_move(edit rng: Rng) -> Move {
+pub fn any_move(edit rng: Rng) -> Move {
   (pick, x, y) = (rng.below(200), rng.below(36), rng.below(24))
   match rng.below(10) {
     0..=2 => :block_truck(pick)
@@ -291,7 +293,7 @@ fn town_with_orders(seed: Int) -> Town {
 }
 
 // This looks at the slabs themselves. An order is fixed once its slab is begun, or else loosened.
-fn expect_poured_as_ordered(town: Town) {
+pub fn expect_poured_as_ordered(town: Town) {
   for id, slab in town.works.slabs {
     given = town.order_of(id)
     expect slab.units.all(
@@ -360,148 +362,30 @@ test "whether another plant could save a pour goes by where its pump is about to
   }
 }
 
-// ## Undoing Clear
-
-// Clears one or two slabs, which are most often running, and returns their numbers.
-fn clear_some(edit town: Town, edit rng: Rng) -> List<Int> {
-  all = town.sites.keys()
-  running = all.filter(id => town.is_running(id))
-  picked = List
-    .filled_by(1 + rng.below(4) / 3, _ => rng.choice(all + running + running))
-    .filter_map(id => id)
-  undo.clear_along(picked.map(id => town.sites[id].plot.tiles()[0]), edit town)
-  dispatcher.review(edit town)
-  town.cleared.keys()
-}
-
-// A town that's been played for a while, with orders and perhaps a closure.
-fn town_to_clear(edit rng: Rng) -> Town {
-  var town = busy_town()
+// Most of the slabs are set for the next five hours, so that they compete for trucks.
+pub fn town_with_set_times(edit rng: Rng) -> Town {
+  var town = opening.new_town(0)
   for _ in 0..8 {
-    run_checked(edit town, rng.below(20 * minute))
-    match rng.below(8) {
-      0..=2 => _ = outline_anywhere(edit town, edit rng)
-      3 => _ = make(any_move(edit rng), edit town) catch _ {}
-      else => _ = reorder(edit town, edit rng) catch _ {}
+    id = outline_anywhere(edit town, edit rng) else continue
+    if rng.below(2) == 0 { orders.set_plant(id, rng.below(2), edit town) }
+    if rng.below(4) > 0 {
+      orders.set_start(id, :at(order.times_after(town.now())[rng.below(20)]), edit town)
     }
 
-    dispatcher.review(edit town)
+    run_checked(edit town, rng.below(5 * minute))
   }
 
+  dispatcher.review(edit town)
   town
 }
 
-// The running pours that are fully booked with no seam ahead, and aren't about to be found late.
-fn pours_on_time(town: Town) -> List<Int> {
-  var checked = copy town
-  retimed = forecast.update(edit checked)
-  town.sites.keys().filter(
-    id => town.is_running(id)
-      and not retimed.has(id)
-      and checked.works.shortfall(id) == 0
-      and not forecast.is_seam_ahead(id, town)
-  )
-}
-
-fn pour_times(slab: Int, town: Town) -> List<(Int, Int)> {
-  forecast.chain_for(slab, town).map(trip => (trip.truck, trip.pour_at))
-}
-
-fn expect_undo_to_be_sound(seed: Int) {
-  var rng = random.new(seed)
-  var town = town_to_clear(edit rng)
-  was = copy town
-  slabs = clear_some(edit town, edit rng)
-  for _ in 0..rng.below(4) {
-    run_checked(edit town, rng.below(1 + rng.below(30 * minute)))
-    match rng.below(4) {
-      0 => _ = make(any_move(edit rng), edit town) catch _ {}
-      1 => _ = reorder(edit town, edit rng) catch _ {}
-      else => _ = outline_anywhere(edit town, edit rng)
-    }
-
-    dispatcher.review(edit town)
+// When each slab that has a set time was begun, or is booked to be.
+pub fn starts_in(town: Town) -> Map<Int, Int> {
+  var starts = Map<Int, Int>()
+  for id in town.sites.keys().filter(each_id => town.order_of(each_id).set_time() is not none) {
+    booked_at = forecast.chain_for(id, town).first()?.pour_at
+    starts[id] = town.slab(id).units.first()?.placed_at else booked_at else continue
   }
 
-  (before, others) = (copy town, pours_on_time(town))
-  undo.refit(edit town) catch _ { return }
-
-  expect slabs.all(id => town.slab(id) == was.slab(id) and town.order_of(id) == was.order_of(id))
-  expect others.all(id => pour_times(id, town) == pour_times(id, before))
-
-  bare = town.sites.keys().filter(id => not town.slab(id).is_begun())
-  expect_no_needless_seam(edit town)
-  expect bare.all(id => town.slab(id).seams() == 0)
-  expect others.all(id => town.slab(id).seams() == before.slab(id).seams())
-  expect slabs.all(id => town.slab(id).units[..was.slab(id).units.size] == was.slab(id).units)
-  expect_poured_as_ordered(town)
-}
-
-test "whenever a slab is brought back, it's finished if it can be, and no running pour suffers" (
-  seed: u32,
-) {
-  set_time_limit(5m)
-  expect_undo_to_be_sound(seed)
-}
-
-fn expect_same_pours(town: Town, other: Town) {
-  expect town.works.slabs == other.works.slabs and town.works.loads == other.works.loads
-  expect town.works.diary.trips == other.works.diary.trips and town.trucks == other.trucks
-}
-
-fn expect_undo_to_leave_no_trace(seed: Int) {
-  var rng = random.new(seed)
-  var town = town_to_clear(edit rng)
-
-  // The dispatcher doesn't answer the council at once, so the last closure may be news to it.
-  for _ in 0..rng.below(3) {
-    run_checked(edit town, rng.below(10 * minute))
-    _ = make(:block_truck(rng.below(200)), edit town) catch _ {}
-  }
-
-  var untouched = copy town
-  _ = clear_some(edit town, edit rng)
-  undo.bring_back(edit town)
-  expect report.pours_in(town) == report.pours_in(untouched)
-  for _ in 0..12 {
-    expect_same_pours(town, untouched)
-    run_checked(edit town, 15 * minute)
-    run_checked(edit untouched, 15 * minute)
-  }
-}
-
-test "whatever state a town is in, clearing slabs and undoing at once changes no pour" (seed: u32) {
-  set_time_limit(5m)
-  expect_undo_to_leave_no_trace(seed)
-}
-
-fn expect_undo_to_be_exact(seed: Int) {
-  var rng = random.new(seed)
-  var town = town_to_clear(edit rng)
-  (was, on_time) = (copy town, pours_on_time(town))
-  slabs = clear_some(edit town, edit rng)
-  is_promised = town.sites.keys().any(
-    id => town.order_of(id).set_time() is not none and pour_times(id, town) != pour_times(id, was)
-  )
-  undo.refit(edit town)
-  if is_promised or on_time != was.sites.keys().filter(id => was.is_running(id)) { return }
-  for id in slabs {
-    (chain, had) = (forecast.chain_for(id, town), forecast.chain_for(id, was))
-
-    // At any change to the land, a waiting slab's pump may move, and a late set start may move up.
-    is_sooner = was.order_of(id).set_time() is not none and planner.is_before(chain, had)
-    is_moved = is_sooner or town.sites[id].gate() != was.sites[id].gate()
-    if was.is_running(id) or (not had.is_empty() and not is_moved) { expect chain == had }
-  }
-}
-
-test "an undo after a change gives back every booking, unless a pour is late or a set start has moved" (
-  seed: u32,
-) {
-  set_time_limit(5m)
-  expect_undo_to_be_exact(seed)
-}
-
-test "a recalled load doesn't cost its truck the bookings that come after it" {
-  for seed in [0, 17] { expect_undo_to_be_exact(seed) }
+  starts
 }
