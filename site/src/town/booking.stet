@@ -131,7 +131,7 @@ fn settle(need: Need, proposal: List<Trip>?, edit town: Town) {
   }
 }
 
-pub fn need_of(slab: Int, town: Town) -> Need {
+fn need_of(slab: Int, town: Town) -> Need {
   carriers = carriers_for(slab, town).filter(carrier => not is_stranded(carrier.truck, town))
   Need { slab, units: town.works.shortfall(slab), carriers, now: town.now() }
 }

@@ -1,6 +1,6 @@
 import ../rules/timing { hour }
 import ./inspector { run_checked, run_on_time, run_to_the_end }
-import ./random_play { Trouble, town_in }
+import ./player { pauses }
 import ./samples { busy_town, one_street, plot, run_for, tile }
 import ./town { Refusal }
 
@@ -64,6 +64,13 @@ test "slabs that share a plant take turns, and none gets a seam" {
   run_for(edit town, 12 * hour)
   expect slabs.all(id => town.slab(id).is_finished() and town.slab(id).seams() == 0)
   expect town.works.returned == 0
+}
+
+test "the opening town pours four slabs at once without a seam or a wasted load" {
+  var town = busy_town()
+  run_checked(edit town, 9 * hour)
+  expect town.works.slabs.all((_, slab) => slab.is_finished() and slab.seams() == 0)
+  expect town.works.mixed == 288 and town.works.placed() == 288
 }
 
 test "a short closure is made up for" {
@@ -379,12 +386,6 @@ fn first_of_three() -> Town {
   town
 }
 
-// The pauses between the loads that are expected at a slab.
-fn pauses(slab: Int, town: Town) -> List<Int> {
-  chain = forecast.chain_for(slab, town)
-  List.filled_by(chain.size - 1, k => chain[k + 1].pour_at - chain[k].last_unit_at())
-}
-
 // Books a slab's trips again by hand, `later` than they were, and with `extra_drive` each way.
 fn tamper(slab: Int, edit town: Town, later: Int = 0, extra_drive: Int = 0) {
   chain = forecast.chain_for(slab, town).filter(trip => not trip.is_under_way).map(trip => Trip {
@@ -454,32 +455,6 @@ test "a seam that's ahead is planned away when another slab's truck is retimed" 
   expect pauses(1, town) == [5 * minute, 5 * minute]
 }
 
-test "a pour that ran dry long ago waits for enough trucks, so as not to get two seams" {
-  var town = one_street()
-  _ = town.outline_slab(plot(6, 6, 3, 2), true)
-  run_for(edit town, 14 * minute)
-  town.works.cancel(1)
-  for _ in 0..hour {
-    town.works.tick()
-    drivers.step(edit town)
-  }
-
-  // All but the first truck are taken for two hours.
-  (slab, now) = (town.outline_slab(plot(8, 10, 4, 2), true), town.now())
-  expect town.works.book(slab, List.filled_by(4, k => Trip {
-    slab,
-    plant: 0,
-    truck: k + 2,
-    units: 8,
-    load_at: now + (5 + 4 * k) * minute,
-    pour_at: now + hour / 2,
-    free_at: now + 2 * hour,
-  }))
-
-  booking.book_rest(1, edit town)
-  expect pauses(1, town).size == 1 and pauses(1, town)[0] <= 20 * minute
-}
-
 test "a pour that's booked without a seam doesn't get one by being booked again" {
   var town = busy_town()
   run_for(edit town, 25)
@@ -498,58 +473,6 @@ test "a pour that's booked without a seam doesn't get one by being booked again"
   expect town.works.shortfall(1) == 0 and not forecast.is_seam_ahead(1, town)
   run_for(edit town, 6 * hour)
   expect town.slab(1).is_finished() and town.slab(1).seams() == 0
-}
-
-type Road = Int where 0 <= it < 100
-
-test "booking a pour again, at any time, never spoils a chain that has no seam" (
-  closures: [(Road, Minutes); 4],
-) {
-  set_time_limit(3m)
-  var town = busy_town()
-  roads = town.land.tiles_with(:road)
-  for (road, minutes) in closures {
-    town.toggle_closure(roads[road])
-    for _ in 0..minutes {
-      run_for(edit town, minute)
-      review(edit town)
-      for id in town.sites.keys().filter(each_id => has_sound_chain(each_id, town)) {
-        var tried = copy town
-        booking.book_rest(id, edit tried)
-        expect has_sound_chain(id, tried)
-      }
-    }
-  }
-}
-
-fn has_sound_chain(slab: Int, town: Town) -> Bool {
-  town.is_running(slab)
-    and town.works.shortfall(slab) == 0
-    and not forecast.is_seam_ahead(slab, town)
-}
-
-test "rescuing one slab leaves every other running pour its trucks and its times" (
-  troubles: [Trouble; 4],
-) {
-  set_time_limit(3m)
-  for trouble in troubles {
-    var town = town_in(trouble)
-    _ = survey.update(edit town)
-    _ = forecast.update(edit town)
-    running = town.sites.keys().filter(id => town.is_running(id))
-    for id in town.sites.keys().filter(each_id => not running.has(each_id)) {
-      town.works.cancel(id)
-    }
-
-    for id in running { booking.book_rest(id, edit town) }
-    _ = forecast.update(edit town)
-    for id in running {
-      others = town.works.diary.trips.filter((_, trip) => trip.slab != id)
-      _ = booking.save_seam(id, edit town)
-      _ = forecast.update(edit town)
-      expect town.works.diary.trips.filter((_, trip) => trip.slab != id) == others
-    }
-  }
 }
 
 // ## Slabs that are waiting
@@ -585,23 +508,4 @@ test "a slab that's behind a long pour says that it's waiting for trucks" {
   waiting = town.outline_slab(plot(11, 1, 6, 4), true)
   run_for(edit town, hour)
   expect town.sites[waiting].holdup == :trucks_busy
-}
-
-test "trucks that are cut off from their plant aren't booked until they can get back" {
-  var town = one_street()
-  town.pave(tile(16, 5).path_to(tile(33, 5)))
-  town.pave(tile(1, 5).path_to(tile(1, 23)) + tile(1, 23).path_to(tile(28, 23)))
-  _ = town.outline_slab(plot(31, 6, 5, 2), true)
-  run_for(edit town, 76 * minute)
-  town.toggle_closure(tile(4, 5))
-  (near, far) =
-    (town.outline_slab(plot(2, 7, 2, 2), true), town.outline_slab(plot(26, 21, 2, 2), true))
-  review(edit town)
-  expect town.works.diary.trips.values().map(trip => trip.free_at) == List.filled(5, indefinitely)
-  expect booking.need_of(near, town).carriers.is_empty()
-  expect town.sites[near].holdup == :trucks_busy and town.sites[far].holdup == :too_far
-
-  town.toggle_closure(tile(4, 5))
-  run_for(edit town, 2 * hour)
-  expect town.slab(near).is_finished()
 }

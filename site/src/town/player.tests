@@ -86,6 +86,12 @@ pub fn booked_start(town: Town, slab: Int = ours) -> Int {
   forecast.chain_for(slab, town).first()?.pour_at else indefinitely
 }
 
+// The pauses between the loads that are expected at a slab.
+pub fn pauses(slab: Int, town: Town) -> List<Int> {
+  chain = forecast.chain_for(slab, town)
+  List.filled_by(chain.size - 1, k => chain[k + 1].pour_at - chain[k].last_unit_at())
+}
+
 // The truck of each load, and when it placed its first unit.
 pub fn loads(town: Town, slab: Int = ours) -> List<(Int, Int)> {
   town.slab(slab).bands().map(band => (band.first.truck, band.first.placed_at))

@@ -6,6 +6,7 @@ import ./drivers
 import ./grid { Side }
 import ./inspector { run_checked, run_to, run_to_the_end }
 import ./player { toggle }
+import ./random_play { roads_ahead_of }
 import ./samples { at, one_street, outline_anywhere, plot, quiet_morning, tile }
 import ./survey
 
@@ -199,9 +200,12 @@ fn expect_no_needless_expiry(seed: Int) {
   for _ in 0..3 { _ = outline_anywhere(edit town, edit rng) }
   run_checked(edit town, (20 + rng.below(50)) * minute)
   is_any_load = seed % 4 == 0
-  ahead = town.trucks
-    .filter(truck => has_a_last_load(truck, town) or (is_any_load and truck.job == :delivering))
-    .flat_map(truck => journey.route_of(truck, town)?.path_from(truck.next, town.land) else [])
+  ahead = roads_ahead_of(
+    town.trucks.filter(
+      truck => has_a_last_load(truck, town) or (is_any_load and truck.job == :delivering)
+    ),
+    town,
+  )
   closed = rng.choice(ahead) else return
   town.toggle_closure(closed)
   expect_no_load_lost_in_a_queue(copy town)

@@ -100,15 +100,17 @@ fn clear_a_pour(edit world: World) {
   dispatcher.review(edit world.town)
 }
 
-// The figures are from before slabs had orders. Any change to how pours are booked will alter them.
-test "with no orders given, two days of slabs and roadworks are booked and poured as ever" {
+// These pin which truck is booked for which slab, and when, in three towns where no order is given.
+// They don't say that it's well chosen. Any change to how pours are booked, or to what the council
+// does, will alter them.
+test "two days of slabs and roadworks are booked and poured to a pinned fingerprint" {
   set_time_limit(3m)
   expect [1, 2, 3].map(seed => fingerprint_of_two_days(seed)) == [251712516, 542676323, 356680330]
 }
 
-// The figures are from before Clear could be undone, apart from the first. That town has slabs that
-// one plant can start sooner by itself.
-test "until a clear is undone, two days of slabs and clearing are booked and poured as ever" {
+// These pin the same, where a running pour is cleared every 97 minutes and never brought back. So
+// they also pin when its trucks are freed, and who gets them.
+test "two days in which running pours are cleared are booked and poured to a pinned fingerprint" {
   set_time_limit(3m)
   expect [1, 2, 3].map(seed => fingerprint_of_two_days(seed, is_clearing: true))
     == [768646429, 902585724, 502718287]
