@@ -1,4 +1,9 @@
 import test_tabs { BoundingBox, BrowserTab, TestColor, becomes_true, css, open_tab, role, wait }
+import ./browsing {
+  dismiss_council, enter_at, hurry_to, is_in_view, middle_of, paused_at_14_00, paused_in_window,
+  paused_town, plant_field, press_all, press_at, ready_to_clear, slab_to_order, slabs_listed,
+  start_field, tab_to, town_on_screen, wait_until,
+}
 import ./looking {
   color_at, drag, draw, is_amber, is_asphalt, is_cobalt, is_concrete, is_gravel, is_red,
   shows_along, point_at, tap, is_grass, is_water, open_town, seams_along, to_pixels,
@@ -79,7 +84,7 @@ test "the first slab shows its bands, its one seam and its paw prints" {
 test "two closures leave two seams in a slab that runs south, and in one that runs west" {
   set_time_limit(10m)
   tab = open_town(is_drawn: false)
-  tab.click("Let the council order slabs and dig roads")
+  dismiss_council(tab)
   tab.click("Close road")
   tab.click("Fast")
 
@@ -162,10 +167,6 @@ test "roads are drawn, closed and cleared, and a plant is placed" {
   expect shows_along(tab, (9.12, 5.0), (9.12, 6.8), color => is_red(color))
 }
 
-fn press_all(tab: BrowserTab, keys: Str) {
-  for key in keys.split(' ') { tab.press(key) }
-}
-
 test "a slab can be outlined with the keyboard alone" {
   set_time_limit(5m)
   tab = open_town(is_drawn: false)
@@ -222,21 +223,6 @@ fn after_each_tool(is_by_keys: Bool) -> (List<Text>, List<TestColor>) {
   seen
 }
 
-fn enter_at(tile: (Int, Int), edit aim: (Int, Int), tab: BrowserTab) {
-  for _ in 0..(tile.0 - aim.0).abs() {
-    tab.press(if tile.0 < aim.0 { "left" } else { "right" })
-  }
-
-  for _ in 0..(tile.1 - aim.1).abs() {
-    tab.press(if tile.1 < aim.1 { "up" } else { "down" })
-  }
-
-  tab.press("enter")
-  aim = tile
-}
-
-fn middle_of(tile: (Int, Int)) -> (F64, F64) { (F64(tile.0) + 0.5, F64(tile.1) + 0.5) }
-
 // The tiles where a use of each tool starts and ends. A slab's card does what Look does.
 table trial_of(tool: Tool) -> ((Int, Int), (Int, Int))? {
   :look  => none
@@ -269,8 +255,7 @@ test "the dog runs to its ball" {
 
 test "the clock can be paused and hurried, and the lamps come on at night" {
   set_time_limit(20m)
-  tab = open_town(is_drawn: false)
-  tab.click("Pause")
+  tab = paused_town()
   wait(5s)
   expect tab.texts(css("time")) == ["Day 1 10:03"]
   tab.click("Fast")
@@ -283,8 +268,7 @@ test "the clock can be paused and hurried, and the lamps come on at night" {
 
 test "the panel's ledger adds up, and it tells how each slab is going" {
   set_time_limit(5m)
-  tab = open_town(is_drawn: false)
-  tab.click("Pause")
+  tab = paused_town()
   expect tab.texts(css(".ledger dd")) == ["240", "38", "202", "0"]
   expect tab.texts(css(".pour .volume")) == ["64 / 112 m³", "42 / 112 m³", "96 / 96 m³"]
   expect tab.texts(css(".outlook"))
@@ -322,7 +306,7 @@ test "tapping a slab opens its record, and the board shows the trucks that are s
 test "loads that are cut off come back, and the ledger and the slab's record count them" {
   set_time_limit(5m)
   tab = open_town(is_drawn: false)
-  tab.click("Let the council order slabs and dig roads")
+  dismiss_council(tab)
   tap(tab, 17.0, 10.0)
   tab.click("Close road")
   tap(tab, 21.5, 7.5)
@@ -335,17 +319,9 @@ test "loads that are cut off come back, and the ledger and the slab's record cou
   expect tab.has_text(css(".record"), " 16 m³ couldn't be poured, and went back.")
 }
 
-fn hurry_to(tab: BrowserTab, time: Str) {
-  tab.click("Fast")
-  while not tab.has_text(css("time"), time) { wait(100ms) }
-  tab.click("Pause")
-}
-
 // The road is closed at 15:00, which sends the fourth of six loads the long way round.
 fn slab_with_late_load() -> BrowserTab {
-  tab = open_town(is_drawn: false)
-  tab.click("Let the council order slabs and dig roads")
-  hurry_to(tab, "14:00")
+  tab = paused_at_14_00()
   tab.click("Slab")
   drag(tab, (23.5, 13.5), (26.5, 15.5))
   hurry_to(tab, "15:00")
@@ -376,21 +352,6 @@ test "a slab that has got a seam says so while it's still being poured" {
 }
 
 // ## Orders
-
-const start_field = ".settings .start > button"
-const plant_field = ".settings .plant > button"
-
-// The slab is outlined at 14:00, and the clock is left paused.
-fn slab_to_order(is_held: Bool = false) -> BrowserTab {
-  tab = open_town(is_drawn: false)
-  tab.click("Let the council order slabs and dig roads")
-  hurry_to(tab, "14:00")
-  if is_held { tab.click("Hold my new slabs") }
-  tab.click("Slab")
-  drag(tab, (17.5, 3.5), (19.5, 6.5))
-  tab.click("Look")
-  tab
-}
 
 fn pick(tab: BrowserTab, field: Str, choice: Str) {
   tab.click(css(field))
@@ -459,24 +420,6 @@ test "a begun pour can only be opened to any plant, and its card says when that 
   expect tab.count(css(".record")) == 1 and tab.count(css(".settings")) == 0
 }
 
-// Whether a setting is all in view, above the council's switch, and none of its text is cut off.
-fn can_be_read(tab: BrowserTab, field: Str) -> Bool {
-  (box, panel) = (tab.bounding_box(css(field)), tab.bounding_box(css("aside")))
-  panel.x <= box.x
-    and box.x + box.width <= panel.x + panel.width
-    and panel.y <= box.y
-    and box.y + box.height <= tab.bounding_box(css(".council")).y
-    and not tab.overflows_horizontally(css(field))
-}
-
-fn tab_to(tab: BrowserTab, target: Str) {
-  for _ in 0..40 {
-    if not tab.is_focused(target) { tab.press("tab") }
-  }
-
-  expect tab.is_focused(target)
-}
-
 fn give_orders_in_window(width: Int, height: Int) {
   for is_by_keys in [false, true] {
     tab = slab_to_order(is_held: true)
@@ -487,7 +430,7 @@ fn give_orders_in_window(width: Int, height: Int) {
       press_all(tab, "enter tab tab enter down enter")
     } else {
       tap(tab, 18.0, 4.0)
-      expect can_be_read(tab, start_field)
+      expect is_in_view(tab, start_field)
       pick(tab, plant_field, "Amber only")
     }
 
@@ -503,12 +446,12 @@ fn give_orders_in_window(width: Int, height: Int) {
     wait(7s)
     expect tab.is_focused(css(start_field))
     expect order_shown(tab) == ["Booked to start at 18:00", "18:00", "Amber only"]
-    expect can_be_read(tab, start_field) and can_be_read(tab, plant_field)
+    expect is_in_view(tab, start_field) and is_in_view(tab, plant_field)
 
     // These are the longest choices.
     pick(tab, plant_field, "Cobalt only")
     pick(tab, start_field, "As soon as possible")
-    expect can_be_read(tab, start_field) and can_be_read(tab, plant_field)
+    expect is_in_view(tab, start_field) and is_in_view(tab, plant_field)
     tab.close()
   }
 }
@@ -524,17 +467,6 @@ test "with the clock running, an order is given by pointer or by keys, on a phon
 }
 
 // ## Undoing Clear
-
-// The council is dismissed, and the clock is left paused at 14:00 with Clear in hand.
-fn ready_to_clear() -> BrowserTab {
-  tab = open_town(is_drawn: false)
-  tab.click("Let the council order slabs and dig roads")
-  hurry_to(tab, "14:00")
-  tab.click("Clear")
-  tab
-}
-
-fn slabs_listed(tab: BrowserTab) -> List<Text> { tab.texts(css(".pour .number-tag")).sorted() }
 
 test "a slab that's brought back has its card, its record and its seam as they were" {
   set_time_limit(10m)
@@ -609,8 +541,7 @@ test "the card, the label and the board of a pour answer an undo at once, while 
 
 test "in any window, a clear is undone by pointer or by keys, and the map stays put" {
   set_time_limit(10m)
-  tab = open_town(is_drawn: false)
-  tab.click("Pause")
+  tab = paused_town()
   var aim = (18, 12)
   for (width, height) in [(1420, 720), (390, 844), (360, 640)] {
     tab.resize(width, height)
@@ -646,9 +577,7 @@ test "in any window, a clear is undone by pointer or by keys, and the map stays 
 
 test "on a touch screen, a finger clears a slab and brings it back" {
   set_time_limit(5m)
-  tab = open_town(is_drawn: false)
-  tab.resize(390, 844)
-  wait(200ms)
+  tab = paused_in_window(390, 844)
   tab.tap("Clear")
   (x, y) = to_pixels(tab, 8.5, 9.5)
   tab.finger_down(css("canvas"), x, y)
@@ -659,18 +588,6 @@ test "on a touch screen, a finger clears a slab and brings it back" {
 }
 
 // ## Double clicks
-
-// A click or a tap at a place in the window, whatever is there.
-fn press_at(tab: BrowserTab, at: (F64, F64), is_finger: Bool = false) {
-  if is_finger {
-    tab.finger_down(css("main"), at.0, at.1)
-    tab.finger_up()
-  } else {
-    tab.point_at(css("main"), at.0, at.1)
-    tab.pointer_down()
-    tab.pointer_up()
-  }
-}
 
 fn middle_of_box(box: BoundingBox) -> (F64, F64) {
   (box.x + box.width / 2.0, box.y + box.height / 2.0)
@@ -728,10 +645,7 @@ fn expect_place_to_be_kept(tab: BrowserTab, box: BoundingBox, is_finger: Bool) {
 
 test "for half a second, no control that goes when it's pressed lets a tap through to the map" {
   set_time_limit(10m)
-  tab = open_town(is_drawn: false)
-  tab.click("Pause")
-  tab.resize(390, 844)
-  wait(200ms)
+  tab = paused_in_window(390, 844)
   tab.click("Slab")
   drag(tab, (17.5, 3.5), (19.5, 6.5))
   tab.click("Look")
@@ -754,26 +668,11 @@ test "for half a second, no control that goes when it's pressed lets a tap throu
 
 // ## Finding a slab's record
 
-// Whether the first of these is all in view in the panel, above the council's switch.
-fn is_in_view(tab: BrowserTab, selector: Str) -> Bool {
-  box = tab.bounding_boxes(css(selector))[0]
-  tab.bounding_box(css("aside")).y <= box.y + 0.5
-    and box.y + box.height <= tab.bounding_box(css(".council")).y
-}
-
 fn expect_record_in_view(tab: BrowserTab, number: Str) {
   wait(100ms)
   expect tab.texts(css(".pour[aria-expanded=true] .number-tag")) == [number]
   expect is_in_view(tab, ".pour[aria-expanded=true]")
   expect is_in_view(tab, ".record thead") and is_in_view(tab, ".record tbody tr")
-}
-
-fn paused_in_window(width: Int, height: Int) -> BrowserTab {
-  tab = open_town(is_drawn: false)
-  tab.click("Pause")
-  tab.resize(width, height)
-  wait(200ms)
-  tab
 }
 
 test "on a phone, a tap on a finished slab brings its record into view" {
@@ -838,7 +737,7 @@ test "wherever the panel is, any slab that's tapped comes into view, and the pan
     }
 
     // Car park 3 is finished at 12:17.
-    tab.click("Let the council order slabs and dig roads")
+    dismiss_council(tab)
     tab.scroll_by(css("aside"), 0.0, -2000.0)
     hurry_to(tab, "12:30")
     expect tab.count(css(".settings")) == 0 and is_in_view(tab, "h1")
@@ -848,28 +747,23 @@ test "wherever the panel is, any slab that's tapped comes into view, and the pan
 
 // ## The rest of the page
 
-// The clock is left running.
-fn play_to(tab: BrowserTab, time: Str) {
-  tab.click("Play")
-  while not tab.has_text(css("time"), time) { wait(100ms) }
-}
-
 test "a slab's label gives the minutes of a pause, once that's over ten" {
   set_time_limit(5m)
-  tab = paused_in_window(1420, 868)
-  tab.click("Let the council order slabs and dig roads")
+  tab = paused_town()
+  dismiss_council(tab)
   tab.click("Close road")
   tap(tab, 22.5, 7.5)
   tap(tab, 20.5, 16.5)
+  tab.click("Play")
   for (time, car_park) in [("10:21", "3"), ("10:22", "3 11 min"), ("10:28", "3 17 min")] {
-    play_to(tab, time)
+    wait_until(tab, time)
     expect tab.texts(css(".site-label")) == ["2", car_park]
   }
 }
 
 test "Clear refuses a plant that has trucks out, and leaves a house without a word" {
   set_time_limit(5m)
-  tab = paused_in_window(1420, 868)
+  tab = paused_town()
   tab.click("Clear")
   tap(tab, 2.5, 11.5)
   expect tab.is_visible("That plant still has trucks out.") and tab.count(css(".lane")) == 10
@@ -883,7 +777,7 @@ test "Clear refuses a plant that has trucks out, and leaves a house without a wo
 
 test "a card opens its record and zooms in, and a tap on the map opens one and doesn't" {
   set_time_limit(5m)
-  tab = paused_in_window(1420, 868)
+  tab = paused_town()
   whole = town_on_screen(tab)
   tab.click(css(".pour", showing: "Car park"))
   wait(200ms)
@@ -903,7 +797,7 @@ test "a card opens its record and zooms in, and a tap on the map opens one and d
 
 test "the keys zoom in and show the whole town again, and Escape puts a tool down" {
   set_time_limit(5m)
-  tab = paused_in_window(1420, 868)
+  tab = paused_town()
   whole = town_on_screen(tab)
   tab.focus(css("canvas"))
   press_all(tab, "+ +")
@@ -962,7 +856,7 @@ test "the council's digger closes a road, which the player can't open" {
 test "with the council dismissed, no more slabs are ordered" {
   set_time_limit(5m)
   tab = open_town(is_drawn: false)
-  tab.click("Let the council order slabs and dig roads")
+  dismiss_council(tab)
   tab.click("Fast")
   wait(16s)
   expect tab.texts(css(".pour .volume")) == ["112 / 112 m³", "112 / 112 m³", "96 / 96 m³"]
@@ -996,9 +890,7 @@ test "the same town comes back after the GPU is lost" {
 
 test "on a phone the controls fit, and a pinch zooms without using the tool" {
   set_time_limit(5m)
-  tab = open_town(is_drawn: false)
-  tab.resize(390, 800)
-  wait(200ms)
+  tab = paused_in_window(390, 800)
   tools = tab.bounding_box(css(".tools"))
   expect tools.x >= 0.0 and tools.x + tools.width <= 390.0
 
@@ -1013,29 +905,10 @@ test "on a phone the controls fit, and a pinch zooms without using the tool" {
   expect tab.count(css(".pour")) == 3 and tab.count(css(".toast")) == 0
 }
 
-// Where the whole town lies on the screen, going by the labels of the two slabs that are being
-// poured, which are at (10.5, 20.8) and (17, 14.8).
-fn town_on_screen(tab: BrowserTab) -> BoundingBox {
-  (west, east) = (
-    tab.bounding_box(css(".site-label", text: "2")),
-    tab.bounding_box(css(".site-label", text: "3")),
-  )
-  (x, y) = (west.x + west.width / 2.0, west.y + west.height / 2.0)
-  scale = (east.x + east.width / 2.0 - x) / 6.5
-  BoundingBox {
-    x: x - 10.5 * scale,
-    y: y - 20.8 * scale,
-    width: 36.0 * scale,
-    height: 24.0 * scale,
-  }
-}
-
 test "with the whole town shown, the tiles at its top and bottom can be pointed at" {
   set_time_limit(5m)
   for (width, height) in [(1420, 720), (390, 844)] {
-    tab = open_town(is_drawn: false)
-    tab.resize(width, height)
-    tab.click("Pause")
+    tab = paused_in_window(width, height)
     tab.click("Show the whole town")
     wait(200ms)
     town = town_on_screen(tab)
@@ -1059,8 +932,7 @@ test "with the whole town shown, the tiles at its top and bottom can be pointed 
 
 test "in any window and with any tool, the whole town stays put, and clear of every control" {
   set_time_limit(5m)
-  tab = open_town(is_drawn: false)
-  tab.click("Pause")
+  tab = paused_town()
   for (width, height) in [
     (1420, 720), (1920, 700), (1000, 600), (844, 390), (390, 844), (360, 640),
   ] {
