@@ -1,6 +1,6 @@
 // The dispatcher's board.
 import ../rules/timing { clock_text, hour }
-import ../town/schedule { span }
+import ../town/board_layout { span }
 import ./game
 
 fn percent(ticks: Int) -> F64 { F64(ticks) * 100.0 / F64(span) }

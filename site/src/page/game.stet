@@ -4,10 +4,10 @@ import widgets/toasts
 import ../town/dispatcher
 import ../rules/order { Start }
 import ../rules/timing { minute }
+import ../town/board_layout
 import ../town/grid { Side, Tile }
 import ../town/orders
 import ../town/report
-import ../town/schedule
 import ../town/tools { Stroke, Tool }
 import ../town/undo
 import ../town/world { World, ticks_a_second }
@@ -28,8 +28,8 @@ pub var tool = Tool.look
 pub var stroke: Stroke? = none
 
 // These aren't live, since they would then be worked out on every frame and not once a minute.
-pub var pours = report.pours_in(@world.town)
-pub var board = schedule.rows_in(@world.town)
+pub var cards = report.cards_in(@world.town)
+pub var board = board_layout.rows_in(@world.town)
 
 pub live can_undo = undo.is_offered(@world.town)
 
@@ -57,8 +57,8 @@ pub fn pass_time(seconds: F64) {
 }
 
 fn refresh() {
-  @pours = report.pours_in(@world.town)
-  @board = schedule.rows_in(@world.town)
+  @cards = report.cards_in(@world.town)
+  @board = board_layout.rows_in(@world.town)
 }
 
 // A pause can come between two minutes, and the cards have to be true of that very tick.

@@ -1,7 +1,7 @@
 // The panel beside the map, and the labels on it.
 import ../rules/timing { allowed_gap }
 import ../town/news { Feat }
-import ../town/report { Pour }
+import ../town/report { Card }
 import ./board
 import ./game
 import ./record
@@ -27,15 +27,15 @@ pub view Panel() {
         />
         "Hold my new slabs"
       </label>
-      if game.pours.is_empty() {
+      if game.cards.is_empty() {
         <p class="muted">"There are none. Drag one out with the Slab tool."</p>
       }
       // The slab that's chosen comes to the top, where its record can be seen without scrolling.
-      for pour in game.pours.sorted_by(each_pour => each_pour.id != game.chosen_slab) {
-        <Card pour={pour}/>
-        if pour.id == game.chosen_slab {
-          if not pour.is_finished() { <settings.Settings id={pour.id}/> }
-          <record.Record id={pour.id}/>
+      for card in game.cards.sorted_by(each_card => each_card.id != game.chosen_slab) {
+        <SlabCard card={card}/>
+        if card.id == game.chosen_slab {
+          if not card.is_finished() { <settings.Settings id={card.id}/> }
+          <record.Record id={card.id}/>
         }
       }
     </section>
@@ -81,44 +81,44 @@ view Feats() {
   </details>
 }
 
-view Card(pour: Pour) {
+view SlabCard(card: Card) {
   <button
-    id="card-{pour.id}"
-    class="plain pour mood-{pour.mood.name}"
-    aria-expanded={pour.id == game.chosen_slab}
-    on.click={game.toggle_slab(pour.id)}
+    id="card-{card.id}"
+    class="plain pour mood-{card.mood.name}"
+    aria-expanded={card.id == game.chosen_slab}
+    on.click={game.toggle_slab(card.id)}
   >
-    <span class="number-tag">{pour.id}</span>
+    <span class="number-tag">{card.id}</span>
     <strong>
-      {pour.title} if pour.is_players { <small>" yours"</small> }
-      if pour.only_plant is some(only) {
+      {card.title} if card.is_players { <small>" yours"</small> }
+      if card.only_plant is some(only) {
         " " <small class="only plant-{only}">{report.plant_text(only)}</small>
       }
     </strong>
-    <span class="volume">"{pour.placed} / {pour.volume} m³"</span>
+    <span class="volume">"{card.placed} / {card.volume} m³"</span>
     <span class="chain" aria-hidden="true">
-      for i, link in pour.links key i {
+      for i, link in card.links key i {
         <i class="load-{link.state.name} plant-{link.plant}" class.seam={link.has_seam}></i>
       }
     </span>
-    <span class="outlook">{pour.status}</span>
-    if pour.could_be_saved { <span class="advice">"Another plant could save it"</span> }
+    <span class="outlook">{card.status}</span>
+    if card.could_be_saved { <span class="advice">"Another plant could save it"</span> }
   </button>
 }
 
 // Each unfinished slab has a label, which fills up as a pause goes on.
 pub view Labels() {
-  for pour in game.pours.filter(each_pour => not each_pour.is_finished()) {
-    (x, y) = game.lens.pixel_of(pour.label_at)
-    <div class="site-label mood-{pour.mood.name}" style.left="{x}px" style.top="{y}px">
-      <span class="number-tag">{pour.id}</span>
-      if pour.pause is some(pause) {
+  for card in game.cards.filter(each_card => not each_card.is_finished()) {
+    (x, y) = game.lens.pixel_of(card.label_at)
+    <div class="site-label mood-{card.mood.name}" style.left="{x}px" style.top="{y}px">
+      <span class="number-tag">{card.id}</span>
+      if card.pause is some(pause) {
         <span class="fuse" class.burning={pause > allowed_gap / 2}>
           <i style.width="{min(pause * 100 / allowed_gap, 100)}%"></i>
         </span>
         if pause > allowed_gap / 2 { "{report.minutes(pause)} min" }
       } else {
-        {pour.status}
+        {card.status}
       }
     </div>
   }

@@ -3,7 +3,7 @@ import ../rules/diary { Diary, Trip }
 import ../rules/timing { indefinitely, ticks_per_tile }
 import ./forecast
 import ./planner { Carrier, Need }
-import ./rescue { Pour }
+import ./rescue { Remainder }
 import ./site { Holdup }
 import ./town { Town }
 
@@ -44,8 +44,8 @@ pub fn book_as_before(slab: Int, chain: [Trip], edit town: Town) -> Bool {
 pub fn book_rest(slab: Int, edit town: Town) {
   if not town.slab(slab).is_begun() { return book_rest_of_bare(slab, edit town) }
   booked = rescue.bookings_in(forecast.chain_for(slab, town)).filter(trip => fits_roads(trip, town))
-  pour = unbook(slab, edit town)
-  book_plan(pour, rescue.plan_again(booked, pour), edit town)
+  rest = unbook(slab, edit town)
+  book_plan(rest, rescue.plan_again(booked, rest), edit town)
 }
 
 // Sends spare trucks ahead of a late load, and says whether that saved a seam.
@@ -61,10 +61,10 @@ pub fn save_seam(slab: Int, edit town: Town) -> Bool {
 }
 
 // Cancels a begun slab's bookings, and returns what there is to plan with.
-fn unbook(slab: Int, edit town: Town) -> Pour {
+fn unbook(slab: Int, edit town: Town) -> Remainder {
   town.works.cancel(slab)
   forecast.update_slab(slab, edit town)
-  Pour {
+  Remainder {
     need: need_of(slab, town),
     spares: trucks_for(slab, town).filter(carrier => not is_stranded(carrier.truck, town)),
     diary: town.works.diary,
@@ -74,9 +74,9 @@ fn unbook(slab: Int, edit town: Town) -> Pour {
   }
 }
 
-fn book_plan(pour: Pour, plan: List<Trip>?, edit town: Town) {
-  settle(pour.need, plan.map(chain => rescue.bookings_in(chain)), edit town)
-  forecast.update_slab(pour.need.slab, edit town)
+fn book_plan(rest: Remainder, plan: List<Trip>?, edit town: Town) {
+  settle(rest.need, plan.map(chain => rescue.bookings_in(chain)), edit town)
+  forecast.update_slab(rest.need.slab, edit town)
 }
 
 fn book_rest_of_bare(slab: Int, edit town: Town) {

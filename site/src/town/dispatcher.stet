@@ -11,8 +11,8 @@ import ./booking
 import ./drivers
 import ./forecast
 import ./queue
+import ./set_starts
 import ./survey
-import ./timetable
 import ./town { Change, Town }
 
 const retry_time = 5 * minute
@@ -78,7 +78,7 @@ fn serve_running_pours(change: Change, edit town: Town) -> Waiting {
       or (is_shaken and forecast.is_seam_ahead(id, town))
   )
 
-  promised = timetable.bookings_of(waiting, town)
+  promised = set_starts.bookings_of(waiting, town)
   if is_shaken {
     for id in waiting { town.works.cancel(id) }
   }
@@ -106,7 +106,7 @@ fn send_spares(running: [Int], edit town: Town) {
 
 fn serve_set_starts(waiting: Waiting, edit town: Town) {
   if waiting.is_shaken {
-    timetable.book(waiting.promised, waiting.is_binding, edit town)
+    set_starts.book(waiting.promised, waiting.is_binding, edit town)
   }
 }
 

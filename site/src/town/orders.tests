@@ -1,6 +1,7 @@
 // The player orders pours, in the opening town at 14:00.
 import ../rules/diary { Trip }
 import ../rules/timing { day, minute }
+import ./board_layout
 import ./dispatcher
 import ./inspector { run_on_time, run_to, run_to_the_end }
 import ./plant
@@ -9,7 +10,6 @@ import ./player {
   outline, place_plant, toggle, with_the_slab,
 }
 import ./samples { at, plot, quiet_afternoon, tile }
-import ./schedule
 
 // ## On hold
 
@@ -24,7 +24,7 @@ test "a slab that begins held has nothing booked or mixed until it's let go" {
   var town = with_new_slabs_held()
   mixed = town.works.mixed
   expect card(town).status == "On hold" and card(town).mood == :waiting
-  expect schedule.rows_in(town).all(row => row.bars.is_empty())
+  expect board_layout.rows_in(town).all(row => row.bars.is_empty())
   run_to(edit town, at(15, 0))
   expect town.works.mixed == mixed
 

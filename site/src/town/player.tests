@@ -77,8 +77,8 @@ pub fn with_the_slab(start: Start? = none, only: Int? = none) -> Town {
 
 // ## Readings
 
-pub fn card(town: Town, slab: Int = ours) -> report.Pour {
-  report.pours_in(town).first_where(pour => pour.id == slab) else panic("it has no card")
+pub fn card(town: Town, slab: Int = ours) -> report.Card {
+  report.cards_in(town).first_where(each_card => each_card.id == slab) else panic("it has no card")
 }
 
 // A slab that isn't booked is put off indefinitely.

@@ -115,7 +115,7 @@ fn expect_rewind_to_leave_no_trace(seed: Int) {
   var untouched = copy town
   _ = clear_some(edit town, edit rng)
   undo.bring_back(edit town)
-  expect report.pours_in(town) == report.pours_in(untouched)
+  expect report.cards_in(town) == report.cards_in(untouched)
   for _ in 0..12 {
     expect_same_pours(town, untouched)
     run_checked(edit town, 15 * minute)

@@ -17,8 +17,9 @@ pub type LinkState = poured | rolling | booked | missing
 // One load of a chain. `has_seam` is for a seam just before it, whether made or foreseen.
 pub data Link { state: LinkState, plant: Int = 0, has_seam: Bool = false }
 
-// `pause` is how long it's been since the last unit, while a pour is begun and unfinished.
-pub data Pour {
+// What the panel and the map say of a slab. `pause` is how long it's been since the last unit,
+// while its pour is begun and unfinished.
+pub data Card {
   key id: Int,
   title: Text,
   label_at: Vec2,
@@ -33,16 +34,16 @@ pub data Pour {
   links: List<Link>,
 }
 
-pub fn Pour.is_finished(self) -> Bool { @placed == @volume }
+pub fn Card.is_finished(self) -> Bool { @placed == @volume }
 
 // Those that are unfinished come first, and then the rest from the newest back.
-pub fn pours_in(town: Town) -> List<Pour> {
+pub fn cards_in(town: Town) -> List<Card> {
   town.sites
-    .map((_, site) => pour_at(site, town))
-    .sorted_by(pour => (pour.is_finished(), if pour.is_finished() { -pour.id } else { pour.id }))
+    .map((_, site) => card_for(site, town))
+    .sorted_by(card => (card.is_finished(), if card.is_finished() { -card.id } else { card.id }))
 }
 
-fn pour_at(site: Site, town: Town) -> Pour {
+fn card_for(site: Site, town: Town) -> Card {
   slab = town.slab(site.id)
   pause = if slab.is_finished() {
     none
@@ -56,7 +57,7 @@ fn pour_at(site: Site, town: Town) -> Pour {
     with_seams(outlook(site, pause else 0, town), slab.seams())
   }
 
-  Pour {
+  Card {
     id: site.id,
     title: site.purpose.title,
     label_at: label_place(site),

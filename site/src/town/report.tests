@@ -12,10 +12,10 @@ fn town_after(ticks: Int) -> Town {
 
 // The status, and a letter for each link, with a bar for a seam.
 fn summary(town: Town) -> (Text, Text) {
-  pour = pours_in(town)[0]
+  card = cards_in(town)[0]
   (
-    pour.status,
-    pour.links.map(link => "{if link.has_seam { "|" } else { "" }}{link.state.name[..1]}").join(""),
+    card.status,
+    card.links.map(link => "{if link.has_seam { "|" } else { "" }}{link.state.name[..1]}").join(""),
   )
 }
 
@@ -32,7 +32,7 @@ test "a closure shows as missing loads, then as a seam that's foreseen, and then
   town.toggle_closure(tile(8, 5))
   run_for(edit town, 30 * minute)
   expect summary(town) == ("No open road from a plant", "ppmmmm")
-  expect pours_in(town)[0].mood == :strained
+  expect cards_in(town)[0].mood == :strained
 
   // The last unit was at 00:44:15, and the truck at the barrier is five minutes away.
   town.toggle_closure(tile(8, 5))
@@ -65,10 +65,10 @@ test "whatever else a card says, it gives the slab's seams, and isn't green if t
     town.toggle_closure(tile(8, 5))
     for _ in 0..spell {
       run_for(edit town, minute)
-      (pour, seams) = (pours_in(town)[0], town.slab(1).seams())
-      expect pour.status.starts_with(if seams == 1 { "1 seam" } else { "{seams} seams" })
+      (card, seams) = (cards_in(town)[0], town.slab(1).seams())
+      expect card.status.starts_with(if seams == 1 { "1 seam" } else { "{seams} seams" })
         == (seams > 0)
-      if seams > 0 { expect pour.mood is :scarred | :strained }
+      if seams > 0 { expect card.mood is :scarred | :strained }
     }
   }
 }
@@ -78,7 +78,7 @@ test "with no plant in town a slab needs one, unless it has no road either" {
   for _, built in copy town.plants { town.clear(built.plot.tiles()[0]) }
   for outline in [plot(17, 3, 3, 4), plot(1, 0, 3, 3)] { _ = town.outline_slab(outline, true) }
   dispatcher.review(edit town)
-  expect pours_in(town)[..2].map(pour => pour.status) == ["Needs a plant", "Needs a road beside it"]
+  expect cards_in(town)[..2].map(card => card.status) == ["Needs a plant", "Needs a road beside it"]
 }
 
 test "a start gives its day only if it has a set time, and what was asked only if that differs" {

@@ -1,11 +1,11 @@
 // Spare trucks are sent ahead of a late load.
 import ../rules/timing { ticks_per_unit }
+import ./board_layout
 import ./dispatcher
 import ./inspector { run_checked, run_to, run_to_the_end }
 import ./plant
 import ./player { amber, card, loads, ours, outcome, outline, place_plant, toggle, with_the_slab }
 import ./samples { at, plot, quiet_afternoon, tile }
-import ./schedule
 import ./town { Town }
 
 // The opening town has two plants of its own.
@@ -42,7 +42,7 @@ test "a plant that's placed by the pump sends a load ahead of the late one" {
 
 // The trucks that the board shows pouring, in order, and the units that each bar stands for.
 fn pours_on_board(town: Town) -> List<(Int, Int)> {
-  schedule.rows_in(town)
+  board_layout.rows_in(town)
     .flat_map(row => row.bars.filter(bar => bar.leg == :pour).map(bar => (bar, row.truck)))
     .sorted_by(((bar, _)) => bar.from)
     .map(((bar, truck)) => (truck, (bar.to - bar.from) / ticks_per_unit))
@@ -203,14 +203,14 @@ test "a spare truck that fills the slab is sent, though all of the late load the
 
 // The last unit was placed at tick 0, so the next is needed by 80. A truck at the pump's own plant
 // could just do that, and truck 1 comes at 82 with all that's lacking. It's free at 312.
-fn pour_with_truck_promised_at(load_at: Int) -> Pour {
+fn rest_with_truck_promised_at(load_at: Int) -> Remainder {
   var diary = Diary.new()
   late = Trip { slab: 1, plant: 0, truck: 1, units: 8, load_at: -100, pour_at: 82, free_at: 312 }
   expect diary.add(late)
   diary.set_off(0)
   expect diary.add(Trip { ..late, slab: 2, load_at, pour_at: load_at + 36, free_at: 999 })
   carriers: List<Carrier> = [Carrier { truck: 6, plant: 1, drive: 0 }]
-  Pour {
+  Remainder {
     need: Need { slab: 1, units: 0, carriers, now: 43 },
     spares: carriers,
     diary,
@@ -221,10 +221,10 @@ fn pour_with_truck_promised_at(load_at: Int) -> Pour {
 }
 
 test "a rescue wastes no more than it must, and doesn't make a truck late for another slab" {
-  pour = pour_with_truck_promised_at(320)
-  expect bridge(pour.loads, pour)?.map(trip => (trip.truck, Int(trip.units), trip.pour_at))
+  rest = rest_with_truck_promised_at(320)
+  expect bridge(rest.loads, rest)?.map(trip => (trip.truck, Int(trip.units), trip.pour_at))
     == [(6, 1, 80), (1, 7, 90)]
 
-  promised = pour_with_truck_promised_at(319)
+  promised = rest_with_truck_promised_at(319)
   expect bridge(promised.loads, promised) is none
 }

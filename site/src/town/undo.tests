@@ -1,16 +1,16 @@
 // The player clears slabs and brings them back, in the opening town.
 import ../rules/timing { day, hour }
+import ./board_layout
 import ./inspector { run_to, run_to_the_end }
+import ./land
 import ./orders
 import ./player {
   amber, card, choose_start, clear_at, clear_between, cobalt, loads, ours, outcome, outline, toggle,
   with_the_slab,
 }
-import ./schedule
 import ./samples { at, plot, quiet_afternoon, quiet_morning, tile, world_of }
 import ./tools { Stroke }
 import ./world { World }
-import ./land
 
 fn clear_the_slab(edit town: Town) { clear_at(edit town, 18, 4) }
 
@@ -168,10 +168,10 @@ fn pour_at_14_45() -> Town {
 
 test "a pour that's brought back at once goes on with the loads and bookings that it had" {
   var town = pour_at_14_45()
-  board = schedule.rows_in(town)
+  board = board_layout.rows_in(town)
   clear_the_slab(edit town)
   bring_back_each_way(edit town)
-  expect card(town).status == "Pouring until 15:51" and schedule.rows_in(town) == board
+  expect card(town).status == "Pouring until 15:51" and board_layout.rows_in(town) == board
   expect outcome(edit town) == (48, 0, 0)
   expect loads(town)[1..] == [
     (7, at(14, 38, 45)), (8, at(14, 54, 15)), (9, at(15, 9, 45)), (6, at(15, 25, 15)),
@@ -248,7 +248,7 @@ fn pour_brought_back_at(tick: Int) -> Town {
 }
 
 fn pour_bars(truck: Int, town: Town) -> List<(Int, Int)> {
-  schedule.rows_in(town)[truck - 1].bars.filter_map(bar => if bar.leg == :pour {
+  board_layout.rows_in(town)[truck - 1].bars.filter_map(bar => if bar.leg == :pour {
     (town.now() + bar.from, town.now() + bar.to)
   } else {
     none
