@@ -7,8 +7,11 @@ import widgets/toasts
 import widgets/tooltips
 import ./page/controls
 import ./page/game
+import ./page/hand
+import ./page/keyboard
 import ./page/lens { Clearing }
 import ./page/panel
+import ./page/pointer
 import ./page/presses
 import ./picture/scene { Scene }
 
@@ -47,7 +50,7 @@ task play {
     })
 
     scene.follow(game.world)
-    scene.draw(canvas, game.world, game.lens.camera(), game.stroke)
+    scene.draw(canvas, game.world, game.lens.camera(), hand.stroke)
   }
 }
 
@@ -73,15 +76,15 @@ view Picture() {
     role="img"
     aria-label="A town by a river, where mixer trucks carry concrete from plants to building sites."
     tabindex="0"
-    class.has-tool={game.tool != :look}
+    class.has-tool={hand.tool != :look}
     on.mount={@screen = element}
-    on.pointerdown={if not presses.is_stray(event) { game.press(event) }}
-    on.pointermove={game.move(event)}
-    on.pointerup={game.lift(event)}
-    on.pointercancel={game.cancel(event)}
-    on.pointerleave={game.leave()}
+    on.pointerdown={if not presses.is_stray(event) { pointer.press(event) }}
+    on.pointermove={pointer.move(event)}
+    on.pointerup={pointer.lift(event)}
+    on.pointercancel={pointer.cancel(event)}
+    on.pointerleave={pointer.leave()}
     on.contextmenu={event.prevent_default()}
     on.wheel.prevent={game.move_view(gestures.wheel(event, always_zooms: true))}
-    on.keydown={game.press_key(event)}
+    on.keydown={keyboard.press(event)}
   ></canvas>
 }

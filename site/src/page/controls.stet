@@ -4,6 +4,7 @@ import widgets/shortcuts { Command, Listener }
 import ../rules/timing { clock_text, day }
 import ../town/tools { Tool }
 import ./game { Speed }
+import ./hand
 import ./presses
 
 type Shortcut = tool(Tool) | pause | fast | show_all | undo
@@ -33,7 +34,7 @@ pub fn press_key(event: KeyEvent) {
   shortcut = @listener.press(event, @commands) else return
   match shortcut {
     :tool(tool) => {
-      game.choose_tool(tool)
+      hand.choose_tool(tool)
       if tool != :look { Window.focus("map") }
     }
     :pause => toggle_speed(:paused)
@@ -97,12 +98,12 @@ pub view Undo() {
 }
 
 pub view Toolbar() {
-  live hint = game.stroke?.measurements() else game.tool.hint
+  live hint = hand.stroke?.measurements() else hand.tool.hint
 
   <div class="toolbar">
     <div class="hints">
       <p class="hint">{@hint}</p>
-      if game.tool != :look { <p class="key-hint">{key_hint(game.tool)}</p> }
+      if hand.tool != :look { <p class="key-hint">{key_hint(hand.tool)}</p> }
     </div>
 
     // These keep room for the longest hints, so that picking a tool doesn't shift the map.
@@ -115,10 +116,10 @@ pub view Toolbar() {
     <div class="tools floating" role="group" aria-label="Tools">
       for tool in Tool.all {
         <button
-          aria-pressed={game.tool == tool}
+          aria-pressed={hand.tool == tool}
           data-tip={tool.label}
           data-tip-keys={key_for(tool)}
-          on.click={game.choose_tool(tool)}
+          on.click={hand.choose_tool(tool)}
         >
           <ToolIcon tool={tool}/>
           {tool.label}

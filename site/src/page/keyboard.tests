@@ -40,7 +40,7 @@ test "Enter clears nothing unseen, and the map follows an aim that leaves it" {
 fn after_each_tool(is_by_keys: Bool) -> (List<Text>, List<TestColor>) {
   tab = open_town(is_drawn: false)
   tab.press("p")
-  var aim = (18, 12)
+  var aimed_at = (18, 12)
   for tool in Tool.all {
     (from, to) = trial_of(tool) else continue
     tab.press("{Int(tool) + 1}")
@@ -50,8 +50,8 @@ fn after_each_tool(is_by_keys: Bool) -> (List<Text>, List<TestColor>) {
     }
 
     tab.press("enter")
-    if tool.is_dragged { enter_at(from, edit aim, tab) }
-    enter_at(to, edit aim, tab)
+    if tool.is_dragged { enter_at(from, edit aimed_at, tab) }
+    enter_at(to, edit aimed_at, tab)
   }
 
   tab.press("escape")
