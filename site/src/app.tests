@@ -1,8 +1,32 @@
 // The page as a whole. Its parts have their tests in page/ and picture/.
-import test_tabs { open_tab, wait }
-import ./looking { color_at, drag, draw, is_asphalt, is_grass, is_gravel, open_town, tap }
+import test_tabs { css, open_tab, wait }
+import ./browsing { dismiss_council, wait_until }
+import ./looking { color_at, drag, draw, is_asphalt, is_grass, is_gravel, open_town, point_at, tap }
 
 with test_tabs
+
+test "a first slab is poured as the README says, whether or not the player is quick to pause" {
+  set_time_limit(10m)
+  for time in ["10:03", "10:25"] {
+    tab = open_town(is_drawn: false)
+    wait_until(tab, time)
+    tab.click("Pause")
+    dismiss_council(tab)
+    tab.click("Slab")
+    point_at(tab, 17.5, 3.5)
+    tab.pointer_down()
+    point_at(tab, 19.5, 6.5)
+    expect tab.texts(css(".hint")) == ["3 × 4 tiles is 48 m³, or 6 loads."]
+
+    tab.pointer_up()
+    card = css(".pour", showing: "yours")
+    expect tab.has_text(card, "Booked to start at")
+    tab.click("Fast")
+    wait(30s)
+    expect tab.has_text(card, "48 / 48 m³") and tab.has_text(card, "No seams")
+    tab.close()
+  }
+}
 
 test "a town with no slabs, or only an unpoured one, is drawn and says so" {
   set_time_limit(5m)
