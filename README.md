@@ -15,13 +15,13 @@ Run `stet run` in this folder, and open http://127.0.0.1:8080 in a browser that 
 1. Press Pause, beside the clock. At the foot of the panel, switch off "Let the council order slabs
    and dig roads".
 2. Pick Slab. The slab that's labeled "3" has a street along its top. Across that street, between
-   the house and the river, drag out one that's 3 tiles wide and 4 tall and touches the street. The
+   the houses and the river, drag out one that's 3 tiles wide and 4 tall and touches the street. The
    hint says "3 × 4 tiles is 48 m³, or 6 loads."
 3. Let go. The panel gets a card that's marked "yours", and says "Booked to start at" and a time.
 4. Press Fast. Within half a minute, the card says "48 / 48 m³" and "No seams".
 
 Pour another, and close a road ahead of its trucks to see whether the dispatcher can save it. The
-panel lists six more things to try.
+panel lists six things to try.
 
 ## What's proved
 
